@@ -1,0 +1,84 @@
+// When someone works, and so when they can come to a lesson.
+import json { Json }
+import ./calendar { Day, Minute, Slot, Weekday, minutes_a_day, weekday }
+
+// A shift begins on each of its days. Unless it ends later than it starts, it runs past midnight.
+pub data Shift is Json { days: List<Weekday>, start: Minute, end: Minute }
+
+// Some people are released from work for lessons, and others can't leave their post.
+pub type Timing = during_shifts | outside_shifts
+pub Timing is Json
+
+// A holiday, or a stretch when work is too busy for lessons.
+pub data Leave is Json { first: Day, last: Day } where first <= last
+
+pub data Availability is Json {
+  shifts: List<Shift>,
+  timing: Timing = :during_shifts,
+  leaves: List<Leave> = [],
+}
+
+spec fn is_working(shift: Shift, day: Day, minute: Int) -> Bool {
+  end = if shift.start < shift.end { shift.end } else { shift.end + minutes_a_day }
+  (shift.days.has(weekday(day)) and shift.start <= minute < end)
+    or (shift.days.has(weekday(day - 1)) and minute + minutes_a_day < end)
+}
+
+// If the shift is under way at this minute, returns when it stops, which is midnight at the latest.
+fn Shift.runs_until(self, day: Day, minute: Minute) -> Int? {
+  claim (result is none) == not is_working(self, day, minute)
+  claim if result is some(stop) {
+    minute < stop and every later in minute..stop { is_working(self, day, later) }
+  }
+
+  is_overnight = @end <= @start
+  if @days.has(weekday(day)) and @start <= minute {
+    if is_overnight { return minutes_a_day }
+    if minute < @end { return @end }
+  }
+
+  if is_overnight and @days.has(weekday(day - 1)) and minute < @end { return @end }
+  none
+}
+
+fn Shift.overlaps(self, slot: Slot) -> Bool {
+  claim result == any minute in slot.start..slot.end { is_working(self, slot.day, minute) }
+
+  @runs_until(slot.day, slot.start) is not none
+    or (slot.start <= @start < slot.end and @runs_until(slot.day, @start) is not none)
+}
+
+// Shifts that follow one another with no break count as one.
+fn cover(shifts: [Shift], slot: Slot) -> Bool {
+  claim result == every minute in slot.start..slot.end {
+    any shift in shifts { is_working(shift, slot.day, minute) }
+  }
+
+  var reached: Int = slot.start
+  while reached < slot.end {
+    reached =
+      shifts.filter_map(shift => shift.runs_until(slot.day, reached)).first() else return false
+  }
+
+  true
+}
+
+pub fn Availability.fits_shifts(self, slot: Slot) -> Bool {
+  // Every minute of the slot is working time, or none of it is, as this person's timing asks.
+  claim result == every minute in slot.start..slot.end {
+    (any shift in @shifts { is_working(shift, slot.day, minute) }) == (@timing == :during_shifts)
+  }
+
+  match @timing {
+    :during_shifts => cover(@shifts, slot)
+    :outside_shifts => not @shifts.any(shift => shift.overlaps(slot))
+  }
+}
+
+pub fn Availability.is_away(self, day: Day) -> Bool {
+  @leaves.any(leave => leave.first <= day <= leave.last)
+}
+
+pub fn Availability.allows(self, slot: Slot) -> Bool {
+  @fits_shifts(slot) and not @is_away(slot.day)
+}
