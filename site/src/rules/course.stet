@@ -48,7 +48,7 @@ pub fn Course.select(self, ids: [UnitId]) -> List<Unit> { @units.filter(unit => 
 
 // Replaces the unit that has this id, or adds it at the end.
 pub fn Course.including(self, take unit: Unit) -> Course {
-  var units = @units
+  var units = copy @units
   if @position(unit.id) is some(at) { units[at] = unit } else { units.push(unit) }
   Course(units)
 }

@@ -1,0 +1,169 @@
+// The register itself. Completed units aren't stored, but are read from the attendance.
+import json { Json }
+import ./calendar { Instant }
+import ./course { Course, Unit, UnitId }
+import ./people { Group, GroupId, Learner, LearnerId, Move, Places, Profile }
+import ./sessions { Attendance, Lesson, Session, SessionId }
+
+pub type Refusal = gone | group_full | too_few_places | not_started | already_recorded
+
+pub type Book {
+  pub readonly course: Course = Course.empty(),
+  pub readonly groups: Map<GroupId, Group> = Map(),
+  pub readonly learners: Map<LearnerId, Learner> = Map(),
+  pub readonly sessions: Map<SessionId, Session> = Map(),
+  next_id: Int = 1,
+}
+  // Each record is filed under its own id, and a new one can't take an old one's place.
+  claim every id, group in @groups { group.id == id and Int(id) < @next_id }
+  claim every id, learner in @learners { learner.id == id and Int(id) < @next_id }
+  claim every id, session in @sessions { session.id == id and Int(id) < @next_id }
+
+pub Book is Json
+
+pub fn Book.new() -> Book { Book {} }
+
+pub fn Book.has_completed(self, learner: LearnerId, unit: UnitId) -> Bool {
+  // Only an exemption or being there when it was taught completes a unit. No plan or group does.
+  claim result
+    == ((@learners.get(learner) is some(found) and found.profile.exempt.has(unit))
+      or any _, session in @sessions {
+        session.attendance is some(taken) and taken.present.has(learner) and taken.taught.has(unit)
+      })
+
+  if @learners.get(learner) is some(found) and found.profile.exempt.has(unit) { return true }
+  @sessions.any((_, session) => session.credits(learner, unit))
+}
+
+pub fn Book.member_count(self, group: GroupId) -> Int {
+  @learners.count((_, learner) => learner.group == group)
+}
+
+// Every session, from the earliest to the latest.
+pub fn Book.timetable(self) -> List<Session> {
+  @sessions.values().sorted_by(session => session.starts_at())
+}
+
+fn Book.new_id(edit self) -> Int {
+  @next_id += 1
+  @next_id - 1
+}
+
+// Like the other `save` methods, this adds a record if it's given no id.
+pub fn Book.save_unit(
+  edit self,
+  id: UnitId?,
+  title: Str,
+  prerequisites: [UnitId],
+) -> ignorable UnitId {
+  if id is some(known) and @course.unit(known) is none { fail Refusal.gone }
+  saved = id else UnitId(@new_id())
+  @course = @course.including(Unit { id: saved, title, prerequisites })
+  saved
+}
+
+pub fn Book.save_group(
+  edit self,
+  id: GroupId?,
+  name: Str,
+  teacher: Str,
+  places: Places,
+) -> ignorable GroupId {
+  if id is some(known) {
+    if not @groups.has(known) { fail Refusal.gone }
+    if places < @member_count(known) { fail Refusal.too_few_places }
+  }
+
+  saved = id else GroupId(@new_id())
+  @groups[saved] = Group { id: saved, name, teacher, places }
+  saved
+}
+
+fn Book.check_room_in(self, id: GroupId) {
+  group = @groups.get(id) else fail Refusal.gone
+  if @member_count(id) >= group.places { fail Refusal.group_full }
+}
+
+pub fn Book.enroll(edit self, take profile: Profile, group: GroupId) -> ignorable LearnerId {
+  @check_room_in(group)
+  id = LearnerId(@new_id())
+  @learners[id] = Learner { id, profile, group }
+  id
+}
+
+pub fn Book.set_profile(edit self, id: LearnerId, take profile: Profile) {
+  if not @learners.has(id) { fail Refusal.gone }
+  @learners[id].profile = profile
+}
+
+pub fn Book.schedule(edit self, take lesson: Lesson) -> ignorable SessionId {
+  if lesson.host is :group(group) and not @groups.has(group) { fail Refusal.gone }
+  id = SessionId(@new_id())
+  @sessions[id] = Session { id, lesson }
+  id
+}
+
+// Takes a session's attendance, or corrects it.
+pub fn Book.record(edit self, id: SessionId, attendance: Attendance, now: Instant) {
+  claim succeeds == ((old @sessions).get(id) is some(session) and session.starts_at() <= now)
+  claim if fails { identical(self, old self) }
+
+  // The session credits just what was taught to just those who were there, whatever was planned.
+  claim if succeeds {
+    every learner: LearnerId {
+      every unit: UnitId {
+        @sessions[id].credits(learner, unit)
+          == (attendance.present.has(learner) and attendance.taught.has(unit))
+      }
+    }
+  }
+
+  claim if succeeds {
+    every learner in attendance.present {
+      every unit in attendance.taught { @has_completed(learner, unit) }
+    }
+  }
+
+  // Nobody gains a unit in any other way, and no other session's credits are touched.
+  claim every learner: LearnerId {
+    every unit: UnitId {
+      if @has_completed(learner, unit) and not (old self).has_completed(learner, unit) {
+        attendance.present.has(learner) and attendance.taught.has(unit)
+      }
+    }
+  }
+
+  claim every other, session in old @sessions { other == id or @sessions.get(other) == session }
+
+  session = @sessions.get(id) else fail Refusal.gone
+  if now < session.starts_at() { fail Refusal.not_started }
+  @sessions[id].attendance = attendance
+}
+
+pub fn Book.transfer(edit self, id: LearnerId, group: GroupId, now: Instant) {
+  // Changing groups never erases a completed unit, or invents one, for anybody.
+  claim every learner: LearnerId {
+    every unit: UnitId {
+      @has_completed(learner, unit) == (old self).has_completed(learner, unit)
+    }
+  }
+
+  claim succeeds
+    == ((old @learners).has(id)
+      and (old @groups).get(group) is some(joined)
+      and (old self).member_count(group) < joined.places)
+  claim if succeeds { @learners[id].group == group } else { identical(self, old self) }
+
+  if not @learners.has(id) { fail Refusal.gone }
+  @check_room_in(group)
+  edit learner = @learners[id]
+  learner.moves.push(Move { at: now, left: learner.group })
+  learner.group = group
+
+  // A member has a place already, so their bookings as this group's guest are given back.
+  for _, edit session in @sessions {
+    if session.is_of(group) and session.is_upcoming(now) {
+      session.guests.retain(guest => guest != id)
+    }
+  }
+}

@@ -1,0 +1,50 @@
+import ./fixtures { birch, completed, join, maple, now, plan, small_book, teach, units, works }
+
+test "attendance credits what was taught, and not what was planned" {
+  var book = small_book()
+  (ana, ben) = (join(edit book, "Ana", maple), join(edit book, "Ben", maple))
+  session = plan(edit book, maple, -1, 10, [2])
+  book.record(session, Attendance { taught: units([1, 6]), present: [ana], absent: [ben] }, now)
+  expect completed(book, ana) == [1, 6] and completed(book, ben).is_empty()
+}
+
+test "a correction takes back only what no other session gave" {
+  var book = small_book()
+  ana = join(edit book, "Ana", maple)
+  teach(edit book, birch, [1], present: [ana])
+  mistaken = teach(edit book, maple, [1, 2], present: [ana])
+  book.record(mistaken, Attendance { taught: units([1, 2]), present: [], absent: [ana] }, now)
+  expect completed(book, ana) == [1]
+}
+
+test "attendance can be taken from the minute that a session starts" {
+  var book = small_book()
+  session = plan(edit book, maple, 0, 7, [1])
+  attendance = Attendance { taught: [], present: [] }
+  expect book.record(session, attendance, now - 1) fails Refusal.not_started
+  book.record(session, attendance, now)
+}
+
+test "a transfer keeps completed units, and leaves earlier lessons with the old group" {
+  var book = small_book()
+  ana = book.enroll(Profile { ..works("Ana", 8, 16), exempt: units([6]) }, maple)
+  teach(edit book, maple, [1, 2], present: [ana])
+  lessons = [
+    plan(edit book, maple, 0, 7, [3]), plan(edit book, birch, 0, 7, [3]),
+    plan(edit book, maple, 1, 10, [4]), plan(edit book, birch, 1, 10, [4]),
+  ]
+  book.transfer(ana, birch, now)
+  expect completed(book, ana) == [1, 2, 6]
+  expect lessons.map(id => book.sessions[id].expects(book.learners[ana]))
+    == [true, false, false, true]
+}
+
+test "a group never has more members than places" {
+  var book = small_book()
+  for name in ["Ana", "Ben", "Cy"] { join(edit book, name, maple) }
+  dee = join(edit book, "Dee", birch)
+  expect join(edit book, "Eve", maple) fails Refusal.group_full
+  expect book.transfer(dee, maple, now) fails Refusal.group_full
+  expect book.save_group(maple, "Maple", "", 2) fails Refusal.too_few_places
+  expect book.save_group(maple, "Érable", "", 3) == maple
+}

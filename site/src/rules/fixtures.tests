@@ -1,0 +1,73 @@
+// A small book for tests to build on. Its six units form a chain, in which each needs the one
+// before, except that unit 6 needs nothing.
+import ./book { Book }
+import ./calendar { Instant, Slot, minutes_a_day }
+import ./course { UnitId }
+import ./people { GroupId, LearnerId, Profile }
+import ./sessions { Attendance, Lesson, SessionId }
+import ./shifts { Availability, Shift }
+
+// Tests take place at 07:00 on Monday, January 11, 2027, and count their days from then.
+pub const monday = 20_829
+pub const now: Instant = monday * minutes_a_day + 7 * 60
+
+pub const maple = GroupId(7)
+pub const birch = GroupId(8)
+pub const cedar = GroupId(9)
+
+pub fn units(numbers: [Int]) -> List<UnitId> { numbers.map(number => UnitId(number)) }
+
+pub fn hour_at(day: Int, hour: Int) -> Slot {
+  Slot { day: monday + day, start: hour * 60, end: hour * 60 + 60 }
+}
+
+pub fn small_book() -> Book {
+  var book = Book()
+  for at, title in ["Bonjour", "Horaires", "Consignes", "Sécurité", "Téléphone", "Pause-café"] {
+    book.save_unit(none, title, if 1 <= at <= 4 { units([at]) } else { [] })
+  }
+
+  for name in ["Maple", "Birch", "Cedar"] { book.save_group(none, name, "Mme Roy", 3) }
+  book
+}
+
+pub fn works(name: Str, from: Int, to: Int) -> Profile {
+  shift = Shift { days: [1, 2, 3, 4, 5], start: from * 60, end: to * 60 }
+  Profile { name, availability: Availability { shifts: [shift] } }
+}
+
+pub fn join(
+  edit book: Book,
+  name: Str,
+  group: GroupId,
+  from: Int = 8,
+  to: Int = 16,
+) -> ignorable LearnerId {
+  book.enroll(works(name, from, to), group)
+}
+
+pub fn plan(
+  edit book: Book,
+  group: GroupId,
+  day: Int,
+  hour: Int,
+  planned: [Int],
+) -> ignorable SessionId {
+  book.schedule(Lesson { host: :group(group), slot: hour_at(day, hour), planned: units(planned) })
+}
+
+// Records a lesson that the group had last Friday.
+pub fn teach(
+  edit book: Book,
+  group: GroupId,
+  taught: [Int],
+  present: [LearnerId] = [],
+) -> ignorable SessionId {
+  id = plan(edit book, group, -3, 10, taught)
+  book.record(id, Attendance { taught: units(taught), present }, now)
+  id
+}
+
+pub fn completed(book: Book, learner: LearnerId) -> List<Int> {
+  book.course.units.filter(unit => book.has_completed(learner, unit.id)).map(unit => Int(unit.id))
+}

@@ -1,0 +1,55 @@
+// A session is one meeting: what's planned for it, and afterward what really happened.
+import json { Json }
+import ./calendar { Instant, Slot }
+import ./course { UnitId }
+import ./people { GroupId, Learner, LearnerId, Places }
+
+pub type SessionId = distinct Int
+
+// An extra session belongs to no group, so everyone at it is a guest.
+pub type Host = group(GroupId) | extra(places: Places)
+pub Host is Json
+
+pub data Attendance is Json {
+  taught: List<UnitId>,
+  present: List<LearnerId>,
+  absent: List<LearnerId> = [],
+}
+
+pub data Lesson is Json { host: Host, slot: Slot, room: Text = "", planned: List<UnitId> }
+
+pub data Session is Json {
+  key id: SessionId,
+  lesson: Lesson,
+  guests: List<LearnerId> = [],  // They're in the order that they were booked.
+  attendance: Attendance? = none,
+}
+
+pub fn Session.is_of(self, group: GroupId) -> Bool { @lesson.host == :group(group) }
+
+pub fn Session.starts_at(self) -> Instant { @lesson.slot.starts_at() }
+
+pub fn Session.is_upcoming(self, now: Instant) -> Bool {
+  @attendance is none and now < @starts_at()
+}
+
+pub fn Session.awaits_attendance(self, now: Instant) -> Bool {
+  @attendance is none and @starts_at() <= now
+}
+
+pub fn Session.has_member(self, learner: Learner) -> Bool { @is_of(learner.group_at(@starts_at())) }
+
+pub fn Session.expects(self, learner: Learner) -> Bool {
+  @has_member(learner) or @guests.has(learner.id)
+}
+
+// What was taught, or until that's known, what's planned.
+pub fn Session.units(self) -> [UnitId] {
+  if @attendance is some(attendance) { attendance.taught } else { @lesson.planned }
+}
+
+pub fn Session.credits(self, learner: LearnerId, unit: UnitId) -> Bool {
+  @attendance is some(attendance)
+    and attendance.taught.has(unit)
+    and attendance.present.has(learner)
+}
