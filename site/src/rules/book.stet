@@ -39,9 +39,17 @@ pub fn Book.member_count(self, group: GroupId) -> Int {
   @learners.count((_, learner) => learner.group == group)
 }
 
-// Every session, from the earliest to the latest.
-pub fn Book.timetable(self) -> List<Session> {
-  @sessions.values().sorted_by(session => session.starts_at())
+// The sessions that pass a test, from the earliest to the latest.
+pub fn Book.sessions_where(self, is_wanted: pure fn(Session) -> Bool) -> List<Session> {
+  claim every session in result { @sessions.get(session.id) == session and is_wanted(session) }
+
+  var found = List<Session>()
+  for _, session in @sessions {
+    if is_wanted(session) { found.push(session) }
+  }
+
+  found.sort_by(session => session.starts_at())
+  found
 }
 
 fn Book.new_id(edit self) -> Int {
@@ -166,4 +174,14 @@ pub fn Book.transfer(edit self, id: LearnerId, group: GroupId, now: Instant) {
       session.guests.retain(guest => guest != id)
     }
   }
+}
+
+// This checks nothing, so the page books through `agenda.book_make_up`.
+pub fn Book.add_guest(edit self, id: SessionId, learner: LearnerId) {
+  @sessions[id].guests.push(learner)
+}
+
+pub fn Book.cancel_booking(edit self, id: SessionId, learner: LearnerId) {
+  if not @sessions.has(id) { fail Refusal.gone }
+  @sessions[id].guests.retain(guest => guest != learner)
 }

@@ -1,0 +1,159 @@
+// What one learner has completed and where they're expected next, and so what else they could
+// attend.
+import ./book { Book }
+import ./calendar { Instant, Slot }
+import ./course { Unit, UnitId }
+import ./people { Learner, LearnerId }
+import ./sessions { Session, SessionId }
+
+// A session that takes up the learner's time, with the units that they can count on getting there.
+pub data Visit { session: SessionId, slot: Slot, units: List<UnitId> }
+
+pub data Agenda { learner: Learner, completed: List<UnitId>, visits: List<Visit> }
+
+pub type Obstacle = not_planned | off_shift | away | clash | full | needs(UnitId)
+
+pub fn visit_to(session: Session, units: [UnitId]) -> Visit {
+  Visit { session: session.id, slot: session.lesson.slot, units }
+}
+
+// The places that the host's own members leave over.
+pub fn guest_places(book: Book, session: Session) -> Int {
+  match session.lesson.host {
+    :extra(places) => places
+    :group(id) => (book.groups.get(id)?.places else 0) - book.member_count(id)
+  }
+}
+
+pub fn free_places(book: Book, session: Session) -> Int {
+  claim match session.lesson.host {
+    :extra(places) => result == places - session.guests.size
+    :group(id) => if book.groups.get(id) is some(group) {
+      result + session.guests.size + book.learners.count((_, other) => other.group == id)
+        == group.places
+    }
+  }
+
+  guest_places(book, session) - session.guests.size
+}
+
+// If a group grows after guests have been booked, those who were booked last lose their places.
+fn has_place(book: Book, session: Session, learner: LearnerId) -> Bool {
+  (session.guests.find(learner) else session.guests.size) < guest_places(book, session)
+}
+
+// A session's own units are taught in the course's order, so one of them can prepare for the next.
+pub fn Visit.leads_to(self, session: Session) -> Bool {
+  @session == session.id or @slot.is_before(session.lesson.slot)
+}
+
+fn Agenda.will_know(self, unit: UnitId, session: Session) -> Bool {
+  @completed.has(unit) or @visits.any(visit => visit.units.has(unit) and visit.leads_to(session))
+}
+
+// Says why the learner can't make up this unit at this session. Every suggestion and booking asks
+// here.
+pub fn Agenda.obstacle(self, book: Book, session: Session, unit: Unit) -> Obstacle? {
+  spec hours = @learner.profile.availability
+  spec is_free = every visit in @visits {
+    visit.session == session.id or not visit.slot.overlaps(session.lesson.slot)
+  }
+
+  spec is_prepared = every needed in unit.prerequisites {
+    @completed.has(needed) or any visit in @visits {
+      visit.units.has(needed)
+        and (visit.session == session.id or visit.slot.ends_at() <= session.starts_at())
+    }
+  }
+
+  claim (result is none)
+    == (session.lesson.planned.has(unit.id)
+      and hours.fits_shifts(session.lesson.slot)
+      and not hours.is_away(session.lesson.slot.day)
+      and has_place(book, session, @learner.id)
+      and is_free
+      and is_prepared)
+  claim if result is none and not session.guests.has(@learner.id) { free_places(book, session) > 0 }
+
+  slot = session.lesson.slot
+  if not session.lesson.planned.has(unit.id) { return :not_planned }
+  if not @learner.profile.availability.fits_shifts(slot) { return :off_shift }
+  if @learner.profile.availability.is_away(slot.day) { return :away }
+  if @visits.any(visit => visit.session != session.id and visit.slot.overlaps(slot)) {
+    return :clash
+  }
+
+  if not has_place(book, session, @learner.id) { return :full }
+  :needs(try unit.prerequisites.first_where(needed => not @will_know(needed, session)))
+}
+
+// The first visit that gives the learner this unit.
+pub fn Agenda.visit_for(self, unit: UnitId) -> Visit? {
+  copy @visits.filter(visit => visit.units.has(unit)).min_by(visit => visit.slot.starts_at())
+}
+
+pub spec fn is_expected(book: Book, learner: Learner, visit: Visit) -> Bool {
+  book.sessions.get(visit.session) is some(session)
+    and session.attendance is none
+    and session.expects(learner)
+    and visit.slot == session.lesson.slot
+    and every unit in visit.units { session.lesson.planned.has(unit) }
+}
+
+pub fn agenda_of(book: Book, learner: Learner) -> Agenda {
+  claim result.learner == learner
+  claim every unit in result.completed { book.has_completed(learner.id, unit) }
+  claim every unit in book.course.units {
+    if book.has_completed(learner.id, unit.id) { result.completed.has(unit.id) }
+  }
+
+  claim every visit in result.visits { is_expected(book, learner, visit) }
+
+  completed =
+    book.course.units.map(unit => unit.id).filter(id => book.has_completed(learner.id, id))
+  var agenda = Agenda { learner, completed, visits: [] }
+  expected = book.sessions_where(session => session.attendance is none and session.expects(learner))
+  for session in expected {
+    if not session.has_member(learner) { continue }
+    can_come = learner.profile.availability.allows(session.lesson.slot)
+    if can_come {
+      agenda.visits.push(visit_to(session, session.lesson.planned))
+    }
+  }
+
+  // A booking may have stopped working since it was made, and then nothing later can rest on it.
+  for session in expected {
+    if session.has_member(learner) { continue }
+    for unit in book.course.select(session.lesson.planned) {
+      if agenda.obstacle(book, session, unit) is none {
+        agenda.visits.push(visit_to(session, [unit.id]))
+      }
+    }
+  }
+
+  agenda
+}
+
+// Books a learner into a session to make up a unit. Returns false if that can't be done.
+pub fn book_make_up(
+  edit book: Book,
+  learner: LearnerId,
+  session: SessionId,
+  unit: UnitId,
+  now: Instant,
+) -> Bool {
+  claim if not result { identical(book, old book) }
+  claim if result {
+    book.sessions[session].guests == old book.sessions[session].guests + [learner]
+      and free_places(book, book.sessions[session]) >= 0
+      and book.learners[learner].profile.availability.allows(book.sessions[session].lesson.slot)
+  }
+
+  guest = book.learners.get(learner) else return false
+  host = book.sessions.get(session) else return false
+  wanted = book.course.unit(unit) else return false
+  if not host.is_upcoming(now) or host.expects(guest) { return false }
+  if agenda_of(book, guest).obstacle(book, host, wanted) is not none { return false }
+  book.add_guest(session, learner)
+  true
+}
