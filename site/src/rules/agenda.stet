@@ -92,12 +92,31 @@ pub fn Agenda.visit_for(self, unit: UnitId) -> Visit? {
   copy @visits.filter(visit => visit.units.has(unit)).min_by(visit => visit.slot.starts_at())
 }
 
+pub spec fn is_visit_to(session: Session, visit: Visit) -> Bool {
+  visit.session == session.id
+    and visit.slot == session.lesson.slot
+    and every unit in visit.units { session.lesson.planned.has(unit) }
+}
+
+// A booking may have stopped working since it was made. It takes up its time until it's canceled,
+// but nothing later can rest on it.
+pub fn Agenda.add_booking(edit self, book: Book, session: Session) {
+  claim @learner == old @learner and @completed == old @completed
+  claim every visit in old @visits { @visits.has(visit) }
+  claim every visit in @visits { (old @visits).has(visit) or is_visit_to(session, visit) }
+  claim any visit in @visits { is_visit_to(session, visit) }
+
+  @visits.push(visit_to(session, []))
+  for unit in book.course.select(session.lesson.planned) {
+    if @obstacle(book, session, unit) is none { @visits.push(visit_to(session, [unit.id])) }
+  }
+}
+
 pub spec fn is_expected(book: Book, learner: Learner, visit: Visit) -> Bool {
   book.sessions.get(visit.session) is some(session)
     and session.attendance is none
     and session.expects(learner)
-    and visit.slot == session.lesson.slot
-    and every unit in visit.units { session.lesson.planned.has(unit) }
+    and is_visit_to(session, visit)
 }
 
 pub fn agenda_of(book: Book, learner: Learner) -> Agenda {
@@ -121,14 +140,8 @@ pub fn agenda_of(book: Book, learner: Learner) -> Agenda {
     }
   }
 
-  // A booking may have stopped working since it was made, and then nothing later can rest on it.
   for session in expected {
-    if session.has_member(learner) { continue }
-    for unit in book.course.select(session.lesson.planned) {
-      if agenda.obstacle(book, session, unit) is none {
-        agenda.visits.push(visit_to(session, [unit.id]))
-      }
-    }
+    if not session.has_member(learner) { agenda.add_booking(book, session) }
   }
 
   agenda

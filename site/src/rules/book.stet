@@ -52,6 +52,10 @@ pub fn Book.sessions_where(self, is_wanted: pure fn(Session) -> Bool) -> List<Se
   found
 }
 
+pub fn Book.upcoming(self, now: Instant) -> List<Session> {
+  @sessions_where(session => session.is_upcoming(now))
+}
+
 fn Book.new_id(edit self) -> Int {
   @next_id += 1
   @next_id - 1

@@ -71,3 +71,26 @@ pub fn teach(
 pub fn completed(book: Book, learner: LearnerId) -> List<Int> {
   book.course.units.filter(unit => book.has_completed(learner, unit.id)).map(unit => Int(unit.id))
 }
+
+// Generated books draw on few groups, units and times, so that their sessions often compete.
+pub type Few = Int where 0 <= it < 3
+pub data Happening { group: Few, unit: Few, day: Few, hour: Few, also_unit_6: Bool }
+
+// Each group has two members and one spare place. Everyone missed what their group has taught.
+pub fn book_after(happenings: [Happening]) -> Book {
+  var book = small_book()
+  groups = [maple, birch, cedar]
+  for group in groups {
+    join(edit book, "All day", group)
+    join(edit book, "Early", group, to: 11)
+  }
+
+  teach(edit book, maple, [1, 2, 3, 6])
+  teach(edit book, birch, [1, 6])
+  for it in happenings {
+    planned: List<Int> = if it.also_unit_6 { [it.unit + 1, 6] } else { [it.unit + 1] }
+    plan(edit book, groups[it.group], it.day, 9 + it.hour, planned)
+  }
+
+  book
+}

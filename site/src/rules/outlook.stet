@@ -1,0 +1,136 @@
+// Where every learner stands: their gaps, and what's booked or suggested for each.
+import ./agenda { Agenda, Obstacle, agenda_of, book_make_up, free_places, is_expected, visit_to }
+import ./book { Book }
+import ./calendar { Instant }
+import ./gaps { Gap, gaps_of }
+import ./people { Learner }
+import ./planner { MakeUp, fills, has_no_clash, is_sound, plan_make_ups }
+import ./sessions { Session, SessionId }
+
+// With this many gaps, someone is far enough behind that a transfer is worth a look.
+pub const far_behind = 3
+
+pub data Outlook { agenda: Agenda, gaps: List<Gap>, suggested: List<MakeUp> = [] }
+
+pub type Remedy =
+  | own_lesson(SessionId)  // Their group is going to teach it again.
+  | booked(SessionId)
+  | suggested(SessionId)
+  | late(SessionId)  // They're going to get it, but only after a lesson that builds on it.
+  | nothing
+
+// A booking that no longer helps. If nothing is in its way, it just doesn't fill a gap any more.
+pub data StaleBooking { key session: SessionId, obstacle: Obstacle? }
+
+fn Outlook.new(book: Book, learner: Learner) -> Outlook {
+  agenda = agenda_of(book, learner)
+  Outlook { gaps: gaps_of(book, agenda), agenda }
+}
+
+fn Outlook.open_gaps(self) -> List<Gap> {
+  @gaps.filter(gap => not (@agenda.visit_for(gap.unit.id) is some(visit) and gap.is_in_time(visit)))
+}
+
+// Those with the fewest sessions to choose from pick first, and then those who are most pressed.
+fn Outlook.priority(self, book: Book, upcoming: [Session]) -> (Int, Int) {
+  ranks =
+    @open_gaps().map(gap => (upcoming.count(it => fills(it, gap, book, @agenda)), gap.due_at()))
+  ranks.filter(rank => rank.0 > 0).min() else (0, 0)
+}
+
+// One learner's outlook, as if nobody else wanted the free places.
+pub fn outlook_of(book: Book, learner: Learner, now: Instant) -> Outlook {
+  outlook = Outlook(book, learner)
+  suggested = plan_make_ups(book, outlook.agenda, outlook.open_gaps(), book.upcoming(now))
+  Outlook { ..outlook, suggested }
+}
+
+// Everyone's outlook. A free place is suggested to one person only, so all of it can be booked.
+pub fn outlooks_of(book: Book, now: Instant) -> List<Outlook> {
+  claim every outlook in result {
+    is_sound(outlook.suggested, book, outlook.agenda)
+      and has_no_clash(outlook.suggested, outlook.agenda)
+  }
+
+  // Those promises are about the book's own learners, units and sessions.
+  claim every outlook in result {
+    book.learners.get(outlook.agenda.learner.id) == outlook.agenda.learner
+      and (every unit in outlook.agenda.completed {
+        book.has_completed(outlook.agenda.learner.id, unit)
+      })
+      and every visit in outlook.agenda.visits { is_expected(book, outlook.agenda.learner, visit) }
+  }
+
+  claim every outlook in result {
+    every step in outlook.suggested {
+      book.sessions.get(step.session.id) == step.session
+        and step.session.is_upcoming(now)
+        and book.course.units.has(step.gap.unit)
+    }
+  }
+
+  upcoming = book.upcoming(now)
+  waiting = book.learners.values().map(learner => Outlook(book, learner))
+  queue = waiting.map(outlook => (outlook.priority(book, upcoming), outlook)).sorted_by(it => it.0)
+
+  var outlooks = List<Outlook>(), offered = copy upcoming
+  for (_, outlook) in queue {
+    invariant every session in offered { upcoming.has(session) }
+    invariant every earlier in outlooks {
+      every step in earlier.suggested {
+        upcoming.has(step.session) and book.course.units.has(step.gap.unit)
+      }
+    }
+
+    suggested = plan_make_ups(book, outlook.agenda, outlook.open_gaps(), offered)
+    latest = Outlook { ..outlook, suggested }
+    offered.retain(
+      session => not latest.suggests(session.id)
+        or outlooks.count(earlier => earlier.suggests(session.id)) + 1 < free_places(book, session)
+    )
+    outlooks.push(latest)
+  }
+
+  outlooks
+}
+
+pub fn Outlook.suggests(self, session: SessionId) -> Bool {
+  @suggested.any(step => step.session.id == session)
+}
+
+pub fn Outlook.remedy(self, book: Book, gap: Gap) -> Remedy {
+  if @suggested.first_where(step => step.gap == gap) is some(step) {
+    return :suggested(step.session.id)
+  }
+
+  visit = @agenda.visit_for(gap.unit.id) else return :nothing
+  if not gap.is_in_time(visit) { return :late(visit.session) }
+  is_own = book.sessions[visit.session].has_member(@agenda.learner)
+  if is_own { :own_lesson(visit.session) } else { :booked(visit.session) }
+}
+
+// The gaps that the learner is counting on this session to fill.
+pub fn Outlook.filled_at(self, session: SessionId) -> List<Gap> {
+  @gaps.filter(gap => @agenda.visit_for(gap.unit.id)?.session == session)
+}
+
+pub fn Outlook.stale_bookings(self, book: Book, now: Instant) -> List<StaleBooking> {
+  booked = book.sessions_where(it => it.guests.has(@agenda.learner.id) and it.is_upcoming(now))
+  booked.filter(session => @filled_at(session.id).is_empty()).map(session => {
+    wanted = @gaps.filter(gap => session.lesson.planned.has(gap.unit.id))
+    obstacles = wanted.filter_map(gap => @agenda.obstacle(book, session, gap.unit))
+    StaleBooking { session: session.id, obstacle: obstacles.first() }
+  })
+}
+
+// Returns how many places were booked. Each is checked again, in case the book has changed.
+pub fn Outlook.book_suggested(self, edit book: Book, now: Instant) -> Int {
+  var booked = 0
+  for step in @suggested {
+    if book_make_up(edit book, @agenda.learner.id, step.session.id, step.gap.unit.id, now) {
+      booked += 1
+    }
+  }
+
+  booked
+}

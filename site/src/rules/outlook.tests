@@ -1,0 +1,127 @@
+import ./course { UnitId }
+import ./fixtures {
+  birch, cedar, join, maple, now, plan, Happening, book_after, small_book, teach, works,
+}
+import ./people { LearnerId }
+import ./sessions { Attendance }
+
+fn outlook_for(book: Book, learner: LearnerId) -> Outlook {
+  copy outlooks_of(book, now).first_where(it => it.agenda.learner.id == learner)
+    else panic("no outlook")
+}
+
+fn remedies(book: Book, learner: LearnerId) -> List<Remedy> {
+  outlook = outlook_for(book, learner)
+  outlook.gaps.map(gap => outlook.remedy(book, gap))
+}
+
+test "make-ups follow their prerequisites, and can all be booked" {
+  var book = small_book()
+  ana = join(edit book, "Ana", maple)
+  teach(edit book, maple, [1, 2])
+  plan(edit book, cedar, 0, 10, [2])
+  (first, second) = (plan(edit book, birch, 1, 10, [1]), plan(edit book, birch, 2, 10, [2]))
+  expect remedies(book, ana) == [:suggested(first), :suggested(second)]
+  expect outlook_for(book, ana).book_suggested(edit book, now) == 2
+  expect remedies(book, ana) == [:booked(first), :booked(second)]
+
+  book.cancel_booking(first, ana)
+  stale = StaleBooking { session: second, obstacle: :needs(UnitId(1)) }
+  expect outlook_for(book, ana).stale_bookings(book, now) == [stale]
+}
+
+test "one place can fill two gaps" {
+  var book = small_book()
+  ana = join(edit book, "Ana", maple)
+  teach(edit book, maple, [1, 2])
+  both = plan(edit book, birch, 1, 10, [2, 1])
+  expect outlook_for(book, ana).book_suggested(edit book, now) == 1
+  expect remedies(book, ana) == [:booked(both), :booked(both)]
+}
+
+test "a unit that's picked up along the way counts as a prerequisite" {
+  var book = small_book()
+  ana = join(edit book, "Ana", maple)
+  teach(edit book, maple, [1, 2, 6])
+  again = plan(edit book, maple, 1, 10, [1])
+  (first, second) = (plan(edit book, birch, 0, 9, [1, 6]), plan(edit book, birch, 1, 9, [2]))
+  expect remedies(book, ana) == [:own_lesson(again), :suggested(second), :suggested(first)]
+}
+
+test "a session that's too late isn't suggested, but can be booked" {
+  var book = small_book()
+  ana = join(edit book, "Ana", maple)
+  teach(edit book, maple, [1])
+  plan(edit book, maple, 1, 10, [2])
+  late = plan(edit book, birch, 1, 11, [1])
+  expect remedies(book, ana) == [:nothing]
+  expect book_make_up(edit book, ana, late, UnitId(1), now)
+  expect remedies(book, ana) == [:late(late)]
+
+  just_in_time = plan(edit book, cedar, 1, 9, [1])
+  expect remedies(book, ana) == [:suggested(just_in_time)]
+  expect outlook_for(book, ana).book_suggested(edit book, now) == 1
+  expect outlook_for(book, ana).stale_bookings(book, now)
+    == [StaleBooking { session: late, obstacle: none }]
+}
+
+test "nothing is suggested if the learner's own group repeats the unit in time" {
+  var book = small_book()
+  ana = join(edit book, "Ana", maple)
+  teach(edit book, maple, [1])
+  plan(edit book, birch, 0, 10, [1])
+  again = plan(edit book, maple, 1, 10, [1])
+  expect remedies(book, ana) == [:own_lesson(again)]
+}
+
+test "a gap that can wait gives way to one that has a single chance" {
+  var book = small_book()
+  ana = join(edit book, "Ana", maple)
+  teach(edit book, maple, [1, 6])
+  plan(edit book, birch, 1, 10, [1])
+  (only, later) = (plan(edit book, cedar, 1, 10, [6]), plan(edit book, cedar, 2, 10, [1]))
+  expect remedies(book, ana) == [:suggested(later), :suggested(only)]
+}
+
+test "the last place goes to the learner who has no other" {
+  var book = small_book()
+  for name in ["Yan", "Zoe"] { join(edit book, name, birch) }
+  (ana, ben) = (join(edit book, "Ana", maple), join(edit book, "Ben", maple, to: 12))
+  teach(edit book, maple, [1])
+  (morning, afternoon) = (plan(edit book, birch, 1, 10, [1]), plan(edit book, cedar, 1, 14, [1]))
+  expect remedies(book, ben) == [:suggested(morning)]
+  expect remedies(book, ana) == [:suggested(afternoon)]
+}
+
+test "everyone can follow all of their suggestions at once" (happenings: List<Happening>) {
+  var book = book_after(happenings)
+  outlooks = outlooks_of(book, now)
+  expect outlooks.size == 6
+  for outlook in outlooks { _ = outlook.book_suggested(edit book, now) }
+
+  for session in book.upcoming(now) {
+    present = book.learners.values().filter(it => session.expects(it)).map(it => it.id)
+    expect present.size <= 3
+    book.record(
+      session.id,
+      Attendance { taught: session.lesson.planned, present },
+      session.starts_at(),
+    )
+    for outlook in outlooks {
+      for step in outlook.suggested.filter(it => it.session.id == session.id) {
+        wanted = step.gap.unit.prerequisites + [step.gap.unit.id]
+        expect wanted.all(unit => book.has_completed(outlook.agenda.learner.id, unit))
+      }
+    }
+  }
+}
+
+test "once the suggestions are booked, no usable session is left over" (
+  happenings: List<Happening>,
+) {
+  var book = book_after(happenings)
+  for outlook in outlooks_of(book, now) { _ = outlook.book_suggested(edit book, now) }
+  for outlook in outlooks_of(book, now) {
+    expect outlook.suggested.is_empty() and outlook.stale_bookings(book, now).is_empty()
+  }
+}
