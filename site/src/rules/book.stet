@@ -168,9 +168,7 @@ pub fn Book.transfer(edit self, id: LearnerId, group: GroupId, now: Instant) {
 
   if not @learners.has(id) { fail Refusal.gone }
   @check_room_in(group)
-  edit learner = @learners[id]
-  learner.moves.push(Move { at: now, left: learner.group })
-  learner.group = group
+  @learners[id].move_to(group, now)
 
   // A member has a place already, so their bookings as this group's guest are given back.
   for _, edit session in @sessions {

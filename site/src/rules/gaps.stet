@@ -42,6 +42,11 @@ pub fn progress_of(book: Book, group: GroupId) -> Progress {
   Progress { taught: taught.keys(), planned: planned.keys(), reached: reached.keys() }
 }
 
+// A group is taken to go on through the rest of the course, even beyond what's in the timetable.
+pub fn Progress.is_to_come(self, unit: UnitId) -> Bool {
+  @planned.has(unit) or not @reached.has(unit)
+}
+
 // A unit is due when one that needs it is taught or is due, so this works back from the last unit.
 fn deadlines(course: Course, agenda: Agenda) -> Map<UnitId, Deadline> {
   var due = Map<UnitId, Deadline>()

@@ -33,3 +33,8 @@ pub data Learner is Json {
 pub fn Learner.group_at(self, instant: Instant) -> GroupId {
   @moves.first_where(move => instant <= move.at)?.left else @group
 }
+
+pub fn Learner.move_to(edit self, group: GroupId, now: Instant) {
+  @moves.push(Move { at: now, left: @group })
+  @group = group
+}

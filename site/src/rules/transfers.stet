@@ -1,0 +1,61 @@
+// Compares the groups that a learner could be in, by the units that they'd repeat or miss.
+import ./book { Book }
+import ./calendar { Instant }
+import ./course { UnitId }
+import ./gaps { progress_of }
+import ./outlook { outlook_of }
+import ./people { Group, Learner }
+
+pub type Verdict = current | open | full | off_shift | no_lessons
+
+pub data Placement {
+  group: Group,
+  verdict: Verdict,
+  repeated: List<UnitId>,
+  missed: List<UnitId>,
+  // How many of the missed units the timetable lets them make up in time.
+  recoverable: Int,
+}
+
+pub fn Placement.cost(self) -> Int { @repeated.size + @missed.size }
+
+fn verdict_on(book: Book, learner: Learner, group: Group, now: Instant) -> Verdict {
+  if group.id == learner.group { return :current }
+  if book.member_count(group.id) >= group.places { return :full }
+  lessons = book.sessions_where(session => session.is_of(group.id) and session.is_upcoming(now))
+  if lessons.is_empty() { return :no_lessons }
+  fits = lessons.all(session => learner.profile.availability.fits_shifts(session.lesson.slot))
+  if fits { :open } else { :off_shift }
+}
+
+fn placement(book: Book, learner: Learner, group: Group, now: Instant) -> Placement {
+  var moved = copy learner
+  moved.move_to(group.id, now)
+  outlook = outlook_of(book, moved, now)
+  progress = progress_of(book, group.id)
+  Placement {
+    group,
+    verdict: verdict_on(book, learner, group, now),
+    repeated: outlook.agenda.completed.filter(unit => progress.is_to_come(unit)),
+    missed: outlook.gaps.map(gap => gap.unit.id),
+    recoverable: outlook.gaps.count(gap => outlook.remedy(book, gap) is not (:late(_) | :nothing)),
+  }
+}
+
+// Staying comes first, then the groups that they could join, from the least disruptive.
+pub fn compare_groups(book: Book, learner: Learner, now: Instant) -> List<Placement> {
+  placements = book.groups.values().map(group => placement(book, learner, group, now))
+  placements.sorted_by(
+    it => (it.verdict != :current, it.verdict != :open, it.cost(), it.missed.size)
+  )
+}
+
+// A move is recommended if it leaves fewer gaps, and adds no more repeats than it saves gaps.
+pub fn recommended(placements: [Placement]) -> Placement? {
+  staying = try placements.first_where(it => it.verdict == :current)
+  copy placements.first_where(
+    it => it.verdict == :open
+      and it.missed.size < staying.missed.size
+      and it.cost() <= staying.cost()
+  )
+}

@@ -1,0 +1,65 @@
+import ./fixtures {
+  Happening, birch, book_after, cedar, join, maple, now, plan, small_book, teach, units,
+}
+import ./people { LearnerId }
+
+// Ana has units 1 and 2. Maple has had 1 to 5, Birch has had 1, and Cedar has had 1 to 3.
+fn ana_behind() -> (Book, LearnerId) {
+  var book = small_book()
+  ana = join(edit book, "Ana", maple)
+  teach(edit book, maple, [1, 2], present: [ana])
+  teach(edit book, maple, [3, 4, 5])
+  teach(edit book, birch, [1])
+  teach(edit book, cedar, [1, 2, 3])
+  (book, ana)
+}
+
+test "groups are compared by what she'd repeat and miss, and a tie goes to missing less" {
+  (start, ana) = ana_behind()
+  var book = copy start
+  plan(edit book, birch, 1, 10, [2])
+  plan(edit book, birch, 2, 10, [3])
+  plan(edit book, cedar, 3, 10, [4])
+  compared = compare_groups(book, book.learners[ana], now)
+  expect compared.map(it => (it.group.id, it.repeated, it.missed, it.recoverable)) == [
+    (maple, units([]), units([3, 4, 5]), 2),
+    (birch, units([2]), units([]), 0),
+    (cedar, units([]), units([3]), 1),
+  ]
+  expect recommended(compared)?.group.id == birch
+}
+
+test "a group isn't recommended if it's idle, off shift or full" {
+  (start, ana) = ana_behind()
+  var book = copy start
+  plan(edit book, birch, 1, 10, [2])
+  plan(edit book, birch, 2, 18, [3])
+  compared = compare_groups(book, book.learners[ana], now)
+  expect compared.map(it => it.verdict) == [:current, :no_lessons, :off_shift]
+  expect compared[2].missed == units([3])  // That's the lesson that falls after her shift.
+  expect recommended(compared) is none
+
+  for name in ["Xi", "Yan", "Zoe"] { join(edit book, name, cedar) }
+  expect compare_groups(book, book.learners[ana], now)[1].verdict == :full
+}
+
+test "starting over isn't recommended for the sake of one gap" {
+  var book = small_book()
+  ana = join(edit book, "Ana", maple)
+  teach(edit book, maple, [1, 2], present: [ana])
+  teach(edit book, maple, [3])
+  plan(edit book, birch, 1, 10, [1])
+  compared = compare_groups(book, book.learners[ana], now)
+  expect compared[1].repeated == units([1, 2]) and recommended(compared) is none
+}
+
+test "the gaps that a transfer foretells are those that it leaves" (happenings: List<Happening>) {
+  book = book_after(happenings)
+  learner = book.learners.value_at(1)
+  for foretold in compare_groups(book, learner, now)[1..] {
+    var after = copy book
+    after.transfer(learner.id, foretold.group.id, now)
+    gaps = outlook_of(after, after.learners[learner.id], now).gaps
+    expect gaps.map(gap => gap.unit.id) == foretold.missed
+  }
+}
