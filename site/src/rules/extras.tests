@@ -1,0 +1,58 @@
+import ./fixtures {
+  Happening, birch, book_after, hour_at, join, maple, now, plan, small_book, teach,
+}
+import ./outlook { outlooks_of }
+
+// Each proposal's unit, its time and who would come.
+fn proposed(book: Book) -> List<(Int, Slot, Text)> {
+  propose_extras(book, outlooks_of(book, now), now).map(proposal => {
+    names = proposal.guests.map(guest => copy guest.agenda.learner.profile.name)
+    (Int(proposal.unit.id), proposal.slot, names.join(" "))
+  })
+}
+
+test "an extra session goes where the most shifts overlap, and the others get their own" {
+  var book = small_book()
+  join(edit book, "Ana", maple, to: 10)
+  join(edit book, "Ben", maple, from: 11)
+  join(edit book, "Cy", maple, from: 15, to: 23)
+  teach(edit book, maple, [1])
+  expect proposed(book) == [(1, hour_at(1, 15), "Ben Cy"), (1, hour_at(1, 9), "Ana")]
+}
+
+test "an early start is better than being too late" {
+  var book = small_book()
+  for name in ["Ana", "Ben"] { join(edit book, name, maple) }
+  teach(edit book, maple, [1])
+  plan(edit book, maple, 1, 9, [2])
+  expect proposed(book) == [(1, hour_at(1, 8), "Ana Ben")]
+}
+
+test "nothing is proposed for a gap that the timetable fills, or at the same hour" {
+  var book = small_book()
+  for name in ["Ana", "Ben"] { join(edit book, name, maple) }
+  teach(edit book, maple, [1, 6])
+  plan(edit book, birch, 1, 9, [1])
+  expect proposed(book) == [(6, hour_at(1, 10), "Ana Ben")]
+}
+
+test "a unit is proposed only once its prerequisite is booked" {
+  var book = small_book()
+  for name in ["Ana", "Ben"] { join(edit book, name, maple) }
+  teach(edit book, maple, [1, 2])
+  expect proposed(book) == [(1, hour_at(1, 9), "Ana Ben")]
+  propose_extras(book, outlooks_of(book, now), now)[0].accept(edit book, now)
+  expect proposed(book) == [(2, hour_at(1, 10), "Ana Ben")]
+}
+
+test "every proposal and suggestion can be accepted together" (happenings: List<Happening>) {
+  var book = book_after(happenings)
+  outlooks = outlooks_of(book, now)
+  for proposal in propose_extras(book, outlooks, now) { proposal.accept(edit book, now) }
+  for outlook in outlooks {
+    _ = outlook.book_suggested(edit book, now)
+    for step in outlook.suggested {
+      expect book.sessions[step.session.id].expects(outlook.agenda.learner)
+    }
+  }
+}
