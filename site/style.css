@@ -4,7 +4,6 @@
 
 :root {
   --font-heading: "Iowan Old Style", "Palatino Linotype", Georgia, "Liberation Serif", serif;
-  --paper: light-dark(#faf7f1, #161513);
 
   /* Each state of a unit has an ink, and a wash for that ink to be read on. */
   --blue: light-dark(#17479e, #a5c1f7);
@@ -17,8 +16,7 @@
   --red-wash: light-dark(#fde7e4, #451c19);
 }
 
-body, .shell { background: var(--paper) }
-.shell > header { background: var(--card) }
+.shell > header { background: light-dark(#f3efe6, #1d1b18) }
 .brand { font-family: var(--font-heading); font-size: 1.2rem }
 .brand img { width: 1.75rem; height: 1.75rem }
 h1 { font-size: 2.1rem; letter-spacing: -0.01em }
@@ -46,3 +44,27 @@ main.flow > section { border-top: 0; padding-top: 0 }
 .mark-booked { border: 2px solid; background: var(--green-wash); color: var(--green) }
 .mark-suggested { border: 2px dashed; background: var(--amber-wash); color: var(--amber) }
 .mark-unfilled { border: 0; background: var(--red); color: var(--card) }
+
+.tools { --gap: 0.15rem; flex-wrap: nowrap }
+
+/* A main column with a narrower one beside it, or below it if there's no room. */
+.with-aside { display: grid; grid-template-columns: minmax(0, 1fr); gap: 2rem; align-items: start }
+@media (min-width: 72rem) {
+  .with-aside { grid-template-columns: minmax(0, 1fr) 18.5rem }
+}
+
+.notice {
+  display: flex;
+  flex-wrap: wrap;
+  align-items: center;
+  gap: 0.5rem 0.7rem;
+  padding: 0.55rem 0.9rem;
+  border-radius: var(--radius);
+  background: var(--blue-wash);
+}
+.notice p { flex: 1 1 14rem; max-width: none; margin: 0 }
+.notice :is(button, .button) { background: var(--card) }
+.stack > *, .card > :is(header, p) { margin-block: 0 }
+.notice.waiting { background: var(--amber-wash) }
+.notice.stale { background: var(--red-wash) }
+.stack:empty { display: none }

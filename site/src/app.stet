@@ -1,6 +1,7 @@
 // A register of workplace French lessons, which finds where each learner can make up what they've
 // missed. Each screen declares its own address.
 import ./parts/layout { Layout, Missing }
+import ./screens/catch_up
 import ./screens/register
 
 view NotFound() at else in Layout { <Missing what="page"/> }

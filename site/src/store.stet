@@ -2,22 +2,32 @@
 import json { Json }
 import locale
 import storage
+import extra/undo
+import widgets/toasts
 import ./example { example_book }
-import ./rules/book { Book }
+import ./rules/book { Book, Refusal }
 import ./rules/calendar { Instant, day_of }
+import ./rules/extras { propose_extras }
 import ./rules/outlook { Outlook, outlooks_of }
 import ./rules/people { LearnerId }
+import ./words
 
 pub data Saved is Json { book: Book, is_example: Bool = false }
 
 pub var now = read_clock()
 var example = Saved { book: example_book(@now), is_example: true }
 
-live saved = storage.slot("catch-up-book", @example)
+var history = undo.History<Saved>.new(max_steps: 50)
+
+// Undo brings back a whole book, so it would erase whatever another tab has done since.
+live saved = storage.slot("catch-up-book", @example, on.outside_change: @history.clear())
 
 pub live book = @saved.value.book
 pub live today = day_of(@now)
 pub live outlooks = by_name(outlooks_of(@book, @now))
+pub live proposals = propose_extras(@book, @outlooks, @now)
+pub live can_undo = @history.can_undo()
+pub live can_redo = @history.can_redo()
 
 // A session that starts while the page is open has to stop being suggested.
 task follow_clock {
@@ -39,4 +49,38 @@ fn by_name(take unsorted: List<Outlook>) -> List<Outlook> {
 
 pub fn outlook_for(learner: LearnerId) -> Outlook? {
   copy @outlooks.first_where(outlook => outlook.agenda.learner.id == learner)
+}
+
+// Changes the newest saved book, and says `done`. If that's refused, it says why and saves nothing.
+pub fn change(done: Str, make_change: fn(edit Book) fails Refusal) -> ignorable Bool {
+  @now = read_clock()
+  @saved.read_again()
+  var next = copy @saved.value
+  make_change(edit next.book) catch refusal {
+    toasts.show(words.refusal(refusal), kind: :error)
+    return false
+  }
+
+  save(next, done)
+  true
+}
+
+pub fn save(next: Saved, done: Str) {
+  if next != @saved.value { @history.record(@saved.value) }
+  @saved.set(next)
+  if not @saved.has_failed { toasts.show(done, kind: :success) }
+}
+
+pub fn undo_change() {
+  var current = copy @saved.value
+  if not @history.undo(edit current) { return }
+  @saved.set(current)
+  toasts.show("The last change was undone.")
+}
+
+pub fn redo_change() {
+  var current = copy @saved.value
+  if not @history.redo(edit current) { return }
+  @saved.set(current)
+  toasts.show("The change was made again.")
 }

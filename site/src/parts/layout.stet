@@ -1,17 +1,41 @@
 // The frame around every screen.
 import icons { Icon }
 import router
+import widgets/toasts
 import widgets/tooltips
+import ../store
 
 pub view Layout(children: view()) {
   <div class="shell side">
     <header>
       <a class="brand" href="/"><img src="/icon.svg" alt=""/>"Catch-Up Book"</a>
       <nav>
+        <Link section="" icon={icons.sparkles} label="Catch-up"/>
         <Link section="learners" icon={icons.user_round} label="Learners"/>
       </nav>
+      <div class="row tools">
+        <button
+          class="ghost icon"
+          aria-label="Undo"
+          data-tip="Undo"
+          disabled={not store.can_undo}
+          on.click={store.undo_change()}
+        >
+          <Icon name={icons.undo_2}/>
+        </button>
+        <button
+          class="ghost icon"
+          aria-label="Redo"
+          data-tip="Redo"
+          disabled={not store.can_redo}
+          on.click={store.redo_change()}
+        >
+          <Icon name={icons.redo_2}/>
+        </button>
+      </div>
     </header>
     <main class="flow">children()</main>
+    <toasts.ToastList/>
     <tooltips.Tooltips/>
   </div>
 }

@@ -56,6 +56,10 @@ pub fn Book.upcoming(self, now: Instant) -> List<Session> {
   @sessions_where(session => session.is_upcoming(now))
 }
 
+pub fn Book.awaiting_attendance(self, now: Instant) -> List<Session> {
+  @sessions_where(session => session.awaits_attendance(now))
+}
+
 fn Book.new_id(edit self) -> Int {
   @next_id += 1
   @next_id - 1

@@ -98,6 +98,10 @@ pub fn Outlook.suggests(self, session: SessionId) -> Bool {
   @suggested.any(step => step.session.id == session)
 }
 
+pub fn Outlook.places_suggested(self) -> Int {
+  Set.of(@suggested.map(step => step.session.id)).size
+}
+
 pub fn Outlook.remedy(self, book: Book, gap: Gap) -> Remedy {
   if @suggested.first_where(step => step.gap == gap) is some(step) {
     return :suggested(step.session.id)

@@ -1,0 +1,88 @@
+// The pieces of advice that both the first screen and a learner's own screen show.
+import icons { Icon }
+import locale
+import ../bookings
+import ../rules/extras { Proposal }
+import ../rules/gaps { Gap }
+import ../rules/outlook { Outlook }
+import ../rules/sessions { SessionId }
+import ../store
+import ../words
+import ./marks { Mark, standing }
+
+pub view SessionLink(id: SessionId) {
+  session = store.book.sessions.get(id) else return
+
+  <a href="/timetable/{Int(id)}">
+    "{words.host_name(store.book, session)}, {words.when(session.lesson.slot)}"
+  </a>
+}
+
+pub view GapLine(outlook: Outlook, gap: Gap) {
+  <div class="gap">
+    <Mark unit={gap.unit.id} state={standing(store.book, outlook, gap.unit.id)}/>
+    <div class="need">
+      <span lang="fr">{gap.unit.title}</span>
+      <small class="muted">{words.deadline(store.book, gap)}</small>
+    </div>
+    <div class="remedy">
+      match outlook.remedy(store.book, gap) {
+        :own_lesson(id) => <Place id={id} tone="success" label="Their own group has it again"/>
+        :booked(id) => <Place id={id} tone="success" label="Booked"/>
+        :suggested(id) => <Place id={id} tone="warning" label="Suggested"/>
+        :late(id) => <Place id={id} tone="danger" label="Arranged, but after it’s needed"/>
+        :nothing => <span class="danger">"No session fits in time"</span>
+      }
+    </div>
+  </div>
+}
+
+view Place(id: SessionId, tone: Literal, label: Str) {
+  <SessionLink id={id}/>
+  <small class={tone}>{label}</small>
+}
+
+pub view StaleBookings(outlook: Outlook) {
+  learner = outlook.agenda.learner
+
+  for stale in outlook.stale_bookings(store.book, store.now) {
+    reason = stale.obstacle.map(it => words.obstacle(store.book, it)) else "Doesn’t fill a gap"
+    <div class="notice stale">
+      <Icon name={icons.triangle_alert}/>
+      <p>
+        <strong>"{learner.profile.name}’s booking no longer works. "</strong>
+        <SessionLink id={stale.session}/>
+        ". {reason}."
+      </p>
+      <button class="small" on.click={bookings.cancel(stale.session, learner.id)}>
+        "Cancel booking"
+      </button>
+    </div>
+  }
+}
+
+pub view ProposalCard(proposal: Proposal) {
+  title = words.unit_title(store.book, proposal.unit.id)
+  late = proposal.guests.filter(guest => not guest.is_in_time(proposal.slot))
+
+  <article class="card stack proposal">
+    <hgroup>
+      <h3 lang="fr">{title}</h3>
+      <p>{words.when(proposal.slot)}</p>
+    </hgroup>
+    <p class="guests">
+      "For {locale.list(proposal.guests.map(guest => copy guest.agenda.learner.profile.name))}"
+    </p>
+    if late.is_empty() {
+      <small class="success">"In time for the lessons that need it"</small>
+    } else {
+      <small class="warning">
+        "Later than it’s needed for {locale.list(late.map(guest => copy guest.agenda.learner.profile.name))}"
+      </small>
+    }
+    <button aria-label="Add and book {title}" on.click={bookings.accept(proposal)}>
+      <Icon name={icons.calendar_plus}/>
+      "Add and book"
+    </button>
+  </article>
+}

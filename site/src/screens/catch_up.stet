@@ -1,0 +1,155 @@
+// The first screen: who has gaps, and what can be done about them.
+import avatar { Avatar }
+import icons { Icon }
+import ../bookings
+import ../parts/advice { GapLine, ProposalCard, StaleBookings }
+import ../parts/layout { Layout }
+import ../parts/marks { GroupBadge, Standing, standing }
+import ../rules/outlook { Outlook, far_behind }
+import ../rules/transfers { compare_groups, recommended }
+import ../store
+import ../words
+
+live behind = store.outlooks.filter(it => not it.gaps.is_empty()).sorted_by(it => -it.gaps.size)
+
+pub view CatchUp() at "/" in Layout {
+  live places = @behind.sum(outlook => outlook.places_suggested())
+
+  <title>"French Catch-Up Book"</title>
+  <header>
+    <hgroup>
+      <h1>"Who needs to catch up"</h1>
+      <p>
+        "{words.date(store.today)} · {@behind.size} of {store.outlooks.size.with_noun("learner", "learners")} with gaps"
+      </p>
+    </hgroup>
+    if @places > 0 {
+      <button class="primary" on.click={bookings.book_suggested(@behind)}>
+        <Icon name={icons.calendar_check}/>
+        "Book {@places.with_noun("suggested place", "suggested places")}"
+      </button>
+    }
+  </header>
+  if not @behind.is_empty() { <Tally/> }
+  <div class="stack notices">
+    <AttendanceToTake/>
+    for outlook in store.outlooks key outlook.agenda.learner.id {
+      <StaleBookings outlook={outlook}/>
+    }
+  </div>
+  if @behind.is_empty() {
+    <div class="empty">
+      <Icon name={icons.party_popper}/>
+      <h2 lang="fr">"Tout le monde est à jour"</h2>
+      <p>"Nobody has a unit to make up."</p>
+    </div>
+  } else {
+    <div class="with-aside">
+      <section class="stack">
+        <h2>"Make-ups"</h2>
+        for outlook in @behind key outlook.agenda.learner.id { <LearnerCard outlook={outlook}/> }
+      </section>
+      <Extras/>
+    </div>
+  }
+}
+
+// Each gap is one segment of the bar, which turns green as they're dealt with.
+view Tally() {
+  live standings = @behind.flat_map(it => it.gaps.map(gap => standing(store.book, it, gap.unit.id)))
+
+  <div class="tally">
+    for (state, label) in [
+      (Standing.booked, "arranged"),
+      (:suggested, "ready to book"),
+      (:unfilled, "with nothing in time"),
+    ]
+        key state {
+      count = @standings.count(it => it == state)
+      if count == 0 { continue }
+      <div class="share share-{state.name}" style.flex-grow="{count}">
+        <div class="segments">
+          for segment in 0..min(count, 40) { <span></span> }
+        </div>
+        <p>
+          <strong>"{count}"</strong> if count == 1 { " gap {label}" } else { " gaps {label}" }
+        </p>
+      </div>
+    }
+  </div>
+}
+
+view AttendanceToTake() {
+  waiting = store.book.awaiting_attendance(store.now)
+  oldest = waiting.first() else return
+
+  <div class="notice waiting">
+    <Icon name={icons.clipboard_list}/>
+    <p>
+      <strong>"{waiting.size.with_noun("session needs", "sessions need")} attendance. "</strong>
+      "Start with {words.host_name(store.book, oldest)}, {words.when(oldest.lesson.slot)}."
+    </p>
+    <a class="button small" href="/timetable/{Int(oldest.id)}">"Take attendance"</a>
+  </div>
+}
+
+view LearnerCard(outlook: Outlook) {
+  learner = outlook.agenda.learner
+
+  <article class="card stack learner">
+    <header class="row">
+      <Avatar name={learner.profile.name}/>
+      <h3><a href="/learners/{Int(learner.id)}">{learner.profile.name}</a></h3>
+      <GroupBadge group={learner.group}/>
+      if not outlook.suggested.is_empty() {
+        label = "Book {outlook.places_suggested().with_noun("place", "places")}"
+        <button
+          class="small end"
+          aria-label="{label} for {learner.profile.name}"
+          on.click={bookings.book_suggested([outlook])}
+        >
+          {label}
+        </button>
+      }
+    </header>
+    for gap in outlook.gaps key gap.unit.id { <GapLine outlook={outlook} gap={gap}/> }
+    if outlook.gaps.size >= far_behind { <TransferHint outlook={outlook}/> }
+  </article>
+}
+
+view TransferHint(outlook: Outlook) {
+  live best = recommended(compare_groups(store.book, outlook.agenda.learner, store.now))
+
+  <div class="notice transfer">
+    <Icon name={icons.arrow_right_left}/>
+    <p>
+      <strong>"Far behind. "</strong>
+      if @best is some(best) {
+        "In {best.group.name} they’d miss {best.missed.size.with_noun("unit", "units")} and repeat {best.repeated.size}."
+      } else {
+        "No other group would suit them better."
+      }
+    </p>
+    <a href="/learners/{Int(outlook.agenda.learner.id)}#groups">"Compare groups"</a>
+  </div>
+}
+
+view Extras() {
+  live shared = store.proposals.filter(proposal => proposal.guests.size >= 2)
+
+  <section class="stack">
+    <h2>"Extra sessions"</h2>
+    for proposal in @shared key (proposal.unit.id, proposal.slot) {
+      <ProposalCard proposal={proposal}/>
+    }
+    if @shared.is_empty() {
+      <p class="muted">
+        "None would help several people just now. If one would help a single learner, it’s on their page."
+      </p>
+    } else {
+      <small class="muted">
+        "Each fits the shifts of everyone listed. Check that a teacher is free."
+      </small>
+    }
+  </section>
+}
