@@ -1,7 +1,7 @@
 // How far a group has got, and which of those units one of its learners is left without.
 import ./agenda { Agenda, Visit }
 import ./book { Book }
-import ./calendar { Slot }
+import ./calendar { Instant, Slot }
 import ./course { Course, Unit, UnitId }
 import ./people { GroupId }
 import ./sessions { SessionId }
@@ -13,7 +13,7 @@ pub data Progress {
   reached: List<UnitId>,
 }
 
-// The first of the learner's own lessons that builds on a unit, and what that lesson teaches.
+// The next of the learner's own lessons that builds on a unit, and what that lesson teaches.
 pub data Deadline { session: SessionId, slot: Slot, unit: UnitId }
 
 pub type Cause =
@@ -48,11 +48,12 @@ pub fn Progress.is_to_come(self, unit: UnitId) -> Bool {
 }
 
 // A unit is due when one that needs it is taught or is due, so this works back from the last unit.
-fn deadlines(course: Course, agenda: Agenda) -> Map<UnitId, Deadline> {
+fn deadlines(course: Course, agenda: Agenda, now: Instant) -> Map<UnitId, Deadline> {
+  upcoming = Agenda { ..agenda, visits: agenda.visits.filter(it => now < it.slot.starts_at()) }
   var due = Map<UnitId, Deadline>()
   for unit in reverse course.units {
     if agenda.completed.has(unit.id) { continue }
-    taught_at = agenda.visit_for(unit.id)
+    taught_at = upcoming.visit_for(unit.id)
       .map(visit => Deadline { session: visit.session, slot: visit.slot, unit: unit.id })
     deadline = earlier(taught_at, copy due.get(unit.id))
     for needed in unit.prerequisites {
@@ -79,7 +80,7 @@ pub fn Gap.is_in_time(self, visit: Visit) -> Bool {
 pub fn Gap.due_at(self) -> Int { @deadline?.slot.starts_at() else Int.max_value() }
 
 // The learner's gaps, in the course's order. One that has a make-up booked is still a gap.
-pub fn gaps_of(book: Book, agenda: Agenda) -> List<Gap> {
+pub fn gaps_of(book: Book, agenda: Agenda, now: Instant) -> List<Gap> {
   spec taught = progress_of(book, agenda.learner.group).taught
   claim every gap in result {
     book.course.units.has(gap.unit) and not agenda.completed.has(gap.unit.id)
@@ -94,7 +95,7 @@ pub fn gaps_of(book: Book, agenda: Agenda) -> List<Gap> {
   progress = progress_of(book, agenda.learner.group)
   visits = agenda.visits.filter(visit => book.sessions[visit.session].has_member(agenda.learner))
   own_lessons = Agenda { ..agenda, visits }
-  due = deadlines(book.course, own_lessons)
+  due = deadlines(book.course, own_lessons, now)
 
   var gaps = List<Gap>()
   for unit in book.course.units {

@@ -1,10 +1,10 @@
 import ./agenda { agenda_of }
-import ./fixtures { birch, hour_at, join, maple, plan, small_book, teach }
+import ./fixtures { birch, hour_at, join, maple, now, plan, small_book, teach }
 import ./people { LearnerId }
 
 // Each gap's unit, its cause, and when it's due.
 fn gaps(book: Book, learner: LearnerId) -> List<(Int, Cause, Slot?)> {
-  found = gaps_of(book, agenda_of(book, book.learners[learner]))
+  found = gaps_of(book, agenda_of(book, book.learners[learner]), now)
   found.map(gap => (Int(gap.unit.id), gap.cause, gap.deadline?.slot))
 }
 
@@ -35,6 +35,15 @@ test "a lesson that awaits its attendance hasn't been missed" {
   plan(edit book, maple, -3, 10, [1])
   plan(edit book, maple, 1, 10, [2])
   expect gaps(book, ana).is_empty()
+}
+
+test "a lesson that has started is no longer a deadline" {
+  var book = small_book()
+  ana = join(edit book, "Ana", maple)
+  teach(edit book, maple, [1])
+  plan(edit book, maple, -3, 14, [2])
+  plan(edit book, maple, 2, 10, [3])
+  expect gaps(book, ana) == [(1, :missed, hour_at(2, 10))]
 }
 
 test "gaps are foreseen where a lesson is off shift, or comes before what it needs" {

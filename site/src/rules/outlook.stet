@@ -22,9 +22,9 @@ pub type Remedy =
 // A booking that no longer helps. If nothing is in its way, it just doesn't fill a gap any more.
 pub data StaleBooking { key session: SessionId, obstacle: Obstacle? }
 
-fn Outlook.new(book: Book, learner: Learner) -> Outlook {
+fn Outlook.new(book: Book, learner: Learner, now: Instant) -> Outlook {
   agenda = agenda_of(book, learner)
-  Outlook { gaps: gaps_of(book, agenda), agenda }
+  Outlook { gaps: gaps_of(book, agenda, now), agenda }
 }
 
 fn Outlook.open_gaps(self) -> List<Gap> {
@@ -40,7 +40,7 @@ fn Outlook.priority(self, book: Book, upcoming: [Session]) -> (Int, Int) {
 
 // One learner's outlook, as if nobody else wanted the free places.
 pub fn outlook_of(book: Book, learner: Learner, now: Instant) -> Outlook {
-  outlook = Outlook(book, learner)
+  outlook = Outlook(book, learner, now)
   suggested = plan_make_ups(book, outlook.agenda, outlook.open_gaps(), book.upcoming(now))
   Outlook { ..outlook, suggested }
 }
@@ -70,7 +70,7 @@ pub fn outlooks_of(book: Book, now: Instant) -> List<Outlook> {
   }
 
   upcoming = book.upcoming(now)
-  waiting = book.learners.values().map(learner => Outlook(book, learner))
+  waiting = book.learners.values().map(learner => Outlook(book, learner, now))
   queue = waiting.map(outlook => (outlook.priority(book, upcoming), outlook)).sorted_by(it => it.0)
 
   var outlooks = List<Outlook>(), offered = copy upcoming
