@@ -2,6 +2,7 @@
 // missed. Each screen declares its own address.
 import ./parts/layout { Layout, Missing }
 import ./screens/catch_up
+import ./screens/learner
 import ./screens/register
 
 view NotFound() at else in Layout { <Missing what="page"/> }

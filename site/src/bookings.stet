@@ -1,5 +1,7 @@
 // The changes that act on the page's advice, which several screens offer.
+import ./rules/agenda { book_make_up }
 import ./rules/book { Refusal }
+import ./rules/course { UnitId }
 import ./rules/extras { Proposal }
 import ./rules/outlook { Outlook }
 import ./rules/people { LearnerId }
@@ -30,4 +32,10 @@ pub action accept(proposal: Proposal) {
 
   // The next proposal slides under the pointer, where a double click would accept it too.
   await sleep(500ms)
+}
+
+pub fn book_place(learner: LearnerId, session: SessionId, unit: UnitId) {
+  store.change("Booked.", (edit book) => {
+    if not book_make_up(edit book, learner, session, unit, store.now) { fail Refusal.gone }
+  })
 }

@@ -7,6 +7,7 @@ import ./rules/course { UnitId }
 import ./rules/gaps { Gap }
 import ./rules/people { GroupId }
 import ./rules/sessions { Session }
+import ./rules/shifts { Shift, Timing }
 
 // A unit's number is its place in the course, so it changes if the units are reordered.
 pub fn unit_number(book: Book, unit: UnitId) -> Text {
@@ -62,4 +63,22 @@ pub table refusal(reason: Refusal) -> Str {
   :too_few_places   => "The group has more members than that."
   :not_started      => "Attendance can’t be taken before the session starts."
   :already_recorded => "That session’s attendance has been taken. Clear it first."
+}
+
+pub fn unit_titles(book: Book, units: [UnitId]) -> Text {
+  if units.is_empty() { return "No unit" }
+  book.course.select(units).map(unit => unit_title(book, unit.id)).join(", ")
+}
+
+pub fn shift(worked: Shift) -> Text {
+  days = worked.days.sorted()
+  is_run = days.size > 2 and days[days.size - 1] - days[0] == days.size - 1
+  named = days.map(weekday_name)
+  listed = if is_run { "{named[0]}–{named[named.size - 1]}" } else { named.join(", ") }
+  "{listed}, {hours(worked.start, worked.end)}"
+}
+
+pub table timing(choice: Timing) -> Str {
+  :during_shifts  => "Takes lessons during shifts"
+  :outside_shifts => "Takes lessons outside shifts"
 }

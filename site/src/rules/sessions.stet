@@ -16,6 +16,10 @@ pub data Attendance is Json {
   absent: List<LearnerId> = [],
 }
 
+pub fn Attendance.lists(self, learner: LearnerId) -> Bool {
+  @present.has(learner) or @absent.has(learner)
+}
+
 pub data Lesson is Json { host: Host, slot: Slot, room: Text = "", planned: List<UnitId> }
 
 pub data Session is Json {

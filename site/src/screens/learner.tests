@@ -1,0 +1,48 @@
+import test_tabs { css, open_tab }
+import ./steps { open_learner }
+
+with test_tabs
+
+test "each session that teaches a gap can be booked, or says why not" {
+  tab = open_learner("Priya Nair")
+  tab.click("Unit 6 is in 2 upcoming sessions")
+  expect tab.texts(css("[open] .options small")) == ["3 free places", "Doesn’t fit their shifts"]
+  tab.click("Book with Bouleau on Mon Mar 1")
+  expect tab.texts(css(".strip .mark-booked")) == ["6"]
+  tab.click("Copy invitation")
+  expect tab.copied() == """
+    Bonjour Priya Nair! Here are your French make-ups:
+    - Mon Mar 1, 13:00–14:00 (Bouleau, Salle Nelligan): 6. Santé et sécurité
+    """
+}
+
+test "canceling a prerequisite flags the booking that rested on it" {
+  tab = open_learner("Marcus Reid")
+  tab.click("Unit 6 is in 2 upcoming sessions")
+  expect tab.texts(css("[open] .options small")) == ["Needs unit 4 first", "Needs unit 4 first"]
+  tab.click("Book 4 suggested places")
+  expect tab.is_visible("3 free places, but after it’s needed")
+  expect tab.texts(css(".proposal h3")) == ["6. Santé et sécurité"]
+  tab.click("Book with Sapin on Mon Mar 8")
+  expect tab.is_visible("Arranged, but after it’s needed")
+
+  tab.click("Unit 4 is in 1 upcoming session")
+  tab.click("Cancel booking with Sapin on Mon Mar 1")
+  expect tab.texts(css(".stale p"))
+    == ["Marcus Reid’s booking no longer works. Sapin, Mon Mar 8, 16:00–17:00. Needs unit 4 first."]
+  tab.click(css(".stale button"))
+  expect tab.count(css(".stale")) == 0
+}
+
+test "a learner's history runs back from their latest lesson" {
+  tab = open_learner("Amir Haddad")
+  expect tab.texts(css(".shifts li")) == ["Mon–Fri, 09:00–17:00"]
+  expect tab.texts(css(".history a")).map(title => title.first_bytes(1))
+    == ["5", "4", "4", "3", "2", "1"]
+  expect tab.texts(css(".history .badge"))[..2] == ["Absent", "Present"]
+  expect tab.has_text(css("main > header"), "· 4 of 12 units completed")
+}
+
+test "an address for nobody says so" {
+  expect open_tab("/learners/9999").is_visible("That learner isn’t in the book")
+}

@@ -1,0 +1,13 @@
+// Steps that the tests of several screens share.
+import test_tabs { BrowserTab, open_tab }
+
+pub fn open_learner(name: Str) -> BrowserTab {
+  tab = open_tab("/")
+  go_to_learner(tab, name)
+  tab
+}
+
+pub fn go_to_learner(tab: BrowserTab, name: Str) {
+  tab.visit("/learners")
+  tab.click(name)
+}
