@@ -20,7 +20,7 @@
 .brand { font-family: var(--font-heading); font-size: 1.2rem }
 .brand img { width: 1.75rem; height: 1.75rem }
 h1 { font-size: 2.1rem; letter-spacing: -0.01em }
-h2 { font-size: 1.4rem }
+h2 { font-family: var(--font-heading); font-size: 1.45rem }
 h3 { font-family: var(--font-sans); font-size: 1rem }
 main.flow > section { border-top: 0; padding-top: 0 }
 
@@ -48,7 +48,13 @@ main.flow > section { border-top: 0; padding-top: 0 }
 .tools { --gap: 0.15rem; flex-wrap: nowrap }
 
 /* A main column with a narrower one beside it, or below it if there's no room. */
-.with-aside { display: grid; grid-template-columns: minmax(0, 1fr); gap: 2rem; align-items: start }
+.with-aside {
+  display: grid;
+  grid-template-columns: minmax(0, 1fr);
+  gap: 2rem;
+  align-items: start;
+  margin-top: 1.75rem;
+}
 @media (min-width: 72rem) {
   .with-aside { grid-template-columns: minmax(0, 1fr) 18.5rem }
 }

@@ -3,6 +3,7 @@ import icons { Icon }
 import widgets/toasts
 import ../bookings
 import ../parts/advice { GapLine, ProposalCard, SessionLink, StaleBookings }
+import ../parts/comparison { Comparison }
 import ../parts/layout { Layout, Missing }
 import ../parts/marks { GroupBadge, Legend, Strip }
 import ../rules/agenda { free_places, visit_to }
@@ -25,6 +26,7 @@ pub view LearnerScreen(id: Int) at "/learners/{id}" in Layout {
     <div class="with-aside">
       <div class="stack sections">
         <Gaps outlook={outlook}/>
+        <Comparison outlook={outlook}/>
       </div>
       <div class="stack sections">
         <Extras outlook={outlook}/>

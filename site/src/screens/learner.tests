@@ -46,3 +46,26 @@ test "a learner's history runs back from their latest lesson" {
 test "an address for nobody says so" {
   expect open_tab("/learners/9999").is_visible("That learner isn’t in the book")
 }
+
+test "groups are compared by the units that would be repeated and missed" {
+  tab = open_learner("Priya Nair")
+  expect tab.texts(css("#groups [class*=hue-]")) == ["Érable", "Bouleau", "Cèdre", "Sapin"]
+  expect tab.texts(css("#groups .repeated > *")) == ["None", "8", "8", "4", "5", "8"]
+  expect tab.texts(css("#groups .missed > *"))
+    == ["6", "7", "None", "6", "7", "6", "7", "9", "10", "11", "12"]
+  expect tab.texts(css("#groups td small"))[0] == "2 of 2 can be made up in time"
+  expect tab.texts(css(".choice > span"))
+    == ["Their group now", "Best fit", "Doesn’t fit their shifts"]
+}
+
+test "a transfer asks first, keeps completed units and closes the gaps" {
+  tab = open_learner("Marcus Reid")
+  tab.click("Move to Sapin")
+  tab.press("escape")
+  expect tab.count(css(".gap")) == 5
+  tab.click("Move to Sapin")
+  tab.click("Move them")
+  expect tab.texts(css("main > header .badge")) == ["Sapin"]
+  expect tab.texts(css(".strip .mark-completed")) == ["1", "2", "3"]
+  expect tab.count(css(".gap")) == 0
+}
