@@ -82,3 +82,8 @@ pub table timing(choice: Timing) -> Str {
   :during_shifts  => "Takes lessons during shifts"
   :outside_shifts => "Takes lessons outside shifts"
 }
+
+pub fn places(free: Int) -> Text {
+  if free < 0 { return "overbooked by {-free}" }
+  if free == 0 { "no free place" } else { free.with_noun("free place", "free places") }
+}

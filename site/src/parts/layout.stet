@@ -12,6 +12,7 @@ pub view Layout(children: view()) {
       <a class="brand" href="/"><img src="/icon.svg" alt=""/>"Catch-Up Book"</a>
       <nav>
         <Link section="" icon={icons.sparkles} label="Catch-up"/>
+        <Link section="timetable" icon={icons.calendar_days} label="Timetable"/>
         <Link section="learners" icon={icons.user_round} label="Learners"/>
       </nav>
       <div class="row tools">

@@ -3,6 +3,7 @@ import ../rules/book { Book }
 import ../rules/course { UnitId }
 import ../rules/outlook { Outlook }
 import ../rules/people { GroupId }
+import ../rules/sessions { Host }
 import ../store
 import ../words
 
@@ -53,4 +54,12 @@ pub fn hue_of(book: Book, group: GroupId) -> Int { (book.groups.position(group) 
 
 pub view GroupBadge(group: GroupId) {
   <span class="badge hue-{hue_of(store.book, group)}">{words.group_name(store.book, group)}</span>
+}
+
+pub view HostBadge(host: Host) {
+  if host is :group(group) {
+    <GroupBadge group={group}/>
+  } else {
+    <span class="badge">"Extra"</span>
+  }
 }

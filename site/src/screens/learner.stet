@@ -138,7 +138,7 @@ view Option(outlook: Outlook, gap: Gap, session: Session) {
       <small>{words.obstacle(store.book, obstacle)}</small>
     } else {
       <small>
-        {free_places(store.book, session).with_noun("free place", "free places")}
+        {words.places(free_places(store.book, session))}
         if not gap.is_in_time(visit_to(session, [])) { ", but after it’s needed" }
       </small>
       <button

@@ -1,0 +1,78 @@
+// One week's sessions, day by day.
+import icons { Icon }
+import time
+import ../parts/layout { Layout }
+import ../parts/marks { HostBadge }
+import ../rules/agenda { free_places }
+import ../rules/calendar { Day, monday_of, weekday }
+import ../rules/sessions { Session }
+import ../store
+import ../words
+
+pub view Timetable(edit week: time.Date? = none) at "/timetable" in Layout {
+  live monday = monday_of(@week?.day_number() else store.today)
+  live days = List.filled_by(7, index => @monday + index).filter_map(day => Day.of(day))
+
+  fn turn(weeks: Int) {
+    @week = time.Date.from_day_number(Day.of(@monday + 7 * weeks) else return)
+  }
+
+  <title>"Timetable · French Catch-Up Book"</title>
+  <header>
+    <hgroup>
+      <h1>"Timetable"</h1>
+      <p>"Week of {words.date(@days[0])}, {time.Date.from_day_number(@days[0]).year}"</p>
+    </hgroup>
+    <div class="row tools">
+      <button class="ghost icon" aria-label="Previous week" on.click={turn(-1)}>
+        <Icon name={icons.chevron_left}/>
+      </button>
+      <button class="ghost" on.click={@week = none}>"This week"</button>
+      <button class="ghost icon" aria-label="Next week" on.click={turn(1)}>
+        <Icon name={icons.chevron_right}/>
+      </button>
+    </div>
+  </header>
+  <div class="week">
+    for day in @days { <DayColumn day={day}/> }
+  </div>
+}
+
+view DayColumn(day: Day) {
+  shown = day
+  sessions = store.book.sessions_where(session => session.lesson.slot.day == shown)
+
+  if weekday(day) > 5 and sessions.is_empty() { return }
+  <section class="day" aria-current={if day == store.today { "date" }}>
+    <h2>{words.date(day)}</h2>
+    for session in sessions { <SessionCard session={session}/> }
+    if sessions.is_empty() { <small class="muted">"No sessions"</small> }
+  </section>
+}
+
+view SessionCard(session: Session) {
+  <a class="session" href="/timetable/{Int(session.id)}">
+    <span class="top">
+      <small>{words.hours(session.lesson.slot.start, session.lesson.slot.end)}</small>
+      <HostBadge host={session.lesson.host}/>
+    </span>
+    <strong lang="fr">{words.unit_titles(store.book, session.units())}</strong>
+    if session.attendance is some(attendance) {
+      if Set.of(attendance.taught) != Set.of(session.lesson.planned) {
+        <small>
+          "Planned: " <s lang="fr">{words.unit_titles(store.book, session.lesson.planned)}</s>
+        </small>
+      }
+      <small class="state">
+        "{attendance.present.size} present, {attendance.absent.size} absent"
+      </small>
+    } else if session.awaits_attendance(store.now) {
+      <span class="state badge warning">"Take attendance"</span>
+    } else {
+      <small class="state">
+        if not session.guests.is_empty() { "{session.guests.size.with_noun("guest", "guests")}, " }
+        {words.places(free_places(store.book, session))}
+      </small>
+    }
+  </a>
+}
