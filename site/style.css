@@ -74,3 +74,5 @@ main.flow > section { border-top: 0; padding-top: 0 }
 .notice.waiting { background: var(--amber-wash) }
 .notice.stale { background: var(--red-wash) }
 .stack:empty { display: none }
+
+.field { display: grid; gap: 0.4rem }

@@ -4,6 +4,7 @@ import ./parts/layout { Layout, Missing }
 import ./screens/catch_up
 import ./screens/learner
 import ./screens/register
+import ./screens/session
 import ./screens/timetable
 
 view NotFound() at else in Layout { <Missing what="page"/> }

@@ -156,6 +156,11 @@ pub fn Book.record(edit self, id: SessionId, attendance: Attendance, now: Instan
   @sessions[id].attendance = attendance
 }
 
+pub fn Book.clear_attendance(edit self, id: SessionId) {
+  if not @sessions.has(id) { fail Refusal.gone }
+  @sessions[id].attendance = none
+}
+
 pub fn Book.transfer(edit self, id: LearnerId, group: GroupId, now: Instant) {
   // Changing groups never erases a completed unit, or invents one, for anybody.
   claim every learner: LearnerId {

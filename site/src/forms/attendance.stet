@@ -1,0 +1,123 @@
+// The sheet on which a session's attendance is taken or corrected.
+import router
+import widgets/dialog
+import ../rules/book { Book }
+import ../rules/people { Learner, LearnerId }
+import ../rules/sessions { Attendance, Session }
+import ../store
+import ../words
+import ./unit_picker { UnitPicker }
+
+// A new sheet supposes that all went as planned, so only the exceptions need entering.
+fn starting_sheet(book: Book, session: Session) -> Attendance {
+  if session.attendance is some(taken) { return taken }
+  var sheet = Attendance { taught: session.lesson.planned, present: [] }
+  for id, learner in book.learners {
+    if not session.expects(learner) { continue }
+    sheet.mark(id, not learner.profile.availability.is_away(session.lesson.slot.day))
+  }
+
+  sheet
+}
+
+pub view AttendanceSheet(session: Session) {
+  var sheet = starting_sheet(store.book, session)
+  var walk_in: Int? = none
+  live learners = store.outlooks.map(outlook => copy outlook.agenda.learner)
+  live others = @learners.filter(learner => not @sheet.lists(learner.id))
+
+  task guard_unsaved_changes {
+    run while @sheet != starting_sheet(store.book, session)
+
+    await router.ask_before_leaving("Leave without saving the attendance?")
+  }
+
+  fn add_walk_in() {
+    if @walk_in.take() is some(id) { @sheet.mark(LearnerId(id), true) }
+  }
+
+  fn save() {
+    store.change("Attendance saved.", (edit book) => book.record(session.id, @sheet, store.now))
+  }
+
+  <form class="card sheet" on.submit={save()}>
+    <h2>
+      "Attendance " if session.attendance is not none { <span class="badge success">"Taken"</span> }
+    </h2>
+    <UnitPicker
+      id="taught"
+      label="Units actually taught"
+      hint="These are what’s credited, whatever was planned."
+      among={store.book.course.units}
+      chosen={edit @sheet.taught}
+    />
+    <fieldset>
+      <legend>"Who was there"</legend>
+      <div class="roll">
+        for learner in @learners if @sheet.lists(learner.id) {
+          <RollCall
+            session={session}
+            learner={learner}
+            is_present={@sheet.present.has(learner.id)}
+            on.mark={@sheet.mark(learner.id, value)}
+          />
+        }
+      </div>
+    </fieldset>
+    if not @others.is_empty() {
+      <select
+        aria-label="Add someone else who came"
+        value={edit @walk_in}
+        on.change={add_walk_in()}
+      >
+        <option value="">"Add someone else who came…"</option>
+        for learner in @others {
+          <option value="{Int(learner.id)}">{learner.profile.name}</option>
+        }
+      </select>
+    }
+    <p class="outcome" role="status">
+      if @sheet.taught.is_empty() or @sheet.present.is_empty() {
+        "Nobody is credited with anything."
+      } else {
+        "Credit for {@sheet.present.size.with_noun("learner", "learners")}: "
+        <strong lang="fr">{words.unit_titles(store.book, @sheet.taught)}</strong>
+      }
+    </p>
+    <footer>
+      if session.attendance is not none {
+        <button type="button" class="ghost" on.click={clear(session)}>"Clear attendance"</button>
+      }
+      <button class="primary" disabled={session.attendance == @sheet}>"Save attendance"</button>
+    </footer>
+  </form>
+}
+
+action clear(session: Session) {
+  skip if running
+
+  detail = "This takes back the units that the session credited."
+  if await dialog.confirm(
+    "Clear this attendance?",
+    detail: detail,
+    accept: "Clear it",
+    is_destructive: true,
+  ) {
+    store.change("Attendance cleared.", (edit book) => book.clear_attendance(session.id))
+  }
+}
+
+view RollCall(session: Session, learner: Learner, is_present: Bool, on.mark: Bool) {
+  <label class.absent={not is_present}>
+    <input
+      type="checkbox"
+      aria-label={learner.profile.name}
+      checked={is_present}
+      on.change={on.mark(checked)}
+    />
+    <span>
+      {learner.profile.name}
+      if not session.has_member(learner) { " " <span class="badge">"Guest"</span> }
+    </span>
+  </label>
+}

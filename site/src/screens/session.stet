@@ -1,0 +1,88 @@
+// One session: who's expected, and once it has started, its attendance.
+import avatar { Avatar }
+import icons { Icon }
+import time
+import ../bookings
+import ../forms/attendance { AttendanceSheet }
+import ../parts/layout { Layout, Missing }
+import ../rules/agenda { free_places }
+import ../rules/outlook { Outlook }
+import ../rules/sessions { Session, SessionId }
+import ../store
+import ../words
+
+pub view SessionScreen(id: Int) at "/timetable/{id}" in Layout {
+  if store.book.sessions.get(SessionId(id)) is some(session) {
+    <Heading session={session}/>
+    if session.is_upcoming(store.now) {
+      <Roster session={session}/>
+    } else {
+      // The key starts the sheet afresh when Undo or another tab changes what's saved.
+      <AttendanceSheet key={session.attendance} session={session}/>
+    }
+  } else {
+    <Missing what="session"/>
+  }
+}
+
+view Heading(session: Session) {
+  lesson = session.lesson
+  name = "{words.host_name(store.book, session)}, {words.when(lesson.slot)}"
+
+  <title>"{name} · French Catch-Up Book"</title>
+  <a class="row back" href="/timetable?week={time.Date.from_day_number(lesson.slot.day)}">
+    <Icon name={icons.arrow_left}/>
+    "Back to the week"
+  </a>
+  <header>
+    <hgroup>
+      <h1>{name}</h1>
+      <p>
+        if lesson.room != "" { "{lesson.room} · " }
+        "Planned: {words.unit_titles(store.book, lesson.planned)}"
+      </p>
+    </hgroup>
+  </header>
+}
+
+view Roster(session: Session) {
+  expected = store.outlooks.filter(outlook => session.expects(outlook.agenda.learner))
+
+  <div class="card stack roster">
+    <hgroup>
+      <h2>"{expected.size} expected, {words.places(free_places(store.book, session))}"</h2>
+      <p>"Attendance can be taken once the session has started."</p>
+    </hgroup>
+    <ul class="list">
+      for outlook in expected key outlook.agenda.learner.id {
+        <Seat session={session} outlook={outlook}/>
+      }
+    </ul>
+  </div>
+}
+
+view Seat(session: Session, outlook: Outlook) {
+  learner = outlook.agenda.learner
+
+  <li>
+    <Avatar name={learner.profile.name}/>
+    <div>
+      <a href="/learners/{Int(learner.id)}">{learner.profile.name}</a>
+      if session.guests.has(learner.id) {
+        <small>"Guest from {words.group_name(store.book, learner.group)}"</small>
+      }
+    </div>
+    if not learner.profile.availability.allows(session.lesson.slot) {
+      <span class="badge warning">"Can’t come"</span>
+    }
+    if session.guests.has(learner.id) {
+      <button
+        class="small ghost"
+        aria-label="Cancel booking for {learner.profile.name}"
+        on.click={bookings.cancel(session.id, learner.id)}
+      >
+        "Cancel booking"
+      </button>
+    }
+  </li>
+}

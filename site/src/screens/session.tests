@@ -1,0 +1,63 @@
+import test_tabs { BrowserTab, css, open_tab, wait }
+import ./steps { go_to_learner }
+
+with test_tabs
+
+// Cèdre's lesson last Friday was planned for unit 7.
+fn open_sheet() -> BrowserTab {
+  tab = open_tab("/")
+  tab.click("Take attendance")
+  tab
+}
+
+fn completed_by(tab: BrowserTab, name: Str) -> Text {
+  go_to_learner(tab, name)
+  tab.texts(css(".strip .mark-completed")).join(" ")
+}
+
+test "those who came get what was taught, and nobody gets what was only planned" {
+  tab = open_sheet()
+  tab.click(css(".chip-remove"))
+  expect tab.is_visible("Nobody is credited with anything.")
+  tab.type("Units actually taught", "courriel")
+  tab.click(css("[role=option]"))
+  tab.click("Sofia Costa")
+  tab.type("Add someone else who came", "Rosa Mendoza")
+  expect tab.texts(css(".outcome")) == ["Credit for 4 learners: 9. Écrire un courriel"]
+  tab.click("Save attendance")
+  expect tab.is_disabled("Save attendance")
+  expect completed_by(tab, "Tuan Pham") == "1 2 3 4 5 6 9"
+  expect completed_by(tab, "Rosa Mendoza") == "1 2 3 9"
+  expect completed_by(tab, "Sofia Costa") == "1 2 3 4 5"
+}
+
+test "attendance can be corrected, undone and cleared" {
+  tab = open_sheet()
+  tab.click("Save attendance")
+  tab.click("Tuan Pham")
+  tab.click("Save attendance")
+  tab.click("Undo")
+  expect tab.is_checked("Tuan Pham")
+  tab.click("Clear attendance")
+  tab.click("Clear it")
+  expect completed_by(tab, "Tuan Pham") == "1 2 3 4 5 6"
+}
+
+test "a guest is on the roster, and attending fills her gap" {
+  tab = open_tab("/")
+  tab.click("Book 1 place for Sofia Costa")
+  tab.click(css(".learner:last-child .remedy a"))
+  expect tab.is_visible("5 expected, 2 free places") and tab.is_visible("Guest from Cèdre")
+  expect not tab.is_visible("Save attendance")
+  wait(241m)
+  tab.click("Save attendance")
+  expect completed_by(tab, "Sofia Costa") == "1 2 3 4 5 6"
+  expect tab.count(css(".gap")) == 0
+}
+
+test "leaving a half-filled sheet asks first" {
+  tab = open_sheet()
+  tab.click("Tuan Pham")
+  tab.click("Learners")
+  expect tab.browser_messages().any(it => it.contains("Leave without saving the attendance?"))
+}
