@@ -76,3 +76,5 @@ main.flow > section { border-top: 0; padding-top: 0 }
 .stack:empty { display: none }
 
 .field { display: grid; gap: 0.4rem }
+.fields { display: grid; grid-template-columns: repeat(auto-fit, minmax(8.5rem, 1fr)); gap: 0.75rem; align-items: end }
+.form-dialog { width: min(36rem, 100vw - 1.5rem); max-width: none }

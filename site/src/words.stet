@@ -57,12 +57,15 @@ pub fn obstacle(book: Book, found: Obstacle) -> Text {
   }
 }
 
-pub table refusal(reason: Refusal) -> Str {
-  :gone             => "That’s no longer possible, because the book has changed or the session has started."
-  :group_full       => "That group has no free place."
-  :too_few_places   => "The group has more members than that."
-  :not_started      => "Attendance can’t be taken before the session starts."
-  :already_recorded => "That session’s attendance has been taken. Clear it first."
+pub fn refusal(reason: Refusal) -> Text {
+  match reason {
+    :gone => "That’s no longer possible, because the book has changed or the session has started."
+    :group_full => "That group has no free place."
+    :too_few_places => "The group has more members than that."
+    :not_started => "Attendance can’t be taken before the session starts."
+    :already_recorded => "That session’s attendance has been taken. Clear it first."
+    :double_booked(slot) => "That group already has a lesson on {when(slot)}."
+  }
 }
 
 pub fn unit_titles(book: Book, units: [UnitId]) -> Text {

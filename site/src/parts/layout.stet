@@ -46,7 +46,7 @@ pub view Layout(children: view()) {
 view Link(section: Str, icon: icons.Drawing, label: Str) {
   is_current = (router.segments().first() else "") == section
 
-  <a href="/{section}" aria-current={if is_current { "page" }}>
+  <a href={if section == "" { "/" } else { "/{section}" }} aria-current={if is_current { "page" }}>
     <Icon name={icon}/>{label}
   </a>
 }

@@ -1,11 +1,17 @@
 // The register itself. Completed units aren't stored, but are read from the attendance.
 import json { Json }
-import ./calendar { Instant }
+import ./calendar { Instant, Slot }
 import ./course { Course, Unit, UnitId }
 import ./people { Group, GroupId, Learner, LearnerId, Move, Places, Profile }
 import ./sessions { Attendance, Lesson, Session, SessionId }
 
-pub type Refusal = gone | group_full | too_few_places | not_started | already_recorded
+pub type Refusal =
+  | gone
+  | group_full
+  | too_few_places
+  | not_started
+  | already_recorded
+  | double_booked(Slot)
 
 pub type Book {
   pub readonly course: Course = Course.empty(),
@@ -33,6 +39,14 @@ pub fn Book.has_completed(self, learner: LearnerId, unit: UnitId) -> Bool {
 
   if @learners.get(learner) is some(found) and found.profile.exempt.has(unit) { return true }
   @sessions.any((_, session) => session.credits(learner, unit))
+}
+
+spec fn same_credits(after: Book, before: Book) -> Bool {
+  every learner: LearnerId {
+    every unit: UnitId {
+      after.has_completed(learner, unit) == before.has_completed(learner, unit)
+    }
+  }
 }
 
 pub fn Book.member_count(self, group: GroupId) -> Int {
@@ -119,6 +133,25 @@ pub fn Book.schedule(edit self, take lesson: Lesson) -> ignorable SessionId {
   id
 }
 
+fn Book.check_unrecorded(self, id: SessionId) {
+  session = @sessions.get(id) else fail Refusal.gone
+  if session.attendance is not none { fail Refusal.already_recorded }
+}
+
+pub fn Book.reschedule(edit self, id: SessionId, take lesson: Lesson) {
+  claim same_credits(self, old self)
+
+  @check_unrecorded(id)
+  @sessions[id].lesson = lesson
+}
+
+pub fn Book.remove_session(edit self, id: SessionId) {
+  claim same_credits(self, old self)
+
+  @check_unrecorded(id)
+  @sessions.swap_remove(id)
+}
+
 // Takes a session's attendance, or corrects it.
 pub fn Book.record(edit self, id: SessionId, attendance: Attendance, now: Instant) {
   claim succeeds == ((old @sessions).get(id) is some(session) and session.starts_at() <= now)
@@ -163,12 +196,7 @@ pub fn Book.clear_attendance(edit self, id: SessionId) {
 
 pub fn Book.transfer(edit self, id: LearnerId, group: GroupId, now: Instant) {
   // Changing groups never erases a completed unit, or invents one, for anybody.
-  claim every learner: LearnerId {
-    every unit: UnitId {
-      @has_completed(learner, unit) == (old self).has_completed(learner, unit)
-    }
-  }
-
+  claim same_credits(self, old self)
   claim succeeds
     == ((old @learners).has(id)
       and (old @groups).get(group) is some(joined)

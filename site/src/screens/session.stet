@@ -1,9 +1,12 @@
 // One session: who's expected, and once it has started, its attendance.
 import avatar { Avatar }
 import icons { Icon }
+import router
 import time
+import widgets/dialog
 import ../bookings
 import ../forms/attendance { AttendanceSheet }
+import ../forms/session_form { SessionForm }
 import ../parts/layout { Layout, Missing }
 import ../rules/agenda { free_places }
 import ../rules/outlook { Outlook }
@@ -13,7 +16,7 @@ import ../words
 
 pub view SessionScreen(id: Int) at "/timetable/{id}" in Layout {
   if store.book.sessions.get(SessionId(id)) is some(session) {
-    <Heading session={session}/>
+    <Heading key={session.id} session={session}/>
     if session.is_upcoming(store.now) {
       <Roster session={session}/>
     } else {
@@ -25,7 +28,27 @@ pub view SessionScreen(id: Int) at "/timetable/{id}" in Layout {
   }
 }
 
+action delete(session: Session) {
+  skip if running
+
+  detail = if session.guests.is_empty() { "" } else { "Its guests will lose their bookings." }
+  if not await dialog.confirm(
+    "Delete this session?",
+    detail: detail,
+    accept: "Delete it",
+    is_destructive: true,
+  ) {
+    return
+  }
+
+  if store.change("The session was deleted.", (edit book) => book.remove_session(session.id)) {
+    router.push("/timetable?week={time.Date.from_day_number(session.lesson.slot.day)}")
+  }
+}
+
 view Heading(session: Session) {
+  var is_editing = false
+
   lesson = session.lesson
   name = "{words.host_name(store.book, session)}, {words.when(lesson.slot)}"
 
@@ -42,7 +65,14 @@ view Heading(session: Session) {
         "Planned: {words.unit_titles(store.book, lesson.planned)}"
       </p>
     </hgroup>
+    if session.attendance is none {
+      <button on.click={@is_editing = true}>"Edit"</button>
+      <button class="ghost" on.click={delete(session)}>"Delete"</button>
+    }
   </header>
+  if @is_editing {
+    <SessionForm day={lesson.slot.day} session={session} on.close={@is_editing = false}/>
+  }
 }
 
 view Roster(session: Session) {

@@ -61,3 +61,20 @@ test "leaving a half-filled sheet asks first" {
   tab.click("Learners")
   expect tab.browser_messages().any(it => it.contains("Leave without saving the attendance?"))
 }
+
+test "moving a session off a guest's shift flags her booking, and deleting it reopens her gap" {
+  tab = open_tab("/")
+  tab.click("Book 1 place for Sofia Costa")
+  tab.click(css(".learner:last-child .remedy a"))
+  tab.click("Edit")
+  tab.type("Ends", "15:30")
+  tab.click("Save")
+  expect tab.count(css(".roster .badge", text: "Can’t come")) == 1
+  tab.click("Catch-up")
+  expect tab.has_text(css(".stale"), "Bouleau, Mon Mar 1, 13:00–15:30. Doesn’t fit their shifts.")
+  tab.click(css(".stale a"))
+  tab.click("Delete")
+  tab.click("Delete it")
+  go_to_learner(tab, "Sofia Costa")
+  expect tab.is_visible("No session fits in time") and tab.count(css(".stale")) == 0
+}

@@ -1,6 +1,7 @@
 // One week's sessions, day by day.
 import icons { Icon }
 import time
+import ../forms/session_form { SessionForm }
 import ../parts/layout { Layout }
 import ../parts/marks { HostBadge }
 import ../rules/agenda { free_places }
@@ -10,6 +11,7 @@ import ../store
 import ../words
 
 pub view Timetable(edit week: time.Date? = none) at "/timetable" in Layout {
+  var is_adding = false
   live monday = monday_of(@week?.day_number() else store.today)
   live days = List.filled_by(7, index => @monday + index).filter_map(day => Day.of(day))
 
@@ -32,7 +34,17 @@ pub view Timetable(edit week: time.Date? = none) at "/timetable" in Layout {
         <Icon name={icons.chevron_right}/>
       </button>
     </div>
+    <button class="primary" on.click={@is_adding = true}>
+      <Icon name={icons.plus}/>"Add sessions"
+    </button>
   </header>
+  if @is_adding {
+    <SessionForm
+      day={if @days.has(store.today) { store.today } else { @days[0] }}
+      on.close={@is_adding = false}
+      on.schedule={@week = value}
+    />
+  }
   <div class="week">
     for day in @days { <DayColumn day={day}/> }
   </div>

@@ -24,3 +24,32 @@ test "a past week shows what was taught, and what had been planned instead" {
   tab.click("This week")
   expect tab.is_visible("Week of Mon Mar 1, 2027")
 }
+
+test "a run of lessons goes on through the course on the chosen days" {
+  tab = open_tab("/timetable")
+  tab.click("Add sessions")
+  tab.type("Date", "2027-06-01")
+  tab.type("Units planned", "signaler")
+  tab.click(css("[role=option]"))
+  for day in ["Sat", "Tue"] { tab.click(day) }
+  expect tab.is_visible("3 sessions, ending on Tue Jun 8.")
+  tab.click("Save")
+  expect tab.texts(css(".day:has(.session) h2")) == ["Tue Jun 1", "Sat Jun 5"]
+  expect tab.texts(css(".session strong")) == ["10. Signaler un problème", "11. Servir un client"]
+}
+
+test "a lesson can't end before it starts, or overlap another of its group" {
+  tab = open_tab("/timetable")
+  tab.click("Add sessions")
+  tab.type("Date", "2027-03-02")
+  tab.type("Starts", "11:00")
+  tab.click("Save")
+  expect tab.is_visible("The session has to end after it starts.")
+  tab.type("Starts", "10:30")
+  tab.click("Save")
+  expect tab.is_visible("That group already has a lesson on Tue Mar 2, 10:00–11:00.")
+  tab.type("Group", "None: an extra session")
+  tab.type("Places", "4")
+  tab.click("Save")
+  expect tab.texts(css(".day:nth-child(2) .state")) == ["1 free place", "4 free places"]
+}

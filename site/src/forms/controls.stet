@@ -1,0 +1,40 @@
+// What the forms have in common.
+import time
+import widgets/dialog
+import ../rules/calendar { Minute, Weekday }
+import ../words
+
+// A click outside doesn't close it, so a slip can't lose what has been typed.
+pub view FormDialog(title: Str, problem: Str?, children: view(), on.save, on.close) {
+  <dialog.AlertDialog class="form-dialog" aria-label={title} on.close={on.close()}>
+    <form on.submit={on.save()}>
+      <h2>{title}</h2>
+      children()
+      if problem is some(message) { <p class="alert danger" role="alert">{message}</p> }
+      <footer>
+        <button type="button" on.click={on.close()}>"Cancel"</button>
+        <button class="primary">"Save"</button>
+      </footer>
+    </form>
+  </dialog.AlertDialog>
+}
+
+pub view WeekdayPicker(label: Str, edit days: List<Weekday>) {
+  fn toggle(day: Weekday) {
+    if @days.has(day) { @days.retain(other => other != day) } else { @days.push(day) }
+  }
+
+  <div class="weekdays" role="group" aria-label={label}>
+    for day in 1..=7 {
+      <button type="button" class="small" aria-pressed={@days.has(day)} on.click={toggle(day)}>
+        {words.weekday_name(day)}
+      </button>
+    }
+  </div>
+}
+
+pub fn time_of(minute: Minute) -> time.TimeOfDay {
+  time.TimeOfDay.from_ms_since_midnight(minute * 60_000)
+}
+
+pub fn minute_of(entered: time.TimeOfDay) -> Minute { entered.hour * 60 + entered.minute }

@@ -1,0 +1,147 @@
+// Adds a session or a whole run of them, or edits one.
+import time
+import ../rules/calendar { Day, Slot, Weekday }
+import ../rules/course { UnitId }
+import ../rules/people { GroupId, Places }
+import ../rules/scheduling { add_lessons, change_lesson, series }
+import ../rules/sessions { Host, Lesson, Session }
+import ../store
+import ../words
+import ./controls { FormDialog, WeekdayPicker, minute_of, time_of }
+import ./unit_picker { UnitPicker }
+
+data Draft {
+  group: Int?,  // It's none for an extra session.
+  places: Places?,
+  date: time.Date?,
+  start: time.TimeOfDay?,
+  end: time.TimeOfDay?,
+  room: Text,
+  planned: List<UnitId>,
+  repeat_on: List<Weekday> = [],
+}
+
+data Mistake { message: Text }
+
+fn draft_of(lesson: Lesson) -> Draft {
+  Draft {
+    group: if lesson.host is :group(id) { Int(id) } else { none },
+    places: if lesson.host is :extra(places) { places } else { 6 },
+    date: time.Date.from_day_number(lesson.slot.day),
+    start: time_of(lesson.slot.start),
+    end: time_of(lesson.slot.end),
+    room: lesson.room,
+    planned: lesson.planned,
+  }
+}
+
+fn Draft.lesson(self) -> Lesson {
+  (some(date), some(from), some(to)) = (@date, @start, @end)
+    else fail Mistake { message: "Give the date and both times." }
+  (start, end) = (minute_of(from), minute_of(to))
+  if end <= start {
+    fail Mistake { message: "The session has to end after it starts." }
+  }
+
+  host: Host = if @group is some(id) {
+    :group(GroupId(id))
+  } else {
+    :extra(@places else fail Mistake { message: "Give the number of places." })
+  }
+
+  Lesson {
+    host,
+    slot: Slot { day: date.day_number(), start, end },
+    room: @room.trim(),
+    planned: @planned,
+  }
+}
+
+fn blank_lesson(day: Day) -> Lesson {
+  host = store.book.groups.keys().first().map(id => Host.group(id)) else :extra(6)
+  Lesson { host, slot: Slot { day, start: 10 * 60, end: 11 * 60 }, planned: [] }
+}
+
+pub view SessionForm(day: Day, session: Session? = none, on.close, on.schedule: time.Date?) {
+  var draft = draft_of(session?.lesson else blank_lesson(day))
+  var problem: Text? = none
+
+  fn save() {
+    @problem = none
+    lesson = @draft.lesson() catch mistake {
+      @problem = mistake.message
+      return
+    }
+
+    if session is some(existing) {
+      if not store.change(
+        "Session saved.",
+        (edit book) => change_lesson(edit book, existing.id, lesson),
+      ) {
+        return
+      }
+    } else {
+      lessons = series(store.book.course, lesson, @draft.repeat_on)
+      done = "{lessons.size.with_noun("session", "sessions")} added."
+      if not store.change(done, (edit book) => add_lessons(edit book, lessons)) { return }
+      on.schedule(@draft.date)
+    }
+
+    on.close()
+  }
+
+  <FormDialog
+    title={if session is none { "New sessions" } else { "Edit session" }}
+    problem={@problem}
+    on.save={save()}
+    on.close={on.close()}
+  >
+    <div class="fields">
+      <label>
+        "Group"
+        <select disabled={session is not none} value={edit @draft.group}>
+          for id, group in store.book.groups { <option value="{Int(id)}">{group.name}</option> }
+          <option value="">"None: an extra session"</option>
+        </select>
+      </label>
+      if @draft.group is none {
+        <label>"Places" <input inputmode="numeric" value={edit @draft.places}/></label>
+      }
+      <label>"Room" <input value={edit @draft.room}/></label>
+    </div>
+    <div class="fields">
+      <label>
+        "Date" <input type="date" min="2000-01-01" max="9999-01-01" value={edit @draft.date}/>
+      </label>
+      <label>"Starts" <input type="time" value={edit @draft.start}/></label>
+      <label>"Ends" <input type="time" value={edit @draft.end}/></label>
+    </div>
+    <UnitPicker
+      id="planned"
+      label="Units planned"
+      hint="Leave it empty for a review or a conversation hour."
+      among={store.book.course.units}
+      chosen={edit @draft.planned}
+    />
+    if session is none {
+      <fieldset class="field">
+        <legend>"Then go on through the course, a unit a lesson, every"</legend>
+        <WeekdayPicker label="Days to repeat on" days={edit @draft.repeat_on}/>
+        <SeriesPreview draft={@draft}/>
+      </fieldset>
+    }
+  </FormDialog>
+}
+
+view SeriesPreview(draft: Draft) {
+  first = draft.lesson() catch _ { return }
+  lessons = series(store.book.course, first, draft.repeat_on)
+
+  <small class="muted preview">
+    if lessons is [_, .., last] {
+      "{lessons.size} sessions, ending on {words.date(last.slot.day)}."
+    } else {
+      "Just this one session."
+    }
+  </small>
+}
