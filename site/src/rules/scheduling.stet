@@ -1,8 +1,8 @@
-// Puts a group's lessons in the timetable.
+// Puts a group's lessons in the timetable, and keeps their plans in step with its real pace.
 import ./book { Book, Refusal }
 import ./calendar { Day, Slot, Weekday, weekday }
-import ./course { Course }
-import ./sessions { Lesson, SessionId }
+import ./course { Course, UnitId }
+import ./sessions { Lesson, Session, SessionId }
 
 // The first lesson, and then one for each later unit of the course, on these days of the week.
 pub fn series(course: Course, first: Lesson, weekdays: [Weekday]) -> List<Lesson> {
@@ -41,4 +41,36 @@ pub fn add_lessons(edit book: Book, lessons: [Lesson]) {
 pub fn change_lesson(edit book: Book, id: SessionId, lesson: Lesson) {
   check_group_is_free(book, lesson, id)
   book.reschedule(id, lesson)
+}
+
+// The units that a group's lesson didn't get to, and that none of its other lessons has either.
+pub fn left_out(book: Book, session: Session) -> List<UnitId> {
+  :group(group) = session.lesson.host else return []
+  session.lesson.planned.filter(
+    unit => not book.sessions.any((_, other) => other.is_of(group) and other.units().has(unit))
+  )
+}
+
+// The group's lessons after this one whose plans can still change.
+pub fn lessons_after(book: Book, session: Session) -> List<Session> {
+  book.sessions_where(
+    other => other.lesson.host == session.lesson.host
+      and other.attendance is none
+      and session.starts_at() < other.starts_at()
+  )
+}
+
+// Gives what a lesson left out to the group's next one, whose plan goes to the one after, and so
+// on. The last lesson keeps its own plan as well, so that no unit drops off the end.
+pub fn push_back(edit book: Book, id: SessionId) {
+  session = copy book.sessions.get(id) else fail Refusal.gone
+  later = lessons_after(book, session)
+  var carried = left_out(book, session)
+  for index, next in later {
+    if carried.is_empty() { return }
+    displaced = next.lesson.planned.filter(unit => not session.units().has(unit))
+    planned = if index + 1 < later.size { carried } else { Set.of(carried + displaced).keys() }
+    book.reschedule(next.id, Lesson { ..next.lesson, planned })
+    carried = displaced
+  }
 }

@@ -10,6 +10,7 @@ import ../forms/session_form { SessionForm }
 import ../parts/layout { Layout, Missing }
 import ../rules/agenda { free_places }
 import ../rules/outlook { Outlook }
+import ../rules/scheduling { left_out, lessons_after, push_back }
 import ../rules/sessions { Session, SessionId }
 import ../store
 import ../words
@@ -20,6 +21,8 @@ pub view SessionScreen(id: Int) at "/timetable/{id}" in Layout {
     if session.is_upcoming(store.now) {
       <Roster session={session}/>
     } else {
+      <LeftOut session={session}/>
+
       // The key starts the sheet afresh when Undo or another tab changes what's saved.
       <AttendanceSheet key={session.attendance} session={session}/>
     }
@@ -73,6 +76,30 @@ view Heading(session: Session) {
   if @is_editing {
     <SessionForm day={lesson.slot.day} session={session} on.close={@is_editing = false}/>
   }
+}
+
+view LeftOut(session: Session) {
+  fn push_plans_back() {
+    store.change(
+      "The group’s plans were moved back.",
+      (edit book) => push_back(edit book, session.id),
+    )
+  }
+
+  units = left_out(store.book, session)
+
+  if units.is_empty() { return }
+  <div class="notice waiting">
+    <p>
+      <strong>"Planned but not taught: {words.unit_titles(store.book, units)}. "</strong>
+      "No other lesson of this group has it."
+    </p>
+    if not lessons_after(store.book, session).is_empty() {
+      <button class="small" on.click={push_plans_back()}>
+        "Teach it next, and push the rest back"
+      </button>
+    }
+  </div>
 }
 
 view Roster(session: Session) {

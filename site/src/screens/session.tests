@@ -78,3 +78,14 @@ test "moving a session off a guest's shift flags her booking, and deleting it re
   go_to_learner(tab, "Sofia Costa")
   expect tab.is_visible("No session fits in time") and tab.count(css(".stale")) == 0
 }
+
+test "a unit that wasn't taught can be moved to the group's next lesson" {
+  tab = open_sheet()
+  tab.click(css(".chip-remove"))
+  tab.click("Save attendance")
+  tab.click("Teach it next, and push the rest back")
+  expect tab.count(css(".waiting")) == 0
+  tab.click("Timetable")
+  expect tab.texts(css(".session:has(.hue-2) strong"))
+    == ["7. Au téléphone", "8. Demander un congé"]
+}

@@ -1,0 +1,26 @@
+import ./fixtures { birch, maple, now, plan, small_book, units }
+import ./sessions { Attendance }
+
+// Maple's lessons were planned for units 1, 2, 3 and 4, and the first taught something else.
+// Returns the plans of the other three, and then that of a lesson of Birch's.
+fn plans_after(taught: [Int], times: Int = 1) -> List<List<UnitId>> {
+  var book = small_book()
+  first = plan(edit book, maple, -1, 10, [1])
+  for day in 1..=3 { plan(edit book, maple, day, 10, [day + 1]) }
+  plan(edit book, birch, 4, 10, [1])
+  book.record(first, Attendance { taught: units(taught), present: [] }, now)
+  for _ in 0..times { push_back(edit book, first) }
+  book.upcoming(now).map(session => copy session.lesson.planned)
+}
+
+test "a slow lesson pushes its own group's plans back once, and loses no unit" {
+  expect plans_after([], times: each(1, 2)) == [units([1]), units([2]), units([3, 4]), units([1])]
+}
+
+test "teaching the next unit early only swaps the two" {
+  expect plans_after([2]) == [units([1]), units([3]), units([4]), units([1])]
+}
+
+test "a lesson that went as planned moves nothing" {
+  expect plans_after([1]) == [units([2]), units([3]), units([4]), units([1])]
+}
