@@ -4,6 +4,11 @@ import widgets/dialog
 import ../rules/calendar { Minute, Weekday }
 import ../words
 
+// Something wrong with what was typed, in words for the person who typed it.
+pub data Mistake { message: Text }
+
+pub fn Mistake.new(message: Str) -> Mistake { Mistake { message } }
+
 // A click outside doesn't close it, so a slip can't lose what has been typed.
 pub view FormDialog(title: Str, problem: Str?, children: view(), on.save, on.close) {
   <dialog.AlertDialog class="form-dialog" aria-label={title} on.close={on.close()}>

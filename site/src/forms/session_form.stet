@@ -7,7 +7,7 @@ import ../rules/scheduling { add_lessons, change_lesson, series }
 import ../rules/sessions { Host, Lesson, Session }
 import ../store
 import ../words
-import ./controls { FormDialog, WeekdayPicker, minute_of, time_of }
+import ./controls { FormDialog, Mistake, WeekdayPicker, minute_of, time_of }
 import ./unit_picker { UnitPicker }
 
 data Draft {
@@ -20,8 +20,6 @@ data Draft {
   planned: List<UnitId>,
   repeat_on: List<Weekday> = [],
 }
-
-data Mistake { message: Text }
 
 fn draft_of(lesson: Lesson) -> Draft {
   Draft {
@@ -36,17 +34,15 @@ fn draft_of(lesson: Lesson) -> Draft {
 }
 
 fn Draft.lesson(self) -> Lesson {
-  (some(date), some(from), some(to)) = (@date, @start, @end)
-    else fail Mistake { message: "Give the date and both times." }
+  (some(date), some(from), some(to)) =
+    (@date, @start, @end) else fail Mistake("Give the date and both times.")
   (start, end) = (minute_of(from), minute_of(to))
-  if end <= start {
-    fail Mistake { message: "The session has to end after it starts." }
-  }
+  if end <= start { fail Mistake("The session has to end after it starts.") }
 
   host: Host = if @group is some(id) {
     :group(GroupId(id))
   } else {
-    :extra(@places else fail Mistake { message: "Give the number of places." })
+    :extra(@places else fail Mistake("Give the number of places."))
   }
 
   Lesson {

@@ -126,6 +126,15 @@ pub fn Book.set_profile(edit self, id: LearnerId, take profile: Profile) {
   @learners[id].profile = profile
 }
 
+// Their attendance and their bookings go with them.
+pub fn Book.remove_learner(edit self, id: LearnerId) {
+  if @learners.swap_remove(id) is none { fail Refusal.gone }
+  for _, edit session in @sessions {
+    session.guests.retain(guest => guest != id)
+    if edit session.attendance is some(attendance) { attendance.forget(id) }
+  }
+}
+
 pub fn Book.schedule(edit self, take lesson: Lesson) -> ignorable SessionId {
   if lesson.host is :group(group) and not @groups.has(group) { fail Refusal.gone }
   id = SessionId(@new_id())

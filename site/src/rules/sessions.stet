@@ -20,10 +20,14 @@ pub fn Attendance.lists(self, learner: LearnerId) -> Bool {
   @present.has(learner) or @absent.has(learner)
 }
 
-// The lists are kept in order, so that marking someone and changing that back leaves them equal.
-pub fn Attendance.mark(edit self, learner: LearnerId, is_present: Bool) {
+pub fn Attendance.forget(edit self, learner: LearnerId) {
   @present.retain(other => other != learner)
   @absent.retain(other => other != learner)
+}
+
+// The lists are kept in order, so that marking someone and changing that back leaves them equal.
+pub fn Attendance.mark(edit self, learner: LearnerId, is_present: Bool) {
+  @forget(learner)
   edit list = if is_present { @present } else { @absent }
   list.push(learner)
   list.sort_by(id => Int(id))

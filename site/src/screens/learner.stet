@@ -1,7 +1,10 @@
 // One learner: their gaps, every session that could fill each, and their history.
 import icons { Icon }
+import router
+import widgets/dialog
 import widgets/toasts
 import ../bookings
+import ../forms/learner_form { LearnerForm }
 import ../parts/advice { GapLine, ProposalCard, SessionLink, StaleBookings }
 import ../parts/comparison { Comparison }
 import ../parts/layout { Layout, Missing }
@@ -11,7 +14,7 @@ import ../rules/book { Book }
 import ../rules/calendar { Instant }
 import ../rules/gaps { Cause, Gap }
 import ../rules/outlook { Outlook }
-import ../rules/people { LearnerId }
+import ../rules/people { Learner, LearnerId }
 import ../rules/sessions { Session }
 import ../rules/shifts { Availability }
 import ../store
@@ -54,7 +57,26 @@ fn invitation(book: Book, outlook: Outlook, now: Instant) -> Text? {
   "Bonjour {learner.profile.name}! Here are your French make-ups:\n{lines.join("\n")}"
 }
 
+action remove(learner: Learner) {
+  skip if running
+
+  name = learner.profile.name
+  detail = "Their attendance and their bookings go too."
+  is_sure = await dialog.confirm(
+    "Remove {name}?",
+    detail: detail,
+    accept: "Remove them",
+    is_destructive: true,
+  )
+  if is_sure
+      and store.change("{name} was removed.", (edit book) => book.remove_learner(learner.id)) {
+    router.push("/learners")
+  }
+}
+
 view Heading(outlook: Outlook) {
+  var is_editing = false
+
   action copy_message(message: Text) {
     skip if running
 
@@ -74,6 +96,8 @@ view Heading(outlook: Outlook) {
         " {outlook.agenda.completed.size} of {store.book.course.units.size.with_noun("unit", "units")} completed"
       </p>
     </hgroup>
+    <button class="ghost" on.click={remove(learner)}>"Remove"</button>
+    <button on.click={@is_editing = true}>"Edit"</button>
     if invitation(store.book, outlook, store.now) is some(message) {
       <button on.click={copy_message(message)}>
         <Icon name={icons.copy_icon}/>"Copy invitation"
@@ -85,6 +109,9 @@ view Heading(outlook: Outlook) {
       </button>
     }
   </header>
+  if @is_editing {
+    <LearnerForm key={learner.id} learner={learner} on.close={@is_editing = false}/>
+  }
 }
 
 table explain(cause: Cause) -> Str {

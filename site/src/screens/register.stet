@@ -1,6 +1,8 @@
 // Every learner against every unit.
 import fields
+import icons { Icon }
 import extra/data_table { DataTable }
+import ../forms/learner_form { LearnerForm }
 import ../parts/layout { Layout }
 import ../parts/marks { GroupBadge, Legend, Strip }
 import ../rules/book { Book }
@@ -25,6 +27,7 @@ fn row_for(book: Book, outlook: Outlook) -> Row {
 }
 
 pub view Register() at "/learners" in Layout {
+  var is_adding = false
   live columns = [
     data_table.column("name", "Learner"),
     data_table.column("team", "Team", filter: true),
@@ -41,7 +44,15 @@ pub view Register() at "/learners" in Layout {
     <hgroup>
       <h1>"Learners"</h1><p>"The units that each person has really had, in any group."</p>
     </hgroup>
+    if store.book.groups.is_empty() {
+      <a class="button" href="/groups">"Add a group first"</a>
+    } else {
+      <button class="primary" on.click={@is_adding = true}>
+        <Icon name={icons.plus}/>"Add a learner"
+      </button>
+    }
   </header>
+  if @is_adding { <LearnerForm on.close={@is_adding = false}/> }
   <Legend/>
   <DataTable table={@table} label="Learners" empty="Nobody is enrolled yet.">
     view cell(row, field) {
