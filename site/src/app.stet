@@ -2,6 +2,7 @@
 // missed. Each screen declares its own address.
 import ./parts/layout { Layout, Missing }
 import ./screens/catch_up
+import ./screens/groups
 import ./screens/learner
 import ./screens/register
 import ./screens/session

@@ -62,6 +62,7 @@ pub fn refusal(reason: Refusal) -> Text {
     :gone => "That’s no longer possible, because the book has changed or the session has started."
     :group_full => "That group has no free place."
     :too_few_places => "The group has more members than that."
+    :group_in_use => "That group has members, or lessons whose attendance has been taken."
     :not_started => "Attendance can’t be taken before the session starts."
     :already_recorded => "That session’s attendance has been taken. Clear it first."
     :double_booked(slot) => "That group already has a lesson on {when(slot)}."

@@ -14,6 +14,7 @@ pub view Layout(children: view()) {
         <Link section="" icon={icons.sparkles} label="Catch-up"/>
         <Link section="timetable" icon={icons.calendar_days} label="Timetable"/>
         <Link section="learners" icon={icons.user_round} label="Learners"/>
+        <Link section="groups" icon={icons.users_round} label="Groups"/>
       </nav>
       <div class="row tools">
         <button

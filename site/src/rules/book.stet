@@ -9,6 +9,7 @@ pub type Refusal =
   | gone
   | group_full
   | too_few_places
+  | group_in_use
   | not_started
   | already_recorded
   | double_booked(Slot)
@@ -107,6 +108,19 @@ pub fn Book.save_group(
   saved = id else GroupId(@new_id())
   @groups[saved] = Group { id: saved, name, teacher, places }
   saved
+}
+
+pub fn Book.uses_group(self, id: GroupId) -> Bool {
+  @member_count(id) > 0
+    or @sessions.any((_, session) => session.is_of(id) and session.attendance is not none)
+}
+
+pub fn Book.remove_group(edit self, id: GroupId) {
+  claim same_credits(self, old self)
+
+  if @uses_group(id) { fail Refusal.group_in_use }
+  @groups.retain((other, _) => other != id)
+  @sessions.retain((_, session) => not session.is_of(id))
 }
 
 fn Book.check_room_in(self, id: GroupId) {
