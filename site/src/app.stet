@@ -7,5 +7,6 @@ import ./screens/learner
 import ./screens/register
 import ./screens/session
 import ./screens/timetable
+import ./screens/units
 
 view NotFound() at else in Layout { <Missing what="page"/> }

@@ -63,6 +63,8 @@ pub fn refusal(reason: Refusal) -> Text {
     :group_full => "That group has no free place."
     :too_few_places => "The group has more members than that."
     :group_in_use => "That group has members, or lessons whose attendance has been taken."
+    :unit_in_use => "A session, a learner or another unit still uses that unit."
+    :out_of_order => "A unit has to come after its prerequisites."
     :not_started => "Attendance can’t be taken before the session starts."
     :already_recorded => "That session’s attendance has been taken. Clear it first."
     :double_booked(slot) => "That group already has a lesson on {when(slot)}."

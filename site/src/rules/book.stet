@@ -10,6 +10,8 @@ pub type Refusal =
   | group_full
   | too_few_places
   | group_in_use
+  | unit_in_use
+  | out_of_order
   | not_started
   | already_recorded
   | double_booked(Slot)
@@ -89,8 +91,22 @@ pub fn Book.save_unit(
 ) -> ignorable UnitId {
   if id is some(known) and @course.unit(known) is none { fail Refusal.gone }
   saved = id else UnitId(@new_id())
-  @course = @course.including(Unit { id: saved, title, prerequisites })
+  @course = @course.including(Unit { id: saved, title, prerequisites }) catch _ {
+    fail Refusal.out_of_order
+  }
+
   saved
+}
+
+pub fn Book.set_units(edit self, take units: List<Unit>) {
+  @course = Course(units) catch _ { fail Refusal.out_of_order }
+}
+
+pub fn Book.remove_unit(edit self, id: UnitId) {
+  is_used = @sessions.any((_, session) => session.lesson.planned.has(id) or session.units().has(id))
+    or @learners.any((_, learner) => learner.profile.exempt.has(id))
+  if is_used { fail Refusal.unit_in_use }
+  @course = @course.without(id) catch _ { fail Refusal.unit_in_use }
 }
 
 pub fn Book.save_group(
