@@ -23,6 +23,8 @@ var history = undo.History<Saved>.new(max_steps: 50)
 live saved = storage.slot("catch-up-book", @example, on.outside_change: @history.clear())
 
 pub live book = @saved.value.book
+pub live is_example = @saved.value.is_example
+pub live is_unreadable = @saved.is_unreadable
 pub live today = day_of(@now)
 pub live outlooks = by_name(outlooks_of(@book, @now))
 pub live proposals = propose_extras(@book, @outlooks, @now)

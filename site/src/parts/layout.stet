@@ -5,6 +5,7 @@ import widgets/dialog
 import widgets/toasts
 import widgets/tooltips
 import ../store
+import ./book_menu { BookMenu, BookNotice }
 
 pub view Layout(children: view()) {
   <div class="shell side">
@@ -36,9 +37,10 @@ pub view Layout(children: view()) {
         >
           <Icon name={icons.redo_2}/>
         </button>
+        <BookMenu/>
       </div>
     </header>
-    <main class="flow">children()</main>
+    <main class="flow"><BookNotice/>children()</main>
     <dialog.ConfirmDialog/>
     <toasts.ToastList/>
     <tooltips.Tooltips/>

@@ -5,6 +5,7 @@ import ../bookings
 import ../parts/advice { GapLine, ProposalCard, StaleBookings }
 import ../parts/layout { Layout }
 import ../parts/marks { GroupBadge, Standing, standing }
+import ../parts/setup { Setup, is_set_up }
 import ../rules/outlook { Outlook, far_behind }
 import ../rules/transfers { compare_groups, recommended }
 import ../store
@@ -37,7 +38,9 @@ pub view CatchUp() at "/" in Layout {
       <StaleBookings outlook={outlook}/>
     }
   </div>
-  if @behind.is_empty() {
+  if not is_set_up(store.book) {
+    <Setup book={store.book}/>
+  } else if @behind.is_empty() {
     <div class="empty">
       <Icon name={icons.party_popper}/>
       <h2 lang="fr">"Tout le monde est à jour"</h2>

@@ -1,0 +1,99 @@
+import test_tabs { BrowserTab, css, open_tab }
+
+with test_tabs
+
+fn start_empty(tab: BrowserTab) {
+  tab.click("Start my own book")
+  tab.click("Replace this book")
+}
+
+fn fill(tab: BrowserTab, button: Str, entries: [(Str, Str)]) {
+  tab.click(button)
+  for (label, text) in entries { tab.type(label, text) }
+  if tab.is_visible(css("[role=option]")) { tab.click(css("[role=option]")) }
+  tab.click("Save")
+}
+
+test "a coordinator goes from an empty book to a first make-up" {
+  tab = open_tab("/")
+  start_empty(tab)
+  tab.click("List the units and their prerequisites")
+  fill(tab, "Add a unit", [("Title", "Bonjour")])
+  tab.click("Groups")
+  for name in ["Matin", "Midi"] { fill(tab, "Add a group", [("Name", name)]) }
+  tab.click("Learners")
+  fill(tab, "Add a learner", [("Name", "Ana"), (css("dialog label select"), "Matin")])
+  tab.click("Timetable")
+  fill(tab, "Add sessions", [("Date", "2027-02-26"), ("Units planned", "bon")])
+  fill(tab, "Add sessions", [("Group", "Midi"), ("Date", "2027-03-03"), ("Units planned", "bon")])
+  tab.click("Catch-up")
+  expect tab.is_visible("Nobody has a unit to make up.")
+  tab.click("Take attendance")
+  tab.click("Ana")
+  tab.click("Save attendance")
+  tab.click("Catch-up")
+  expect tab.texts(css(".remedy a")) == ["Midi, Wed Mar 3, 10:00–11:00"]
+}
+
+fn open_file(tab: BrowserTab, contents: [u8]) {
+  tab.add_file("backup.json", "application/json", contents)
+  tab.click("Backups")
+  tab.type(css("input[type=file]"), "backup.json")
+}
+
+test "a backup carries the book to another browser" {
+  tab = open_tab("/")
+  tab.click("Book 8 suggested places")
+  tab.click("Backups")
+  tab.click("Download a backup")
+  other = open_tab("/", browser: "laptop")
+  start_empty(other)
+  open_file(other, tab.downloads()[0].body)
+  expect other.is_visible("Open a backup with 16 learners?")
+  other.click("Replace this book")
+  expect other.texts(css(".tally p"))[0] == "8 gaps arranged"
+}
+
+test "a file that isn't a backup changes nothing" {
+  tab = open_tab("/")
+  open_file(tab, each("", `{}`, "name,group").bytes)
+  expect tab.is_visible("That file isn’t a backup of a catch-up book.")
+  expect tab.is_disabled("Undo")
+}
+
+test "a saved book that can't be read is reported" {
+  tab = open_tab("/")
+  tab.store(:local, "catch-up-book", "garbled")
+  tab.reload()
+  expect tab.has_text(css(".alert.danger"), "can’t be read")
+}
+
+test "a booking that couldn't be saved isn't announced as made" {
+  tab = open_tab("/")
+  tab.set_storage_full(true)
+  tab.click("Book 1 place for Amir Haddad")
+  expect not tab.is_visible("Booked.")
+  tab.set_storage_full(false)
+  tab.click("Book 2 places for Priya Nair")
+  expect tab.is_visible("Booked.")
+}
+
+test "no screen breaks under random use, whether the book is full or empty" {
+  set_time_limit(120s)
+  tab = open_tab("/")
+  if each(false, true) { start_empty(tab) }
+  tab.visit(each("/", "/timetable", "/learners", "/groups", "/units"))
+  tab.run_random_steps(40)
+}
+
+test "every screen fits a phone" {
+  set_time_limit(120s)
+  tab = open_tab("/")
+  tab.resize(360, 740)
+  for link in [
+    "Marcus Reid", "Timetable", "Learners", "Groups", "Units", "Catch-up", "Take attendance",
+  ] {
+    tab.click(link)
+    expect not tab.overflows_horizontally(css("html"))
+  }
+}
