@@ -17,6 +17,7 @@
 }
 
 .shell > header { background: light-dark(#f3efe6, #1d1b18) }
+.shell nav [aria-current] { color: var(--blue) }
 .brand { font-family: var(--font-heading); font-size: 1.2rem }
 .brand img { width: 1.75rem; height: 1.75rem }
 h1 { font-size: 2.1rem; letter-spacing: -0.01em }

@@ -18,6 +18,10 @@ pub fn unit_title(book: Book, unit: UnitId) -> Text {
   "{unit_number(book, unit)}. {book.course.unit(unit)?.title else "Unknown unit"}"
 }
 
+pub fn unit_count(units: [UnitId]) -> Text {
+  if units.is_empty() { "nothing" } else { units.size.with_noun("unit", "units") }
+}
+
 pub fn group_name(book: Book, group: GroupId) -> Text {
   book.groups.get(group)?.name else "No group"
 }

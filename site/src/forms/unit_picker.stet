@@ -20,6 +20,7 @@ pub view UnitPicker(id: HtmlName, label: Str, hint: Str, among: [Unit], edit cho
       options={among
         .map(unit => option_for(unit))
         .filter(it => text_search.contains(it.label, @search))}
+      placeholder="Type a number or a title"
       no_options="No unit matches"
       on.search={@search = value}
       on.change={@chosen = among.filter(unit => value.has(option_for(unit))).map(unit => unit.id)}

@@ -128,7 +128,7 @@ view TransferHint(outlook: Outlook) {
     <p>
       <strong>"Far behind. "</strong>
       if @best is some(best) {
-        "In {best.group.name} they’d miss {best.missed.size.with_noun("unit", "units")} and repeat {best.repeated.size}."
+        "In {best.group.name} they’d miss {words.unit_count(best.missed)} and repeat {words.unit_count(best.repeated)}."
       } else {
         "No other group would suit them better."
       }

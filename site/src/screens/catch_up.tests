@@ -29,7 +29,8 @@ test "the first screen lists each gap with its deadline and its make-up" {
     "Bouleau, Mon Mar 1, 13:00–14:00",
     "Bouleau, Wed Mar 3, 13:00–14:00",
   ]
-  expect tab.texts(css(".transfer p")) == ["Far behind. In Sapin they’d miss 0 units and repeat 0."]
+  expect tab.texts(css(".transfer p"))
+    == ["Far behind. In Sapin they’d miss nothing and repeat nothing."]
 }
 
 test "bookings can be undone and redone, and outlast a reload" {

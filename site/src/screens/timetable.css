@@ -16,6 +16,7 @@
   display: grid;
   justify-items: start;
   gap: 0.4rem;
+  margin: 0;
   padding: 0.65rem;
   border: 1px solid var(--border);
   border-radius: var(--radius);

@@ -1,3 +1,4 @@
+.arcs { text-align: center }
 .arcs svg { display: block; max-width: 100%; height: auto; margin-inline: auto }
 .arcs path { fill: none; opacity: 0.55; stroke: var(--blue); stroke-width: 2 }
 .arcs rect { fill: var(--blue) }

@@ -72,6 +72,7 @@ view Arcs(course: Course) {
         </g>
       }
     </svg>
+    <small class="muted">"Each arc joins a unit to an earlier one that it needs."</small>
   </div>
 }
 
