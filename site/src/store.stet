@@ -74,6 +74,7 @@ pub fn save(next: Saved, done: Str) {
 }
 
 pub fn undo_change() {
+  @saved.read_again()
   var current = copy @saved.value
   if not @history.undo(edit current) { return }
   @saved.set(current)
@@ -81,6 +82,7 @@ pub fn undo_change() {
 }
 
 pub fn redo_change() {
+  @saved.read_again()
   var current = copy @saved.value
   if not @history.redo(edit current) { return }
   @saved.set(current)

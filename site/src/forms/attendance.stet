@@ -14,7 +14,7 @@ fn starting_sheet(book: Book, session: Session) -> Attendance {
   var sheet = Attendance { taught: session.lesson.planned, present: [] }
   for id, learner in book.learners {
     if not session.expects(learner) { continue }
-    sheet.mark(id, not learner.profile.availability.is_away(session.lesson.slot.day))
+    sheet.mark(id, learner.profile.availability.allows(session.lesson.slot))
   }
 
   sheet
@@ -30,6 +30,11 @@ pub view AttendanceSheet(session: Session) {
     run while @sheet != starting_sheet(store.book, session)
 
     await router.ask_before_leaving("Leave without saving the attendance?")
+  }
+
+  // Only someone who was expected can be absent.
+  fn mark(learner: Learner, is_present: Bool) {
+    if is_present or session.expects(learner) { @sheet.mark(learner.id, is_present) } else { @sheet.forget(learner.id) }
   }
 
   fn add_walk_in() {
@@ -59,7 +64,7 @@ pub view AttendanceSheet(session: Session) {
             session={session}
             learner={learner}
             is_present={@sheet.present.has(learner.id)}
-            on.mark={@sheet.mark(learner.id, value)}
+            on.mark={mark(learner, value)}
           />
         }
       </div>

@@ -79,3 +79,14 @@ test "two tabs keep each other's bookings, and neither can undo over the other" 
   expect tally(first)[0] == "3 gaps arranged" and tally(second)[0] == "3 gaps arranged"
   expect first.is_disabled("Undo") and second.is_enabled("Undo")
 }
+
+test "a tab that hasn't yet heard of another's bookings neither repeats nor undoes them" {
+  other = open_tab("/", browser: "other")
+  other.click("Book 8 suggested places")
+  tab = open_tab("/")
+  tab.click("Book 1 place for Amir Haddad")
+  tab.store(:local, "catch-up-book", other.stored(:local, "catch-up-book"), is_heard: false)
+  tab.click(each("Undo", "Book 2 places for Priya Nair"))
+  tab.visit("/timetable")
+  expect tab.texts(css(".state"))[0] == "2 guests, 1 free place"
+}

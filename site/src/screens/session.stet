@@ -23,8 +23,8 @@ pub view SessionScreen(id: Int) at "/timetable/{id}" in Layout {
     } else {
       <LeftOut session={session}/>
 
-      // The key starts the sheet afresh when Undo or another tab changes what's saved.
-      <AttendanceSheet key={session.attendance} session={session}/>
+      // The key starts the sheet afresh when an edit, Undo or another tab changes the session.
+      <AttendanceSheet key={session} session={session}/>
     }
   } else {
     <Missing what="session"/>

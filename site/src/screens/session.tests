@@ -89,3 +89,23 @@ test "a unit that wasn't taught can be moved to the group's next lesson" {
   expect tab.texts(css(".session:has(.hue-2) strong"))
     == ["7. Au téléphone", "8. Demander un congé"]
 }
+
+test "someone who's added by mistake isn't recorded as absent" {
+  tab = open_sheet()
+  tab.type("Add someone else who came", "Rosa Mendoza")
+  tab.click("Rosa Mendoza")
+  tab.click("Save attendance")
+  tab.click("Back to the week")
+  expect tab.texts(css(".state")).last() == "4 present, 0 absent"
+}
+
+test "an unsaved sheet follows an edit, and doesn't tick those who are off shift" {
+  tab = open_sheet()
+  tab.click("Edit")
+  tab.type("Ends", "15:00")
+  tab.type("Units planned", "courriel")
+  tab.click(css("[role=option]"))
+  tab.click("Save")
+  expect tab.texts(css(".outcome"))
+    == ["Credit for 1 learner: 7. Au téléphone, 9. Écrire un courriel"]
+}
