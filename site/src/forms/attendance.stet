@@ -34,7 +34,11 @@ pub view AttendanceSheet(session: Session) {
 
   // Only someone who was expected can be absent.
   fn mark(learner: Learner, is_present: Bool) {
-    if is_present or session.expects(learner) { @sheet.mark(learner.id, is_present) } else { @sheet.forget(learner.id) }
+    if is_present or session.expects(learner) {
+      @sheet.mark(learner.id, is_present)
+    } else {
+      @sheet.forget(learner.id)
+    }
   }
 
   fn add_walk_in() {

@@ -31,7 +31,12 @@ pub view WeekdayPicker(label: Str, edit days: List<Weekday>) {
 
   <div class="weekdays" role="group" aria-label={label}>
     for day in 1..=7 {
-      <button type="button" class="small" aria-pressed={@days.has(day)} on.click={toggle(day)}>
+      <button
+        type="button"
+        class="small"
+        aria-pressed={@days.has(Weekday(day))}
+        on.click={toggle(day)}
+      >
         {words.weekday_name(day)}
       </button>
     }

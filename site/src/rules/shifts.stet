@@ -24,6 +24,22 @@ spec fn is_working(shift: Shift, day: Day, minute: Int) -> Bool {
     or (shift.days.has(weekday(day - 1)) and minute + minutes_a_day < end)
 }
 
+// The parts of one day that the shift takes up. A night shift may have one at each end.
+pub fn Shift.stretches_on(self, day: Day) -> List<(Int, Int)> {
+  claim every minute: Minute {
+    is_working(self, day, minute) == any stretch in result { stretch.0 <= minute < stretch.1 }
+  }
+
+  is_overnight = @end <= @start
+  var stretches = List<(Int, Int)>()
+  if is_overnight and @days.has(weekday(day - 1)) { stretches.push((0, @end)) }
+  if @days.has(weekday(day)) {
+    stretches.push((@start, if is_overnight { minutes_a_day } else { @end }))
+  }
+
+  stretches
+}
+
 // If the shift is under way at this minute, returns when it stops, which is midnight at the latest.
 fn Shift.runs_until(self, day: Day, minute: Minute) -> Int? {
   claim (result is none) == not is_working(self, day, minute)

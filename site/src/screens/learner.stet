@@ -7,6 +7,7 @@ import ../bookings
 import ../forms/learner_form { LearnerForm }
 import ../parts/advice { GapLine, ProposalCard, SessionLink, StaleBookings }
 import ../parts/comparison { Comparison }
+import ../parts/fortnight { Fortnight }
 import ../parts/layout { Layout, Missing }
 import ../parts/marks { GroupBadge, Legend, Strip }
 import ../rules/agenda { free_places, visit_to }
@@ -29,6 +30,7 @@ pub view LearnerScreen(id: Int) at "/learners/{id}" in Layout {
     <div class="with-aside">
       <div class="stack sections">
         <Gaps outlook={outlook}/>
+        <Fortnight outlook={outlook}/>
         <Comparison outlook={outlook}/>
       </div>
       <div class="stack sections">
@@ -110,7 +112,7 @@ view Heading(outlook: Outlook) {
     }
   </header>
   if @is_editing {
-    <LearnerForm key={learner.id} learner={learner} on.close={@is_editing = false}/>
+    <LearnerForm key={learner.id} learner={copy learner} on.close={@is_editing = false}/>
   }
 }
 

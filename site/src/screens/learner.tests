@@ -69,3 +69,16 @@ test "a transfer asks first, keeps completed units and closes the gaps" {
   expect tab.texts(css(".strip .mark-completed")) == ["1", "2", "3"]
   expect tab.count(css(".gap")) == 0
 }
+
+test "the chart puts shifts, lessons and make-ups on their days and hours" {
+  tab = open_learner("Amir Haddad")
+  expect tab.texts(css(".chart .is-own")) == ["6", "7", "8", "9"]
+  expect tab.count(css(".chart .shift")) == 10
+
+  // The chart runs from 08:00 to 18:00, and Thursday is its fifth column, counting the hours'.
+  thursday = ".chart > :nth-child(5)"
+  expect tab.attribute(css("{thursday} .shift"), "style") == "top: 10%; bottom: 10%;"
+  expect tab.attribute(css("{thursday} .is-suggested"), "style") == "top: 80%; bottom: 10%;"
+  tab.click("Book 1 suggested place")
+  expect tab.texts(css("{thursday} .is-booked")) == ["5"]
+}

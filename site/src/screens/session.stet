@@ -17,7 +17,7 @@ import ../words
 
 pub view SessionScreen(id: Int) at "/timetable/{id}" in Layout {
   if store.book.sessions.get(SessionId(id)) is some(session) {
-    <Heading key={session.id} session={session}/>
+    <Heading session={session}/>
     if session.is_upcoming(store.now) {
       <Roster session={session}/>
     } else {
@@ -74,7 +74,12 @@ view Heading(session: Session) {
     }
   </header>
   if @is_editing {
-    <SessionForm day={lesson.slot.day} session={session} on.close={@is_editing = false}/>
+    <SessionForm
+      key={session.id}
+      day={lesson.slot.day}
+      session={copy session}
+      on.close={@is_editing = false}
+    />
   }
 }
 
