@@ -31,11 +31,14 @@ pub live proposals = propose_extras(@book, @outlooks, @now)
 pub live can_undo = @history.can_undo()
 pub live can_redo = @history.can_redo()
 
-// A session that starts while the page is open has to stop being suggested.
+// A session that starts while the page is open has to stop being suggested. The advice takes a moment
+// to work out in a large book, so the time is only moved on when that could change it.
 task follow_clock {
   loop {
     await sleep(20s)
-    @now = read_clock()
+    latest = read_clock()
+    has_started = @book.sessions.any((_, it) => it.is_upcoming(@now) != it.is_upcoming(latest))
+    if has_started or day_of(latest) != @today { @now = latest }
   }
 }
 

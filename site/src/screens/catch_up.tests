@@ -70,6 +70,8 @@ test "today is the device's own" {
   tab.set_time_zone("Pacific/Honolulu")
   tab.visit("/")
   expect tab.has_text(css("main > header"), "Sun Feb 28")
+  wait(61m)
+  expect tab.has_text(css("main > header"), "Mon Mar 1")
 }
 
 test "two tabs keep each other's bookings, and neither can undo over the other" {
