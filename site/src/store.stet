@@ -31,8 +31,8 @@ pub live proposals = propose_extras(@book, @outlooks, @now)
 pub live can_undo = @history.can_undo()
 pub live can_redo = @history.can_redo()
 
-// A session that starts while the page is open has to stop being suggested. The advice takes a moment
-// to work out in a large book, so the time is only moved on when that could change it.
+// A session that starts while the page is open has to stop being suggested. The advice takes a
+// moment to work out in a large book, so the time is only moved on when that could change it.
 task follow_clock {
   loop {
     await sleep(20s)

@@ -1,5 +1,4 @@
-// What one learner has completed and where they're expected next, and so what else they could
-// attend.
+// What one learner has completed and where they're expected next, and so what else they can join.
 import ./book { Book }
 import ./calendar { Instant, Slot }
 import ./course { Unit, UnitId }
@@ -51,8 +50,7 @@ fn Agenda.will_know(self, unit: UnitId, session: Session) -> Bool {
   @completed.has(unit) or @visits.any(visit => visit.units.has(unit) and visit.leads_to(session))
 }
 
-// Says why the learner can't make up this unit at this session. Every suggestion and booking asks
-// here.
+// Says why the learner can't make up this unit at this session. Suggestions and bookings ask it.
 pub fn Agenda.obstacle(self, book: Book, session: Session, unit: Unit) -> Obstacle? {
   spec hours = @learner.profile.availability
   spec is_free = every visit in @visits {

@@ -2,7 +2,7 @@
 import json { Json }
 import ./calendar { Instant, Slot }
 import ./course { Course, Unit, UnitId }
-import ./people { Group, GroupId, Learner, LearnerId, Move, Places, Profile }
+import ./people { Group, GroupId, Learner, LearnerId, Places, Profile }
 import ./sessions { Attendance, Lesson, Session, SessionId }
 
 pub type Refusal =

@@ -56,8 +56,7 @@ fn score(book: Book, unit: Unit, slot: Slot, candidates: [Candidate]) -> Int {
   })
 }
 
-// Among equals, office hours are preferred, then an hour when no teacher is busy, then the
-// earliest.
+// Among equals, it prefers office hours, then an hour with no other session, then the earliest.
 fn propose(
   book: Book,
   unit: Unit,

@@ -1,5 +1,5 @@
 // Where every learner stands: their gaps, and what's booked or suggested for each.
-import ./agenda { Agenda, Obstacle, agenda_of, book_make_up, free_places, is_expected, visit_to }
+import ./agenda { Agenda, Obstacle, agenda_of, book_make_up, free_places, is_expected }
 import ./book { Book }
 import ./calendar { Instant }
 import ./gaps { Gap, gaps_of }
@@ -64,7 +64,7 @@ pub fn outlooks_of(book: Book, now: Instant) -> List<Outlook> {
   claim every outlook in result {
     every step in outlook.suggested {
       book.sessions.get(step.session.id) == step.session
-        and step.session.is_upcoming(now)
+        and now < step.session.lesson.slot.starts_at()
         and book.course.units.has(step.gap.unit)
     }
   }

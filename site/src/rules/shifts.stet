@@ -96,5 +96,8 @@ pub fn Availability.is_away(self, day: Day) -> Bool {
 }
 
 pub fn Availability.allows(self, slot: Slot) -> Bool {
+  spec is_around = every leave in @leaves { slot.day < leave.first or leave.last < slot.day }
+  claim result == (@fits_shifts(slot) and is_around)
+
   @fits_shifts(slot) and not @is_away(slot.day)
 }
