@@ -2,6 +2,8 @@ import ./fixtures {
   Happening, birch, book_after, hour_at, join, maple, now, plan, small_book, teach,
 }
 import ./outlook { outlooks_of }
+import ./people { Profile }
+import ./shifts { Availability }
 
 // Each proposal's unit, its time and who would come.
 fn proposed(book: Book) -> List<(Int, Slot, Text)> {
@@ -55,4 +57,20 @@ test "every proposal and suggestion can be accepted together" (happenings: List<
       expect book.sessions[step.session.id].expects(outlook.agenda.learner)
     }
   }
+}
+
+test "on a Friday, the extra session waits for Monday, and has two spare places" {
+  var book = small_book()
+  for name in ["Ana", "Ben"] {
+    book.enroll(
+      Profile { name, availability: Availability { shifts: [], timing: :outside_shifts } },
+      maple,
+    )
+  }
+
+  teach(edit book, maple, [1])
+  friday = hour_at(4, 9).starts_at()
+  session = propose_extras(book, outlooks_of(book, friday), friday)[0].accept(edit book, friday)
+  lesson = book.sessions[session].lesson
+  expect lesson.slot == hour_at(7, 9) and lesson.host == :extra(4)
 }

@@ -125,3 +125,14 @@ test "once the suggestions are booked, no usable session is left over" (
     expect outlook.suggested.is_empty() and outlook.stale_bookings(book, now).is_empty()
   }
 }
+
+test "when two gaps' only chances clash, the urgent one wins" {
+  var book = small_book()
+  ana = join(edit book, "Ana", maple)
+  teach(edit book, maple, [1, 3])
+  teach(edit book, maple, [2], present: [ana])
+  plan(edit book, maple, 2, 10, [4])
+  plan(edit book, birch, 1, 10, [1])
+  urgent = plan(edit book, cedar, 1, 10, [3])
+  expect remedies(book, ana) == [:nothing, :suggested(urgent)]
+}

@@ -63,3 +63,12 @@ test "the gaps that a transfer foretells are those that it leaves" (happenings: 
     expect gaps.map(gap => gap.unit.id) == foretold.missed
   }
 }
+
+test "trading one gap for one repeat is recommended" {
+  var book = small_book()
+  ana = join(edit book, "Ana", maple)
+  teach(edit book, maple, [1], present: [ana])
+  teach(edit book, maple, [2])
+  plan(edit book, birch, 1, 10, [1])
+  expect recommended(compare_groups(book, book.learners[ana], now))?.group.id == birch
+}

@@ -92,3 +92,14 @@ test "a tab that hasn't yet heard of another's bookings neither repeats nor undo
   tab.visit("/timetable")
   expect tab.texts(css(".state"))[0] == "2 guests, 1 free place"
 }
+
+test "a third gap makes someone far behind" {
+  tab = open_tab("/")
+  tab.click("Priya Nair")
+  tab.click(css(".history a", text: "8. Demander un congé"))
+  tab.click("Priya Nair")
+  tab.click("Save attendance")
+  tab.click("Catch-up")
+  expect tab.texts(css(".transfer p"))[1..]
+    == ["Far behind. In Bouleau they’d miss nothing and repeat nothing."]
+}

@@ -78,4 +78,6 @@ test "removing a learner gives back their places" {
   expect tab.count(css("tbody tr")) == 15
   tab.click("Timetable")
   expect tab.texts(css(".day:nth-child(4) .state")) == ["1 free place", "3 free places"]
+  tab.click("Previous week")
+  expect tab.texts(css(".state"))[0] == "3 present, 0 absent"
 }
