@@ -23,7 +23,7 @@
 h1 { font-size: 2.1rem; letter-spacing: -0.01em }
 h2 { font-family: var(--font-heading); font-size: 1.45rem }
 h3 { font-family: var(--font-sans); font-size: 1rem }
-main.flow > section { border-top: 0; padding-top: 0 }
+.list > li { align-items: center; column-gap: 0.75rem }
 
 /* A unit's numbered square. Its edge and its fill tell the states apart, as well as its color. */
 .mark {

@@ -21,7 +21,10 @@ pub view CatchUp() at "/" in Layout {
     <hgroup>
       <h1>"Who needs to catch up"</h1>
       <p>
-        "{words.date(store.today)} · {@behind.size} of {store.outlooks.size.with_noun("learner", "learners")} with gaps"
+        {words.date(store.today)}
+        if not @behind.is_empty() {
+          " · {@behind.size} of {store.outlooks.size.with_noun("learner", "learners")} with gaps"
+        }
       </p>
     </hgroup>
     if @places > 0 {
