@@ -69,6 +69,18 @@ pub fn outlooks_of(book: Book, now: Instant) -> List<Outlook> {
     }
   }
 
+  // It never says that nothing fits a gap which could be booked in time, whoever else wants the
+  // place.
+  claim every outlook in result {
+    every gap in outlook.gaps {
+      if outlook.remedy(book, gap) == :nothing {
+        every _, session in book.sessions {
+          not (session.is_upcoming(now) and fills(session, gap, book, outlook.agenda))
+        }
+      }
+    }
+  }
+
   upcoming = book.upcoming(now)
   waiting = book.learners.values().map(learner => Outlook(book, learner, now))
   queue = waiting.map(outlook => (outlook.priority(book, upcoming), outlook)).sorted_by(it => it.0)

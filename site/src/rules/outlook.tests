@@ -136,3 +136,20 @@ test "when two gaps' only chances clash, the urgent one wins" {
   urgent = plan(edit book, cedar, 1, 10, [3])
   expect remedies(book, ana) == [:nothing, :suggested(urgent)]
 }
+
+test "no booking fills a gap in time once it's said that nothing fits" (
+  happenings: List<Happening>,
+) {
+  book = book_after(happenings)
+  for outlook in outlooks_of(book, now) {
+    learner = outlook.agenda.learner.id
+    for gap in outlook.gaps.filter(it => outlook.remedy(book, it) == :nothing) {
+      for session, _ in book.sessions {
+        var tried = copy book
+        if book_make_up(edit tried, learner, session, gap.unit.id, now) {
+          expect outlook_for(tried, learner).open_gaps().has(gap)
+        }
+      }
+    }
+  }
+}
