@@ -12,6 +12,8 @@
   --green-wash: light-dark(#e0f3e7, #153424);
   --amber: light-dark(#855000, #f6c667);
   --amber-wash: light-dark(#fdefcc, #3d2e0f);
+  --purple: light-dark(#6a35b0, #cdb0f7);
+  --purple-wash: light-dark(#efe6fb, #34234f);
   --red: light-dark(#b3261e, #ffa198);
   --red-wash: light-dark(#fde7e4, #451c19);
 }
@@ -44,6 +46,7 @@ h3 { font-family: var(--font-sans); font-size: 1rem }
 .mark-completed { border: 0; background: var(--blue-wash); color: var(--blue) }
 .mark-booked { border: 2px solid; background: var(--green-wash); color: var(--green) }
 .mark-suggested { border: 2px dashed; background: var(--amber-wash); color: var(--amber) }
+.mark-choice { border: 3px double; background: var(--purple-wash); color: var(--purple) }
 .mark-unfilled { border: 0; background: var(--red); color: var(--card) }
 
 .tools { --gap: 0.15rem; flex-wrap: nowrap }

@@ -1,8 +1,10 @@
 // How the page writes days, times, units and sessions.
+import locale
 import time
 import ./rules/agenda { Obstacle }
 import ./rules/book { Book, Refusal }
 import ./rules/calendar { Day, Slot, Weekday, weekday }
+import ./rules/choices { Reason }
 import ./rules/course { UnitId }
 import ./rules/gaps { Gap }
 import ./rules/people { GroupId }
@@ -58,6 +60,19 @@ pub fn obstacle(book: Book, found: Obstacle) -> Text {
     :clash => "Clashes with another of their sessions"
     :full => "No free place"
     :needs(unit) => "Needs unit {unit_number(book, unit)} first"
+  }
+}
+
+pub fn reason(book: Book, found: Reason) -> Text {
+  match found {
+    :needs(unit) => obstacle(book, :needs(unit))
+    :suggested_to(learners) => {
+      var names = learners.map(id => copy book.learners[id].profile.name)
+      locale.sort_by(edit names, name => name)
+      "Place suggested to {locale.list(names)}"
+    }
+    :clash => "Clashes with another suggestion"
+    :passed_over => "Has a free place, but isn’t suggested"
   }
 }
 

@@ -31,6 +31,11 @@ pub view GapLine(outlook: Outlook, gap: Gap) {
         :booked(id) => <Place id={id} tone="success" label="Booked"/>
         :suggested(id) => <Place id={id} tone="warning" label="Suggested"/>
         :late(id) => <Place id={id} tone="danger" label="Arranged, but after it’s needed"/>
+        :choice(id, reason) => <Place
+          id={id}
+          tone="undecided"
+          label={words.reason(store.book, reason)}
+        />
         :nothing => <span class="danger">"No session fits in time"</span>
       }
     </div>

@@ -11,6 +11,7 @@ pub table Standing | label: Str {
   completed        | "Completed"
   booked           | "Make-up arranged"
   suggested        | "Make-up found"
+  choice           | "Needs a choice"
   unfilled         | "Nothing in time"
   to_come          | "Still to come"
 }
@@ -21,6 +22,7 @@ pub fn standing(book: Book, outlook: Outlook, unit: UnitId) -> Standing {
   match outlook.remedy(book, gap) {
     :own_lesson(_) | :booked(_) => :booked
     :suggested(_) => :suggested
+    :choice(_, _) => :choice
     :late(_) | :nothing => :unfilled
   }
 }

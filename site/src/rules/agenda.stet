@@ -46,7 +46,7 @@ pub fn Visit.leads_to(self, session: Session) -> Bool {
   @session == session.id or @slot.is_before(session.lesson.slot)
 }
 
-fn Agenda.will_know(self, unit: UnitId, session: Session) -> Bool {
+pub fn Agenda.will_know(self, unit: UnitId, session: Session) -> Bool {
   @completed.has(unit) or @visits.any(visit => visit.units.has(unit) and visit.leads_to(session))
 }
 

@@ -1,4 +1,4 @@
-// Proposes extra sessions for the gaps that nothing in the timetable fills in time.
+// Proposes extra sessions for the gaps that have nothing arranged or suggested.
 import ./agenda { Agenda, book_make_up, visit_to }
 import ./book { Book, Refusal }
 import ./calendar { Day, Instant, Slot, day_of, weekday }
@@ -86,7 +86,7 @@ fn propose(
 fn stranded(book: Book, outlooks: [Outlook]) -> List<Candidate> {
   outlooks.flat_map(outlook => {
     reserved = outlook.suggested.map(step => step.session.lesson.slot)
-    gaps = outlook.gaps.filter(gap => outlook.remedy(book, gap) == :nothing)
+    gaps = outlook.gaps.filter(gap => outlook.remedy(book, gap) is (:choice(_, _) | :nothing))
     gaps.map(gap => Candidate { agenda: outlook.agenda, gap, reserved })
   })
 }

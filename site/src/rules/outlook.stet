@@ -2,6 +2,7 @@
 import ./agenda { Agenda, Obstacle, agenda_of, book_make_up, free_places, is_expected }
 import ./book { Book }
 import ./calendar { Instant }
+import ./choices { Choice, Reason, choices_of }
 import ./gaps { Gap, gaps_of }
 import ./people { Learner }
 import ./planner { MakeUp, fills, has_no_clash, is_sound, plan_make_ups }
@@ -10,13 +11,19 @@ import ./sessions { Session, SessionId }
 // With this many gaps, someone is far enough behind that a transfer is worth a look.
 pub const far_behind = 3
 
-pub data Outlook { agenda: Agenda, gaps: List<Gap>, suggested: List<MakeUp> = [] }
+pub data Outlook {
+  agenda: Agenda,
+  gaps: List<Gap>,
+  suggested: List<MakeUp> = [],
+  choices: List<Choice> = [],
+}
 
 pub type Remedy =
   | own_lesson(SessionId)  // Their group is going to teach it again.
   | booked(SessionId)
   | suggested(SessionId)
   | late(SessionId)  // They're going to get it, but only after a lesson that builds on it.
+  | choice(SessionId, Reason)  // It would do, but isn't suggested.
   | nothing
 
 // A booking that no longer helps. If nothing is in its way, it just doesn't fill a gap any more.
@@ -38,7 +45,7 @@ fn Outlook.priority(self, book: Book, upcoming: [Session]) -> (Int, Int) {
   ranks.filter(rank => rank.0 > 0).min() else (0, 0)
 }
 
-// One learner's outlook, as if nobody else wanted the free places.
+// One learner's outlook, as if nobody else wanted the free places. It doesn't look for choices.
 pub fn outlook_of(book: Book, learner: Learner, now: Instant) -> Outlook {
   outlook = Outlook(book, learner, now)
   suggested = plan_make_ups(book, outlook.agenda, outlook.open_gaps(), book.upcoming(now))
@@ -103,7 +110,7 @@ pub fn outlooks_of(book: Book, now: Instant) -> List<Outlook> {
     outlooks.push(latest)
   }
 
-  outlooks
+  outlooks.map(it => Outlook { ..it, choices: choices_of(book, it, outlooks, upcoming) })
 }
 
 pub fn Outlook.suggests(self, session: SessionId) -> Bool {
@@ -117,6 +124,10 @@ pub fn Outlook.places_suggested(self) -> Int {
 pub fn Outlook.remedy(self, book: Book, gap: Gap) -> Remedy {
   if @suggested.first_where(step => step.gap == gap) is some(step) {
     return :suggested(step.session.id)
+  }
+
+  if @choices.first_where(it => it.unit == gap.unit.id) is some(choice) {
+    return :choice(choice.session, choice.reason)
   }
 
   visit = @agenda.visit_for(gap.unit.id) else return :nothing

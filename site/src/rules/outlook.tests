@@ -132,9 +132,9 @@ test "when two gaps' only chances clash, the urgent one wins" {
   teach(edit book, maple, [1, 3])
   teach(edit book, maple, [2], present: [ana])
   plan(edit book, maple, 2, 10, [4])
-  plan(edit book, birch, 1, 10, [1])
+  other = plan(edit book, birch, 1, 10, [1])
   urgent = plan(edit book, cedar, 1, 10, [3])
-  expect remedies(book, ana) == [:nothing, :suggested(urgent)]
+  expect remedies(book, ana) == [:choice(other, :clash), :suggested(urgent)]
 }
 
 test "no booking fills a gap in time once it's said that nothing fits" (

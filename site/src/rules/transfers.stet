@@ -38,7 +38,9 @@ fn placement(book: Book, learner: Learner, group: Group, now: Instant) -> Placem
     verdict: verdict_on(book, learner, group, now),
     repeated: outlook.agenda.completed.filter(unit => progress.is_to_come(unit)),
     missed: outlook.gaps.map(gap => gap.unit.id),
-    recoverable: outlook.gaps.count(gap => outlook.remedy(book, gap) is not (:late(_) | :nothing)),
+    recoverable: outlook.gaps.count(
+      gap => outlook.remedy(book, gap) is (:own_lesson(_) | :booked(_) | :suggested(_))
+    ),
   }
 }
 

@@ -6,6 +6,7 @@
 .segments span { flex: 1; height: 0.7rem; border-radius: 3px; background: var(--fill) }
 .share-booked { --fill: #2f9c66 }
 .share-suggested { --fill: #efb23b }
+.share-choice { --fill: #9566d6 }
 .share-unfilled { --fill: var(--red) }
 
 .notices { --gap: 0.5rem }

@@ -68,6 +68,7 @@ view Tally() {
     for (state, label) in [
       (Standing.booked, "arranged"),
       (:suggested, "ready to book"),
+      (:choice, "needing a choice"),
       (:unfilled, "with nothing in time"),
     ]
         key state {

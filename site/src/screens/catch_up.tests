@@ -1,9 +1,8 @@
 // A test's clock starts at 09:00 on Monday, March 1, 2027, so the example's dates count from then.
-import test_tabs { BrowserTab, css, open_blank_tab, open_tab, wait }
+import test_tabs { css, open_blank_tab, open_tab, wait }
+import ./steps { tally }
 
 with test_tabs
-
-fn tally(tab: BrowserTab) -> List<Text> { tab.texts(css(".tally p")) }
 
 test "the first screen lists each gap with its deadline and its make-up" {
   tab = open_tab("/")

@@ -1,5 +1,5 @@
 // Steps that the tests of several screens share.
-import test_tabs { BrowserTab, open_tab }
+import test_tabs { BrowserTab, css, open_tab }
 
 pub fn open_learner(name: Str) -> BrowserTab {
   tab = open_tab("/")
@@ -11,3 +11,5 @@ pub fn go_to_learner(tab: BrowserTab, name: Str) {
   tab.visit("/learners")
   tab.click(name)
 }
+
+pub fn tally(tab: BrowserTab) -> List<Text> { tab.texts(css(".tally p")) }
