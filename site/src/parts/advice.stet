@@ -36,6 +36,7 @@ pub view GapLine(outlook: Outlook, gap: Gap) {
           tone="undecided"
           label={words.reason(store.book, reason)}
         />
+        :nothing if gap.deadline is none => <span class="danger">"No session fits"</span>
         :nothing => <span class="danger">"No session fits in time"</span>
       }
     </div>

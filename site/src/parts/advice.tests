@@ -71,3 +71,12 @@ test "making a choice shares the other places out again" {
     "7 gaps with nothing in time",
   ]
 }
+
+test "only a gap with a deadline says that nothing fits in time" {
+  tab = open_tab("/")
+  expect advice(tab, "Diego Ramírez", 3) == ["No session fits"]
+  expect advice(tab, "Grace Okafor", 2) == ["No session fits in time"]
+  expect tally(tab) == ["8 gaps ready to book", "6 gaps with nothing in time"]
+  go_to_learner(tab, "Diego Ramírez")
+  expect tab.texts(css(".need small")) == ["No deadline"]
+}
