@@ -1,6 +1,12 @@
 // What a gap's line says when nothing is suggested for it. It's 09:00 on Monday, March 1, 2027.
+import json
 import test_tabs { BrowserTab, css, open_tab }
+import ../rules/book { Book }
+import ../rules/fixtures { hour_at, join, plan }
+import ../rules/people { Places }
+import ../rules/sessions { Attendance }
 import ../screens/steps { go_to_learner, tally }
+import ../store { Saved }
 
 with test_tabs
 
@@ -79,4 +85,72 @@ test "only a gap with a deadline says that nothing fits in time" {
   expect tally(tab) == ["8 gaps ready to book", "6 gaps with nothing in time"]
   go_to_learner(tab, "Diego Ramírez")
   expect tab.texts(css(".need small")) == ["No deadline"]
+}
+
+test "everyone who is suggested a session's free places is named" {
+  tab = open_tab("/")
+  tab.click("Take attendance")
+  for name in ["Diego Ramírez", "Tuan Pham", "Sofia Costa"] { tab.click(name) }
+  tab.click("Save attendance")
+  expect advice(tab, each("Diego Ramírez", "Tuan Pham"), 7) == [
+    "Bouleau, Wed Mar 3, 13:00–14:00",
+    "Place suggested to Marcus Reid, Priya Nair, and Sofia Costa",
+  ]
+}
+
+test "a session that overlaps one of the learner's own suggestions says so" {
+  tab = open_tab("/")
+  tab.click("Sapin, Mon Mar 1, 16:00–17:00")
+  tab.click("Edit")
+  for (label, text) in [("Date", "2027-03-03"), ("Starts", "13:00"), ("Ends", "14:00")] {
+    tab.type(label, text)
+  }
+
+  tab.click("Save")
+  expect advice(tab, "Marcus Reid", 4) == ["Sapin, Wed Mar 3, 13:00–14:00", "Suggested"]
+  expect advice(tab, "Marcus Reid", 7)
+    == ["Bouleau, Wed Mar 3, 13:00–14:00", "Clashes with another suggestion"]
+}
+
+// Matin's members all missed unit 1, and Ben missed unit 2 as well. Midi is about to teach both.
+fn open_matin(names: [Str], midi_places: Places) -> BrowserTab {
+  var book = Book()
+  first = book.save_unit(none, "Bonjour", [])
+  second = book.save_unit(none, "Horaires", [first])
+  matin = book.save_group(none, "Matin", "", names.size)
+  midi = book.save_group(none, "Midi", "", midi_places)
+  members = names.map(name => join(edit book, name, matin))
+  others = members.filter(id => book.learners[id].profile.name != "Ben")
+
+  // The fixtures count days from January 11, so day 42 is February 22 and day 50 is March 2.
+  today = hour_at(49, 9).starts_at()
+  book.record(
+    plan(edit book, matin, 42, 10, [1]),
+    Attendance { taught: [first], present: [], absent: members },
+    today,
+  )
+  book.record(
+    plan(edit book, matin, 44, 10, [2]),
+    Attendance { taught: [second], present: others },
+    today,
+  )
+  plan(edit book, midi, 50, 10, [1])
+  plan(edit book, midi, 51, 10, [2])
+
+  tab = open_tab("/")
+  tab.store(:local, "catch-up-book", json.encode(Saved { book }))
+  tab.reload()
+  tab
+}
+
+test "a gap whose prerequisite needs a choice needs one too" {
+  tab = open_matin(["Ana", "Ben"], 1)
+  expect advice(tab, "Ana", 1) == ["Midi, Tue Mar 2, 10:00–11:00", "Suggested"]
+  expect advice(tab, "Ben", 1) == ["Midi, Tue Mar 2, 10:00–11:00", "Place suggested to Ana"]
+  expect advice(tab, "Ben", 2) == ["Midi, Wed Mar 3, 10:00–11:00", "Needs unit 1 first"]
+}
+
+test "names are in alphabetical order, whatever their accents and capitals" {
+  tab = open_matin(["Zoé", "Émile", "de Grandpré", "Ben"], 3)
+  expect advice(tab, "Ben", 1)[1] == "Place suggested to de Grandpré, Émile, and Zoé"
 }
