@@ -59,6 +59,9 @@ pub fn Book.member_count(self, group: GroupId) -> Int {
 // The sessions that pass a test, from the earliest to the latest.
 pub fn Book.sessions_where(self, is_wanted: pure fn(Session) -> Bool) -> List<Session> {
   claim every session in result { @sessions.get(session.id) == session and is_wanted(session) }
+  claim every _, session in @sessions {
+    if is_wanted(session) { result.has(session) }
+  }
 
   var found = List<Session>()
   for _, session in @sessions {

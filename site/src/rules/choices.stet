@@ -5,6 +5,7 @@ import ./course { UnitId }
 import ./gaps { Gap }
 import ./outlook { Outlook }
 import ./people { LearnerId }
+import ./planner { fills }
 import ./sessions { Session, SessionId }
 
 // Why the session isn't suggested for the gap.
@@ -60,12 +61,19 @@ pub fn choices_of(
   everyone: [Outlook],
   upcoming: [Session],
 ) -> List<Choice> {
+  claim every gap in outlook.gaps {
+    if outlook.is_stranded(gap)
+        and any session in upcoming { fills(session, gap, book, outlook.agenda) } {
+      any choice in result { choice.unit == gap.unit.id }
+    }
+  }
+
   var hoped = copy outlook.agenda, choices = List<Choice>()
   for step in outlook.suggested { hoped.add_booking(book, step.session) }
 
   // Gaps are in the course's order, so each one's prerequisites have been looked at already.
   for gap in outlook.gaps {
-    if outlook.remedy(book, gap) != :nothing { continue }
+    if not outlook.is_stranded(gap) { continue }
     session =
       upcoming.first_where(it => could_fill(it, gap, book, outlook.agenda, hoped)) else continue
     reason = reason_for(session, gap, book, outlook, everyone, choices)

@@ -83,10 +83,10 @@ fn propose(
   if guests.is_empty() { none } else { Proposal { unit, slot, guests } }
 }
 
-fn stranded(book: Book, outlooks: [Outlook]) -> List<Candidate> {
+fn stranded(outlooks: [Outlook]) -> List<Candidate> {
   outlooks.flat_map(outlook => {
     reserved = outlook.suggested.map(step => step.session.lesson.slot)
-    gaps = outlook.gaps.filter(gap => outlook.remedy(book, gap) is (:choice(_, _) | :nothing))
+    gaps = outlook.gaps.filter(gap => outlook.is_stranded(gap))
     gaps.map(gap => Candidate { agenda: outlook.agenda, gap, reserved })
   })
 }
@@ -98,7 +98,7 @@ pub fn Proposal.includes(self, agenda: Agenda) -> Bool {
 // Those that help the most people come first. None rests on another suggestion or clashes with one,
 // so any of them can be accepted, in any order.
 pub fn propose_extras(book: Book, outlooks: [Outlook], now: Instant) -> List<Proposal> {
-  var waiting = stranded(book, outlooks), proposals = List<Proposal>()
+  var waiting = stranded(outlooks), proposals = List<Proposal>()
   var busy = book.upcoming(now).map(session => session.lesson.slot)
   for unit in book.course.units {
     while waiting.any(it => it.gap.unit.id == unit.id) {

@@ -52,6 +52,12 @@ pub fn outlook_of(book: Book, learner: Learner, now: Instant) -> Outlook {
   Outlook { ..outlook, suggested }
 }
 
+spec fn is_from(book: Book, agenda: Agenda) -> Bool {
+  book.learners.get(agenda.learner.id) == agenda.learner
+    and (every unit in agenda.completed { book.has_completed(agenda.learner.id, unit) })
+    and every visit in agenda.visits { is_expected(book, agenda.learner, visit) }
+}
+
 // Everyone's outlook. A free place is suggested to one person only, so all of it can be booked.
 pub fn outlooks_of(book: Book, now: Instant) -> List<Outlook> {
   claim every outlook in result {
@@ -60,14 +66,7 @@ pub fn outlooks_of(book: Book, now: Instant) -> List<Outlook> {
   }
 
   // Those promises are about the book's own learners, units and sessions.
-  claim every outlook in result {
-    book.learners.get(outlook.agenda.learner.id) == outlook.agenda.learner
-      and (every unit in outlook.agenda.completed {
-        book.has_completed(outlook.agenda.learner.id, unit)
-      })
-      and every visit in outlook.agenda.visits { is_expected(book, outlook.agenda.learner, visit) }
-  }
-
+  claim every outlook in result { is_from(book, outlook.agenda) }
   claim every outlook in result {
     every step in outlook.suggested {
       book.sessions.get(step.session.id) == step.session
@@ -95,6 +94,7 @@ pub fn outlooks_of(book: Book, now: Instant) -> List<Outlook> {
   var outlooks = List<Outlook>(), offered = copy upcoming
   for (_, outlook) in queue {
     invariant every session in offered { upcoming.has(session) }
+    invariant every earlier in outlooks { is_from(book, earlier.agenda) }
     invariant every earlier in outlooks {
       every step in earlier.suggested {
         upcoming.has(step.session) and book.course.units.has(step.gap.unit)
@@ -110,7 +110,18 @@ pub fn outlooks_of(book: Book, now: Instant) -> List<Outlook> {
     outlooks.push(latest)
   }
 
-  outlooks.map(it => Outlook { ..it, choices: choices_of(book, it, outlooks, upcoming) })
+  outlooks.map(it => it.with_choices(book, outlooks, upcoming))
+}
+
+fn Outlook.with_choices(self, book: Book, everyone: [Outlook], upcoming: [Session]) -> Outlook {
+  claim result.agenda == @agenda and result.gaps == @gaps and result.suggested == @suggested
+  claim every gap in result.gaps {
+    if result.is_stranded(gap) and not result.choices.any(it => it.unit == gap.unit.id) {
+      every session in upcoming { not fills(session, gap, book, result.agenda) }
+    }
+  }
+
+  Outlook { ..self, choices: choices_of(book, self, everyone, upcoming) }
 }
 
 pub fn Outlook.suggests(self, session: SessionId) -> Bool {
@@ -119,6 +130,11 @@ pub fn Outlook.suggests(self, session: SessionId) -> Bool {
 
 pub fn Outlook.places_suggested(self) -> Int {
   Set.of(@suggested.map(step => step.session.id)).size
+}
+
+// Whether nothing is arranged or suggested for the gap.
+pub fn Outlook.is_stranded(self, gap: Gap) -> Bool {
+  @agenda.visit_for(gap.unit.id) is none and not @suggested.any(step => step.gap == gap)
 }
 
 pub fn Outlook.remedy(self, book: Book, gap: Gap) -> Remedy {
