@@ -75,6 +75,12 @@ pub fn outlooks_of(book: Book, now: Instant) -> List<Outlook> {
     }
   }
 
+  // No session is suggested to more people than it has free places.
+  claim every id, session in book.sessions {
+    result.count(outlook => outlook.suggested.any(step => step.session.id == id))
+      <= max(free_places(book, session), 0)
+  }
+
   // It never says that nothing fits a gap which could be booked in time, whoever else wants the
   // place.
   claim every outlook in result {
@@ -94,6 +100,14 @@ pub fn outlooks_of(book: Book, now: Instant) -> List<Outlook> {
   var outlooks = List<Outlook>(), offered = copy upcoming
   for (_, outlook) in queue {
     invariant every session in offered { upcoming.has(session) }
+    invariant every id, session in book.sessions {
+      outlooks.count(it => it.suggests(id)) <= max(free_places(book, session), 0)
+    }
+
+    invariant every session in offered {
+      outlooks.count(it => it.suggests(session.id)) < max(free_places(book, session), 1)
+    }
+
     invariant every earlier in outlooks { is_from(book, earlier.agenda) }
     invariant every earlier in outlooks {
       every step in earlier.suggested {
