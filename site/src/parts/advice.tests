@@ -2,7 +2,7 @@
 import json
 import test_tabs { BrowserTab, css, open_tab }
 import ../rules/book { Book }
-import ../rules/fixtures { hour_at, join, plan }
+import ../rules/fixtures { birch, cedar, hour_at, join, maple, plan, small_book, teach, units }
 import ../rules/people { Places }
 import ../rules/sessions { Attendance }
 import ../screens/steps { go_to_learner, tally }
@@ -112,6 +112,16 @@ test "a session that overlaps one of the learner's own suggestions says so" {
     == ["Bouleau, Wed Mar 3, 13:00–14:00", "Clashes with another suggestion"]
 }
 
+// The fixtures count days from January 11, so day 49 is today.
+const today = hour_at(49, 9).starts_at()
+
+fn open_book(book: Book) -> BrowserTab {
+  tab = open_tab("/")
+  tab.store(:local, "catch-up-book", json.encode(Saved { book }))
+  tab.reload()
+  tab
+}
+
 // Matin's members all missed unit 1, and Ben missed unit 2 as well. Midi is about to teach both.
 fn open_matin(names: [Str], midi_places: Places) -> BrowserTab {
   var book = Book()
@@ -122,8 +132,6 @@ fn open_matin(names: [Str], midi_places: Places) -> BrowserTab {
   members = names.map(name => join(edit book, name, matin))
   others = members.filter(id => book.learners[id].profile.name != "Ben")
 
-  // The fixtures count days from January 11, so day 42 is February 22 and day 50 is March 2.
-  today = hour_at(49, 9).starts_at()
   book.record(
     plan(edit book, matin, 42, 10, [1]),
     Attendance { taught: [first], present: [], absent: members },
@@ -136,11 +144,7 @@ fn open_matin(names: [Str], midi_places: Places) -> BrowserTab {
   )
   plan(edit book, midi, 50, 10, [1])
   plan(edit book, midi, 51, 10, [2])
-
-  tab = open_tab("/")
-  tab.store(:local, "catch-up-book", json.encode(Saved { book }))
-  tab.reload()
-  tab
+  open_book(book)
 }
 
 test "a gap whose prerequisite needs a choice needs one too" {
@@ -153,4 +157,18 @@ test "a gap whose prerequisite needs a choice needs one too" {
 test "names are in alphabetical order, whatever their accents and capitals" {
   tab = open_matin(["Zoé", "Émile", "de Grandpré", "Ben"], 3)
   expect advice(tab, "Ben", 1)[1] == "Place suggested to de Grandpré, Émile, and Zoé"
+}
+
+// Unit 1 leads the planner to unit 2, whose sessions both clash with a better one. It only finds
+// that one by doing without unit 1's.
+test "a session that the planner passed over is shown, though nothing is in its way" {
+  var book = small_book()
+  for id in units([3, 4, 5]) { book.save_unit(id, "Stands alone", []) }
+  join(edit book, "Ana", maple)
+  teach(edit book, maple, [1, 2, 3, 4, 5])
+  plan(edit book, birch, 50, 10, [1])
+  for group in [birch, cedar] { plan(edit book, group, 51, 10, [2]) }
+  plan(edit book, book.save_group(none, "Oak", "", 3), 51, 10, [3, 4, 5])
+  expect advice(open_book(book), "Ana", 1)
+    == ["Birch, Tue Mar 2, 10:00–11:00", "Has a free place, but isn’t suggested"]
 }

@@ -82,19 +82,6 @@ test "a booking that only lacks a suggested prerequisite says so" {
   expect remedies(book, ana) == [:suggested(first), :choice(second, :needs(UnitId(1)))]
 }
 
-// Unit 1 leads the planner to unit 2, whose sessions both clash with a better one. It only finds
-// that one by doing without unit 1's.
-test "a session that the planner passed over is shown, though nothing is in its way" {
-  var book = small_book()
-  for id in units([3, 4, 5]) { book.save_unit(id, "Stands alone", []) }
-  ana = join(edit book, "Ana", maple)
-  teach(edit book, maple, [1, 2, 3, 4, 5])
-  first = plan(edit book, birch, 0, 10, [1])
-  for group in [birch, cedar] { plan(edit book, group, 1, 10, [2]) }
-  plan(edit book, book.save_group(none, "Oak", "", 3), 1, 10, [3, 4, 5])
-  expect remedies(book, ana)[0] == :choice(first, :passed_over)
-}
-
 // The rule written out plainly, for the books that `book_after` makes.
 fn model(book: Book, outlook: Outlook, everyone: [Outlook]) -> List<Choice> {
   (agenda, learner) = (outlook.agenda, outlook.agenda.learner)
