@@ -14,21 +14,18 @@ only in Chromium.
 
 Serve site/dist at the top of a site, and answer any unknown path with index.html.
 
-## Open questions about the brief
+## Open question
 
-- **Does "fits the learner's shifts" mean during them, or outside them?** Workplaces do both, so it's
-  chosen for each learner. The default is during.
-- **When is "in time"?** Here, it's before the next lesson of the learner's own group that builds on
-  the unit, directly or through other units that they lack. If there's no such lesson, any date will do.
-- **Can a unit and its prerequisite be made up in one session?** Here they can, since a session is
-  taken to teach its units in the course's order.
+- **Should a gap that's arranged too late need a choice,** if a place in time is suggested to someone
+  else? Here it doesn't, since it has something arranged. It reads "Arranged, but after it's needed",
+  and its square and the tally count it as nothing in time.
 
 ## Using it
 
 A first visit opens on a made-up company. **Start my own book** clears it and lists four steps.
 
-- **Catch-up** shows everyone's gaps, with a session to book for each, and extra sessions that would
-  help two or more people.
+- **Catch-up** shows everyone's gaps, with a session to book or a choice to make, and extra sessions
+  that would help two or more people.
 - **Timetable** schedules one lesson or a whole run. Open a session to take its attendance. If it
   didn't get to what was planned, one button pushes the group's later plans back.
 - **Learners** is the register. A learner's page lists every session that teaches a gap, or why it
@@ -37,6 +34,33 @@ A first visit opens on a made-up company. **Start my own book** clears it and li
 
 The book is kept in this browser only. The buttons beside the menu undo and redo up to 50 changes,
 and download or open a backup. A reload, or a change in another tab, clears what can be undone.
+
+## When a session fits
+
+- A session **fits a learner's shifts** if it's during them, or outside them. That's chosen for each
+  learner, and the default is during.
+- A make-up is **in time** if it's before the next lesson of the learner's own group that builds on
+  the unit, directly or through other units that they lack. If there's no such lesson, any date will do.
+- A unit and its prerequisite can be made up in one session, since a session is taken to teach its
+  units in the course's order.
+
+A gap with nothing arranged or suggested **needs a choice** if some session would fill it in time by
+the usual rules for a make-up, leaving aside what's merely suggested. A prerequisite counts if it's
+completed, or if its session comes first or is the same: one that's arranged, one that's suggested, or
+the one that's shown because it needs a choice itself. The gap shows the earliest such session, with
+the first reason that applies:
+
+1. "Needs unit 4 first", for the first prerequisite in the course that needs a choice.
+2. "Place suggested to Priya Nair", if all its free places are suggested to others. They're all
+   named, alphabetically.
+3. "Clashes with another suggestion", if it overlaps one of this learner's own.
+4. "Needs unit 4 first", for a prerequisite that's only suggested so far, as when the learner has
+   already booked the session that builds on it.
+5. "Has a free place, but isn't suggested", in the rare case that the suggestions passed it over.
+
+These gaps have their own square and their own count in the tally. They still get extra sessions, and
+booking the suggestions never books them. Any other gap with nothing arranged or suggested reads "No
+session fits in time", or "No session fits" if it has no deadline.
 
 ## The rules, and what's proved
 
@@ -50,6 +74,10 @@ The rules are in site/src/rules. These are proved, for every book:
   clashes with nothing else on their agenda or suggested to them, and meets the deadline that was
   found for it. Each prerequisite is completed, or is planned for an earlier session (or the same
   one) at which they're expected or which is suggested with it.
+- **A gap that could be booked in time is never left as one that no session fits,** whoever else
+  wants the place. That goes by the agenda and the deadline that were found for it.
+- **A free place is suggested to one person only.** No session is suggested to more people than it
+  has free places.
 - **Changing groups never erases a completed unit,** or adds one. Nor does editing or deleting a
   session, or removing a group.
 - A booking is never made off shift, on a day away, or without a free place.
@@ -60,7 +88,9 @@ These are only tested:
 
 - That make-ups are found when they exist, that gaps and deadlines are the right ones, and that a
   learner's agenda leaves out none of their sessions.
-- That everyone's suggestions can be booked together, without two people getting one place.
+- That everyone's suggestions can be booked together.
+- That a gap needs a choice only if a session would fill it, that this is noticed when a prerequisite
+  isn't arranged yet, and which session and reason are shown.
 - That a booking which has stopped working is flagged, and no longer counts as a prerequisite.
 - The comparison of groups, the choice of extra sessions, and pushing plans back.
 - Everything that the screens show and do, including saving, Undo and backups.
