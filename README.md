@@ -113,7 +113,9 @@ These are only tested:
 - A session whose attendance has been taken can't be edited or deleted until that's cleared.
 - Times are the device's own. Shifts repeat weekly, and a session can't run past midnight.
 
-With 150 learners and 600 sessions, a change took about half a second to show.
+With 150 learners, 40 units, 600 sessions and 845 gaps, a booking took about half a second to show on
+the first screen. test/large_book.py times that on the built page in Chromium. It allows for a slower
+machine, and fails above 1.5 s, or 3 s for booking everyone at once.
 
 ## Stet's parts
 

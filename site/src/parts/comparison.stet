@@ -54,8 +54,9 @@ pub view Comparison(outlook: Outlook) {
           "missed" => {
             <Units units={placement.missed} kind="missed"/>
             if not placement.missed.is_empty() and placement.verdict != :off_shift {
+              recoverable = placement.recoverable(store.book, outlook.agenda.learner, store.now)
               <small class="muted">
-                "{placement.recoverable} of {placement.missed.size} can be made up in time"
+                "{recoverable} of {placement.missed.size} can be made up in time"
               </small>
             }
           }

@@ -1,21 +1,15 @@
 // Compares the groups that a learner could be in, by the units that they'd repeat or miss.
+import ./agenda { agenda_of }
 import ./book { Book }
 import ./calendar { Instant }
 import ./course { UnitId }
-import ./gaps { progress_of }
+import ./gaps { gaps_of, progress_of }
 import ./outlook { outlook_of }
 import ./people { Group, Learner }
 
 pub type Verdict = current | open | full | off_shift | no_lessons
 
-pub data Placement {
-  group: Group,
-  verdict: Verdict,
-  repeated: List<UnitId>,
-  missed: List<UnitId>,
-  // How many of the missed units the timetable lets them make up in time.
-  recoverable: Int,
-}
+pub data Placement { group: Group, verdict: Verdict, repeated: List<UnitId>, missed: List<UnitId> }
 
 pub fn Placement.cost(self) -> Int { @repeated.size + @missed.size }
 
@@ -28,20 +22,30 @@ fn verdict_on(book: Book, learner: Learner, group: Group, now: Instant) -> Verdi
   if fits { :open } else { :off_shift }
 }
 
-fn placement(book: Book, learner: Learner, group: Group, now: Instant) -> Placement {
+fn after_move(learner: Learner, group: Group, now: Instant) -> Learner {
   var moved = copy learner
   moved.move_to(group.id, now)
-  outlook = outlook_of(book, moved, now)
+  moved
+}
+
+fn placement(book: Book, learner: Learner, group: Group, now: Instant) -> Placement {
+  agenda = agenda_of(book, after_move(learner, group, now))
   progress = progress_of(book, group.id)
   Placement {
     group,
     verdict: verdict_on(book, learner, group, now),
-    repeated: outlook.agenda.completed.filter(unit => progress.is_to_come(unit)),
-    missed: outlook.gaps.map(gap => gap.unit.id),
-    recoverable: outlook.gaps.count(
-      gap => outlook.remedy(book, gap) is (:own_lesson(_) | :booked(_) | :suggested(_))
-    ),
+    repeated: agenda.completed.filter(unit => progress.is_to_come(unit)),
+    missed: gaps_of(book, agenda, now).map(gap => gap.unit.id),
   }
+}
+
+// How many of the missed units the timetable lets them make up in time. It takes a whole plan to
+// say, which is too slow to make for every learner in every group.
+pub fn Placement.recoverable(self, book: Book, learner: Learner, now: Instant) -> Int {
+  outlook = outlook_of(book, after_move(learner, @group, now), now)
+  outlook.gaps.count(
+    gap => outlook.remedy(book, gap) is (:own_lesson(_) | :booked(_) | :suggested(_))
+  )
 }
 
 // Staying comes first, then the groups that they could join, from the least disruptive.

@@ -21,11 +21,12 @@ test "groups are compared by what she'd repeat and miss, and a tie goes to missi
   plan(edit book, birch, 2, 10, [3])
   plan(edit book, cedar, 3, 10, [4])
   compared = compare_groups(book, book.learners[ana], now)
-  expect compared.map(it => (it.group.id, it.repeated, it.missed, it.recoverable)) == [
-    (maple, units([]), units([3, 4, 5]), 2),
-    (birch, units([2]), units([]), 0),
-    (cedar, units([]), units([3]), 1),
+  expect compared.map(it => (it.group.id, it.repeated, it.missed)) == [
+    (maple, units([]), units([3, 4, 5])),
+    (birch, units([2]), units([])),
+    (cedar, units([]), units([3])),
   ]
+  expect compared.map(it => it.recoverable(book, book.learners[ana], now)) == [2, 0, 1]
   expect recommended(compared)?.group.id == birch
 }
 
