@@ -28,6 +28,21 @@ pub type Book {
   claim every id, learner in @learners { learner.id == id and Int(id) < @next_id }
   claim every id, session in @sessions { session.id == id and Int(id) < @next_id }
 
+  // Only attendance and a learner's own record change what's completed. Each of those methods says
+  // what it may touch, and any other, even one that's added later, has to leave it all alone.
+  claim every method except [record, clear_attendance, enroll, set_profile, remove_learner] {
+    same_credits(self, old self)
+  }
+
+  // A unit that someone has completed never leaves the course.
+  claim every method {
+    every unit in (old self).course.units {
+      every learner: LearnerId {
+        if (old self).has_completed(learner, unit.id) { @course.unit(unit.id) is not none }
+      }
+    }
+  }
+
 pub Book is Json
 
 pub fn Book.new() -> Book { Book {} }
@@ -44,10 +59,19 @@ pub fn Book.has_completed(self, learner: LearnerId, unit: UnitId) -> Bool {
   @sessions.any((_, session) => session.credits(learner, unit))
 }
 
-spec fn same_credits(after: Book, before: Book) -> Bool {
+pub spec fn same_credits(after: Book, before: Book) -> Bool {
   every learner: LearnerId {
     every unit: UnitId {
       after.has_completed(learner, unit) == before.has_completed(learner, unit)
+    }
+  }
+}
+
+spec fn same_credits_except(after: Book, before: Book, changed: LearnerId) -> Bool {
+  every learner: LearnerId {
+    every unit: UnitId {
+      learner == changed
+        or after.has_completed(learner, unit) == before.has_completed(learner, unit)
     }
   }
 }
@@ -101,7 +125,12 @@ pub fn Book.save_unit(
   saved
 }
 
-pub fn Book.set_units(edit self, take units: List<Unit>) {
+// Takes the course's own units, in another order.
+pub fn Book.reorder_units(edit self, take units: List<Unit>) {
+  if units.size != @course.units.size or not @course.units.all(unit => units.has(unit)) {
+    fail Refusal.gone
+  }
+
   @course = Course(units) catch _ { fail Refusal.out_of_order }
 }
 
@@ -135,8 +164,6 @@ pub fn Book.uses_group(self, id: GroupId) -> Bool {
 }
 
 pub fn Book.remove_group(edit self, id: GroupId) {
-  claim same_credits(self, old self)
-
   if @uses_group(id) { fail Refusal.group_in_use }
   @groups.retain((other, _) => other != id)
   @sessions.retain((_, session) => not session.is_of(id))
@@ -148,6 +175,12 @@ fn Book.check_room_in(self, id: GroupId) {
 }
 
 pub fn Book.enroll(edit self, take profile: Profile, group: GroupId) -> ignorable LearnerId {
+  claim if succeeds {
+    not (old @learners).has(result) and same_credits_except(self, old self, result)
+  } else {
+    identical(self, old self)
+  }
+
   @check_room_in(group)
   id = LearnerId(@new_id())
   @learners[id] = Learner { id, profile, group }
@@ -155,12 +188,17 @@ pub fn Book.enroll(edit self, take profile: Profile, group: GroupId) -> ignorabl
 }
 
 pub fn Book.set_profile(edit self, id: LearnerId, take profile: Profile) {
+  claim same_credits_except(self, old self, id) and identical(@sessions, old @sessions)
+
   if not @learners.has(id) { fail Refusal.gone }
   @learners[id].profile = profile
 }
 
 // Their attendance and their bookings go with them.
 pub fn Book.remove_learner(edit self, id: LearnerId) {
+  claim same_credits_except(self, old self, id)
+  claim every other, learner in old @learners { other == id or @learners.get(other) == learner }
+
   if @learners.swap_remove(id) is none { fail Refusal.gone }
   for _, edit session in @sessions {
     session.guests.retain(guest => guest != id)
@@ -181,15 +219,11 @@ fn Book.check_unrecorded(self, id: SessionId) {
 }
 
 pub fn Book.reschedule(edit self, id: SessionId, take lesson: Lesson) {
-  claim same_credits(self, old self)
-
   @check_unrecorded(id)
   @sessions[id].lesson = lesson
 }
 
 pub fn Book.remove_session(edit self, id: SessionId) {
-  claim same_credits(self, old self)
-
   @check_unrecorded(id)
   @sessions.swap_remove(id)
 }
@@ -225,6 +259,7 @@ pub fn Book.record(edit self, id: SessionId, attendance: Attendance, now: Instan
   }
 
   claim every other, session in old @sessions { other == id or @sessions.get(other) == session }
+  claim identical(@learners, old @learners)
 
   session = @sessions.get(id) else fail Refusal.gone
   if now < session.starts_at() { fail Refusal.not_started }
@@ -232,6 +267,14 @@ pub fn Book.record(edit self, id: SessionId, attendance: Attendance, now: Instan
 }
 
 pub fn Book.clear_attendance(edit self, id: SessionId) {
+  // It takes back what this session credited, and nothing that was completed in another way.
+  claim if succeeds { @sessions[id].attendance is none }
+  claim every other: SessionId {
+    other == id or @sessions.get(other) == (old @sessions).get(other)
+  }
+
+  claim identical(@learners, old @learners)
+
   if not @sessions.has(id) { fail Refusal.gone }
   @sessions[id].attendance = none
 }

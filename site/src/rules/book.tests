@@ -1,3 +1,4 @@
+import ./agenda { book_make_up }
 import ./fixtures { birch, completed, join, maple, now, plan, small_book, teach, units, works }
 
 test "attendance credits what was taught, and not what was planned" {
@@ -37,6 +38,32 @@ test "a transfer keeps completed units, and leaves earlier lessons with the old 
   expect completed(book, ana) == [1, 2, 6]
   expect lessons.map(id => book.sessions[id].expects(book.learners[ana]))
     == [true, false, false, true]
+}
+
+test "removing a learner takes their attendance and bookings, and nobody else's" {
+  var book = small_book()
+  (ana, ben) = (join(edit book, "Ana", maple), join(edit book, "Ben", maple))
+  teach(edit book, maple, [1], present: [ana, ben])
+  session = plan(edit book, birch, 1, 10, [2])
+  for guest in [ana, ben] {
+    expect book_make_up(edit book, guest, session, UnitId(2), now)
+  }
+
+  book.remove_learner(ana)
+  expect completed(book, ana).is_empty() and completed(book, ben) == [1]
+  expect book.sessions[session].guests == [ben]
+}
+
+test "reordering the units can't drop one, add one or change one" {
+  var book = small_book()
+  course = copy book.course.units
+  stranger = Unit { id: UnitId(99), title: "Inconnue" }
+  for wrong in [course[..5].list(), course + [stranger], course[..5] + [stranger]] {
+    expect book.reorder_units(wrong) fails Refusal.gone
+  }
+
+  book.reorder_units(course[5..] + course[..5])
+  expect book.course.units.map(unit => unit.id) == units([6, 1, 2, 3, 4, 5])
 }
 
 test "a group never has more members than places" {

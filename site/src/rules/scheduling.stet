@@ -1,5 +1,5 @@
 // Puts a group's lessons in the timetable, and keeps their plans in step with its real pace.
-import ./book { Book, Refusal }
+import ./book { Book, Refusal, same_credits }
 import ./calendar { Day, Slot, Weekday, weekday }
 import ./course { Course, UnitId }
 import ./sessions { Lesson, Session, SessionId }
@@ -34,11 +34,15 @@ fn check_group_is_free(book: Book, lesson: Lesson, ignoring: SessionId?) {
 }
 
 pub fn add_lessons(edit book: Book, lessons: [Lesson]) {
+  claim same_credits(book, old book)
+
   for lesson in lessons { check_group_is_free(book, lesson, none) }
   for lesson in lessons { book.schedule(lesson) }
 }
 
 pub fn change_lesson(edit book: Book, id: SessionId, lesson: Lesson) {
+  claim same_credits(book, old book)
+
   check_group_is_free(book, lesson, id)
   book.reschedule(id, lesson)
 }
@@ -63,6 +67,8 @@ pub fn lessons_after(book: Book, session: Session) -> List<Session> {
 // Gives what a lesson left out to the group's next one, whose plan goes to the one after, and so
 // on. The last lesson keeps its own plan as well, so that no unit drops off the end.
 pub fn push_back(edit book: Book, id: SessionId) {
+  claim same_credits(book, old book)
+
   session = copy book.sessions.get(id) else fail Refusal.gone
   later = lessons_after(book, session)
   var carried = left_out(book, session)

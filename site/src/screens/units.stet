@@ -48,7 +48,7 @@ fn reorder(move: sortable.Move<UnitId>) {
   store.change("The unit was moved.", (edit book) => {
     var units = copy book.course.units
     move.apply(edit units, unit => unit.id)
-    book.set_units(units)
+    book.reorder_units(units)
   })
 }
 
