@@ -87,8 +87,20 @@ pub fn Book.sessions_where(self, is_wanted: pure fn(Session) -> Bool) -> List<Se
     if is_wanted(session) { result.has(session) }
   }
 
+  claim every later in 0..result.size {
+    every earlier in 0..later {
+      result[earlier].id != result[later].id
+        and result[earlier].starts_at() <= result[later].starts_at()
+    }
+  }
+
   var found = List<Session>()
   for _, session in @sessions {
+    invariant every it in found { not _rest.has(it.id) }
+    invariant every later in 0..found.size {
+      every earlier in 0..later { found[earlier].id != found[later].id }
+    }
+
     if is_wanted(session) { found.push(session) }
   }
 
@@ -219,6 +231,15 @@ fn Book.check_unrecorded(self, id: SessionId) {
 }
 
 pub fn Book.reschedule(edit self, id: SessionId, take lesson: Lesson) {
+  claim succeeds == ((old @sessions).get(id) is some(session) and session.attendance is none)
+  claim if succeeds {
+    @sessions.get(id) == Session { ..(old @sessions)[id], lesson: old lesson }
+  }
+
+  claim every other: SessionId {
+    other == id or @sessions.get(other) == (old @sessions).get(other)
+  }
+
   @check_unrecorded(id)
   @sessions[id].lesson = lesson
 }

@@ -64,15 +64,61 @@ pub fn lessons_after(book: Book, session: Session) -> List<Session> {
   )
 }
 
+spec fn comes_after(other: Session, session: Session) -> Bool {
+  other.lesson.host == session.lesson.host
+    and other.attendance is none
+    and session.starts_at() < other.starts_at()
+}
+
+spec fn is_planned_after(book: Book, session: Session, unit: UnitId) -> Bool {
+  any _, other in book.sessions {
+    comes_after(other, session) and other.lesson.planned.has(unit)
+  }
+}
+
+spec fn only_later_plans_differ(after: Book, before: Book, session: Session) -> Bool {
+  every id, was in before.sessions {
+    after.sessions.get(id) is some(now)
+      and (now == was
+        or (comes_after(was, session)
+          and now
+            == Session { ..was, lesson: Lesson { ..was.lesson, planned: now.lesson.planned } }))
+  }
+}
+
 // Gives what a lesson left out to the group's next one, whose plan goes to the one after, and so
 // on. The last lesson keeps its own plan as well, so that no unit drops off the end.
 pub fn push_back(edit book: Book, id: SessionId) {
   claim same_credits(book, old book)
+  claim if succeeds {
+    only_later_plans_differ(book, old book, (old book).sessions[id])
+  }
+
+  // Whatever a later lesson planned is still planned for one, unless this lesson has covered it.
+  claim if succeeds {
+    every _, before in (old book).sessions {
+      every unit in before.lesson.planned {
+        if comes_after(before, (old book).sessions[id]) {
+          (old book).sessions[id].units().has(unit)
+            or is_planned_after(book, (old book).sessions[id], unit)
+        }
+      }
+    }
+  }
 
   session = copy book.sessions.get(id) else fail Refusal.gone
   later = lessons_after(book, session)
   var carried = left_out(book, session)
   for index, next in later {
+    invariant every waiting in later[index..] { book.sessions.get(waiting.id) == waiting }
+    invariant every done in later[..index] {
+      every unit in done.lesson.planned {
+        session.units().has(unit)
+          or (index < later.size and carried.has(unit))
+          or any moved in later[..index] { book.sessions[moved.id].lesson.planned.has(unit) }
+      }
+    }
+
     if carried.is_empty() { return }
     displaced = next.lesson.planned.filter(unit => not session.units().has(unit))
     planned = if index + 1 < later.size { carried } else { Set.of(carried + displaced).keys() }
