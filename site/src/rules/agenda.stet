@@ -38,6 +38,9 @@ pub fn free_places(book: Book, session: Session) -> Int {
 
 // If a group grows after guests have been booked, those who were booked last lose their places.
 fn has_place(book: Book, session: Session, learner: LearnerId) -> Bool {
+  claim if not session.guests.has(learner) { result == (free_places(book, session) > 0) }
+  claim if session.guests.has(learner) and free_places(book, session) >= 0 { result }
+
   (session.guests.find(learner) else session.guests.size) < guest_places(book, session)
 }
 
@@ -71,6 +74,8 @@ pub fn Agenda.obstacle(self, book: Book, session: Session, unit: Unit) -> Obstac
       and has_place(book, session, @learner.id)
       and is_free
       and is_prepared)
+  claim (result is (none | some(:needs(_))))
+    == (session.lesson.planned.has(unit.id) and @can_join(book, session))
   claim if result is none and not session.guests.has(@learner.id) { free_places(book, session) > 0 }
 
   slot = session.lesson.slot
@@ -90,47 +95,124 @@ pub fn Agenda.visit_for(self, unit: UnitId) -> Visit? {
   copy @visits.filter(visit => visit.units.has(unit)).min_by(visit => visit.slot.starts_at())
 }
 
-pub spec fn is_visit_to(session: Session, visit: Visit) -> Bool {
-  visit.session == session.id
-    and visit.slot == session.lesson.slot
-    and every unit in visit.units { session.lesson.planned.has(unit) }
+// Whether the learner can be at this session as a guest, whatever it teaches.
+pub spec fn Agenda.can_join(self, book: Book, session: Session) -> Bool {
+  @learner.profile.availability.allows(session.lesson.slot)
+    and has_place(book, session, @learner.id)
+    and every visit in @visits {
+      visit.session == session.id or not visit.slot.overlaps(session.lesson.slot)
+    }
+}
+
+// The units that the learner can count on getting at this session, as a guest.
+pub fn Agenda.units_at(self, book: Book, session: Session) -> List<UnitId> {
+  claim every unit in result {
+    session.lesson.planned.has(unit) and @can_join(book, session)
+  }
+
+  claim every unit in book.course.units {
+    if result.has(unit.id) {
+      every needed in unit.prerequisites { result.has(needed) or @will_know(needed, session) }
+    }
+  }
+
+  claim every unit in book.course.units {
+    if @obstacle(book, session, unit) is none { result.has(unit.id) }
+  }
+
+  var units = List<UnitId>()
+  for unit in book.course.select(session.lesson.planned) {
+    if @obstacle(book, session, unit) is not (none | some(:needs(_))) { continue }
+    if unit.prerequisites.all(needed => units.has(needed) or @will_know(needed, session)) {
+      units.push(unit.id)
+    }
+  }
+
+  units
 }
 
 // A booking may have stopped working since it was made. It takes up its time until it's canceled,
-// but nothing later can rest on it.
-pub fn Agenda.add_booking(edit self, book: Book, session: Session) {
-  claim @learner == old @learner and @completed == old @completed
-  claim every visit in old @visits { @visits.has(visit) }
-  claim every visit in @visits { (old @visits).has(visit) or is_visit_to(session, visit) }
-  claim any visit in @visits { is_visit_to(session, visit) }
-
-  @visits.push(visit_to(session, []))
-  for unit in book.course.select(session.lesson.planned) {
-    if @obstacle(book, session, unit) is none { @visits.push(visit_to(session, [unit.id])) }
-  }
+// but nothing later can rest on it. A lesson of their own that they can't come to does neither.
+pub spec fn takes_time_of(session: Session, learner: Learner) -> Bool {
+  session.attendance is none
+    and if session.has_member(learner) {
+      learner.profile.availability.allows(session.lesson.slot)
+    } else {
+      session.guests.has(learner.id)
+    }
 }
 
-pub spec fn is_expected(book: Book, learner: Learner, visit: Visit) -> Bool {
+pub fn Agenda.is_own_lesson(self, book: Book, visit: Visit) -> Bool {
+  book.sessions.get(visit.session) is some(session) and session.has_member(@learner)
+}
+
+// A booking gives a unit only if the learner can be there, and will be ready for that unit.
+spec fn Agenda.booking_works(self, book: Book, session: Session, units: [UnitId]) -> Bool {
+  (every unit in units {
+    session.lesson.planned.has(unit)
+      and @learner.profile.availability.allows(session.lesson.slot)
+      and has_place(book, session, @learner.id)
+      and every other in @visits {
+        other.session == session.id
+          or not other.slot.overlaps(session.lesson.slot)
+          or (other.units.is_empty() and not @is_own_lesson(book, other))
+      }
+  })
+    and every unit in book.course.units {
+      if units.has(unit.id) {
+        every needed in unit.prerequisites { @will_know(needed, session) }
+      }
+    }
+}
+
+spec fn is_lesson_of(book: Book, learner: Learner, visit: Visit) -> Bool {
   book.sessions.get(visit.session) is some(session)
-    and session.attendance is none
-    and session.expects(learner)
-    and is_visit_to(session, visit)
+    and session.has_member(learner)
+    and takes_time_of(session, learner)
+    and visit.slot == session.lesson.slot
+    and visit.units == session.lesson.planned
+}
+
+pub spec fn Agenda.is_true_visit(self, book: Book, visit: Visit) -> Bool {
+  book.sessions.get(visit.session) is some(session)
+    and takes_time_of(session, @learner)
+    and visit.slot == session.lesson.slot
+    and if session.has_member(@learner) {
+      visit.units == session.lesson.planned
+    } else {
+      @booking_works(book, session, visit.units)
+    }
+}
+
+// The agenda says what the book says of its learner, and leaves nothing out.
+pub spec fn Agenda.is_true_to(self, book: Book) -> Bool {
+  (every unit in @completed { book.has_completed(@learner.id, unit) })
+    and (every unit in book.course.units {
+      if book.has_completed(@learner.id, unit.id) { @completed.has(unit.id) }
+    })
+    and (every visit in @visits { @is_true_visit(book, visit) })
+    and every id, session in book.sessions {
+      if takes_time_of(session, @learner) {
+        any visit in @visits { visit.session == id }
+      }
+    }
 }
 
 pub fn agenda_of(book: Book, learner: Learner) -> Agenda {
-  claim result.learner == learner
-  claim every unit in result.completed { book.has_completed(learner.id, unit) }
-  claim every unit in book.course.units {
-    if book.has_completed(learner.id, unit.id) { result.completed.has(unit.id) }
-  }
-
-  claim every visit in result.visits { is_expected(book, learner, visit) }
+  claim result.learner == learner and result.is_true_to(book)
 
   completed =
     book.course.units.map(unit => unit.id).filter(id => book.has_completed(learner.id, id))
   var agenda = Agenda { learner, completed, visits: [] }
   expected = book.sessions_where(session => session.attendance is none and session.expects(learner))
-  for session in expected {
+  for at, session in expected {
+    invariant every visit in agenda.visits { is_lesson_of(book, learner, visit) }
+    invariant every done in expected[..at] {
+      if done.has_member(learner) and takes_time_of(done, learner) {
+        any visit in agenda.visits { visit.session == done.id }
+      }
+    }
+
     if not session.has_member(learner) { continue }
     can_come = learner.profile.availability.allows(session.lesson.slot)
     if can_come {
@@ -138,8 +220,23 @@ pub fn agenda_of(book: Book, learner: Learner) -> Agenda {
     }
   }
 
-  for session in expected {
-    if not session.has_member(learner) { agenda.add_booking(book, session) }
+  for at, session in expected {
+    invariant every visit in agenda.visits { agenda.is_true_visit(book, visit) }
+    invariant every own in expected {
+      if own.has_member(learner) and takes_time_of(own, learner) {
+        any visit in agenda.visits { visit.session == own.id }
+      }
+    }
+
+    invariant every done in expected[..at] {
+      if not done.has_member(learner) {
+        any visit in agenda.visits { visit.session == done.id }
+      }
+    }
+
+    if not session.has_member(learner) {
+      agenda.visits.push(visit_to(session, agenda.units_at(book, session)))
+    }
   }
 
   agenda

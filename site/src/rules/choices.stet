@@ -69,7 +69,7 @@ pub fn choices_of(
   }
 
   var hoped = copy outlook.agenda, choices = List<Choice>()
-  for step in outlook.suggested { hoped.add_booking(book, step.session) }
+  for step in outlook.suggested { hoped.visits.push(step.visit()) }
 
   // Gaps are in the course's order, so each one's prerequisites have been looked at already.
   for gap in outlook.gaps {

@@ -93,7 +93,7 @@ pub fn gaps_of(book: Book, agenda: Agenda, now: Instant) -> List<Gap> {
   }
 
   progress = progress_of(book, agenda.learner.group)
-  visits = agenda.visits.filter(visit => book.sessions[visit.session].has_member(agenda.learner))
+  visits = agenda.visits.filter(visit => agenda.is_own_lesson(book, visit))
   own_lessons = Agenda { ..agenda, visits }
   due = deadlines(book.course, own_lessons, now)
 

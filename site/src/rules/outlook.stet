@@ -1,5 +1,5 @@
 // Where every learner stands: their gaps, and what's booked or suggested for each.
-import ./agenda { Agenda, Obstacle, agenda_of, book_make_up, free_places, is_expected }
+import ./agenda { Agenda, Obstacle, agenda_of, book_make_up, free_places }
 import ./book { Book }
 import ./calendar { Instant }
 import ./choices { Choice, Reason, choices_of }
@@ -53,9 +53,7 @@ pub fn outlook_of(book: Book, learner: Learner, now: Instant) -> Outlook {
 }
 
 spec fn is_from(book: Book, agenda: Agenda) -> Bool {
-  book.learners.get(agenda.learner.id) == agenda.learner
-    and (every unit in agenda.completed { book.has_completed(agenda.learner.id, unit) })
-    and every visit in agenda.visits { is_expected(book, agenda.learner, visit) }
+  book.learners.get(agenda.learner.id) == agenda.learner and agenda.is_true_to(book)
 }
 
 // Everyone's outlook. A free place is suggested to one person only, so all of it can be booked.
@@ -162,8 +160,11 @@ pub fn Outlook.remedy(self, book: Book, gap: Gap) -> Remedy {
 
   visit = @agenda.visit_for(gap.unit.id) else return :nothing
   if not gap.is_in_time(visit) { return :late(visit.session) }
-  is_own = book.sessions[visit.session].has_member(@agenda.learner)
-  if is_own { :own_lesson(visit.session) } else { :booked(visit.session) }
+  if @agenda.is_own_lesson(book, visit) {
+    :own_lesson(visit.session)
+  } else {
+    :booked(visit.session)
+  }
 }
 
 // The gaps that the learner is counting on this session to fill.

@@ -48,6 +48,24 @@ test "a unit that's picked up along the way counts as a prerequisite" {
   expect remedies(book, ana) == [:own_lesson(again), :suggested(second), :suggested(first)]
 }
 
+test "a unit isn't picked up along the way by someone who isn't ready for it" {
+  var book = small_book()
+  ana = join(edit book, "Ana", maple)
+  teach(edit book, maple, [1, 2, 3, 6])
+  first = plan(edit book, birch, 0, 9, [2, 6])
+  plan(edit book, birch, 1, 9, [3])
+  expect remedies(book, ana) == [:nothing, :nothing, :nothing, :suggested(first)]
+}
+
+test "an own lesson counts as a prerequisite only if the learner can come to it" {
+  var book = small_book()
+  (ana, ben) = (join(edit book, "Ana", maple), join(edit book, "Ben", maple, to: 11))
+  teach(edit book, maple, [1, 2])
+  (again, next) = (plan(edit book, maple, 0, 14, [1]), plan(edit book, birch, 1, 9, [2]))
+  expect remedies(book, ana) == [:own_lesson(again), :suggested(next)]
+  expect remedies(book, ben) == [:nothing, :nothing]
+}
+
 test "a session that's too late isn't suggested, but can be booked" {
   var book = small_book()
   ana = join(edit book, "Ana", maple)

@@ -1,18 +1,21 @@
 // Chooses the sessions at which one learner could fill their gaps in time.
-import ./agenda { Agenda, free_places, is_visit_to, visit_to }
+import ./agenda { Agenda, Visit, free_places, visit_to }
 import ./book { Book }
 import ./course { UnitId }
 import ./gaps { Gap }
 import ./sessions { Session }
 
-pub data MakeUp { gap: Gap, session: Session }
+// `units` are all that the learner can count on getting there, which may be more than the gap's.
+pub data MakeUp { gap: Gap, session: Session, units: List<UnitId> }
+
+pub fn MakeUp.visit(self) -> Visit { visit_to(@session, @units) }
 
 // Whether the learner will have had a unit by this session, if they follow their agenda and plan.
 pub spec fn comes_first(unit: UnitId, session: Session, agenda: Agenda, plan: [MakeUp]) -> Bool {
   agenda.completed.has(unit)
     or (any visit in agenda.visits { visit.units.has(unit) and visit.leads_to(session) })
     or any step in plan {
-      step.session.lesson.planned.has(unit)
+      step.units.has(unit)
         and (step.session.id == session.id
           or step.session.lesson.slot.is_before(session.lesson.slot))
     }
@@ -26,6 +29,12 @@ pub spec fn is_sound(plan: [MakeUp], book: Book, agenda: Agenda) -> Bool {
       and free_places(book, step.session) > 0
       and (every needed in step.gap.unit.prerequisites {
         comes_first(needed, step.session, agenda, plan)
+      })
+      and (every unit in step.units { step.session.lesson.planned.has(unit) })
+      and (every unit in book.course.units {
+        if step.units.has(unit.id) {
+          every needed in unit.prerequisites { comes_first(needed, step.session, agenda, plan) }
+        }
       })
       and (if step.gap.deadline is some(due) {
         step.session.id == due.session or step.session.lesson.slot.is_before(due.slot)
@@ -60,7 +69,7 @@ fn next_step(book: Book, agenda: Agenda, gaps: [Gap], offered: [Session]) -> Mak
 
   for gap in gaps {
     if offered.first_where(it => fills(it, gap, book, agenda)) is some(session) {
-      return MakeUp { gap, session }
+      return MakeUp { gap, session, units: agenda.units_at(book, session) }
     }
   }
 
@@ -76,12 +85,10 @@ fn first_fit(book: Book, agenda: Agenda, gaps: [Gap], offered: [Session]) -> Lis
   loop {
     invariant fuller.learner == agenda.learner and fuller.completed == agenda.completed
     invariant every visit in agenda.visits { fuller.visits.has(visit) }
-    invariant every step in plan {
-      any visit in fuller.visits { is_visit_to(step.session, visit) }
-    }
+    invariant every step in plan { fuller.visits.has(step.visit()) }
 
     invariant every visit in fuller.visits {
-      agenda.visits.has(visit) or any step in plan { is_visit_to(step.session, visit) }
+      agenda.visits.has(visit) or any step in plan { visit == step.visit() }
     }
 
     invariant is_sound(plan, book, agenda)
@@ -90,7 +97,7 @@ fn first_fit(book: Book, agenda: Agenda, gaps: [Gap], offered: [Session]) -> Lis
 
     step = next_step(book, fuller, open, offered) else return plan
     open.retain(gap => gap != step.gap)
-    fuller.add_booking(book, step.session)
+    fuller.visits.push(step.visit())
     plan.push(step)
   }
 }
