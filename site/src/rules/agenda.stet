@@ -1,5 +1,5 @@
 // What one learner has completed and where they're expected next, and so what else they can join.
-import ./book { Book }
+import ./book { Book, same_credits }
 import ./calendar { Instant, Slot }
 import ./course { Unit, UnitId }
 import ./people { Learner, LearnerId }
@@ -242,6 +242,25 @@ pub fn agenda_of(book: Book, learner: Learner) -> Agenda {
   agenda
 }
 
+// What has to be true of the book for this agenda's learner to be booked in to make up a unit.
+pub spec fn Agenda.may_book(self, book: Book, id: SessionId, unit: UnitId, now: Instant) -> Bool {
+  book.learners.get(@learner.id) == @learner
+    and @is_true_to(book)
+    and book.sessions.get(id) is some(session)
+    and book.course.unit(unit) is some(wanted)
+    and session.attendance is none
+    and now < session.lesson.slot.starts_at()
+    and session.lesson.planned.has(unit)
+    and not session.has_member(@learner)
+    and not session.guests.has(@learner.id)
+    and free_places(book, session) > 0
+    and @learner.profile.availability.allows(session.lesson.slot)
+    and (every _, other in book.sessions {
+      not (takes_time_of(other, @learner) and other.lesson.slot.overlaps(session.lesson.slot))
+    })
+    and every needed in wanted.prerequisites { @will_know(needed, session) }
+}
+
 // Books a learner into a session to make up a unit. Returns false if that can't be done.
 pub fn book_make_up(
   edit book: Book,
@@ -250,6 +269,10 @@ pub fn book_make_up(
   unit: UnitId,
   now: Instant,
 ) -> Bool {
+  claim result
+    == ((old book).learners.get(learner) is some(guest)
+      and agenda_of(old book, guest).may_book(old book, session, unit, now))
+  claim same_credits(book, old book)
   claim if not result { identical(book, old book) }
   claim if result {
     book.sessions[session].guests == old book.sessions[session].guests + [learner]
@@ -261,7 +284,8 @@ pub fn book_make_up(
   host = book.sessions.get(session) else return false
   wanted = book.course.unit(unit) else return false
   if not host.is_upcoming(now) or host.expects(guest) { return false }
-  if agenda_of(book, guest).obstacle(book, host, wanted) is not none { return false }
-  book.add_guest(session, learner)
+  agenda = agenda_of(book, guest)
+  if agenda.obstacle(book, host, wanted) is not none { return false }
+  book.add_guest(session, agenda, unit, now)
   true
 }

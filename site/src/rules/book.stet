@@ -1,5 +1,6 @@
 // The register itself. Completed units aren't stored, but are read from the attendance.
 import json { Json }
+import ./agenda { Agenda }
 import ./calendar { Instant, Slot }
 import ./course { Course, Unit, UnitId }
 import ./people { Group, GroupId, Learner, LearnerId, Places, Profile }
@@ -32,6 +33,15 @@ pub type Book {
   // what it may touch, and any other, even one that's added later, has to leave it all alone.
   claim every method except [record, clear_attendance, enroll, set_profile, remove_learner] {
     same_credits(self, old self)
+  }
+
+  // There's only one way to become a guest.
+  claim every method except [add_guest] {
+    every id, session in @sessions {
+      every guest in session.guests {
+        (old self).sessions.get(id) is some(was) and was.guests.has(guest)
+      }
+    }
   }
 
   // A unit that someone has completed never leaves the course.
@@ -321,9 +331,11 @@ pub fn Book.transfer(edit self, id: LearnerId, group: GroupId, now: Instant) {
   }
 }
 
-// This checks nothing, so the page books through `agenda.book_make_up`.
-pub fn Book.add_guest(edit self, id: SessionId, learner: LearnerId) {
-  @sessions[id].guests.push(learner)
+// This checks nothing as it runs. A caller has to prove that it has, as `book_make_up` does.
+pub fn Book.add_guest(edit self, id: SessionId, guest: Agenda, unit: UnitId, now: Instant) {
+  proved require guest.may_book(self, id, unit, now)
+
+  @sessions[id].guests.push(guest.learner.id)
 }
 
 pub fn Book.cancel_booking(edit self, id: SessionId, learner: LearnerId) {
