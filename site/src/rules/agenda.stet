@@ -92,6 +92,13 @@ pub fn Agenda.obstacle(self, book: Book, session: Session, unit: Unit) -> Obstac
 
 // The first visit that gives the learner this unit.
 pub fn Agenda.visit_for(self, unit: UnitId) -> Visit? {
+  claim if result is some(first) { @visits.has(first) and first.units.has(unit) }
+  claim every visit in @visits {
+    if visit.units.has(unit) {
+      result is some(first) and first.slot.starts_at() <= visit.slot.starts_at()
+    }
+  }
+
   copy @visits.filter(visit => visit.units.has(unit)).min_by(visit => visit.slot.starts_at())
 }
 

@@ -23,9 +23,40 @@ pub type Cause =
 
 pub data Gap { unit: Unit, cause: Cause, deadline: Deadline? }
 
+pub spec fn has_taught(book: Book, group: GroupId, unit: UnitId) -> Bool {
+  any _, session in book.sessions {
+    session.is_of(group) and session.attendance is some(taken) and taken.taught.has(unit)
+  }
+}
+
+pub spec fn has_planned(book: Book, group: GroupId, unit: UnitId) -> Bool {
+  any _, session in book.sessions {
+    session.is_of(group) and session.attendance is none and session.lesson.planned.has(unit)
+  }
+}
+
 pub fn progress_of(book: Book, group: GroupId) -> Progress {
+  claim every unit: UnitId { result.taught.has(unit) == has_taught(book, group, unit) }
+  claim every unit: UnitId { result.planned.has(unit) == has_planned(book, group, unit) }
+
   var taught = Set<UnitId>(), planned = Set<UnitId>()
   for _, session in book.sessions {
+    invariant every unit: UnitId {
+      if taught.has(unit) { has_taught(book, group, unit) }
+    }
+
+    invariant every unit: UnitId {
+      if planned.has(unit) { has_planned(book, group, unit) }
+    }
+
+    invariant every id, done in book.sessions {
+      if not _rest.has(id) and done.is_of(group) {
+        every unit in done.units() {
+          if done.attendance is none { planned.has(unit) } else { taught.has(unit) }
+        }
+      }
+    }
+
     if not session.is_of(group) { continue }
     if session.attendance is none {
       planned.extend(session.units())
@@ -47,16 +78,59 @@ pub fn Progress.is_to_come(self, unit: UnitId) -> Bool {
   @planned.has(unit) or not @reached.has(unit)
 }
 
+spec fn is_lesson_for(due: Deadline, visits: [Visit], now: Instant) -> Bool {
+  now < due.slot.starts_at() and any visit in visits {
+    visit.session == due.session and visit.slot == due.slot and visit.units.has(due.unit)
+  }
+}
+
+spec fn is_due_by(deadline: Deadline?, slot: Slot) -> Bool {
+  deadline is some(due) and due.slot.starts_at() <= slot.starts_at()
+}
+
+// What a unit needs is due by the time that the unit is taught, and by the time that it's due.
+spec fn is_passed_back(
+  unit: Unit,
+  due: Map<UnitId, Deadline>,
+  agenda: Agenda,
+  now: Instant,
+) -> Bool {
+  agenda.completed.has(unit.id) or every needed in unit.prerequisites {
+    (if due.get(unit.id) is some(next) { is_due_by(copy due.get(needed), next.slot) })
+      and every visit in agenda.visits {
+        if visit.units.has(unit.id) and now < visit.slot.starts_at() {
+          is_due_by(copy due.get(needed), visit.slot)
+        }
+      }
+  }
+}
+
 // A unit is due when one that needs it is taught or is due, so this works back from the last unit.
 fn deadlines(course: Course, agenda: Agenda, now: Instant) -> Map<UnitId, Deadline> {
+  claim every _, due in result {
+    is_lesson_for(due, agenda.visits, now) and not agenda.completed.has(due.unit)
+  }
+
+  claim every unit in course.units { is_passed_back(unit, result, agenda, now) }
+
   upcoming = Agenda { ..agenda, visits: agenda.visits.filter(it => now < it.slot.starts_at()) }
   var due = Map<UnitId, Deadline>()
-  for unit in reverse course.units {
+  for at, unit in reverse course.units {
+    invariant every done in course.units[at..] { is_passed_back(done, due, agenda, now) }
+
     if agenda.completed.has(unit.id) { continue }
     taught_at = upcoming.visit_for(unit.id)
       .map(visit => Deadline { session: visit.session, slot: visit.slot, unit: unit.id })
     deadline = earlier(taught_at, copy due.get(unit.id))
-    for needed in unit.prerequisites {
+    spec before = due
+    prove every done in course.units[at..] { not unit.prerequisites.has(done.id) }
+    for count, needed in unit.prerequisites {
+      invariant every id: UnitId { unit.prerequisites.has(id) or due.get(id) == before.get(id) }
+      invariant every id, was in before { is_due_by(copy due.get(id), was.slot) }
+      invariant every done in unit.prerequisites[..count] {
+        if deadline is some(next) { is_due_by(copy due.get(done), next.slot) }
+      }
+
       if earlier(deadline, copy due.get(needed)) is some(first) { due[needed] = first }
     }
   }
@@ -79,18 +153,65 @@ pub fn Gap.is_in_time(self, visit: Visit) -> Bool {
 
 pub fn Gap.due_at(self) -> Int { @deadline?.slot.starts_at() else Int.max_value() }
 
+// Every gap is a unit that the learner lacks. None is left out that their group has taught, or has
+// planned only for when they can't come.
+pub spec fn lists_the_gaps(gaps: [Gap], book: Book, agenda: Agenda) -> Bool {
+  (every gap in gaps {
+    book.course.units.has(gap.unit) and not agenda.completed.has(gap.unit.id)
+  })
+    and every unit in book.course.units {
+      agenda.completed.has(unit.id)
+        or (any gap in gaps { gap.unit == unit })
+        or (not has_taught(book, agenda.learner.group, unit.id)
+          and if has_planned(book, agenda.learner.group, unit.id) {
+            any visit in agenda.visits {
+              agenda.is_own_lesson(book, visit) and visit.units.has(unit.id)
+            }
+          })
+    }
+}
+
+// A deadline is a coming lesson of the learner's own. It's no later than any such lesson that needs
+// the unit, or than the deadline of another gap that needs it.
+pub spec fn has_true_deadline(
+  gap: Gap,
+  gaps: [Gap],
+  book: Book,
+  agenda: Agenda,
+  now: Instant,
+) -> Bool {
+  (if gap.deadline is some(due) {
+    now < due.slot.starts_at()
+      and not agenda.completed.has(due.unit)
+      and any visit in agenda.visits {
+        agenda.is_own_lesson(book, visit)
+          and visit.session == due.session
+          and visit.slot == due.slot
+          and visit.units.has(due.unit)
+      }
+  })
+    and (every unit in book.course.units {
+      every visit in agenda.visits {
+        if unit.prerequisites.has(gap.unit.id)
+            and not agenda.completed.has(unit.id)
+            and agenda.is_own_lesson(book, visit)
+            and visit.units.has(unit.id)
+            and now < visit.slot.starts_at() {
+          is_due_by(gap.deadline, visit.slot)
+        }
+      }
+    })
+    and every other in gaps {
+      if other.unit.prerequisites.has(gap.unit.id) and other.deadline is some(next) {
+        is_due_by(gap.deadline, next.slot)
+      }
+    }
+}
+
 // The learner's gaps, in the course's order. One that has a make-up booked is still a gap.
 pub fn gaps_of(book: Book, agenda: Agenda, now: Instant) -> List<Gap> {
-  spec taught = progress_of(book, agenda.learner.group).taught
-  claim every gap in result {
-    book.course.units.has(gap.unit) and not agenda.completed.has(gap.unit.id)
-  }
-
-  claim every unit in book.course.units {
-    if taught.has(unit.id) and not agenda.completed.has(unit.id) {
-      any gap in result { gap.unit == unit }
-    }
-  }
+  claim lists_the_gaps(result, book, agenda)
+  claim every gap in result { has_true_deadline(gap, result, book, agenda, now) }
 
   progress = progress_of(book, agenda.learner.group)
   visits = agenda.visits.filter(visit => agenda.is_own_lesson(book, visit))
@@ -99,6 +220,12 @@ pub fn gaps_of(book: Book, agenda: Agenda, now: Instant) -> List<Gap> {
 
   var gaps = List<Gap>()
   for unit in book.course.units {
+    invariant every found in gaps {
+      book.course.units.has(found.unit)
+        and not agenda.completed.has(found.unit.id)
+        and found.deadline == due.get(found.unit.id)
+    }
+
     if agenda.completed.has(unit.id) { continue }
     gap = Gap { unit, cause: :assumed, deadline: copy due.get(unit.id) }
     if progress.taught.has(unit.id) {
