@@ -3,7 +3,7 @@ import ./agenda { Agenda, Obstacle, agenda_of, book_make_up, free_places }
 import ./book { Book }
 import ./calendar { Instant }
 import ./choices { Choice, Reason, choices_of }
-import ./gaps { Gap, gaps_of }
+import ./gaps { Gap, gaps_of, has_taught, has_true_deadline, lists_the_gaps }
 import ./people { Learner }
 import ./planner { MakeUp, fills, has_no_clash, is_sound, plan_make_ups }
 import ./sessions { Session, SessionId }
@@ -30,6 +30,9 @@ pub type Remedy =
 pub data StaleBooking { key session: SessionId, obstacle: Obstacle? }
 
 fn Outlook.new(book: Book, learner: Learner, now: Instant) -> Outlook {
+  claim result.agenda.learner == learner
+  claim if book.learners.get(learner.id) == learner { result.is_true_to(book, now) }
+
   agenda = agenda_of(book, learner)
   Outlook { gaps: gaps_of(book, agenda, now), agenda }
 }
@@ -52,24 +55,43 @@ pub fn outlook_of(book: Book, learner: Learner, now: Instant) -> Outlook {
   Outlook { ..outlook, suggested }
 }
 
-spec fn is_from(book: Book, agenda: Agenda) -> Bool {
-  book.learners.get(agenda.learner.id) == agenda.learner and agenda.is_true_to(book)
+// The learner, their agenda, their gaps and their deadlines are all as the book has them.
+pub spec fn Outlook.is_true_to(self, book: Book, now: Instant) -> Bool {
+  book.learners.get(@agenda.learner.id) == @agenda.learner
+    and @agenda.is_true_to(book)
+    and lists_the_gaps(@gaps, book, @agenda)
+    and every gap in @gaps { has_true_deadline(gap, @gaps, book, @agenda, now) }
 }
 
 // Everyone's outlook. A free place is suggested to one person only, so all of it can be booked.
 pub fn outlooks_of(book: Book, now: Instant) -> List<Outlook> {
+  // Nobody drops off the page or is on it twice, and neither does a unit that they've missed.
+  claim result.size == book.learners.size
+  claim every id, _ in book.learners {
+    any outlook in result { outlook.agenda.learner.id == id }
+  }
+
+  claim every outlook in result {
+    every unit in book.course.units {
+      if has_taught(book, outlook.agenda.learner.group, unit.id)
+          and not book.has_completed(outlook.agenda.learner.id, unit.id) {
+        any gap in outlook.gaps { gap.unit == unit }
+      }
+    }
+  }
+
   claim every outlook in result {
     is_sound(outlook.suggested, book, outlook.agenda)
       and has_no_clash(outlook.suggested, outlook.agenda)
   }
 
   // Those promises are about the book's own learners, units and sessions.
-  claim every outlook in result { is_from(book, outlook.agenda) }
+  claim every outlook in result { outlook.is_true_to(book, now) }
   claim every outlook in result {
     every step in outlook.suggested {
       book.sessions.get(step.session.id) == step.session
         and now < step.session.lesson.slot.starts_at()
-        and book.course.units.has(step.gap.unit)
+        and outlook.gaps.has(step.gap)
     }
   }
 
@@ -96,7 +118,9 @@ pub fn outlooks_of(book: Book, now: Instant) -> List<Outlook> {
   queue = waiting.map(outlook => (outlook.priority(book, upcoming), outlook)).sorted_by(it => it.0)
 
   var outlooks = List<Outlook>(), offered = copy upcoming
-  for (_, outlook) in queue {
+  for at, (_, outlook) in queue {
+    invariant outlooks.size == at
+      and every done in 0..at { outlooks[done].agenda == queue[done].1.agenda }
     invariant every session in offered { upcoming.has(session) }
     invariant every id, session in book.sessions {
       outlooks.count(it => it.suggests(id)) <= max(free_places(book, session), 0)
@@ -106,11 +130,9 @@ pub fn outlooks_of(book: Book, now: Instant) -> List<Outlook> {
       outlooks.count(it => it.suggests(session.id)) < max(free_places(book, session), 1)
     }
 
-    invariant every earlier in outlooks { is_from(book, earlier.agenda) }
+    invariant every earlier in outlooks { earlier.is_true_to(book, now) }
     invariant every earlier in outlooks {
-      every step in earlier.suggested {
-        upcoming.has(step.session) and book.course.units.has(step.gap.unit)
-      }
+      every step in earlier.suggested { upcoming.has(step.session) and earlier.gaps.has(step.gap) }
     }
 
     suggested = plan_make_ups(book, outlook.agenda, outlook.open_gaps(), offered)
