@@ -5,7 +5,7 @@ import ./course { UnitId }
 import ./gaps { Gap }
 import ./outlook { Outlook }
 import ./people { LearnerId }
-import ./planner { fills }
+import ./planner { comes_first }
 import ./sessions { Session, SessionId }
 
 // Why the session isn't suggested for the gap.
@@ -21,6 +21,13 @@ pub data Choice { unit: UnitId, session: SessionId, reason: Reason }
 // one. A session that's booked already counts too, as it may be waiting for just such a
 // prerequisite.
 fn could_fill(session: Session, gap: Gap, book: Book, agenda: Agenda, hoped: Agenda) -> Bool {
+  claim if every needed in gap.unit.prerequisites { hoped.will_know(needed, session) } {
+    result
+      == (session.lesson.planned.has(gap.unit.id)
+        and agenda.can_join(book, session)
+        and gap.is_in_time(visit_to(session, [])))
+  }
+
   gap.is_in_time(visit_to(session, [])) and match agenda.obstacle(book, session, gap.unit) {
     none => true
     some(:needs(_)) => gap.unit.prerequisites.all(needed => hoped.will_know(needed, session))
@@ -54,6 +61,43 @@ fn reason_for(
   :passed_over
 }
 
+// Whether an earlier choice, or one at the same session, would give the learner this unit.
+spec fn is_chosen_first(unit: UnitId, session: Session, book: Book, choices: [Choice]) -> Bool {
+  any choice in choices {
+    choice.unit == unit
+      and book.sessions.get(choice.session) is some(shown)
+      and (shown.id == session.id or shown.lesson.slot.is_before(session.lesson.slot))
+  }
+}
+
+// The usual rules for a make-up, leaving aside the places and times that are merely suggested.
+pub spec fn would_fill(
+  session: Session,
+  gap: Gap,
+  book: Book,
+  outlook: Outlook,
+  choices: [Choice],
+) -> Bool {
+  session.lesson.planned.has(gap.unit.id)
+    and outlook.agenda.can_join(book, session)
+    and (if gap.deadline is some(due) {
+      session.id == due.session or session.lesson.slot.is_before(due.slot)
+    })
+    and every needed in gap.unit.prerequisites {
+      comes_first(needed, session, outlook.agenda, outlook.suggested)
+        or is_chosen_first(needed, session, book, choices)
+    }
+}
+
+// A choice is for a gap with nothing arranged or suggested, and its session would fill that gap.
+pub spec fn is_real(choice: Choice, book: Book, outlook: Outlook, choices: [Choice]) -> Bool {
+  book.sessions.get(choice.session) is some(session) and any gap in outlook.gaps {
+    gap.unit.id == choice.unit
+      and outlook.is_stranded(gap)
+      and would_fill(session, gap, book, outlook, choices)
+  }
+}
+
 // `upcoming` runs from the earliest session to the latest.
 pub fn choices_of(
   book: Book,
@@ -61,9 +105,15 @@ pub fn choices_of(
   everyone: [Outlook],
   upcoming: [Session],
 ) -> List<Choice> {
+  proved require every session in upcoming { book.sessions.get(session.id) == session }
+  claim every choice in result { is_real(choice, book, outlook, result) }
+  claim every choice in result {
+    any session in upcoming { session.id == choice.session }
+  }
+
   claim every gap in outlook.gaps {
     if outlook.is_stranded(gap)
-        and any session in upcoming { fills(session, gap, book, outlook.agenda) } {
+        and any session in upcoming { would_fill(session, gap, book, outlook, []) } {
       any choice in result { choice.unit == gap.unit.id }
     }
   }
@@ -72,8 +122,37 @@ pub fn choices_of(
   for step in outlook.suggested { hoped.visits.push(step.visit()) }
 
   // Gaps are in the course's order, so each one's prerequisites have been looked at already.
-  for gap in outlook.gaps {
+  for at, gap in outlook.gaps {
+    invariant every done in outlook.gaps[..at] {
+      if outlook.is_stranded(done)
+          and any session in upcoming { would_fill(session, done, book, outlook, []) } {
+        any choice in choices { choice.unit == done.unit.id }
+      }
+    }
+
+    invariant hoped.completed == outlook.agenda.completed
+    invariant every visit in outlook.agenda.visits { hoped.visits.has(visit) }
+    invariant every step in outlook.suggested { hoped.visits.has(step.visit()) }
+    invariant every visit in hoped.visits {
+      outlook.agenda.visits.has(visit)
+        or (any step in outlook.suggested { visit == step.visit() })
+        or any choice in choices {
+          book.sessions.get(choice.session) is some(shown)
+            and visit.session == shown.id
+            and visit.slot == shown.lesson.slot
+            and every unit in visit.units { unit == choice.unit }
+        }
+    }
+
+    invariant every choice in choices { is_real(choice, book, outlook, choices) }
+
     if not outlook.is_stranded(gap) { continue }
+    prove every session in upcoming {
+      if would_fill(session, gap, book, outlook, []) {
+        every needed in gap.unit.prerequisites { hoped.will_know(needed, session) }
+      }
+    }
+
     session =
       upcoming.first_where(it => could_fill(it, gap, book, outlook.agenda, hoped)) else continue
     reason = reason_for(session, gap, book, outlook, everyone, choices)

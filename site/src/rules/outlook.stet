@@ -2,7 +2,7 @@
 import ./agenda { Agenda, Obstacle, agenda_of, book_make_up, free_places }
 import ./book { Book }
 import ./calendar { Instant }
-import ./choices { Choice, Reason, choices_of }
+import ./choices { Choice, Reason, choices_of, is_real, would_fill }
 import ./gaps { Gap, gaps_of, has_taught, has_true_deadline, lists_the_gaps }
 import ./people { Learner }
 import ./planner { MakeUp, fills, has_no_clash, is_sound, plan_make_ups }
@@ -113,6 +113,25 @@ pub fn outlooks_of(book: Book, now: Instant) -> List<Outlook> {
     }
   }
 
+  // Nor does it say so if the session lacks only a prerequisite that's suggested.
+  claim every outlook in result {
+    every gap in outlook.gaps {
+      if outlook.remedy(book, gap) == :nothing {
+        every _, session in book.sessions {
+          not (session.is_upcoming(now) and would_fill(session, gap, book, outlook, []))
+        }
+      }
+    }
+  }
+
+  // A gap needs a choice only if the session that's shown would fill it.
+  claim every outlook in result {
+    every choice in outlook.choices {
+      is_real(choice, book, outlook, outlook.choices)
+        and book.sessions[choice.session].is_upcoming(now)
+    }
+  }
+
   upcoming = book.upcoming(now)
   waiting = book.learners.values().map(learner => Outlook(book, learner, now))
   queue = waiting.map(outlook => (outlook.priority(book, upcoming), outlook)).sorted_by(it => it.0)
@@ -148,10 +167,19 @@ pub fn outlooks_of(book: Book, now: Instant) -> List<Outlook> {
 }
 
 fn Outlook.with_choices(self, book: Book, everyone: [Outlook], upcoming: [Session]) -> Outlook {
+  proved require every session in upcoming { book.sessions.get(session.id) == session }
+  claim every choice in result.choices {
+    is_real(choice, book, result, result.choices)
+      and any session in upcoming { session.id == choice.session }
+  }
+
   claim result.agenda == @agenda and result.gaps == @gaps and result.suggested == @suggested
   claim every gap in result.gaps {
     if result.is_stranded(gap) and not result.choices.any(it => it.unit == gap.unit.id) {
-      every session in upcoming { not fills(session, gap, book, result.agenda) }
+      every session in upcoming {
+        not fills(session, gap, book, result.agenda)
+          and not would_fill(session, gap, book, result, [])
+      }
     }
   }
 
@@ -172,6 +200,19 @@ pub fn Outlook.is_stranded(self, gap: Gap) -> Bool {
 }
 
 pub fn Outlook.remedy(self, book: Book, gap: Gap) -> Remedy {
+  // What's shown for a gap is about that very gap, and is in time unless it says otherwise.
+  claim match result {
+    :suggested(id) => any step in @suggested { step.gap == gap and step.session.id == id }
+    :choice(id, reason) => @choices.has(Choice { unit: gap.unit.id, session: id, reason })
+    :own_lesson(id) | :booked(id) => any visit in @agenda.visits {
+      visit.session == id and visit.units.has(gap.unit.id) and gap.is_in_time(visit)
+    }
+    :late(id) => any visit in @agenda.visits {
+      visit.session == id and visit.units.has(gap.unit.id) and not gap.is_in_time(visit)
+    }
+    :nothing => @is_stranded(gap) and not @choices.any(it => it.unit == gap.unit.id)
+  }
+
   if @suggested.first_where(step => step.gap == gap) is some(step) {
     return :suggested(step.session.id)
   }
