@@ -281,6 +281,11 @@ pub fn book_make_up(
       and agenda_of(old book, guest).may_book(old book, session, unit, now))
   claim same_credits(book, old book)
   claim if not result { identical(book, old book) }
+  claim every id, was in (old book).sessions {
+    book.sessions.get(id) is some(it)
+      and (it == was or (id == session and it == Session { ..was, guests: it.guests }))
+  }
+
   claim if result {
     book.sessions[session].guests == old book.sessions[session].guests + [learner]
       and free_places(book, book.sessions[session]) >= 0

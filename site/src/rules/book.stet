@@ -126,6 +126,13 @@ pub fn Book.awaiting_attendance(self, now: Instant) -> List<Session> {
   @sessions_where(session => session.awaits_attendance(now))
 }
 
+// An id for a session that's only being tried out.
+pub fn Book.unused_session_id(self) -> SessionId {
+  claim not @sessions.has(result)
+
+  SessionId(@next_id)
+}
+
 fn Book.new_id(edit self) -> Int {
   @next_id += 1
   @next_id - 1

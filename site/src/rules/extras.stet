@@ -1,12 +1,11 @@
 // Proposes extra sessions for the gaps that have nothing arranged or suggested.
-import ./agenda { Agenda, book_make_up, visit_to }
-import ./book { Book, Refusal }
+import ./agenda { Agenda, book_make_up }
+import ./book { Book, Refusal, same_credits }
 import ./calendar { Day, Instant, Slot, day_of, weekday }
 import ./course { Unit }
 import ./gaps { Gap }
 import ./outlook { Outlook }
 import ./people { Places }
-import ./planner { comes_first }
 import ./sessions { Lesson, Session, SessionId }
 
 const days_searched = 14
@@ -17,22 +16,43 @@ pub data Candidate { agenda: Agenda, gap: Gap, reserved: List<Slot> }
 
 pub data Proposal { unit: Unit, slot: Slot, guests: List<Candidate> }
 
-// No session in the book has this id.
-fn trial_session(unit: Unit, slot: Slot) -> Session {
-  Session { id: SessionId(0), lesson: Lesson { host: :extra(1), slot, planned: [unit.id] } }
+fn trial_session(book: Book, unit: Unit, slot: Slot) -> Session {
+  Session {
+    id: book.unused_session_id(),
+    lesson: Lesson { host: :extra(1), slot, planned: [unit.id] },
+  }
 }
 
 pub fn Candidate.is_in_time(self, slot: Slot) -> Bool {
-  @gap.is_in_time(visit_to(trial_session(@gap.unit, slot), []))
+  deadline = @gap.deadline else return true
+  slot.is_before(deadline.slot)
+}
+
+// They're free at that time, and will be ready for the unit by what's already arranged.
+spec fn suits(agenda: Agenda, unit: Unit, slot: Slot) -> Bool {
+  agenda.learner.profile.availability.allows(slot)
+    and (every visit in agenda.visits { not visit.slot.overlaps(slot) })
+    and every needed in unit.prerequisites {
+      agenda.completed.has(needed)
+        or any visit in agenda.visits { visit.units.has(needed) and visit.slot.is_before(slot) }
+    }
 }
 
 fn Candidate.can_attend(self, book: Book, unit: Unit, slot: Slot) -> Bool {
+  claim if result {
+    every other in @reserved { not other.overlaps(slot) }
+  }
+
+  claim if result and @agenda.is_true_to(book) { suits(@agenda, unit, slot) }
+
   not @reserved.any(other => other.overlaps(slot))
-    and @agenda.obstacle(book, trial_session(unit, slot), unit) is none
+    and @agenda.obstacle(book, trial_session(book, unit, slot), unit) is none
 }
 
 // An hour from each half hour between 07:00 and 19:00, on the weekdays from tomorrow.
 fn possible_slots(now: Instant) -> List<Slot> {
+  claim every slot in result { now < slot.starts_at() }
+
   var slots = List<Slot>()
   for ahead in 1..=days_searched {
     day = Day.of(day_of(now) + ahead) else break
@@ -65,12 +85,12 @@ fn propose(
   now: Instant,
 ) -> Proposal? {
   claim if result is some(proposal) {
-    every guest in proposal.guests {
-      guest.agenda.learner.profile.availability.allows(proposal.slot)
-        and every needed in proposal.unit.prerequisites {
-          comes_first(needed, trial_session(unit, proposal.slot), guest.agenda, [])
-        }
-    }
+    proposal.unit == unit
+      and now < proposal.slot.starts_at()
+      and not proposal.guests.is_empty()
+      and every guest in proposal.guests {
+        candidates.has(guest) and guest.can_attend(book, unit, proposal.slot)
+      }
   }
 
   ranked = possible_slots(now).map(slot => {
@@ -83,7 +103,19 @@ fn propose(
   if guests.is_empty() { none } else { Proposal { unit, slot, guests } }
 }
 
+// Their gap has nothing arranged or suggested, and the times of their suggestions are kept free.
+spec fn Candidate.is_among(self, outlooks: [Outlook]) -> Bool {
+  any outlook in outlooks {
+    outlook.agenda == @agenda
+      and outlook.gaps.has(@gap)
+      and outlook.is_stranded(@gap)
+      and every step in outlook.suggested { @reserved.has(step.session.lesson.slot) }
+  }
+}
+
 fn stranded(outlooks: [Outlook]) -> List<Candidate> {
+  claim every candidate in result { candidate.is_among(outlooks) }
+
   outlooks.flat_map(outlook => {
     reserved = outlook.suggested.map(step => step.session.lesson.slot)
     gaps = outlook.gaps.filter(gap => outlook.is_stranded(gap))
@@ -95,17 +127,72 @@ pub fn Proposal.includes(self, agenda: Agenda) -> Bool {
   @guests.any(guest => guest.agenda.learner.id == agenda.learner.id)
 }
 
+// What the page promises of an extra session.
+spec fn Proposal.is_sound(self, book: Book, outlooks: [Outlook], now: Instant) -> Bool {
+  book.course.units.has(@unit)
+    and now < @slot.starts_at()
+    and not @guests.is_empty()
+    and every guest in @guests {
+      guest.gap.unit.id == @unit.id
+        and guest.is_among(outlooks)
+        and (every other in guest.reserved { not other.overlaps(@slot) })
+        and if guest.agenda.is_true_to(book) { suits(guest.agenda, @unit, @slot) }
+    }
+}
+
+// Nobody is asked to two of them at once.
+spec fn go_together(proposals: [Proposal]) -> Bool {
+  every i, first in proposals {
+    every j, second in proposals {
+      i == j or not first.slot.overlaps(second.slot) or every guest in first.guests {
+        every other in second.guests { guest.agenda.learner.id != other.agenda.learner.id }
+      }
+    }
+  }
+}
+
 // Those that help the most people come first. None rests on another suggestion or clashes with one,
 // so any of them can be accepted, in any order.
 pub fn propose_extras(book: Book, outlooks: [Outlook], now: Instant) -> List<Proposal> {
+  claim every proposal in result { proposal.is_sound(book, outlooks, now) }
+  claim go_together(result)
+
   var waiting = stranded(outlooks), proposals = List<Proposal>()
   var busy = book.upcoming(now).map(session => session.lesson.slot)
   for unit in book.course.units {
+    invariant every it in waiting { it.is_among(outlooks) }
+    invariant every made in proposals { made.is_sound(book, outlooks, now) }
+    invariant go_together(proposals)
+    invariant every made in proposals {
+      every it in waiting {
+        if made.includes(it.agenda) { it.reserved.has(made.slot) }
+      }
+    }
+
     while waiting.any(it => it.gap.unit.id == unit.id) {
+      invariant every it in waiting { it.is_among(outlooks) }
+      invariant every made in proposals { made.is_sound(book, outlooks, now) }
+      invariant go_together(proposals)
+      invariant every made in proposals {
+        every it in waiting {
+          if made.includes(it.agenda) { it.reserved.has(made.slot) }
+        }
+      }
+
       candidates = waiting.filter(it => it.gap.unit.id == unit.id)
       proposal = propose(book, unit, candidates, busy, now) else break
       waiting.retain(it => it.gap.unit.id != unit.id or not proposal.includes(it.agenda))
-      for edit candidate in waiting {
+      spec before = waiting
+      for at, edit candidate in waiting {
+        invariant waiting.size == before.size
+          and every i in at..waiting.size { waiting[i] == before[i] }
+        invariant every i in 0..at {
+          waiting[i].agenda == before[i].agenda
+            and waiting[i].gap == before[i].gap
+            and (every slot in before[i].reserved { waiting[i].reserved.has(slot) })
+            and if proposal.includes(before[i].agenda) { waiting[i].reserved.has(proposal.slot) }
+        }
+
         if proposal.includes(candidate.agenda) { candidate.reserved.push(proposal.slot) }
       }
 
@@ -119,6 +206,15 @@ pub fn propose_extras(book: Book, outlooks: [Outlook], now: Instant) -> List<Pro
 
 // Puts the session in the timetable and books its guests. If that fails, discard the book.
 pub fn Proposal.accept(self, edit book: Book, now: Instant) -> ignorable SessionId {
+  claim same_credits(book, old book)
+  claim if succeeds {
+    not (old book).sessions.has(result)
+      and book.sessions.get(result) is some(added)
+      and added.lesson.slot == @slot
+      and added.lesson.planned == [@unit.id]
+      and added.guests == @guests.map(guest => guest.agenda.learner.id)
+  }
+
   places = Places.of(@guests.size + spare_places) else fail Refusal.group_full
   session = book.schedule(Lesson { host: :extra(places), slot: @slot, planned: [@unit.id] })
   for guest in @guests {
