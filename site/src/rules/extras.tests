@@ -1,3 +1,4 @@
+import ./eventful { eventful_book }
 import ./fixtures {
   Happening, birch, book_after, hour_at, join, maple, now, plan, small_book, teach,
 }
@@ -73,4 +74,31 @@ test "on a Friday, the extra session waits for Monday, and has two spare places"
   session = propose_extras(book, outlooks_of(book, friday), friday)[0].accept(edit book, friday)
   lesson = book.sessions[session].lesson
   expect lesson.slot == hour_at(7, 9) and lesson.host == :extra(4)
+}
+
+test "in a book with a past, all of the advice can be taken, and fills the gaps that it said" (
+  seed: u64,
+) {
+  var book = eventful_book(seed)
+  outlooks = outlooks_of(book, now)
+  proposals = propose_extras(book, outlooks, now)
+  for proposal in proposals { proposal.accept(edit book, now) }
+  for outlook in outlooks {
+    expect outlook.book_suggested(edit book, now) == outlook.places_suggested()
+  }
+
+  for after in outlooks_of(book, now) {
+    before =
+      outlooks.first_where(it => it.agenda.learner == after.agenda.learner) else panic("gone")
+    expect after.gaps == before.gaps
+    for gap in before.gaps {
+      if before.remedy(book, gap) is (:suggested(_) | :booked(_) | :own_lesson(_)) {
+        expect after.remedy(book, gap) is (:booked(_) | :own_lesson(_))
+      }
+
+      if proposals.any(it => it.unit == gap.unit and it.includes(before.agenda)) {
+        expect not after.is_stranded(gap)
+      }
+    }
+  }
 }

@@ -1,6 +1,7 @@
 import ./agenda { agenda_of }
+import ./eventful { eventful_book }
 import ./fixtures { birch, hour_at, join, maple, now, plan, small_book, teach }
-import ./people { LearnerId }
+import ./people { Learner, LearnerId }
 
 // Each gap's unit, its cause, and when it's due.
 fn gaps(book: Book, learner: LearnerId) -> List<(Int, Cause, Slot?)> {
@@ -61,4 +62,57 @@ test "a unit is in time if it's taught in the lesson that needs it" {
   ana = join(edit book, "Ana", maple)
   plan(edit book, maple, 1, 10, [1, 2])
   expect gaps(book, ana).is_empty()
+}
+
+// Whether `later` builds on `unit`, directly or through units that are all among `through`.
+fn builds_on(later: Unit, unit: Unit, through: [Unit]) -> Bool {
+  later.prerequisites.has(unit.id)
+    or through.any(it => later.prerequisites.has(it.id) and builds_on(it, unit, through))
+}
+
+// README.md's gaps and deadlines, written out plainly. Each is a unit, its cause and when it's due.
+fn model(book: Book, learner: Learner) -> List<(Int, Cause, Int?)> {
+  course = book.course.units
+  lacking = course.filter(unit => not book.has_completed(learner.id, unit.id))
+  lessons = book.sessions.values().filter(it => it.is_of(learner.group))
+  own = book.sessions.values().filter(
+    it => it.attendance is none
+      and it.has_member(learner)
+      and learner.profile.availability.allows(it.lesson.slot)
+  )
+
+  lacking.filter_map(unit => {
+    needing = own.filter(
+      it => now < it.starts_at()
+        and lacking.any(later => it.units().has(later.id) and builds_on(later, unit, lacking))
+    )
+    due = needing.min_by(it => it.starts_at())
+    first = own.filter(it => it.units().has(unit.id)).min_by(it => it.starts_at())
+    with_unit = lessons.filter(it => it.units().has(unit.id))
+    cause: Cause = if with_unit.any(it => it.attendance is not none) {
+      :missed
+    } else if first is some(lesson) {
+      next = try due
+      if lesson.id == next.id or lesson.lesson.slot.ends_at() <= next.starts_at() { return none }
+      :assumed
+    } else if not with_unit.is_empty() {
+      :cannot_attend
+    } else if lessons.any(
+      it => book.course.select(it.units()).any(later => builds_on(later, unit, course))
+    ) {
+      :assumed
+    } else {
+      return none
+    }
+
+    some((Int(unit.id), cause, due?.starts_at()))
+  })
+}
+
+test "gaps and deadlines agree with a plain model" (seed: u64) {
+  book = eventful_book(seed)
+  for _, learner in book.learners {
+    found = gaps(book, learner.id).map(((unit, cause, slot)) => (unit, cause, slot?.starts_at()))
+    expect found == model(book, learner)
+  }
 }

@@ -24,7 +24,18 @@ fn next_day(after: Day, weekdays: [Weekday]) -> Day? {
   none
 }
 
+// Deadlines take it for granted that a group has one lesson at a time.
+spec fn group_is_free(book: Book, lesson: Lesson, ignoring: SessionId?) -> Bool {
+  lesson.host is :extra(_) or every id, other in book.sessions {
+    id == ignoring
+      or other.lesson.host != lesson.host
+      or not other.lesson.slot.overlaps(lesson.slot)
+  }
+}
+
 fn check_group_is_free(book: Book, lesson: Lesson, ignoring: SessionId?) {
+  claim succeeds == group_is_free(book, lesson, ignoring)
+
   :group(group) = lesson.host else return
   for id, other in book.sessions {
     if id != ignoring and other.is_of(group) and other.lesson.slot.overlaps(lesson.slot) {
@@ -35,6 +46,9 @@ fn check_group_is_free(book: Book, lesson: Lesson, ignoring: SessionId?) {
 
 pub fn add_lessons(edit book: Book, lessons: [Lesson]) {
   claim same_credits(book, old book)
+  claim if succeeds {
+    every lesson in lessons { group_is_free(old book, lesson, none) }
+  }
 
   for lesson in lessons { check_group_is_free(book, lesson, none) }
   for lesson in lessons { book.schedule(lesson) }
@@ -42,6 +56,7 @@ pub fn add_lessons(edit book: Book, lessons: [Lesson]) {
 
 pub fn change_lesson(edit book: Book, id: SessionId, lesson: Lesson) {
   claim same_credits(book, old book)
+  claim if succeeds { group_is_free(old book, lesson, id) }
 
   check_group_is_free(book, lesson, id)
   book.reschedule(id, lesson)

@@ -1,3 +1,4 @@
+import ./eventful { eventful_book }
 import ./fixtures {
   Happening, birch, book_after, cedar, join, maple, now, plan, small_book, teach, units,
 }
@@ -72,4 +73,21 @@ test "trading one gap for one repeat is recommended" {
   teach(edit book, maple, [2])
   plan(edit book, birch, 1, 10, [1])
   expect recommended(compare_groups(book, book.learners[ana], now))?.group.id == birch
+}
+
+test "in a book with a past, a transfer leaves the gaps that it foretold" (seed: u64) {
+  book = eventful_book(seed)
+  for _, learner in book.learners {
+    for foretold in compare_groups(book, learner, now) {
+      var after = copy book
+      if foretold.verdict == :full {
+        expect after.transfer(learner.id, foretold.group.id, now) fails _
+        continue
+      }
+
+      if foretold.verdict != :current { after.transfer(learner.id, foretold.group.id, now) }
+      outlook = outlook_of(after, after.learners[learner.id], now)
+      expect outlook.gaps.map(gap => gap.unit.id) == foretold.missed
+    }
+  }
 }

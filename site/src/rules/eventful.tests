@@ -1,0 +1,90 @@
+// Books with a past: absences, transfers, leave, and bookings that may have stopped working.
+import random
+import ./agenda { book_make_up }
+import ./book { Book }
+import ./calendar { Slot }
+import ./fixtures { birch, cedar, maple, monday, now, small_book, units, works }
+import ./people { Profile }
+import ./scheduling { add_lessons, change_lesson }
+import ./sessions { Attendance, Host, Lesson, Session }
+import ./shifts { Leave }
+
+const groups = [maple, birch, cedar]
+
+fn some_numbers(edit rng: random.Rng, last: Int, one_in: Int) -> List<Int> {
+  var numbers = List<Int>()
+  for number in 1..=last {
+    if rng.below(one_in) == 0 { numbers.push(number) }
+  }
+
+  numbers
+}
+
+fn some_profile(edit rng: random.Rng) -> Profile {
+  var profile = works("Someone", 8 + rng.below(2) * rng.below(3), 16 - rng.below(2) * rng.below(6))
+  profile.exempt = units(some_numbers(edit rng, 6, 8))
+  day = monday + rng.below(12)
+  profile.availability.leaves.push(Leave { first: day, last: day })
+  profile
+}
+
+// Lessons last an hour or an hour and a half, so that some overlap only in part.
+fn some_lesson(edit rng: random.Rng, day: Int) -> Lesson {
+  start = 9 * 60 + 30 * rng.below(7)
+  slot = Slot { day: monday + day, start, end: start + 60 + 30 * rng.below(2) }
+  host: Host = if rng.below(8) == 0 { :extra(1) } else { :group(groups[rng.below(3)]) }
+  planned = Set.of([1 + rng.below(6)] + some_numbers(edit rng, 6, 10)).keys()
+  Lesson { host, slot, planned: units(planned) }
+}
+
+// As on the page, a lesson is refused if its group already has one at that time.
+fn add_lesson(edit rng: random.Rng, edit book: Book, day: Int) -> ignorable Session? {
+  add_lessons(edit book, [some_lesson(edit rng, day)]) catch :double_booked(_) { return none }
+  copy book.sessions.value_at(book.sessions.size - 1)
+}
+
+fn hold_lesson(edit rng: random.Rng, edit book: Book) {
+  session = add_lesson(edit rng, edit book, -3 - rng.below(4)) else return
+  if rng.below(6) == 0 { return }
+  taught = if rng.below(4) == 0 { units([1 + rng.below(6)]) } else { session.lesson.planned }
+  var sheet = Attendance { taught, present: [] }
+  for _, learner in book.learners {
+    if session.expects(learner) { sheet.mark(learner.id, rng.below(3) == 0) }
+  }
+
+  book.record(session.id, sheet, now)
+}
+
+fn make_change(edit rng: random.Rng, edit book: Book) {
+  learner = book.learners.value_at(rng.below(book.learners.size)).id
+  session = copy book.sessions.value_at(rng.below(book.sessions.size))
+  group = groups[rng.below(3)]
+  has_room = book.member_count(group) < book.groups[group].places
+  match rng.below(12) {
+    0 => if has_room { book.transfer(learner, group, now) }
+    1 => book.set_profile(learner, some_profile(edit rng))
+    2 => book.cancel_booking(session.id, learner)
+    3 => if session.is_upcoming(now) {
+      moved = Lesson { ..some_lesson(edit rng, rng.below(4)), host: session.lesson.host }
+      change_lesson(edit book, session.id, moved) catch :double_booked(_) { return }
+    }
+    else => _ = book_make_up(edit book, learner, session.id, session.lesson.planned[0], now)
+  }
+}
+
+pub fn eventful_book(seed: u64) -> Book {
+  var rng = random.new(seed), book = small_book()
+  for at, unit in copy book.course.units {
+    book.save_unit(unit.id, unit.title, units(some_numbers(edit rng, at, 3)))
+  }
+
+  for group in groups {
+    book.save_group(group, "Group", "", 3 + rng.below(2))
+    for _ in 0..2 { book.enroll(some_profile(edit rng), group) }
+  }
+
+  for _ in 0..4 + rng.below(8) { hold_lesson(edit rng, edit book) }
+  for _ in 0..4 + rng.below(12) { add_lesson(edit rng, edit book, rng.below(4)) }
+  for _ in 0..rng.below(40) { make_change(edit rng, edit book) }
+  book
+}
