@@ -164,6 +164,10 @@ pub fn Book.reorder_units(edit self, take units: List<Unit>) {
 }
 
 pub fn Book.remove_unit(edit self, id: UnitId) {
+  claim if succeeds {
+    every _, session in @sessions { not session.lesson.planned.has(id) }
+  }
+
   is_used = @sessions.any((_, session) => session.lesson.planned.has(id) or session.units().has(id))
     or @learners.any((_, learner) => learner.profile.exempt.has(id))
   if is_used { fail Refusal.unit_in_use }
@@ -193,6 +197,16 @@ pub fn Book.uses_group(self, id: GroupId) -> Bool {
 }
 
 pub fn Book.remove_group(edit self, id: GroupId) {
+  // It leaves no learner or lesson without a group, and takes no other group's lesson.
+  claim if succeeds {
+    (every _, learner in @learners { learner.group != id })
+      and every _, session in @sessions { not session.is_of(id) }
+  }
+
+  claim every other, session in old @sessions {
+    session.is_of(id) or @sessions.get(other) == session
+  }
+
   if @uses_group(id) { fail Refusal.group_in_use }
   @groups.retain((other, _) => other != id)
   @sessions.retain((_, session) => not session.is_of(id))
@@ -218,6 +232,9 @@ pub fn Book.enroll(edit self, take profile: Profile, group: GroupId) -> ignorabl
 
 pub fn Book.set_profile(edit self, id: LearnerId, take profile: Profile) {
   claim same_credits_except(self, old self, id) and identical(@sessions, old @sessions)
+  claim if succeeds {
+    @learners.get(id) == Learner { ..(old @learners)[id], profile: old profile }
+  }
 
   if not @learners.has(id) { fail Refusal.gone }
   @learners[id].profile = profile
@@ -227,6 +244,11 @@ pub fn Book.set_profile(edit self, id: LearnerId, take profile: Profile) {
 pub fn Book.remove_learner(edit self, id: LearnerId) {
   claim same_credits_except(self, old self, id)
   claim every other, learner in old @learners { other == id or @learners.get(other) == learner }
+  claim if succeeds {
+    every at, session in old @sessions {
+      @sessions[at].guests == session.guests.filter(guest => guest != id)
+    }
+  }
 
   if @learners.swap_remove(id) is none { fail Refusal.gone }
   for _, edit session in @sessions {
@@ -326,6 +348,18 @@ pub fn Book.transfer(edit self, id: LearnerId, group: GroupId, now: Instant) {
       and (old self).member_count(group) < joined.places)
   claim if succeeds { @learners[id].group == group } else { identical(self, old self) }
 
+  // The only bookings that go are their own, for lessons that they'll now be a member of.
+  claim if succeeds {
+    every at, session in old @sessions {
+      @sessions[at].guests
+        == if session.is_of(group) and session.is_upcoming(now) {
+          session.guests.filter(guest => guest != id)
+        } else {
+          session.guests
+        }
+    }
+  }
+
   if not @learners.has(id) { fail Refusal.gone }
   @check_room_in(group)
   @learners[id].move_to(group, now)
@@ -346,6 +380,11 @@ pub fn Book.add_guest(edit self, id: SessionId, guest: Agenda, unit: UnitId, now
 }
 
 pub fn Book.cancel_booking(edit self, id: SessionId, learner: LearnerId) {
+  claim every at, session in old @sessions {
+    @sessions[at].guests
+      == if at == id { session.guests.filter(guest => guest != learner) } else { session.guests }
+  }
+
   if not @sessions.has(id) { fail Refusal.gone }
   @sessions[id].guests.retain(guest => guest != learner)
 }

@@ -121,10 +121,24 @@ pub fn push_back(edit book: Book, id: SessionId) {
     }
   }
 
+  // What it left out is planned for a later lesson, if there is one.
+  claim if succeeds and not lessons_after(old book, (old book).sessions[id]).is_empty() {
+    every unit in left_out(old book, (old book).sessions[id]) {
+      is_planned_after(book, (old book).sessions[id], unit)
+    }
+  }
+
   session = copy book.sessions.get(id) else fail Refusal.gone
   later = lessons_after(book, session)
   var carried = left_out(book, session)
+  spec missed = carried
   for index, next in later {
+    invariant if index == 0 {
+      carried == missed
+    } else {
+      every unit in missed { book.sessions[later[0].id].lesson.planned.has(unit) }
+    }
+
     invariant every waiting in later[index..] { book.sessions.get(waiting.id) == waiting }
     invariant every done in later[..index] {
       every unit in done.lesson.planned {
