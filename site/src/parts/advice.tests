@@ -172,3 +172,17 @@ test "a session that the planner passed over is shown, though nothing is in its 
   expect advice(open_book(book), "Ana", 1)
     == ["Birch, Tue Mar 2, 10:00–11:00", "Has a free place, but isn’t suggested"]
 }
+
+test "a unit that their own group has again counts as arranged, unless that's too late" {
+  var book = small_book()
+  join(edit book, "Ana", maple)
+  teach(edit book, maple, [1, 6])
+  plan(edit book, maple, 50, 10, [2])
+  plan(edit book, maple, 51, 10, [1, 6])
+  tab = open_book(book)
+  expect tally(tab) == ["1 gap arranged", "1 gap with nothing in time"]
+  expect tab.texts(css(".gap .mark-unfilled")) == ["1"]
+  expect advice(tab, "Ana", 1)
+    == ["Maple, Wed Mar 3, 10:00–11:00", "Arranged, but after it’s needed"]
+  expect advice(tab, "Ana", 6) == ["Maple, Wed Mar 3, 10:00–11:00", "Their own group has it again"]
+}

@@ -1,10 +1,10 @@
 import ./eventful { eventful_book }
 import ./fixtures {
-  Happening, birch, book_after, hour_at, join, maple, now, plan, small_book, teach,
+  Happening, birch, book_after, hour_at, join, maple, monday, now, plan, small_book, teach, works,
 }
 import ./outlook { outlooks_of }
 import ./people { Profile }
-import ./shifts { Availability }
+import ./shifts { Availability, Leave, Shift }
 
 // Each proposal's unit, its time and who would come.
 fn proposed(book: Book) -> List<(Int, Slot, Text)> {
@@ -101,4 +101,35 @@ test "in a book with a past, all of the advice can be taken, and fills the gaps 
       }
     }
   }
+}
+
+// When an extra session is proposed for someone who has missed unit 1.
+fn proposed_for(profile: Profile) -> Slot? {
+  var book = small_book()
+  book.enroll(profile, maple)
+  teach(edit book, maple, [1])
+  proposed(book).first()?.1
+}
+
+test "an extra session starts from 07:00 to 19:00" {
+  expect proposed_for(works("Ana", 0, 8)) == hour_at(1, 7)
+  expect proposed_for(works("Ana", 19, 23)) == hour_at(1, 19)
+
+  var late = works("Ana", 19, 23)
+  late.availability.shifts[0].start += 30
+  expect proposed_for(late) is none
+}
+
+test "an extra session is no more than two weeks ahead" {
+  var profile = works("Ana", 8, 16)
+  profile.availability.leaves.push(Leave { first: monday, last: monday + 13 })
+  expect proposed_for(profile) == hour_at(14, 9)
+  profile.availability.leaves[0].last += 1
+  expect proposed_for(profile) is none
+}
+
+test "an extra session waits for office hours if that's still in time" {
+  var profile = works("Ana", 17, 23)
+  profile.availability.shifts.push(Shift { days: [3], start: 16 * 60, end: 17 * 60 })
+  expect proposed_for(profile) == hour_at(2, 16)
 }

@@ -30,6 +30,17 @@ test "make-ups follow their prerequisites, and can all be booked" {
   expect outlook_for(book, ana).stale_bookings(book, now) == [stale]
 }
 
+test "a booking isn't flagged once it has been attended" {
+  var book = small_book()
+  ana = join(edit book, "Ana", maple)
+  teach(edit book, maple, [1])
+  session = plan(edit book, birch, 1, 10, [1])
+  expect book_make_up(edit book, ana, session, UnitId(1), now)
+  then = book.sessions[session].starts_at()
+  book.record(session, Attendance { taught: [UnitId(1)], present: [ana] }, then)
+  expect outlook_of(book, book.learners[ana], then).stale_bookings(book, then).is_empty()
+}
+
 test "one place can fill two gaps" {
   var book = small_book()
   ana = join(edit book, "Ana", maple)

@@ -1,3 +1,4 @@
+import ./agenda { book_make_up }
 import ./eventful { eventful_book }
 import ./fixtures {
   Happening, birch, book_after, cedar, join, maple, now, plan, small_book, teach, units,
@@ -90,4 +91,48 @@ test "in a book with a past, a transfer leaves the gaps that it foretold" (seed:
       expect outlook.gaps.map(gap => gap.unit.id) == foretold.missed
     }
   }
+}
+
+test "a unit is repeated if the group will teach it again, but not if it only builds on it" {
+  var book = small_book()
+  ana = join(edit book, "Ana", maple)
+  teach(edit book, maple, [1, 2], present: [ana])
+  teach(edit book, birch, [2])
+  plan(edit book, birch, 1, 10, [2])
+  expect placement(book, book.learners[ana], book.groups[birch], now).repeated == units([2])
+}
+
+test "a group that's no better than their own isn't recommended" {
+  var book = small_book()
+  ana = join(edit book, "Ana", maple)
+  for group in [maple, birch] { teach(edit book, group, [1]) }
+  plan(edit book, birch, 1, 10, [2])
+  compared = compare_groups(book, book.learners[ana], now)
+  expect compared[1].verdict == :open and recommended(compared) is none
+}
+
+test "one gap is a better fit than two repeats" {
+  (start, ana) = ana_behind()
+  var book = copy start
+  plan(edit book, birch, 1, 10, [1, 2])
+  plan(edit book, cedar, 3, 10, [4])
+  compared = compare_groups(book, book.learners[ana], now)
+  expect compared.map(it => (it.repeated.size, it.missed.size)) == [(0, 3), (0, 1), (2, 0)]
+  expect recommended(compared)?.group.id == cedar
+}
+
+test "a booking or an own lesson counts as making a unit up, unless it's late" {
+  var book = small_book()
+  ana = join(edit book, "Ana", maple)
+  teach(edit book, maple, [1, 3, 6])
+  teach(edit book, maple, [2], present: [ana])
+  plan(edit book, maple, 1, 10, [4, 6])
+  for unit in [1, 3] {
+    session = plan(edit book, birch, unit, 14, [unit])
+    expect book_make_up(edit book, ana, session, UnitId(unit), now)
+  }
+
+  staying = compare_groups(book, book.learners[ana], now)[0]
+  expect staying.missed == units([1, 3, 6])
+  expect staying.recoverable(book, book.learners[ana], now) == 2
 }

@@ -64,6 +64,18 @@ test "a session stops being suggested when it starts" {
     == ["2 sessions need attendance. Start with Cèdre, Fri Feb 26, 08:00–09:00."]
 }
 
+test "a session can't be booked in the seconds before the page notices that it has started" {
+  tab = open_tab("/")
+
+  // The page looks at the clock every 20 seconds, so it will next look at 13:00:15.
+  wait(15s)
+  tab.reload()
+  wait(240m - 10s)
+  tab.click("Book 2 places for Priya Nair")
+  expect tab.has_text(css("body"), "the session has started")
+  expect tab.is_disabled("Undo")
+}
+
 test "today is the device's own" {
   tab = open_blank_tab()
   tab.set_time_zone("Pacific/Honolulu")
