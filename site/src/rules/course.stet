@@ -39,7 +39,15 @@ pub fn Course.new(take units: List<Unit>) -> Course {
   Course { units }
 }
 
-pub fn Course.unit(self, id: UnitId) -> read Unit? { @units.first_where(unit => unit.id == id) }
+pub fn Course.unit(self, id: UnitId) -> read Unit? {
+  claim if result is some(found) {
+    found.id == id and @units.has(found)
+  } else {
+    every unit in @units { unit.id != id }
+  }
+
+  @units.first_where(unit => unit.id == id)
+}
 
 pub fn Course.position(self, id: UnitId) -> Int? { @units.find_where(unit => unit.id == id) }
 

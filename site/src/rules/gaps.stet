@@ -147,6 +147,13 @@ fn earlier(first: Deadline?, second: Deadline?) -> Deadline? {
 }
 
 pub fn Gap.is_in_time(self, visit: Visit) -> Bool {
+  claim result
+    == if @deadline is some(due) {
+      visit.session == due.session or visit.slot.ends_at() <= due.slot.starts_at()
+    } else {
+      true
+    }
+
   deadline = @deadline else return true
   visit.session == deadline.session or visit.slot.is_before(deadline.slot)
 }
