@@ -214,6 +214,8 @@ pub fn agenda_of(book: Book, learner: Learner) -> Agenda {
   expected = book.sessions_where(session => session.attendance is none and session.expects(learner))
   for at, session in expected {
     invariant every visit in agenda.visits { is_lesson_of(book, learner, visit) }
+
+    // No lesson that they can come to has been passed over.
     invariant every done in expected[..at] {
       if done.has_member(learner) and takes_time_of(done, learner) {
         any visit in agenda.visits { visit.session == done.id }

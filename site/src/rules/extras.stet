@@ -151,6 +151,23 @@ spec fn go_together(proposals: [Proposal]) -> Bool {
   }
 }
 
+// The proposals so far are sound, and whoever is still waiting has their times reserved.
+spec fn is_going_well(
+  proposals: [Proposal],
+  waiting: [Candidate],
+  book: Book,
+  outlooks: [Outlook],
+  now: Instant,
+) -> Bool {
+  go_together(proposals)
+    and (every it in waiting { it.is_among(outlooks) })
+    and every made in proposals {
+      made.is_sound(book, outlooks, now) and every it in waiting {
+        if made.includes(it.agenda) { it.reserved.has(made.slot) }
+      }
+    }
+}
+
 // Those that help the most people come first. None rests on another suggestion or clashes with one,
 // so any of them can be accepted, in any order.
 pub fn propose_extras(book: Book, outlooks: [Outlook], now: Instant) -> List<Proposal> {
@@ -160,24 +177,10 @@ pub fn propose_extras(book: Book, outlooks: [Outlook], now: Instant) -> List<Pro
   var waiting = stranded(outlooks), proposals = List<Proposal>()
   var busy = book.upcoming(now).map(session => session.lesson.slot)
   for unit in book.course.units {
-    invariant every it in waiting { it.is_among(outlooks) }
-    invariant every made in proposals { made.is_sound(book, outlooks, now) }
-    invariant go_together(proposals)
-    invariant every made in proposals {
-      every it in waiting {
-        if made.includes(it.agenda) { it.reserved.has(made.slot) }
-      }
-    }
+    invariant is_going_well(proposals, waiting, book, outlooks, now)
 
     while waiting.any(it => it.gap.unit.id == unit.id) {
-      invariant every it in waiting { it.is_among(outlooks) }
-      invariant every made in proposals { made.is_sound(book, outlooks, now) }
-      invariant go_together(proposals)
-      invariant every made in proposals {
-        every it in waiting {
-          if made.includes(it.agenda) { it.reserved.has(made.slot) }
-        }
-      }
+      invariant is_going_well(proposals, waiting, book, outlooks, now)
 
       candidates = waiting.filter(it => it.gap.unit.id == unit.id)
       proposal = propose(book, unit, candidates, busy, now) else break

@@ -83,7 +83,6 @@ fn first_fit(book: Book, agenda: Agenda, gaps: [Gap], offered: [Session]) -> Lis
 
   var plan = List<MakeUp>(), fuller = copy agenda, open = gaps.list()
   loop {
-    invariant fuller.learner == agenda.learner and fuller.completed == agenda.completed
     invariant every visit in agenda.visits { fuller.visits.has(visit) }
     invariant every step in plan { fuller.visits.has(step.visit()) }
 

@@ -150,8 +150,14 @@ pub fn push_back(edit book: Book, id: SessionId) {
 
     if carried.is_empty() { return }
     displaced = next.lesson.planned.filter(unit => not session.units().has(unit))
+    spec incoming = carried
     planned = if index + 1 < later.size { carried } else { Set.of(carried + displaced).keys() }
+    spec before = book
     book.reschedule(next.id, Lesson { ..next.lesson, planned })
+
+    // What was carried is now in this lesson, and the earlier ones are as they were.
+    prove every unit in incoming { book.sessions[later[index].id].lesson.planned.has(unit) }
+    prove every moved in later[..index] { book.sessions[moved.id] == before.sessions[moved.id] }
     carried = displaced
   }
 }
