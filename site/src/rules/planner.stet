@@ -30,6 +30,7 @@ pub spec fn is_sound(plan: [MakeUp], book: Book, agenda: Agenda) -> Bool {
       and (every needed in step.gap.unit.prerequisites {
         comes_first(needed, step.session, agenda, plan)
       })
+      and (if book.course.units.has(step.gap.unit) { step.units.has(step.gap.unit.id) })
       and (every unit in step.units { step.session.lesson.planned.has(unit) })
       and (every unit in book.course.units {
         if step.units.has(unit.id) {
