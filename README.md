@@ -8,7 +8,7 @@ It's a web page with no server, written in Stet, whose pages are experimental. I
 only in Chromium.
 
     stet run --watch    # serves it on port 8080
-    stet test           # runs the tests
+    stet test           # runs the tests, and with --scripts times a large book too
     stet prove          # proves the claims
     stet release        # writes the site to site/dist
 
@@ -69,30 +69,61 @@ The rules are in site/src/rules. These are proved, for every book:
 - **Attendance credits what was taught.** A learner has completed a unit exactly if they were present
   at a session recorded as teaching it, or are marked as having known it already. Taking attendance
   credits those units to those people and to nobody else, whatever was planned.
+- **Changing groups never erases a completed unit,** or adds one. Nor does any change to the units,
+  the groups, the timetable or the bookings. Adding, editing or removing a learner touches nobody
+  else's, and clearing a session's attendance touches no other session. A unit that someone has
+  completed stays in the course.
+- **Nobody drops out of the advice, and neither does a missed unit.** Each learner is in it once. A
+  unit that they lack is a gap if their group has taught it, or plans it only for when they can't
+  come. A completed unit is never a gap.
+- **A deadline is a coming lesson of the learner's own.** It's no later than any such lesson that
+  teaches them a unit which needs this one, or than the deadline of another gap that needs it.
 - **A suggested make-up fits.** It's in a session that hasn't started and plans the unit. Every minute
-  of it fits the learner's shifts, night shifts included, and they aren't away. It has a free place,
-  clashes with nothing else on their agenda or suggested to them, and meets the deadline that was
-  found for it. Each prerequisite is completed, or is planned for an earlier session (or the same
-  one) at which they're expected or which is suggested with it.
-- **A gap that could be booked in time is never left as one that no session fits,** whoever else
-  wants the place. That goes by the agenda and the deadline that were found for it.
+  of it fits the learner's shifts, night shifts included, and they aren't away. It has a free place
+  and meets the deadline. It clashes with none of their bookings, their other suggestions, or the
+  lessons of their own that they can come to.
+- **It comes after its prerequisites.** Each is completed, or is planned for an earlier session or the
+  same one. That's a lesson of their own that they can come to, or else a booking or a suggestion
+  that fits their shifts, has a place for them, and finds them ready for that unit in turn.
 - **A free place is suggested to one person only.** No session is suggested to more people than it
   has free places.
-- **Changing groups never erases a completed unit,** or adds one. Nor does editing or deleting a
-  session, or removing a group.
-- A booking is never made off shift, on a day away, or without a free place.
-- A unit always comes after its prerequisites in the course, so they can't go round in a circle.
-  That's checked on every change, and when a backup is opened.
+- **A gap that could be booked in time is never left as one that no session fits,** whoever else
+  wants the place, and even if a prerequisite is only suggested so far. That goes by the deadline
+  that was found, and by the units that their bookings and suggestions were found to give.
+- **A gap needs a choice only if** it has nothing arranged or suggested, and the session that's shown
+  would fill it in time.
+- **A booking is made exactly if** the session hasn't started, plans the unit, doesn't expect the
+  learner already, fits their shifts and days away, has a free place, clashes with no booking or own
+  lesson that they can come to, and comes after the unit's prerequisites. There's no other way to add
+  a guest. Canceling a booking or removing a learner drops nobody else's booking, and a transfer
+  drops only the learner's own in the new group's coming lessons.
+- **A proposed extra session fits everyone on it.** It's still to come, and is for a gap of theirs
+  with nothing arranged or suggested. It fits their shifts and days away, and comes after
+  prerequisites that are completed or arranged. It clashes with no booking, own lesson that they can
+  come to, suggestion or other proposal of theirs. Accepting it books just those people.
+- **Pushing plans back loses no unit** from the group's later lessons, unless the lesson that's being
+  pushed back from covered it. It changes no other session, and nothing but their plans.
+- A lesson isn't added or moved onto the time of another that its group already has.
+
+The proofs stop at the rules' answers. That the page asks with the right book and time, and shows and
+saves what it's told, is only tested. Undo and opening a backup replace the whole book, so they can
+take back a completed unit.
+
+One rule is checked as the page runs, on every change to the units and when a saved book or a backup
+is opened: a unit comes after its prerequisites in the course, so they can't go round in a circle.
+It's proved that no course gets past that check.
 
 These are only tested:
 
-- That make-ups are found when they exist, that gaps and deadlines are the right ones, and that a
-  learner's agenda leaves out none of their sessions.
-- That everyone's suggestions can be booked together.
-- That a gap needs a choice only if a session would fill it, that this is noticed when a prerequisite
-  isn't arranged yet, and which session and reason are shown.
-- That a booking which has stopped working is flagged, and no longer counts as a prerequisite.
-- The comparison of groups, the choice of extra sessions, and pushing plans back.
+- That make-ups and extra sessions are found when they exist, and which ones are chosen.
+- The gaps that a group only builds on, that nothing else is called a gap, and that a deadline is
+  neither too early nor, where it comes through a unit that isn't a gap, too late. All of those are
+  compared with a plain model, on generated books with transfers, leave and stale bookings.
+- Which group someone was in on a given day, which the proofs take as given.
+- That everyone's suggestions and extra sessions can be booked together, and then fill their gaps.
+- That a gap needs a choice when its prerequisite does, and which session and reason are shown.
+- That a booking which still works counts as a prerequisite, and that one which doesn't is flagged.
+- The comparison of groups, and which units a lesson left out.
 - Everything that the screens show and do, including saving, Undo and backups.
 
 ## Other things that it decides
