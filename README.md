@@ -100,10 +100,11 @@ The rules are in site/src/rules. These are proved, for every book:
 - **A proposed extra session fits everyone on it.** It's still to come, and is for a gap of theirs
   with nothing arranged or suggested. It fits their shifts and days away, and comes after
   prerequisites that are completed or arranged. It clashes with no booking, own lesson that they can
-  come to, suggestion or other proposal of theirs. Accepting it books just those people.
+  come to, suggestion or other proposal of theirs.
+  Accepting it adds a session with just those guests.
 - **Pushing plans back loses no unit** from the group's later lessons, unless the lesson that's being
   pushed back from covered it. It changes no other session, and nothing but their plans.
-- A lesson isn't added or moved onto the time of another that its group already has.
+- The timetable's form won't add or move a lesson onto the time of one that its group already has.
 
 The proofs stop at the rules' answers. That the page asks with the right book and time, and shows and
 saves what it's told, is only tested. Undo and opening a backup replace the whole book, so they can
