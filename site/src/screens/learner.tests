@@ -82,3 +82,9 @@ test "the chart puts shifts, lessons and make-ups on their days and hours" {
   tab.click("Book 1 suggested place")
   expect tab.texts(css("{thursday} .is-booked")) == ["5"]
 }
+
+// Cèdre had unit 7 last Friday, and only its attendance is still to be taken.
+test "a lesson that's over wouldn't be repeated, whether or not its attendance has been taken" {
+  tab = open_learner("Wei Zhang")
+  expect tab.texts(css("#groups tr:has(.hue-2) .repeated > *")) == ["8"]
+}
