@@ -38,6 +38,9 @@ pub spec fn has_planned(book: Book, group: GroupId, unit: UnitId) -> Bool {
 pub fn progress_of(book: Book, group: GroupId) -> Progress {
   claim every unit: UnitId { result.taught.has(unit) == has_taught(book, group, unit) }
   claim every unit: UnitId { result.planned.has(unit) == has_planned(book, group, unit) }
+  claim every unit: UnitId {
+    if result.taught.has(unit) or result.planned.has(unit) { result.reached.has(unit) }
+  }
 
   var taught = Set<UnitId>(), planned = Set<UnitId>()
   for _, session in book.sessions {
@@ -67,6 +70,10 @@ pub fn progress_of(book: Book, group: GroupId) -> Progress {
 
   var reached = taught.union(planned)
   for unit in reverse book.course.units {
+    invariant every id: UnitId {
+      if taught.has(id) or planned.has(id) { reached.has(id) }
+    }
+
     if reached.has(unit.id) { reached.extend(unit.prerequisites) }
   }
 

@@ -3,9 +3,9 @@ import ./agenda { agenda_of }
 import ./book { Book }
 import ./calendar { Instant }
 import ./course { UnitId }
-import ./gaps { gaps_of, progress_of }
+import ./gaps { gaps_of, has_planned, has_taught, progress_of }
 import ./outlook { outlook_of }
-import ./people { Group, Learner }
+import ./people { Group, GroupId, Learner }
 
 pub type Verdict = current | open | full | off_shift | no_lessons
 
@@ -28,7 +28,29 @@ fn after_move(learner: Learner, group: Group, now: Instant) -> Learner {
   moved
 }
 
+spec fn will_teach(book: Book, group: GroupId, unit: UnitId, now: Instant) -> Bool {
+  any _, session in book.sessions {
+    session.is_of(group)
+      and session.attendance is none
+      and now < session.lesson.slot.starts_at()
+      and session.lesson.planned.has(unit)
+  }
+}
+
 fn placement(book: Book, learner: Learner, group: Group, now: Instant) -> Placement {
+  // A repeat is a completed unit that the group has still to teach.
+  claim every unit in result.repeated {
+    book.has_completed(learner.id, unit)
+      and (will_teach(book, group.id, unit, now)
+        or not (has_taught(book, group.id, unit) or has_planned(book, group.id, unit)))
+  }
+
+  claim every unit in book.course.units {
+    if book.has_completed(learner.id, unit.id) and will_teach(book, group.id, unit.id, now) {
+      result.repeated.has(unit.id)
+    }
+  }
+
   agenda = agenda_of(book, after_move(learner, group, now))
   progress = progress_of(book, group.id)
   Placement {
