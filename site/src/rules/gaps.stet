@@ -80,11 +80,6 @@ pub fn progress_of(book: Book, group: GroupId) -> Progress {
   Progress { taught: taught.keys(), planned: planned.keys(), reached: reached.keys() }
 }
 
-// A group is taken to go on through the rest of the course, even beyond what's in the timetable.
-pub fn Progress.is_to_come(self, unit: UnitId) -> Bool {
-  @planned.has(unit) or not @reached.has(unit)
-}
-
 spec fn is_lesson_for(due: Deadline, visits: [Visit], now: Instant) -> Bool {
   now < due.slot.starts_at() and any visit in visits {
     visit.session == due.session and visit.slot == due.slot and visit.units.has(due.unit)

@@ -6,6 +6,7 @@ import ./course { UnitId }
 import ./gaps { gaps_of, has_planned, has_taught, progress_of }
 import ./outlook { outlook_of }
 import ./people { Group, GroupId, Learner }
+import ./sessions { Session }
 
 pub type Verdict = current | open | full | off_shift | no_lessons
 
@@ -13,10 +14,10 @@ pub data Placement { group: Group, verdict: Verdict, repeated: List<UnitId>, mis
 
 pub fn Placement.cost(self) -> Int { @repeated.size + @missed.size }
 
-fn verdict_on(book: Book, learner: Learner, group: Group, now: Instant) -> Verdict {
+// `lessons` are the group's upcoming ones.
+fn verdict_on(book: Book, learner: Learner, group: Group, lessons: [Session]) -> Verdict {
   if group.id == learner.group { return :current }
   if book.member_count(group.id) >= group.places { return :full }
-  lessons = book.sessions_where(session => session.is_of(group.id) and session.is_upcoming(now))
   if lessons.is_empty() { return :no_lessons }
   fits = lessons.all(session => learner.profile.availability.fits_shifts(session.lesson.slot))
   if fits { :open } else { :off_shift }
@@ -52,11 +53,18 @@ fn placement(book: Book, learner: Learner, group: Group, now: Instant) -> Placem
   }
 
   agenda = agenda_of(book, after_move(learner, group, now))
-  progress = progress_of(book, group.id)
+  lessons = book.sessions_where(session => session.is_of(group.id) and session.is_upcoming(now))
+  reached = progress_of(book, group.id).reached
+
+  // A group is taken to go on through the rest of the course, even beyond what's in the timetable.
+  repeated = agenda.completed.filter(
+    unit => not reached.has(unit) or lessons.any(session => session.lesson.planned.has(unit))
+  )
+
   Placement {
     group,
-    verdict: verdict_on(book, learner, group, now),
-    repeated: agenda.completed.filter(unit => progress.is_to_come(unit)),
+    verdict: verdict_on(book, learner, group, lessons),
+    repeated,
     missed: gaps_of(book, agenda, now).map(gap => gap.unit.id),
   }
 }
