@@ -136,3 +136,14 @@ test "a booking or an own lesson counts as making a unit up, unless it's late" {
   expect staying.missed == units([1, 3, 6])
   expect staying.recoverable(book, book.learners[ana], now) == 2
 }
+
+test "the place that she leaves in a full group is free for her own make-up" {
+  var book = small_book()
+  ana = join(edit book, "Ana", maple)
+  for name in ["Ben", "Cy"] { join(edit book, name, maple) }
+  teach(edit book, birch, [1])
+  plan(edit book, maple, 1, 10, [1])
+  plan(edit book, birch, 2, 10, [2])
+  moving = placement(book, book.learners[ana], book.groups[birch], now)
+  expect moving.missed == units([1]) and moving.recoverable(book, book.learners[ana], now) == 1
+}
