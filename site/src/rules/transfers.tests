@@ -76,19 +76,24 @@ test "trading one gap for one repeat is recommended" {
   expect recommended(compare_groups(book, book.learners[ana], now))?.group.id == birch
 }
 
-test "in a book with a past, a transfer leaves the gaps that it foretold" (seed: u64) {
+test "in a book with a past, a transfer leaves all that it foretold" (seed: u64) {
   book = eventful_book(seed)
   for _, learner in book.learners {
     for foretold in compare_groups(book, learner, now) {
       var after = copy book
+      group = foretold.group
       if foretold.verdict == :full {
-        expect after.transfer(learner.id, foretold.group.id, now) fails _
+        expect after.transfer(learner.id, group.id, now) fails _
         continue
       }
 
-      if foretold.verdict != :current { after.transfer(learner.id, foretold.group.id, now) }
+      if foretold.verdict != :current { after.transfer(learner.id, group.id, now) }
       outlook = outlook_of(after, after.learners[learner.id], now)
       expect outlook.gaps.map(gap => gap.unit.id) == foretold.missed
+      expect placement(after, after.learners[learner.id], group, now).repeated == foretold.repeated
+
+      unmet = outlook.gaps.count(gap => outlook.remedy(after, gap) is (:late(_) | :nothing))
+      expect foretold.recoverable(book, learner, now) == outlook.gaps.size - unmet
     }
   }
 }
