@@ -362,6 +362,17 @@ pub fn Book.transfer(edit self, id: LearnerId, group: GroupId, now: Instant) {
 
   if not @learners.has(id) { fail Refusal.gone }
   @check_room_in(group)
+  @move_learner(id, group, now)
+}
+
+// The book as a transfer would leave it, even if the group is full. It's only for comparing.
+pub fn Book.supposing_transfer(self, id: LearnerId, group: GroupId, now: Instant) -> Book {
+  var supposed = copy self
+  supposed.move_learner(id, group, now)
+  supposed
+}
+
+fn Book.move_learner(edit self, id: LearnerId, group: GroupId, now: Instant) {
   @learners[id].move_to(group, now)
 
   // A member has a place already, so their bookings as this group's guest are given back.

@@ -72,9 +72,10 @@ fn placement(book: Book, learner: Learner, group: Group, now: Instant) -> Placem
 // How many of the missed units the timetable lets them make up in time. It takes a whole plan to
 // say, which is too slow to make for every learner in every group.
 pub fn Placement.recoverable(self, book: Book, learner: Learner, now: Instant) -> Int {
-  outlook = outlook_of(book, after_move(learner, @group, now), now)
+  after = book.supposing_transfer(learner.id, @group.id, now)
+  outlook = outlook_of(after, after.learners[learner.id], now)
   outlook.gaps.count(
-    gap => outlook.remedy(book, gap) is (:own_lesson(_) | :booked(_) | :suggested(_))
+    gap => outlook.remedy(after, gap) is (:own_lesson(_) | :booked(_) | :suggested(_))
   )
 }
 
