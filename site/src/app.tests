@@ -54,6 +54,15 @@ test "a backup carries the book to another browser" {
   expect other.texts(css(".tally p"))[0] == "8 gaps arranged"
 }
 
+test "a new unit doesn't take the place of one that was added to a backup by hand" {
+  tab = open_tab("/units")
+  open_file(tab, `{"book": {"course": {"units": [{"id": 1, "title": "Bonjour"}]}}}`.bytes)
+  tab.click("Replace this book")
+  tab.click("Units")
+  fill(tab, "Add a unit", [("Title", "Horaires")])
+  expect tab.texts(css(".unit strong")) == ["1. Bonjour", "2. Horaires"]
+}
+
 test "a file that isn't a backup changes nothing" {
   tab = open_tab("/")
   open_file(tab, each("", `{}`, "name,group").bytes)

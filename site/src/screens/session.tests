@@ -1,5 +1,5 @@
 import test_tabs { BrowserTab, css, open_tab, wait }
-import ./steps { go_to_learner }
+import ./steps { enroll, go_to_learner }
 
 with test_tabs
 
@@ -108,4 +108,16 @@ test "an unsaved sheet follows an edit, and doesn't tick those who are off shift
   tab.click("Save")
   expect tab.texts(css(".outcome"))
     == ["Credit for 1 learner: 7. Au téléphone, 9. Écrire un courriel"]
+}
+
+test "an enrollment that's undone behind an open sheet leaves no credit for the next learner" {
+  tab = open_tab("/")
+  enroll(tab, "Mistake", "Sapin")
+  tab.click("Catch-up")
+  tab.click("Take attendance")
+  tab.type("Add someone else who came", "Mistake")
+  tab.click("Undo")
+  tab.click("Save attendance")
+  enroll(tab, "Newcomer", "Sapin")
+  expect completed_by(tab, "Newcomer") == ""
 }

@@ -12,4 +12,12 @@ pub fn go_to_learner(tab: BrowserTab, name: Str) {
   tab.click(name)
 }
 
+pub fn enroll(tab: BrowserTab, name: Str, group: Str) {
+  tab.click("Learners")
+  tab.click("Add a learner")
+  tab.type("Name", name)
+  tab.type(css("dialog label select"), group)
+  tab.click("Save")
+}
+
 pub fn tally(tab: BrowserTab) -> List<Text> { tab.texts(css(".tally p")) }
