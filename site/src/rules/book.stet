@@ -145,6 +145,14 @@ pub fn Book.save_unit(
   title: Str,
   prerequisites: [UnitId],
 ) -> ignorable UnitId {
+  claim every unit in old @course.units { unit.id == id or @course.units.has(unit) }
+
+  // Nobody has completed a new unit, and no session plans it.
+  claim if succeeds and id is none {
+    (every learner: LearnerId { not @has_completed(learner, result) })
+      and every _, session in @sessions { not session.lesson.planned.has(result) }
+  }
+
   if id is some(known) and @course.unit(known) is none { fail Refusal.gone }
   saved = id else UnitId(@new_id())
   @course = @course.including(Unit { id: saved, title, prerequisites }) catch _ {
@@ -222,6 +230,13 @@ pub fn Book.enroll(edit self, take profile: Profile, group: GroupId) -> ignorabl
     not (old @learners).has(result) and same_credits_except(self, old self, result)
   } else {
     identical(self, old self)
+  }
+
+  // A new learner has completed only what they knew already, and has no bookings.
+  claim if succeeds {
+    (every unit: UnitId {
+      @has_completed(result, unit) == (old profile).exempt.has(unit)
+    }) and every _, session in @sessions { not session.guests.has(result) }
   }
 
   @check_room_in(group)
