@@ -133,7 +133,22 @@ pub fn Book.unused_session_id(self) -> SessionId {
   SessionId(@next_id)
 }
 
+// Whether any record names a unit or a learner by this id, even one that isn't in the book.
+fn Book.mentions(self, id: Int) -> Bool {
+  (unit, learner) = (UnitId(id), LearnerId(id))
+  @course.unit(unit) is not none
+    or @learners.any((_, it) => it.profile.exempt.has(unit))
+    or @sessions.any(
+      (_, it) => it.lesson.planned.has(unit)
+        or it.guests.has(learner)
+        or (it.attendance is some(taken) and (taken.taught.has(unit) or taken.lists(learner)))
+    )
+}
+
+// Undo turns next_id back, so a form that was open may have saved a later id. So may a backup that
+// was edited by hand.
 fn Book.new_id(edit self) -> Int {
+  while @mentions(@next_id) { @next_id += 1 }
   @next_id += 1
   @next_id - 1
 }
