@@ -121,3 +121,12 @@ test "an enrollment that's undone behind an open sheet leaves no credit for the 
   enroll(tab, "Newcomer", "Sapin")
   expect completed_by(tab, "Newcomer") == ""
 }
+
+test "correcting a session's room keeps the absences on its unsaved sheet" {
+  tab = open_sheet()
+  tab.click("Tuan Pham")
+  tab.click("Edit")
+  tab.type("Room", "Salle Vigneault")
+  tab.click("Save")
+  expect not tab.is_checked("Tuan Pham")
+}
