@@ -130,3 +130,42 @@ test "correcting a session's room keeps the absences on its unsaved sheet" {
   tab.click("Save")
   expect not tab.is_checked("Tuan Pham")
 }
+
+type Interruption = edit_here | edit_elsewhere | undo | redo
+
+fn move_start(tab: BrowserTab, start: Str) {
+  tab.click("Edit")
+  tab.type("Starts", start)
+  tab.click("Save")
+}
+
+test "whatever happens to the book, a sheet keeps what was entered, and saves what it shows" (
+  interruptions: [Interruption; 3],
+) {
+  tab = open_tab("/")
+  enroll(tab, "Newcomer", "Sapin")
+  tab.click("Catch-up")
+  tab.click("Take attendance")
+  tab.click("Tuan Pham")
+  for name in ["Rosa Mendoza", "Newcomer"] { tab.type("Add someone else who came", name) }
+  tab.type("Units actually taught", "courriel")
+  tab.click(css("[role=option]"))
+
+  for count, interruption in interruptions {
+    match interruption {
+      :edit_here => move_start(tab, "08:1{count}")
+      :edit_elsewhere => move_start(open_tab(tab.address()), "08:2{count}")
+      :undo => if tab.is_enabled("Undo") { tab.click("Undo") }
+      :redo => if tab.is_enabled("Redo") { tab.click("Redo") }
+    }
+  }
+
+  // An Undo may have taken the newcomer out of the book.
+  present = if tab.is_visible("Newcomer") { 5 } else { 4 }
+  expect tab.is_checked("Rosa Mendoza") and not tab.is_checked("Tuan Pham")
+  expect tab.texts(css(".outcome"))
+    == ["Credit for {present} learners: 7. Au téléphone, 9. Écrire un courriel"]
+  tab.click("Save attendance")
+  tab.click("Back to the week")
+  expect tab.texts(css(".state")).last() == "{present} present, 1 absent"
+}
