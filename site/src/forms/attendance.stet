@@ -2,6 +2,7 @@
 import router
 import widgets/dialog
 import ../rules/book { Book }
+import ../rules/course { UnitId }
 import ../rules/people { Learner, LearnerId }
 import ../rules/sessions { Attendance, Session }
 import ../store
@@ -20,9 +21,27 @@ fn starting_sheet(book: Book, session: Session) -> Attendance {
   sheet
 }
 
+// What has been entered and not yet saved. It's kept apart from the starting sheet, so that it
+// outlasts a change to the book by an edit, Undo or another tab.
+data Entries { taught: List<UnitId>? = none, is_present: Map<LearnerId, Bool> = Map() }
+
+fn Entries.sheet(self, book: Book, session: Session) -> Attendance {
+  var sheet = starting_sheet(book, session)
+  if @taught is some(taught) { sheet.taught = book.course.select(taught).map(unit => unit.id) }
+  for id, is_present in @is_present {
+    learner = book.learners.get(id) else continue
+
+    // Only someone who was expected can be absent.
+    if is_present or session.expects(learner) { sheet.mark(id, is_present) } else { sheet.forget(id) }
+  }
+
+  sheet
+}
+
 pub view AttendanceSheet(session: Session) {
-  var sheet = starting_sheet(store.book, session)
+  var entries = Entries {}
   var walk_in: Int? = none
+  live sheet = @entries.sheet(store.book, session)
   live learners = store.outlooks.map(outlook => copy outlook.agenda.learner)
   live others = @learners.filter(learner => not @sheet.lists(learner.id))
 
@@ -32,21 +51,28 @@ pub view AttendanceSheet(session: Session) {
     await router.ask_before_leaving("Leave without saving the attendance?")
   }
 
-  // Only someone who was expected can be absent.
-  fn mark(learner: Learner, is_present: Bool) {
-    if is_present or session.expects(learner) {
-      @sheet.mark(learner.id, is_present)
-    } else {
-      @sheet.forget(learner.id)
-    }
-  }
-
   fn add_walk_in() {
-    if @walk_in.take() is some(id) { @sheet.mark(LearnerId(id), true) }
+    if @walk_in.take() is some(id) { @entries.is_present[LearnerId(id)] = true }
   }
 
   fn save() {
-    store.change("Attendance saved.", (edit book) => book.record(session.id, @sheet, store.now))
+    if store.change("Attendance saved.", (edit book) => book.record(session.id, @sheet, store.now)) {
+      @entries = Entries {}
+    }
+  }
+
+  action clear() {
+    skip if running
+
+    is_sure = await dialog.confirm(
+      "Clear this attendance?",
+      detail: "This takes back the units that the session credited.",
+      accept: "Clear it",
+      is_destructive: true,
+    )
+    if is_sure and store.change("Attendance cleared.", (edit book) => book.clear_attendance(session.id)) {
+      @entries = Entries {}
+    }
   }
 
   <form class="card sheet" on.submit={save()}>
@@ -58,7 +84,8 @@ pub view AttendanceSheet(session: Session) {
       label="Units actually taught"
       hint="These are what’s credited, whatever was planned."
       among={store.book.course.units}
-      chosen={edit @sheet.taught}
+      chosen={@sheet.taught}
+      on.choose={@entries.taught = value}
     />
     <fieldset>
       <legend>"Who was there"</legend>
@@ -68,7 +95,7 @@ pub view AttendanceSheet(session: Session) {
             session={session}
             learner={learner}
             is_present={@sheet.present.has(learner.id)}
-            on.mark={mark(learner, value)}
+            on.mark={@entries.is_present[learner.id] = value}
           />
         }
       </div>
@@ -95,25 +122,11 @@ pub view AttendanceSheet(session: Session) {
     </p>
     <footer>
       if session.attendance is not none {
-        <button type="button" class="ghost" on.click={clear(session)}>"Clear attendance"</button>
+        <button type="button" class="ghost" on.click={clear()}>"Clear attendance"</button>
       }
       <button class="primary" disabled={session.attendance == @sheet}>"Save attendance"</button>
     </footer>
   </form>
-}
-
-action clear(session: Session) {
-  skip if running
-
-  detail = "This takes back the units that the session credited."
-  if await dialog.confirm(
-    "Clear this attendance?",
-    detail: detail,
-    accept: "Clear it",
-    is_destructive: true,
-  ) {
-    store.change("Attendance cleared.", (edit book) => book.clear_attendance(session.id))
-  }
 }
 
 view RollCall(session: Session, learner: Learner, is_present: Bool, on.mark: Bool) {

@@ -136,7 +136,8 @@ pub view LearnerForm(learner: Learner? = none, on.close) {
       label="Units they already knew"
       hint="These count as completed, as after a placement test."
       among={store.book.course.units}
-      chosen={edit @draft.exempt}
+      chosen={@draft.exempt}
+      on.choose={@draft.exempt = value}
     />
   </FormDialog>
 }

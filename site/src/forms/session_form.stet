@@ -117,7 +117,8 @@ pub view SessionForm(day: Day, session: Session? = none, on.close, on.schedule: 
       label="Units planned"
       hint="Leave it empty for a review or a conversation hour."
       among={store.book.course.units}
-      chosen={edit @draft.planned}
+      chosen={@draft.planned}
+      on.choose={@draft.planned = value}
     />
     if session is none {
       <fieldset class="field">

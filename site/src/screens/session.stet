@@ -22,9 +22,7 @@ pub view SessionScreen(id: Int) at "/timetable/{id}" in Layout {
       <Roster session={session}/>
     } else {
       <LeftOut session={session}/>
-
-      // The key starts the sheet afresh when an edit, Undo or another tab changes the session.
-      <AttendanceSheet key={session} session={session}/>
+      <AttendanceSheet key={session.id} session={session}/>
     }
   } else {
     <Missing what="session"/>

@@ -139,9 +139,7 @@ fn move_start(tab: BrowserTab, start: Str) {
   tab.click("Save")
 }
 
-test "whatever happens to the book, a sheet keeps what was entered, and saves what it shows" (
-  interruptions: [Interruption; 3],
-) {
+test "whatever happens to the book, a sheet keeps what was entered, and saves what it shows" {
   tab = open_tab("/")
   enroll(tab, "Newcomer", "Sapin")
   tab.click("Catch-up")
@@ -151,8 +149,8 @@ test "whatever happens to the book, a sheet keeps what was entered, and saves wh
   tab.type("Units actually taught", "courriel")
   tab.click(css("[role=option]"))
 
-  for count, interruption in interruptions {
-    match interruption {
+  for count in 0..3 {
+    match Interruption.all[each(0..Interruption.all.size)] {
       :edit_here => move_start(tab, "08:1{count}")
       :edit_elsewhere => move_start(open_tab(tab.address()), "08:2{count}")
       :undo => if tab.is_enabled("Undo") { tab.click("Undo") }
@@ -161,7 +159,7 @@ test "whatever happens to the book, a sheet keeps what was entered, and saves wh
   }
 
   // An Undo may have taken the newcomer out of the book.
-  present = if tab.is_visible("Newcomer") { 5 } else { 4 }
+  present = if tab.has_text(css(".roll"), "Newcomer") { 5 } else { 4 }
   expect tab.is_checked("Rosa Mendoza") and not tab.is_checked("Tuan Pham")
   expect tab.texts(css(".outcome"))
     == ["Credit for {present} learners: 7. Au téléphone, 9. Écrire un courriel"]

@@ -133,7 +133,8 @@ view UnitForm(unit: Unit? = none, on.close) {
       label="Prerequisites"
       hint="Any of the units that come before this one."
       among={units[..position]}
-      chosen={edit @prerequisites}
+      chosen={@prerequisites}
+      on.choose={@prerequisites = value}
     />
     if unit is some(existing) {
       <div>
