@@ -167,3 +167,13 @@ test "whatever happens to the book, a sheet keeps what was entered, and saves wh
   tab.click("Back to the week")
   expect tab.texts(css(".state")).last() == "{present} present, 1 absent"
 }
+
+test "someone who's enrolled after a lesson isn't credited with it by default" {
+  tab = open_tab("/")
+  enroll(tab, "Newcomer", "Cèdre")
+  tab.click("Catch-up")
+  tab.click("Take attendance")
+  tab.click("Save attendance")
+  expect completed_by(tab, "Newcomer") == ""
+  expect tab.texts(css(".gap .mark")).has("7")
+}
