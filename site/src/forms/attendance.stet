@@ -27,12 +27,19 @@ data Entries { taught: List<UnitId>? = none, is_present: Map<LearnerId, Bool> = 
 
 fn Entries.sheet(self, book: Book, session: Session) -> Attendance {
   var sheet = starting_sheet(book, session)
-  if @taught is some(taught) { sheet.taught = book.course.select(taught).map(unit => unit.id) }
+  if @taught is some(taught) {
+    sheet.taught = book.course.select(taught).map(unit => unit.id)
+  }
+
   for id, is_present in @is_present {
     learner = book.learners.get(id) else continue
 
     // Only someone who was expected can be absent.
-    if is_present or session.expects(learner) { sheet.mark(id, is_present) } else { sheet.forget(id) }
+    if is_present or session.expects(learner) {
+      sheet.mark(id, is_present)
+    } else {
+      sheet.forget(id)
+    }
   }
 
   sheet
@@ -56,7 +63,10 @@ pub view AttendanceSheet(session: Session) {
   }
 
   fn save() {
-    if store.change("Attendance saved.", (edit book) => book.record(session.id, @sheet, store.now)) {
+    if store.change(
+      "Attendance saved.",
+      (edit book) => book.record(session.id, @sheet, store.now),
+    ) {
       @entries = Entries {}
     }
   }
@@ -70,7 +80,8 @@ pub view AttendanceSheet(session: Session) {
       accept: "Clear it",
       is_destructive: true,
     )
-    if is_sure and store.change("Attendance cleared.", (edit book) => book.clear_attendance(session.id)) {
+    if is_sure
+        and store.change("Attendance cleared.", (edit book) => book.clear_attendance(session.id)) {
       @entries = Entries {}
     }
   }

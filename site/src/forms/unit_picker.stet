@@ -5,7 +5,14 @@ import ../rules/course { Unit, UnitId }
 import ../store
 import ../words
 
-pub view UnitPicker(id: HtmlName, label: Str, hint: Str, among: [Unit], chosen: [UnitId], on.choose: List<UnitId>) {
+pub view UnitPicker(
+  id: HtmlName,
+  label: Str,
+  hint: Str,
+  among: [Unit],
+  chosen: [UnitId],
+  on.choose: List<UnitId>,
+) {
   var search = ""
 
   fn option_for(unit: Unit) -> Option {
