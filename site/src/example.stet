@@ -126,7 +126,7 @@ fn Class.slots(self, now: Instant) -> List<Slot> {
 
 fn add_class(edit book: Book, class: Class, now: Instant) {
   group = book.save_group(none, class.name, class.teacher, class.places)
-  members = class.people.map(person => book.enroll(person.profile(), group))
+  members = class.people.map(person => book.enroll(person.profile(), group, now))
   slots = class.slots(now)
   first = slots.count(slot => slot.starts_at() <= now) - class.taught.size
   room = if class.teacher == "Mme Gagnon" { "Salle Nelligan" } else { "Cafétéria" }

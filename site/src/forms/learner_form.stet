@@ -86,7 +86,10 @@ pub view LearnerForm(learner: Learner? = none, on.close) {
     }
 
     joined = GroupId(@group else fail Mistake("Choose a group."))
-    store.change("{profile.name} is enrolled.", (edit book) => book.enroll(profile, joined))
+    store.change(
+      "{profile.name} is enrolled.",
+      (edit book) => book.enroll(profile, joined, store.now),
+    )
   }
 
   fn submit() {

@@ -9,7 +9,7 @@ fn obstacle_to(book: Book, learner: LearnerId, session: SessionId, unit: Int) ->
 test "a make-up has to teach the unit, at a time when the learner can come" {
   var book = small_book(), profile = works("Ana", 8, 16)
   profile.availability.leaves.push(Leave { first: monday + 2, last: monday + 2 })
-  ana = book.enroll(profile, maple)
+  ana = book.enroll(profile, maple, now)
   plan(edit book, maple, 1, 10, [6])
   sessions = [
     plan(edit book, birch, 1, 11, [1]),

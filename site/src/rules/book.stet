@@ -240,7 +240,12 @@ fn Book.check_room_in(self, id: GroupId) {
   if @member_count(id) >= group.places { fail Refusal.group_full }
 }
 
-pub fn Book.enroll(edit self, take profile: Profile, group: GroupId) -> ignorable LearnerId {
+pub fn Book.enroll(
+  edit self,
+  take profile: Profile,
+  group: GroupId,
+  now: Instant,
+) -> ignorable LearnerId {
   claim if succeeds {
     not (old @learners).has(result) and same_credits_except(self, old self, result)
   } else {
@@ -252,6 +257,13 @@ pub fn Book.enroll(edit self, take profile: Profile, group: GroupId) -> ignorabl
     (every unit: UnitId {
       @has_completed(result, unit) == (old profile).exempt.has(unit)
     }) and every _, session in @sessions { not session.guests.has(result) }
+  }
+
+  // They're expected at their group's coming lessons, and at none that was held without them.
+  claim if succeeds {
+    every _, session in @sessions {
+      session.expects(@learners[result]) == (session.is_of(group) and now < session.starts_at())
+    }
   }
 
   @check_room_in(group)

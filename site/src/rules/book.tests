@@ -28,7 +28,7 @@ test "attendance can be taken from the minute that a session starts" {
 
 test "a transfer keeps completed units, and leaves earlier lessons with the old group" {
   var book = small_book()
-  ana = book.enroll(Profile { ..works("Ana", 8, 16), exempt: units([6]) }, maple)
+  ana = book.enroll(Profile { ..works("Ana", 8, 16), exempt: units([6]) }, maple, now)
   teach(edit book, maple, [1, 2], present: [ana])
   lessons = [
     plan(edit book, maple, 0, 7, [3]), plan(edit book, birch, 0, 7, [3]),

@@ -80,7 +80,7 @@ pub fn eventful_book(seed: u64) -> Book {
 
   for group in groups {
     book.save_group(group, "Group", "", 3 + rng.below(2))
-    for _ in 0..2 { book.enroll(some_profile(edit rng), group) }
+    for _ in 0..2 { book.enroll(some_profile(edit rng), group, now) }
   }
 
   for _ in 0..4 + rng.below(8) { hold_lesson(edit rng, edit book) }

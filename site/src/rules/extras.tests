@@ -66,6 +66,7 @@ test "on a Friday, the extra session waits for Monday, and has two spare places"
     book.enroll(
       Profile { name, availability: Availability { shifts: [], timing: :outside_shifts } },
       maple,
+      now,
     )
   }
 
@@ -106,7 +107,7 @@ test "in a book with a past, all of the advice can be taken, and fills the gaps 
 // When an extra session is proposed for someone who has missed unit 1.
 fn proposed_for(profile: Profile) -> Slot? {
   var book = small_book()
-  book.enroll(profile, maple)
+  book.enroll(profile, maple, now)
   teach(edit book, maple, [1])
   proposed(book).first()?.1
 }

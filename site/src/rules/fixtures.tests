@@ -43,7 +43,7 @@ pub fn join(
   from: Int = 8,
   to: Int = 16,
 ) -> ignorable LearnerId {
-  book.enroll(works(name, from, to), group)
+  book.enroll(works(name, from, to), group, now)
 }
 
 pub fn plan(
