@@ -268,7 +268,7 @@ pub fn Book.enroll(
 
   @check_room_in(group)
   id = LearnerId(@new_id())
-  @learners[id] = Learner { id, profile, group }
+  @learners[id] = Learner { id, profile, group, enrolled_at: now }
   id
 }
 

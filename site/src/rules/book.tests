@@ -75,3 +75,17 @@ test "a group never has more members than places" {
   expect book.save_group(maple, "Maple", "", 2) fails Refusal.too_few_places
   expect book.save_group(maple, "Érable", "", 3) == maple
 }
+
+test "a past lesson expects a new learner only if it's entered after them" {
+  var book = small_book()
+  (held, starting, coming) = (
+    plan(edit book, maple, -3, 10, [1]),
+    plan(edit book, maple, 0, 7, [2]),
+    plan(edit book, maple, 1, 10, [3]),
+  )
+  ana = join(edit book, "Ana", maple)
+  filled_in = plan(edit book, maple, -4, 10, [6])
+  expect [held, starting, coming, filled_in].map(
+    id => book.sessions[id].expects(book.learners[ana])
+  ) == [false, false, true, true]
+}

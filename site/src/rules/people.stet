@@ -26,7 +26,8 @@ pub data Learner is Json {
   key id: LearnerId,
   profile: Profile,
   group: GroupId,
-  moves: List<Move> = [],  // The oldest is first.
+  moves: List<Move> = [],        // The oldest is first.
+  enrolled_at: Instant? = none,  // Older books didn't record it.
 }
 
 // Attendance may be taken after a transfer, and has to list the group as it was on the day.

@@ -54,7 +54,16 @@ pub fn Session.awaits_attendance(self, now: Instant) -> Bool {
   @attendance is none and @starts_at() <= now
 }
 
-pub fn Session.has_member(self, learner: Learner) -> Bool { @is_of(learner.group_at(@starts_at())) }
+// Whether this was in the book, and had started, when the learner was enrolled. Ids are given out
+// in order, so a past lesson that's entered afterward, as when a book is first filled in, doesn't
+// count.
+fn Session.predates(self, learner: Learner) -> Bool {
+  Int(@id) < Int(learner.id) and learner.enrolled_at is some(enrolled) and @starts_at() <= enrolled
+}
+
+pub fn Session.has_member(self, learner: Learner) -> Bool {
+  @is_of(learner.group_at(@starts_at())) and not @predates(learner)
+}
 
 pub fn Session.expects(self, learner: Learner) -> Bool {
   @has_member(learner) or @guests.has(learner.id)
