@@ -79,6 +79,7 @@ pub fn reason(book: Book, found: Reason) -> Text {
 pub fn refusal(reason: Refusal) -> Text {
   match reason {
     :gone => "That’s no longer possible, because the book has changed or the session has started."
+    :changed_elsewhere => "That has been changed in another tab. Cancel, and open it again."
     :group_full => "That group has no free place."
     :too_few_places => "The group has more members than that."
     :group_in_use => "That group has members, or lessons whose attendance has been taken."

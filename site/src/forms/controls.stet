@@ -1,6 +1,7 @@
 // What the forms have in common.
 import time
 import widgets/dialog
+import ../rules/book { Refusal }
 import ../rules/calendar { Minute, Weekday }
 import ../words
 
@@ -8,6 +9,12 @@ import ../words
 pub data Mistake { message: Text }
 
 pub fn Mistake.new(message: Str) -> Mistake { Mistake { message } }
+
+// A form saves a whole record, which would erase whatever has been done to it since the form
+// opened.
+pub fn check_unchanged<T: Equal>(opened: T?, current: T?) {
+  if current is not none and current != opened { fail Refusal.changed_elsewhere }
+}
 
 // A click outside doesn't close it, so a slip can't lose what has been typed.
 pub view FormDialog(title: Str, problem: Str?, children: view(), on.save, on.close) {

@@ -8,7 +8,7 @@ import ../rules/people { GroupId, Learner, Profile }
 import ../rules/shifts { Availability, Leave, Shift, Timing }
 import ../store
 import ../words
-import ./controls { FormDialog, Mistake, WeekdayPicker, minute_of, time_of }
+import ./controls { FormDialog, Mistake, WeekdayPicker, check_unchanged, minute_of, time_of }
 import ./unit_picker { UnitPicker }
 
 const office_hours = Shift { days: [1, 2, 3, 4, 5], start: 8 * 60, end: 16 * 60 }
@@ -75,6 +75,7 @@ fn Draft.profile(self) -> Profile {
 }
 
 pub view LearnerForm(learner: Learner? = none, on.close) {
+  var opened = copy learner?.profile
   var draft = draft_of(learner)
   var group: Int? = none
   var problem: Text? = none
@@ -82,7 +83,10 @@ pub view LearnerForm(learner: Learner? = none, on.close) {
   fn save() -> Bool {
     profile = @draft.profile()
     if learner is some(existing) {
-      return store.change("Saved.", (edit book) => book.set_profile(existing.id, profile))
+      return store.change("Saved.", (edit book) => {
+        check_unchanged(@opened, book.learners.get(existing.id)?.profile)
+        book.set_profile(existing.id, profile)
+      })
     }
 
     joined = GroupId(@group else fail Mistake("Choose a group."))

@@ -7,7 +7,7 @@ import ../rules/scheduling { add_lessons, change_lesson, series }
 import ../rules/sessions { Host, Lesson, Session }
 import ../store
 import ../words
-import ./controls { FormDialog, Mistake, WeekdayPicker, minute_of, time_of }
+import ./controls { FormDialog, Mistake, WeekdayPicker, check_unchanged, minute_of, time_of }
 import ./unit_picker { UnitPicker }
 
 data Draft {
@@ -59,6 +59,7 @@ fn blank_lesson(day: Day) -> Lesson {
 }
 
 pub view SessionForm(day: Day, session: Session? = none, on.close, on.schedule: time.Date?) {
+  var opened = copy session?.lesson
   var draft = draft_of(session?.lesson else blank_lesson(day))
   var problem: Text? = none
 
@@ -70,12 +71,12 @@ pub view SessionForm(day: Day, session: Session? = none, on.close, on.schedule: 
     }
 
     if session is some(existing) {
-      if not store.change(
-        "Session saved.",
-        (edit book) => change_lesson(edit book, existing.id, lesson),
-      ) {
-        return
-      }
+      is_saved = store.change("Session saved.", (edit book) => {
+        check_unchanged(@opened, book.sessions.get(existing.id)?.lesson)
+        change_lesson(edit book, existing.id, lesson)
+      })
+
+      if not is_saved { return }
     } else {
       lessons = series(store.book.course, lesson, @draft.repeat_on)
       done = "{lessons.size.with_noun("session", "sessions")} added."

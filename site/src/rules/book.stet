@@ -8,6 +8,7 @@ import ./sessions { Attendance, Lesson, Session, SessionId }
 
 pub type Refusal =
   | gone
+  | changed_elsewhere
   | group_full
   | too_few_places
   | group_in_use

@@ -2,7 +2,7 @@
 import icons { Icon }
 import unicode
 import widgets/dialog
-import ../forms/controls { FormDialog }
+import ../forms/controls { FormDialog, check_unchanged }
 import ../parts/layout { Layout }
 import ../rules/gaps { progress_of }
 import ../rules/people { Group, GroupId, Places }
@@ -99,6 +99,7 @@ view Pace(group: GroupId) {
 }
 
 view GroupForm(group: Group? = none, on.close) {
+  var opened = copy group
   var name: Text = group?.name else ""
   var teacher: Text = group?.teacher else ""
   var places: Places? = group?.places else 8
@@ -114,10 +115,11 @@ view GroupForm(group: Group? = none, on.close) {
 
     if @problem is not none { return }
     count = @places else return
-    is_saved = store.change(
-      "{trimmed} was saved.",
-      (edit book) => book.save_group(group?.id, trimmed, unicode.trim(@teacher), count),
-    )
+    is_saved = store.change("{trimmed} was saved.", (edit book) => {
+      if group is some(existing) { check_unchanged(@opened, copy book.groups.get(existing.id)) }
+      book.save_group(group?.id, trimmed, unicode.trim(@teacher), count)
+    })
+
     if is_saved { on.close() }
   }
 

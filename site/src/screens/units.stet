@@ -2,7 +2,7 @@
 import icons { Icon }
 import unicode
 import extra/sortable { Sortable }
-import ../forms/controls { FormDialog }
+import ../forms/controls { FormDialog, check_unchanged }
 import ../forms/unit_picker { UnitPicker }
 import ../parts/layout { Layout }
 import ../rules/course { Course, Unit, UnitId }
@@ -98,6 +98,7 @@ view UnitRow(unit: Unit, on.open) {
 }
 
 view UnitForm(unit: Unit? = none, on.close) {
+  var opened = copy unit
   var title: Text = unit?.title else ""
   var prerequisites: List<UnitId> = unit?.prerequisites else []
   var problem: Text? = none
@@ -106,12 +107,15 @@ view UnitForm(unit: Unit? = none, on.close) {
     trimmed = unicode.trim(@title)
     if trimmed == "" {
       @problem = "Give the unit a title."
-    } else if store.change(
-      "{trimmed} was saved.",
-      (edit book) => book.save_unit(unit?.id, trimmed, @prerequisites),
-    ) {
-      on.close()
+      return
     }
+
+    is_saved = store.change("{trimmed} was saved.", (edit book) => {
+      if unit is some(existing) { check_unchanged(@opened, copy book.course.unit(existing.id)) }
+      book.save_unit(unit?.id, trimmed, @prerequisites)
+    })
+
+    if is_saved { on.close() }
   }
 
   fn remove(id: UnitId) {
