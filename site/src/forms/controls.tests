@@ -52,3 +52,11 @@ test "a form still saves after another tab has changed something else" {
   tab.click("Save")
   expect tab.count(css("dialog form")) == 0 and tab.has_text(css("main"), "Newer")
 }
+
+test "going back from a form asks first, but only if something has been typed" {
+  (form, has_typed) = (every_form(), each(false, true))
+  tab = form.open()
+  if has_typed { tab.type(form.field, "Half done") }
+  tab.back()
+  expect tab.browser_messages().any(it => it.contains("Leave without saving")) == has_typed
+}
