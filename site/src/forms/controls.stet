@@ -1,4 +1,5 @@
 // What the forms have in common.
+import router
 import time
 import widgets/dialog
 import ../rules/book { Refusal }
@@ -17,7 +18,20 @@ pub fn check_unchanged<T: Equal>(opened: T?, current: T?) {
 }
 
 // A click outside doesn't close it, so a slip can't lose what has been typed.
-pub view FormDialog(title: Str, problem: Str?, children: view(), on.save, on.close) {
+pub view FormDialog(
+  title: Str,
+  problem: Str?,
+  has_changes: Bool,
+  children: view(),
+  on.save,
+  on.close,
+) {
+  task guard_unsaved_changes {
+    run while has_changes
+
+    await router.ask_before_leaving("Leave without saving this form?")
+  }
+
   <dialog.AlertDialog class="form-dialog" aria-label={title} on.close={on.close()}>
     <form on.submit={on.save()}>
       <h2>{title}</h2>

@@ -108,6 +108,7 @@ pub view LearnerForm(learner: Learner? = none, on.close) {
   <FormDialog
     title={if learner is none { "New learner" } else { "Edit learner" }}
     problem={@problem}
+    has_changes={@draft != draft_of(learner) or @group is not none}
     on.save={submit()}
     on.close={on.close()}
   >

@@ -60,7 +60,8 @@ fn blank_lesson(day: Day) -> Lesson {
 
 pub view SessionForm(day: Day, session: Session? = none, on.close, on.schedule: time.Date?) {
   var opened = copy session?.lesson
-  var draft = draft_of(session?.lesson else blank_lesson(day))
+  var first_draft = draft_of(@opened else blank_lesson(day))
+  var draft = copy @first_draft
   var problem: Text? = none
 
   fn save() {
@@ -90,6 +91,7 @@ pub view SessionForm(day: Day, session: Session? = none, on.close, on.schedule: 
   <FormDialog
     title={if session is none { "New sessions" } else { "Edit session" }}
     problem={@problem}
+    has_changes={@draft != @first_draft}
     on.save={save()}
     on.close={on.close()}
   >

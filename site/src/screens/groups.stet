@@ -98,11 +98,13 @@ view Pace(group: GroupId) {
   </p>
 }
 
+const usual_places = 8
+
 view GroupForm(group: Group? = none, on.close) {
   var opened = copy group
   var name: Text = group?.name else ""
   var teacher: Text = group?.teacher else ""
-  var places: Places? = group?.places else 8
+  var places: Places? = group?.places else usual_places
   var problem: Text? = none
 
   fn save() {
@@ -126,6 +128,11 @@ view GroupForm(group: Group? = none, on.close) {
   <FormDialog
     title={if group is none { "New group" } else { "Edit group" }}
     problem={@problem}
+    has_changes={
+      @name != (group?.name else "")
+        or @teacher != (group?.teacher else "")
+        or @places != (group?.places else usual_places)
+    }
     on.save={save()}
     on.close={on.close()}
   >

@@ -128,6 +128,7 @@ view UnitForm(unit: Unit? = none, on.close) {
   <FormDialog
     title={if unit is none { "New unit" } else { "Edit unit" }}
     problem={@problem}
+    has_changes={@title != (unit?.title else "") or @prerequisites != (unit?.prerequisites else [])}
     on.save={save()}
     on.close={on.close()}
   >
