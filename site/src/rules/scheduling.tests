@@ -1,4 +1,5 @@
-import ./fixtures { birch, maple, now, plan, small_book, units }
+import ./agenda { book_make_up, free_places }
+import ./fixtures { birch, hour_at, join, maple, now, plan, small_book, units }
 import ./sessions { Attendance }
 
 // Maple's lessons were planned for units 1, 2, 3 and 4, and the first taught something else.
@@ -23,4 +24,14 @@ test "teaching the next unit early only swaps the two" {
 
 test "a lesson that went as planned moves nothing" {
   expect plans_after([1]) == [units([2]), units([3]), units([4]), units([1])]
+}
+
+test "a guest who has joined the group holds one place in a lesson that's put off" {
+  var book = small_book()
+  (ana, ben) = (join(edit book, "Ana", maple), join(edit book, "Ben", maple))
+  id = plan(edit book, birch, 0, 10, [1])
+  for guest in [ana, ben] { expect book_make_up(edit book, guest, id, UnitId(1), now) }
+  book.transfer(ana, birch, hour_at(1, 9).starts_at())
+  change_lesson(edit book, id, Lesson { ..book.sessions[id].lesson, slot: hour_at(3, 10) })
+  expect free_places(book, book.sessions[id]) == 1 and book.sessions[id].guests == [ben]
 }
