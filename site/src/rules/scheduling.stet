@@ -2,6 +2,7 @@
 import ./book { Book, Refusal, same_credits }
 import ./calendar { Day, Slot, Weekday, weekday }
 import ./course { Course, UnitId }
+import ./people { LearnerId }
 import ./sessions { Lesson, Session, SessionId }
 
 // The first lesson, and then one for each later unit of the course, on these days of the week.
@@ -57,6 +58,15 @@ pub fn add_lessons(edit book: Book, lessons: [Lesson]) {
 pub fn change_lesson(edit book: Book, id: SessionId, lesson: Lesson) {
   claim same_credits(book, old book)
   claim if succeeds { group_is_free(old book, lesson, id) }
+
+  // Its guests keep their bookings, except that nobody holds a place as a member and as a guest.
+  claim if succeeds {
+    every guest: LearnerId {
+      book.sessions[id].guests.has(guest)
+        == ((old book).sessions[id].guests.has(guest)
+          and not (book.learners.get(guest) is some(it) and book.sessions[id].has_member(it)))
+    }
+  }
 
   check_group_is_free(book, lesson, id)
   book.reschedule(id, lesson)
