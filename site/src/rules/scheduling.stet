@@ -70,6 +70,22 @@ pub fn change_lesson(edit book: Book, id: SessionId, lesson: Lesson) {
 
   check_group_is_free(book, lesson, id)
   book.reschedule(id, lesson)
+
+  // A guest may have joined the group between the lesson's old time and its new one.
+  moved = copy book.sessions[id]
+  for at, guest in moved.guests {
+    invariant book.sessions.get(id)?.lesson == lesson and every other: LearnerId {
+      book.sessions[id].guests.has(other)
+        == (moved.guests.has(other)
+          and not (moved.guests[..at].has(other)
+            and book.learners.get(other) is some(it)
+            and moved.has_member(it)))
+    }
+
+    if book.learners.get(guest) is some(learner) and moved.has_member(learner) {
+      book.cancel_booking(id, guest)
+    }
+  }
 }
 
 // The units that a group's lesson didn't get to, and that none of its other lessons has either.
