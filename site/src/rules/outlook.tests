@@ -182,3 +182,16 @@ test "no booking fills a gap in time once it's said that nothing fits" (
     }
   }
 }
+
+test "a booking that only waits for its prerequisite isn't suggested a second place" {
+  var book = small_book()
+  ana = join(edit book, "Ana", maple)
+  teach(edit book, maple, [1, 2])
+  (first, second) = (plan(edit book, birch, 1, 10, [1]), plan(edit book, birch, 2, 10, [2]))
+  plan(edit book, cedar, 3, 10, [2])
+  expect outlook_for(book, ana).book_suggested(edit book, now) == 2
+  book.cancel_booking(first, ana)
+  expect remedies(book, ana) == [:suggested(first), :choice(second, :needs(UnitId(1)))]
+  expect outlook_for(book, ana).book_suggested(edit book, now) == 1
+  expect remedies(book, ana) == [:booked(first), :booked(second)]
+}
