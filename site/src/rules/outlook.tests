@@ -195,3 +195,20 @@ test "a booking that only waits for its prerequisite isn't suggested a second pl
   expect outlook_for(book, ana).book_suggested(edit book, now) == 1
   expect remedies(book, ana) == [:booked(first), :booked(second)]
 }
+
+test "a place that's booked as suggested is of use, even after a prerequisite was canceled" (
+  happenings: [Happening; 12],
+) {
+  var book = book_after(happenings)
+  for outlook in outlooks_of(book, now) { _ = outlook.book_suggested(edit book, now) }
+  for session in book.upcoming(now).filter(it => it.lesson.planned.has(UnitId(1))) {
+    for guest in session.guests { book.cancel_booking(session.id, guest) }
+  }
+
+  outlooks = outlooks_of(book, now)
+  for outlook in outlooks { _ = outlook.book_suggested(edit book, now) }
+  for before in outlooks {
+    stale = outlook_for(book, before.agenda.learner.id).stale_bookings(book, now)
+    expect not stale.any(it => before.suggests(it.session))
+  }
+}
