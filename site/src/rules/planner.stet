@@ -62,6 +62,16 @@ pub fn fills(session: Session, gap: Gap, book: Book, agenda: Agenda) -> Bool {
     and gap.is_in_time(visit_to(session, []))
 }
 
+// A booking that lacked a prerequisite fills its gap again, once the agenda has that prerequisite.
+fn booking_for(gap: Gap, book: Book, agenda: Agenda) -> Visit? {
+  copy agenda.visits.first_where(
+    visit => book.sessions.get(visit.session) is some(session)
+      and session.guests.has(agenda.learner.id)
+      and gap.is_in_time(visit)
+      and agenda.obstacle(book, session, gap.unit) is none
+  )
+}
+
 // The first gap that any session can fill, with the first session that can.
 fn next_step(book: Book, agenda: Agenda, gaps: [Gap], offered: [Session]) -> MakeUp? {
   claim if result is some(step) {
@@ -69,6 +79,7 @@ fn next_step(book: Book, agenda: Agenda, gaps: [Gap], offered: [Session]) -> Mak
   }
 
   for gap in gaps {
+    if booking_for(gap, book, agenda) is not none { continue }
     if offered.first_where(it => fills(it, gap, book, agenda)) is some(session) {
       return MakeUp { gap, session, units: agenda.units_at(book, session) }
     }
@@ -102,6 +113,21 @@ fn first_fit(book: Book, agenda: Agenda, gaps: [Gap], offered: [Session]) -> Lis
   }
 }
 
+// How many gaps would be left, after the plan and the bookings that it gets working again.
+fn gaps_left(plan: [MakeUp], book: Book, agenda: Agenda, gaps: [Gap]) -> Int {
+  var fuller = Agenda { ..agenda, visits: agenda.visits + plan.map(step => step.visit()) }, left = 0
+  for gap in gaps {
+    if plan.any(step => step.gap == gap) { continue }
+    if booking_for(gap, book, fuller) is some(visit) {
+      fuller.visits.push(Visit { ..visit, units: [gap.unit.id] })
+    } else {
+      left += 1
+    }
+  }
+
+  left
+}
+
 // `gaps` are in the course's order, and `offered` runs from the earliest session to the latest.
 pub fn plan_make_ups(book: Book, agenda: Agenda, gaps: [Gap], offered: [Session]) -> List<MakeUp> {
   claim is_sound(result, book, agenda) and has_no_clash(result, agenda)
@@ -110,12 +136,17 @@ pub fn plan_make_ups(book: Book, agenda: Agenda, gaps: [Gap], offered: [Session]
   // A prerequisite is due no later than what needs it, so this keeps prerequisites first.
   urgent_first = gaps.sorted_by(gap => gap.due_at())
   var best = first_fit(book, agenda, urgent_first, offered)
+  var fewest_left = gaps_left(best, book, agenda, gaps)
 
   // One gap's first chance may clash with another's only one, so try doing without each choice.
   for chosen in best.map(step => step.session.id) {
-    if best.size == gaps.size { break }
+    if fewest_left == 0 { break }
     other = first_fit(book, agenda, urgent_first, offered.filter(it => it.id != chosen))
-    if other.size > best.size { best = other }
+    left = gaps_left(other, book, agenda, gaps)
+    if left < fewest_left {
+      best = other
+      fewest_left = left
+    }
   }
 
   best

@@ -72,8 +72,12 @@ fn placement(book: Book, learner: Learner, group: Group, now: Instant) -> Placem
 // How many of the missed units the timetable lets them make up in time. It takes a whole plan to
 // say, which is too slow to make for every learner in every group.
 pub fn Placement.recoverable(self, book: Book, learner: Learner, now: Instant) -> Int {
-  after = book.supposing_transfer(learner.id, @group.id, now)
-  outlook = outlook_of(after, after.learners[learner.id], now)
+  var after = book.supposing_transfer(learner.id, @group.id, now)
+  moved = copy after.learners[learner.id]
+
+  // Booking the suggestions can get an older booking working again, which counts too.
+  _ = outlook_of(after, moved, now).book_suggested(edit after, now)
+  outlook = outlook_of(after, moved, now)
   outlook.gaps.count(
     gap => outlook.remedy(after, gap) is (:own_lesson(_) | :booked(_) | :suggested(_))
   )

@@ -92,7 +92,9 @@ test "in a book with a past, a transfer leaves all that it foretold" (seed: u64)
       expect outlook.gaps.map(gap => gap.unit.id) == foretold.missed
       expect placement(after, after.learners[learner.id], group, now).repeated == foretold.repeated
 
-      unmet = outlook.gaps.count(gap => outlook.remedy(after, gap) is (:late(_) | :nothing))
+      _ = outlook.book_suggested(edit after, now)
+      settled = outlook_of(after, after.learners[learner.id], now)
+      unmet = settled.gaps.count(gap => settled.remedy(after, gap) is (:late(_) | :nothing))
       expect foretold.recoverable(book, learner, now) == outlook.gaps.size - unmet
     }
   }
@@ -151,4 +153,16 @@ test "the place that she leaves in a full group is free for her own make-up" {
   plan(edit book, birch, 2, 10, [2])
   moving = placement(book, book.learners[ana], book.groups[birch], now)
   expect moving.missed == units([1]) and moving.recoverable(book, book.learners[ana], now) == 1
+}
+
+test "a booking that only waits for its prerequisite counts as making a unit up" {
+  var book = small_book()
+  ana = join(edit book, "Ana", maple)
+  teach(edit book, maple, [1, 2])
+  (first, second) = (plan(edit book, birch, 1, 10, [1]), plan(edit book, birch, 2, 10, [2]))
+  expect book_make_up(edit book, ana, first, UnitId(1), now)
+  expect book_make_up(edit book, ana, second, UnitId(2), now)
+  book.cancel_booking(first, ana)
+  staying = compare_groups(book, book.learners[ana], now)[0]
+  expect staying.recoverable(book, book.learners[ana], now) == 2
 }
