@@ -186,3 +186,11 @@ test "a unit that their own group has again counts as arranged, unless that's to
     == ["Maple, Wed Mar 3, 10:00–11:00", "Arranged, but after it’s needed"]
   expect advice(tab, "Ana", 6) == ["Maple, Wed Mar 3, 10:00–11:00", "Their own group has it again"]
 }
+
+test "a lesson that only awaits its attendance isn't said to be coming again" {
+  tab = open_tab("/")
+  go_to_learner(tab, "Tuan Pham")
+  tab.click("Move to Érable")
+  tab.click("Move them")
+  expect advice(tab, "Tuan Pham", 7) == ["Cèdre, Fri Feb 26, 08:00–09:00", "Awaiting attendance"]
+}
