@@ -18,6 +18,10 @@ pub view SessionLink(id: SessionId) {
   </a>
 }
 
+fn has_started(id: SessionId) -> Bool {
+  store.book.sessions.get(id) is some(session) and session.awaits_attendance(store.now)
+}
+
 pub view GapLine(outlook: Outlook, gap: Gap) {
   <div class="gap">
     <Mark unit={gap.unit.id} state={standing(store.book, outlook, gap.unit.id)}/>
@@ -27,6 +31,11 @@ pub view GapLine(outlook: Outlook, gap: Gap) {
     </div>
     <div class="remedy">
       match outlook.remedy(store.book, gap) {
+        :own_lesson(id) if has_started(id) => <Place
+          id={id}
+          tone="success"
+          label="Awaiting attendance"
+        />
         :own_lesson(id) => <Place id={id} tone="success" label="Their own group has it again"/>
         :booked(id) => <Place id={id} tone="success" label="Booked"/>
         :suggested(id) => <Place id={id} tone="warning" label="Suggested"/>
