@@ -40,6 +40,9 @@ pub fn free_places(book: Book, session: Session) -> Int {
 fn has_place(book: Book, session: Session, learner: LearnerId) -> Bool {
   claim if not session.guests.has(learner) { result == (free_places(book, session) > 0) }
   claim if session.guests.has(learner) and free_places(book, session) >= 0 { result }
+  claim if session.guests.find(learner) is some(at) {
+    result == (at < session.guests.size + free_places(book, session))
+  }
 
   (session.guests.find(learner) else session.guests.size) < guest_places(book, session)
 }
