@@ -14,11 +14,19 @@ only in Chromium.
 
 Serve site/dist at the top of a site, and answer any unknown path with index.html.
 
-## Open question
+## Open questions
 
 - **Should a gap that's arranged too late need a choice,** if a place in time is suggested to someone
   else? Here it doesn't, since it has something arranged. It reads "Arranged, but after it's needed",
-  and its square and the tally count it as nothing in time.
+  and its square and the tally count it as nothing in time, though that place could be booked.
+- **Should such a gap get an extra session?** Here it doesn't. If two people need a unit by Thursday,
+  and their group repeats it next month, none is proposed, though one on Tuesday would help both.
+  The alternative is to propose one whenever it would be in time.
+- **Should extra sessions be proposed at night or on weekends?** Here they aren't, so a crew that
+  takes lessons during a 22:00–06:00 shift never gets one, and the page says that none would help.
+  The alternative is to try their own hours when no weekday hour fits, if a teacher can come then.
+- **Does a day away cover the whole night shift that starts on it?** Here it ends at midnight, so a
+  lesson at 02:00 the next morning can be suggested unless that day is marked too.
 
 ## Using it
 
@@ -34,6 +42,11 @@ A first visit opens on a made-up company. **Start my own book** clears it and li
 
 The book is kept in this browser only. The buttons beside the menu undo and redo up to 50 changes,
 and download or open a backup. A reload, or a change in another tab, clears what can be undone.
+A browser that's killed can lose its last minute of saves.
+
+Leaving a half-filled form or attendance sheet asks first, though Cancel and Escape don't. A sheet
+keeps what's been entered while the book changes. A form won't save over a record that another tab
+has changed since it opened.
 
 ## When a session fits
 
@@ -69,6 +82,9 @@ The rules are in site/src/rules. These are proved, for every book:
 - **Attendance credits what was taught.** A learner has completed a unit exactly if they were present
   at a session recorded as teaching it, or are marked as having known it already. Taking attendance
   credits those units to those people and to nobody else, whatever was planned.
+- **A new learner or unit starts with nothing.** A new learner has completed only what they're marked
+  as knowing, and is expected at just those of their group's lessons in the book that haven't started.
+  Nobody has completed a new unit, and adding it leaves the others as they were.
 - **Changing groups never erases a completed unit,** or adds one. Nor does any change to the units,
   the groups, the timetable or the bookings. Adding, editing or removing a learner touches nobody
   else's, and clearing a session's attendance touches no other session. A unit that someone has
@@ -96,7 +112,8 @@ The rules are in site/src/rules. These are proved, for every book:
   learner already, fits their shifts and days away, has a free place, clashes with no booking or own
   lesson that they can come to, and comes after the unit's prerequisites. There's no other way to add
   a guest. Canceling a booking or removing a learner drops nobody else's booking, and a transfer
-  drops only the learner's own in the new group's coming lessons.
+  drops only the learner's own in the new group's coming lessons. Editing a lesson drops the bookings
+  of just those guests who are members at its new time.
 - **A proposed extra session fits everyone on it.** It's still to come, and is for a gap of theirs
   with nothing arranged or suggested. It fits their shifts and days away, and comes after
   prerequisites that are completed or arranged. It clashes with no booking, own lesson that they can
@@ -104,6 +121,8 @@ The rules are in site/src/rules. These are proved, for every book:
   Accepting it adds a session with just those guests.
 - **Pushing plans back loses no unit** from the group's later lessons, unless the lesson that's being
   pushed back from covered it. It changes no other session, and nothing but their plans.
+- **A completed unit counts as a repeat** in a group if one of its coming lessons plans it. Otherwise
+  it can count only if none of that group's lessons has taught it or plans it.
 - The timetable's form won't add or move a lesson onto the time of one that its group already has.
 
 The proofs stop at the rules' answers. That the page asks with the right book and time, and shows and
@@ -120,19 +139,23 @@ These are only tested:
 - The gaps that a group only builds on, that nothing else is called a gap, and that a deadline is
   neither too early nor, where it comes through a unit that isn't a gap, too late. All of those are
   compared with a plain model, on generated books with transfers, leave and stale bookings.
-- Which group someone was in on a given day, which the proofs take as given.
-- That everyone's suggestions and extra sessions can be booked together, and then fill their gaps.
+- Which group someone was in on a given day, which the other proofs take as given.
+- That everyone's suggestions and extra sessions can be booked together, and then fill their gaps,
+  and that no place is suggested for a gap which an existing booking would then fill.
 - That a gap needs a choice when its prerequisite does, and which session and reason are shown.
 - That a booking which still works counts as a prerequisite, and that one which doesn't is flagged.
-- The comparison of groups, and which units a lesson left out.
+- The rest of the comparison of groups, which is checked against real transfers.
+- Which units a lesson left out.
 - Everything that the screens show and do, including saving, Undo and backups.
 
 ## Other things that it decides
 
 - A **gap** is a unit that the learner lacks, and that their group has taught, builds on without
   teaching first, or plans only for when they can't come.
-- A lesson whose attendance hasn't been taken credits nothing and leaves no gap. Until it's taken,
-  suggestions suppose that it went as planned.
+- A lesson whose attendance hasn't been taken credits nothing. Until it's taken, suggestions suppose
+  that it went as planned for those who could come, going by today's shifts and places.
+- A new learner isn't on the sheet of a lesson that had started before they were enrolled, unless
+  that lesson is entered after them. So when filling in past weeks, enroll people first.
 - Members and guests share a group's places. If the group grows, the guests who were booked last are
   flagged. A booking that stops working is never canceled for you.
 - Learners with the fewest choices get scarce places first. That's a rule of thumb, and may not be the
@@ -143,6 +166,8 @@ These are only tested:
 - A proposed **extra session** is an hour on a weekday in the next two weeks, starting from 07:00 to
   19:00, with two spare places. The page doesn't know when teachers or rooms are free.
 - A session whose attendance has been taken can't be edited or deleted until that's cleared.
+- A backup that was edited by hand can hold what the page never writes, such as two lessons of one
+  group at once. It's shown as it is, and a guest who isn't in the book still takes up a place.
 - Times are the device's own. Shifts repeat weekly, and a session can't run past midnight.
 
 With 150 learners, 40 units, 600 sessions and 845 gaps, a booking took about half a second to show on
