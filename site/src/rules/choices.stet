@@ -155,6 +155,9 @@ pub fn choices_of(
 
     session =
       upcoming.first_where(it => could_fill(it, gap, book, outlook.agenda, hoped)) else continue
+    prove every needed in gap.unit.prerequisites { hoped.will_know(needed, session) }
+    prove would_fill(session, gap, book, outlook, choices)
+
     reason = reason_for(session, gap, book, outlook, everyone, choices)
     choices.push(Choice { unit: gap.unit.id, session: session.id, reason })
     hoped.visits.push(visit_to(session, [gap.unit.id]))
