@@ -1,25 +1,12 @@
 // What a gap's line says when nothing is suggested for it. It's 09:00 on Monday, March 1, 2027.
-import json
 import test_tabs { BrowserTab, css, open_tab }
 import ../rules/book { Book }
-import ../rules/fixtures { birch, cedar, hour_at, join, maple, plan, small_book, teach, units }
+import ../rules/fixtures { birch, cedar, join, maple, plan, small_book, teach, units }
 import ../rules/people { Places }
 import ../rules/sessions { Attendance }
-import ../screens/steps { go_to_learner, tally }
-import ../store { Saved }
+import ../screens/steps { advice, go_to_learner, open_book, tally, today }
 
 with test_tabs
-
-// What's shown beside one gap, which has to be the same on Catch-up and on the learner's page.
-fn advice(tab: BrowserTab, name: Str, unit: Int) -> List<Text> {
-  go_to_learner(tab, name)
-  row = tab.texts(css(".gap .mark")).find("{unit}") else panic("that unit isn't a gap")
-  shown = tab.texts(css("article:nth-of-type({row + 1}) .remedy > *"))
-  link = "a[href='{tab.address()}']"
-  tab.click("Catch-up")
-  expect tab.texts(css(".learner:has({link}) .gap:nth-of-type({row + 1}) .remedy > *")) == shown
-  shown
-}
 
 // That leaves Bouleau one free place.
 fn open_with_5_places() -> BrowserTab {
@@ -110,16 +97,6 @@ test "a session that overlaps one of the learner's own suggestions says so" {
   expect advice(tab, "Marcus Reid", 4) == ["Sapin, Wed Mar 3, 13:00–14:00", "Suggested"]
   expect advice(tab, "Marcus Reid", 7)
     == ["Bouleau, Wed Mar 3, 13:00–14:00", "Clashes with another suggestion"]
-}
-
-// The fixtures count days from January 11, so day 49 is today.
-const today = hour_at(49, 9).starts_at()
-
-fn open_book(book: Book) -> BrowserTab {
-  tab = open_tab("/")
-  tab.store(:local, "catch-up-book", json.encode(Saved { book }))
-  tab.reload()
-  tab
 }
 
 // Matin's members all missed unit 1, and Ben missed unit 2 as well. Midi is about to teach both.

@@ -1,5 +1,19 @@
 // Steps that the tests of several screens share.
+import json
 import test_tabs { BrowserTab, css, open_tab }
+import ../rules/book { Book }
+import ../rules/fixtures { hour_at }
+import ../store { Saved }
+
+// The fixtures count days from January 11, so day 49 is today.
+pub const today = hour_at(49, 9).starts_at()
+
+pub fn open_book(book: Book) -> BrowserTab {
+  tab = open_tab("/")
+  tab.store(:local, "catch-up-book", json.encode(Saved { book }))
+  tab.reload()
+  tab
+}
 
 pub fn open_learner(name: Str) -> BrowserTab {
   tab = open_tab("/")
@@ -21,3 +35,14 @@ pub fn enroll(tab: BrowserTab, name: Str, group: Str) {
 }
 
 pub fn tally(tab: BrowserTab) -> List<Text> { tab.texts(css(".tally p")) }
+
+// What's shown beside one gap, which has to be the same on Catch-up and on the learner's page.
+pub fn advice(tab: BrowserTab, name: Str, unit: Int) -> List<Text> {
+  go_to_learner(tab, name)
+  row = tab.texts(css(".gap .mark")).find("{unit}") else panic("that unit isn't a gap")
+  shown = tab.texts(css("article:nth-of-type({row + 1}) .remedy > *"))
+  link = "a[href='{tab.address()}']"
+  tab.click("Catch-up")
+  expect tab.texts(css(".learner:has({link}) .gap:nth-of-type({row + 1}) .remedy > *")) == shown
+  shown
+}

@@ -1,0 +1,64 @@
+// The advice for one small crew, whose lessons come late or whose shifts are at odd hours.
+// It's 09:00 on Monday, March 1, 2027.
+import test_tabs { css }
+import ../rules/book { Book }
+import ../rules/fixtures { birch, maple, now, plan, small_book, units, works }
+import ../rules/people { Profile }
+import ../rules/sessions { Attendance }
+import ../rules/shifts { Availability }
+import ./steps { advice, open_book, tally, today }
+
+with test_tabs
+
+// The fixtures' number for a day of March.
+fn march(day: Int) -> Int { 48 + day }
+
+fn weekdays(from: Int, to: Int) -> Availability { works("", from, to).availability }
+
+// Ana and Ben are Érable's only members, and both missed unit 1 on Thursday, February 25.
+fn crew(availability: Availability, meets_at: Int) -> Book {
+  var book = small_book()
+  book.save_group(maple, "Érable", "", 2)
+  absent = ["Ana", "Ben"].map(name => book.enroll(Profile { name, availability }, maple, now))
+  missed = plan(edit book, maple, march(1) - 4, meets_at, [1])
+  book.record(missed, Attendance { taught: units([1]), present: [], absent }, today)
+  book
+}
+
+// Érable plans unit 2 on Thursday, and unit 1 again on April 1.
+fn late_crew(availability: Availability, meets_at: Int = 10) -> Book {
+  var book = crew(availability, meets_at)
+  plan(edit book, maple, march(4), meets_at, [2])
+  plan(edit book, maple, march(32), meets_at, [1])
+  book
+}
+
+// Bouleau has one free place for unit 1 on Wednesday.
+fn late_rivals() -> Book {
+  var book = late_crew(weekdays(8, 16))
+  book.save_group(birch, "Bouleau", "", 1)
+  plan(edit book, birch, march(3), 13, [1])
+  book
+}
+
+const too_late: List<Text> = ["Érable, Thu Apr 1, 10:00–11:00", "Arranged, but after it’s needed"]
+
+test "a gap that's arranged too late needs a choice, until the place in time has gone" {
+  tab = open_book(late_rivals())
+  expect tally(tab) == ["1 gap ready to book", "1 gap needing a choice"]
+  expect tab.texts(css(".gap .mark-choice")) == ["1"]
+  expect advice(tab, "Ana", 1) == ["Bouleau, Wed Mar 3, 13:00–14:00", "Suggested"]
+  expect advice(tab, "Ben", 1) == [
+    "Bouleau, Wed Mar 3, 13:00–14:00",
+    "Place suggested to Ana",
+    "Also arranged, but after it’s needed",
+    "Érable, Thu Apr 1, 10:00–11:00",
+  ]
+  tab.click("Érable, Thu Apr 1, 10:00–11:00")
+  expect tab.texts(css("h1")) == ["Érable, Thu Apr 1, 10:00–11:00"]
+
+  tab.click("Catch-up")
+  tab.click("Book 1 place for Ana")
+  expect advice(tab, "Ben", 1) == too_late
+  expect tally(tab) == ["1 gap arranged", "1 gap with nothing in time"]
+}
