@@ -101,11 +101,11 @@ pub fn outlooks_of(book: Book, now: Instant) -> List<Outlook> {
       <= max(free_places(book, session), 0)
   }
 
-  // It never says that nothing fits a gap which could be booked in time, whoever else wants the
-  // place.
+  // A gap that could be booked in time is never left with nothing in time, whatever is arranged
+  // for later, and whoever else wants the place.
   claim every outlook in result {
     every gap in outlook.gaps {
-      if outlook.remedy(book, gap) == :nothing {
+      if outlook.remedy(book, gap) is (:nothing | :late(_)) {
         every _, session in book.sessions {
           not (session.is_upcoming(now) and fills(session, gap, book, outlook.agenda))
         }
@@ -113,10 +113,10 @@ pub fn outlooks_of(book: Book, now: Instant) -> List<Outlook> {
     }
   }
 
-  // Nor does it say so if the session lacks only a prerequisite that's suggested.
+  // Nor is it if the session lacks only a prerequisite that's suggested.
   claim every outlook in result {
     every gap in outlook.gaps {
-      if outlook.remedy(book, gap) == :nothing {
+      if outlook.remedy(book, gap) is (:nothing | :late(_)) {
         every _, session in book.sessions {
           not (session.is_upcoming(now) and would_fill(session, gap, book, outlook, []))
         }

@@ -1,4 +1,5 @@
 import ./course { UnitId }
+import ./eventful { eventful_book }
 import ./fixtures {
   birch, cedar, join, maple, now, plan, Happening, book_after, small_book, teach, works,
 }
@@ -166,17 +167,19 @@ test "when two gaps' only chances clash, the urgent one wins" {
   expect remedies(book, ana) == [:choice(other, :clash), :suggested(urgent)]
 }
 
-test "no booking fills a gap in time once it's said that nothing fits" (
+test "no booking fills a gap in time once it's said that nothing does" (
   happenings: List<Happening>,
+  seed: u64,
 ) {
-  book = book_after(happenings)
-  for outlook in outlooks_of(book, now) {
-    learner = outlook.agenda.learner.id
-    for gap in outlook.gaps.filter(it => outlook.remedy(book, it) == :nothing) {
-      for session, _ in book.sessions {
-        var tried = copy book
-        if book_make_up(edit tried, learner, session, gap.unit.id, now) {
-          expect outlook_for(tried, learner).open_gaps().has(gap)
+  for book in [book_after(happenings), eventful_book(seed)] {
+    for outlook in outlooks_of(book, now) {
+      learner = outlook.agenda.learner.id
+      for gap in outlook.gaps.filter(it => outlook.remedy(book, it) is (:nothing | :late(_))) {
+        for session, _ in book.sessions {
+          var tried = copy book
+          if book_make_up(edit tried, learner, session, gap.unit.id, now) {
+            expect outlook_for(tried, learner).open_gaps().has(gap)
+          }
         }
       }
     }
