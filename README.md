@@ -16,10 +16,7 @@ Serve site/dist at the top of a site, and answer any unknown path with index.htm
 
 ## Open questions
 
-- **Should a gap that's arranged too late need a choice,** if a place in time is suggested to someone
-  else? Here it doesn't, since it has something arranged. It reads "Arranged, but after it's needed",
-  and its square and the tally count it as nothing in time, though that place could be booked.
-- **Should such a gap get an extra session?** Here it doesn't. If two people need a unit by Thursday,
+- **Should a gap that's arranged too late get an extra session?** Here it doesn't. If two people need a unit by Thursday,
   and their group repeats it next month, none is proposed, though one on Tuesday would help both.
   The alternative is to propose one whenever it would be in time.
 - **Should extra sessions be proposed at night or on weekends?** Here they aren't, so a crew that
@@ -57,13 +54,14 @@ has changed since it opened.
 - A unit and its prerequisite can be made up in one session, since a session is taken to teach its
   units in the course's order.
 
-A gap with nothing arranged or suggested **needs a choice** if some session would fill it in time by
-the usual rules for a make-up, leaving aside what's merely suggested. A prerequisite counts if it's
-completed, or if its session comes first or is the same: one that's arranged, one that's suggested, or
-the one that's shown because it needs a choice itself. The gap shows the earliest such session, with
-the first reason that applies:
+A gap is **unmet** if it has no suggestion, and is arranged too late or not at all. It **needs a
+choice** if some session would fill it in time by the usual rules for a make-up, leaving aside what's
+merely suggested. A prerequisite counts if it's completed, or if its session comes first or is the
+same: one that's arranged, one that's suggested, or the one that's shown because it needs a choice
+itself. The gap shows the earliest such session, with the first reason that applies:
 
-1. "Needs unit 4 first", for the first prerequisite in the course that needs a choice.
+1. "Needs unit 4 first", for the first prerequisite in the course that needs a choice, and isn't
+   already arranged by the time of this session.
 2. "Place suggested to Priya Nair", if all its free places are suggested to others. They're all
    named, alphabetically.
 3. "Clashes with another suggestion", if it overlaps one of this learner's own.
@@ -71,9 +69,13 @@ the first reason that applies:
    already booked the session that builds on it.
 5. "Has a free place, but isn't suggested", in the rare case that the suggestions passed it over.
 
+Under that, a gap that's arranged too late says "Also arranged, but after it's needed", and links to
+the late session.
+
 These gaps have their own square and their own count in the tally. They still get extra sessions, and
-booking the suggestions never books them. Any other gap with nothing arranged or suggested reads "No
-session fits in time", or "No session fits" if it has no deadline.
+booking the suggestions never books them. Any other unmet gap counts as having nothing in time. It
+reads "Arranged, but after it's needed", "No session fits in time", or "No session fits" if it has no
+deadline.
 
 ## The rules, and what's proved
 
@@ -103,11 +105,12 @@ The rules are in site/src/rules. These are proved, for every book:
   that fits their shifts, has a place for them, and finds them ready for that unit in turn.
 - **A free place is suggested to one person only.** No session is suggested to more people than it
   has free places.
-- **A gap that could be booked in time is never left as one that no session fits,** whoever else
-  wants the place, and even if a prerequisite is only suggested so far. That goes by the deadline
-  that was found, and by the units that their bookings and suggestions were found to give.
-- **A gap needs a choice only if** it has nothing arranged or suggested, and the session that's shown
-  would fill it in time.
+- **A gap that could be booked in time is never left with nothing in time,** whatever is arranged for
+  later, whoever else wants the place, and even if a prerequisite is only suggested so far. That goes
+  by the deadline that was found, and by the units that their bookings and suggestions were found to
+  give.
+- **A gap needs a choice only if** it has no suggestion, the first session that's arranged for it, if
+  any, is too late, and the session that's shown would fill it in time.
 - **A booking is made exactly if** the session hasn't started, plans the unit, doesn't expect the
   learner already, fits their shifts and days away, has a free place, clashes with no booking or own
   lesson that they can come to, and comes after the unit's prerequisites. There's no other way to add

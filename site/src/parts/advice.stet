@@ -40,11 +40,13 @@ pub view GapLine(outlook: Outlook, gap: Gap) {
         :booked(id) => <Place id={id} tone="success" label="Booked"/>
         :suggested(id) => <Place id={id} tone="warning" label="Suggested"/>
         :late(id) => <Place id={id} tone="danger" label="Arranged, but after it’s needed"/>
-        :choice(id, reason) => <Place
-          id={id}
-          tone="undecided"
-          label={words.reason(store.book, reason)}
-        />
+        :choice(id, reason) => {
+          <Place id={id} tone="undecided" label={words.reason(store.book, reason)}/>
+          if outlook.agenda.visit_for(gap.unit.id) is some(late) {
+            <small class="muted">"Also arranged, but after it’s needed"</small>
+            <small><SessionLink id={late.session}/></small>
+          }
+        }
         :nothing if gap.deadline is none => <span class="danger">"No session fits"</span>
         :nothing => <span class="danger">"No session fits in time"</span>
       }

@@ -43,9 +43,10 @@ fn reason_for(
   everyone: [Outlook],
   earlier: [Choice],
 ) -> Reason {
-  if earlier.first_where(it => gap.unit.prerequisites.has(it.unit)) is some(first) {
-    return :needs(first.unit)
-  }
+  // A prerequisite that's arranged too late for its own deadline may still come before this
+  // session.
+  lacking = gap.unit.prerequisites.filter(needed => not outlook.agenda.will_know(needed, session))
+  if earlier.first_where(it => lacking.has(it.unit)) is some(first) { return :needs(first.unit) }
 
   learner = outlook.agenda.learner.id
   has_place = session.guests.has(learner) or outlook.suggests(session.id)
@@ -89,11 +90,11 @@ pub spec fn would_fill(
     }
 }
 
-// A choice is for a gap with nothing arranged or suggested, and its session would fill that gap.
+// A choice is for a gap with nothing arranged or suggested in time, and its session would fill it.
 pub spec fn is_real(choice: Choice, book: Book, outlook: Outlook, choices: [Choice]) -> Bool {
   book.sessions.get(choice.session) is some(session) and any gap in outlook.gaps {
     gap.unit.id == choice.unit
-      and outlook.is_stranded(gap)
+      and outlook.is_unmet(gap)
       and would_fill(session, gap, book, outlook, choices)
   }
 }
@@ -112,7 +113,7 @@ pub fn choices_of(
   }
 
   claim every gap in outlook.gaps {
-    if outlook.is_stranded(gap)
+    if outlook.is_unmet(gap)
         and any session in upcoming { would_fill(session, gap, book, outlook, []) } {
       any choice in result { choice.unit == gap.unit.id }
     }
@@ -124,7 +125,7 @@ pub fn choices_of(
   // Gaps are in the course's order, so each one's prerequisites have been looked at already.
   for at, gap in outlook.gaps {
     invariant every done in outlook.gaps[..at] {
-      if outlook.is_stranded(done)
+      if outlook.is_unmet(done)
           and any session in upcoming { would_fill(session, done, book, outlook, []) } {
         any choice in choices { choice.unit == done.unit.id }
       }
@@ -146,7 +147,7 @@ pub fn choices_of(
 
     invariant every choice in choices { is_real(choice, book, outlook, choices) }
 
-    if not outlook.is_stranded(gap) { continue }
+    if not outlook.is_unmet(gap) { continue }
     prove every session in upcoming {
       if would_fill(session, gap, book, outlook, []) {
         every needed in gap.unit.prerequisites { hoped.will_know(needed, session) }

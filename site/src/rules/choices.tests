@@ -60,14 +60,32 @@ test "a place that's suggested to someone else is the reason, even if the sessio
   expect remedies(book, ben) == [:nothing, :booked(other)]
 }
 
-test "a gap that's arranged too late needs no choice" {
-  var (book, _, ben) = rivals()
+test "a gap that's booked too late needs a choice, while there's a place in time" {
+  var (book, ana, ben) = rivals()
   teach(edit book, maple, [1])
-  plan(edit book, birch, 0, 10, [1])
+  wanted = plan(edit book, birch, 0, 10, [1])
   plan(edit book, maple, 1, 10, [2])
   late = plan(edit book, cedar, 2, 10, [1])
   expect book_make_up(edit book, ben, late, UnitId(1), now)
+  expect remedies(book, ben) == [:choice(wanted, :suggested_to([ana]))]
+  expect book_make_up(edit book, ana, wanted, UnitId(1), now)
   expect remedies(book, ben) == [:late(late)]
+}
+
+test "a late prerequisite that needs a choice is the reason only for a session before it" {
+  var (book, ana, ben) = rivals()
+  book.save_unit(UnitId(3), "Consignes", units([1]))
+  teach(edit book, maple, [1, 3])
+  wanted = plan(edit book, birch, 0, 10, [1])
+  plan(edit book, maple, 1, 10, [2])
+  plan(edit book, maple, 3, 10, [1])
+  after = plan(edit book, cedar, 4, 10, [3])
+  expect remedies(book, ben)
+    == [:choice(wanted, :suggested_to([ana])), :choice(after, :suggested_to([ana]))]
+
+  before = plan(edit book, cedar, 2, 10, [3])
+  book.remove_session(after)
+  expect remedies(book, ben)[1] == :choice(before, :needs(UnitId(1)))
 }
 
 test "a booking that only lacks a suggested prerequisite says so" {
@@ -89,7 +107,10 @@ fn model(book: Book, outlook: Outlook, everyone: [Outlook]) -> List<Choice> {
   var sources = agenda.visits.flat_map(it => it.units.map(unit => (unit, it.session)))
   sources.extend(outlook.suggested.map(it => (it.gap.unit.id, it.session.id)))
   for gap in outlook.gaps {
-    if sources.any(it => it.0 == gap.unit.id) { continue }
+    is_in_time = sources.any(
+      ((unit, id)) => unit == gap.unit.id and book.sessions[id].starts_at() < gap.due_at()
+    )
+    if is_in_time { continue }
     fitting = book.upcoming(now).filter(session => {
       slot = session.lesson.slot
       session.lesson.planned.has(gap.unit.id)
@@ -108,7 +129,11 @@ fn model(book: Book, outlook: Outlook, everyone: [Outlook]) -> List<Choice> {
 
     shown = fitting.min_by(it => it.starts_at()) else continue
     others = everyone.filter(it => it.agenda.learner != learner and it.suggests(shown.id))
-    undecided = gap.unit.prerequisites.filter(needed => choices.any(it => it.unit == needed))
+    arranged =
+      agenda.visits.filter(it => it.slot.starts_at() <= shown.starts_at()).flat_map(it => it.units)
+    undecided = gap.unit.prerequisites.filter(
+      needed => choices.any(it => it.unit == needed) and not arranged.has(needed)
+    )
     reason: Reason = if undecided is [unit, ..] {
       :needs(unit)
     } else if shown.guests.has(learner.id) {
@@ -130,6 +155,13 @@ fn model(book: Book, outlook: Outlook, everyone: [Outlook]) -> List<Choice> {
 
 test "choices agree with a plain model" (happenings: List<Happening>, already_booked: Few) {
   var book = book_after(happenings)
+
+  // With these, Maple has its units again, but only after a lesson that builds on them.
+  if each(false, true) {
+    plan(edit book, maple, 3, 9, [4])
+    plan(edit book, maple, 4, 9, [1, 2, 3])
+  }
+
   for outlook in outlooks_of(book, now).reversed()[..already_booked] {
     _ = outlook.book_suggested(edit book, now)
   }

@@ -23,7 +23,7 @@ pub type Remedy =
   | booked(SessionId)
   | suggested(SessionId)
   | late(SessionId)  // They're going to get it, but only after a lesson that builds on it.
-  | choice(SessionId, Reason)  // It would do, but isn't suggested.
+  | choice(SessionId, Reason)  // It would do in time, but isn't suggested.
   | nothing
 
 // A booking that no longer helps. If nothing is in its way, it just doesn't fill a gap any more.
@@ -37,9 +37,12 @@ fn Outlook.new(book: Book, learner: Learner, now: Instant) -> Outlook {
   Outlook { gaps: gaps_of(book, agenda, now), agenda }
 }
 
-fn Outlook.open_gaps(self) -> List<Gap> {
-  @gaps.filter(gap => not (@agenda.visit_for(gap.unit.id) is some(visit) and gap.is_in_time(visit)))
+// Whether nothing is arranged for the gap, or only something that's too late.
+fn Outlook.is_open(self, gap: Gap) -> Bool {
+  not (@agenda.visit_for(gap.unit.id) is some(visit) and gap.is_in_time(visit))
 }
+
+fn Outlook.open_gaps(self) -> List<Gap> { @gaps.filter(gap => @is_open(gap)) }
 
 // Those with the fewest sessions to choose from pick first, and then those who are most pressed.
 fn Outlook.priority(self, book: Book, upcoming: [Session]) -> (Int, Int) {
@@ -175,7 +178,7 @@ fn Outlook.with_choices(self, book: Book, everyone: [Outlook], upcoming: [Sessio
 
   claim result.agenda == @agenda and result.gaps == @gaps and result.suggested == @suggested
   claim every gap in result.gaps {
-    if result.is_stranded(gap) and not result.choices.any(it => it.unit == gap.unit.id) {
+    if result.is_unmet(gap) and not result.choices.any(it => it.unit == gap.unit.id) {
       every session in upcoming {
         not fills(session, gap, book, result.agenda)
           and not would_fill(session, gap, book, result, [])
@@ -203,6 +206,17 @@ pub fn Outlook.is_stranded(self, gap: Gap) -> Bool {
   @agenda.visit_for(gap.unit.id) is none and not @suggested.any(step => step.gap == gap)
 }
 
+// Whether nothing in time is arranged or suggested for the gap.
+pub fn Outlook.is_unmet(self, gap: Gap) -> Bool {
+  spec is_suggested = any step in @suggested { step.gap == gap }
+  claim if result { not is_suggested }
+  claim result
+    or is_suggested
+    or any visit in @agenda.visits { visit.units.has(gap.unit.id) and gap.is_in_time(visit) }
+
+  @is_open(gap) and not @suggested.any(step => step.gap == gap)
+}
+
 pub fn Outlook.remedy(self, book: Book, gap: Gap) -> Remedy {
   // What's shown for a gap is about that very gap, and is in time unless it says otherwise.
   claim match result {
@@ -214,8 +228,11 @@ pub fn Outlook.remedy(self, book: Book, gap: Gap) -> Remedy {
     :late(id) => any visit in @agenda.visits {
       visit.session == id and visit.units.has(gap.unit.id) and not gap.is_in_time(visit)
     }
-    :nothing => @is_stranded(gap) and not @choices.any(it => it.unit == gap.unit.id)
+    :nothing => every visit in @agenda.visits { not visit.units.has(gap.unit.id) }
   }
+
+  claim (result is (:nothing | :late(_)))
+    == (@is_unmet(gap) and not @choices.any(it => it.unit == gap.unit.id))
 
   if @suggested.first_where(step => step.gap == gap) is some(step) {
     return :suggested(step.session.id)
