@@ -1,12 +1,12 @@
 // The advice for one small crew, whose lessons come late or whose shifts are at odd hours.
 // It's 09:00 on Monday, March 1, 2027.
-import test_tabs { css }
+import test_tabs { BrowserTab, css }
 import ../rules/book { Book }
-import ../rules/fixtures { birch, maple, now, plan, small_book, units, works }
+import ../rules/fixtures { birch, maple, monday, now, plan, small_book, units, works }
 import ../rules/people { Profile }
 import ../rules/sessions { Attendance }
-import ../rules/shifts { Availability }
-import ./steps { advice, open_book, tally, today }
+import ../rules/shifts { Availability, Leave }
+import ./steps { advice, go_to_learner, open_book, tally, today }
 
 with test_tabs
 
@@ -61,4 +61,46 @@ test "a gap that's arranged too late needs a choice, until the place in time has
   tab.click("Book 1 place for Ana")
   expect advice(tab, "Ben", 1) == too_late
   expect tally(tab) == ["1 gap arranged", "1 gap with nothing in time"]
+}
+
+// Each proposal's unit, its time, its guests and its notes.
+fn cards(tab: BrowserTab) -> List<Text> { tab.texts(css(".proposal :is(h3, p, small)")) }
+
+const in_time = "In time for the lessons that need it"
+
+fn away(take availability: Availability, first: Int, last: Int) -> Availability {
+  availability.leaves.push(Leave { first: monday + march(first), last: monday + march(last) })
+  availability
+}
+
+test "two people whose group repeats a unit too late get an extra session in time" {
+  tab = open_book(late_crew(weekdays(8, 16)))
+  expect cards(tab) == ["1. Bonjour", "Tue Mar 2, 09:00–10:00", "For Ana and Ben", in_time]
+  tab.click("Add and book 1. Bonjour")
+  for name in ["Ana", "Ben"] {
+    expect advice(tab, name, 1) == ["Extra session, Tue Mar 2, 09:00–10:00", "Booked"]
+  }
+}
+
+test "a late gap gets an extra session whether or not it needs a choice" {
+  tab = open_book(late_rivals())
+  for_ben: List<Text> = ["1. Bonjour", "Tue Mar 2, 09:00–10:00", "For Ben", in_time]
+  go_to_learner(tab, "Ben")
+  expect cards(tab) == for_ben
+  go_to_learner(tab, "Ana")
+  expect cards(tab).is_empty()
+  tab.click("Book 1 suggested place")
+  go_to_learner(tab, "Ben")
+  expect cards(tab) == for_ben
+}
+
+test "a late gap's extra session can end just as the lesson that needs it starts" {
+  tab = open_book(late_crew(away(weekdays(8, 16), 2, 3)))
+  expect cards(tab) == ["1. Bonjour", "Thu Mar 4, 09:00–10:00", "For Ana and Ben", in_time]
+}
+
+test "a late gap gets no extra session that's late too" {
+  tab = open_book(late_crew(away(weekdays(10, 18), 2, 3)))
+  expect cards(tab).is_empty()
+  for name in ["Ana", "Ben"] { expect advice(tab, name, 1) == too_late }
 }
