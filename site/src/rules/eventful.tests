@@ -2,12 +2,12 @@
 import random
 import ./agenda { book_make_up }
 import ./book { Book }
-import ./calendar { Slot }
-import ./fixtures { birch, cedar, maple, monday, now, small_book, units, works }
+import ./calendar { Slot, minutes_a_day }
+import ./fixtures { birch, cedar, maple, monday, now, small_book, teach, units, works }
 import ./people { Profile }
 import ./scheduling { add_lessons, change_lesson }
 import ./sessions { Attendance, Host, Lesson, Session }
-import ./shifts { Leave }
+import ./shifts { Availability, Leave, Shift }
 
 const groups = [maple, birch, cedar]
 
@@ -86,5 +86,54 @@ pub fn eventful_book(seed: u64) -> Book {
   for _ in 0..4 + rng.below(8) { hold_lesson(edit rng, edit book) }
   for _ in 0..4 + rng.below(12) { add_lesson(edit rng, edit book, rng.below(4)) }
   for _ in 0..rng.below(40) { make_change(edit rng, edit book) }
+  book
+}
+
+const rosters = [
+  Shift { days: [1, 2, 3, 4, 5], start: 8 * 60, end: 16 * 60 },
+  Shift { days: [1, 2, 3, 4, 5], start: 18 * 60 + 30, end: 0 },
+  Shift { days: [1, 2, 3, 4, 5], start: 22 * 60, end: 6 * 60 },
+  Shift { days: [7, 1, 2], start: 19 * 60 + 30, end: 8 * 60 + 15 },
+  Shift { days: [6, 7], start: 7 * 60, end: 19 * 60 },
+  Shift { days: [2, 5], start: 10 * 60, end: 10 * 60 },
+]
+
+fn some_roster(edit rng: random.Rng) -> Shift { rosters[rng.below(rosters.size)] }
+
+fn crew_member(edit rng: random.Rng, roster: Shift) -> Profile {
+  var availability = Availability { shifts: [roster] }
+  if rng.below(4) == 0 { availability.shifts.push(some_roster(edit rng)) }
+  if rng.below(6) == 0 { availability.timing = :outside_shifts }
+  for _ in 0..rng.below(3) {
+    first = monday - 1 + rng.below(7)
+    availability.leaves.push(Leave { first, last: first + rng.below(2) })
+  }
+
+  Profile { name: "Someone", availability }
+}
+
+// Each group is a crew with its own hours, around the clock. Some of its lessons are a month off.
+pub fn crews_book(seed: u64) -> Book {
+  var rng = random.new(seed), book = small_book()
+  book.save_unit(units([3])[0], "Consignes", units([1]))
+  for group in groups {
+    roster = some_roster(edit rng)
+    members = List.filled_by(2, _ => book.enroll(crew_member(edit rng, roster), group, now))
+    for unit in [1, 2, 6] { teach(edit book, group, [unit], present: members[..rng.below(3)]) }
+    for _ in 0..rng.below(7) {
+      day = monday + rng.below(7) + if rng.below(4) == 0 { 28 } else { 0 }
+      start = min((roster.start + 30 * rng.below(20)) % minutes_a_day, 22 * 60 + 30)
+      slot = Slot { day, start, end: start + 60 }
+      lesson = Lesson { host: :group(group), slot, planned: units([1 + rng.below(3)]) }
+      add_lessons(edit book, [lesson]) catch :double_booked(_) { continue }
+    }
+  }
+
+  for _ in 0..rng.below(12) {
+    learner = book.learners.value_at(rng.below(book.learners.size)).id
+    session = copy book.sessions.value_at(rng.below(book.sessions.size))
+    _ = book_make_up(edit book, learner, session.id, session.lesson.planned[0], now)
+  }
+
   book
 }

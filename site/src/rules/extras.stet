@@ -174,6 +174,16 @@ pub fn propose_extras(book: Book, outlooks: [Outlook], now: Instant) -> List<Pro
   claim every proposal in result { proposal.is_sound(book, outlooks, now) }
   claim go_together(result)
 
+  // Nobody is offered a unit that they already have arranged, unless this would be in time.
+  claim every proposal in result {
+    every guest in proposal.guests {
+      if guest.gap.deadline is some(due)
+          and any visit in guest.agenda.visits { visit.units.has(proposal.unit.id) } {
+        proposal.slot.ends_at() <= due.slot.starts_at()
+      }
+    }
+  }
+
   var waiting = stranded(outlooks), proposals = List<Proposal>()
   var busy = book.upcoming(now).map(session => session.lesson.slot)
   for unit in book.course.units {

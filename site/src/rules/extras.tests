@@ -1,9 +1,9 @@
-import ./eventful { eventful_book }
+import ./eventful { crews_book, eventful_book }
 import ./fixtures {
   Happening, birch, book_after, hour_at, join, maple, monday, now, plan, small_book, teach, works,
 }
 import ./outlook { outlooks_of }
-import ./people { Profile }
+import ./people { LearnerId, Profile }
 import ./shifts { Availability, Leave, Shift }
 
 // Each proposal's unit, its time and who would come.
@@ -133,4 +133,71 @@ test "an extra session waits for office hours if that's still in time" {
   var profile = works("Ana", 17, 23)
   profile.availability.shifts.push(Shift { days: [3], start: 16 * 60, end: 17 * 60 })
   expect proposed_for(profile) == hour_at(2, 16)
+}
+
+data Plain { unit: Int, slot: Slot, guests: List<LearnerId> }
+
+// What an extra session is worth to someone: 2 if it's in time, 1 if it's late, and otherwise 0.
+fn help(book: Book, outlook: Outlook, unit: Unit, slot: Slot, made: [Plain]) -> Int {
+  (agenda, learner) = (outlook.agenda, outlook.agenda.learner)
+  gap = outlook.gaps.first_where(it => it.unit == unit) else return 0
+  can_come = learner.profile.availability.allows(slot)
+    and outlook.remedy(book, gap) is (:nothing | :late(_) | :choice(_, _))
+    and not agenda.visits.any(it => it.slot.overlaps(slot))
+    and not outlook.suggested.any(it => it.session.lesson.slot.overlaps(slot))
+    and not made.any(
+      it => it.guests.has(learner.id) and (it.unit == Int(unit.id) or it.slot.overlaps(slot))
+    )
+    and unit.prerequisites.all(
+      needed => agenda.completed.has(needed)
+        or agenda.visits.any(it => it.units.has(needed) and it.slot.ends_at() <= slot.starts_at())
+    )
+
+  if not can_come { return 0 }
+  if slot.ends_at() <= gap.due_at() { return 2 }
+  if agenda.visits.any(it => it.units.has(unit.id)) { 0 } else { 1 }
+}
+
+// The usual hours of the two weeks from tomorrow, which is a Tuesday.
+fn usual_hours() -> List<Slot> {
+  [1, 2, 3, 4, 7, 8, 9, 10, 11, 14].flat_map(day => List.filled_by(25, n => Slot {
+    day: monday + day,
+    start: 420 + 30 * n,
+    end: 480 + 30 * n,
+  }))
+}
+
+// README.md's extra sessions, written out plainly.
+fn model(book: Book, outlooks: [Outlook]) -> List<Plain> {
+  var made = List<Plain>()
+  timetable = book.upcoming(now).map(it => it.lesson.slot)
+  for unit in book.course.units {
+    loop {
+      ranked = usual_hours().filter_map(slot => {
+        total = outlooks.sum(it => help(book, it, unit, slot, made))
+        if total == 0 { return none }
+        is_in_office = 9 * 60 <= slot.start <= 16 * 60
+        is_taken = (timetable + made.map(it => it.slot)).any(it => it.overlaps(slot))
+        some(((-total, not is_in_office, is_taken, slot.starts_at()), slot))
+      })
+
+      (_, slot) = ranked.min_by(it => it.0) else break
+      guests = outlooks.filter(it => help(book, it, unit, slot, made) > 0)
+      made.push(Plain { unit: Int(unit.id), slot, guests: guests.map(it => it.agenda.learner.id) })
+    }
+  }
+
+  made.sorted_by(it => -it.guests.size)
+}
+
+test "extra sessions agree with a plain model" (seed: u64) {
+  for book in [eventful_book(seed), crews_book(seed)] {
+    outlooks = outlooks_of(book, now)
+    found = propose_extras(book, outlooks, now).map(proposal => {
+      guests = proposal.guests.map(it => it.agenda.learner.id)
+      Plain { unit: Int(proposal.unit.id), slot: proposal.slot, guests }
+    })
+
+    expect found == model(book, outlooks)
+  }
 }
