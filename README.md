@@ -16,9 +16,6 @@ Serve site/dist at the top of a site, and answer any unknown path with index.htm
 
 ## Open questions
 
-- **Should a gap that's arranged too late get an extra session?** Here it doesn't. If two people need a unit by Thursday,
-  and their group repeats it next month, none is proposed, though one on Tuesday would help both.
-  The alternative is to propose one whenever it would be in time.
 - **Should extra sessions be proposed at night or on weekends?** Here they aren't, so a crew that
   takes lessons during a 22:00–06:00 shift never gets one, and the page says that none would help.
   The alternative is to try their own hours when no weekday hour fits, if a teacher can come then.
@@ -77,6 +74,18 @@ booking the suggestions never books them. Any other unmet gap counts as having n
 reads "Arranged, but after it's needed", "No session fits in time", or "No session fits" if it has no
 deadline.
 
+## Extra sessions
+
+An unmet gap gets an **extra session** of an hour, in the two weeks from tomorrow, with two spare
+places. It's on a weekday, and starts on the hour or the half hour from 07:00 to 19:00.
+
+- Someone with nothing arranged can be offered a late one. Someone who has the unit arranged is
+  offered only one that's in time, and doesn't count toward picking any other hour.
+- The hour that's picked gives the most help, where someone counts double if it's in time for them.
+  Ties go to one within 09:00–17:00, then one with no other session, and then the earliest.
+- Accepting one cancels nothing. A late booking that's no longer needed is flagged.
+- The page doesn't know when teachers or rooms are free.
+
 ## The rules, and what's proved
 
 The rules are in site/src/rules. These are proved, for every book:
@@ -117,11 +126,11 @@ The rules are in site/src/rules. These are proved, for every book:
   a guest. Canceling a booking or removing a learner drops nobody else's booking, and a transfer
   drops only the learner's own in the new group's coming lessons. Editing a lesson drops the bookings
   of just those guests who are members at its new time.
-- **A proposed extra session fits everyone on it.** It's still to come, and is for a gap of theirs
-  with nothing arranged or suggested. It fits their shifts and days away, and comes after
-  prerequisites that are completed or arranged. It clashes with no booking, own lesson that they can
-  come to, suggestion or other proposal of theirs.
-  Accepting it adds a session with just those guests.
+- **A proposed extra session fits everyone on it.** It's still to come, and is for an unmet gap of
+  theirs. It fits their shifts and days away, and comes after prerequisites that are completed or
+  arranged. It clashes with no booking, own lesson that they can come to, suggestion or other
+  proposal of theirs. Accepting it adds a session with just those guests.
+- **Someone who has a unit arranged is offered an extra session for it only if that's in time.**
 - **Pushing plans back loses no unit** from the group's later lessons, unless the lesson that's being
   pushed back from covered it. It changes no other session, and nothing but their plans.
 - **A completed unit counts as a repeat** in a group if one of its coming lessons plans it. Otherwise
@@ -138,7 +147,8 @@ It's proved that no course gets past that check.
 
 These are only tested:
 
-- That make-ups and extra sessions are found when they exist, and which ones are chosen.
+- That make-ups and extra sessions are found when they exist, and which ones are chosen. Extra
+  sessions are compared with a plain model, on generated crews that work around the clock.
 - The gaps that a group only builds on, that nothing else is called a gap, and that a deadline is
   neither too early nor, where it comes through a unit that isn't a gap, too late. All of those are
   compared with a plain model, on generated books with transfers, leave and stale bookings.
@@ -166,8 +176,6 @@ These are only tested:
 - Three gaps is **far behind**. A group is the **best fit** if it has a place, its lessons fit the
   learner's shifts, it leaves fewer gaps, and it adds no more repeats than the gaps it saves. Of
   those, the one with the fewest repeats and gaps together wins.
-- A proposed **extra session** is an hour on a weekday in the next two weeks, starting from 07:00 to
-  19:00, with two spare places. The page doesn't know when teachers or rooms are free.
 - A session whose attendance has been taken can't be edited or deleted until that's cleared.
 - A backup that was edited by hand can hold what the page never writes, such as two lessons of one
   group at once. It's shown as it is, and a guest who isn't in the book still takes up a place.

@@ -1,4 +1,4 @@
-// Proposes extra sessions for the gaps that have nothing arranged or suggested.
+// Proposes extra sessions for the gaps that have nothing arranged or suggested in time.
 import ./agenda { Agenda, book_make_up }
 import ./book { Book, Refusal, same_credits }
 import ./calendar { Day, Instant, Slot, day_of, weekday }
@@ -38,15 +38,22 @@ spec fn suits(agenda: Agenda, unit: Unit, slot: Slot) -> Bool {
     }
 }
 
-fn Candidate.can_attend(self, book: Book, unit: Unit, slot: Slot) -> Bool {
+// Someone who has the unit arranged already would gain nothing from another late session.
+fn Candidate.would_gain(self, slot: Slot) -> Bool {
+  @is_in_time(slot) or @agenda.visit_for(@gap.unit.id) is none
+}
+
+fn Candidate.can_use(self, book: Book, unit: Unit, slot: Slot) -> Bool {
   claim if result {
     every other in @reserved { not other.overlaps(slot) }
   }
 
   claim if result and @agenda.is_true_to(book) { suits(@agenda, unit, slot) }
+  claim if result { @would_gain(slot) }
 
   not @reserved.any(other => other.overlaps(slot))
     and @agenda.obstacle(book, trial_session(book, unit, slot), unit) is none
+    and @would_gain(slot)
 }
 
 // An hour from each half hour between 07:00 and 19:00, on the weekdays from tomorrow.
@@ -65,9 +72,9 @@ fn possible_slots(now: Instant) -> List<Slot> {
   slots
 }
 
-// Everyone who can come scores a point, and a second if it's in time for them.
+// Everyone who can use it scores a point, and a second if it's in time for them.
 fn score(book: Book, unit: Unit, slot: Slot, candidates: [Candidate]) -> Int {
-  candidates.sum(it => if not it.can_attend(book, unit, slot) {
+  candidates.sum(it => if not it.can_use(book, unit, slot) {
     0
   } else if it.is_in_time(slot) {
     2
@@ -89,7 +96,7 @@ fn propose(
       and now < proposal.slot.starts_at()
       and not proposal.guests.is_empty()
       and every guest in proposal.guests {
-        candidates.has(guest) and guest.can_attend(book, unit, proposal.slot)
+        candidates.has(guest) and guest.can_use(book, unit, proposal.slot)
       }
   }
 
@@ -99,26 +106,26 @@ fn propose(
   })
 
   (_, slot) = try ranked.min_by(it => it.0)
-  guests = candidates.filter(it => it.can_attend(book, unit, slot))
+  guests = candidates.filter(it => it.can_use(book, unit, slot))
   if guests.is_empty() { none } else { Proposal { unit, slot, guests } }
 }
 
-// Their gap has nothing arranged or suggested, and the times of their suggestions are kept free.
+// Their gap is unmet, and the times of their suggestions are kept free.
 spec fn Candidate.is_among(self, outlooks: [Outlook]) -> Bool {
   any outlook in outlooks {
     outlook.agenda == @agenda
       and outlook.gaps.has(@gap)
-      and outlook.is_stranded(@gap)
+      and outlook.is_unmet(@gap)
       and every step in outlook.suggested { @reserved.has(step.session.lesson.slot) }
   }
 }
 
-fn stranded(outlooks: [Outlook]) -> List<Candidate> {
+fn candidates_of(outlooks: [Outlook]) -> List<Candidate> {
   claim every candidate in result { candidate.is_among(outlooks) }
 
   outlooks.flat_map(outlook => {
     reserved = outlook.suggested.map(step => step.session.lesson.slot)
-    gaps = outlook.gaps.filter(gap => outlook.is_stranded(gap))
+    gaps = outlook.gaps.filter(gap => outlook.is_unmet(gap))
     gaps.map(gap => Candidate { agenda: outlook.agenda, gap, reserved })
   })
 }
@@ -135,6 +142,7 @@ spec fn Proposal.is_sound(self, book: Book, outlooks: [Outlook], now: Instant) -
     and every guest in @guests {
       guest.gap.unit.id == @unit.id
         and guest.is_among(outlooks)
+        and guest.would_gain(@slot)
         and (every other in guest.reserved { not other.overlaps(@slot) })
         and if guest.agenda.is_true_to(book) { suits(guest.agenda, @unit, @slot) }
     }
@@ -184,7 +192,7 @@ pub fn propose_extras(book: Book, outlooks: [Outlook], now: Instant) -> List<Pro
     }
   }
 
-  var waiting = stranded(outlooks), proposals = List<Proposal>()
+  var waiting = candidates_of(outlooks), proposals = List<Proposal>()
   var busy = book.upcoming(now).map(session => session.lesson.slot)
   for unit in book.course.units {
     invariant is_going_well(proposals, waiting, book, outlooks, now)

@@ -80,7 +80,7 @@ test "on a Friday, the extra session waits for Monday, and has two spare places"
 test "in a book with a past, all of the advice can be taken, and fills the gaps that it said" (
   seed: u64,
 ) {
-  var book = eventful_book(seed)
+  var book = if each(false, true) { crews_book(seed) } else { eventful_book(seed) }
   outlooks = outlooks_of(book, now)
   proposals = propose_extras(book, outlooks, now)
   for proposal in proposals { proposal.accept(edit book, now) }
@@ -97,8 +97,10 @@ test "in a book with a past, all of the advice can be taken, and fills the gaps 
         expect after.remedy(book, gap) is (:booked(_) | :own_lesson(_))
       }
 
-      if proposals.any(it => it.unit == gap.unit and it.includes(before.agenda)) {
-        expect not after.is_stranded(gap)
+      for proposal in proposals.filter(it => it.unit == gap.unit and it.includes(before.agenda)) {
+        // A suggested session may give them the unit even sooner, along with the one that it's for.
+        expect after.agenda.visit_for(gap.unit.id) is some(first)
+          and first.slot.starts_at() <= proposal.slot.starts_at()
       }
     }
   }

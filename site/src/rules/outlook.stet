@@ -197,15 +197,6 @@ pub fn Outlook.places_suggested(self) -> Int {
   Set.of(@suggested.map(step => step.session.id)).size
 }
 
-// Whether nothing is arranged or suggested for the gap.
-pub fn Outlook.is_stranded(self, gap: Gap) -> Bool {
-  claim result
-    == ((every visit in @agenda.visits { not visit.units.has(gap.unit.id) })
-      and every step in @suggested { step.gap != gap })
-
-  @agenda.visit_for(gap.unit.id) is none and not @suggested.any(step => step.gap == gap)
-}
-
 // Whether nothing in time is arranged or suggested for the gap.
 pub fn Outlook.is_unmet(self, gap: Gap) -> Bool {
   spec is_suggested = any step in @suggested { step.gap == gap }

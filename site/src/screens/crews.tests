@@ -1,7 +1,9 @@
 // The advice for one small crew, whose lessons come late or whose shifts are at odd hours.
 // It's 09:00 on Monday, March 1, 2027.
 import test_tabs { BrowserTab, css }
+import ../rules/agenda { book_make_up }
 import ../rules/book { Book }
+import ../rules/course { UnitId }
 import ../rules/fixtures { birch, maple, monday, now, plan, small_book, units, works }
 import ../rules/people { Profile }
 import ../rules/sessions { Attendance }
@@ -97,6 +99,32 @@ test "a late gap gets an extra session whether or not it needs a choice" {
 test "a late gap's extra session can end just as the lesson that needs it starts" {
   tab = open_book(late_crew(away(weekdays(8, 16), 2, 3)))
   expect cards(tab) == ["1. Bonjour", "Thu Mar 4, 09:00–10:00", "For Ana and Ben", in_time]
+}
+
+// Ben has unit 1 booked for next month, and Ana has nothing arranged.
+fn one_booked_late(availability: Availability) -> Book {
+  var book = crew(availability, 10)
+  plan(edit book, maple, march(4), 10, [2])
+  late = plan(edit book, birch, march(32), 10, [1])
+  expect book_make_up(edit book, book.learners.keys()[1], late, UnitId(1), today)
+  book
+}
+
+test "an extra session can be shared with a late booking, which is then flagged but kept" {
+  tab = open_book(one_booked_late(weekdays(8, 16)))
+  expect cards(tab) == ["1. Bonjour", "Tue Mar 2, 09:00–10:00", "For Ana and Ben", in_time]
+  tab.click("Add and book 1. Bonjour")
+  expect tab.texts(css(".stale p"))
+    == ["Ben’s booking no longer works. Birch, Thu Apr 1, 10:00–11:00. Doesn’t fill a gap."]
+}
+
+test "a late extra session lists only those who have nothing arranged" {
+  tab = open_book(one_booked_late(away(weekdays(10, 18), 2, 3)))
+  go_to_learner(tab, "Ana")
+  expect cards(tab)
+    == ["1. Bonjour", "Thu Mar 4, 11:00–12:00", "For Ana", "Later than it’s needed for Ana"]
+  go_to_learner(tab, "Ben")
+  expect cards(tab).is_empty()
 }
 
 test "a late gap gets no extra session that's late too" {
