@@ -7,7 +7,7 @@ import ../rules/course { UnitId }
 import ../rules/fixtures { birch, maple, monday, now, plan, small_book, units, works }
 import ../rules/people { Profile }
 import ../rules/sessions { Attendance }
-import ../rules/shifts { Availability, Leave }
+import ../rules/shifts { Availability, Leave, Shift }
 import ./steps { advice, go_to_learner, open_book, tally, today }
 
 with test_tabs
@@ -131,4 +131,38 @@ test "a late gap gets no extra session that's late too" {
   tab = open_book(late_crew(away(weekdays(10, 18), 2, 3)))
   expect cards(tab).is_empty()
   for name in ["Ana", "Ben"] { expect advice(tab, name, 1) == too_late }
+}
+
+// They work from 22:00 to 06:00, starting Monday to Friday, and Érable plans unit 2 on Thursday.
+fn night_crew(availability: Availability = weekdays(22, 6)) -> Book {
+  var book = crew(availability, 22)
+  plan(edit book, maple, march(4), 22, [2])
+  book
+}
+
+fn unusual(time: Str) -> List<Text> {
+  ["1. Bonjour", time, "For Ana and Ben", in_time, "Outside the usual hours"]
+}
+
+test "a night crew gets an extra session in its own hours" {
+  tab = open_book(night_crew())
+  expect cards(tab) == unusual("Tue Mar 2, 00:00–01:00")
+  tab.click("Add and book 1. Bonjour")
+  expect advice(tab, "Ben", 1) == ["Extra session, Tue Mar 2, 00:00–01:00", "Booked"]
+}
+
+test "a weekend crew gets an extra session, within office hours if it can" {
+  weekends = Availability { shifts: [Shift { days: [6, 7], start: 7 * 60, end: 19 * 60 }] }
+  tab = open_book(crew(weekends, 10))
+  expect cards(tab) == unusual("Sat Mar 6, 09:00–10:00")
+  tab.click("Add and book 1. Bonjour")
+  tab.click("Timetable")
+  expect tab.texts(css(".day:has(.session) h2")) == ["Sat Mar 6"]
+}
+
+test "someone who takes lessons outside their shifts gets the usual hours only" {
+  availability = Availability { ..away(weekdays(8, 16), 2, 3), timing: :outside_shifts }
+  tab = open_book(late_crew(availability, meets_at: 7))
+  expect cards(tab).is_empty()
+  expect advice(tab, "Ana", 1)[1] == "Arranged, but after it’s needed"
 }
