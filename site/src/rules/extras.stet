@@ -192,6 +192,14 @@ pub fn propose_extras(book: Book, outlooks: [Outlook], now: Instant) -> List<Pro
     }
   }
 
+  // Nobody is asked to come in their own time at night or on a weekend.
+  claim every proposal in result {
+    every guest in proposal.guests {
+      guest.agenda.learner.profile.availability.timing == :during_shifts
+        or (weekday(proposal.slot.day) <= 5 and 7 * 60 <= proposal.slot.start <= 19 * 60)
+    }
+  }
+
   var waiting = candidates_of(outlooks), proposals = List<Proposal>()
   var busy = book.upcoming(now).map(session => session.lesson.slot)
   for unit in book.course.units {

@@ -169,23 +169,36 @@ fn usual_hours() -> List<Slot> {
   }))
 }
 
+fn other_hours() -> List<Slot> {
+  usual = Set.of(usual_hours())
+  days = List.filled_by(14, ahead => monday + 1 + ahead)
+  days
+    .flat_map(day => List.filled_by(46, n => Slot { day, start: 30 * n, end: 60 + 30 * n }))
+    .filter(slot => not usual.has(slot))
+}
+
 // README.md's extra sessions, written out plainly.
 fn model(book: Book, outlooks: [Outlook]) -> List<Plain> {
   var made = List<Plain>()
   timetable = book.upcoming(now).map(it => it.lesson.slot)
+  released = outlooks.filter(it => it.agenda.learner.profile.availability.timing == :during_shifts)
+  rounds = [(usual_hours(), outlooks.list()), (other_hours(), released)]
   for unit in book.course.units {
-    loop {
-      ranked = usual_hours().filter_map(slot => {
-        total = outlooks.sum(it => help(book, it, unit, slot, made))
-        if total == 0 { return none }
-        is_in_office = 9 * 60 <= slot.start <= 16 * 60
-        is_taken = (timetable + made.map(it => it.slot)).any(it => it.overlaps(slot))
-        some(((-total, not is_in_office, is_taken, slot.starts_at()), slot))
-      })
+    for (hours, people) in rounds {
+      loop {
+        ranked = hours.filter_map(slot => {
+          total = people.sum(it => help(book, it, unit, slot, made))
+          if total == 0 { return none }
+          is_in_office = 9 * 60 <= slot.start <= 16 * 60
+          is_taken = (timetable + made.map(it => it.slot)).any(it => it.overlaps(slot))
+          some(((-total, not is_in_office, is_taken, slot.starts_at()), slot))
+        })
 
-      (_, slot) = ranked.min_by(it => it.0) else break
-      guests = outlooks.filter(it => help(book, it, unit, slot, made) > 0)
-      made.push(Plain { unit: Int(unit.id), slot, guests: guests.map(it => it.agenda.learner.id) })
+        (_, slot) = ranked.min_by(it => it.0) else break
+        helped = people.filter(it => help(book, it, unit, slot, made) > 0)
+        guests = helped.map(it => it.agenda.learner.id)
+        made.push(Plain { unit: Int(unit.id), slot, guests })
+      }
     }
   }
 
