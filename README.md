@@ -16,9 +16,6 @@ Serve site/dist at the top of a site, and answer any unknown path with index.htm
 
 ## Open questions
 
-- **Should extra sessions be proposed at night or on weekends?** Here they aren't, so a crew that
-  takes lessons during a 22:00–06:00 shift never gets one, and the page says that none would help.
-  The alternative is to try their own hours when no weekday hour fits, if a teacher can come then.
 - **Does a day away cover the whole night shift that starts on it?** Here it ends at midnight, so a
   lesson at 02:00 the next morning can be suggested unless that day is marked too.
 
@@ -77,8 +74,12 @@ deadline.
 ## Extra sessions
 
 An unmet gap gets an **extra session** of an hour, in the two weeks from tomorrow, with two spare
-places. It's on a weekday, and starts on the hour or the half hour from 07:00 to 19:00.
+places. It starts on the hour or the half hour.
 
+- For each unit, the **usual hours** are tried first: weekdays, starting from 07:00 to 19:00.
+- Whoever gets no proposal from those, not even a late one, and takes lessons during their shifts, is
+  then tried at all the other hours, starting at 22:30 at the latest. Only such people are listed on
+  these proposals, whose cards say "Outside the usual hours".
 - Someone with nothing arranged can be offered a late one. Someone who has the unit arranged is
   offered only one that's in time, and doesn't count toward picking any other hour.
 - The hour that's picked gives the most help, where someone counts double if it's in time for them.
@@ -131,6 +132,7 @@ The rules are in site/src/rules. These are proved, for every book:
   arranged. It clashes with no booking, own lesson that they can come to, suggestion or other
   proposal of theirs. Accepting it adds a session with just those guests.
 - **Someone who has a unit arranged is offered an extra session for it only if that's in time.**
+  Someone who takes lessons outside their shifts is offered one only in the usual hours.
 - **Pushing plans back loses no unit** from the group's later lessons, unless the lesson that's being
   pushed back from covered it. It changes no other session, and nothing but their plans.
 - **A completed unit counts as a repeat** in a group if one of its coming lessons plans it. Otherwise

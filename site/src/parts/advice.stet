@@ -2,7 +2,7 @@
 import icons { Icon }
 import locale
 import ../bookings
-import ../rules/extras { Proposal }
+import ../rules/extras { Proposal, is_usual }
 import ../rules/gaps { Gap }
 import ../rules/outlook { Outlook }
 import ../rules/sessions { SessionId }
@@ -97,6 +97,7 @@ pub view ProposalCard(proposal: Proposal) {
         "Later than it’s needed for {locale.list(late.map(guest => copy guest.agenda.learner.profile.name))}"
       </small>
     }
+    if not is_usual(proposal.slot) { <small class="warning">"Outside the usual hours"</small> }
     <button aria-label="Add and book {title}" on.click={bookings.accept(proposal)}>
       <Icon name={icons.calendar_plus}/>
       "Add and book"

@@ -28,6 +28,10 @@ pub fn Candidate.is_in_time(self, slot: Slot) -> Bool {
   slot.is_before(deadline.slot)
 }
 
+fn Candidate.learns_during_shifts(self) -> Bool {
+  @agenda.learner.profile.availability.timing == :during_shifts
+}
+
 // They're free at that time, and will be ready for the unit by what's already arranged.
 spec fn suits(agenda: Agenda, unit: Unit, slot: Slot) -> Bool {
   agenda.learner.profile.availability.allows(slot)
@@ -56,15 +60,16 @@ fn Candidate.can_use(self, book: Book, unit: Unit, slot: Slot) -> Bool {
     and @would_gain(slot)
 }
 
-// An hour from each half hour between 07:00 and 19:00, on the weekdays from tomorrow.
+pub fn is_usual(slot: Slot) -> Bool { weekday(slot.day) <= 5 and 7 * 60 <= slot.start <= 19 * 60 }
+
+// An hour from each half hour, from tomorrow. The last starts at 22:30, to end before midnight.
 fn possible_slots(now: Instant) -> List<Slot> {
   claim every slot in result { now < slot.starts_at() }
 
   var slots = List<Slot>()
   for ahead in 1..=days_searched {
     day = Day.of(day_of(now) + ahead) else break
-    if weekday(day) > 5 { continue }
-    for half_hour in 14..=38 {
+    for half_hour in 0..=45 {
       slots.push(Slot { day, start: half_hour * 30, end: half_hour * 30 + 60 })
     }
   }
@@ -88,21 +93,23 @@ fn propose(
   book: Book,
   unit: Unit,
   candidates: [Candidate],
+  slots: [Slot],
   busy: [Slot],
-  now: Instant,
 ) -> Proposal? {
   claim if result is some(proposal) {
     proposal.unit == unit
-      and now < proposal.slot.starts_at()
+      and slots.has(proposal.slot)
       and not proposal.guests.is_empty()
       and every guest in proposal.guests {
         candidates.has(guest) and guest.can_use(book, unit, proposal.slot)
       }
   }
 
-  ranked = possible_slots(now).map(slot => {
+  ranked = slots.filter_map(slot => {
+    help = score(book, unit, slot, candidates)
+    if help == 0 { return none }
     is_odd_hour = slot.start < 9 * 60 or slot.end > 17 * 60
-    ((-score(book, unit, slot, candidates), is_odd_hour, busy.any(it => it.overlaps(slot))), slot)
+    some(((-help, is_odd_hour, busy.any(it => it.overlaps(slot))), slot))
   })
 
   (_, slot) = try ranked.min_by(it => it.0)
@@ -143,6 +150,7 @@ spec fn Proposal.is_sound(self, book: Book, outlooks: [Outlook], now: Instant) -
       guest.gap.unit.id == @unit.id
         and guest.is_among(outlooks)
         and guest.would_gain(@slot)
+        and (is_usual(@slot) or guest.learns_during_shifts())
         and (every other in guest.reserved { not other.overlaps(@slot) })
         and if guest.agenda.is_true_to(book) { suits(guest.agenda, @unit, @slot) }
     }
@@ -200,6 +208,8 @@ pub fn propose_extras(book: Book, outlooks: [Outlook], now: Instant) -> List<Pro
     }
   }
 
+  slots = possible_slots(now)
+  (usual, other) = (slots.filter(slot => is_usual(slot)), slots.filter(slot => not is_usual(slot)))
   var waiting = candidates_of(outlooks), proposals = List<Proposal>()
   var busy = book.upcoming(now).map(session => session.lesson.slot)
   for unit in book.course.units {
@@ -209,7 +219,13 @@ pub fn propose_extras(book: Book, outlooks: [Outlook], now: Instant) -> List<Pro
       invariant is_going_well(proposals, waiting, book, outlooks, now)
 
       candidates = waiting.filter(it => it.gap.unit.id == unit.id)
-      proposal = propose(book, unit, candidates, busy, now) else break
+
+      // The other hours are only for those whom no usual hour would help.
+      proposal = propose(book, unit, candidates, usual, busy)
+        else propose(book, unit, candidates.filter(it => it.learns_during_shifts()), other, busy)
+        else break
+      prove proposal.is_sound(book, outlooks, now)
+
       waiting.retain(it => it.gap.unit.id != unit.id or not proposal.includes(it.agenda))
       spec before = waiting
       for at, edit candidate in waiting {

@@ -114,19 +114,33 @@ fn proposed_for(profile: Profile) -> Slot? {
   proposed(book).first()?.1
 }
 
-test "an extra session starts from 07:00 to 19:00" {
+test "an extra session starts from 07:00 to 19:00 if it can, and at 22:30 at the latest" {
   expect proposed_for(works("Ana", 0, 8)) == hour_at(1, 7)
   expect proposed_for(works("Ana", 19, 23)) == hour_at(1, 19)
 
-  var late = works("Ana", 19, 23)
-  late.availability.shifts[0].start += 30
-  expect proposed_for(late) is none
+  var late = works("Ana", 19, 0)
+  for start in [19 * 60 + 30, 22 * 60 + 30] {
+    late.availability.shifts[0].start = start
+    expect proposed_for(late) == Slot { day: monday + 1, start, end: start + 60 }
+  }
+
+  expect proposed_for(works("Ana", 23, 0)) is none
+}
+
+test "someone who got a usual hour isn't listed at night, even if that would be in time" {
+  var book = small_book()
+  join(edit book, "Ana", maple, from: 22, to: 10)
+  join(edit book, "Ben", maple, from: 22, to: 6)
+  teach(edit book, maple, [1])
+  plan(edit book, maple, 1, 5, [2])
+  expect proposed(book) == [(1, hour_at(1, 9), "Ana"), (1, hour_at(1, 0), "Ben")]
 }
 
 test "an extra session is no more than two weeks ahead" {
-  var profile = works("Ana", 8, 16)
+  hour = each(9, 20)
+  var profile = works("Ana", hour, hour + 2)
   profile.availability.leaves.push(Leave { first: monday, last: monday + 13 })
-  expect proposed_for(profile) == hour_at(14, 9)
+  expect proposed_for(profile) == hour_at(14, hour)
   profile.availability.leaves[0].last += 1
   expect proposed_for(profile) is none
 }
