@@ -166,3 +166,86 @@ test "someone who takes lessons outside their shifts gets the usual hours only" 
   expect cards(tab).is_empty()
   expect advice(tab, "Ana", 1)[1] == "Arranged, but after it’s needed"
 }
+
+// Bouleau has two free places for unit 1 on Wednesday at 02:00.
+fn with_night_lesson(take book: Book) -> Book {
+  book.save_group(birch, "Bouleau", "", 2)
+  plan(edit book, birch, march(3), 2, [1])
+  book
+}
+
+fn nights_off(day: Int) -> Availability { away(weekdays(22, 6), day, day) }
+
+const night_lesson = "Bouleau, Wed Mar 3, 02:00–03:00"
+
+test "no extra session is proposed in the shift that starts on a day away" {
+  expect cards(open_book(night_crew(nights_off(1)))) == unusual("Tue Mar 2, 22:00–23:00")
+}
+
+test "a lesson on someone's night off isn't suggested, and can't be booked" {
+  tab = open_book(with_night_lesson(night_crew(nights_off(2))))
+  for name in ["Ana", "Ben"] {
+    expect advice(tab, name, 1) == ["No session fits in time"]
+    go_to_learner(tab, name)
+    tab.click("Unit 1 is in 1 upcoming session")
+    expect tab.texts(css(".options small")) == ["They’re away that day"]
+    expect tab.count(css(".options button")) == 0
+  }
+
+  tab.click("Catch-up")
+  expect cards(tab) == unusual("Wed Mar 3, 22:00–23:00")
+}
+
+test "a booking on a night that's then taken off is flagged, and isn't canceled" {
+  var book = with_night_lesson(night_crew())
+  ana = book.learners.keys()[0]
+  expect book_make_up(edit book, ana, book.upcoming(today)[0].id, UnitId(1), today)
+  book.set_profile(ana, Profile { name: "Ana", availability: nights_off(2) })
+  tab = open_book(book)
+  expect tab.texts(css(".stale p"))
+    == ["Ana’s booking no longer works. {night_lesson}. They’re away that day."]
+  tab.click(css(".stale a"))
+  expect tab.texts(css(".roster li :is(a, .badge)")) == ["Ana", "Can’t come"]
+}
+
+test "a day away covers all of that day, and nothing after the shift that starts on it" {
+  day = each(1, 3)
+  tab = open_book(with_night_lesson(night_crew(nights_off(day))))
+  expected: List<Text> = if day == 1 {
+    [night_lesson, "Suggested"]
+  } else {
+    ["No session fits in time"]
+  }
+
+  for name in ["Ana", "Ben"] { expect advice(tab, name, 1) == expected }
+}
+
+test "their own lesson on a night off is one that they miss" {
+  var book = crew(nights_off(2), 22)
+  plan(edit book, maple, march(3), 2, [6])
+  tab = open_book(book)
+  go_to_learner(tab, "Ana")
+  tab.click("Unit 6 is in 1 upcoming session")
+  expect tab.is_visible("Their group has this unit only when they can’t be there.")
+}
+
+// With no lesson to draw, the chart runs from 08:00 to 18:00, unless a night off takes it to 00:00.
+test "the chart shows the rest of a night off as away, even if that began yesterday" {
+  shift = Shift { days: [7, 1, 2], start: 22 * 60, end: 9 * 60 }
+  day = each(0, 2)
+  tab = open_book(crew(away(Availability { shifts: [shift] }, day, day), 22))
+  go_to_learner(tab, "Ana")
+  expect tab.texts(css(".axis span"))[0] == "00:00"
+  expect tab.count(css(".chart .away")) == if day == 0 { 1 } else { 2 }
+
+  // The first column has the hours, and the second is March 1.
+  morning_after = ".chart > :nth-child({day + 2})"
+  expect tab.attribute(css("{morning_after} .away"), "style") == "top: 0%; bottom: 50%;"
+}
+
+test "the chart shows just the one day as away if no night shift starts on it" {
+  tab = open_book(crew(nights_off(6), 22))
+  go_to_learner(tab, "Ana")
+  expect tab.texts(css(".axis span"))[0] == "08:00"
+  expect tab.count(css(".chart .away")) == 1 and tab.count(css(".chart > :nth-child(7) .away")) == 1
+}
