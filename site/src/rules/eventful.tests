@@ -119,7 +119,10 @@ pub fn crews_book(seed: u64) -> Book {
   for group in groups {
     roster = some_roster(edit rng)
     members = List.filled_by(2, _ => book.enroll(crew_member(edit rng, roster), group, now))
-    for unit in [1, 2, 6] { teach(edit book, group, [unit], present: members[..rng.below(3)]) }
+    for unit in [1, 2, 6] {
+      teach(edit book, group, [unit], present: members[..rng.below(3)])
+    }
+
     for _ in 0..rng.below(7) {
       day = monday + rng.below(7) + if rng.below(4) == 0 { 28 } else { 0 }
       start = min((roster.start + 30 * rng.below(20)) % minutes_a_day, 22 * 60 + 30)

@@ -3,7 +3,7 @@ import ./fixtures {
   Happening, birch, book_after, hour_at, join, maple, monday, now, plan, small_book, teach, works,
 }
 import ./outlook { outlooks_of }
-import ./people { LearnerId, Profile }
+import ./people { Learner, LearnerId, Profile }
 import ./shifts { Availability, Leave, Shift }
 
 // Each proposal's unit, its time and who would come.
@@ -228,5 +228,38 @@ test "extra sessions agree with a plain model" (seed: u64) {
     })
 
     expect found == model(book, outlooks)
+  }
+}
+
+// Whether any of the slot is in a shift that starts on one of the learner's days away.
+fn is_taken_off(learner: Learner, slot: Slot) -> Bool {
+  availability = learner.profile.availability
+  for leave in availability.leaves {
+    for day in Int(leave.first)..=leave.last {
+      for shift in availability.shifts.filter(it => it.days.has(weekday(day))) {
+        from = day * 1440 + shift.start
+        length = (Int(shift.end) - shift.start - 1).floor_mod(1440) + 1
+        if from < slot.ends_at() and slot.starts_at() < from + length { return true }
+      }
+    }
+  }
+
+  false
+}
+
+test "nothing is suggested, proposed or booked in a shift that's been taken off" (seed: u64) {
+  book = crews_book(seed)
+  outlooks = outlooks_of(book, now)
+  proposals = propose_extras(book, outlooks, now)
+  for outlook in outlooks {
+    learner = outlook.agenda.learner
+    shown = book.upcoming(now).filter(
+      session => session.guests.has(learner.id)
+        or outlook.suggests(session.id)
+        or outlook.choices.any(it => it.session == session.id)
+    )
+
+    expect not shown.any(it => is_taken_off(learner, it.lesson.slot))
+    expect not proposals.any(it => it.includes(outlook.agenda) and is_taken_off(learner, it.slot))
   }
 }

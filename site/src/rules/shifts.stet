@@ -95,8 +95,23 @@ pub fn Availability.is_away(self, day: Day) -> Bool {
   @leaves.any(leave => leave.first <= day <= leave.last)
 }
 
+// Whether the shift starts on that day, and takes up some of the slot.
+spec fn falls_in(slot: Slot, shift: Shift, day: Int) -> Bool {
+  end = if shift.start < shift.end { shift.end } else { shift.end + minutes_a_day }
+  shift.days.has(weekday(day))
+    and day * minutes_a_day + shift.start < slot.ends_at()
+    and slot.starts_at() < day * minutes_a_day + end
+}
+
+// Suggestions, extra sessions, bookings and a learner's own lessons all go by this.
 pub fn Availability.allows(self, slot: Slot) -> Bool {
-  spec is_around = every leave in @leaves { slot.day < leave.first or leave.last < slot.day }
+  // A day away covers that whole day, and all of any shift that starts on it.
+  spec is_around = every leave in @leaves {
+    every day in leave.first..=leave.last {
+      slot.day != day and every shift in @shifts { not falls_in(slot, shift, day) }
+    }
+  }
+
   claim result == (@fits_shifts(slot) and is_around)
 
   @fits_shifts(slot) and not @is_away(slot.day)
