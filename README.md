@@ -14,11 +14,6 @@ only in Chromium.
 
 Serve site/dist at the top of a site, and answer any unknown path with index.html.
 
-## Open questions
-
-- **Does a day away cover the whole night shift that starts on it?** Here it ends at midnight, so a
-  lesson at 02:00 the next morning can be suggested unless that day is marked too.
-
 ## Using it
 
 A first visit opens on a made-up company. **Start my own book** clears it and lists four steps.
@@ -43,6 +38,10 @@ has changed since it opened.
 
 - A session **fits a learner's shifts** if it's during them, or outside them. That's chosen for each
   learner, and the default is during.
+- A **day away** covers that whole day, and to its end any shift of theirs that starts on it. They're
+  away for a session if any minute of it is covered, whether it's their own lesson, a booking or an
+  extra session. Their two-week chart shows those hours as away. A shift that's entered as starting
+  at 00:00 belongs to that new day, even if it follows another with no break.
 - A make-up is **in time** if it's before the next lesson of the learner's own group that builds on
   the unit, directly or through other units that they lack. If there's no such lesson, any date will do.
 - A unit and its prerequisite can be made up in one session, since a session is taken to teach its
@@ -106,6 +105,9 @@ The rules are in site/src/rules. These are proved, for every book:
   come. A completed unit is never a gap.
 - **A deadline is a coming lesson of the learner's own.** It's no later than any such lesson that
   teaches them a unit which needs this one, or than the deadline of another gap that needs it.
+- **Nothing is suggested, proposed or booked on someone's day away, or in a shift that starts on
+  one.** A booking that was made before the day away was entered, or whose lesson is moved, stays
+  until it's canceled.
 - **A suggested make-up fits.** It's in a session that hasn't started and plans the unit. Every minute
   of it fits the learner's shifts, night shifts included, and they aren't away. It has a free place
   and meets the deadline. It clashes with none of their bookings, their other suggestions, or the

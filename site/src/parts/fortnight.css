@@ -9,7 +9,15 @@
 .hours > * { position: absolute; inset-inline: 0; border-radius: 5px; print-color-adjust: exact }
 
 .shift { background: var(--blue-wash) }
-.away { display: grid; inset: 0; place-items: center; color: var(--muted-foreground); writing-mode: vertical-rl }
+.away {
+  display: grid;
+  inset: 0;
+  place-items: center;
+  overflow: hidden;
+  background: repeating-linear-gradient(135deg, var(--border) 0 1px, transparent 1px 6px);
+  color: var(--muted-foreground);
+  writing-mode: vertical-rl;
+}
 .block {
   display: grid;
   place-content: center;

@@ -1,7 +1,7 @@
 // A learner's next two weeks, with their lessons and make-ups drawn over their shifts.
 import time
 import ../rules/book { Book }
-import ../rules/calendar { Day, weekday }
+import ../rules/calendar { Day, minutes_a_day, weekday }
 import ../rules/outlook { Outlook }
 import ../rules/sessions { Session }
 import ../rules/shifts { Availability }
@@ -36,9 +36,15 @@ fn entries_on(days: [Day], book: Book, outlook: Outlook) -> List<Entry> {
   sessions.filter_map(session => Entry { session, kind: try kind_of(session, outlook) })
 }
 
-// A working day, stretched to take in any early or late session.
-fn hours_for(entries: [Entry]) -> Hours {
+// A working day, stretched to take in any early or late session, and the rest of any night off.
+fn hours_for(entries: [Entry], days: [Day], availability: Availability) -> Hours {
   var hours = Hours { first: 8, last: 18 }
+  for until in days.map(day => availability.away_until(day)) {
+    if 0 < until < minutes_a_day {
+      hours = Hours { first: 0, last: max(hours.last, until.ceil_div(60)) }
+    }
+  }
+
   for entry in entries {
     hours.first = min(hours.first, entry.session.lesson.slot.start / 60)
     hours.last = max(hours.last, entry.session.lesson.slot.end.ceil_div(60))
@@ -50,7 +56,8 @@ fn hours_for(entries: [Entry]) -> Hours {
 pub view Fortnight(outlook: Outlook) {
   days = List.filled_by(14, ahead => store.today + ahead).filter_map(day => Day.of(day))
   entries = entries_on(days, store.book, outlook)
-  hours = hours_for(entries)
+  availability = outlook.agenda.learner.profile.availability
+  hours = hours_for(entries, days, availability)
 
   <section class="stack">
     <h2>"The next two weeks"</h2>
@@ -67,7 +74,7 @@ pub view Fortnight(outlook: Outlook) {
         <DayColumn
           day={day}
           hours={hours}
-          availability={outlook.agenda.learner.profile.availability}
+          availability={availability}
           entries={entries.filter(it => it.session.lesson.slot.day == day)}
         />
       }
@@ -80,22 +87,24 @@ pub view Fortnight(outlook: Outlook) {
 }
 
 view DayColumn(day: Day, hours: Hours, availability: Availability, entries: [Entry]) {
+  away_until = availability.away_until(day)
+
   <div class="day">
     <small>
       {words.weekday_name(weekday(day)).first_bytes(2)}<b>"{time.Date.from_day_number(day).day}"</b>
     </small>
     <div class="hours">
-      if availability.is_away(day) {
-        <span class="away">"Away"</span>
-      } else {
-        for index, (start, end) in availability.shifts.flat_map(shift => shift.stretches_on(day))
-            key index {
-          <span
-            class="shift"
-            style.top="{hours.percent(start)}%"
-            style.bottom="{100.0 - hours.percent(end)}%"
-          ></span>
-        }
+      if away_until > 0 {
+        <span class="away" style.bottom="{100.0 - hours.percent(away_until)}%">"Away"</span>
+      }
+      for index, (start, end) in availability.shifts.flat_map(shift => shift.stretches_on(day))
+          key index {
+        if end <= away_until { continue }
+        <span
+          class="shift"
+          style.top="{hours.percent(max(start, away_until))}%"
+          style.bottom="{100.0 - hours.percent(end)}%"
+        ></span>
       }
       for entry in entries key entry.session.id { <Block entry={entry} hours={hours}/> }
     </div>

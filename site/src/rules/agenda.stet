@@ -73,7 +73,7 @@ pub fn Agenda.obstacle(self, book: Book, session: Session, unit: Unit) -> Obstac
   claim (result is none)
     == (session.lesson.planned.has(unit.id)
       and hours.fits_shifts(session.lesson.slot)
-      and not hours.is_away(session.lesson.slot.day)
+      and not hours.is_away(session.lesson.slot)
       and has_place(book, session, @learner.id)
       and is_free
       and is_prepared)
@@ -84,7 +84,7 @@ pub fn Agenda.obstacle(self, book: Book, session: Session, unit: Unit) -> Obstac
   slot = session.lesson.slot
   if not session.lesson.planned.has(unit.id) { return :not_planned }
   if not @learner.profile.availability.fits_shifts(slot) { return :off_shift }
-  if @learner.profile.availability.is_away(slot.day) { return :away }
+  if @learner.profile.availability.is_away(slot) { return :away }
   if @visits.any(visit => visit.session != session.id and visit.slot.overlaps(slot)) {
     return :clash
   }

@@ -91,8 +91,17 @@ pub fn Availability.fits_shifts(self, slot: Slot) -> Bool {
   }
 }
 
-pub fn Availability.is_away(self, day: Day) -> Bool {
+fn Availability.has_day_away(self, day: Int) -> Bool {
   @leaves.any(leave => leave.first <= day <= leave.last)
+}
+
+// They're away from this day's start until this minute. That's all of a day away, and on the next
+// morning, what's left of any shift that started on it.
+pub fn Availability.away_until(self, day: Day) -> Int {
+  if @has_day_away(day) { return minutes_a_day }
+  if not @has_day_away(day - 1) { return 0 }
+  overnight = @shifts.filter(shift => shift.end <= shift.start and shift.days.has(weekday(day - 1)))
+  overnight.map(shift => Int(shift.end)).max() else 0
 }
 
 // Whether the shift starts on that day, and takes up some of the slot.
@@ -103,16 +112,24 @@ spec fn falls_in(slot: Slot, shift: Shift, day: Int) -> Bool {
     and slot.starts_at() < day * minutes_a_day + end
 }
 
+pub fn Availability.is_away(self, slot: Slot) -> Bool {
+  // No shift is longer than a day, so only yesterday's can reach into this one.
+  spec was_taken_off = any shift in @shifts { falls_in(slot, shift, slot.day - 1) }
+  claim result == (@has_day_away(slot.day) or (@has_day_away(slot.day - 1) and was_taken_off))
+
+  slot.start < @away_until(slot.day)
+}
+
 // Suggestions, extra sessions, bookings and a learner's own lessons all go by this.
 pub fn Availability.allows(self, slot: Slot) -> Bool {
   // A day away covers that whole day, and all of any shift that starts on it.
   spec is_around = every leave in @leaves {
-    every day in leave.first..=leave.last {
-      slot.day != day and every shift in @shifts { not falls_in(slot, shift, day) }
+    (slot.day < leave.first or leave.last < slot.day) and every day in leave.first..=leave.last {
+      every shift in @shifts { not falls_in(slot, shift, day) }
     }
   }
 
   claim result == (@fits_shifts(slot) and is_around)
 
-  @fits_shifts(slot) and not @is_away(slot.day)
+  @fits_shifts(slot) and not @is_away(slot)
 }

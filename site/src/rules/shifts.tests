@@ -41,3 +41,16 @@ test "time away includes its first and last days" {
   expect [3, 4, 6, 7].map(day => hours.allows(Slot { ..monday(8, 9), day }))
     == [true, false, false, true]
 }
+
+test "a day away covers the shifts that start on it, to the last minute of the longest" {
+  shifts = [shift(7, 22, 4), shift(7, 23, 6), shift(1, 5, 12)]
+  hours = Availability { shifts, leaves: [Leave { first: 3, last: 3 }] }
+  expect not hours.allows(Slot { ..monday(5, 7), start: 6 * 60 - 1 })
+  expect hours.allows(monday(6, 7))
+}
+
+test "a shift of 24 hours is covered to its end, and one that ends at midnight adds nothing" {
+  leaves: List<Leave> = [Leave { first: 3, last: 3 }]
+  expect Availability { shifts: [shift(7, 10, 10)], leaves }.away_until(4) == 10 * 60
+  expect Availability { shifts: [shift(7, 16, 0), shift(1, 0, 8)], leaves }.allows(monday(0, 1))
+}

@@ -240,7 +240,10 @@ test "the chart shows the rest of a night off as away, even if that began yester
 
   // The first column has the hours, and the second is March 1.
   morning_after = ".chart > :nth-child({day + 2})"
-  expect tab.attribute(css("{morning_after} .away"), "style") == "top: 0%; bottom: 50%;"
+  expect tab.attribute(css("{morning_after} .away"), "style") == "bottom: 50%;"
+
+  // That leaves only the evening's shift, if there is one, which is below the chart's last hour.
+  expect tab.count(css("{morning_after} .shift")) == if day == 0 { 1 } else { 0 }
 }
 
 test "the chart shows just the one day as away if no night shift starts on it" {
