@@ -133,8 +133,9 @@ The rules are in site/src/rules. These are proved, for every book:
   theirs. It fits their shifts and days away, and comes after prerequisites that are completed or
   arranged. It clashes with no booking, own lesson that they can come to, suggestion or other
   proposal of theirs. Accepting it adds a session with just those guests.
-- **Someone who has a unit arranged is offered an extra session for it only if that's in time.**
-  Someone who takes lessons outside their shifts is offered one only in the usual hours.
+- **Someone who has a unit arranged is offered an extra session for it only if that's in time,** by
+  the deadline that was found. Someone who takes lessons outside their shifts is offered one only in
+  the usual hours.
 - **Pushing plans back loses no unit** from the group's later lessons, unless the lesson that's being
   pushed back from covered it. It changes no other session, and nothing but their plans.
 - **A completed unit counts as a repeat** in a group if one of its coming lessons plans it. Otherwise

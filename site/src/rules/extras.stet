@@ -225,6 +225,7 @@ pub fn propose_extras(book: Book, outlooks: [Outlook], now: Instant) -> List<Pro
         else propose(book, unit, candidates.filter(it => it.learns_during_shifts()), other, busy)
         else break
       prove proposal.is_sound(book, outlooks, now)
+      prove go_together(proposals + [proposal])
 
       waiting.retain(it => it.gap.unit.id != unit.id or not proposal.includes(it.agenda))
       spec before = waiting
