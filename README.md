@@ -24,6 +24,8 @@ A first visit opens on a made-up company. **Start my own book** clears it and li
   didn't get to what was planned, one button pushes the group's later plans back.
 - **Learners** is the register. A learner's page lists every session that teaches a gap, or why it
   won't do, draws their next two weeks over their shifts, and compares the groups they could join.
+- **Teachers** holds each teacher's hours, days away and limit. It shows their coming sessions, and
+  their extra time this week and next, marked if it's over the limit.
 - **Groups** and **Units** hold the places, the teaching order and the prerequisites.
 
 The book is kept in this browser only. The buttons beside the menu undo and redo up to 50 changes,
@@ -70,21 +72,56 @@ booking the suggestions never books them. Any other unmet gap counts as having n
 reads "Arranged, but after it's needed", "No session fits in time", or "No session fits" if it has no
 deadline.
 
+## Teachers
+
+- Each has a unique **name**. Two that differ only in capitals are the same name.
+- Their **hours** and days away work like a learner's shifts. With no hours, any hour will do.
+- Their **limit** is on time in extra sessions from Monday to Sunday, past ones included. It's whole
+  hours from 0, or blank for none.
+- Each group and each session has one teacher, or none. A new lesson starts with its group's, and can
+  be given a substitute. A teacher who has a group or a session, even a past one, can't be removed.
+- Changing a group's teacher **hands over** those of its lessons that haven't started and had the old
+  one, or had none if the group had none.
+- Adding a session, or changing its time or its teacher, is **refused** if it would overlap another of
+  that teacher's. One such lesson refuses a whole run or handover. Back to back is fine.
+- Hours, days away and limits refuse nothing that's entered. Catch-up **flags** each coming session
+  whose teacher "is away", "doesn't work then" or "has another session then", with the first of those
+  that applies. The session still counts for make-ups and deadlines.
+- In an **older book or backup**, each different teacher's name becomes a teacher with no hours or
+  limit, who has all of those groups' lessons, even two at once. Its extra sessions have none.
+
+These must always hold:
+
+- No edit gives a teacher two sessions at once that they didn't already have.
+- All the proposals can be accepted together, and none then has a teacher who's away, not working,
+  busy or over their limit.
+- No change to the teachers, or to who teaches, alters attendance, a completed unit or a booking.
+
 ## Extra sessions
 
 An unmet gap gets an **extra session** of an hour, in the two weeks from tomorrow, with two spare
 places. It starts on the hour or the half hour.
 
+- Once the book has a teacher, an hour is **possible** only if some teacher can give all of it: within
+  their hours, not away, with no other session or proposal then, and within their limit, counting
+  proposals. It goes to the one with the least extra time that week, counting proposals, and then
+  alphabetically.
 - For each unit, the **usual hours** are tried first: weekdays, starting from 07:00 to 19:00.
 - Whoever gets no proposal from those, not even a late one, and takes lessons during their shifts, is
   then tried at all the other hours, starting at 22:30 at the latest. Only such people are listed on
   these proposals, whose cards say "Outside the usual hours".
 - Someone with nothing arranged can be offered a late one. Someone who has the unit arranged is
   offered only one that's in time, and doesn't count toward picking any other hour.
-- The hour that's picked gives the most help, where someone counts double if it's in time for them.
-  Ties go to one within 09:00–17:00, then one with no other session, and then the earliest.
+- A unit's best hour is the possible one that gives the most help, where someone counts double if it's
+  in time for them. Ties go to one within 09:00–17:00, then one with no other session, and then the
+  earliest.
+- Proposals are made **one at a time**, from the units' best hours. First comes one for two or more
+  people, then the one that's in time for the most people who have a deadline, then the most help, and
+  then the earlier unit. They're shown with the largest first, and then in the course's order.
+- An unmet gap that's left with no proposal, though some hour would do but for the teachers, also says
+  "No teacher is free for an extra session".
 - Accepting one cancels nothing. A late booking that's no longer needed is flagged.
-- The page doesn't know when teachers or rooms are free.
+- The page doesn't know when rooms are free.
 
 ## The rules, and what's proved
 
