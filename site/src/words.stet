@@ -9,7 +9,7 @@ import ./rules/course { UnitId }
 import ./rules/gaps { Gap }
 import ./rules/people { GroupId }
 import ./rules/sessions { Session }
-import ./rules/shifts { Shift, Timing }
+import ./rules/shifts { Leave, Shift, Timing }
 
 // A unit's number is its place in the course, so it changes if the units are reordered.
 pub fn unit_number(book: Book, unit: UnitId) -> Text {
@@ -102,6 +102,11 @@ pub fn shift(worked: Shift) -> Text {
   named = days.map(weekday_name)
   listed = if is_run { "{named[0]}–{named[named.size - 1]}" } else { named.join(", ") }
   "{listed}, {hours(worked.start, worked.end)}"
+}
+
+pub fn leave(away: Leave) -> Text {
+  if away.first == away.last { return "Away {date(away.first)}" }
+  "Away {date(away.first)} to {date(away.last)}"
 }
 
 pub table timing(choice: Timing) -> Str {

@@ -252,3 +252,9 @@ test "the chart shows just the one day as away if no night shift starts on it" {
   expect tab.texts(css(".axis span"))[0] == "08:00"
   expect tab.count(css(".chart .away")) == 1 and tab.count(css(".chart > :nth-child(7) .away")) == 1
 }
+
+test "a single day away is written once" {
+  tab = open_book(crew(away(away(weekdays(8, 16), 2, 2), 4, 5), 10))
+  go_to_learner(tab, "Ana")
+  expect tab.texts(css(".shifts li"))[1..] == ["Away Tue Mar 2", "Away Thu Mar 4 to Fri Mar 5"]
+}

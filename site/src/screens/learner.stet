@@ -198,9 +198,7 @@ view Shifts(hours: Availability) {
     <hgroup><h2>"Shifts"</h2><p>{words.timing(hours.timing)}</p></hgroup>
     <ul class="list shifts">
       for index, shift in hours.shifts key index { <li>{words.shift(shift)}</li> }
-      for index, leave in hours.leaves key index {
-        <li>"Away {words.date(leave.first)} to {words.date(leave.last)}"</li>
-      }
+      for index, leave in hours.leaves key index { <li>{words.leave(leave)}</li> }
     </ul>
   </section>
 }
