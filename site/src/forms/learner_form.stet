@@ -1,20 +1,13 @@
 // Enrolls a learner, or edits their details and shifts.
-import icons { Icon }
-import time
 import unicode
-import ../rules/calendar { Weekday }
 import ../rules/course { UnitId }
 import ../rules/people { GroupId, Learner, Profile }
-import ../rules/shifts { Availability, Leave, Shift, Timing }
+import ../rules/shifts { Availability, Timing }
 import ../store
 import ../words
-import ./controls { FormDialog, Mistake, WeekdayPicker, check_unchanged, minute_of, time_of }
+import ./controls { FormDialog, Mistake, check_unchanged }
+import ./hours_fields { HoursFields, LeaveDraft, ShiftDraft, leave_draft, office_hours, shift_draft }
 import ./unit_picker { UnitPicker }
-
-const office_hours = Shift { days: [1, 2, 3, 4, 5], start: 8 * 60, end: 16 * 60 }
-
-data ShiftDraft { days: List<Weekday>, start: time.TimeOfDay?, end: time.TimeOfDay? }
-data LeaveDraft { first: time.Date? = none, last: time.Date? = none }
 
 data Draft {
   name: Text,
@@ -23,17 +16,6 @@ data Draft {
   shifts: List<ShiftDraft>,
   leaves: List<LeaveDraft>,
   exempt: List<UnitId>,
-}
-
-fn shift_draft(shift: Shift) -> ShiftDraft {
-  ShiftDraft { days: shift.days, start: time_of(shift.start), end: time_of(shift.end) }
-}
-
-fn leave_draft(leave: Leave) -> LeaveDraft {
-  LeaveDraft {
-    first: time.Date.from_day_number(leave.first),
-    last: time.Date.from_day_number(leave.last),
-  }
 }
 
 fn draft_of(learner: Learner?) -> Draft {
@@ -47,19 +29,6 @@ fn draft_of(learner: Learner?) -> Draft {
     leaves: profile.availability.leaves.map(leave_draft),
     exempt: profile.exempt,
   }
-}
-
-fn ShiftDraft.shift(self) -> Shift {
-  if @days.is_empty() { fail Mistake("Choose at least one day for each shift.") }
-  (some(start), some(end)) = (@start, @end) else fail Mistake("Give both times for each shift.")
-  Shift { days: @days.sorted(), start: minute_of(start), end: minute_of(end) }
-}
-
-fn LeaveDraft.leave(self) -> Leave {
-  (some(from), some(to)) = (@first, @last) else fail Mistake("Give both dates for the time away.")
-  (first, last) = (from.day_number(), to.day_number())
-  if last < first { fail Mistake("Time away can’t end before it starts.") }
-  Leave { first, last }
 }
 
 fn Draft.profile(self) -> Profile {
@@ -124,20 +93,7 @@ pub view LearnerForm(learner: Learner? = none, on.close) {
           <option value={timing.name}>{words.timing(timing)}</option>
         }
       </select>
-      <ShiftFields shifts={edit @draft.shifts}/>
-      <LeaveFields leaves={edit @draft.leaves}/>
-      <div class="row">
-        <button
-          type="button"
-          class="small"
-          on.click={@draft.shifts.push(shift_draft(office_hours))}
-        >
-          "Add a shift"
-        </button>
-        <button type="button" class="small" on.click={@draft.leaves.push(LeaveDraft {})}>
-          "Add time away"
-        </button>
-      </div>
+      <HoursFields shifts={edit @draft.shifts} leaves={edit @draft.leaves}/>
     </fieldset>
     <UnitPicker
       id="exempt"
@@ -163,48 +119,4 @@ view GroupField(edit group: Int?) {
       }
     </select>
   </label>
-}
-
-view ShiftFields(edit shifts: List<ShiftDraft>) {
-  for index, shift in @shifts key index {
-    name = "Shift {index + 1}"
-    <div class="entry">
-      <WeekdayPicker label="{name} days" days={edit @shifts[index].days}/>
-      <input type="time" aria-label="{name} starts" value={edit @shifts[index].start}/>
-      "to"
-      <input type="time" aria-label="{name} ends" value={edit @shifts[index].end}/>
-      if (shift.start, shift.end) is (some(start), some(end)) and end <= start {
-        <small>"the next day"</small>
-      }
-      <Remove label="Remove shift {index + 1}" on.remove={_ = @shifts.remove(index)}/>
-    </div>
-  }
-}
-
-view LeaveFields(edit leaves: List<LeaveDraft>) {
-  for index in 0..@leaves.size {
-    <div class="entry">
-      "Away"
-      <input
-        type="date"
-        aria-label="Time away {index + 1} starts"
-        min="2000-01-01"
-        value={edit @leaves[index].first}
-      />
-      "to"
-      <input
-        type="date"
-        aria-label="Time away {index + 1} ends"
-        min="2000-01-01"
-        value={edit @leaves[index].last}
-      />
-      <Remove label="Remove time away {index + 1}" on.remove={_ = @leaves.remove(index)}/>
-    </div>
-  }
-}
-
-view Remove(label: Str, on.remove) {
-  <button type="button" class="ghost icon small remove" aria-label={label} on.click={on.remove()}>
-    <Icon name={icons.x}/>
-  </button>
 }
