@@ -6,6 +6,7 @@ import ./screens/groups
 import ./screens/learner
 import ./screens/register
 import ./screens/session
+import ./screens/teachers
 import ./screens/timetable
 import ./screens/units
 

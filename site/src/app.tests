@@ -91,7 +91,7 @@ test "no screen breaks under random use, whether the book is full or empty" {
   set_time_limit(120s)
   tab = open_tab("/")
   if each(false, true) { start_empty(tab) }
-  tab.visit(each("/", "/timetable", "/learners", "/groups", "/units"))
+  tab.visit(each("/", "/timetable", "/learners", "/teachers", "/groups", "/units"))
   tab.run_random_steps(40)
 }
 
@@ -100,7 +100,8 @@ test "every screen fits a phone" {
   tab = open_tab("/")
   tab.resize(360, 740)
   for link in [
-    "Marcus Reid", "Timetable", "Learners", "Groups", "Units", "Catch-up", "Take attendance",
+    "Marcus Reid", "Timetable", "Learners", "Teachers", "Groups", "Units", "Catch-up",
+    "Take attendance",
   ] {
     tab.click(link)
     expect not tab.overflows_horizontally(css("html"))

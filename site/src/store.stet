@@ -10,6 +10,7 @@ import ./rules/calendar { Instant, day_of }
 import ./rules/extras { propose_extras }
 import ./rules/outlook { Outlook, outlooks_of }
 import ./rules/people { LearnerId }
+import ./rules/teachers { Teacher }
 import ./words
 
 pub data Saved is Json { book: Book, is_example: Bool = false }
@@ -26,6 +27,7 @@ pub live book = @saved.value.book
 pub live is_example = @saved.value.is_example
 pub live is_unreadable = @saved.is_unreadable
 pub live today = day_of(@now)
+pub live teachers = teachers_by_name(@book)
 pub live outlooks = by_name(outlooks_of(@book, @now))
 pub live proposals = propose_extras(@book, @outlooks, @now)
 pub live can_undo = @history.can_undo()
@@ -50,6 +52,12 @@ fn read_clock() -> Instant {
 fn by_name(take unsorted: List<Outlook>) -> List<Outlook> {
   locale.sort_by(edit unsorted, it => it.agenda.learner.profile.name)
   unsorted
+}
+
+fn teachers_by_name(register: Book) -> List<Teacher> {
+  var sorted = register.teachers.values()
+  locale.sort_by(edit sorted, it => it.name)
+  sorted
 }
 
 pub fn outlook_for(learner: LearnerId) -> Outlook? {

@@ -10,6 +10,7 @@ import ./rules/gaps { Gap }
 import ./rules/people { GroupId }
 import ./rules/sessions { Session }
 import ./rules/shifts { Leave, Shift, Timing }
+import ./rules/teachers { Limit }
 
 // A unit's number is its place in the course, so it changes if the units are reordered.
 pub fn unit_number(book: Book, unit: UnitId) -> Text {
@@ -84,6 +85,7 @@ pub fn refusal(reason: Refusal) -> Text {
     :too_few_places => "The group has more members than that."
     :group_in_use => "That group has members, or lessons whose attendance has been taken."
     :unit_in_use => "A session, a learner or another unit still uses that unit."
+    :name_taken => "Another teacher already has that name."
     :out_of_order => "A unit has to come after its prerequisites."
     :not_started => "Attendance can’t be taken before the session starts."
     :already_recorded => "That session’s attendance has been taken. Clear it first."
@@ -107,6 +109,11 @@ pub fn shift(worked: Shift) -> Text {
 pub fn leave(away: Leave) -> Text {
   if away.first == away.last { return "Away {date(away.first)}" }
   "Away {date(away.first)} to {date(away.last)}"
+}
+
+pub fn limit(hours: Limit?) -> Text {
+  most = hours else return "No limit on extra sessions"
+  "Up to {most.with_noun("extra hour", "extra hours")} a week"
 }
 
 pub table timing(choice: Timing) -> Str {

@@ -38,11 +38,7 @@ pub view HoursFields(edit shifts: List<ShiftDraft>, edit leaves: List<LeaveDraft
   <ShiftFields shifts={edit @shifts}/>
   <LeaveFields leaves={edit @leaves}/>
   <div class="row">
-    <button
-      type="button"
-      class="small"
-      on.click={@shifts.push(shift_draft(office_hours))}
-    >
+    <button type="button" class="small" on.click={@shifts.push(shift_draft(office_hours))}>
       "Add a shift"
     </button>
     <button type="button" class="small" on.click={@leaves.push(LeaveDraft {})}>

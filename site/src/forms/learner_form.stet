@@ -6,7 +6,9 @@ import ../rules/shifts { Availability, Timing }
 import ../store
 import ../words
 import ./controls { FormDialog, Mistake, check_unchanged }
-import ./hours_fields { HoursFields, LeaveDraft, ShiftDraft, leave_draft, office_hours, shift_draft }
+import ./hours_fields {
+  HoursFields, LeaveDraft, ShiftDraft, leave_draft, office_hours, shift_draft,
+}
 import ./unit_picker { UnitPicker }
 
 data Draft {

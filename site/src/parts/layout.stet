@@ -15,6 +15,7 @@ pub view Layout(children: view()) {
         <Link section="" icon={icons.sparkles} label="Catch-up"/>
         <Link section="timetable" icon={icons.calendar_days} label="Timetable"/>
         <Link section="learners" icon={icons.user_round} label="Learners"/>
+        <Link section="teachers" icon={icons.graduation_cap} label="Teachers"/>
         <Link section="groups" icon={icons.users_round} label="Groups"/>
         <Link section="units" icon={icons.book_open} label="Units"/>
       </nav>

@@ -1,10 +1,12 @@
 // The register itself. Completed units aren't stored, but are read from the attendance.
 import json { Json }
+import unicode
 import ./agenda { Agenda }
 import ./calendar { Instant, Slot }
 import ./course { Course, Unit, UnitId }
 import ./people { Group, GroupId, Learner, LearnerId, Places, Profile }
 import ./sessions { Attendance, Lesson, Session, SessionId }
+import ./teachers { Teacher, TeacherId, Terms }
 
 pub type Refusal =
   | gone
@@ -13,6 +15,7 @@ pub type Refusal =
   | too_few_places
   | group_in_use
   | unit_in_use
+  | name_taken
   | out_of_order
   | not_started
   | already_recorded
@@ -20,12 +23,14 @@ pub type Refusal =
 
 pub type Book {
   pub readonly course: Course = Course.empty(),
+  pub readonly teachers: Map<TeacherId, Teacher> = Map(),
   pub readonly groups: Map<GroupId, Group> = Map(),
   pub readonly learners: Map<LearnerId, Learner> = Map(),
   pub readonly sessions: Map<SessionId, Session> = Map(),
   next_id: Int = 1,
 }
   // Each record is filed under its own id, and a new one can't take an old one's place.
+  claim every id, teacher in @teachers { teacher.id == id and Int(id) < @next_id }
   claim every id, group in @groups { group.id == id and Int(id) < @next_id }
   claim every id, learner in @learners { learner.id == id and Int(id) < @next_id }
   claim every id, session in @sessions { session.id == id and Int(id) < @next_id }
@@ -196,6 +201,27 @@ pub fn Book.remove_unit(edit self, id: UnitId) {
     or @learners.any((_, learner) => learner.profile.exempt.has(id))
   if is_used { fail Refusal.unit_in_use }
   @course = @course.without(id) catch _ { fail Refusal.unit_in_use }
+}
+
+pub fn Book.save_teacher(
+  edit self,
+  id: TeacherId?,
+  name: Str,
+  terms: Terms,
+) -> ignorable TeacherId {
+  if id is some(known) and not @teachers.has(known) { fail Refusal.gone }
+  wanted = unicode.name_key(name)
+  if @teachers.any((other, it) => other != id and unicode.name_key(it.name) == wanted) {
+    fail Refusal.name_taken
+  }
+
+  saved = id else TeacherId(@new_id())
+  @teachers[saved] = Teacher { id: saved, name, terms }
+  saved
+}
+
+pub fn Book.remove_teacher(edit self, id: TeacherId) {
+  if @teachers.swap_remove(id) is none { fail Refusal.gone }
 }
 
 pub fn Book.save_group(
