@@ -52,6 +52,9 @@ test "a backup carries the book to another browser" {
   expect other.is_visible("Open a backup with 16 learners?")
   other.click("Replace this book")
   expect other.texts(css(".tally p"))[0] == "8 gaps arranged"
+  for it in [tab, other] { it.visit("/teachers") }
+  expect other.count(css("article")) == 2
+    and other.texts(css("article")) == tab.texts(css("article"))
 }
 
 test "a new unit doesn't take the place of one that was added to a backup by hand" {

@@ -6,6 +6,7 @@ import ./rules/course { UnitId }
 import ./rules/people { LearnerId, Places, Profile }
 import ./rules/sessions { Attendance, Lesson }
 import ./rules/shifts { Availability, Shift }
+import ./rules/teachers { TeacherId, Terms }
 
 // Each title comes with the numbers of its prerequisites.
 const syllabus: List<(Text, List<Int>)> = [
@@ -21,6 +22,23 @@ const syllabus: List<(Text, List<Int>)> = [
   ("Signaler un problème", [6]),
   ("Servir un client", [5, 7]),
   ("Participer à une réunion", [8, 9]),
+]
+
+const staff: List<(Text, Terms)> = [
+  (
+    "Mme Gagnon",
+    Terms { shifts: [Shift { days: [1, 2, 3, 4], start: 9 * 60, end: 15 * 60 }], limit: 3 },
+  ),
+  (
+    "M. Bélanger",
+    Terms {
+      shifts: [
+        Shift { days: [1, 4], start: 12 * 60, end: 18 * 60 },
+        Shift { days: [3, 5], start: 8 * 60, end: 12 * 60 },
+      ],
+      limit: 2,
+    },
+  ),
 ]
 
 data Person { name: Text, team: Text, hours: (Int, Int) = (8, 16), missed: List<Int> = [] }
@@ -106,7 +124,8 @@ fn build(now: Instant) -> Book {
     book.save_unit(none, title, needs.map(number => unit_id(book, number)))
   }
 
-  for class in classes { add_class(edit book, class, now) }
+  teachers = Map.of(staff, ((name, terms)) => (name, book.save_teacher(none, name, terms)))
+  for class in classes { add_class(edit book, class, teachers[class.teacher], now) }
   book
 }
 
@@ -124,8 +143,9 @@ fn Class.slots(self, now: Instant) -> List<Slot> {
   days.map(day => Slot { day, start: @hour * 60, end: @hour * 60 + 60 })
 }
 
-fn add_class(edit book: Book, class: Class, now: Instant) {
-  group = book.save_group(none, class.name, class.teacher, class.places)
+fn add_class(edit book: Book, class: Class, teacher: TeacherId, now: Instant) {
+  group = book.save_group(none, class.name, class.places)
+  book.hand_over(group, teacher, now)
   members = class.people.map(person => book.enroll(person.profile(), group, now))
   slots = class.slots(now)
   first = slots.count(slot => slot.starts_at() <= now) - class.taught.size
@@ -134,8 +154,8 @@ fn add_class(edit book: Book, class: Class, now: Instant) {
   var next_unit = 1
   for index, slot in slots[first..] {
     if next_unit > syllabus.size { break }
-    session =
-      book.schedule(Lesson { host: :group(group), slot, room, planned: [unit_id(book, next_unit)] })
+    planned: List<UnitId> = [unit_id(book, next_unit)]
+    session = book.schedule(Lesson { host: :group(group), slot, room, planned, teacher })
     taught = class.taught.get(index) else next_unit
     next_unit = taught + 1
     if index < class.taught.size - (if class.is_up_to_date { 0 } else { 1 }) {

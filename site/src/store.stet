@@ -13,7 +13,10 @@ import ./rules/people { LearnerId }
 import ./rules/teachers { Teacher }
 import ./words
 
-pub data Saved is Json { book: Book, is_example: Bool = false }
+pub data Saved { book: Book, is_example: Bool = false }
+
+// A backup says which version of the book it holds, as the browser's own copy does.
+pub Saved is Json { is_saved = true }
 
 pub var now = read_clock()
 var example = Saved { book: example_book(@now), is_example: true }

@@ -10,7 +10,7 @@ import ./rules/gaps { Gap }
 import ./rules/people { GroupId }
 import ./rules/sessions { Session }
 import ./rules/shifts { Leave, Shift, Timing }
-import ./rules/teachers { Limit }
+import ./rules/teachers { Limit, TeacherId }
 
 // A unit's number is its place in the course, so it changes if the units are reordered.
 pub fn unit_number(book: Book, unit: UnitId) -> Text {
@@ -27,6 +27,10 @@ pub fn unit_count(units: [UnitId]) -> Text {
 
 pub fn group_name(book: Book, group: GroupId) -> Text {
   book.groups.get(group)?.name else "No group"
+}
+
+pub fn teacher_name(book: Book, teacher: TeacherId?) -> Text? {
+  copy book.teachers.get(try teacher)?.name
 }
 
 pub fn host_name(book: Book, session: Session) -> Text {
@@ -85,6 +89,7 @@ pub fn refusal(reason: Refusal) -> Text {
     :too_few_places => "The group has more members than that."
     :group_in_use => "That group has members, or lessons whose attendance has been taken."
     :unit_in_use => "A session, a learner or another unit still uses that unit."
+    :teacher_in_use => "That teacher has a group or a session."
     :name_taken => "Another teacher already has that name."
     :out_of_order => "A unit has to come after its prerequisites."
     :not_started => "Attendance can’t be taken before the session starts."

@@ -8,7 +8,8 @@ with test_tabs
 table Form | link: Str                       | button: Str         | field: Str {
   learner  | "Priya Nair"                    | "Edit"              | "Team"
   session  | "Sapin, Mon Mar 1, 16:00–17:00" | "Edit"              | "Room"
-  group    | "Groups"                        | "Edit Sapin"        | "Teacher"
+  group    | "Groups"                        | "Edit Sapin"        | "Name"
+  teacher  | "Teachers"                      | "Edit Mme Gagnon"   | "Name"
   unit     | "Units"                         | "Edit Se présenter" | "Title"
 }
 

@@ -5,14 +5,17 @@ import ../rules/course { UnitId }
 import ../rules/people { GroupId, Places }
 import ../rules/scheduling { add_lessons, change_lesson, series }
 import ../rules/sessions { Host, Lesson, Session }
+import ../rules/teachers { TeacherId }
 import ../store
 import ../words
 import ./controls { FormDialog, Mistake, WeekdayPicker, check_unchanged, minute_of, time_of }
+import ./teacher_field { TeacherField }
 import ./unit_picker { UnitPicker }
 
 data Draft {
   group: Int?,  // It's none for an extra session.
   places: Places?,
+  teacher: TeacherId?,
   date: time.Date?,
   start: time.TimeOfDay?,
   end: time.TimeOfDay?,
@@ -25,6 +28,7 @@ fn draft_of(lesson: Lesson) -> Draft {
   Draft {
     group: if lesson.host is :group(id) { Int(id) } else { none },
     places: if lesson.host is :extra(places) { places } else { 6 },
+    teacher: lesson.teacher,
     date: time.Date.from_day_number(lesson.slot.day),
     start: time_of(lesson.slot.start),
     end: time_of(lesson.slot.end),
@@ -50,13 +54,22 @@ fn Draft.lesson(self) -> Lesson {
     slot: Slot { day: date.day_number(), start, end },
     room: @room.trim(),
     planned: @planned,
+    teacher: @teacher,
   }
 }
 
 fn blank_lesson(day: Day) -> Lesson {
-  host = store.book.groups.keys().first().map(id => Host.group(id)) else :extra(6)
-  Lesson { host, slot: Slot { day, start: 10 * 60, end: 11 * 60 }, planned: [] }
+  group = copy store.book.groups.values().first()
+  host = group.map(it => Host.group(it.id)) else :extra(6)
+  Lesson {
+    host,
+    slot: Slot { day, start: 10 * 60, end: 11 * 60 },
+    planned: [],
+    teacher: group?.teacher,
+  }
 }
+
+fn teacher_of(group: Int?) -> TeacherId? { store.book.groups.get(GroupId(try group))?.teacher }
 
 pub view SessionForm(day: Day, session: Session? = none, on.close, on.schedule: time.Date?) {
   var opened = copy session?.lesson
@@ -98,7 +111,11 @@ pub view SessionForm(day: Day, session: Session? = none, on.close, on.schedule: 
     <div class="fields">
       <label>
         "Group"
-        <select disabled={session is not none} value={edit @draft.group}>
+        <select
+          disabled={session is not none}
+          value={edit @draft.group}
+          on.change={@draft.teacher = teacher_of(@draft.group)}
+        >
           for id, group in store.book.groups { <option value="{Int(id)}">{group.name}</option> }
           <option value="">"None: an extra session"</option>
         </select>
@@ -106,6 +123,7 @@ pub view SessionForm(day: Day, session: Session? = none, on.close, on.schedule: 
       if @draft.group is none {
         <label>"Places" <input inputmode="numeric" value={edit @draft.places}/></label>
       }
+      <TeacherField teacher={edit @draft.teacher}/>
       <label>"Room" <input value={edit @draft.room}/></label>
     </div>
     <div class="fields">

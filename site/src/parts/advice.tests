@@ -104,8 +104,8 @@ fn open_matin(names: [Str], midi_places: Places) -> BrowserTab {
   var book = Book()
   first = book.save_unit(none, "Bonjour", [])
   second = book.save_unit(none, "Horaires", [first])
-  matin = book.save_group(none, "Matin", "", names.size)
-  midi = book.save_group(none, "Midi", "", midi_places)
+  matin = book.save_group(none, "Matin", names.size)
+  midi = book.save_group(none, "Midi", midi_places)
   members = names.map(name => join(edit book, name, matin))
   others = members.filter(id => book.learners[id].profile.name != "Ben")
 
@@ -145,7 +145,7 @@ test "a session that the planner passed over is shown, though nothing is in its 
   teach(edit book, maple, [1, 2, 3, 4, 5])
   plan(edit book, birch, 50, 10, [1])
   for group in [birch, cedar] { plan(edit book, group, 51, 10, [2]) }
-  plan(edit book, book.save_group(none, "Oak", "", 3), 51, 10, [3, 4, 5])
+  plan(edit book, book.save_group(none, "Oak", 3), 51, 10, [3, 4, 5])
   expect advice(open_book(book), "Ana", 1)
     == ["Birch, Tue Mar 2, 10:00–11:00", "Has a free place, but isn’t suggested"]
 }

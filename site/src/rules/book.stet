@@ -1,9 +1,9 @@
 // The register itself. Completed units aren't stored, but are read from the attendance.
 import json { Json }
-import unicode
 import ./agenda { Agenda }
 import ./calendar { Instant, Slot }
 import ./course { Course, Unit, UnitId }
+import ./older_book { BookV1 }
 import ./people { Group, GroupId, Learner, LearnerId, Places, Profile }
 import ./sessions { Attendance, Lesson, Session, SessionId }
 import ./teachers { Teacher, TeacherId, Terms }
@@ -15,6 +15,7 @@ pub type Refusal =
   | too_few_places
   | group_in_use
   | unit_in_use
+  | teacher_in_use
   | name_taken
   | out_of_order
   | not_started
@@ -59,7 +60,31 @@ pub type Book {
     }
   }
 
-pub Book is Json
+pub Book is Json {
+  version = 2
+
+  fn upgrade(take old: BookV1) -> Book {
+    teachers = old.teachers()
+    var groups = Map<GroupId, Group>(), sessions = copy old.sessions
+    for id, group in old.groups {
+      teacher = teachers.values().first_where(it => it.is_named(group.teacher))?.id
+      groups[id] = Group { id, name: group.name, places: group.places, teacher }
+    }
+
+    for _, edit session in sessions {
+      if session.lesson.host is :group(id) { session.lesson.teacher = groups.get(id)?.teacher }
+    }
+
+    Book {
+      course: old.course,
+      teachers,
+      groups,
+      learners: old.learners,
+      sessions,
+      next_id: old.next_id,
+    }
+  }
+}
 
 pub fn Book.new() -> Book { Book {} }
 
@@ -139,10 +164,12 @@ pub fn Book.unused_session_id(self) -> SessionId {
   SessionId(@next_id)
 }
 
-// Whether any record names a unit or a learner by this id, even one that isn't in the book.
+// Whether any record names a unit, a learner or a teacher by this id, even one that isn't in the
+// book.
 fn Book.mentions(self, id: Int) -> Bool {
   (unit, learner) = (UnitId(id), LearnerId(id))
   @course.unit(unit) is not none
+    or @uses_teacher(TeacherId(id))
     or @learners.any((_, it) => it.profile.exempt.has(unit))
     or @sessions.any(
       (_, it) => it.lesson.planned.has(unit)
@@ -210,35 +237,48 @@ pub fn Book.save_teacher(
   terms: Terms,
 ) -> ignorable TeacherId {
   if id is some(known) and not @teachers.has(known) { fail Refusal.gone }
-  wanted = unicode.name_key(name)
-  if @teachers.any((other, it) => other != id and unicode.name_key(it.name) == wanted) {
-    fail Refusal.name_taken
-  }
-
+  if @teachers.any((other, it) => other != id and it.is_named(name)) { fail Refusal.name_taken }
   saved = id else TeacherId(@new_id())
   @teachers[saved] = Teacher { id: saved, name, terms }
   saved
 }
 
+pub fn Book.uses_teacher(self, id: TeacherId) -> Bool {
+  @groups.any((_, group) => group.teacher == id)
+    or @sessions.any((_, it) => it.lesson.teacher == id)
+}
+
 pub fn Book.remove_teacher(edit self, id: TeacherId) {
+  if @uses_teacher(id) { fail Refusal.teacher_in_use }
   if @teachers.swap_remove(id) is none { fail Refusal.gone }
 }
 
-pub fn Book.save_group(
-  edit self,
-  id: GroupId?,
-  name: Str,
-  teacher: Str,
-  places: Places,
-) -> ignorable GroupId {
+pub fn Book.save_group(edit self, id: GroupId?, name: Str, places: Places) -> ignorable GroupId {
   if id is some(known) {
     if not @groups.has(known) { fail Refusal.gone }
     if places < @member_count(known) { fail Refusal.too_few_places }
   }
 
   saved = id else GroupId(@new_id())
-  @groups[saved] = Group { id: saved, name, teacher, places }
+  @groups[saved] = Group { id: saved, name, places, teacher: @groups.get(saved)?.teacher }
   saved
+}
+
+fn Book.check_teacher(self, teacher: TeacherId?) {
+  if teacher is some(id) and not @teachers.has(id) { fail Refusal.gone }
+}
+
+// Changes a group's teacher. Lessons that have started or have a substitute stay as they are.
+pub fn Book.hand_over(edit self, id: GroupId, teacher: TeacherId?, now: Instant) {
+  former = (@groups.get(id) else fail Refusal.gone).teacher
+  if teacher == former { return }
+  @check_teacher(teacher)
+  @groups[id].teacher = teacher
+  for _, edit session in @sessions {
+    if session.is_of(id) and session.is_upcoming(now) and session.lesson.teacher == former {
+      session.lesson.teacher = teacher
+    }
+  }
 }
 
 pub fn Book.uses_group(self, id: GroupId) -> Bool {
@@ -328,6 +368,7 @@ pub fn Book.remove_learner(edit self, id: LearnerId) {
 
 pub fn Book.schedule(edit self, take lesson: Lesson) -> ignorable SessionId {
   if lesson.host is :group(group) and not @groups.has(group) { fail Refusal.gone }
+  @check_teacher(lesson.teacher)
   id = SessionId(@new_id())
   @sessions[id] = Session { id, lesson }
   id
@@ -349,6 +390,7 @@ pub fn Book.reschedule(edit self, id: SessionId, take lesson: Lesson) {
   }
 
   @check_unrecorded(id)
+  if lesson.teacher != @sessions[id].lesson.teacher { @check_teacher(lesson.teacher) }
   @sessions[id].lesson = lesson
 }
 

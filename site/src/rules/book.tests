@@ -72,8 +72,8 @@ test "a group never has more members than places" {
   dee = join(edit book, "Dee", birch)
   expect join(edit book, "Eve", maple) fails Refusal.group_full
   expect book.transfer(dee, maple, now) fails Refusal.group_full
-  expect book.save_group(maple, "Maple", "", 2) fails Refusal.too_few_places
-  expect book.save_group(maple, "Érable", "", 3) == maple
+  expect book.save_group(maple, "Maple", 2) fails Refusal.too_few_places
+  expect book.save_group(maple, "Érable", 3) == maple
 }
 
 test "a past lesson expects a new learner only if it's entered after them" {

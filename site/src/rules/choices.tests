@@ -13,7 +13,7 @@ fn remedies(book: Book, learner: LearnerId) -> List<Remedy> {
 // Birch and Cedar each have one free place, and Ana is first in line for it.
 fn rivals() -> (Book, LearnerId, LearnerId) {
   var book = small_book()
-  for group in [birch, cedar] { book.save_group(group, "Host", "", 1) }
+  for group in [birch, cedar] { book.save_group(group, "Host", 1) }
   (ana, ben) = (join(edit book, "Ana", maple), join(edit book, "Ben", maple))
   (book, ana, ben)
 }

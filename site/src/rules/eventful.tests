@@ -79,7 +79,7 @@ pub fn eventful_book(seed: u64) -> Book {
   }
 
   for group in groups {
-    book.save_group(group, "Group", "", 3 + rng.below(2))
+    book.save_group(group, "Group", 3 + rng.below(2))
     for _ in 0..2 { book.enroll(some_profile(edit rng), group, now) }
   }
 

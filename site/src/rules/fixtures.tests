@@ -27,7 +27,7 @@ pub fn small_book() -> Book {
     book.save_unit(none, title, if 1 <= at <= 4 { units([at]) } else { [] })
   }
 
-  for name in ["Maple", "Birch", "Cedar"] { book.save_group(none, name, "Mme Roy", 3) }
+  for name in ["Maple", "Birch", "Cedar"] { book.save_group(none, name, 3) }
   book
 }
 

@@ -3,6 +3,7 @@ import json { Json }
 import ./calendar { Instant }
 import ./course { UnitId }
 import ./shifts { Availability }
+import ./teachers { TeacherId }
 
 pub type GroupId = distinct Int
 pub type LearnerId = distinct Int
@@ -10,7 +11,7 @@ pub type LearnerId = distinct Int
 pub type Places = Int where 1 <= it <= 999, "Give a number of places from 1 to 999."
 
 // Members and guests share a group's places.
-pub data Group is Json { key id: GroupId, name: Text, teacher: Text, places: Places }
+pub data Group is Json { key id: GroupId, name: Text, places: Places, teacher: TeacherId? = none }
 
 pub data Profile is Json {
   name: Text,

@@ -3,6 +3,7 @@ import json { Json }
 import ./calendar { Instant, Slot }
 import ./course { UnitId }
 import ./people { GroupId, Learner, LearnerId, Places }
+import ./teachers { TeacherId }
 
 pub type SessionId = distinct Int
 
@@ -33,7 +34,13 @@ pub fn Attendance.mark(edit self, learner: LearnerId, is_present: Bool) {
   list.sort_by(id => Int(id))
 }
 
-pub data Lesson is Json { host: Host, slot: Slot, room: Text = "", planned: List<UnitId> }
+pub data Lesson is Json {
+  host: Host,
+  slot: Slot,
+  room: Text = "",
+  planned: List<UnitId>,
+  teacher: TeacherId? = none,
+}
 
 pub data Session is Json {
   key id: SessionId,

@@ -1,5 +1,6 @@
 // Teachers, and when they work.
 import json { Json }
+import unicode
 import ./shifts { Leave, Shift }
 
 pub type TeacherId = distinct Int
@@ -13,3 +14,7 @@ pub data Terms is Json {
 }
 
 pub data Teacher is Json { key id: TeacherId, name: Text, terms: Terms = Terms {} }
+
+pub fn Teacher.is_named(self, name: Str) -> Bool {
+  unicode.name_key(@name) == unicode.name_key(name)
+}

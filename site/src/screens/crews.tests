@@ -20,7 +20,7 @@ fn weekdays(from: Int, to: Int) -> Availability { works("", from, to).availabili
 // Ana and Ben are Érable's only members, and both missed unit 1 on Thursday, February 25.
 fn crew(availability: Availability, meets_at: Int) -> Book {
   var book = small_book()
-  book.save_group(maple, "Érable", "", 2)
+  book.save_group(maple, "Érable", 2)
   absent = ["Ana", "Ben"].map(name => book.enroll(Profile { name, availability }, maple, now))
   missed = plan(edit book, maple, march(1) - 4, meets_at, [1])
   book.record(missed, Attendance { taught: units([1]), present: [], absent }, today)
@@ -38,7 +38,7 @@ fn late_crew(availability: Availability, meets_at: Int = 10) -> Book {
 // Bouleau has one free place for unit 1 on Wednesday.
 fn late_rivals() -> Book {
   var book = late_crew(weekdays(8, 16))
-  book.save_group(birch, "Bouleau", "", 1)
+  book.save_group(birch, "Bouleau", 1)
   plan(edit book, birch, march(3), 13, [1])
   book
 }
@@ -169,7 +169,7 @@ test "someone who takes lessons outside their shifts gets the usual hours only" 
 
 // Bouleau has two free places for unit 1 on Wednesday at 02:00.
 fn with_night_lesson(take book: Book) -> Book {
-  book.save_group(birch, "Bouleau", "", 2)
+  book.save_group(birch, "Bouleau", 2)
   plan(edit book, birch, march(3), 2, [1])
   book
 }

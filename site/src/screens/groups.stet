@@ -3,6 +3,7 @@ import icons { Icon }
 import unicode
 import widgets/dialog
 import ../forms/controls { FormDialog, check_unchanged }
+import ../forms/teacher_field { TeacherField }
 import ../parts/layout { Layout }
 import ../rules/gaps { progress_of }
 import ../rules/people { Group, GroupId, Places }
@@ -52,7 +53,7 @@ view GroupCard(group: Group) {
       <hgroup>
         <h2>{group.name}</h2>
         <p>
-          if group.teacher != "" { "{group.teacher} · " }
+          if words.teacher_name(store.book, group.teacher) is some(name) { "{name} · " }
           "{members.size} of {group.places.with_noun("place", "places")} taken"
         </p>
       </hgroup>
@@ -103,7 +104,7 @@ const usual_places = 8
 view GroupForm(group: Group? = none, on.close) {
   var opened = copy group
   var name: Text = group?.name else ""
-  var teacher: Text = group?.teacher else ""
+  var teacher = group?.teacher
   var places: Places? = group?.places else usual_places
   var problem: Text? = none
 
@@ -119,7 +120,8 @@ view GroupForm(group: Group? = none, on.close) {
     count = @places else return
     is_saved = store.change("{trimmed} was saved.", (edit book) => {
       if group is some(existing) { check_unchanged(@opened, copy book.groups.get(existing.id)) }
-      book.save_group(group?.id, trimmed, unicode.trim(@teacher), count)
+      id = book.save_group(group?.id, trimmed, count)
+      book.hand_over(id, @teacher, store.now)
     })
 
     if is_saved { on.close() }
@@ -130,7 +132,7 @@ view GroupForm(group: Group? = none, on.close) {
     problem={@problem}
     has_changes={
       @name != (group?.name else "")
-        or @teacher != (group?.teacher else "")
+        or @teacher != group?.teacher
         or @places != (group?.places else usual_places)
     }
     on.save={save()}
@@ -138,9 +140,14 @@ view GroupForm(group: Group? = none, on.close) {
   >
     <div class="fields">
       <label>"Name" <input autofocus value={edit @name}/></label>
-      <label>"Teacher" <input value={edit @teacher}/></label>
+      <TeacherField teacher={edit @teacher}/>
       <label>"Places" <input inputmode="numeric" value={edit @places}/></label>
     </div>
     <small class="muted">"Count everyone that a lesson can hold, guests included."</small>
+    if group is some(existing) and @teacher != existing.teacher {
+      <small class="muted">
+        "Its coming lessons change teacher too, unless they have a substitute."
+      </small>
+    }
   </FormDialog>
 }

@@ -62,6 +62,7 @@ view Heading(session: Session) {
     <hgroup>
       <h1>{name}</h1>
       <p>
+        if words.teacher_name(store.book, lesson.teacher) is some(teacher) { "{teacher} · " }
         if lesson.room != "" { "{lesson.room} · " }
         "Planned: {words.unit_titles(store.book, lesson.planned)}"
       </p>

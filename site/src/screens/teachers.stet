@@ -45,9 +45,11 @@ view TeacherCard(teacher: Teacher) {
       <button class="ghost icon end" aria-label="Edit {teacher.name}" on.click={@is_editing = true}>
         <Icon name={icons.pencil}/>
       </button>
-      <button class="ghost icon" aria-label="Remove {teacher.name}" on.click={remove(teacher)}>
-        <Icon name={icons.trash_2}/>
-      </button>
+      if not store.book.uses_teacher(teacher.id) {
+        <button class="ghost icon" aria-label="Remove {teacher.name}" on.click={remove(teacher)}>
+          <Icon name={icons.trash_2}/>
+        </button>
+      }
     </div>
     <ul class="hours">
       if terms.shifts.is_empty() { <li>"Any hour"</li> }

@@ -69,6 +69,9 @@ view SessionCard(session: Session) {
       <HostBadge host={session.lesson.host}/>
     </span>
     <strong lang="fr">{words.unit_titles(store.book, session.units())}</strong>
+    if words.teacher_name(store.book, session.lesson.teacher) is some(name) {
+      <small class="teacher">{name}</small>
+    }
     if session.attendance is some(attendance) {
       if Set.of(attendance.taught) != Set.of(session.lesson.planned) {
         <small>

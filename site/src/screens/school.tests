@@ -1,0 +1,69 @@
+// The small school that the tests of teachers start from, at 09:00 on Monday, March 1, 2027.
+import test_tabs { BrowserTab, css }
+import ../rules/book { Book }
+import ../rules/calendar { Slot }
+import ../rules/fixtures { hour_at, now, units, works }
+import ../rules/people { GroupId }
+import ../rules/sessions { Attendance, Host, Lesson, SessionId }
+import ../rules/shifts { Leave, Shift }
+import ../rules/teachers { TeacherId, Terms }
+import ./steps { today }
+
+pub const gagnon = TeacherId(4)
+pub const erable = GroupId(5)
+
+pub const midweek = Terms { shifts: [Shift { days: [3, 4], start: 10 * 60, end: 15 * 60 }] }
+
+// An hour on a day of March.
+pub fn march(day: Int, hour: Int) -> Slot { hour_at(48 + day, hour) }
+
+pub fn days_away(first: Int, last: Int) -> List<Leave> {
+  [Leave { first: march(first, 0).day, last: march(last, 0).day }]
+}
+
+pub fn meet(
+  edit book: Book,
+  host: Host,
+  slot: Slot,
+  teacher: TeacherId?,
+  planned: [Int] = [],
+) -> ignorable SessionId {
+  book.schedule(Lesson { host, slot, planned: units(planned), teacher })
+}
+
+// Unit 3 needs unit 2, which Ana and Ben missed on Thursday, February 25. They're Érable's only
+// members, and it plans unit 3 on March 4. Gagnon teaches it, and is the only teacher.
+pub fn school(terms: Terms = midweek, shift: (Int, Int) = (8, 16), meets_at: Int = 10) -> Book {
+  var book = Book()
+  for title in ["Bonjour", "Horaires"] { book.save_unit(none, title, []) }
+  book.save_unit(none, "Consignes", units([2]))
+  book.save_teacher(none, "Gagnon", terms)
+  book.hand_over(book.save_group(none, "Érable", 2), gagnon, today)
+  absent = ["Ana", "Ben"].map(name => book.enroll(works(name, shift.0, shift.1), erable, now))
+  missed = meet(edit book, :group(erable), march(-3, meets_at), gagnon, planned: [2])
+  book.record(missed, Attendance { taught: units([2]), present: [], absent }, today)
+  meet(edit book, :group(erable), march(4, meets_at), gagnon, planned: [3])
+  book
+}
+
+pub fn add_bouleau(edit book: Book) -> ignorable Host {
+  :group(book.save_group(none, "Bouleau", 4))
+}
+
+// The teachers that the timetable names in the weeks of February 22, March 1 and March 8.
+pub fn who_teaches(tab: BrowserTab) -> List<Text> {
+  tab.click("Timetable")
+  tab.click("Previous week")
+  List.filled_by(3, _ => {
+    names = tab.texts(css(".session .teacher")).join(", ")
+    tab.click("Next week")
+    names
+  })
+}
+
+pub fn change_teacher(tab: BrowserTab, group: Str, teacher: Str) {
+  tab.click("Groups")
+  tab.click("Edit {group}")
+  tab.type("Teacher", teacher)
+  tab.click("Save")
+}
