@@ -73,7 +73,7 @@ pub fn change(done: Str, make_change: fn(edit Book) fails Refusal) -> ignorable 
   @saved.read_again()
   var next = copy @saved.value
   make_change(edit next.book) catch refusal {
-    toasts.show(words.refusal(refusal), kind: :error)
+    toasts.show(words.refusal(next.book, refusal), kind: :error)
     return false
   }
 

@@ -81,7 +81,7 @@ pub fn reason(book: Book, found: Reason) -> Text {
   }
 }
 
-pub fn refusal(reason: Refusal) -> Text {
+pub fn refusal(book: Book, reason: Refusal) -> Text {
   match reason {
     :gone => "That’s no longer possible, because the book has changed or the session has started."
     :changed_elsewhere => "That has been changed in another tab. Cancel, and open it again."
@@ -95,6 +95,7 @@ pub fn refusal(reason: Refusal) -> Text {
     :not_started => "Attendance can’t be taken before the session starts."
     :already_recorded => "That session’s attendance has been taken. Clear it first."
     :double_booked(slot) => "That group already has a lesson on {when(slot)}."
+    :teacher_busy(teacher, other) => "{teacher_name(book, teacher) else "That teacher"} already has a session then: {host_name(book, other)}, {when(other.lesson.slot)}."
   }
 }
 

@@ -21,6 +21,7 @@ pub type Refusal =
   | not_started
   | already_recorded
   | double_booked(Slot)
+  | teacher_busy(TeacherId, Session)
 
 pub type Book {
   pub readonly course: Course = Course.empty(),
@@ -50,6 +51,9 @@ pub type Book {
       }
     }
   }
+
+  // No edit gives a teacher two sessions at once, unless they had those two, at those times.
+  claim every method { adds_no_clash(self, old self) }
 
   // A unit that someone has completed never leaves the course.
   claim every method {
@@ -113,6 +117,33 @@ spec fn same_credits_except(after: Book, before: Book, changed: LearnerId) -> Bo
     every unit: UnitId {
       learner == changed
         or after.has_completed(learner, unit) == before.has_completed(learner, unit)
+    }
+  }
+}
+
+// The learners are as they were, and so is each session's attendance, bookings, time and plan.
+pub spec fn only_teachers_differ(after: Book, before: Book) -> Bool {
+  after.learners == before.learners and every id: SessionId {
+    match (after.sessions.get(id), before.sessions.get(id)) {
+      (some(it), some(was)) => it
+        == Session { ..was, lesson: Lesson { ..was.lesson, teacher: it.lesson.teacher } }
+      (none, none) => true
+      else => false
+    }
+  }
+}
+
+spec fn adds_no_clash(after: Book, before: Book) -> Bool {
+  every id, session in after.sessions {
+    every other_id, other in after.sessions {
+      if id != other_id
+          and session.lesson.teacher is not none
+          and session.lesson.teacher == other.lesson.teacher
+          and session.lesson.slot.overlaps(other.lesson.slot) {
+        before.sessions.get(id) is some(was)
+          and was.lesson.teacher == session.lesson.teacher
+          and was.lesson.slot == session.lesson.slot
+      }
     }
   }
 }
@@ -236,6 +267,8 @@ pub fn Book.save_teacher(
   name: Str,
   terms: Terms,
 ) -> ignorable TeacherId {
+  claim identical(@sessions, old @sessions) and identical(@learners, old @learners)
+
   if id is some(known) and not @teachers.has(known) { fail Refusal.gone }
   if @teachers.any((other, it) => other != id and it.is_named(name)) { fail Refusal.name_taken }
   saved = id else TeacherId(@new_id())
@@ -249,11 +282,19 @@ pub fn Book.uses_teacher(self, id: TeacherId) -> Bool {
 }
 
 pub fn Book.remove_teacher(edit self, id: TeacherId) {
+  claim identical(@sessions, old @sessions) and identical(@learners, old @learners)
+  claim if succeeds {
+    (every _, group in @groups { group.teacher != id })
+      and every _, session in @sessions { session.lesson.teacher != id }
+  }
+
   if @uses_teacher(id) { fail Refusal.teacher_in_use }
   if @teachers.swap_remove(id) is none { fail Refusal.gone }
 }
 
 pub fn Book.save_group(edit self, id: GroupId?, name: Str, places: Places) -> ignorable GroupId {
+  claim identical(@sessions, old @sessions) and identical(@learners, old @learners)
+
   if id is some(known) {
     if not @groups.has(known) { fail Refusal.gone }
     if places < @member_count(known) { fail Refusal.too_few_places }
@@ -264,21 +305,78 @@ pub fn Book.save_group(edit self, id: GroupId?, name: Str, places: Places) -> ig
   saved
 }
 
+spec fn Book.knows(self, teacher: TeacherId?) -> Bool {
+  if teacher is some(id) { @teachers.has(id) }
+}
+
 fn Book.check_teacher(self, teacher: TeacherId?) {
   if teacher is some(id) and not @teachers.has(id) { fail Refusal.gone }
 }
 
+pub spec fn Book.teacher_is_free(self, lesson: Lesson, ignoring: SessionId?) -> Bool {
+  lesson.teacher is none or every id, other in @sessions {
+    id == ignoring
+      or other.lesson.teacher != lesson.teacher
+      or other.lesson.slot.ends_at() <= lesson.slot.starts_at()
+      or lesson.slot.ends_at() <= other.lesson.slot.starts_at()
+  }
+}
+
+// Another session that this lesson's teacher has at that time.
+pub fn Book.clash(self, lesson: Lesson, ignoring: SessionId?) -> Session? {
+  claim (result is none) == @teacher_is_free(lesson, ignoring)
+
+  teacher = try lesson.teacher
+  for id, other in @sessions {
+    if other.lesson.teacher == teacher
+        and id != ignoring
+        and other.lesson.slot.overlaps(lesson.slot) {
+      return copy other
+    }
+  }
+
+  none
+}
+
+fn Book.check_teacher_is_free(self, lesson: Lesson, ignoring: SessionId?) {
+  if lesson.teacher is some(teacher) and @clash(lesson, ignoring) is some(other) {
+    fail Refusal.teacher_busy(teacher, other)
+  }
+}
+
 // Changes a group's teacher. Lessons that have started or have a substitute stay as they are.
+// If that fails, discard the book.
 pub fn Book.hand_over(edit self, id: GroupId, teacher: TeacherId?, now: Instant) {
+  claim only_teachers_differ(self, old self)
+  claim if succeeds {
+    @groups[id].teacher == teacher and every at, was in old @sessions {
+      @sessions[at].lesson.teacher
+        == if was.is_of(id)
+            and was.attendance is none
+            and now < was.starts_at()
+            and was.lesson.teacher == (old @groups)[id].teacher {
+              teacher
+            } else {
+              was.lesson.teacher
+            }
+    }
+  }
+
   former = (@groups.get(id) else fail Refusal.gone).teacher
   if teacher == former { return }
   @check_teacher(teacher)
-  @groups[id].teacher = teacher
-  for _, edit session in @sessions {
-    if session.is_of(id) and session.is_upcoming(now) and session.lesson.teacher == former {
-      session.lesson.teacher = teacher
+  handed =
+    @sessions_where(it => it.is_of(id) and it.is_upcoming(now) and it.lesson.teacher == former)
+  for done, session in handed {
+    invariant every at, was in old @sessions {
+      @sessions[at].lesson.teacher
+        == if handed[..done].has(was) { teacher } else { was.lesson.teacher }
     }
+
+    @reschedule(session.id, Lesson { ..session.lesson, teacher })
   }
+
+  @groups[id].teacher = teacher
 }
 
 pub fn Book.uses_group(self, id: GroupId) -> Bool {
@@ -367,8 +465,15 @@ pub fn Book.remove_learner(edit self, id: LearnerId) {
 }
 
 pub fn Book.schedule(edit self, take lesson: Lesson) -> ignorable SessionId {
+  // Hours, days away and limits refuse nothing.
+  claim succeeds
+    == ((if (old lesson).host is :group(group) { (old @groups).has(group) })
+      and (old self).knows((old lesson).teacher)
+      and (old self).teacher_is_free(old lesson, none))
+
   if lesson.host is :group(group) and not @groups.has(group) { fail Refusal.gone }
   @check_teacher(lesson.teacher)
+  @check_teacher_is_free(lesson, none)
   id = SessionId(@new_id())
   @sessions[id] = Session { id, lesson }
   id
@@ -380,7 +485,15 @@ fn Book.check_unrecorded(self, id: SessionId) {
 }
 
 pub fn Book.reschedule(edit self, id: SessionId, take lesson: Lesson) {
-  claim succeeds == ((old @sessions).get(id) is some(session) and session.attendance is none)
+  claim succeeds
+    == ((old @sessions).get(id) is some(session)
+      and session.attendance is none
+      and (((old lesson).teacher == session.lesson.teacher
+          and (old lesson).slot == session.lesson.slot)
+        or (old self).teacher_is_free(old lesson, id))
+      and ((old lesson).teacher == session.lesson.teacher
+        or (old self).knows((old lesson).teacher)))
+  claim if fails { identical(self, old self) }
   claim if succeeds {
     @sessions.get(id) == Session { ..(old @sessions)[id], lesson: old lesson }
   }
@@ -390,7 +503,11 @@ pub fn Book.reschedule(edit self, id: SessionId, take lesson: Lesson) {
   }
 
   @check_unrecorded(id)
-  if lesson.teacher != @sessions[id].lesson.teacher { @check_teacher(lesson.teacher) }
+  was = @sessions[id].lesson
+  if lesson.teacher != was.teacher { @check_teacher(lesson.teacher) }
+
+  // An older book may hold a clash already, which doesn't stop the room or the plan from changing.
+  if lesson.teacher != was.teacher or lesson.slot != was.slot { @check_teacher_is_free(lesson, id) }
   @sessions[id].lesson = lesson
 }
 

@@ -89,3 +89,24 @@ test "a past lesson expects a new learner only if it's entered after them" {
     id => book.sessions[id].expects(book.learners[ana])
   ) == [false, false, true, true]
 }
+
+test "a lesson is handed over until the minute that it starts" {
+  var book = small_book()
+  roy = book.save_teacher(none, "Roy", Terms {})
+  lesson = plan(edit book, maple, 0, 7, [1])
+  early = each(0, 1)
+  book.hand_over(maple, roy, now - early)
+  expect (book.sessions[lesson].lesson.teacher == roy) == (early == 1)
+  expect book.remove_teacher(roy) fails Refusal.teacher_in_use
+}
+
+test "a teacher who has been removed can't be given a group or a lesson" {
+  var book = small_book()
+  roy = book.save_teacher(none, "Roy", Terms {})
+  id = plan(edit book, maple, 1, 10, [1])
+  lesson = Lesson { ..book.sessions[id].lesson, teacher: roy }
+  book.remove_teacher(roy)
+  expect book.hand_over(maple, roy, now) fails Refusal.gone
+  expect book.schedule(lesson) fails Refusal.gone
+  expect book.reschedule(id, lesson) fails Refusal.gone
+}

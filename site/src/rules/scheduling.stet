@@ -1,5 +1,5 @@
 // Puts a group's lessons in the timetable, and keeps their plans in step with its real pace.
-import ./book { Book, Refusal, same_credits }
+import ./book { Book, Refusal, only_teachers_differ, same_credits }
 import ./calendar { Day, Slot, Weekday, weekday }
 import ./course { Course, UnitId }
 import ./people { LearnerId }
@@ -45,6 +45,7 @@ fn check_group_is_free(book: Book, lesson: Lesson, ignoring: SessionId?) {
   }
 }
 
+// If that fails, discard the book.
 pub fn add_lessons(edit book: Book, lessons: [Lesson]) {
   claim same_credits(book, old book)
   claim if succeeds {
@@ -55,12 +56,18 @@ pub fn add_lessons(edit book: Book, lessons: [Lesson]) {
   for lesson in lessons { book.schedule(lesson) }
 }
 
+fn only_changes_teacher(was: Lesson, lesson: Lesson) -> Bool {
+  was.teacher != lesson.teacher and Lesson { ..was, teacher: lesson.teacher } == lesson
+}
+
 pub fn change_lesson(edit book: Book, id: SessionId, lesson: Lesson) {
   claim same_credits(book, old book)
   claim if succeeds { group_is_free(old book, lesson, id) }
 
   // Its guests keep their bookings, except that nobody holds a place as a member and as a guest.
-  claim if succeeds {
+  spec is_substituted =
+    (old book).sessions.get(id) is some(was) and only_changes_teacher(was.lesson, lesson)
+  claim if succeeds and not is_substituted {
     every guest: LearnerId {
       book.sessions[id].guests.has(guest)
         == ((old book).sessions[id].guests.has(guest)
@@ -68,8 +75,13 @@ pub fn change_lesson(edit book: Book, id: SessionId, lesson: Lesson) {
     }
   }
 
+  // A change of teacher alone changes nothing else.
+  claim if is_substituted { only_teachers_differ(book, old book) }
+
   check_group_is_free(book, lesson, id)
+  is_substitution = book.sessions.get(id) is some(it) and only_changes_teacher(it.lesson, lesson)
   book.reschedule(id, lesson)
+  if is_substitution { return }
 
   // A guest may have joined the group between the lesson's old time and its new one.
   moved = copy book.sessions[id]

@@ -1,6 +1,7 @@
 import ./agenda { book_make_up, free_places }
 import ./fixtures { birch, hour_at, join, maple, now, plan, small_book, units }
 import ./sessions { Attendance }
+import ./teachers { Terms }
 
 // Maple's lessons were planned for units 1, 2, 3 and 4, and the first taught something else.
 // Returns the plans of the other three, and then that of a lesson of Birch's.
@@ -34,4 +35,16 @@ test "a guest who has joined the group holds one place in a lesson that's put of
   book.transfer(ana, birch, hour_at(1, 9).starts_at())
   change_lesson(edit book, id, Lesson { ..book.sessions[id].lesson, slot: hour_at(3, 10) })
   expect free_places(book, book.sessions[id]) == 1 and book.sessions[id].guests == [ben]
+}
+
+test "picking a substitute drops no booking, even one that a member holds in an odd backup" {
+  var book = small_book()
+  ana = join(edit book, "Ana", maple)
+  roy = book.save_teacher(none, "Roy", Terms {})
+  id = plan(edit book, birch, 0, 10, [1])
+  expect book_make_up(edit book, ana, id, UnitId(1), now)
+  book.transfer(ana, birch, hour_at(1, 9).starts_at())
+  book.reschedule(id, Lesson { ..book.sessions[id].lesson, slot: hour_at(3, 10) })
+  change_lesson(edit book, id, Lesson { ..book.sessions[id].lesson, teacher: roy })
+  expect book.sessions[id].guests == [ana]
 }

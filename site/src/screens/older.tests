@@ -72,3 +72,16 @@ test "an older book that names no teacher has none" {
   tab = open_older("", " ")
   expect teachers_shown(tab).is_empty() and who_teaches(tab) == ["", "", ""]
 }
+
+test "a clash in an older book lets either lesson's room be edited, but not its time" {
+  tab = open_older("Gagnon", "Gagnon")
+  tab.visit("/timetable/{each(9, 10)}")
+  tab.click("Edit")
+  tab.type("Room", "Salle B")
+  tab.click("Save")
+  expect tab.has_text(css("main > header"), "Gagnon · Salle B")
+  tab.click("Edit")
+  tab.type("Starts", "10:30")
+  tab.click("Save")
+  expect tab.has_text(css("body"), "Gagnon already has a session then")
+}

@@ -1,7 +1,9 @@
 // Who teaches each group and each session.
 import test_tabs { BrowserTab, css }
 import ../rules/book { Book }
-import ./school { add_bouleau, change_teacher, erable, march, meet, midweek, school, who_teaches }
+import ./school {
+  add_bouleau, change_teacher, erable, gagnon, march, meet, midweek, school, who_teaches,
+}
 import ./steps { open_book }
 
 with test_tabs
@@ -60,4 +62,67 @@ test "a group's lessons follow it to no teacher, and from none to the next" {
   expect who_teaches(tab) == ["Gagnon", "", "Roy"]
   change_teacher(tab, "Érable", "Bélanger")
   expect who_teaches(tab) == ["Gagnon", "Bélanger", "Roy"]
+}
+
+const busy = "Gagnon already has a session then: Érable, Thu Mar 4, 10:00–11:00."
+
+fn set_hours(tab: BrowserTab, start: Str, end: Str) {
+  tab.type("Starts", start)
+  tab.type("Ends", end)
+  tab.click("Save")
+}
+
+test "a session can't be added or moved onto another of its teacher's, but can follow it" {
+  tab = open_book(school())
+  start_session(tab, [("Group", extra), ("Teacher", "Gagnon"), ("Date", "2027-03-04")])
+  set_hours(tab, "10:30", "11:30")
+  expect tab.count(css(".toast"), showing: busy) == 1 and tab.is_disabled("Undo")
+  set_hours(tab, "11:00", "12:00")
+  tab.reload()
+
+  tab.click(css(".session:last-child"))
+  tab.click("Edit")
+  set_hours(tab, "10:30", "11:30")
+  expect tab.is_visible(busy)
+  expect tab.texts(css("h1")) == ["Extra session, Thu Mar 4, 11:00–12:00"]
+}
+
+test "a substitute who has another session then is refused" {
+  var book = school()
+  bouleau = add_bouleau(edit book)
+  lesson = meet(edit book, bouleau, march(4, 10), none)
+  tab = open_book(book)
+  tab.visit("/timetable/{Int(lesson)}")
+  tab.click("Edit")
+  tab.type("Teacher", "Gagnon")
+  tab.click("Save")
+  expect tab.is_visible(busy) and tab.is_disabled("Undo")
+}
+
+test "one lesson that clashes refuses a whole run" {
+  var book = school()
+  add_bouleau(edit book)
+  tab = open_book(book)
+  start_session(tab, [
+    ("Group", "Bouleau"), ("Teacher", "Gagnon"), ("Date", "2027-03-02"), ("Units planned", "bon"),
+  ])
+  for target in [css("[role=option]"), "Tue", "Thu", "Save"] { tab.click(target) }
+  expect tab.is_visible(busy) and tab.count(css(".session")) == 1
+
+  tab.type("Teacher", "None")
+  tab.click("Save")
+  expect tab.is_visible("3 sessions added.")
+}
+
+test "one lesson that clashes refuses a whole handover" {
+  var book = with_substitute()
+  (bouleau, belanger) = (add_bouleau(edit book), book.teachers.keys()[1])
+  meet(edit book, :group(erable), march(2, 10), gagnon)
+  meet(edit book, bouleau, march(4, 10), belanger)
+  tab = open_book(book)
+  change_teacher(tab, "Érable", "Bélanger")
+  expect tab.is_visible("Bélanger already has a session then: Bouleau, Thu Mar 4, 10:00–11:00.")
+  tab.click("Cancel")
+  expect tab.texts(css("article hgroup p"))[0] == "Gagnon · 2 of 2 places taken"
+  expect who_teaches(tab) == ["Gagnon", "Gagnon, Gagnon, Bélanger", "Roy"]
 }
