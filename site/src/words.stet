@@ -10,6 +10,7 @@ import ./rules/gaps { Gap }
 import ./rules/people { GroupId }
 import ./rules/sessions { Session }
 import ./rules/shifts { Leave, Shift, Timing }
+import ./rules/staffing { Trouble }
 import ./rules/teachers { Limit, TeacherId }
 
 // A unit's number is its place in the course, so it changes if the units are reordered.
@@ -120,6 +121,18 @@ pub fn leave(away: Leave) -> Text {
 pub fn limit(hours: Limit?) -> Text {
   most = hours else return "No limit on extra sessions"
   "Up to {most.with_noun("extra hour", "extra hours")} a week"
+}
+
+pub fn duration(minutes: Int) -> Text {
+  (whole, rest) =
+    ((minutes / 60).with_noun("hour", "hours"), (minutes % 60).with_noun("minute", "minutes"))
+  if minutes % 60 == 0 { whole } else if minutes < 60 { rest } else { "{whole} {rest}" }
+}
+
+pub table trouble(found: Trouble) -> Str {
+  :away      => "is away"
+  :off_hours => "doesn’t work then"
+  :busy      => "has another session then"
 }
 
 pub table timing(choice: Timing) -> Str {

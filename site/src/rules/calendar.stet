@@ -29,6 +29,8 @@ pub fn Slot.starts_at(self) -> Instant { @day * minutes_a_day + @start }
 
 pub fn Slot.ends_at(self) -> Instant { @day * minutes_a_day + @end }
 
+pub fn Slot.minutes(self) -> Int { @end - @start }
+
 // Whether this is over by the time that the other begins.
 pub fn Slot.is_before(self, other: Slot) -> Bool {
   claim result == (@ends_at() <= other.starts_at())

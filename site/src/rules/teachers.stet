@@ -1,7 +1,8 @@
 // Teachers, and when they work.
 import json { Json }
 import unicode
-import ./shifts { Leave, Shift }
+import ./calendar { Slot }
+import ./shifts { Availability, Leave, Shift }
 
 pub type TeacherId = distinct Int
 
@@ -11,6 +12,20 @@ pub data Terms is Json {
   shifts: List<Shift> = [],  // With none, any hour will do.
   leaves: List<Leave> = [],
   limit: Limit? = none,  // It's the most hours of extra sessions from Monday to Sunday.
+}
+
+fn Terms.availability(self) -> Availability { Availability { shifts: @shifts, leaves: @leaves } }
+
+pub fn Terms.is_away(self, slot: Slot) -> Bool { @availability().is_away(slot) }
+
+pub fn Terms.covers(self, slot: Slot) -> Bool {
+  @shifts.is_empty() or @availability().fits_shifts(slot)
+}
+
+pub fn Terms.is_over_limit(self, extra_minutes: Int) -> Bool {
+  claim result == (@limit is some(hours) and extra_minutes > hours * 60)
+
+  @limit is some(hours) and extra_minutes.ceil_div(60) > hours
 }
 
 pub data Teacher is Json { key id: TeacherId, name: Text, terms: Terms = Terms {} }

@@ -2,11 +2,12 @@
 import avatar { Avatar }
 import icons { Icon }
 import ../bookings
-import ../parts/advice { GapLine, ProposalCard, StaleBookings }
+import ../parts/advice { GapLine, ProposalCard, SessionLink, StaleBookings }
 import ../parts/layout { Layout }
 import ../parts/marks { GroupBadge, Standing, standing }
 import ../parts/setup { Setup, is_set_up }
 import ../rules/outlook { Outlook, far_behind }
+import ../rules/staffing { flags_of }
 import ../rules/transfers { compare_groups, recommended }
 import ../store
 import ../words
@@ -37,6 +38,7 @@ pub view CatchUp() at "/" in Layout {
   if not @behind.is_empty() { <Tally/> }
   <div class="stack notices">
     <AttendanceToTake/>
+    <TeacherFlags/>
     for outlook in store.outlooks key outlook.agenda.learner.id {
       <StaleBookings outlook={outlook}/>
     }
@@ -98,6 +100,18 @@ view AttendanceToTake() {
     </p>
     <a class="button small" href="/timetable/{Int(oldest.id)}">"Take attendance"</a>
   </div>
+}
+
+view TeacherFlags() {
+  for flag in flags_of(store.book, store.now) {
+    <div class="notice flag">
+      <Icon name={icons.triangle_alert}/>
+      <p>
+        <strong>"{flag.teacher.name} {words.trouble(flag.trouble)}. "</strong>
+        <SessionLink id={flag.session}/>
+      </p>
+    </div>
+  }
 }
 
 view LearnerCard(outlook: Outlook) {

@@ -1,6 +1,6 @@
 // Books that were saved while a group's teacher was only a name.
 import test_tabs { BrowserTab, css, open_tab }
-import ./school { who_teaches }
+import ./school { flags, who_teaches }
 
 with test_tabs
 
@@ -52,6 +52,9 @@ test "a name in an older book becomes one teacher, who has those groups' lessons
   tab = open_older("Gagnon", each("Gagnon", "gagnon "))
   expect teachers_shown(tab) == ["Gagnon", "No limit on extra sessions", "Any hour"]
   expect who_teaches(tab) == ["Gagnon", "Gagnon, Gagnon", ""]
+  expect flags(tab) == ["Érable", "Bouleau"].map(
+    group => "Gagnon has another session then. {group}, Thu Mar 4, 10:00–11:00"
+  )
 }
 
 test "different names become different teachers, who outlast a save and a reload" {
@@ -71,6 +74,7 @@ test "different names become different teachers, who outlast a save and a reload
 test "an older book that names no teacher has none" {
   tab = open_older("", " ")
   expect teachers_shown(tab).is_empty() and who_teaches(tab) == ["", "", ""]
+  expect flags(tab).is_empty()
 }
 
 test "a clash in an older book lets either lesson's room be edited, but not its time" {

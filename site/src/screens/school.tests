@@ -67,3 +67,14 @@ pub fn change_teacher(tab: BrowserTab, group: Str, teacher: Str) {
   tab.type("Teacher", teacher)
   tab.click("Save")
 }
+
+pub fn flags(tab: BrowserTab) -> List<Text> {
+  tab.click("Catch-up")
+  tab.texts(css(".flag p"))
+}
+
+// Each teacher's extra time this week and next, with any marks.
+pub fn extra_time(tab: BrowserTab) -> List<Text> {
+  tab.click("Teachers")
+  tab.texts(css(".weeks dd"))
+}

@@ -1,8 +1,10 @@
-// The teachers, and when each can teach.
+// The teachers, when each can teach, and what they've been given.
 import icons { Icon }
 import widgets/dialog
 import ../forms/teacher_form { TeacherForm }
+import ../parts/advice { SessionLink }
 import ../parts/layout { Layout }
+import ../rules/staffing { workload_of }
 import ../rules/teachers { Teacher }
 import ../store
 import ../words
@@ -56,8 +58,35 @@ view TeacherCard(teacher: Teacher) {
       for index, shift in terms.shifts key index { <li>{words.shift(shift)}</li> }
       for index, leave in terms.leaves key index { <li>{words.leave(leave)}</li> }
     </ul>
+    <ExtraTime teacher={teacher}/>
+    <ComingSessions teacher={teacher}/>
     if @is_editing {
       <TeacherForm key={teacher.id} teacher={copy teacher} on.close={@is_editing = false}/>
     }
   </article>
+}
+
+view ExtraTime(teacher: Teacher) {
+  workload = workload_of(store.book, teacher)
+
+  <dl class="weeks">
+    for (week, ahead) in [("this week", 0), ("next week", 7)] key ahead {
+      minutes = workload.extra_minutes(store.today + ahead)
+      <div>
+        <dt>"Extra time {week}"</dt>
+        <dd>{words.duration(minutes)}</dd>
+        if teacher.terms.is_over_limit(minutes) { <dd class="badge danger">"Over the limit"</dd> }
+      </div>
+    }
+  </dl>
+}
+
+view ComingSessions(teacher: Teacher) {
+  sessions = store.book.upcoming(store.now).filter(it => it.lesson.teacher == teacher.id)
+
+  <h3>{sessions.size.with_noun("coming session", "coming sessions")}</h3>
+  if sessions.is_empty() { return }
+  <ul class="coming">
+    for session in sessions { <li><SessionLink id={session.id}/></li> }
+  </ul>
 }

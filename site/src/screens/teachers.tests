@@ -1,5 +1,8 @@
 import test_tabs { BrowserTab, css }
 import ../rules/book { Book }
+import ../rules/calendar { Slot }
+import ../rules/teachers { Terms }
+import ./school { extra_time, gagnon, march, meet, midweek, school }
 import ./steps { open_book }
 
 with test_tabs
@@ -62,4 +65,21 @@ test "a limit that isn't whole hours from 0 isn't taken for no limit" {
   tab.type(limit_field, each("-1", "1.5", "two"))
   tab.click("Save")
   expect tab.count(css("article")) == 0
+}
+
+test "extra time counts a teacher's own extra sessions from Monday to Sunday, past ones included" {
+  var book = school(terms: Terms { ..midweek, limit: 1 })
+  roy = book.save_teacher(none, "Roy", Terms {})
+  meet(edit book, :extra(2), Slot { ..march(1, 8), end: 8 * 60 + 30 }, gagnon)
+  for day in [0, 7, 8, 15] { meet(edit book, :extra(2), march(day, 13), gagnon) }
+  meet(edit book, :extra(2), Slot { ..march(9, 8), end: 8 * 60 + 45 }, roy)
+  tab = open_book(book)
+  expect extra_time(tab)
+    == ["1 hour 30 minutes", "Over the limit", "1 hour", "0 hours", "45 minutes"]
+  expect tab.texts(css("article:first-child .coming a")) == [
+    "Érable, Thu Mar 4, 10:00–11:00",
+    "Extra session, Sun Mar 7, 13:00–14:00",
+    "Extra session, Mon Mar 8, 13:00–14:00",
+    "Extra session, Mon Mar 15, 13:00–14:00",
+  ]
 }

@@ -1,10 +1,13 @@
 // Who teaches each group and each session.
 import test_tabs { BrowserTab, css }
 import ../rules/book { Book }
+import ../rules/shifts { Shift }
+import ../rules/teachers { Terms }
 import ./school {
-  add_bouleau, change_teacher, erable, gagnon, march, meet, midweek, school, who_teaches,
+  add_bouleau, change_teacher, days_away, erable, extra_time, flags, gagnon, march, meet, midweek,
+  school, who_teaches,
 }
-import ./steps { open_book }
+import ./steps { advice, open_book }
 
 with test_tabs
 
@@ -125,4 +128,40 @@ test "one lesson that clashes refuses a whole handover" {
   tab.click("Cancel")
   expect tab.texts(css("article hgroup p"))[0] == "Gagnon · 2 of 2 places taken"
   expect who_teaches(tab) == ["Gagnon", "Gagnon, Gagnon, Bélanger", "Roy"]
+}
+
+test "a session is saved outside its teacher's hours or over their limit, and then marked" {
+  tab = open_book(school(terms: Terms { ..midweek, limit: 0 }))
+  expect flags(tab).is_empty()
+  start_session(tab, [("Group", extra), ("Teacher", "Gagnon"), ("Date", "2027-03-04")])
+  set_hours(tab, "14:30", "15:30")
+  expect flags(tab) == ["Gagnon doesn’t work then. Extra session, Thu Mar 4, 14:30–15:30"]
+  expect extra_time(tab) == ["1 hour", "Over the limit", "0 hours"]
+}
+
+test "a lesson whose teacher is away is flagged until it has a substitute, and still counts" {
+  var book = school(terms: Terms { ..midweek, leaves: days_away(-3, -3) + days_away(4, 4) })
+  book.save_teacher(none, "Bélanger", midweek)
+  tab = open_book(book)
+  expect flags(tab) == ["Gagnon is away. Érable, Thu Mar 4, 10:00–11:00"]
+  expect tab.texts(css(".need small"))[0] == "Needed for unit 3 on Thu Mar 4"
+  tab.click(css(".flag a"))
+  tab.click("Edit")
+  tab.type("Teacher", "Bélanger")
+  tab.click("Save")
+  expect flags(tab).is_empty()
+}
+
+test "a day away covers a teacher's night shift, and is the first reason given" {
+  nights = Shift { days: [2], start: 22 * 60, end: 6 * 60 }
+  var book = school(terms: Terms { shifts: midweek.shifts + [nights], leaves: days_away(2, 2) })
+  bouleau = add_bouleau(edit book)
+  meet(edit book, bouleau, march(2, 10), gagnon, planned: [2])
+  for day in [3, 10] { meet(edit book, bouleau, march(day, 5), gagnon) }
+  tab = open_book(book)
+  expect flags(tab) == [
+    "Gagnon is away. Bouleau, Tue Mar 2, 10:00–11:00",
+    "Gagnon is away. Bouleau, Wed Mar 3, 05:00–06:00",
+  ]
+  expect advice(tab, "Ana", 2) == ["Bouleau, Tue Mar 2, 10:00–11:00", "Suggested"]
 }
