@@ -6,6 +6,7 @@ import ./course { Unit }
 import ./gaps { Gap }
 import ./outlook { Outlook }
 import ./people { Places }
+import ./ranking { Ranking }
 import ./sessions { Lesson, Session, SessionId }
 
 const days_searched = 14
@@ -21,6 +22,10 @@ fn trial_session(book: Book, unit: Unit, slot: Slot) -> Session {
     id: book.unused_session_id(),
     lesson: Lesson { host: :extra(1), slot, planned: [unit.id] },
   }
+}
+
+pub fn position_of(book: Book, unit: Unit) -> Int {
+  book.course.position(unit.id) else panic("a gap's unit is in the course")
 }
 
 pub fn Candidate.is_in_time(self, slot: Slot) -> Bool {
@@ -47,15 +52,17 @@ fn Candidate.would_gain(self, slot: Slot) -> Bool {
   @is_in_time(slot) or @agenda.visit_for(@gap.unit.id) is none
 }
 
-fn Candidate.can_use(self, book: Book, unit: Unit, slot: Slot) -> Bool {
+pub fn Candidate.can_use(self, book: Book, unit: Unit, slot: Slot) -> Bool {
   claim if result {
     every other in @reserved { not other.overlaps(slot) }
   }
 
   claim if result and @agenda.is_true_to(book) { suits(@agenda, unit, slot) }
   claim if result { @would_gain(slot) }
+  claim if result { is_usual(slot) or @learns_during_shifts() }
 
-  not @reserved.any(other => other.overlaps(slot))
+  (is_usual(slot) or @learns_during_shifts())
+    and not @reserved.any(other => other.overlaps(slot))
     and @agenda.obstacle(book, trial_session(book, unit, slot), unit) is none
     and @would_gain(slot)
 }
@@ -77,46 +84,6 @@ fn possible_slots(now: Instant) -> List<Slot> {
   slots
 }
 
-// Everyone who can use it scores a point, and a second if it's in time for them.
-fn score(book: Book, unit: Unit, slot: Slot, candidates: [Candidate]) -> Int {
-  candidates.sum(it => if not it.can_use(book, unit, slot) {
-    0
-  } else if it.is_in_time(slot) {
-    2
-  } else {
-    1
-  })
-}
-
-// Among equals, it prefers office hours, then an hour with no other session, then the earliest.
-fn propose(
-  book: Book,
-  unit: Unit,
-  candidates: [Candidate],
-  slots: [Slot],
-  busy: [Slot],
-) -> Proposal? {
-  claim if result is some(proposal) {
-    proposal.unit == unit
-      and slots.has(proposal.slot)
-      and not proposal.guests.is_empty()
-      and every guest in proposal.guests {
-        candidates.has(guest) and guest.can_use(book, unit, proposal.slot)
-      }
-  }
-
-  ranked = slots.filter_map(slot => {
-    help = score(book, unit, slot, candidates)
-    if help == 0 { return none }
-    is_odd_hour = slot.start < 9 * 60 or slot.end > 17 * 60
-    some(((-help, is_odd_hour, busy.any(it => it.overlaps(slot))), slot))
-  })
-
-  (_, slot) = try ranked.min_by(it => it.0)
-  guests = candidates.filter(it => it.can_use(book, unit, slot))
-  if guests.is_empty() { none } else { Proposal { unit, slot, guests } }
-}
-
 // Their gap is unmet, and the times of their suggestions are kept free.
 spec fn Candidate.is_among(self, outlooks: [Outlook]) -> Bool {
   any outlook in outlooks {
@@ -127,12 +94,20 @@ spec fn Candidate.is_among(self, outlooks: [Outlook]) -> Bool {
   }
 }
 
+// No hour could suit someone who has nothing arranged for a prerequisite, so none need be tried.
+fn will_be_ready(agenda: Agenda, unit: Unit) -> Bool {
+  unit.prerequisites.all(
+    needed => agenda.completed.has(needed) or agenda.visits.any(it => it.units.has(needed))
+  )
+}
+
 fn candidates_of(outlooks: [Outlook]) -> List<Candidate> {
   claim every candidate in result { candidate.is_among(outlooks) }
 
   outlooks.flat_map(outlook => {
     reserved = outlook.suggested.map(step => step.session.lesson.slot)
-    gaps = outlook.gaps.filter(gap => outlook.is_unmet(gap))
+    gaps =
+      outlook.gaps.filter(gap => outlook.is_unmet(gap) and will_be_ready(outlook.agenda, gap.unit))
     gaps.map(gap => Candidate { agenda: outlook.agenda, gap, reserved })
   })
 }
@@ -209,45 +184,38 @@ pub fn propose_extras(book: Book, outlooks: [Outlook], now: Instant) -> List<Pro
   }
 
   slots = possible_slots(now)
-  (usual, other) = (slots.filter(slot => is_usual(slot)), slots.filter(slot => not is_usual(slot)))
   var waiting = candidates_of(outlooks), proposals = List<Proposal>()
-  var busy = book.upcoming(now).map(session => session.lesson.slot)
-  for unit in book.course.units {
+  var ranking = Ranking(book, slots, waiting, now)
+  while ranking.next() is some((position, hour)) {
     invariant is_going_well(proposals, waiting, book, outlooks, now)
 
-    while waiting.any(it => it.gap.unit.id == unit.id) {
-      invariant is_going_well(proposals, waiting, book, outlooks, now)
+    (unit, slot) = (book.course.units[position], slots[hour])
+    guests = waiting.filter(it => it.gap.unit.id == unit.id and it.can_use(book, unit, slot))
+    if guests.is_empty() { panic("the ranking counts only those who can come") }
+    proposal = Proposal { unit, slot, guests }
+    prove proposal.is_sound(book, outlooks, now)
+    prove go_together(proposals + [proposal])
 
-      candidates = waiting.filter(it => it.gap.unit.id == unit.id)
-
-      // The other hours are only for those whom no usual hour would help.
-      proposal = propose(book, unit, candidates, usual, busy)
-        else propose(book, unit, candidates.filter(it => it.learns_during_shifts()), other, busy)
-        else break
-      prove proposal.is_sound(book, outlooks, now)
-      prove go_together(proposals + [proposal])
-
-      waiting.retain(it => it.gap.unit.id != unit.id or not proposal.includes(it.agenda))
-      spec before = waiting
-      for at, edit candidate in waiting {
-        invariant waiting.size == before.size
-          and every i in at..waiting.size { waiting[i] == before[i] }
-        invariant every i in 0..at {
-          waiting[i].agenda == before[i].agenda
-            and waiting[i].gap == before[i].gap
-            and (every slot in before[i].reserved { waiting[i].reserved.has(slot) })
-            and if proposal.includes(before[i].agenda) { waiting[i].reserved.has(proposal.slot) }
-        }
-
-        if proposal.includes(candidate.agenda) { candidate.reserved.push(proposal.slot) }
+    ranking.allow_for(book, proposal, waiting)
+    waiting.retain(it => it.gap.unit.id != unit.id or not proposal.includes(it.agenda))
+    spec before = waiting
+    for at, edit candidate in waiting {
+      invariant waiting.size == before.size
+        and every i in at..waiting.size { waiting[i] == before[i] }
+      invariant every i in 0..at {
+        waiting[i].agenda == before[i].agenda
+          and waiting[i].gap == before[i].gap
+          and (every kept in before[i].reserved { waiting[i].reserved.has(kept) })
+          and if proposal.includes(before[i].agenda) { waiting[i].reserved.has(proposal.slot) }
       }
 
-      busy.push(proposal.slot)
-      proposals.push(proposal)
+      if proposal.includes(candidate.agenda) { candidate.reserved.push(proposal.slot) }
     }
+
+    proposals.push(proposal)
   }
 
-  proposals.sorted_by(proposal => -proposal.guests.size)
+  proposals.sorted_by(it => (-it.guests.size, position_of(book, it.unit)))
 }
 
 // Puts the session in the timetable and books its guests. If that fails, discard the book.

@@ -1,6 +1,7 @@
 import ./eventful { crews_book, eventful_book }
 import ./fixtures {
-  Happening, birch, book_after, hour_at, join, maple, monday, now, plan, small_book, teach, works,
+  Happening, birch, book_after, hour_at, join, maple, monday, now, plan, small_book, teach, units,
+  works,
 }
 import ./outlook { outlooks_of }
 import ./people { Learner, LearnerId, Profile }
@@ -37,6 +38,27 @@ test "nothing is proposed for a gap that the timetable fills, or at the same hou
   teach(edit book, maple, [1, 6])
   plan(edit book, birch, 1, 9, [1])
   expect proposed(book) == [(6, hour_at(1, 10), "Ana Ben")]
+}
+
+// Birch's members missed unit 1, and have no deadline. Maple's missed unit 6, which unit 2 needs.
+// Returns the unit that gets the first hour, which both could use.
+fn first_unit(in_birch: Int, in_maple: Int, is_pressed: Bool) -> Int {
+  var book = small_book()
+  book.reorder_units(book.course.units[..1] + book.course.units[5..] + book.course.units[1..5])
+  book.save_unit(units([2])[0], "Horaires", units([6]))
+  for _ in 0..in_birch { join(edit book, "Birch", birch) }
+  for _ in 0..in_maple { join(edit book, "Maple", maple) }
+  teach(edit book, birch, [1])
+  teach(edit book, maple, [6])
+  if is_pressed { plan(edit book, maple, 4, 10, [2]) }
+  (proposed(book).first_where(it => it.1 == hour_at(1, 9)) else panic("nobody has it")).0
+}
+
+test "the first hour goes to several people, then to deadlines, then to more help, then in order" {
+  expect first_unit(2, 1, true) == 1
+  expect first_unit(3, 2, true) == 6 and first_unit(1, 1, true) == 6
+  expect first_unit(2, 3, false) == 6
+  expect first_unit(2, 2, false) == 1
 }
 
 test "a unit is proposed only once its prerequisite is booked" {
@@ -191,32 +213,51 @@ fn other_hours() -> List<Slot> {
     .filter(slot => not usual.has(slot))
 }
 
+// The best of these hours for these people, with what ranks it against the other units' best.
+fn best_of(
+  book: Book,
+  unit: Unit,
+  hours: [Slot],
+  people: [Outlook],
+  made: [Plain],
+) -> ((Bool, Int, Int), Plain)? {
+  timetable = book.upcoming(now).map(it => it.lesson.slot) + made.map(it => it.slot)
+  ranked = hours.filter_map(slot => {
+    total = people.sum(it => help(book, it, unit, slot, made))
+    if total == 0 { return none }
+    is_in_office = 9 * 60 <= slot.start <= 16 * 60
+    is_taken = timetable.any(it => it.overlaps(slot))
+    some(((-total, not is_in_office, is_taken, slot.starts_at()), slot))
+  })
+
+  (rank, slot) = try ranked.min_by(it => it.0)
+  helped = people.filter(it => help(book, it, unit, slot, made) > 0)
+  pressed = helped.count(
+    it => it.gaps.any(
+      gap => gap.unit == unit
+        and gap.deadline is some(due)
+        and slot.ends_at() <= due.slot.starts_at()
+    )
+  )
+  guests = helped.map(it => it.agenda.learner.id)
+  ((helped.size == 1, -pressed, rank.0), Plain { unit: Int(unit.id), slot, guests })
+}
+
 // README.md's extra sessions, written out plainly.
 fn model(book: Book, outlooks: [Outlook]) -> List<Plain> {
   var made = List<Plain>()
-  timetable = book.upcoming(now).map(it => it.lesson.slot)
   released = outlooks.filter(it => it.agenda.learner.profile.availability.timing == :during_shifts)
-  rounds = [(usual_hours(), outlooks.list()), (other_hours(), released)]
-  for unit in book.course.units {
-    for (hours, people) in rounds {
-      loop {
-        ranked = hours.filter_map(slot => {
-          total = people.sum(it => help(book, it, unit, slot, made))
-          if total == 0 { return none }
-          is_in_office = 9 * 60 <= slot.start <= 16 * 60
-          is_taken = (timetable + made.map(it => it.slot)).any(it => it.overlaps(slot))
-          some(((-total, not is_in_office, is_taken, slot.starts_at()), slot))
-        })
+  (usual, other) = (usual_hours(), other_hours())
+  loop {
+    offers = book.course.units.filter_map(unit => {
+      best_of(book, unit, usual, outlooks, made) else best_of(book, unit, other, released, made)
+    })
 
-        (_, slot) = ranked.min_by(it => it.0) else break
-        helped = people.filter(it => help(book, it, unit, slot, made) > 0)
-        guests = helped.map(it => it.agenda.learner.id)
-        made.push(Plain { unit: Int(unit.id), slot, guests })
-      }
-    }
+    (_, next) = offers.min_by(it => (it.0, it.1.unit)) else break
+    made.push(next)
   }
 
-  made.sorted_by(it => -it.guests.size)
+  made.sorted_by(it => (-it.guests.size, it.unit))
 }
 
 test "extra sessions agree with a plain model" (seed: u64) {
