@@ -10,7 +10,7 @@ import ./rules/calendar { Instant, day_of }
 import ./rules/extras { propose_extras }
 import ./rules/outlook { Outlook, outlooks_of }
 import ./rules/people { LearnerId }
-import ./rules/teachers { Teacher }
+import ./rules/staffing { teachers_by_name }
 import ./words
 
 pub data Saved { book: Book, is_example: Bool = false }
@@ -55,12 +55,6 @@ fn read_clock() -> Instant {
 fn by_name(take unsorted: List<Outlook>) -> List<Outlook> {
   locale.sort_by(edit unsorted, it => it.agenda.learner.profile.name)
   unsorted
-}
-
-fn teachers_by_name(register: Book) -> List<Teacher> {
-  var sorted = register.teachers.values()
-  locale.sort_by(edit sorted, it => it.name)
-  sorted
 }
 
 pub fn outlook_for(learner: LearnerId) -> Outlook? {

@@ -90,6 +90,9 @@ pub view ProposalCard(proposal: Proposal) {
     <p class="guests">
       "For {locale.list(proposal.guests.map(guest => copy guest.agenda.learner.profile.name))}"
     </p>
+    if words.teacher_name(store.book, proposal.teacher) is some(name) {
+      <p class="teacher">"With {name}"</p>
+    }
     if late.is_empty() {
       <small class="success">"In time for the lessons that need it"</small>
     } else {

@@ -8,6 +8,7 @@ import ./people { Profile }
 import ./scheduling { add_lessons, change_lesson }
 import ./sessions { Attendance, Host, Lesson, Session }
 import ./shifts { Availability, Leave, Shift }
+import ./teachers { Terms }
 
 const groups = [maple, birch, cedar]
 
@@ -136,6 +137,44 @@ pub fn crews_book(seed: u64) -> Book {
     learner = book.learners.value_at(rng.below(book.learners.size)).id
     session = copy book.sessions.value_at(rng.below(book.sessions.size))
     _ = book_make_up(edit book, learner, session.id, session.lesson.planned[0], now)
+  }
+
+  book
+}
+
+fn some_terms(edit rng: random.Rng) -> Terms {
+  roster = some_roster(edit rng)
+  hours = crew_member(edit rng, roster).availability
+  shifts = match rng.below(4) {
+    0 => []
+    1 => [Shift { days: [2 + rng.below(3)], start: 9 * 60, end: 11 * 60 + 15 * rng.below(8) }]
+    else => hours.shifts
+  }
+
+  Terms { shifts, leaves: hours.leaves, limit: if rng.below(3) == 0 { none } else { rng.below(4) } }
+}
+
+// Either kind of book, with a few teachers who have some of its lessons and some extra sessions.
+pub fn staffed_book(seed: u64) -> Book {
+  var rng = random.new(seed)
+  var book = if rng.below(2) == 0 { eventful_book(seed) } else { crews_book(seed) }
+  for name in ["Roy", "Émond", "Fortin"][..1 + rng.below(3)] {
+    teacher = book.save_teacher(none, name, some_terms(edit rng))
+    var handed = copy book
+    handed.hand_over(groups[rng.below(3)], teacher, now) catch :teacher_busy(_, _) { continue }
+    book = handed
+    for _ in 0..rng.below(4) {
+      start = 6 * 60 + 15 * rng.below(24)
+      slot = Slot { day: monday - 1 + rng.below(10), start, end: start + 30 + 15 * rng.below(3) }
+      _ = book.schedule(Lesson {
+        host: :extra(1),
+        slot,
+        planned: [],
+        teacher,
+      }) catch :teacher_busy(_, _) {
+        continue
+      }
+    }
   }
 
   book

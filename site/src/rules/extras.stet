@@ -8,6 +8,8 @@ import ./outlook { Outlook }
 import ./people { Places }
 import ./ranking { Ranking }
 import ./sessions { Lesson, Session, SessionId }
+import ./staffing { is_possible, least_loaded, teachers_by_name, workload_of }
+import ./teachers { TeacherId }
 
 const days_searched = 14
 const spare_places = 2
@@ -15,7 +17,7 @@ const spare_places = 2
 // Someone who needs a unit, with the times that other suggestions have already asked of them.
 pub data Candidate { agenda: Agenda, gap: Gap, reserved: List<Slot> }
 
-pub data Proposal { unit: Unit, slot: Slot, guests: List<Candidate> }
+pub data Proposal { unit: Unit, slot: Slot, guests: List<Candidate>, teacher: TeacherId? }
 
 fn trial_session(book: Book, unit: Unit, slot: Slot) -> Session {
   Session {
@@ -70,7 +72,7 @@ pub fn Candidate.can_use(self, book: Book, unit: Unit, slot: Slot) -> Bool {
 pub fn is_usual(slot: Slot) -> Bool { weekday(slot.day) <= 5 and 7 * 60 <= slot.start <= 19 * 60 }
 
 // An hour from each half hour, from tomorrow. The last starts at 22:30, to end before midnight.
-fn possible_slots(now: Instant) -> List<Slot> {
+fn slots_searched(now: Instant) -> List<Slot> {
   claim every slot in result { now < slot.starts_at() }
 
   var slots = List<Slot>()
@@ -183,7 +185,8 @@ pub fn propose_extras(book: Book, outlooks: [Outlook], now: Instant) -> List<Pro
     }
   }
 
-  slots = possible_slots(now)
+  var staff = teachers_by_name(book).map(teacher => workload_of(book, teacher))
+  slots = slots_searched(now).filter(slot => is_possible(slot, staff))
   var waiting = candidates_of(outlooks), proposals = List<Proposal>()
   var ranking = Ranking(book, slots, waiting, now)
   while ranking.next() is some((position, hour)) {
@@ -192,7 +195,20 @@ pub fn propose_extras(book: Book, outlooks: [Outlook], now: Instant) -> List<Pro
     (unit, slot) = (book.course.units[position], slots[hour])
     guests = waiting.filter(it => it.gap.unit.id == unit.id and it.can_use(book, unit, slot))
     if guests.is_empty() { panic("the ranking counts only those who can come") }
-    proposal = Proposal { unit, slot, guests }
+    var teacher: TeacherId? = none
+    if not staff.is_empty() {
+      chosen = least_loaded(staff, slot) else panic("the ranking keeps only the possible hours")
+      teacher = staff[chosen].teacher.id
+      staff[chosen].add_extra(slot)
+
+      // Only the hours around this one can be lost, unless it was the last within their limit.
+      is_spent = not staff[chosen].has_time_for(slot)
+      ranking.rule_out(
+        other => (is_spent or other.overlaps(slot)) and not is_possible(other, staff)
+      )
+    }
+
+    proposal = Proposal { unit, slot, guests, teacher }
     prove proposal.is_sound(book, outlooks, now)
     prove go_together(proposals + [proposal])
 
@@ -226,11 +242,24 @@ pub fn Proposal.accept(self, edit book: Book, now: Instant) -> ignorable Session
       and book.sessions.get(result) is some(added)
       and added.lesson.slot == @slot
       and added.lesson.planned == [@unit.id]
+      and added.lesson.teacher == @teacher
       and added.guests == @guests.map(guest => guest.agenda.learner.id)
   }
 
+  // The book may have changed since this was proposed.
+  if @teacher is some(id)
+      and not (book.teachers.get(id) is some(it) and workload_of(book, it).can_give(@slot)) {
+    fail Refusal.gone
+  }
+
   places = Places.of(@guests.size + spare_places) else fail Refusal.group_full
-  session = book.schedule(Lesson { host: :extra(places), slot: @slot, planned: [@unit.id] })
+  session = book.schedule(Lesson {
+    host: :extra(places),
+    slot: @slot,
+    planned: [@unit.id],
+    teacher: @teacher,
+  })
+
   for guest in @guests {
     if not book_make_up(edit book, guest.agenda.learner.id, session, @unit.id, now) {
       fail Refusal.gone

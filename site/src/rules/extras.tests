@@ -1,4 +1,5 @@
-import ./eventful { crews_book, eventful_book }
+import random
+import ./eventful { crews_book, eventful_book, staffed_book }
 import ./fixtures {
   Happening, birch, book_after, hour_at, join, maple, monday, now, plan, small_book, teach, units,
   works,
@@ -6,6 +7,8 @@ import ./fixtures {
 import ./outlook { outlooks_of }
 import ./people { Learner, LearnerId, Profile }
 import ./shifts { Availability, Leave, Shift }
+import ./staffing { flags_of }
+import ./teachers { Teacher, Terms }
 
 // Each proposal's unit, its time and who would come.
 fn proposed(book: Book) -> List<(Int, Slot, Text)> {
@@ -102,7 +105,12 @@ test "on a Friday, the extra session waits for Monday, and has two spare places"
 test "in a book with a past, all of the advice can be taken, and fills the gaps that it said" (
   seed: u64,
 ) {
-  var book = if each(false, true) { crews_book(seed) } else { eventful_book(seed) }
+  var book = match each(0..3) {
+    0 => eventful_book(seed)
+    1 => crews_book(seed)
+    else => staffed_book(seed)
+  }
+
   outlooks = outlooks_of(book, now)
   proposals = propose_extras(book, outlooks, now)
   for proposal in proposals { proposal.accept(edit book, now) }
@@ -173,7 +181,37 @@ test "an extra session waits for office hours if that's still in time" {
   expect proposed_for(profile) == hour_at(2, 16)
 }
 
-data Plain { unit: Int, slot: Slot, guests: List<LearnerId> }
+data Plain { unit: Int, slot: Slot, guests: List<LearnerId>, teacher: TeacherId? }
+
+// The teacher's minutes of extra sessions in this slot's week, counting proposals.
+fn load(book: Book, teacher: Teacher, slot: Slot, made: [Plain]) -> Int {
+  lessons = book.sessions.values().map(it => it.lesson)
+  extras = lessons
+      .filter(it => it.teacher == teacher.id and it.host is :extra(_))
+      .map(it => it.slot)
+    + made.filter(it => it.teacher == teacher.id).map(it => it.slot)
+  that_week =
+    extras.filter(it => (it.day - monday).floor_div(7) == (slot.day - monday).floor_div(7))
+  that_week.sum(it => Int(it.end) - it.start)
+}
+
+fn is_free(book: Book, teacher: Teacher, slot: Slot, made: [Plain]) -> Bool {
+  hours = Availability { shifts: teacher.terms.shifts, leaves: teacher.terms.leaves }
+  (hours.shifts.is_empty() or hours.fits_shifts(slot))
+    and not hours.is_away(slot)
+    and not book.sessions.any(
+      (_, it) => it.lesson.teacher == teacher.id and it.lesson.slot.overlaps(slot)
+    )
+    and not made.any(it => it.teacher == teacher.id and it.slot.overlaps(slot))
+    and not (teacher.terms.limit is some(most) and load(book, teacher, slot, made) + 60 > most * 60)
+}
+
+fn teacher_for(book: Book, slot: Slot, made: [Plain]) -> TeacherId? {
+  listed = ["Émond", "Fortin", "Roy"].flat_map(
+    name => book.teachers.values().filter(it => it.name == name)
+  )
+  listed.filter(it => is_free(book, it, slot, made)).min_by(it => load(book, it, slot, made))?.id
+}
 
 // What an extra session is worth to someone: 2 if it's in time, 1 if it's late, and otherwise 0.
 fn help(book: Book, outlook: Outlook, unit: Unit, slot: Slot, made: [Plain]) -> Int {
@@ -225,6 +263,7 @@ fn best_of(
   ranked = hours.filter_map(slot => {
     total = people.sum(it => help(book, it, unit, slot, made))
     if total == 0 { return none }
+    if not book.teachers.is_empty() and teacher_for(book, slot, made) is none { return none }
     is_in_office = 9 * 60 <= slot.start <= 16 * 60
     is_taken = timetable.any(it => it.overlaps(slot))
     some(((-total, not is_in_office, is_taken, slot.starts_at()), slot))
@@ -239,8 +278,9 @@ fn best_of(
         and slot.ends_at() <= due.slot.starts_at()
     )
   )
+  teacher = teacher_for(book, slot, made)
   guests = helped.map(it => it.agenda.learner.id)
-  ((helped.size == 1, -pressed, rank.0), Plain { unit: Int(unit.id), slot, guests })
+  ((helped.size == 1, -pressed, rank.0), Plain { unit: Int(unit.id), slot, guests, teacher })
 }
 
 // README.md's extra sessions, written out plainly.
@@ -261,15 +301,40 @@ fn model(book: Book, outlooks: [Outlook]) -> List<Plain> {
 }
 
 test "extra sessions agree with a plain model" (seed: u64) {
-  for book in [eventful_book(seed), crews_book(seed)] {
+  for book in [eventful_book(seed), crews_book(seed), staffed_book(seed)] {
     outlooks = outlooks_of(book, now)
     found = propose_extras(book, outlooks, now).map(proposal => {
       guests = proposal.guests.map(it => it.agenda.learner.id)
-      Plain { unit: Int(proposal.unit.id), slot: proposal.slot, guests }
+      Plain { unit: Int(proposal.unit.id), slot: proposal.slot, guests, teacher: proposal.teacher }
     })
 
     expect found == model(book, outlooks)
   }
+}
+
+test "proposals can all be accepted, in any order, and leave no teacher in trouble" (seed: u64) {
+  var book = staffed_book(seed), rng = random.new(seed)
+  var proposals = propose_extras(book, outlooks_of(book, now), now)
+  rng.shuffle(edit proposals)
+  added = proposals.map(proposal => proposal.accept(edit book, now))
+  expect not flags_of(book, now).any(flag => added.has(flag.session))
+  for id in added {
+    lesson = book.sessions[id].lesson
+    teacher = book.teachers[lesson.teacher else panic("it has no teacher")]
+    if teacher.terms.limit is some(most) {
+      expect load(book, teacher, lesson.slot, []) <= most * 60
+    }
+  }
+}
+
+test "a proposal isn't accepted if its teacher can no longer give it" {
+  var book = small_book()
+  join(edit book, "Ana", maple)
+  teach(edit book, maple, [1])
+  roy = book.save_teacher(none, "Roy", Terms {})
+  proposal = propose_extras(book, outlooks_of(book, now), now)[0]
+  book.save_teacher(roy, "Roy", Terms { limit: 0 })
+  expect proposal.accept(edit book, now) fails Refusal.gone
 }
 
 // Whether any of the slot is in a shift that starts on one of the learner's days away.

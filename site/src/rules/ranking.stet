@@ -4,7 +4,7 @@ import ./book { Book }
 import ./calendar { Instant, Slot }
 import ./extras { Candidate, Proposal, is_usual, position_of }
 
-data Hour { slot: Slot, is_taken: Bool }
+data Hour { slot: Slot, is_taken: Bool, is_possible: Bool = true }
 
 // Who could use an hour. Everyone scores a point, and a second if it's in time for them.
 data Help { people: Int = 0, deadlines_met: Int = 0, score: Int = 0 }
@@ -64,13 +64,19 @@ pub fn Ranking.allow_for(edit self, book: Book, proposal: Proposal, waiting: [Ca
   }
 }
 
+pub fn Ranking.rule_out(edit self, is_lost: fn(Slot) -> Bool) {
+  for edit hour in @hours {
+    if hour.is_possible and is_lost(hour.slot) { hour.is_possible = false }
+  }
+}
+
 // The other hours are only for those whom no usual hour would help. Among equals, it prefers office
 // hours, then an hour with no other session, then the earliest.
 fn Ranking.best_hour(self, row: [Help]) -> Int? {
   var best: ((Bool, Int, Bool, Bool), Int)? = none
   for at, help in row {
-    if help.people == 0 { continue }
     hour = @hours[at]
+    if help.people == 0 or not hour.is_possible { continue }
     is_odd_hour = hour.slot.start < 9 * 60 or hour.slot.end > 17 * 60
     rank = (not is_usual(hour.slot), -help.score, is_odd_hour, hour.is_taken)
     if best is some((leader, _)) and leader <= rank { continue }

@@ -1,4 +1,5 @@
 // What each teacher has been given, and the sessions that they can't give.
+import text_search
 import ./book { Book }
 import ./calendar { Instant, Slot, monday_of }
 import ./sessions { Session, SessionId }
@@ -47,4 +48,37 @@ pub fn workload_of(book: Book, teacher: Teacher) -> Workload {
 pub fn Workload.extra_minutes(self, day: Int) -> Int {
   monday = monday_of(day)
   @extras.sum(slot => if monday <= slot.day < monday + 7 { slot.minutes() } else { 0 })
+}
+
+// Whether an extra session of this length, in this week, would leave them within their limit.
+pub fn Workload.has_time_for(self, slot: Slot) -> Bool {
+  not @teacher.terms.is_over_limit(@extra_minutes(slot.day) + slot.minutes())
+}
+
+pub fn Workload.can_give(self, slot: Slot) -> Bool {
+  @has_time_for(slot)
+    and @teacher.terms.covers(slot)
+    and not @teacher.terms.is_away(slot)
+    and not @busy.any(other => other.overlaps(slot))
+}
+
+pub fn Workload.add_extra(edit self, slot: Slot) {
+  @busy.push(slot)
+  @extras.push(slot)
+}
+
+// Capitals and accents don't count, so Émond comes before Fortin on every device.
+pub fn teachers_by_name(book: Book) -> List<Teacher> {
+  book.teachers.values().sorted_by(it => text_search.fold(it.name))
+}
+
+// Until the book has a teacher, any hour is possible.
+pub fn is_possible(slot: Slot, staff: [Workload]) -> Bool {
+  staff.is_empty() or staff.any(it => it.can_give(slot))
+}
+
+// The position of the first of those who can give it and have the least extra time that week.
+pub fn least_loaded(staff: [Workload], slot: Slot) -> Int? {
+  free = List.filled_by(staff.size, at => at).filter(at => staff[at].can_give(slot))
+  free.min_by(at => staff[at].extra_minutes(slot.day))
 }

@@ -167,7 +167,7 @@ view Extras() {
       <p class="muted">
         "None would help several people just now. If one would help a single learner, it’s on their page."
       </p>
-    } else {
+    } else if store.teachers.is_empty() {
       <small class="muted">
         "Each fits the shifts of everyone listed. Check that a teacher is free."
       </small>

@@ -1,6 +1,6 @@
 // Books that were saved while a group's teacher was only a name.
 import test_tabs { BrowserTab, css, open_tab }
-import ./school { flags, who_teaches }
+import ./school { cards, flags, in_time, who_teaches }
 
 with test_tabs
 
@@ -55,6 +55,8 @@ test "a name in an older book becomes one teacher, who has those groups' lessons
   expect flags(tab) == ["Érable", "Bouleau"].map(
     group => "Gagnon has another session then. {group}, Thu Mar 4, 10:00–11:00"
   )
+  expect cards(tab)
+    == ["2. Horaires", "Tue Mar 2, 09:00–10:00", "For Ana and Ben", "With Gagnon", in_time]
 }
 
 test "different names become different teachers, who outlast a save and a reload" {
@@ -75,6 +77,7 @@ test "an older book that names no teacher has none" {
   tab = open_older("", " ")
   expect teachers_shown(tab).is_empty() and who_teaches(tab) == ["", "", ""]
   expect flags(tab).is_empty()
+  expect cards(tab) == ["2. Horaires", "Tue Mar 2, 09:00–10:00", "For Ana and Ben", in_time]
 }
 
 test "a clash in an older book lets either lesson's room be edited, but not its time" {

@@ -78,3 +78,8 @@ pub fn extra_time(tab: BrowserTab) -> List<Text> {
   tab.click("Teachers")
   tab.texts(css(".weeks dd"))
 }
+
+// Each proposal's unit, its time, its guests, its teacher and its notes.
+pub fn cards(tab: BrowserTab) -> List<Text> { tab.texts(css(".proposal :is(h3, p, small)")) }
+
+pub const in_time = "In time for the lessons that need it"

@@ -1,0 +1,111 @@
+// Extra sessions that a teacher can give.
+import test_tabs { BrowserTab, css }
+import ../rules/book { Book }
+import ../rules/calendar { Slot }
+import ../rules/fixtures { now, units, works }
+import ../rules/sessions { Attendance }
+import ../rules/shifts { Shift }
+import ../rules/teachers { Terms }
+import ./school {
+  add_bouleau, cards, days_away, extra_time, flags, gagnon, in_time, march, meet, midweek, school,
+}
+import ./steps { go_to_learner, open_book, today }
+
+with test_tabs
+
+fn for_both(time: Str, teacher: Str = "Gagnon", note: Str = in_time) -> List<Text> {
+  ["2. Horaires", time, "For Ana and Ben", "With {teacher}", note]
+}
+
+const late = "Later than it’s needed for Ana and Ben"
+
+test "a proposal is within its teacher's hours, and accepting gives them the session" {
+  tab = open_book(school())
+  expect cards(tab) == for_both("Wed Mar 3, 10:00–11:00")
+  expect not tab.has_text(css("main"), "Check that a teacher is free")
+  tab.click("Add and book 2. Horaires")
+  expect extra_time(tab) == ["1 hour", "0 hours"]
+  expect tab.texts(css(".coming a"))[0] == "Extra session, Wed Mar 3, 10:00–11:00"
+}
+
+test "a proposal keeps clear of its teacher's other sessions and days away" {
+  var book = school()
+  bouleau = add_bouleau(edit book)
+  meet(edit book, bouleau, march(3, 10), gagnon)
+  expect cards(open_book(book)) == for_both("Wed Mar 3, 11:00–12:00")
+
+  away = school(terms: Terms { ..midweek, leaves: days_away(3, 3) })
+  expect cards(open_book(away)) == for_both("Thu Mar 4, 11:00–12:00", note: late)
+}
+
+test "half an hour that's already been given counts toward the limit, which binds only proposals" {
+  var book = school(terms: Terms { ..midweek, limit: 1 })
+  meet(edit book, :extra(2), Slot { ..march(1, 8), end: 8 * 60 + 30 }, gagnon)
+  tab = open_book(book)
+  expect cards(tab) == for_both("Wed Mar 10, 10:00–11:00", note: late)
+
+  tab.click("Timetable")
+  tab.click("Add sessions")
+  for (label, text) in [
+    ("Group", "None: an extra session"),
+    ("Teacher", "Gagnon"),
+    ("Date", "2027-03-04"),
+    ("Starts", "13:00"),
+    ("Ends", "14:00"),
+  ] {
+    tab.type(label, text)
+  }
+
+  tab.click("Save")
+  expect extra_time(tab) == ["1 hour 30 minutes", "Over the limit", "0 hours"]
+}
+
+test "a proposal goes to whoever has the least extra time that week, and then alphabetically" {
+  var book = school()
+  name = each("Bélanger", "Émond", "de Villers")
+  other = book.save_teacher(none, name, midweek)
+  expect cards(open_book(book)) == for_both("Wed Mar 3, 10:00–11:00", teacher: name)
+
+  meet(edit book, :extra(2), march(5, 9), other)
+  tab = open_book(book)
+  expect cards(tab) == for_both("Wed Mar 3, 10:00–11:00")
+  expect flags(tab) == ["{name} doesn’t work then. Extra session, Fri Mar 5, 09:00–10:00"]
+}
+
+// Cèdre has no teacher and no coming lesson, and its three members all missed unit 1.
+fn with_cedre(terms: Terms) -> Book {
+  var book = school(terms: terms)
+  cedre = book.save_group(none, "Cèdre", 3)
+  absent = ["Cy", "Dee", "Eve"].map(name => book.enroll(works(name, 8, 16), cedre, now))
+  missed = meet(edit book, :group(cedre), march(-3, 13), none, planned: [1])
+  book.record(missed, Attendance { taught: units([1]), present: [], absent }, today)
+  book
+}
+
+fn times(tab: BrowserTab) -> List<Text> { tab.texts(css(".proposal hgroup > *")) }
+
+test "a teacher's scarce hour goes to a deadline, but to several people before one" {
+  expect times(open_book(with_cedre(midweek)))
+    == ["1. Bonjour", "Wed Mar 3, 11:00–12:00", "2. Horaires", "Wed Mar 3, 10:00–11:00"]
+
+  var book = with_cedre(Terms { ..midweek, limit: 1 })
+  expect times(open_book(book))
+    == ["1. Bonjour", "Wed Mar 10, 10:00–11:00", "2. Horaires", "Wed Mar 3, 10:00–11:00"]
+
+  (ana, ben) = (book.learners.keys()[0], book.learners.keys()[1])
+  book.record(
+    book.sessions.keys()[0],
+    Attendance { taught: units([2]), present: [ben], absent: [ana] },
+    today,
+  )
+  tab = open_book(book)
+  expect times(tab) == ["1. Bonjour", "Wed Mar 3, 10:00–11:00"]
+  go_to_learner(tab, "Ana")
+  expect times(tab) == ["2. Horaires", "Wed Mar 10, 10:00–11:00"]
+}
+
+test "a night crew gets the hour that it shares with an evening teacher" {
+  evenings = Terms { shifts: [Shift { days: [3, 4], start: 18 * 60, end: 23 * 60 }] }
+  tab = open_book(school(terms: evenings, shift: (22, 6), meets_at: 22))
+  expect cards(tab) == for_both("Wed Mar 3, 22:00–23:00") + ["Outside the usual hours"]
+}
