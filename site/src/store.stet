@@ -7,7 +7,7 @@ import widgets/toasts
 import ./example { example_book }
 import ./rules/book { Book, Refusal }
 import ./rules/calendar { Instant, day_of }
-import ./rules/extras { propose_extras }
+import ./rules/extras { lacking_a_teacher, propose_extras }
 import ./rules/outlook { Outlook, outlooks_of }
 import ./rules/people { LearnerId }
 import ./rules/staffing { teachers_by_name }
@@ -33,6 +33,7 @@ pub live today = day_of(@now)
 pub live teachers = teachers_by_name(@book)
 pub live outlooks = by_name(outlooks_of(@book, @now))
 pub live proposals = propose_extras(@book, @outlooks, @now)
+pub live unstaffed = lacking_a_teacher(@book, @outlooks, @proposals, @now)
 pub live can_undo = @history.can_undo()
 pub live can_redo = @history.can_redo()
 

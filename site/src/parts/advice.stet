@@ -50,6 +50,9 @@ pub view GapLine(outlook: Outlook, gap: Gap) {
         :nothing if gap.deadline is none => <span class="danger">"No session fits"</span>
         :nothing => <span class="danger">"No session fits in time"</span>
       }
+      if store.unstaffed.has((outlook.agenda.learner.id, gap.unit.id)) {
+        <small class="muted">"No teacher is free for an extra session"</small>
+      }
     </div>
   </div>
 }

@@ -2,10 +2,10 @@
 import ./agenda { Agenda, book_make_up }
 import ./book { Book, Refusal, same_credits }
 import ./calendar { Day, Instant, Slot, day_of, weekday }
-import ./course { Unit }
+import ./course { Unit, UnitId }
 import ./gaps { Gap }
 import ./outlook { Outlook }
-import ./people { Places }
+import ./people { LearnerId, Places }
 import ./ranking { Ranking }
 import ./sessions { Lesson, Session, SessionId }
 import ./staffing { is_possible, least_loaded, teachers_by_name, workload_of }
@@ -232,6 +232,30 @@ pub fn propose_extras(book: Book, outlooks: [Outlook], now: Instant) -> List<Pro
   }
 
   proposals.sorted_by(it => (-it.guests.size, position_of(book, it.unit)))
+}
+
+// The unmet gaps that were left with no proposal, though some hour would do but for the teachers.
+pub fn lacking_a_teacher(
+  book: Book,
+  outlooks: [Outlook],
+  proposals: [Proposal],
+  now: Instant,
+) -> Set<(LearnerId, UnitId)> {
+  var lacking = Set<(LearnerId, UnitId)>()
+  if book.teachers.is_empty() { return lacking }
+  slots = slots_searched(now)
+  for candidate in candidates_of(outlooks) {
+    (agenda, unit) = (candidate.agenda, candidate.gap.unit)
+    if proposals.any(it => it.unit.id == unit.id and it.includes(agenda)) { continue }
+    would_do = slots.any(
+      slot => candidate.can_use(book, unit, slot)
+        and not proposals.any(it => it.slot.overlaps(slot) and it.includes(agenda))
+    )
+
+    if would_do { lacking.add((agenda.learner.id, unit.id)) }
+  }
+
+  lacking
 }
 
 // Puts the session in the timetable and books its guests. If that fails, discard the book.

@@ -312,6 +312,23 @@ test "extra sessions agree with a plain model" (seed: u64) {
   }
 }
 
+test "a gap lacks a teacher exactly if some hour would still help it" (seed: u64) {
+  book = staffed_book(seed)
+  outlooks = outlooks_of(book, now)
+  made = model(book, outlooks)
+  lacking = lacking_a_teacher(book, outlooks, propose_extras(book, outlooks, now), now)
+  for outlook in outlooks {
+    learner = outlook.agenda.learner
+    is_released = learner.profile.availability.timing == :during_shifts
+    hours = if is_released { usual_hours() + other_hours() } else { usual_hours() }
+    for unit in book.course.units {
+      useful = hours.filter(slot => help(book, outlook, unit, slot, made) > 0)
+      expect lacking.has((learner.id, unit.id)) == not useful.is_empty()
+      expect useful.all(slot => teacher_for(book, slot, made) is none)
+    }
+  }
+}
+
 test "proposals can all be accepted, in any order, and leave no teacher in trouble" (seed: u64) {
   var book = staffed_book(seed), rng = random.new(seed)
   var proposals = propose_extras(book, outlooks_of(book, now), now)

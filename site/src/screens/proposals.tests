@@ -7,9 +7,10 @@ import ../rules/sessions { Attendance }
 import ../rules/shifts { Shift }
 import ../rules/teachers { Terms }
 import ./school {
-  add_bouleau, cards, days_away, extra_time, flags, gagnon, in_time, march, meet, midweek, school,
+  add_bouleau, cards, days_away, erable, extra_time, flags, gagnon, in_time, march, meet, midweek,
+  school,
 }
-import ./steps { go_to_learner, open_book, today }
+import ./steps { advice, go_to_learner, open_book, today }
 
 with test_tabs
 
@@ -108,4 +109,41 @@ test "a night crew gets the hour that it shares with an evening teacher" {
   evenings = Terms { shifts: [Shift { days: [3, 4], start: 18 * 60, end: 23 * 60 }] }
   tab = open_book(school(terms: evenings, shift: (22, 6), meets_at: 22))
   expect cards(tab) == for_both("Wed Mar 3, 22:00–23:00") + ["Outside the usual hours"]
+}
+
+const no_teacher = "No teacher is free for an extra session"
+
+test "gaps say when it's only a teacher that's lacking" {
+  book = if each(false, true) {
+    school(terms: Terms { ..midweek, limit: 0 })
+  } else {
+    school(shift: (22, 6), meets_at: 22)
+  }
+
+  tab = open_book(book)
+  expect cards(tab).is_empty()
+  for name in ["Ana", "Ben"] {
+    expect advice(tab, name, 2) == ["No session fits in time", no_teacher]
+  }
+}
+
+test "a gap that's arranged too late says so too, if a teacher could have been in time" {
+  var book = school(terms: Terms { ..midweek, leaves: days_away(3, 3) })
+  meet(edit book, :group(erable), march(25, 10), gagnon, planned: [2])
+  expect advice(open_book(book), "Ana", 2)[1..] == ["Arranged, but after it’s needed", no_teacher]
+}
+
+test "no gap speaks of teachers if it has a proposal, or if no hour would do anyway" {
+  expect advice(open_book(school()), "Ana", 2) == ["No session fits in time"]
+
+  var book = school(shift: (22, 6), meets_at: 22)
+  for learner in book.learners.values() {
+    var profile = copy learner.profile
+    profile.availability.leaves = days_away(1, 15)
+    book.set_profile(learner.id, profile)
+  }
+
+  tab = open_book(book)
+  expect cards(tab).is_empty() and tab.count(css(".gap")) == 4
+  expect not tab.has_text(css("main"), "teacher")
 }
