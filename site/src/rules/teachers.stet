@@ -22,6 +22,8 @@ pub fn Terms.covers(self, slot: Slot) -> Bool {
   @shifts.is_empty() or @availability().fits_shifts(slot)
 }
 
+pub fn Terms.allows(self, slot: Slot) -> Bool { @covers(slot) and not @is_away(slot) }
+
 pub fn Terms.is_over_limit(self, extra_minutes: Int) -> Bool {
   claim result == (@limit is some(hours) and extra_minutes > hours * 60)
 
