@@ -283,6 +283,9 @@ pub fn propose_extras(book: Book, outlooks: [Outlook], now: Instant) -> List<Pro
   var ranking = Ranking(book, slots, waiting, now)
   while ranking.next() is some((position, hour)) {
     invariant is_going_well(proposals, waiting, book, outlooks, now)
+
+    // Each teacher is asked with all the earlier proposals counted, so those can't add up to too
+    // much.
     invariant are_staffed(proposals, book) and keeps_count(staff, book, proposals)
 
     spec available = staff
@@ -298,8 +301,6 @@ pub fn propose_extras(book: Book, outlooks: [Outlook], now: Instant) -> List<Pro
     waiting.retain(it => it.gap.unit.id != unit.id or not proposal.includes(it.agenda))
     spec before = waiting
     for at, edit candidate in waiting {
-      invariant waiting.size == before.size
-        and every i in at..waiting.size { waiting[i] == before[i] }
       invariant every i in 0..at {
         waiting[i].agenda == before[i].agenda
           and waiting[i].gap == before[i].gap
@@ -366,6 +367,8 @@ pub fn Proposal.accept(self, edit book: Book, now: Instant) -> ignorable Session
     teacher: @teacher,
   })
 
+  // The session is a new one, whatever is then booked in it.
+  prove not (old book).sessions.has(session)
   for guest in @guests {
     if not book_make_up(edit book, guest.agenda.learner.id, session, @unit.id, now) {
       fail Refusal.gone
