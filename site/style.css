@@ -81,4 +81,4 @@ h3 { font-family: var(--font-sans); font-size: 1rem }
 
 .field { display: grid; gap: 0.4rem }
 .fields { display: grid; grid-template-columns: repeat(auto-fit, minmax(8.5rem, 1fr)); gap: 0.75rem; align-items: end }
-.form-dialog { width: min(36rem, 100vw - 1.5rem); max-width: none }
+.form-dialog { width: min(36rem, 100vw - 1.5rem); max-width: none; margin-block: auto }
