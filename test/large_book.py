@@ -20,7 +20,7 @@ import threading
 LIMIT_MS = 1500
 
 MONDAY = 20878  # March 1, 2027. The page's clock is set to 09:00 on that day.
-UNITS, GROUPS, MEMBERS = 40, 15, 10
+UNITS, GROUPS, MEMBERS, TEACHERS = 40, 15, 10, 5
 
 
 def large_book():
@@ -61,6 +61,22 @@ def large_book():
         "sessions": filed(sessions),
         "next_id": next(ids),
     }
+
+
+def with_teachers(book):
+    """Shares the groups among a few teachers, whose limits leave some gaps with no proposal."""
+    shift = {"days": [1, 2, 3, 4, 5], "start": 8 * 60, "end": 17 * 60}
+    ids = range(book["next_id"], book["next_id"] + TEACHERS)
+    teacher_of = {group: ids[at % TEACHERS] for at, (group, _) in enumerate(book["groups"])}
+    book["teachers"] = [
+        [id, {"id": id, "name": f"Prof {id}", "terms": {"shifts": [shift], "limit": 1}}]
+        for id in ids
+    ]
+    for id, group in book["groups"]:
+        group["teacher"] = teacher_of[id]
+    for _, session in book["sessions"]:
+        session["lesson"]["teacher"] = teacher_of[session["lesson"]["host"]["group"]]
+    return {**book, "stet_version": 2, "next_id": ids.stop}
 
 
 class Tab:
@@ -127,8 +143,7 @@ class Tab:
 TALLY = "[...document.querySelectorAll('.tally p')].map(it => it.textContent).join(', ')"
 
 
-def check(tab, address):
-    book = large_book()
+def check(tab, address, book):
     saved = json.dumps({"book": book})
     tab.send("Page.enable")
     tab.send("Emulation.setTimezoneOverride", timezoneId="UTC")
@@ -145,9 +160,13 @@ def check(tab, address):
     absences = sum(len(it["attendance"]["absent"]) for _, it in book["sessions"] if "attendance" in it)
     assert sum(map(int, re.findall(r"\d+", tab.run(TALLY)))) == absences, tab.run(TALLY)
 
+    teachers = len(book.get("teachers", []))
+    assert tab.run("document.body.textContent.includes('No teacher is free')") == (teachers > 0)
+
     times = sorted(tab.time_click(".learner header button") for _ in range(5))
     everyone = tab.time_click("main > header button.primary")
-    print(f"With {absences} gaps, one learner's booking took {times} ms, and everyone's {everyone} ms.")
+    print(f"With {absences} gaps and {teachers} teachers,", end=" ")
+    print(f"one learner's booking took {times} ms, and everyone's {everyone} ms.")
     assert times[2] <= LIMIT_MS, f"A booking should show within {LIMIT_MS} ms."
     assert everyone <= 2 * LIMIT_MS, f"Booking everyone should show within {2 * LIMIT_MS} ms."
 
@@ -168,12 +187,13 @@ def main():
     files = functools.partial(QuietFiles, directory=os.environ["SITE"])
     server = http.server.ThreadingHTTPServer(("127.0.0.1", 0), files)
     threading.Thread(target=server.serve_forever, daemon=True).start()
-    with tempfile.TemporaryDirectory(ignore_cleanup_errors=True) as profile:
-        tab = Tab(chromium, profile)
-        try:
-            check(tab, f"http://127.0.0.1:{server.server_port}/")
-        finally:
-            tab.close()
+    for book in [large_book(), with_teachers(large_book())]:
+        with tempfile.TemporaryDirectory(ignore_cleanup_errors=True) as profile:
+            tab = Tab(chromium, profile)
+            try:
+                check(tab, f"http://127.0.0.1:{server.server_port}/", book)
+            finally:
+                tab.close()
 
 
 main()
