@@ -30,7 +30,8 @@ A first visit opens on a made-up company. **Start my own book** clears it and li
 
 The book is kept in this browser only. The buttons beside the menu undo and redo up to 50 changes,
 and download or open a backup. A reload, or a change in another tab, clears what can be undone.
-A browser that's killed can lose its last minute of saves.
+A browser that's killed can lose its last minute of saves. A version of the page from before teachers
+can't read a book that this one has saved, so reload any tab that's still open on one.
 
 Leaving a half-filled form or attendance sheet asks first, though Cancel and Escape don't. A sheet
 keeps what's been entered while the book changes. A form won't save over a record that another tab
@@ -165,7 +166,7 @@ The rules are in site/src/rules. These are proved, for every book:
   lesson that they can come to, and comes after the unit's prerequisites. There's no other way to add
   a guest. Canceling a booking or removing a learner drops nobody else's booking, and a transfer
   drops only the learner's own in the new group's coming lessons. Editing a lesson drops the bookings
-  of just those guests who are members at its new time.
+  of just those guests who are members at its new time, and none if only its teacher changes.
 - **A proposed extra session fits everyone on it.** It's still to come, and is for an unmet gap of
   theirs. It fits their shifts and days away, and comes after prerequisites that are completed or
   arranged. It clashes with no booking, own lesson that they can come to, suggestion or other
@@ -173,6 +174,17 @@ The rules are in site/src/rules. These are proved, for every book:
 - **Someone who has a unit arranged is offered an extra session for it only if that's in time,** by
   the deadline that was found. Someone who takes lessons outside their shifts is offered one only in
   the usual hours.
+- **No edit gives a teacher two sessions at once,** unless they already had those two at those times.
+  Their hours, days away and limit never refuse a session, and a clash that's already there doesn't
+  refuse a change of room or plan.
+- **Taken together, the proposals are ones that their teachers can give.** Each is within its
+  teacher's hours, off their days away, and clear of their sessions and their other proposals. That
+  week's extra sessions and proposals together are within their limit. Accepting one gives the session
+  to its teacher.
+- **No change to the teachers, or to who teaches, alters attendance, a completed unit or a booking.**
+  A handover changes just the group's lessons that haven't started and had its old teacher. Removing a
+  teacher leaves no group or session that names them.
+- **A session's flag gives the first reason that applies,** and it has none only if none does.
 - **Pushing plans back loses no unit** from the group's later lessons, unless the lesson that's being
   pushed back from covered it. It changes no other session, and nothing but their plans.
 - **A completed unit counts as a repeat** in a group if one of its coming lessons plans it. Otherwise
@@ -181,16 +193,23 @@ The rules are in site/src/rules. These are proved, for every book:
 
 The proofs stop at the rules' answers. That the page asks with the right book and time, and shows and
 saves what it's told, is only tested. Undo and opening a backup replace the whole book, so they can
-take back a completed unit.
+take back a completed unit, or bring back a teacher's clash.
 
 One rule is checked as the page runs, on every change to the units and when a saved book or a backup
 is opened: a unit comes after its prerequisites in the course, so they can't go round in a circle.
-It's proved that no course gets past that check.
+It's proved that no course gets past that check. The search for extra sessions is checked on every call
+too: it stops with an error, and proposes nothing, if it picks an hour that no learner could use or no
+teacher could give.
 
 These are only tested:
 
 - That make-ups and extra sessions are found when they exist, and which ones are chosen. Extra
-  sessions are compared with a plain model, on generated crews that work around the clock.
+  sessions are compared with a plain model, on generated crews and teachers that work around the
+  clock. That covers their order, who teaches each, and which gaps say that no teacher is free.
+- That a teacher's hours are read as a learner's shifts are, and which week a day is in. The proofs
+  about teachers take both as given.
+- That Catch-up asks about every coming session's flag, that teachers' names are unique, and what an
+  older book turns into.
 - The gaps that a group only builds on, that nothing else is called a gap, and that a deadline is
   neither too early nor, where it comes through a unit that isn't a gap, too late. All of those are
   compared with a plain model, on generated books with transfers, leave and stale bookings.
@@ -218,18 +237,25 @@ These are only tested:
 - Three gaps is **far behind**. A group is the **best fit** if it has a place, its lessons fit the
   learner's shifts, it leaves fewer gaps, and it adds no more repeats than the gaps it saves. Of
   those, the one with the fewest repeats and gaps together wins.
-- A session whose attendance has been taken can't be edited or deleted until that's cleared.
+- A session whose attendance has been taken can't be edited or deleted until that's cleared. That
+  goes for its teacher too.
+- Choosing another group for a new session resets its teacher to that group's, or to none for an extra
+  session. A lesson that overlaps another of its own group is refused for that, whoever teaches it.
+- A clash from an older book has to be cleared by a change of time or teacher. Moving one of its
+  sessions is refused if it would still overlap.
+- Teachers' names are put in alphabetical order without regard to capitals or accents.
 - A backup that was edited by hand can hold what the page never writes, such as two lessons of one
   group at once. It's shown as it is, and a guest who isn't in the book still takes up a place.
 - Times are the device's own. Shifts repeat weekly, and a session can't run past midnight.
 
 With 150 learners, 40 units, 600 sessions and 845 gaps, a booking took about half a second to show on
-the first screen. test/large_book.py times that on the built page in Chromium. It allows for a slower
-machine, and fails above 1.5 s, or 3 s for booking everyone at once.
+the first screen, and 0.8 s on a busy machine, with teachers or without. test/large_book.py times both
+on the built page in Chromium. It allows for a slower machine, and fails above 1.5 s, or 3 s for
+booking everyone at once.
 
 ## Stet's parts
 
 It uses the starter's look, data_table, sortable, MultiSelect, dialog, toasts, tooltips, menus,
 uploads, avatar and icons. It leaves out tabs, since each screen has its own address. The timetable
 and the two-week chart are calendars, with no rows to sort, so they're drawn by hand and not by
-data_table.
+data_table. Teachers are cards, as groups are, since each holds lists of its own.
