@@ -21,7 +21,8 @@ A first visit opens on a made-up company. **Start my own book** clears it and li
 - **Catch-up** shows everyone's gaps, with a session to book or a choice to make, and extra sessions
   that would help two or more people.
 - **Timetable** schedules one lesson or a whole run. Open a session to take its attendance. If it
-  didn't get to what was planned, one button pushes the group's later plans back.
+  didn't get to what was planned, one button pushes the group's later plans back. **Call off** deletes
+  a day's sessions, as for a snowstorm, and does the same for each group that met.
 - **Learners** is the register. A learner's page lists every session that teaches a gap, or why it
   won't do, draws their next two weeks over their shifts, and compares the groups they could join.
 - **Teachers** holds each teacher's hours, days away and limit. It shows their coming sessions, and
@@ -87,7 +88,8 @@ deadline.
   that teacher's. One such lesson refuses a whole run or handover. Back to back is fine.
 - Hours, days away and limits refuse nothing that's entered. Catch-up **flags** each coming session
   whose teacher "is away", "doesn't work then" or "has another session then", with the first of those
-  that applies. The session still counts for make-ups and deadlines.
+  that applies. The session still counts for make-ups and deadlines. With more than three flags, it
+  shows the earliest three, and "Show all 49" opens the rest until you leave the screen.
 - In an **older book or backup**, each different teacher's name becomes a teacher with no hours or
   limit, who has all of those groups' lessons, even two at once. Its extra sessions have none.
 
@@ -97,6 +99,31 @@ These must always hold:
 - All the proposals can be accepted together, and none then has a teacher who's away, not working,
   busy or over their limit.
 - No change to the teachers, or to who teaches, alters attendance, a completed unit or a booking.
+
+## Calling off a day
+
+Each day that has sessions, past or coming, has a **Call off** button. It asks first, and says how many
+sessions and bookings would go. The day's sessions are then deleted, extra ones included, with their
+bookings.
+
+- **A session whose attendance has been taken stays,** since deleting it would erase completed units.
+  The question leaves it out of its counts, and says that it stays. If the day has no other session,
+  the button only says to clear the attendance first.
+- Each group **falls back a lesson.** What the deleted lesson planned, and no other lesson of the group
+  has, goes to its next lesson. That one's plan goes to the one after, and so on.
+- A lesson that planned nothing takes what comes, and the later ones stay as they are. The last lesson
+  keeps its own plan as well. With no later lesson, the units are left unplanned.
+- A lesson whose attendance has been taken "has" what it taught. It keeps its plan, and is passed over.
+- If a group met twice that day, its lessons are taken in turn, from the earlier.
+- An extra session's unit goes nowhere. Bookings on other days stay, and are flagged if they stop
+  working. The day isn't marked as closed.
+- If another tab changes that day's sessions while the question is open, agreeing is refused.
+
+These must always hold:
+
+- Whatever a group planned for a later day is still planned for one of its lessons.
+- On other days, calling off changes nothing but the later plans of the groups that lost a lesson.
+- One Undo takes it all back.
 
 ## Extra sessions
 
