@@ -511,9 +511,10 @@ pub fn Book.reschedule(edit self, id: SessionId, take lesson: Lesson) {
   @sessions[id].lesson = lesson
 }
 
+// The rest keep their order, which settles ties between sessions that start together.
 pub fn Book.remove_session(edit self, id: SessionId) {
   @check_unrecorded(id)
-  @sessions.swap_remove(id)
+  @sessions.retain((other, _) => other != id)
 }
 
 // Takes a session's attendance, or corrects it.

@@ -110,3 +110,11 @@ test "a teacher who has been removed can't be given a group or a lesson" {
   expect book.schedule(lesson) fails Refusal.gone
   expect book.reschedule(id, lesson) fails Refusal.gone
 }
+
+test "deleting a session doesn't reorder others that start together" {
+  var book = small_book()
+  deleted = plan(edit book, maple, 1, 10, [1])
+  together = [maple, birch].map(group => plan(edit book, group, 2, 10, [2]))
+  book.remove_session(deleted)
+  expect book.upcoming(now).map(session => session.id) == together
+}
