@@ -139,8 +139,7 @@ spec fn only_later_plans_differ(after: Book, before: Book, session: Session) -> 
   }
 }
 
-// Gives what a lesson left out to the group's next one, whose plan goes to the one after, and so
-// on. The last lesson keeps its own plan as well, so that no unit drops off the end.
+// Has a group teach next what one of its lessons didn't get to.
 pub fn push_back(edit book: Book, id: SessionId) {
   claim same_credits(book, old book)
   claim if succeeds {
@@ -167,6 +166,13 @@ pub fn push_back(edit book: Book, id: SessionId) {
   }
 
   session = copy book.sessions.get(id) else fail Refusal.gone
+  fall_back(edit book, session, session.units())
+}
+
+// Gives what a lesson left out to the group's next one, whose plan goes to the one after, and so
+// on, less any units that the lesson covered. The last lesson keeps its own plan as well, so that
+// no unit drops off the end.
+fn fall_back(edit book: Book, session: Session, covered: [UnitId]) {
   later = lessons_after(book, session)
   var carried = left_out(book, session)
   spec missed = carried
@@ -180,14 +186,14 @@ pub fn push_back(edit book: Book, id: SessionId) {
     invariant every waiting in later[index..] { book.sessions.get(waiting.id) == waiting }
     invariant every done in later[..index] {
       every unit in done.lesson.planned {
-        session.units().has(unit)
+        covered.has(unit)
           or (index < later.size and carried.has(unit))
           or any moved in later[..index] { book.sessions[moved.id].lesson.planned.has(unit) }
       }
     }
 
     if carried.is_empty() { return }
-    displaced = next.lesson.planned.filter(unit => not session.units().has(unit))
+    displaced = next.lesson.planned.filter(unit => not covered.has(unit))
     spec incoming = carried
     planned = if index + 1 < later.size { carried } else { Set.of(carried + displaced).keys() }
     spec before = book
@@ -197,5 +203,21 @@ pub fn push_back(edit book: Book, id: SessionId) {
     prove every unit in incoming { book.sessions[later[index].id].lesson.planned.has(unit) }
     prove every moved in later[..index] { book.sessions[moved.id] == before.sessions[moved.id] }
     carried = displaced
+  }
+}
+
+// The sessions that calling off a day deletes, from the earliest. One whose attendance has been
+// taken was held, and deleting it would erase completed units.
+pub fn to_call_off(book: Book, day: Day) -> List<Session> {
+  book.sessions_where(session => session.lesson.slot.day == day and session.attendance is none)
+}
+
+// Deletes a day's sessions with their bookings, and has each group fall back a lesson.
+pub fn call_off(edit book: Book, day: Day) {
+  for lost in to_call_off(book, day) {
+    // If its group met earlier that day too, its plan has changed since it was listed.
+    session = copy book.sessions[lost.id]
+    book.remove_session(lost.id)
+    fall_back(edit book, session, [])
   }
 }

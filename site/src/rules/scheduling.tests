@@ -1,5 +1,6 @@
 import ./agenda { book_make_up, free_places }
-import ./fixtures { birch, hour_at, join, maple, now, plan, small_book, units }
+import ./eventful { staffed_book }
+import ./fixtures { birch, completed, hour_at, join, maple, monday, now, plan, small_book, units }
 import ./sessions { Attendance }
 import ./teachers { Terms }
 
@@ -47,4 +48,77 @@ test "picking a substitute drops no booking, even one that a member holds in an 
   book.reschedule(id, Lesson { ..book.sessions[id].lesson, slot: hour_at(3, 10) })
   change_lesson(edit book, id, Lesson { ..book.sessions[id].lesson, teacher: roy })
   expect book.sessions[id].guests == [ana]
+}
+
+// Maple meets as often as `lost` says on day 1, and then once a day. Returns the plans that are
+// left.
+fn after_calling_off(lost: [List<Int>], later: [List<Int>]) -> List<List<Int>> {
+  var book = small_book()
+  for at, planned in reverse lost { plan(edit book, maple, 1, 9 + at, planned) }
+  for at, planned in reverse later { plan(edit book, maple, 2 + at, 10, planned) }
+  call_off(edit book, monday + 1)
+  book.upcoming(now).map(session => session.lesson.planned.map(unit => Int(unit)))
+}
+
+test "a unit that both the lost lesson and a later one planned is pushed back with the rest" {
+  expect after_calling_off([[1, 2]], [[2], [3], [4]]) == [[1], [2], [3, 4]]
+  expect after_calling_off([[1, 2]], [[2]]) == [[1, 2]]
+}
+
+test "a group that met twice falls back once for each plan that it lost" {
+  expect after_calling_off([[1], [5]], [[2], [3], [4]]) == [[1], [5], [2, 3, 4]]
+  expect after_calling_off([[1], [1]], [[2], [3], [4]]) == [[1], [2], [3, 4]]
+  expect after_calling_off([[1], []], [[2], [3], [4]]) == [[1], [2], [3, 4]]
+  expect after_calling_off([[1], [5]], [[], [3], [4]]) == [[1], [5], [3, 4]]
+  expect after_calling_off([[1], [5]], []).is_empty()
+}
+
+test "a lesson whose attendance has been taken is neither called off nor given a new plan" {
+  var book = small_book()
+  ana = join(edit book, "Ana", maple)
+  morning = plan(edit book, maple, -4, 9, [1])
+  plan(edit book, maple, -4, 14, [2])
+  held = plan(edit book, maple, -3, 10, [6])
+  for day in 1..=2 { plan(edit book, maple, day, 10, [day + 2]) }
+  for id in [morning, held] {
+    book.record(id, Attendance { taught: book.sessions[id].lesson.planned, present: [ana] }, now)
+  }
+
+  call_off(edit book, monday - 4)
+  expect book.sessions.values().map(it => copy it.lesson.planned)
+    == [units([1]), units([6]), units([2]), units([3, 4])]
+  expect completed(book, ana) == [1, 6]
+}
+
+// The ticket's words, on a plain list of sessions.
+fn plainly_called_off(before: [Session], day: Day) -> List<Session> {
+  var rest = before.sorted_by(it => it.starts_at())
+  loop {
+    at = rest.find_where(it => it.lesson.slot.day == day and it.attendance is none) else break
+    lost = rest.remove(at)
+    if lost.lesson.host is :extra(_) { continue }
+    theirs = rest.filter(it => it.lesson.host == lost.lesson.host)
+    var moving = lost.lesson.planned.filter(unit => theirs.all(it => not it.units().has(unit)))
+    later = theirs.filter(it => it.attendance is none and it.starts_at() > lost.starts_at())
+    for edit next in rest {
+      if moving.is_empty() or not later.any(it => it.id == next.id) { continue }
+      own = replace(edit next.lesson.planned, moving)
+      if next.id == later.last()?.id {
+        next.lesson.planned += own.filter(unit => not moving.has(unit))
+      }
+
+      moving = own
+    }
+  }
+
+  rest
+}
+
+test "calling off a day agrees with a plain model" (seed: u64) {
+  before = staffed_book(seed)
+  for day in monday - 6..=monday + 6 {
+    var book = copy before
+    call_off(edit book, day)
+    expect book.sessions_where(_ => true) == plainly_called_off(before.sessions.values(), day)
+  }
 }
