@@ -9,8 +9,10 @@
   background: var(--muted);
 }
 .day[aria-current] { background: var(--blue-wash) }
-.day > :is(h2, small) { margin: 0.25rem 0.3rem }
+.day h2, .day > small { margin: 0.25rem 0.3rem }
 .day h2 { font-size: 1.15rem }
+.day header { margin: 0 }
+.day button { padding-inline: 0.45rem; background: var(--card) }
 
 .session {
   display: grid;

@@ -1,11 +1,15 @@
 // One week's sessions, day by day.
 import icons { Icon }
 import time
+import widgets/dialog
+import widgets/toasts
 import ../forms/session_form { SessionForm }
 import ../parts/layout { Layout }
 import ../parts/marks { HostBadge }
 import ../rules/agenda { free_places }
+import ../rules/book { Refusal }
 import ../rules/calendar { Day, monday_of, weekday }
+import ../rules/scheduling { call_off, to_call_off }
 import ../rules/sessions { Session }
 import ../store
 import ../words
@@ -50,13 +54,60 @@ pub view Timetable(edit week: time.Date? = none) at "/timetable" in Layout {
   </div>
 }
 
+action ask_to_call_off(day: Day) {
+  skip if running
+
+  lost = to_call_off(store.book, day)
+  if lost.is_empty() {
+    toasts.show("That day’s attendance has been taken. Clear it first.", kind: :error)
+    return
+  }
+
+  bookings = lost.sum(session => session.guests.size)
+  held = store.book.sessions.count((_, session) => session.lesson.slot.day == day) - lost.size
+  var notes = List<Text>()
+  if bookings > 0 {
+    notes.push("{bookings.with_noun("booking", "bookings")} will be lost")
+  }
+
+  if held > 0 {
+    notes.push("{held.with_noun("session", "sessions")} with attendance taken will stay")
+  }
+
+  if not await dialog.confirm(
+    "Call off {lost.size.with_noun("session", "sessions")} on {words.date(day)}?",
+    detail: notes.join(", and "),
+    accept: "Call off",
+    is_destructive: true,
+  ) {
+    return
+  }
+
+  store.change("{words.date(day)} was called off.", (edit book) => {
+    // Another tab may have changed the day while the question was open.
+    if to_call_off(book, day) != lost { fail Refusal.gone }
+    call_off(edit book, day)
+  })
+}
+
 view DayColumn(day: Day) {
   shown = day
   sessions = store.book.sessions_where(session => session.lesson.slot.day == shown)
 
   if weekday(day) > 5 and sessions.is_empty() { return }
   <section class="day" aria-current={if day == store.today { "date" }}>
-    <h2>{words.date(day)}</h2>
+    <header class="top">
+      <h2>{words.date(day)}</h2>
+      if not sessions.is_empty() {
+        <button
+          class="small"
+          aria-label="Call off {words.date(day)}"
+          on.click={ask_to_call_off(day)}
+        >
+          "Call off"
+        </button>
+      }
+    </header>
     for session in sessions { <SessionCard session={session}/> }
     if sessions.is_empty() { <small class="muted">"No sessions"</small> }
   </section>

@@ -1,0 +1,209 @@
+// Calling off a day, at 09:00 on Monday, March 1, 2027.
+import test_tabs { BrowserTab, css, open_tab, wait }
+import ../rules/agenda { book_make_up }
+import ../rules/book { Book }
+import ../rules/course { UnitId }
+import ../rules/fixtures { now, units, works }
+import ../rules/people { GroupId }
+import ../rules/sessions { Attendance, SessionId }
+import ../rules/teachers { TeacherId, Terms }
+import ./school { extra_time, march, meet }
+import ./steps { go_to_learner, open_book, today }
+
+with test_tabs
+
+const gagnon = TeacherId(6)
+const erable = GroupId(8)
+
+// Érable is Ana and Ben, and Bouleau is Cam, who's booked into Érable's March 4 for unit 2.
+fn two_groups(march_9: [Int] = [3], march_11: [Int] = [4]) -> Book {
+  var book = Book()
+  for title in ["Un", "Deux", "Trois", "Quatre", "Cinq"] {
+    book.save_unit(none, title, if title == "Trois" { units([2]) } else { [] })
+  }
+
+  book.save_teacher(none, "Gagnon", Terms {})
+  belanger = book.save_teacher(none, "Bélanger", Terms {})
+  book.hand_over(book.save_group(none, "Érable", 3), gagnon, today)
+  bouleau = book.save_group(none, "Bouleau", 3)
+  book.hand_over(bouleau, belanger, today)
+  for name in ["Ana", "Ben"] { book.enroll(works(name, 8, 16), erable, now) }
+  cam = book.enroll(works("Cam", 8, 16), bouleau, now)
+
+  meet(edit book, :group(erable), march(2, 10), gagnon, planned: [1])
+  booked = meet(edit book, :group(erable), march(4, 10), gagnon, planned: [2])
+  meet(edit book, :group(erable), march(9, 10), gagnon, planned: march_9)
+  meet(edit book, :group(erable), march(11, 10), gagnon, planned: march_11)
+  for (day, unit) in [(2, 1), (10, 3), (17, 4)] {
+    meet(edit book, :group(bouleau), march(day, 13), belanger, planned: [unit])
+  }
+
+  expect book_make_up(edit book, cam, booked, UnitId(2), today)
+  book
+}
+
+// Each of a group's plans in the next three weeks, after its day of March.
+fn plans(tab: BrowserTab, group: Str) -> List<Text> {
+  var found = List<Text>()
+  tab.click("Timetable")
+  for week in 0..3 {
+    for day in 1..=5 {
+      hosts = tab.texts(css(".day:nth-child({day}) .top .badge"))
+      for at, plan in tab.texts(css(".day:nth-child({day}) .session strong")) {
+        if hosts[at] == group { found.push("{7 * week + day}: {plan}") }
+      }
+    }
+
+    tab.click("Next week")
+  }
+
+  found
+}
+
+// Each learner on Catch-up, with their gaps and what's shown for each.
+fn make_ups(tab: BrowserTab) -> List<Text> {
+  tab.click("Catch-up")
+  tab.texts(css(".learner :is(h3, .mark, .remedy > *)"))
+}
+
+const erable_at_first: List<Text> = ["2: 1. Un", "4: 2. Deux", "9: 3. Trois", "11: 4. Quatre"]
+const bouleau_at_first: List<Text> = ["2: 1. Un", "10: 3. Trois", "17: 4. Quatre"]
+
+fn expect_nothing_changed(tab: BrowserTab) {
+  expect plans(tab, "Érable") == erable_at_first and plans(tab, "Bouleau") == bouleau_at_first
+  expect make_ups(tab) == ["Cam", "2", "Érable, Thu Mar 4, 10:00–11:00", "Booked"]
+  expect tab.is_disabled("Undo")
+}
+
+fn expect_both_fell_back(tab: BrowserTab) {
+  expect plans(tab, "Érable") == ["4: 1. Un", "9: 2. Deux", "11: 3. Trois, 4. Quatre"]
+  expect plans(tab, "Bouleau") == ["10: 1. Un", "17: 3. Trois, 4. Quatre"]
+}
+
+// Returns the question, and anything that's said under it.
+fn ask(tab: BrowserTab, day: Str) -> List<Text> {
+  tab.click("Timetable")
+  if not tab.is_visible("Call off {day}") { tab.click("Next week") }
+  tab.click("Call off {day}")
+  tab.texts(css("dialog :is(h2, p)"))
+}
+
+fn agree(tab: BrowserTab) { tab.click(css("dialog button", text: "Call off")) }
+
+fn call_off(tab: BrowserTab, day: Str) -> ignorable List<Text> {
+  asked = ask(tab, day)
+  agree(tab)
+  asked
+}
+
+fn stale_bookings(tab: BrowserTab) -> List<Text> {
+  tab.click("Catch-up")
+  tab.texts(css(".stale p"))
+}
+
+test "calling off a day asks first, sets both groups back, and is undone at once" {
+  tab = open_book(two_groups())
+  expect ask(tab, "Tue Mar 2") == ["Call off 2 sessions on Tue Mar 2?"]
+  tab.click("Cancel")
+  expect_nothing_changed(tab)
+
+  call_off(tab, "Tue Mar 2")
+  expect_both_fell_back(tab)
+  expect stale_bookings(tab)
+    == ["Cam’s booking no longer works. Érable, Thu Mar 4, 10:00–11:00. Doesn’t fill a gap."]
+  expect make_ups(tab) == ["Cam", "2", "Érable, Tue Mar 9, 10:00–11:00", "Suggested"]
+  tab.click("Undo")
+  expect_nothing_changed(tab)
+}
+
+test "the day's bookings are counted and lost, and Undo brings them back" {
+  tab = open_book(two_groups())
+  expect call_off(tab, "Thu Mar 4")
+    == ["Call off 1 session on Thu Mar 4?", "1 booking will be lost"]
+  expect plans(tab, "Érable") == ["2: 1. Un", "9: 2. Deux", "11: 3. Trois, 4. Quatre"]
+  expect plans(tab, "Bouleau") == bouleau_at_first
+  expect stale_bookings(tab).is_empty()
+  expect make_ups(tab) == ["Cam", "2", "Érable, Tue Mar 9, 10:00–11:00", "Suggested"]
+  tab.click("Undo")
+  expect_nothing_changed(tab)
+}
+
+test "bookings are added up over the day's sessions" {
+  tab = open_tab("/")
+  tab.click("Book 8 suggested places")
+  tab.click("Timetable")
+  expect tab.texts(css(".day[aria-current] .state"))
+    == ["2 guests, 1 free place", "1 guest, 2 free places"]
+  expect ask(tab, "Mon Mar 1") == ["Call off 2 sessions on Mon Mar 1?", "3 bookings will be lost"]
+}
+
+test "a lesson that planned nothing takes what comes, and the later ones stay" {
+  tab = open_book(two_groups(march_9: []))
+  call_off(tab, "Tue Mar 2")
+  expect plans(tab, "Érable") == ["4: 1. Un", "9: 2. Deux", "11: 4. Quatre"]
+}
+
+test "a unit that another of the group's lessons has moves nothing" {
+  tab = open_book(two_groups(march_11: [1]))
+  call_off(tab, "Tue Mar 2")
+  expect plans(tab, "Érable") == ["4: 2. Deux", "9: 3. Trois", "11: 1. Un"]
+  expect stale_bookings(tab).is_empty()
+}
+
+test "a group that met twice falls back twice, and an extra session's unit goes nowhere" {
+  var book = two_groups()
+  meet(edit book, :group(erable), march(2, 14), gagnon, planned: [5])
+  meet(edit book, :extra(3), march(2, 15), gagnon, planned: [2])
+  tab = open_book(book)
+  expect extra_time(tab) == ["0 hours", "0 hours", "1 hour", "0 hours"]
+  expect call_off(tab, "Tue Mar 2") == ["Call off 4 sessions on Tue Mar 2?"]
+  expect plans(tab, "Érable") == ["4: 1. Un", "9: 5. Cinq", "11: 2. Deux, 3. Trois, 4. Quatre"]
+  expect extra_time(tab) == ["0 hours", "0 hours", "0 hours", "0 hours"]
+}
+
+test "calling off a last lesson changes no plan, and a day with no sessions has no button" {
+  tab = open_book(two_groups())
+  call_off(tab, "Thu Mar 11")
+  expect tab.texts(css(".day:has(button) h2")) == ["Tue Mar 9", "Wed Mar 10"]
+  tab.click("This week")
+  expect tab.texts(css(".day:has(button) h2")) == ["Tue Mar 2", "Thu Mar 4"]
+  tab.reload()
+  expect plans(tab, "Érable") == erable_at_first[..3] and plans(tab, "Bouleau") == bouleau_at_first
+}
+
+test "a day can be called off the morning after" {
+  tab = open_book(two_groups())
+  wait(48h)
+  expect tab.has_text(css(".waiting"), "2 sessions need attendance.")
+  call_off(tab, "Tue Mar 2")
+  expect_both_fell_back(tab)
+  tab.click("Catch-up")
+  expect not tab.is_visible(css(".waiting"))
+}
+
+test "a session whose attendance has been taken stays, with the units that it gave" {
+  var book = two_groups()
+  morning = book.sessions.value_at(0).id
+  attendance = Attendance { taught: units([1]), present: book.learners.keys()[..2] }
+  book.record(morning, attendance, march(2, 11).starts_at())
+  tab = open_book(book)
+  wait(48h)
+  expect call_off(tab, "Tue Mar 2")
+    == ["Call off 1 session on Tue Mar 2?", "1 session with attendance taken will stay"]
+  expect plans(tab, "Érable") == erable_at_first
+  expect plans(tab, "Bouleau") == ["10: 1. Un", "17: 3. Trois, 4. Quatre"]
+
+  expect ask(tab, "Tue Mar 2").is_empty()
+  expect tab.is_visible("That day’s attendance has been taken. Clear it first.")
+  go_to_learner(tab, "Ana")
+  expect tab.texts(css(".strip .mark-completed")) == ["1"]
+}
+
+test "a booking that another tab makes while the question is open isn't lost unasked" {
+  tab = open_tab("/")
+  expect ask(tab, "Mon Mar 1") == ["Call off 2 sessions on Mon Mar 1?"]
+  open_tab("/").click("Book 8 suggested places")
+  agree(tab)
+  expect tab.has_text(css(".toast"), "the book has changed") and tab.is_disabled("Undo")
+  expect tab.count(css(".day[aria-current] .session")) == 2
+}
