@@ -7,7 +7,7 @@ import ../rules/fixtures { now, units, works }
 import ../rules/people { GroupId }
 import ../rules/sessions { Attendance, SessionId }
 import ../rules/teachers { TeacherId, Terms }
-import ./school { extra_time, march, meet }
+import ./school { days_away, extra_time, flags, march, meet }
 import ./steps { go_to_learner, open_book, today }
 
 with test_tabs
@@ -206,4 +206,20 @@ test "a booking that another tab makes while the question is open isn't lost una
   agree(tab)
   expect tab.has_text(css(".toast"), "the book has changed") and tab.is_disabled("Undo")
   expect tab.count(css(".day[aria-current] .session")) == 2
+}
+
+test "more than three teachers' flags are folded, until they're all asked for" {
+  var book = two_groups()
+  book.save_teacher(gagnon, "Gagnon", Terms { leaves: days_away(1, 12) })
+  days = ["Tue Mar 2", "Thu Mar 4", "Tue Mar 9", "Thu Mar 11"]
+  all = days.map(day => "Gagnon is away. Érable, {day}, 10:00–11:00")
+  tab = open_book(book)
+  expect flags(tab) == all[..3]
+  tab.click("Show all 4")
+  expect flags(tab) == all and not tab.screen().contains("Show all")
+
+  call_off(tab, "Tue Mar 2")
+  expect flags(tab) == all[1..] and not tab.screen().contains("Show all")
+  tab.click("Undo")
+  expect flags(tab) == all[..3] and tab.is_visible("Show all 4")
 }

@@ -10,6 +10,7 @@
 .share-unfilled { --fill: var(--red) }
 
 .notices { --gap: 0.5rem }
+.more { align-self: start; justify-self: start }
 .learner { --gap: 0.75rem }
 .learner h3 { flex: 0 1 auto; margin: 0; overflow-wrap: anywhere }
 .learner header { justify-content: start }

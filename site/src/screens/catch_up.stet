@@ -12,6 +12,8 @@ import ../rules/transfers { compare_groups, recommended }
 import ../store
 import ../words
 
+const flags_at_first = 3
+
 live behind = store.outlooks.filter(it => not it.gaps.is_empty()).sorted_by(it => -it.gaps.size)
 
 pub view CatchUp() at "/" in Layout {
@@ -103,7 +105,11 @@ view AttendanceToTake() {
 }
 
 view TeacherFlags() {
-  for flag in flags_of(store.book, store.now) {
+  var shows_all = false
+  live flags = flags_of(store.book, store.now)
+  live shown = if @shows_all { @flags.size } else { min(@flags.size, flags_at_first) }
+
+  for flag in @flags[..@shown] {
     <div class="notice flag">
       <Icon name={icons.triangle_alert}/>
       <p>
@@ -111,6 +117,9 @@ view TeacherFlags() {
         <SessionLink id={flag.session}/>
       </p>
     </div>
+  }
+  if @shown < @flags.size {
+    <button class="small more" on.click={@shows_all = true}>"Show all {@flags.size}"</button>
   }
 }
 
