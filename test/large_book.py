@@ -128,11 +128,11 @@ class Tab:
         metrics = self.send("Performance.getMetrics")["metrics"]
         return next(it["value"] for it in metrics if it["name"] == "TaskDuration") * 1000
 
-    def time_click(self, selector):
-        """How long the click takes to change the tally."""
-        before, start = self.run(TALLY), self.busy_ms()
+    def time_click(self, selector, watched):
+        """How long the click takes to change what's watched."""
+        before, start = self.run(watched), self.busy_ms()
         self.run(f"document.querySelector({json.dumps(selector)}).click()")
-        self.wait_until(f"{TALLY} != {json.dumps(before)}")
+        self.wait_until(f"{watched} != {json.dumps(before)}")
         return round(self.busy_ms() - start)
 
     def close(self):
@@ -141,6 +141,8 @@ class Tab:
 
 
 TALLY = "[...document.querySelectorAll('.tally p')].map(it => it.textContent).join(', ')"
+CARDS = "document.querySelectorAll('.session').length"
+QUESTION = "document.querySelector('dialog h2')?.textContent"
 
 
 def check(tab, address, book):
@@ -163,12 +165,20 @@ def check(tab, address, book):
     teachers = len(book.get("teachers", []))
     assert tab.run("document.body.textContent.includes('No teacher is free')") == (teachers > 0)
 
-    times = sorted(tab.time_click(".learner header button") for _ in range(5))
-    everyone = tab.time_click("main > header button.primary")
+    times = sorted(tab.time_click(".learner header button", TALLY) for _ in range(5))
+    everyone = tab.time_click("main > header button.primary", TALLY)
     print(f"With {absences} gaps and {teachers} teachers,", end=" ")
     print(f"one learner's booking took {times} ms, and everyone's {everyone} ms.")
     assert times[2] <= LIMIT_MS, f"A booking should show within {LIMIT_MS} ms."
     assert everyone <= 2 * LIMIT_MS, f"Booking everyone should show within {2 * LIMIT_MS} ms."
+
+    tab.time_click("nav a[href='/timetable']", CARDS)
+    tab.time_click("[aria-label='Call off Tue Mar 2']", QUESTION)
+    assert tab.run(QUESTION) == "Call off 8 sessions on Tue Mar 2?", tab.run(QUESTION)
+    calling_off = tab.time_click("dialog button:last-of-type", CARDS)
+    print(f"Calling off a day took {calling_off} ms.")
+    assert tab.run(CARDS) == 2 * GROUPS - 8
+    assert calling_off <= LIMIT_MS, f"Calling off a day should show within {LIMIT_MS} ms."
 
 
 class QuietFiles(http.server.SimpleHTTPRequestHandler):
