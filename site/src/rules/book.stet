@@ -513,6 +513,12 @@ pub fn Book.reschedule(edit self, id: SessionId, take lesson: Lesson) {
 
 // The rest keep their order, which settles ties between sessions that start together.
 pub fn Book.remove_session(edit self, id: SessionId) {
+  claim succeeds == ((old @sessions).get(id) is some(session) and session.attendance is none)
+  claim if succeeds { not @sessions.has(id) }
+  claim every other: SessionId {
+    other == id or @sessions.get(other) == (old @sessions).get(other)
+  }
+
   @check_unrecorded(id)
   @sessions.retain((other, _) => other != id)
 }

@@ -3,7 +3,7 @@ import ./book { Book, Refusal, only_teachers_differ, same_credits }
 import ./calendar { Day, Slot, Weekday, weekday }
 import ./course { Course, UnitId }
 import ./people { LearnerId }
-import ./sessions { Lesson, Session, SessionId }
+import ./sessions { Host, Lesson, Session, SessionId }
 
 // The first lesson, and then one for each later unit of the course, on these days of the week.
 pub fn series(course: Course, first: Lesson, weekdays: [Weekday]) -> List<Lesson> {
@@ -129,14 +129,24 @@ spec fn is_planned_after(book: Book, session: Session, unit: UnitId) -> Bool {
   }
 }
 
+spec fn only_plan_differs(now: Session, was: Session) -> Bool {
+  now == Session { ..was, lesson: Lesson { ..was.lesson, planned: now.lesson.planned } }
+}
+
 spec fn only_later_plans_differ(after: Book, before: Book, session: Session) -> Bool {
   every id, was in before.sessions {
     after.sessions.get(id) is some(now)
-      and (now == was
-        or (comes_after(was, session)
-          and now
-            == Session { ..was, lesson: Lesson { ..was.lesson, planned: now.lesson.planned } }))
+      and (now == was or (comes_after(was, session) and only_plan_differs(now, was)))
   }
+}
+
+// Nothing is added, and the course, the people and the groups are as they were.
+spec fn only_sessions_differ(after: Book, before: Book) -> Bool {
+  identical(after.course, before.course)
+    and identical(after.teachers, before.teachers)
+    and identical(after.groups, before.groups)
+    and identical(after.learners, before.learners)
+    and every id, _ in after.sessions { before.sessions.has(id) }
 }
 
 // Has a group teach next what one of its lessons didn't get to.
@@ -173,6 +183,29 @@ pub fn push_back(edit book: Book, id: SessionId) {
 // on, less any units that the lesson covered. The last lesson keeps its own plan as well, so that
 // no unit drops off the end.
 fn fall_back(edit book: Book, session: Session, covered: [UnitId]) {
+  claim succeeds
+  claim same_credits(book, old book) and only_sessions_differ(book, old book)
+  claim only_later_plans_differ(book, old book, session)
+
+  // A later lesson's unit stays where it is or moves later, unless it was covered.
+  claim every _, before in (old book).sessions {
+    every unit in before.lesson.planned {
+      if comes_after(before, session) {
+        covered.has(unit) or any _, other in book.sessions {
+          comes_after(other, session)
+            and before.starts_at() <= other.starts_at()
+            and other.lesson.planned.has(unit)
+        }
+      }
+    }
+  }
+
+  claim if not lessons_after(old book, session).is_empty() {
+    every unit in left_out(old book, session) { is_planned_after(book, session, unit) }
+  }
+
+  claim if session.lesson.host is :extra(_) { identical(book, old book) }
+
   later = lessons_after(book, session)
   var carried = left_out(book, session)
   spec missed = carried
@@ -188,7 +221,10 @@ fn fall_back(edit book: Book, session: Session, covered: [UnitId]) {
       every unit in done.lesson.planned {
         covered.has(unit)
           or (index < later.size and carried.has(unit))
-          or any moved in later[..index] { book.sessions[moved.id].lesson.planned.has(unit) }
+          or any moved in later[..index] {
+            done.starts_at() <= moved.starts_at()
+              and book.sessions[moved.id].lesson.planned.has(unit)
+          }
       }
     }
 
@@ -212,12 +248,134 @@ pub fn to_call_off(book: Book, day: Day) -> List<Session> {
   book.sessions_where(session => session.lesson.slot.day == day and session.attendance is none)
 }
 
+spec fn is_lost(session: Session, day: Day) -> Bool {
+  session.lesson.slot.day == day and session.attendance is none
+}
+
+// Whether this is a lesson, still to be recorded, of a group that loses one on an earlier day.
+spec fn follows_a_loss(book: Book, session: Session, day: Day) -> Bool {
+  session.lesson.host is :group(_)
+    and session.attendance is none
+    and day < session.lesson.slot.day
+    and any _, lost in book.sessions {
+      is_lost(lost, day) and lost.lesson.host == session.lesson.host
+    }
+}
+
+spec fn keeps_later_units(after: Book, before: Book, day: Day) -> Bool {
+  every _, was in before.sessions {
+    every unit in was.lesson.planned {
+      if day < was.lesson.slot.day {
+        any _, now in after.sessions {
+          now.lesson.host == was.lesson.host
+            and day < now.lesson.slot.day
+            and now.lesson.planned.has(unit)
+        }
+      }
+    }
+  }
+}
+
+spec fn meets_after(book: Book, host: Host, day: Day) -> Bool {
+  host is :group(_) and any _, it in book.sessions {
+    it.lesson.host == host and it.attendance is none and day < it.lesson.slot.day
+  }
+}
+
+spec fn has_unit(book: Book, host: Host, unit: UnitId) -> Bool {
+  any _, it in book.sessions { it.lesson.host == host and it.units().has(unit) }
+}
+
+spec fn keeps_groups_units(after: Book, before: Book, day: Day) -> Bool {
+  every _, was in before.sessions {
+    every unit in was.units() {
+      if meets_after(before, was.lesson.host, day) { has_unit(after, was.lesson.host, unit) }
+    }
+  }
+}
+
 // Deletes a day's sessions with their bookings, and has each group fall back a lesson.
 pub fn call_off(edit book: Book, day: Day) {
-  for lost in to_call_off(book, day) {
-    // If its group met earlier that day too, its plan has changed since it was listed.
-    session = copy book.sessions[lost.id]
-    book.remove_session(lost.id)
-    fall_back(edit book, session, [])
+  claim succeeds
+  claim same_credits(book, old book) and only_sessions_differ(book, old book)
+  claim every id, was in (old book).sessions { book.sessions.has(id) == not is_lost(was, day) }
+
+  // Nothing else changes but the later plans of the groups that lost a lesson.
+  claim every id, now in book.sessions {
+    was = (old book).sessions[id]
+    now == was or (follows_a_loss(old book, was, day) and only_plan_differs(now, was))
+  }
+
+  // Whatever a group planned for a later day is still planned for one of its lessons after this
+  // day.
+  claim keeps_later_units(book, old book, day)
+
+  // A group with a lesson still to take it loses no unit at all, even one from this day.
+  claim keeps_groups_units(book, old book, day)
+
+  sessions = to_call_off(book, day)
+  for done, lost in sessions {
+    invariant same_credits(book, old book) and only_sessions_differ(book, old book)
+    invariant every id, was in (old book).sessions {
+      book.sessions.has(id) == not sessions[..done].has(was)
+    }
+
+    invariant every id, now in book.sessions {
+      was = (old book).sessions[id]
+      now == was
+        or ((is_lost(was, day) or follows_a_loss(old book, was, day))
+          and only_plan_differs(now, was))
+    }
+
+    invariant keeps_later_units(book, old book, day)
+    invariant keeps_groups_units(book, old book, day)
+
+    call_off_session(edit book, lost.id)
+  }
+}
+
+// This takes an id, since calling off an earlier lesson of that day may have changed the plan.
+fn call_off_session(edit book: Book, id: SessionId) {
+  proved require book.sessions.get(id) is some(it) and it.attendance is none
+  spec lost = (old book).sessions[id]
+  claim succeeds and not book.sessions.has(id)
+  claim same_credits(book, old book) and only_sessions_differ(book, old book)
+  claim every other, was in (old book).sessions {
+    other == id
+      or (book.sessions.get(other) is some(now)
+        and (now == was
+          or (lost.lesson.host is :group(_)
+            and comes_after(was, lost)
+            and only_plan_differs(now, was))))
+  }
+
+  claim keeps_later_units(book, old book, lost.lesson.slot.day)
+  claim keeps_groups_units(book, old book, lost.lesson.slot.day)
+
+  session = copy book.sessions[id]
+  book.remove_session(id)
+  spec without = book
+  fall_back(edit book, session, [])
+  prove keeps_later_units(book, without, session.lesson.slot.day)
+
+  // The other sessions' units are all still there, so each of this one's is either theirs or moved.
+  prove every _, other in without.sessions {
+    every unit in other.units() { has_unit(book, other.lesson.host, unit) }
+  }
+
+  prove if meets_after(old book, session.lesson.host, session.lesson.slot.day) {
+    not lessons_after(without, session).is_empty()
+  }
+
+  prove every unit in session.lesson.planned {
+    if session.lesson.host is :group(_) {
+      has_unit(without, session.lesson.host, unit) or left_out(without, session).has(unit)
+    }
+  }
+
+  prove every unit in session.lesson.planned {
+    if meets_after(old book, session.lesson.host, session.lesson.slot.day) {
+      has_unit(book, session.lesson.host, unit)
+    }
   }
 }
