@@ -306,11 +306,10 @@ pub fn call_off(edit book: Book, day: Day) {
     now == was or (follows_a_loss(old book, was, day) and only_plan_differs(now, was))
   }
 
-  // Whatever a group planned for a later day is still planned for one of its lessons after this
-  // day.
+  // Whatever a group planned for a later day is still planned for one of its later lessons.
   claim keeps_later_units(book, old book, day)
 
-  // A group with a lesson still to take it loses no unit at all, even one from this day.
+  // A group that has a later lesson to fall back on loses no unit, even one from this day.
   claim keeps_groups_units(book, old book, day)
 
   sessions = to_call_off(book, day)
@@ -329,6 +328,10 @@ pub fn call_off(edit book: Book, day: Day) {
 
     invariant keeps_later_units(book, old book, day)
     invariant keeps_groups_units(book, old book, day)
+
+    prove every host: Host {
+      if meets_after(old book, host, day) { meets_after(book, host, day) }
+    }
 
     call_off_session(edit book, lost.id)
   }
