@@ -214,6 +214,12 @@ The rules are in site/src/rules. These are proved, for every book:
 - **A session's flag gives the first reason that applies,** and it has none only if none does.
 - **Pushing plans back loses no unit** from the group's later lessons, unless the lesson that's being
   pushed back from covered it. It changes no other session, and nothing but their plans.
+- **Calling off a day deletes exactly that day's sessions whose attendance hasn't been taken,** and
+  erases no completed unit. Nothing else changes but the plans of lessons that are on a later day,
+  have no attendance yet, and belong to a group that lost one.
+- **Calling off loses nothing that a group planned for a later day.** It's still planned for one of
+  that group's lessons after the day. If the group has such a lesson with no attendance yet, each unit
+  of its deleted lessons is also planned or taught in one that's left.
 - **A completed unit counts as a repeat** in a group if one of its coming lessons plans it. Otherwise
   it can count only if none of that group's lessons has taught it or plans it.
 - The timetable's form won't add or move a lesson onto the time of one that its group already has.
@@ -247,6 +253,9 @@ These are only tested:
 - That a booking which still works counts as a prerequisite, and that one which doesn't is flagged.
 - The rest of the comparison of groups, which is checked against real transfers.
 - Which units a lesson left out.
+- Which lesson gets which plan when a day is called off, which is compared with a plain model. So are
+  the sessions that are left, and their order. The question's counts, and that one Undo takes it all
+  back, have page tests.
 - Everything that the screens show and do, including saving, Undo and backups.
 
 ## Other things that it decides
@@ -278,7 +287,8 @@ These are only tested:
 With 150 learners, 40 units, 600 sessions and 845 gaps, a booking took about half a second to show on
 the first screen, and 0.8 s on a busy machine, with teachers or without. test/large_book.py times both
 on the built page in Chromium. It allows for a slower machine, and fails above 1.5 s, or 3 s for
-booking everyone at once.
+booking everyone at once. Calling off a day of eight lessons took about 25 ms on the Timetable, and
+has the same limit as a booking.
 
 ## Stet's parts
 
