@@ -153,109 +153,128 @@ places. It starts on the hour or the half hour.
 
 ## The rules, and what's proved
 
-The rules are in site/src/rules. These are proved, for every book:
+The rules are in site/src/rules. The ones below are proved for every book, with three limits:
+
+- The proofs stop at the rules' answers. What the screens and forms ask, show and save is only tested.
+- Undo and opening a backup replace the whole book, so they can take back a completed unit, or bring
+  back a teacher's clash.
+- The proofs about advice take some answers as given, such as a gap's exact deadline, and which units
+  a booking gives. Those are under "Only tested".
+
+### Completed units
 
 - **Attendance credits what was taught.** A learner has completed a unit exactly if they were present
   at a session recorded as teaching it, or are marked as having known it already. Taking attendance
   credits those units to those people and to nobody else, whatever was planned.
-- **A new learner or unit starts with nothing.** A new learner has completed only what they're marked
-  as knowing, and is expected at just those of their group's lessons in the book that haven't started.
-  Nobody has completed a new unit, and adding it leaves the others as they were.
 - **Changing groups never erases a completed unit,** or adds one. Nor does any change to the units,
-  the groups, the timetable or the bookings. Adding, editing or removing a learner touches nobody
-  else's, and clearing a session's attendance touches no other session. A unit that someone has
-  completed stays in the course.
-- **Nobody drops out of the advice, and neither does a missed unit.** Each learner is in it once. A
-  unit that they lack is a gap if their group has taught it, or plans it only for when they can't
-  come. A completed unit is never a gap.
-- **A deadline is a coming lesson of the learner's own.** It's no later than any such lesson that
-  teaches them a unit which needs this one, or than the deadline of another gap that needs it.
-- **Nothing is suggested, proposed or booked on someone's day away, or in a shift that starts on
-  one.** A booking that was made before the day away was entered, or whose lesson is moved, stays
-  until it's canceled.
-- **A suggested make-up fits.** It's in a session that hasn't started and plans the unit. Every minute
-  of it fits the learner's shifts, night shifts included, and they aren't away. It has a free place
-  and meets the deadline. It clashes with none of their bookings, their other suggestions, or the
-  lessons of their own that they can come to.
-- **It comes after its prerequisites.** Each is completed, or is planned for an earlier session or the
-  same one. That's a lesson of their own that they can come to, or else a booking or a suggestion
-  that fits their shifts, has a place for them, and finds them ready for that unit in turn.
-- **A free place is suggested to one person only.** No session is suggested to more people than it
-  has free places.
-- **A gap that could be booked in time is never left with nothing in time,** whatever is arranged for
-  later, whoever else wants the place, and even if a prerequisite is only suggested so far. That goes
-  by the deadline that was found, and by the units that their bookings and suggestions were found to
-  give.
-- **A gap needs a choice only if** it has no suggestion, the first session that's arranged for it, if
-  any, is too late, and the session that's shown would fill it in time.
-- **A booking is made exactly if** the session hasn't started, plans the unit, doesn't expect the
-  learner already, fits their shifts and days away, has a free place, clashes with no booking or own
-  lesson that they can come to, and comes after the unit's prerequisites. There's no other way to add
-  a guest. Canceling a booking or removing a learner drops nobody else's booking, and a transfer
-  drops only the learner's own in the new group's coming lessons. Editing a lesson drops the bookings
-  of just those guests who are members at its new time, and none if only its teacher changes.
+  the groups, the timetable or the bookings. A unit that someone has completed stays in the course.
+- **One record doesn't disturb another.** Adding, editing or removing a learner changes nobody else's
+  completed units. Clearing a session's attendance changes no other session. Adding a unit leaves the
+  others as they were.
+- **A new learner or unit starts with nothing.** Nobody has completed a new unit. A new learner has
+  completed only what they're marked as knowing. Of the sessions already in the book, they're expected
+  only at their group's coming lessons.
+
+### Gaps and make-ups
+
+- **No learner or missed unit is left out.** Each learner is in the advice once. A unit that they lack
+  is a gap if their group has taught it, or plans it only for when they can't come. A completed unit is
+  never a gap.
+- **A deadline is a coming lesson of the learner's own,** and one that they can come to. It's no later
+  than the first such lesson that teaches them something new which needs the missing unit. Nor is it
+  later than the deadline of another gap that needs that unit.
+- **A suggested make-up fits.** Its session hasn't started, plans the unit and meets the deadline.
+  Every minute of it fits the learner's shifts, night shifts included. It clashes with none of their
+  bookings, their other suggestions, or the lessons of their own that they can come to.
+- **A suggested make-up comes after its prerequisites.** Each is completed, or is planned for the same
+  session or an earlier one that the learner can count on. That's a lesson of their own that they can
+  come to, or a booking or suggestion where they fit, have a place and are ready for the unit. A past
+  session counts as planned until its attendance is taken.
+- **A suggested make-up has a free place.** No session is suggested to more people than it has free
+  places.
+- **A gap that could be booked in time never counts as having nothing in time.** That holds even if
+  it's arranged for later, someone else wants the place, or a prerequisite is only suggested so far.
+- **A gap needs a choice only if** the session that's shown would fill it in time, it has no
+  suggestion, and the first session that's arranged for it, if any, is too late.
+- **Nothing is suggested, proposed or booked on a learner's day away,** or in a shift that starts on
+  one. A booking stays if the day away is entered afterward, or if its session is moved there.
+
+### Bookings
+
+- **A booking is made exactly if** all of these hold, and there's no other way to add a guest:
+  - The session hasn't started, plans the unit, has a free place and doesn't already expect the learner.
+  - It fits their shifts and days away.
+  - It clashes with none of their bookings, or the lessons of their own that they can come to.
+  - It comes after the unit's prerequisites.
+- **Canceling a booking or removing a learner drops nobody else's booking.** A transfer drops only the
+  learner's own, in their new group's coming lessons.
+- **An edited lesson keeps its guests,** except those who are members of its group at its new time. If
+  only its teacher changes, it keeps them all.
+
+### Extra sessions and teachers
+
 - **A proposed extra session fits everyone on it.** It's still to come, and is for an unmet gap of
-  theirs. It fits their shifts and days away, and comes after prerequisites that are completed or
-  arranged. It clashes with no booking, own lesson that they can come to, suggestion or other
-  proposal of theirs. Accepting it adds a session with just those guests.
-- **Someone who has a unit arranged is offered an extra session for it only if that's in time,** by
-  the deadline that was found. Someone who takes lessons outside their shifts is offered one only in
-  the usual hours.
+  theirs. It fits their shifts, and comes after prerequisites that are completed or arranged. It clashes
+  with none of their bookings, suggestions or other proposals, or the lessons of their own that they can
+  come to. Accepting it adds a session with just those guests, and with its teacher.
+- **A proposal may be late, but not for someone who already has the unit arranged.** Someone who takes
+  lessons outside their shifts is offered only the usual hours.
+- **The teachers can give all the proposals together.** Each is within its teacher's hours, off their
+  days away, and clear of their sessions and their other proposals. In that week, their extra sessions
+  and proposals add up to no more than their limit.
 - **No edit gives a teacher two sessions at once,** unless they already had those two at those times.
-  Their hours, days away and limit never refuse a session, and a clash that's already there doesn't
-  refuse a change of room or plan.
-- **Taken together, the proposals are ones that their teachers can give.** Each is within its
-  teacher's hours, off their days away, and clear of their sessions and their other proposals. That
-  week's extra sessions and proposals together are within their limit. Accepting one gives the session
-  to its teacher.
+- **A teacher's hours, days away and limit never refuse a session that you enter yourself.** Nor does a
+  clash that they already have refuse a change of room or plan. That the form refuses nothing more is
+  only tested.
+- **A session's flag gives the first reason that applies,** and it has no flag only if none does.
 - **No change to the teachers, or to who teaches, alters attendance, a completed unit or a booking.**
   A handover changes just the group's lessons that haven't started and had its old teacher. Removing a
   teacher leaves no group or session that names them.
-- **A session's flag gives the first reason that applies,** and it has none only if none does.
-- **Pushing plans back loses no unit** from the group's later lessons, unless the lesson that's being
-  pushed back from covered it. It changes no other session, and nothing but their plans.
+
+### The timetable and transfers
+
+- **Adding or editing a lesson is refused if it would overlap one that its group already has.**
+- **Pushing plans back changes no session but the group's later lessons,** and only their plans. Each
+  unit that they planned is still planned for one of them, unless the lesson that fell behind taught it.
 - **Calling off a day deletes exactly that day's sessions whose attendance hasn't been taken,** and
-  erases no completed unit. Nothing else changes but the plans of lessons that are on a later day,
-  have no attendance yet, and belong to a group that lost one.
-- **Calling off loses nothing that a group planned for a later day.** It's still planned for one of
-  that group's lessons after the day. If the group has such a lesson with no attendance yet, each unit
-  of its deleted lessons is also planned or taught in one that's left.
-- **A completed unit counts as a repeat** in a group if one of its coming lessons plans it. Otherwise
-  it can count only if none of that group's lessons has taught it or plans it.
-- The timetable's form won't add or move a lesson onto the time of one that its group already has.
+  erases no completed unit. The only other change is to the plans of the groups that lost a lesson, in
+  lessons on later days that have no attendance yet.
+- **Calling off a day loses nothing that a group planned for a later day.** The day's own units are
+  kept too, planned or taught in another of the group's lessons, as long as it has a lesson on a later
+  day with no attendance yet.
+- **A transfer's repeats include each completed unit that the group's coming lessons plan.** They
+  include no other unit that the group has taught or planned, and none that isn't completed. Nothing is
+  proved about a completed unit that's in none of its lessons, which can be wrongly called a repeat
+  (REVIEWS.md, bug 2).
 
-The proofs stop at the rules' answers. That the page asks with the right book and time, and shows and
-saves what it's told, is only tested. Undo and opening a backup replace the whole book, so they can
-take back a completed unit, or bring back a teacher's clash.
+### Checked as the page runs
 
-One rule is checked as the page runs, on every change to the units and when a saved book or a backup
-is opened: a unit comes after its prerequisites in the course, so they can't go round in a circle.
-It's proved that no course gets past that check. The search for extra sessions is checked on every call
-too: it stops with an error, and proposes nothing, if it picks an hour that no learner could use or no
-teacher could give.
+- A unit comes after its prerequisites in the course, so they can't go round in a circle. That's
+  checked on every change to the units, and when a saved book or a backup is opened. It's proved that
+  the check can't be skipped.
+- The search for extra sessions checks each hour that it picks. If no learner could use it, or no
+  teacher could give it, the search stops with an error and proposes nothing.
 
-These are only tested:
+### Only tested
 
 - That make-ups and extra sessions are found when they exist, and which ones are chosen. Extra
   sessions are compared with a plain model, on generated crews and teachers that work around the
   clock. That covers their order, who teaches each, and which gaps say that no teacher is free.
-- That a teacher's hours are read as a learner's shifts are, and which week a day is in. The proofs
-  about teachers take both as given.
-- That Catch-up asks about every coming session's flag, that teachers' names are unique, and what an
-  older book turns into.
-- The gaps that a group only builds on, that nothing else is called a gap, and that a deadline is
-  neither too early nor, where it comes through a unit that isn't a gap, too late. All of those are
-  compared with a plain model, on generated books with transfers, leave and stale bookings.
-- Which group someone was in on a given day, which the other proofs take as given.
+- That a unit which a group only builds on is a gap, and that nothing else is called one. Also that a
+  deadline is never too early, and isn't too late when it comes through a unit that isn't a gap. These
+  are compared with a plain model, on generated books with transfers, leave and stale bookings.
+- Which group someone was in on a given day, which week a day is in, and that a teacher's hours are
+  read as a learner's shifts are.
+- That a booking which still works counts as a prerequisite, and that one which doesn't is flagged.
 - That everyone's suggestions and extra sessions can be booked together, and then fill their gaps,
   and that no place is suggested for a gap which an existing booking would then fill.
 - That a gap needs a choice when its prerequisite does, and which session and reason are shown.
-- That a booking which still works counts as a prerequisite, and that one which doesn't is flagged.
+- That Catch-up looks at every coming session for a flag, that teachers' names are unique, and what an
+  older book turns into.
 - The rest of the comparison of groups, which is checked against real transfers.
-- Which units a lesson left out.
-- Which lesson gets which plan when a day is called off, which is compared with a plain model. So are
-  the sessions that are left, and their order. The question's counts, and that one Undo takes it all
-  back, have page tests.
+- Which units a lesson left out, and which lesson gets which plan when plans are pushed back or a day
+  is called off. Calling off is compared with a plain model, which also checks the order of the sessions
+  that are left. The question's counts, and that one Undo takes it all back, have page tests.
 - Everything that the screens show and do, including saving, Undo and backups.
 
 ## Other things that it decides
