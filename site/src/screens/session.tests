@@ -1,19 +1,7 @@
 import test_tabs { BrowserTab, css, open_tab, wait }
-import ./steps { enroll, go_to_learner }
+import ./steps { completed_by, enroll, go_to_learner, open_sheet }
 
 with test_tabs
-
-// Cèdre's lesson last Friday was planned for unit 7.
-fn open_sheet() -> BrowserTab {
-  tab = open_tab("/")
-  tab.click("Take attendance")
-  tab
-}
-
-fn completed_by(tab: BrowserTab, name: Str) -> Text {
-  go_to_learner(tab, name)
-  tab.texts(css(".strip .mark-completed")).join(" ")
-}
 
 test "those who came get what was taught, and nobody gets what was only planned" {
   tab = open_sheet()

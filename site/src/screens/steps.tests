@@ -26,6 +26,18 @@ pub fn go_to_learner(tab: BrowserTab, name: Str) {
   tab.click(name)
 }
 
+// Cèdre's lesson last Friday was planned for unit 7.
+pub fn open_sheet() -> BrowserTab {
+  tab = open_tab("/")
+  tab.click("Take attendance")
+  tab
+}
+
+pub fn completed_by(tab: BrowserTab, name: Str) -> Text {
+  go_to_learner(tab, name)
+  tab.texts(css(".strip .mark-completed")).join(" ")
+}
+
 pub fn enroll(tab: BrowserTab, name: Str, group: Str) {
   tab.click("Learners")
   tab.click("Add a learner")
