@@ -1,4 +1,5 @@
 // What typing does in a field for choosing units, at 09:00 on Monday, March 1, 2027.
+import random
 import test_tabs { BrowserTab, css, open_tab }
 import ../screens/steps { completed_by, open_sheet }
 
@@ -12,10 +13,9 @@ fn enter(tab: BrowserTab, field: Str, text: Str) {
   tab.press("enter")
 }
 
-// The numbers of the units that are chosen.
-fn chosen(tab: BrowserTab) -> List<Int> {
-  tab.texts(css(".chip")).map(label => label.cut('.').0.to_int() else panic("no number"))
-}
+fn number_of(label: Text) -> Int { label.cut('.').0.to_int() else panic("no number") }
+
+fn chosen(tab: BrowserTab) -> List<Int> { tab.texts(css(".chip")).map(number_of) }
 
 fn has_saved(tab: BrowserTab) -> Bool { tab.is_enabled("Undo") }
 
@@ -53,6 +53,24 @@ test "a number picks its unit, or nothing if that's already chosen" {
   expect chosen(tab) == [1, 7]
   enter(tab, taught, "1")
   expect chosen(tab) == [1, 7] and not has_saved(tab)
+}
+
+test "a number picks its unit even once the list has closed, and the field is ready for the next" {
+  tab = open_sheet()
+  tab.type(taught, "8")
+  tab.press("tab")
+  tab.press_in(taught, "enter")
+  expect chosen(tab) == [7, 8] and not has_saved(tab)
+  expect tab.value(taught) == "" and tab.is_focused(taught)
+}
+
+test "the list can still be looked through, after a pick or with a number typed" {
+  tab = open_sheet()
+  tab.type(taught, "1")
+  for key in ["down", "enter"] { tab.press(key) }
+  expect chosen(tab) == [7, 10]
+  if each(false, true) { tab.click(taught) } else { tab.press("down") }
+  expect tab.count(css("[role=option]")) == 10
 }
 
 fn rename_first_unit(tab: BrowserTab, title: Str) {
@@ -94,5 +112,111 @@ test "a run of sessions isn't added until its first unit is picked" {
     expect tab.texts(css(".day:nth-child(2) .session strong")).last()?.starts_with("{unit}. ")
       == true
     tab.click("Next week")
+  }
+}
+
+// Each form that has a field for choosing units, with the link and the button that lead to it.
+table Form | link: Str                       | button: Str               | field: Str                | save: Str {
+  sheet    | "Catch-up"                      | "Take attendance"         | "Units actually taught"   | "Save attendance"
+  taken    | "Priya Nair"                    | "3. Les lieux de travail" | "Units actually taught"   | "Save attendance"
+  session  | "Sapin, Mon Mar 1, 16:00–17:00" | "Edit"                    | "Units planned"           | "Save"
+  learner  | "Priya Nair"                    | "Edit"                    | "Units they already knew" | "Save"
+  unit     | "Units"                         | "Edit Servir un client"   | "Prerequisites"           | "Save"
+}
+
+fn every_form() -> Form { Form.all[each(0..Form.all.size)] }
+
+fn Form.open(self) -> BrowserTab {
+  tab = open_tab("/")
+  tab.click(@link)
+  tab.click(@button)
+  tab
+}
+
+test "no form saves over unpicked text, or loses what else was entered" {
+  set_time_limit(120s)
+  form = every_form()
+  tab = form.open()
+  enter(tab, form.field, "2")
+  picked = chosen(tab)
+  expect picked.has(2)
+  for text in ["8", "courriel", "unit 6", "2"] {
+    tab.type(form.field, text)
+    tab.press("tab")
+    tab.click(form.save)
+    expect not has_saved(tab) and tab.is_visible(refusal) and tab.value(form.field) == text
+  }
+
+  for text in ["unit 6", "2", "99"] {
+    enter(tab, form.field, text)
+    expect not has_saved(tab) and tab.is_visible(refusal) and tab.value(form.field) == text
+  }
+
+  expect chosen(tab) == picked
+  tab.type(form.field, "")
+  tab.press("tab")
+  tab.click(form.save)
+  expect has_saved(tab)
+}
+
+test "unpicked text is enough to be told about, on saving and on leaving" {
+  set_time_limit(120s)
+  form = every_form()
+  tab = form.open()
+  tab.type(form.field, "8")
+  tab.press("tab")
+  tab.click(form.save)
+  expect tab.is_visible(refusal)
+  tab.back()
+  expect tab.browser_messages().any(it => it.contains("Leave without saving"))
+}
+
+test "the number of a unit that can't be a prerequisite picks no other" {
+  tab = open_tab("/")
+  rename_first_unit(tab, "Le 5 à 7")
+  tab.click("Edit À la pause-café")
+  tab.click(css(".chip-remove"))
+  enter(tab, "Prerequisites", "7")
+  expect chosen(tab).is_empty() and tab.is_visible(refusal)
+}
+
+const keys: List<Text> = [
+  "1", "1", "2", "7", "e", "space", "backspace", "backspace", "backspace", "down", "escape", "tab",
+  "enter", "enter", "enter",
+]
+
+test "whatever keys are pressed, only Enter picks, and just the unit that was meant" {
+  set_time_limit(120s)
+  var rng = random.new(each(1, 2, 3)), has_used_arrow = false
+  tab = open_tab("/")
+  rename_first_unit(tab, "Les nombres de 1 à 20")
+  tab.click("Catch-up")
+  tab.click("Take attendance")
+  for _ in 0..80 {
+    if tab.value(taught).size > 2 { tab.type(taught, "") }
+    (key, text, before) = (keys[rng.below(keys.size)], tab.value(taught), chosen(tab))
+    shown = tab.texts(css("[role=option][aria-selected=true]")).map(number_of)
+    saved = tab.stored(:local, "catch-up-book")
+    tab.press_in(taught, key)
+
+    meant: List<Int> = if key != "enter" {
+      []
+    } else if has_used_arrow and not shown.is_empty() {
+      shown
+    } else if text.trim().to_int() is some(number) and 1 <= number <= 12 {
+      [number].filter(it => not before.has(it))
+    } else if text.is_blank() {
+      []
+    } else {
+      shown
+    }
+
+    expect chosen(tab).filter(it => not before.has(it)) == meant
+    if tab.stored(:local, "catch-up-book") != saved {
+      expect key == "enter" and text.is_blank() and meant.is_empty()
+    }
+
+    has_used_arrow = key == "down"
+      or (has_used_arrow and key == "backspace" and text == "" and not shown.is_empty())
   }
 }
