@@ -38,6 +38,18 @@ Leaving a half-filled form or attendance sheet asks first, though Cancel and Esc
 keeps what's been entered while the book changes. A form won't save over a record that another tab
 has changed since it opened.
 
+## Picking units and people
+
+- While a field for choosing units holds **unpicked text**, its form or sheet doesn't save. It says
+  "Pick a unit from the list, or clear what you typed", and keeps what's been entered. That text counts
+  as half-filled, and spaces alone don't count as text.
+- If the text is **a unit's number**, Enter picks that unit. It picks nothing if the unit is already
+  chosen, or can't be a prerequisite. With other text, Enter picks what's highlighted in the list.
+- A field that has just been cleared lists nothing until it's clicked or an arrow is pressed.
+
+This must always hold: typing never credits a person or a unit that wasn't picked, and a typed unit is
+never dropped without a word.
+
 ## When a session fits
 
 - A session **fits a learner's shifts** if it's during them, or outside them. That's chosen for each

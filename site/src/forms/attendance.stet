@@ -7,7 +7,7 @@ import ../rules/people { Learner, LearnerId }
 import ../rules/sessions { Attendance, Session }
 import ../store
 import ../words
-import ./unit_picker { UnitPicker }
+import ./unit_picker { UnitPicker, check_picked }
 
 // A new sheet supposes that all went as planned, so only the exceptions need entering.
 fn starting_sheet(book: Book, session: Session) -> Attendance {
@@ -47,15 +47,23 @@ fn Entries.sheet(self, book: Book, session: Session) -> Attendance {
 
 pub view AttendanceSheet(session: Session) {
   var entries = Entries {}
+  var unpicked = ""
+  var problem: Text? = none
   var walk_in: Int? = none
   live sheet = @entries.sheet(store.book, session)
   live learners = store.outlooks.map(outlook => copy outlook.agenda.learner)
   live others = @learners.filter(learner => not @sheet.lists(learner.id))
 
   task guard_unsaved_changes {
-    run while @sheet != starting_sheet(store.book, session)
+    run while @sheet != starting_sheet(store.book, session) or @unpicked != ""
 
     await router.ask_before_leaving("Leave without saving the attendance?")
+  }
+
+  task forget_problem {
+    run while @unpicked == ""
+
+    @problem = none
   }
 
   fn add_walk_in() {
@@ -63,6 +71,11 @@ pub view AttendanceSheet(session: Session) {
   }
 
   fn save() {
+    check_picked(@unpicked) catch mistake {
+      @problem = mistake.message
+      return
+    }
+
     if store.change(
       "Attendance saved.",
       (edit book) => book.record(session.id, @sheet, store.now),
@@ -96,6 +109,7 @@ pub view AttendanceSheet(session: Session) {
       hint="These are what’s credited, whatever was planned."
       among={store.book.course.units}
       chosen={@sheet.taught}
+      unpicked={edit @unpicked}
       on.choose={@entries.taught = value}
     />
     <fieldset>
@@ -131,11 +145,14 @@ pub view AttendanceSheet(session: Session) {
         <strong lang="fr">{words.unit_titles(store.book, @sheet.taught)}</strong>
       }
     </p>
+    if @problem is some(message) { <p class="alert danger" role="alert">{message}</p> }
     <footer>
       if session.attendance is not none {
         <button type="button" class="ghost" on.click={clear()}>"Clear attendance"</button>
       }
-      <button class="primary" disabled={session.attendance == @sheet}>"Save attendance"</button>
+      <button class="primary" disabled={session.attendance == @sheet and @unpicked == ""}>
+        "Save attendance"
+      </button>
     </footer>
   </form>
 }

@@ -9,7 +9,7 @@ import ./controls { FormDialog, Mistake, check_unchanged }
 import ./hours_fields {
   HoursFields, LeaveDraft, ShiftDraft, leave_draft, office_hours, shift_draft,
 }
-import ./unit_picker { UnitPicker }
+import ./unit_picker { UnitPicker, check_picked }
 
 data Draft {
   name: Text,
@@ -18,6 +18,7 @@ data Draft {
   shifts: List<ShiftDraft>,
   leaves: List<LeaveDraft>,
   exempt: List<UnitId>,
+  unpicked: Text = "",
 }
 
 fn draft_of(learner: Learner?) -> Draft {
@@ -34,6 +35,7 @@ fn draft_of(learner: Learner?) -> Draft {
 }
 
 fn Draft.profile(self) -> Profile {
+  check_picked(@unpicked)
   name = unicode.trim(@name)
   if name == "" { fail Mistake("Give the learner’s name.") }
   if @shifts.is_empty() and @timing == :during_shifts {
@@ -103,6 +105,7 @@ pub view LearnerForm(learner: Learner? = none, on.close) {
       hint="These count as completed, as after a placement test."
       among={store.book.course.units}
       chosen={@draft.exempt}
+      unpicked={edit @draft.unpicked}
       on.choose={@draft.exempt = value}
     />
   </FormDialog>

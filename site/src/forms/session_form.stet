@@ -10,7 +10,7 @@ import ../store
 import ../words
 import ./controls { FormDialog, Mistake, WeekdayPicker, check_unchanged, minute_of, time_of }
 import ./teacher_field { TeacherField }
-import ./unit_picker { UnitPicker }
+import ./unit_picker { UnitPicker, check_picked }
 
 data Draft {
   group: Int?,  // It's none for an extra session.
@@ -21,6 +21,7 @@ data Draft {
   end: time.TimeOfDay?,
   room: Text,
   planned: List<UnitId>,
+  unpicked: Text = "",
   repeat_on: List<Weekday> = [],
 }
 
@@ -79,7 +80,10 @@ pub view SessionForm(day: Day, session: Session? = none, on.close, on.schedule: 
 
   fn save() {
     @problem = none
-    lesson = @draft.lesson() catch mistake {
+    lesson = {
+      check_picked(@draft.unpicked)
+      @draft.lesson()
+    } catch mistake {
       @problem = mistake.message
       return
     }
@@ -139,6 +143,7 @@ pub view SessionForm(day: Day, session: Session? = none, on.close, on.schedule: 
       hint="Leave it empty for a review or a conversation hour."
       among={store.book.course.units}
       chosen={@draft.planned}
+      unpicked={edit @draft.unpicked}
       on.choose={@draft.planned = value}
     />
     if session is none {

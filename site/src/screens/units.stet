@@ -3,7 +3,7 @@ import icons { Icon }
 import unicode
 import extra/sortable { Sortable }
 import ../forms/controls { FormDialog, check_unchanged }
-import ../forms/unit_picker { UnitPicker }
+import ../forms/unit_picker { UnitPicker, check_picked }
 import ../parts/layout { Layout }
 import ../rules/course { Course, Unit, UnitId }
 import ../store
@@ -101,9 +101,16 @@ view UnitForm(unit: Unit? = none, on.close) {
   var opened = copy unit
   var title: Text = unit?.title else ""
   var prerequisites: List<UnitId> = unit?.prerequisites else []
+  var unpicked = ""
   var problem: Text? = none
 
   fn save() {
+    @problem = none
+    check_picked(@unpicked) catch mistake {
+      @problem = mistake.message
+      return
+    }
+
     trimmed = unicode.trim(@title)
     if trimmed == "" {
       @problem = "Give the unit a title."
@@ -128,7 +135,11 @@ view UnitForm(unit: Unit? = none, on.close) {
   <FormDialog
     title={if unit is none { "New unit" } else { "Edit unit" }}
     problem={@problem}
-    has_changes={@title != (unit?.title else "") or @prerequisites != (unit?.prerequisites else [])}
+    has_changes={
+      @title != (unit?.title else "")
+        or @prerequisites != (unit?.prerequisites else [])
+        or @unpicked != ""
+    }
     on.save={save()}
     on.close={on.close()}
   >
@@ -139,6 +150,7 @@ view UnitForm(unit: Unit? = none, on.close) {
       hint="Any of the units that come before this one."
       among={units[..position]}
       chosen={@prerequisites}
+      unpicked={edit @unpicked}
       on.choose={@prerequisites = value}
     />
     if unit is some(existing) {
