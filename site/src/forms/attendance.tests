@@ -1,4 +1,5 @@
 // Adding someone to a sheet who wasn't expected.
+import random
 import test_tabs { BrowserTab, css }
 import ../screens/steps { open_sheet }
 
@@ -23,4 +24,25 @@ test "looking through the list adds nobody, and typing a name adds just the one 
   tab.press("enter")
   expect tab.texts(css(".outcome")) == ["Credit for 5 learners: 7. Au téléphone"]
   expect added(tab) == ["Mei Tanaka"] and tab.is_disabled("Undo")
+}
+
+const keys: List<Text> = [
+  "m", "a", "r", "space", "backspace", "backspace", "down", "down", "up", "home", "end", "escape",
+  "tab", "enter", "enter",
+]
+
+test "whatever keys are pressed, only Enter adds anyone, just who's highlighted, and never saves" {
+  set_time_limit(120s)
+  var rng = random.new(each(1, 2))
+  tab = open_sheet()
+  for _ in 0..60 {
+    (key, before) = (keys[rng.below(keys.size)], added(tab))
+    shown = tab.texts(css("[role=option][aria-selected=true]"))
+    tab.press_in(field, key)
+    expect added(tab).filter(name => not before.has(name))
+      == if key == "enter" { shown } else { [] }
+    if tab.value(field).size > 2 { tab.type(field, "") }
+  }
+
+  expect not added(tab).is_empty() and tab.is_disabled("Undo")
 }
