@@ -46,6 +46,9 @@ has changed since it opened.
 - If the text is **a unit's number**, Enter picks that unit. It picks nothing if the unit is already
   chosen, or can't be a prerequisite. With other text, Enter picks what's highlighted in the list.
 - A field that has just been cleared lists nothing until it's clicked or an arrow is pressed.
+- **Add someone else who came** adds a person only when they're clicked, tapped, or highlighted and
+  confirmed with Enter. Names that begin with what's typed come first. Enter in that field never saves
+  the sheet, and Save attendance goes ahead without a name that was typed but not confirmed.
 
 This must always hold: typing never credits a person or a unit that wasn't picked, and a typed unit is
 never dropped without a word.
@@ -323,7 +326,7 @@ has the same limit as a booking.
 
 ## Stet's parts
 
-It uses the starter's look, data_table, sortable, MultiSelect, dialog, toasts, tooltips, menus,
+It uses the starter's look, data_table, sortable, Combobox, MultiSelect, dialog, toasts, tooltips, menus,
 uploads, avatar and icons. It leaves out tabs, since each screen has its own address. The timetable
 and the two-week chart are calendars, with no rows to sort, so they're drawn by hand and not by
 data_table. Teachers are cards, as groups are, since each holds lists of its own.

@@ -1,5 +1,8 @@
 // The sheet on which a session's attendance is taken or corrected.
 import router
+import text_search
+import unicode
+import widgets/combobox { Combobox }
 import widgets/dialog
 import ../rules/book { Book }
 import ../rules/course { UnitId }
@@ -49,7 +52,6 @@ pub view AttendanceSheet(session: Session) {
   var entries = Entries {}
   var unpicked = ""
   var problem: Text? = none
-  var walk_in: Int? = none
   live sheet = @entries.sheet(store.book, session)
   live learners = store.outlooks.map(outlook => copy outlook.agenda.learner)
   live others = @learners.filter(learner => not @sheet.lists(learner.id))
@@ -64,10 +66,6 @@ pub view AttendanceSheet(session: Session) {
     run while @unpicked == ""
 
     @problem = none
-  }
-
-  fn add_walk_in() {
-    if @walk_in.take() is some(id) { @entries.is_present[LearnerId(id)] = true }
   }
 
   fn save() {
@@ -126,16 +124,7 @@ pub view AttendanceSheet(session: Session) {
       </div>
     </fieldset>
     if not @others.is_empty() {
-      <select
-        aria-label="Add someone else who came"
-        value={edit @walk_in}
-        on.change={add_walk_in()}
-      >
-        <option value="">"Add someone else who came…"</option>
-        for learner in @others {
-          <option value="{Int(learner.id)}">{learner.profile.name}</option>
-        }
-      </select>
+      <WalkIn among={@others} on.add={@entries.is_present[value] = true}/>
     }
     <p class="outcome" role="status">
       if @sheet.taught.is_empty() or @sheet.present.is_empty() {
@@ -155,6 +144,37 @@ pub view AttendanceSheet(session: Session) {
       </button>
     </footer>
   </form>
+}
+
+// A <select> won't do here, since it takes each key that's pressed for a choice.
+view WalkIn(among: [Learner], on.add: LearnerId) {
+  var typed = ""
+  live wanted = text_search.fold(unicode.trim(@typed))
+
+  // Enter picks the first, so "Ana" has to come before "Adriana".
+  live matches = among
+    .filter(it => text_search.contains(it.profile.name, @wanted))
+    .sorted_by(it => not text_search.fold(it.profile.name).starts_with(@wanted))
+
+  fn add(learner: Learner) {
+    @typed = ""
+    on.add(learner.id)
+  }
+
+  // An Enter that picks nobody mustn't go on to save the sheet.
+  <Combobox
+    aria-label="Add someone else who came"
+    placeholder="Add someone else who came…"
+    text={@typed}
+    options={@matches}
+    mode={if @wanted == "" { :suggest } else { :auto_highlight }}
+    no_options="Nobody else has that name"
+    on.input={@typed = value}
+    on.pick={add(value)}
+    on.keydown.enter={event.prevent_default()}
+  >
+    view row(learner) { {learner.profile.name} }
+  </Combobox>
 }
 
 view RollCall(session: Session, learner: Learner, is_present: Bool, on.mark: Bool) {

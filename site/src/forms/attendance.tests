@@ -1,7 +1,7 @@
 // Adding someone to a sheet who wasn't expected.
 import random
 import test_tabs { BrowserTab, css }
-import ../screens/steps { open_sheet }
+import ../screens/steps { add_to_sheet, completed_by, open_sheet }
 
 with test_tabs
 
@@ -24,6 +24,31 @@ test "looking through the list adds nobody, and typing a name adds just the one 
   tab.press("enter")
   expect tab.texts(css(".outcome")) == ["Credit for 5 learners: 7. Au téléphone"]
   expect added(tab) == ["Mei Tanaka"] and tab.is_disabled("Undo")
+}
+
+test "someone can be found and confirmed with only a mouse, or only a finger" {
+  tab = open_sheet()
+  by_touch = each(false, true)
+  for target in [Text(field), css("[role=option]", text: "Hannah Clarke")] {
+    expect added(tab).is_empty()
+    if by_touch { tab.tap(target) } else { tab.click(target) }
+  }
+
+  expect added(tab) == ["Hannah Clarke"] and tab.is_disabled("Undo")
+}
+
+test "a name that begins with what's typed comes before one that only has it inside" {
+  tab = open_sheet()
+  add_to_sheet(tab, "ma")
+  expect added(tab) == ["Marcus Reid"]
+}
+
+test "a name that isn't confirmed isn't credited" {
+  tab = open_sheet()
+  tab.type(field, "Mei")
+  tab.press("tab")
+  tab.click("Save attendance")
+  expect completed_by(tab, "Mei Tanaka") == "1 2 4 5"
 }
 
 const keys: List<Text> = [

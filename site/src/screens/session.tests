@@ -1,5 +1,5 @@
 import test_tabs { BrowserTab, css, open_tab, wait }
-import ./steps { completed_by, enroll, go_to_learner, open_sheet }
+import ./steps { add_to_sheet, completed_by, enroll, go_to_learner, open_sheet }
 
 with test_tabs
 
@@ -10,7 +10,7 @@ test "those who came get what was taught, and nobody gets what was only planned"
   tab.type("Units actually taught", "courriel")
   tab.click(css("[role=option]"))
   tab.click("Sofia Costa")
-  tab.type("Add someone else who came", "Rosa Mendoza")
+  add_to_sheet(tab, "Rosa Mendoza")
   expect tab.texts(css(".outcome")) == ["Credit for 4 learners: 9. Écrire un courriel"]
   tab.click("Save attendance")
   expect tab.is_disabled("Save attendance")
@@ -80,7 +80,7 @@ test "a unit that wasn't taught can be moved to the group's next lesson" {
 
 test "someone who's added by mistake isn't recorded as absent" {
   tab = open_sheet()
-  tab.type("Add someone else who came", "Rosa Mendoza")
+  add_to_sheet(tab, "Rosa Mendoza")
   tab.click("Rosa Mendoza")
   tab.click("Save attendance")
   tab.click("Back to the week")
@@ -103,7 +103,7 @@ test "an enrollment that's undone behind an open sheet leaves no credit for the 
   enroll(tab, "Mistake", "Sapin")
   tab.click("Catch-up")
   tab.click("Take attendance")
-  tab.type("Add someone else who came", "Mistake")
+  add_to_sheet(tab, "Mistake")
   tab.click("Undo")
   tab.click("Save attendance")
   enroll(tab, "Newcomer", "Sapin")
@@ -133,7 +133,7 @@ test "whatever happens to the book, a sheet keeps what was entered, and saves wh
   tab.click("Catch-up")
   tab.click("Take attendance")
   tab.click("Tuan Pham")
-  for name in ["Rosa Mendoza", "Newcomer"] { tab.type("Add someone else who came", name) }
+  for name in ["Rosa Mendoza", "Newcomer"] { add_to_sheet(tab, name) }
   tab.type("Units actually taught", "courriel")
   tab.click(css("[role=option]"))
 

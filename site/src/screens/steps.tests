@@ -33,6 +33,11 @@ pub fn open_sheet() -> BrowserTab {
   tab
 }
 
+pub fn add_to_sheet(tab: BrowserTab, name: Str) {
+  tab.type("Add someone else who came", name)
+  tab.press("enter")
+}
+
 pub fn completed_by(tab: BrowserTab, name: Str) -> Text {
   go_to_learner(tab, name)
   tab.texts(css(".strip .mark-completed")).join(" ")
