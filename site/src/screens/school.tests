@@ -3,7 +3,7 @@ import test_tabs { BrowserTab, css }
 import ../rules/book { Book }
 import ../rules/calendar { Slot }
 import ../rules/fixtures { hour_at, now, units, works }
-import ../rules/people { GroupId }
+import ../rules/people { GroupId, LearnerId, Profile }
 import ../rules/sessions { Attendance, Host, Lesson, SessionId }
 import ../rules/shifts { Leave, Shift }
 import ../rules/teachers { TeacherId, Terms }
@@ -48,6 +48,25 @@ pub fn school(terms: Terms = midweek, shift: (Int, Int) = (8, 16), meets_at: Int
 
 pub fn add_bouleau(edit book: Book) -> ignorable Host {
   :group(book.save_group(none, "Bouleau", 4))
+}
+
+// A book with just a course, whose units each need the one before if `is_chain`.
+pub fn course_of(size: Int, is_chain: Bool) -> Book {
+  var book = Book()
+  for number in 1..=size {
+    book.save_unit(none, "Unité", if is_chain and number > 1 { units([number - 1]) } else { [] })
+  }
+
+  book
+}
+
+pub fn add_member(
+  edit book: Book,
+  group: GroupId,
+  name: Str,
+  knew: [Int] = [],
+) -> ignorable LearnerId {
+  book.enroll(Profile { ..works(name, 8, 16), exempt: units(knew) }, group, now)
 }
 
 // The teachers that the timetable names in the weeks of February 22, March 1 and March 8.

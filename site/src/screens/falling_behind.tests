@@ -1,0 +1,105 @@
+// A group that has fallen two lessons behind, at 09:00 on Monday, March 1, 2027.
+import test_tabs { BrowserTab, css }
+import ../rules/book { Book }
+import ../rules/fixtures { units }
+import ../rules/sessions { Attendance }
+import ./school { add_member, course_of, march, meet }
+import ./steps { open_book, today }
+
+with test_tabs
+
+const march_plans: List<(Int, List<Int>)> = [(2, [4]), (4, [5]), (9, []), (11, [])]
+
+// Érable planned units 1, 2 and 3 on February 18, 23 and 25, and taught only unit 1 each time.
+fn behind(march_lessons: Int = 4, is_chain: Bool = true, met_on_23rd: Bool = true) -> Book {
+  var book = course_of(5, is_chain)
+  erable = book.save_group(none, "Érable", 3)
+  present = ["Ana", "Ben"].map(name => add_member(edit book, erable, name))
+  for (day, unit) in [(-10, 1), (-5, 2), (-3, 3)] {
+    id = meet(edit book, :group(erable), march(day, 10), none, planned: [unit])
+    if unit != 2 or met_on_23rd {
+      book.record(id, Attendance { taught: units([1]), present }, today)
+    }
+  }
+
+  for (day, planned) in march_plans[..march_lessons] {
+    meet(edit book, :group(erable), march(day, 10), none, planned: planned)
+  }
+
+  book
+}
+
+fn open_last_week(tab: BrowserTab) {
+  tab.click("Timetable")
+  tab.click("Previous week")
+}
+
+fn teach_next(tab: BrowserTab, february: [Int]) {
+  for day in february {
+    open_last_week(tab)
+    tab.click(css(".day:nth-child({day - 21}) .session"))
+    tab.click("Teach it next, and push the rest back")
+  }
+}
+
+fn call_off(tab: BrowserTab, day: Str) {
+  tab.click("Call off {day}")
+  tab.click(css("dialog button", text: "Call off"))
+}
+
+// The numbers of the units in each of March's lessons.
+fn plans(tab: BrowserTab) -> List<Text> {
+  tab.click("Timetable")
+  first_week = tab.texts(css(".session strong"))
+  tab.click("Next week")
+  (first_week + tab.texts(css(".session strong"))).map(plan => plan.replace(". Unité", ""))
+}
+
+fn expect_in_order(tab: BrowserTab) {
+  expect plans(tab) == ["2", "3", "4", "5"]
+  tab.click("Catch-up")
+  expect tab.is_visible("Nobody has a unit to make up.")
+}
+
+test "two lessons that fell behind are planned in order, whichever is pushed back first" {
+  tab = open_book(behind())
+  teach_next(tab, each([23, 25], [25, 23]))
+  expect_in_order(tab)
+}
+
+test "they're in order too if the older one is called off" {
+  tab = open_book(behind(met_on_23rd: false))
+  open_last_week(tab)
+  call_off(tab, "Tue Feb 23")
+  teach_next(tab, [25])
+  expect_in_order(tab)
+}
+
+test "a unit that has to wait for the last lesson joins its plan" {
+  for (lessons, planned) in [(2, "2 | 3, 4, 5"), (1, "2, 3, 4")] {
+    tab = open_book(behind(march_lessons: lessons))
+    teach_next(tab, [23, 25])
+    expect plans(tab).join(" | ") == planned
+  }
+}
+
+test "a unit that needs nothing goes next" {
+  tab = open_book(behind(is_chain: false))
+  teach_next(tab, [23, 25])
+  expect plans(tab) == ["3", "2", "4", "5"]
+}
+
+test "a unit goes next if waiting would put it behind one that needs it" {
+  var book = course_of(5, true)
+  erable = book.save_group(none, "Érable", 3)
+  for name in ["Ana", "Ben"] { add_member(edit book, erable, name, knew: [1]) }
+  for (day, unit) in [(2, 2), (4, 3), (9, 1)] {
+    meet(edit book, :group(erable), march(day, 10), none, planned: [unit])
+  }
+
+  meet(edit book, :group(erable), march(11, 10), none)
+  tab = open_book(book)
+  tab.click("Timetable")
+  call_off(tab, "Tue Mar 2")
+  expect plans(tab) == ["2", "3", "1"]
+}
