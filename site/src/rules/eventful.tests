@@ -73,12 +73,19 @@ fn make_change(edit rng: random.Rng, edit book: Book) {
   }
 }
 
-pub fn eventful_book(seed: u64) -> Book {
-  var rng = random.new(seed), book = small_book()
+// A unit needs about one in so many of the units before it.
+pub fn small_book_with_any_needs(edit rng: random.Rng, one_in: Int = 3) -> Book {
+  var book = small_book()
   for at, unit in copy book.course.units {
-    book.save_unit(unit.id, unit.title, units(some_numbers(edit rng, at, 3)))
+    book.save_unit(unit.id, unit.title, units(some_numbers(edit rng, at, one_in)))
   }
 
+  book
+}
+
+pub fn eventful_book(seed: u64) -> Book {
+  var rng = random.new(seed)
+  var book = small_book_with_any_needs(edit rng)
   for group in groups {
     book.save_group(group, "Group", 3 + rng.below(2))
     for _ in 0..2 { book.enroll(some_profile(edit rng), group, now) }

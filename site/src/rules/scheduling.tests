@@ -1,5 +1,6 @@
+import random
 import ./agenda { book_make_up, free_places }
-import ./eventful { staffed_book }
+import ./eventful { small_book_with_any_needs, staffed_book }
 import ./fixtures { birch, completed, hour_at, join, maple, monday, now, plan, small_book, units }
 import ./sessions { Attendance }
 import ./teachers { Terms }
@@ -120,5 +121,51 @@ test "calling off a day agrees with a plain model" (seed: u64) {
     var book = copy before
     call_off(edit book, day)
     expect book.sessions_where(_ => true) == plainly_called_off(before.sessions.values(), day)
+  }
+}
+
+// Maple plans the course in order, a unit a lesson, with a few reviews. Most of that is past.
+fn on_course(edit rng: random.Rng) -> Book {
+  var book = small_book_with_any_needs(edit rng, one_in: 2), day = -3 - rng.below(5)
+  for unit in 1..=6 + rng.below(6) {
+    if rng.below(8) == 0 {
+      day += 1
+      plan(edit book, maple, day - 1, 10, [])
+    }
+
+    plan(edit book, maple, day, 10, if unit <= 6 { [unit] } else { [] })
+    day += 1
+  }
+
+  book
+}
+
+fn expect_prerequisites_first(book: Book) {
+  lessons = book.sessions_where(it => it.attendance is none)
+  for at, lesson in lessons {
+    for unit in book.course.select(lesson.lesson.planned) {
+      expect not lessons[at + 1..].any(it => it.units().any(later => unit.prerequisites.has(later)))
+    }
+  }
+}
+
+test "a group that only falls behind keeps its prerequisites in order, whatever is dealt with first" (
+  seed: u64,
+) {
+  var rng = random.new(seed)
+  for _ in 0..20 {
+    var book = on_course(edit rng)
+    for _ in 0..25 {
+      session = copy book.sessions.values().get(rng.below(8)) else continue
+      if session.attendance is not none {
+        push_back(edit book, session.id)
+      } else if rng.below(6) == 0 {
+        call_off(edit book, session.lesson.slot.day)
+      } else if session.awaits_attendance(now) {
+        book.record(session.id, Attendance { taught: [], present: [] }, now)
+      }
+
+      expect_prerequisites_first(book)
+    }
   }
 }
