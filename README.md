@@ -115,6 +115,24 @@ These must always hold:
   busy or over their limit.
 - No change to the teachers, or to who teaches, alters attendance, a completed unit or a booking.
 
+## Falling back
+
+"Teach it next" and calling off a day both have a group **fall back a lesson.** What the lesson left
+out, and no other lesson of the group has, goes to a later lesson. That one's plan goes to the one
+after, and so on.
+
+- It goes to the next lesson, unless it needs units that the group hasn't taught, directly or through
+  other untaught ones. Then it **waits** until after the first later lesson, if any, that plans each.
+  If that's the last lesson, it joins that plan. The lessons that it waits for keep their plans.
+- Units that are left out together stay together. If waiting would put one of them behind a unit that
+  needs it, in that same sense, they all go next.
+- A lesson that planned nothing takes what comes, and the later ones stay as they are. The last lesson
+  keeps its own plan as well. With no later lesson, the units are left unplanned.
+- A lesson whose attendance has been taken "has" what it taught. It keeps its plan, and is passed over.
+
+This must always hold: a group that only falls behind, a unit a lesson, keeps its prerequisites in
+order, whichever lesson is dealt with first.
+
 ## Calling off a day
 
 Each day that has sessions, past or coming, has a **Call off** button. It asks first, and says how many
@@ -124,12 +142,8 @@ bookings.
 - **A session whose attendance has been taken stays,** since deleting it would erase completed units.
   The question leaves it out of its counts, and says that it stays. If the day has no other session,
   the button only says to clear the attendance first.
-- Each group **falls back a lesson.** What the deleted lesson planned, and no other lesson of the group
-  has, goes to its next lesson. That one's plan goes to the one after, and so on.
-- A lesson that planned nothing takes what comes, and the later ones stay as they are. The last lesson
-  keeps its own plan as well. With no later lesson, the units are left unplanned.
-- A lesson whose attendance has been taken "has" what it taught. It keeps its plan, and is passed over.
-- If a group met twice that day, its lessons are taken in turn, from the earlier.
+- Each group falls back a lesson, as above. If it met twice that day, its lessons are taken in turn,
+  from the earlier.
 - An extra session's unit goes nowhere. Bookings on other days stay, and are flagged if they stop
   working. The day isn't marked as closed.
 - If another tab changes that day's sessions while the question is open, agreeing is refused.

@@ -2,6 +2,7 @@
 import ./book { Book, Refusal, only_teachers_differ, same_credits }
 import ./calendar { Day, Slot, Weekday, weekday }
 import ./course { Course, UnitId }
+import ./gaps { progress_of }
 import ./people { LearnerId }
 import ./sessions { Host, Lesson, Session, SessionId }
 
@@ -149,7 +150,7 @@ spec fn only_sessions_differ(after: Book, before: Book) -> Bool {
     and every id, _ in after.sessions { before.sessions.has(id) }
 }
 
-// Has a group teach next what one of its lessons didn't get to.
+// Has a group teach what one of its lessons didn't get to, as soon as it's ready to.
 pub fn push_back(edit book: Book, id: SessionId) {
   claim same_credits(book, old book)
   claim if succeeds {
@@ -179,9 +180,41 @@ pub fn push_back(edit book: Book, id: SessionId) {
   fall_back(edit book, session, session.units())
 }
 
-// Gives what a lesson left out to the group's next one, whose plan goes to the one after, and so
-// on, less any units that the lesson covered. The last lesson keeps its own plan as well, so that
-// no unit drops off the end.
+// The untaught units that these need, directly or through other untaught ones.
+fn untaught_needs(course: Course, units: [UnitId], taught: [UnitId]) -> List<UnitId> {
+  var needed = Set<UnitId>()
+  for unit in reverse course.units {
+    if units.has(unit.id) or needed.has(unit.id) {
+      needed.extend(unit.prerequisites.filter(it => not taught.has(it)))
+    }
+  }
+
+  needed.keys()
+}
+
+// The later lessons that fall back. Those before them keep their plans, since the units that this
+// one left out have to wait for what they need.
+fn lessons_to_fall_back(book: Book, session: Session) -> List<Session> {
+  later = lessons_after(book, session)
+  :group(group) = session.lesson.host else return later
+  (missed, taught) = (left_out(book, session), progress_of(book, group).taught)
+  var waited = 0
+  for needed in untaught_needs(book.course, missed, taught) {
+    if later.find_where(it => it.lesson.planned.has(needed)) is some(at) {
+      waited = max(waited, at + 1)
+    }
+  }
+
+  // There's nothing after the last lesson, so they join its plan.
+  if waited == later.size and waited > 0 { waited -= 1 }
+  passed = later[..waited].flat_map(it => copy it.lesson.planned)
+  is_needed_sooner = untaught_needs(book.course, passed, taught).any(it => missed.has(it))
+  if is_needed_sooner { later } else { later[waited..] }
+}
+
+// Gives what a lesson left out to a later one, whose plan goes to the one after, and so on, less
+// any units that the lesson covered. The last lesson keeps its own plan as well, so that no unit
+// drops off the end.
 fn fall_back(edit book: Book, session: Session, covered: [UnitId]) {
   claim succeeds
   claim same_credits(book, old book) and only_sessions_differ(book, old book)
@@ -206,7 +239,7 @@ fn fall_back(edit book: Book, session: Session, covered: [UnitId]) {
 
   claim if session.lesson.host is :extra(_) { identical(book, old book) }
 
-  later = lessons_after(book, session)
+  later = lessons_to_fall_back(book, session)
   var carried = left_out(book, session)
   spec missed = carried
   for index, next in later {

@@ -1,5 +1,6 @@
 import random
 import ./agenda { book_make_up, free_places }
+import ./course { Unit }
 import ./eventful { small_book_with_any_needs, staffed_book }
 import ./fixtures { birch, completed, hour_at, join, maple, monday, now, plan, small_book, units }
 import ./sessions { Attendance }
@@ -74,6 +75,17 @@ test "a group that met twice falls back once for each plan that it lost" {
   expect after_calling_off([[1], [5]], []).is_empty()
 }
 
+test "a unit waits for all that it needs, even through a unit that no lesson has" {
+  expect after_calling_off([[3]], [[1], [6], [2], [4], []]) == [[1], [6], [2], [3], [4]]
+  expect after_calling_off([[3]], [[1], [6], []]) == [[1], [3], [6]]
+  expect after_calling_off([[2]], [[1], [1], []]) == [[1], [2], [1]]
+}
+
+test "units that are left out together wait together, or else go next together" {
+  expect after_calling_off([[2, 6]], [[1], [3], []]) == [[1], [2, 6], [3]]
+  expect after_calling_off([[2, 6]], [[4], [1], []]) == [[2, 6], [4], [1]]
+}
+
 test "a lesson whose attendance has been taken is neither called off nor given a new plan" {
   var book = small_book()
   ana = join(edit book, "Ana", maple)
@@ -91,8 +103,35 @@ test "a lesson whose attendance has been taken is neither called off nor given a
   expect completed(book, ana) == [1, 6]
 }
 
-// The ticket's words, on a plain list of sessions.
-fn plainly_called_off(before: [Session], day: Day) -> List<Session> {
+// Whether a unit needs an untaught one, directly or through others.
+fn needs(unit: Unit, other: Unit, untaught: [Unit]) -> Bool {
+  untaught.any(it => unit.prerequisites.has(it.id) and (it == other or needs(it, other, untaught)))
+}
+
+// The later lessons from the one where the falling back starts. `theirs` are all of the group's.
+fn plainly_falling_back(
+  course: Course,
+  moving: [Unit],
+  lost: Session,
+  theirs: [Session],
+) -> List<Session> {
+  later = theirs.filter(it => it.attendance is none and it.starts_at() > lost.starts_at())
+  untaught = course.units.filter(
+    unit => not theirs.any(it => it.attendance is some(taken) and taken.taught.has(unit.id))
+  )
+
+  needed = untaught.filter(other => moving.any(unit => needs(unit, other, untaught)))
+  awaited = needed.filter_map(unit => copy later.first_where(it => it.units().has(unit.id)))
+  after = later.filter(
+    it => it.id == later.last()?.id or awaited.all(first => first.starts_at() < it.starts_at())
+  )
+
+  ahead = later.filter(it => not after.has(it)).flat_map(it => course.select(it.units()))
+  if ahead.any(unit => moving.any(other => needs(unit, other, untaught))) { later } else { after }
+}
+
+// README.md's words, on a plain list of sessions.
+fn plainly_called_off(course: Course, before: [Session], day: Day) -> List<Session> {
   var rest = before.sorted_by(it => it.starts_at())
   loop {
     at = rest.find_where(it => it.lesson.slot.day == day and it.attendance is none) else break
@@ -100,7 +139,7 @@ fn plainly_called_off(before: [Session], day: Day) -> List<Session> {
     if lost.lesson.host is :extra(_) { continue }
     theirs = rest.filter(it => it.lesson.host == lost.lesson.host)
     var moving = lost.lesson.planned.filter(unit => theirs.all(it => not it.units().has(unit)))
-    later = theirs.filter(it => it.attendance is none and it.starts_at() > lost.starts_at())
+    later = plainly_falling_back(course, course.select(moving), lost, theirs)
     for edit next in rest {
       if moving.is_empty() or not later.any(it => it.id == next.id) { continue }
       own = replace(edit next.lesson.planned, moving)
@@ -120,7 +159,8 @@ test "calling off a day agrees with a plain model" (seed: u64) {
   for day in monday - 6..=monday + 6 {
     var book = copy before
     call_off(edit book, day)
-    expect book.sessions_where(_ => true) == plainly_called_off(before.sessions.values(), day)
+    expect book.sessions_where(_ => true)
+      == plainly_called_off(before.course, before.sessions.values(), day)
   }
 }
 
