@@ -124,6 +124,8 @@ after, and so on.
 - It goes to the next lesson, unless it needs units that the group hasn't taught, directly or through
   other untaught ones. Then it **waits** until after the first later lesson, if any, that plans each.
   If that's the last lesson, it joins that plan. The lessons that it waits for keep their plans.
+- It also waits until after any lesson that planned one of those and was recorded without it. That
+  only matters while an older lesson still has no attendance.
 - Units that are left out together stay together. If waiting would put one of them behind a unit that
   needs it, in that same sense, they all go next.
 - A lesson that planned nothing takes what comes, and the later ones stay as they are. The last lesson

@@ -203,6 +203,13 @@ fn lessons_to_fall_back(book: Book, session: Session) -> List<Session> {
     if later.find_where(it => it.lesson.planned.has(needed)) is some(at) {
       waited = max(waited, at + 1)
     }
+
+    // Pushing back a lesson that left out what they need can't reach the lessons before that one.
+    for _, held in book.sessions {
+      if held.is_of(group) and held.attendance is not none and held.lesson.planned.has(needed) {
+        waited = max(waited, later.count(it => it.starts_at() < held.starts_at()))
+      }
+    }
   }
 
   // There's nothing after the last lesson, so they join its plan.

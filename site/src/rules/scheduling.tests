@@ -122,6 +122,9 @@ fn plainly_falling_back(
 
   needed = untaught.filter(other => moving.any(unit => needs(unit, other, untaught)))
   awaited = needed.filter_map(unit => copy later.first_where(it => it.units().has(unit.id)))
+    + theirs.filter(
+      it => it.attendance is not none and needed.any(unit => it.lesson.planned.has(unit.id))
+    )
   after = later.filter(
     it => it.id == later.last()?.id or awaited.all(first => first.starts_at() < it.starts_at())
   )
@@ -195,11 +198,13 @@ test "a group that only falls behind keeps its prerequisites in order, whatever 
   var rng = random.new(seed)
   for _ in 0..20 {
     var book = on_course(edit rng)
+    forgotten = book.sessions.value_at(rng.below(6)).id
     for _ in 0..25 {
       session = copy book.sessions.values().get(rng.below(8)) else continue
+      if session.id == forgotten { continue }
       if session.attendance is not none {
         push_back(edit book, session.id)
-      } else if rng.below(6) == 0 {
+      } else if rng.below(10) == 0 {
         call_off(edit book, session.lesson.slot.day)
       } else if session.awaits_attendance(now) {
         book.record(session.id, Attendance { taught: [], present: [] }, now)
@@ -208,4 +213,20 @@ test "a group that only falls behind keeps its prerequisites in order, whatever 
       expect_prerequisites_first(book)
     }
   }
+}
+
+test "a unit waits for a lesson that left out its prerequisite, though an older sheet isn't in yet" {
+  var book = small_book()
+  book.save_unit(UnitId(2), "Needs nothing", [])
+  past = List.filled_by(5, at => plan(edit book, maple, at - 5, 10, [at + 1]))
+  for day in 1..=5 { plan(edit book, maple, day, 10, []) }
+  nothing = Attendance { taught: [], present: [] }
+  for id in past[..3] { book.record(id, nothing, now) }
+  for at in [1, 0] { push_back(edit book, past[at]) }
+
+  // The fourth lesson now plans unit 1, and the fifth plans unit 2, which it then leaves out too.
+  book.record(past[4], nothing, now)
+  for at in [2, 4] { push_back(edit book, past[at]) }
+  expect book.sessions_where(it => it.attendance is none).flat_map(it => copy it.lesson.planned)
+    == units([1, 2, 3, 4, 5])
 }
