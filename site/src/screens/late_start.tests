@@ -1,0 +1,67 @@
+// A group that starts partway through the course, at 09:00 on Monday, March 1, 2027.
+import test_tabs { BrowserTab, css }
+import ../rules/book { Book }
+import ../rules/fixtures { units }
+import ../rules/sessions { Attendance }
+import ./school { add_member, course_of, march, meet }
+import ./steps { advice, go_to_learner, open_book, today }
+
+with test_tabs
+
+// Érable has taught units 1 to 7, and plans 8. Bouleau has had no lesson, and plans 5 to 8.
+fn late_start(ana_attended: [Int], cam_knew: [Int]) -> Book {
+  var book = course_of(8, false)
+  (erable, bouleau) = (book.save_group(none, "Érable", 3), book.save_group(none, "Bouleau", 3))
+  (ana, ben) = (add_member(edit book, erable, "Ana"), add_member(edit book, erable, "Ben"))
+  add_member(edit book, bouleau, "Cam", knew: cam_knew)
+  for at, day in [-24, -19, -17, -12, -10, -5, -3] {
+    var sheet = Attendance { taught: units([at + 1]), present: [ben] }
+    sheet.mark(ana, ana_attended.has(at + 1))
+    book.record(
+      meet(edit book, :group(erable), march(day, 10), none, planned: [at + 1]),
+      sheet,
+      today,
+    )
+  }
+
+  meet(edit book, :group(erable), march(2, 10), none, planned: [8])
+  for at, day in [3, 5, 10, 12] {
+    meet(edit book, :group(bouleau), march(day, 13), none, planned: [at + 5])
+  }
+
+  book
+}
+
+// What the learner would repeat and miss in Bouleau, and whether it's their best fit.
+fn in_bouleau(tab: BrowserTab, name: Str) -> (Text, Text, Bool) {
+  go_to_learner(tab, name)
+  row = "#groups tr:has(.hue-2)"
+  (
+    tab.texts(css("{row} .repeated > *")).join(" "),
+    tab.texts(css("{row} .missed > *")).join(" "),
+    tab.is_visible(css("{row} .badge", text: "Best fit")),
+  )
+}
+
+fn gaps(tab: BrowserTab, name: Str) -> List<Text> {
+  go_to_learner(tab, name)
+  tab.texts(css(".gap .mark"))
+}
+
+test "the units before a group's start aren't repeats" {
+  tab = open_book(late_start([1, 2, 3, 4], [1, 2, 3, 4]))
+  expect tab.texts(css(".transfer p"))
+    == ["Far behind. In Bouleau they’d miss nothing and repeat nothing."]
+  expect in_bouleau(tab, "Ana") == ("None", "None", true)
+  expect in_bouleau(tab, "Cam") == ("None", "None", false) and gaps(tab, "Cam").is_empty()
+}
+
+test "a unit that's lacking from before a group's start is a gap, before a move and after it" {
+  tab = open_book(late_start([1, 3, 4], [1, 2, 3]))
+  expect in_bouleau(tab, "Ana") == ("None", "2", true)
+  tab.click("Move to Bouleau")
+  tab.click("Move them")
+  expect gaps(tab, "Ana") == ["2"] and gaps(tab, "Cam") == ["4"]
+  expect advice(tab, "Ana", 2) == ["No session fits"]
+    and advice(tab, "Cam", 4) == ["No session fits"]
+}
