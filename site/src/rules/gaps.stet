@@ -35,6 +35,17 @@ pub spec fn has_planned(book: Book, group: GroupId, unit: UnitId) -> Bool {
   }
 }
 
+// Whether the earliest unit that the group has taught or plans comes after this place in the
+// course. A group that has no such unit has no start.
+pub spec fn starts_after(book: Book, group: GroupId, position: Int) -> Bool {
+  (any unit in book.course.units {
+    has_taught(book, group, unit.id) or has_planned(book, group, unit.id)
+  })
+    and every at, unit in book.course.units {
+      if has_taught(book, group, unit.id) or has_planned(book, group, unit.id) { position < at }
+    }
+}
+
 pub fn progress_of(book: Book, group: GroupId) -> Progress {
   claim every unit: UnitId { result.taught.has(unit) == has_taught(book, group, unit) }
   claim every unit: UnitId { result.planned.has(unit) == has_planned(book, group, unit) }
@@ -162,16 +173,17 @@ pub fn Gap.is_in_time(self, visit: Visit) -> Bool {
 
 pub fn Gap.due_at(self) -> Int { @deadline?.slot.starts_at() else Int.max_value() }
 
-// Every gap is a unit that the learner lacks. None is left out that their group has taught, or has
-// planned only for when they can't come.
+// Every gap is a unit that the learner lacks. None is left out that their group has taught, has
+// planned only for when they can't come, or starts after.
 pub spec fn lists_the_gaps(gaps: [Gap], book: Book, agenda: Agenda) -> Bool {
   (every gap in gaps {
     book.course.units.has(gap.unit) and not agenda.completed.has(gap.unit.id)
   })
-    and every unit in book.course.units {
+    and every at, unit in book.course.units {
       agenda.completed.has(unit.id)
         or (any gap in gaps { gap.unit == unit })
         or (not has_taught(book, agenda.learner.group, unit.id)
+          and not starts_after(book, agenda.learner.group, at)
           and if has_planned(book, agenda.learner.group, unit.id) {
             any visit in agenda.visits {
               agenda.is_own_lesson(book, visit) and visit.units.has(unit.id)

@@ -3,7 +3,7 @@ import ./agenda { Agenda, Obstacle, agenda_of, book_make_up, free_places }
 import ./book { Book }
 import ./calendar { Instant }
 import ./choices { Choice, Reason, choices_of, is_real, would_fill }
-import ./gaps { Gap, gaps_of, has_taught, has_true_deadline, lists_the_gaps }
+import ./gaps { Gap, gaps_of, has_taught, has_true_deadline, lists_the_gaps, starts_after }
 import ./people { Learner }
 import ./planner { MakeUp, fills, has_no_clash, is_sound, plan_make_ups }
 import ./sessions { Session, SessionId }
@@ -77,6 +77,16 @@ pub fn outlooks_of(book: Book, now: Instant) -> List<Outlook> {
   claim every outlook in result {
     every unit in book.course.units {
       if has_taught(book, outlook.agenda.learner.group, unit.id)
+          and not book.has_completed(outlook.agenda.learner.id, unit.id) {
+        any gap in outlook.gaps { gap.unit == unit }
+      }
+    }
+  }
+
+  // A unit that someone lacks from before their group's start is always a gap.
+  claim every outlook in result {
+    every at, unit in book.course.units {
+      if starts_after(book, outlook.agenda.learner.group, at)
           and not book.has_completed(outlook.agenda.learner.id, unit.id) {
         any gap in outlook.gaps { gap.unit == unit }
       }

@@ -3,7 +3,7 @@ import ./agenda { agenda_of }
 import ./book { Book }
 import ./calendar { Instant }
 import ./course { UnitId }
-import ./gaps { gaps_of, has_planned, has_taught, progress_of }
+import ./gaps { gaps_of, has_planned, has_taught, progress_of, starts_after }
 import ./outlook { outlook_of }
 import ./people { Group, GroupId, Learner }
 import ./sessions { Session }
@@ -49,6 +49,14 @@ fn placement(book: Book, learner: Learner, group: Group, now: Instant) -> Placem
   claim every unit in book.course.units {
     if book.has_completed(learner.id, unit.id) and will_teach(book, group.id, unit.id, now) {
       result.repeated.has(unit.id)
+    }
+  }
+
+  // A unit from before the group's start is never a repeat, and is missed unless it's completed.
+  claim every at, unit in book.course.units {
+    if starts_after(book, group.id, at) {
+      not result.repeated.has(unit.id)
+        and result.missed.has(unit.id) == not book.has_completed(learner.id, unit.id)
     }
   }
 
