@@ -89,6 +89,18 @@ booking the suggestions never books them. Any other unmet gap counts as having n
 reads "Arranged, but after it's needed", "No session fits in time", or "No session fits" if it has no
 deadline.
 
+## A group that starts partway
+
+A group's **start** is the earliest unit in the course that it has taught or plans. A group with
+nothing taught or planned has none. When groups are compared, the units before the start are never
+repeats. Each is a gap for a member who lacks it, with the usual deadline, make-ups and extra sessions,
+and it counts under "Would miss".
+
+**If you begin a book mid-course,** put each learner's earlier units under "Units they already knew".
+Otherwise they all show as gaps.
+
+This must always hold: a unit that someone lacks from before their group's start is a gap.
+
 ## Teachers
 
 - Each has a unique **name**. Two that differ only in capitals are the same name.
@@ -209,8 +221,8 @@ The rules are in site/src/rules. The ones below are proved for every book, with 
 ### Gaps and make-ups
 
 - **No learner or missed unit is left out.** Each learner is in the advice once. A unit that they lack
-  is a gap if their group has taught it, or plans it only for when they can't come. A completed unit is
-  never a gap.
+  is a gap if their group has taught it, starts after it, or plans it only for when they can't come. A
+  completed unit is never a gap.
 - **A deadline is a coming lesson of the learner's own,** and one that they can come to. It's no later
   than the first such lesson that teaches them something new which needs the missing unit. Nor is it
   later than the deadline of another gap that needs that unit.
@@ -274,9 +286,10 @@ The rules are in site/src/rules. The ones below are proved for every book, with 
   kept too, planned or taught in another of the group's lessons, as long as it has a lesson on a later
   day with no attendance yet.
 - **A transfer's repeats include each completed unit that the group's coming lessons plan.** They
-  include no other unit that the group has taught or planned, and none that isn't completed. Nothing is
-  proved about a completed unit that's in none of its lessons, which can be wrongly called a repeat
-  (REVIEWS.md, bug 2).
+  include no other unit that the group has taught or planned, and none that isn't completed.
+- **A unit from before a group's start is never a repeat,** and counts as missed there exactly if it
+  isn't completed. That a later unit which is in none of the group's lessons is a repeat, unless the
+  group builds on it, is only tested.
 
 ### Checked as the page runs
 
@@ -310,8 +323,8 @@ The rules are in site/src/rules. The ones below are proved for every book, with 
 
 ## Other things that it decides
 
-- A **gap** is a unit that the learner lacks, and that their group has taught, builds on without
-  teaching first, or plans only for when they can't come.
+- A **gap** is a unit that the learner lacks, and that their group has taught, starts after, builds on
+  without teaching first, or plans only for when they can't come.
 - A lesson whose attendance hasn't been taken credits nothing. Until it's taken, suggestions suppose
   that it went as planned for those who could come, going by today's shifts and places.
 - A new learner isn't on the sheet of a lesson that had started before they were enrolled, unless

@@ -50,8 +50,9 @@ fn first_unit(in_birch: Int, in_maple: Int, is_pressed: Bool) -> Int {
   book.reorder_units(book.course.units[..1] + book.course.units[5..] + book.course.units[1..5])
   book.save_unit(units([2])[0], "Horaires", units([6]))
   for _ in 0..in_birch { join(edit book, "Birch", birch) }
-  for _ in 0..in_maple { join(edit book, "Maple", maple) }
+  in_step = List.filled_by(in_maple, _ => join(edit book, "Maple", maple))
   teach(edit book, birch, [1])
+  teach(edit book, maple, [1], present: in_step)
   teach(edit book, maple, [6])
   if is_pressed { plan(edit book, maple, 4, 10, [2]) }
   (proposed(book).first_where(it => it.1 == hour_at(1, 9)) else panic("nobody has it")).0

@@ -11,6 +11,8 @@ pub data Progress {
   planned: List<UnitId>,
   // These are the units that are taught or planned, and everything that those take for granted.
   reached: List<UnitId>,
+  // These come earlier in the course than any that's taught or planned, if there is one.
+  before_start: List<UnitId>,
 }
 
 // The next of the learner's own lessons that builds on a unit, and what that lesson teaches.
@@ -20,6 +22,7 @@ pub type Cause =
   | missed         // The group had it without them.
   | cannot_attend  // The group has it planned, but only for when they can't come.
   | assumed        // The group builds on it without teaching it first.
+  | before_start   // The group starts later in the course, though it doesn't build on it.
 
 pub data Gap { unit: Unit, cause: Cause, deadline: Deadline? }
 
@@ -51,6 +54,14 @@ pub fn progress_of(book: Book, group: GroupId) -> Progress {
   claim every unit: UnitId { result.planned.has(unit) == has_planned(book, group, unit) }
   claim every unit: UnitId {
     if result.taught.has(unit) or result.planned.has(unit) { result.reached.has(unit) }
+  }
+
+  claim every at, unit in book.course.units {
+    result.before_start.has(unit.id) == starts_after(book, group, at)
+  }
+
+  claim every unit in result.before_start {
+    not (has_taught(book, group, unit) or has_planned(book, group, unit))
   }
 
   var taught = Set<UnitId>(), planned = Set<UnitId>()
@@ -88,7 +99,9 @@ pub fn progress_of(book: Book, group: GroupId) -> Progress {
     if reached.has(unit.id) { reached.extend(unit.prerequisites) }
   }
 
-  Progress { taught: taught.keys(), planned: planned.keys(), reached: reached.keys() }
+  start = book.course.units.find_where(unit => taught.has(unit.id) or planned.has(unit.id))
+  before_start = book.course.units[..start else 0].map(unit => unit.id)
+  Progress { taught: taught.keys(), planned: planned.keys(), reached: reached.keys(), before_start }
 }
 
 spec fn is_lesson_for(due: Deadline, visits: [Visit], now: Instant) -> Bool {
@@ -251,6 +264,10 @@ pub fn gaps_of(book: Book, agenda: Agenda, now: Instant) -> List<Gap> {
     gap = Gap { unit, cause: :assumed, deadline: copy due.get(unit.id) }
     if progress.taught.has(unit.id) {
       gaps.push(Gap { ..gap, cause: :missed })
+    } else if progress.before_start.has(unit.id) {
+      gaps.push(
+        if progress.reached.has(unit.id) { gap } else { Gap { ..gap, cause: :before_start } }
+      )
     } else if own_lessons.visit_for(unit.id) is some(visit) {
       if not gap.is_in_time(visit) { gaps.push(gap) }
     } else if progress.planned.has(unit.id) {

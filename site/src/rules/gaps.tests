@@ -64,6 +64,24 @@ test "a unit is in time if it's taught in the lesson that needs it" {
   expect gaps(book, ana).is_empty()
 }
 
+test "the units before a group's start are gaps, and a group with no lessons has no start" {
+  var book = small_book()
+  ana = join(edit book, "Ana", maple)
+  expect gaps(book, ana).is_empty()
+  book.save_unit(UnitId(3), "Needs only unit 1", [UnitId(1)])
+  plan(edit book, maple, 1, 10, [3])
+  expect gaps(book, ana) == [(1, :assumed, hour_at(1, 10)), (2, :before_start, none)]
+}
+
+test "such a unit is a gap even while a former group's lesson on it awaits its attendance" {
+  var book = small_book()
+  ana = join(edit book, "Ana", maple)
+  plan(edit book, maple, -3, 10, [1])
+  plan(edit book, birch, 1, 10, [2])
+  book.transfer(ana, birch, now)
+  expect gaps(book, ana) == [(1, :assumed, hour_at(1, 10))]
+}
+
 // Whether `later` builds on `unit`, directly or through units that are all among `through`.
 fn builds_on(later: Unit, unit: Unit, through: [Unit]) -> Bool {
   later.prerequisites.has(unit.id)
@@ -89,17 +107,20 @@ fn model(book: Book, learner: Learner) -> List<(Int, Cause, Int?)> {
     due = needing.min_by(it => it.starts_at())
     first = own.filter(it => it.units().has(unit.id)).min_by(it => it.starts_at())
     with_unit = lessons.filter(it => it.units().has(unit.id))
+    is_built_on =
+      lessons.any(it => book.course.select(it.units()).any(later => builds_on(later, unit, course)))
+    positions = lessons.flat_map(it => it.units().filter_map(id => book.course.position(id)))
     cause: Cause = if with_unit.any(it => it.attendance is not none) {
       :missed
+    } else if positions.min() is some(start) and course[..start].has(unit) {
+      if is_built_on { :assumed } else { :before_start }
     } else if first is some(lesson) {
       next = try due
       if lesson.id == next.id or lesson.lesson.slot.ends_at() <= next.starts_at() { return none }
       :assumed
     } else if not with_unit.is_empty() {
       :cannot_attend
-    } else if lessons.any(
-      it => book.course.select(it.units()).any(later => builds_on(later, unit, course))
-    ) {
+    } else if is_built_on {
       :assumed
     } else {
       return none

@@ -62,11 +62,13 @@ fn placement(book: Book, learner: Learner, group: Group, now: Instant) -> Placem
 
   agenda = agenda_of(book, after_move(learner, group, now))
   lessons = book.sessions_where(session => session.is_of(group.id) and session.is_upcoming(now))
-  reached = progress_of(book, group.id).reached
+  progress = progress_of(book, group.id)
 
-  // A group is taken to go on through the rest of the course, even beyond what's in the timetable.
+  // A group is taken to go on from its start through the rest of the course, even beyond what's in
+  // the timetable.
   repeated = agenda.completed.filter(
-    unit => not reached.has(unit) or lessons.any(session => session.lesson.planned.has(unit))
+    unit => not (progress.reached.has(unit) or progress.before_start.has(unit))
+      or lessons.any(session => session.lesson.planned.has(unit))
   )
 
   Placement {

@@ -65,3 +65,15 @@ test "a unit that's lacking from before a group's start is a gap, before a move 
   expect advice(tab, "Ana", 2) == ["No session fits"]
     and advice(tab, "Cam", 4) == ["No session fits"]
 }
+
+test "such a gap says why, and gets an extra session or a make-up like any other" {
+  var book = late_start([1, 2, 3, 4], [1, 2, 3])
+  tab = open_book(book)
+  go_to_learner(tab, "Cam")
+  tab.click("Unit 4 is in 0 upcoming sessions")
+  expect tab.is_visible("Their group starts later in the course than this unit.")
+  expect tab.texts(css(".proposal h3")) == ["4. Unité"]
+
+  meet(edit book, :extra(1), march(4, 14), none, planned: [4])
+  expect advice(open_book(book), "Cam", 4) == ["Extra session, Thu Mar 4, 14:00–15:00", "Suggested"]
+}

@@ -120,6 +120,7 @@ table explain(cause: Cause) -> Str {
   :missed        => "Their group had this unit without them."
   :cannot_attend => "Their group has this unit only when they can’t be there."
   :assumed       => "Their group builds on this unit without teaching it first."
+  :before_start  => "Their group starts later in the course than this unit."
 }
 
 view Gaps(outlook: Outlook) {

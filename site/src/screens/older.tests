@@ -12,9 +12,9 @@ fn older_book(erable: Str, bouleau: Str) -> Text {
     `{"id":3,"title":"Consignes","prerequisites":[2]}]},"groups":[`,
     `[4,{"id":4,"name":"Érable","teacher":"FIRST","places":2}],`.replace("FIRST", erable),
     `[5,{"id":5,"name":"Bouleau","teacher":"SECOND","places":4}]],`.replace("SECOND", bouleau),
-    `"learners":[[6,{"id":6,"group":4,"profile":{"name":"Ana","availability":`,
+    `"learners":[[6,{"id":6,"group":4,"profile":{"name":"Ana","exempt":[1],"availability":`,
     `{"shifts":[{"days":[1,2,3,4,5],"start":480,"end":960}]}}}],`,
-    `[7,{"id":7,"group":4,"profile":{"name":"Ben","availability":`,
+    `[7,{"id":7,"group":4,"profile":{"name":"Ben","exempt":[1],"availability":`,
     `{"shifts":[{"days":[1,2,3,4,5],"start":480,"end":960}]}}}]],"sessions":[`,
     `[8,{"id":8,"lesson":{"host":{"group":4},"slot":{"day":20874,"start":600,"end":660},`,
     `"planned":[2]},"attendance":{"taught":[2],"present":[],"absent":[6,7]}}],`,

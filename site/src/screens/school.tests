@@ -32,14 +32,15 @@ pub fn meet(
 }
 
 // Unit 3 needs unit 2, which Ana and Ben missed on Thursday, February 25. They're Érable's only
-// members, and it plans unit 3 on March 4. Gagnon teaches it, and is the only teacher.
+// members, and it plans unit 3 on March 4. Gagnon teaches it, and is the only teacher. It starts at
+// unit 2, as they both knew unit 1.
 pub fn school(terms: Terms = midweek, shift: (Int, Int) = (8, 16), meets_at: Int = 10) -> Book {
   var book = Book()
   for title in ["Bonjour", "Horaires"] { book.save_unit(none, title, []) }
   book.save_unit(none, "Consignes", units([2]))
   book.save_teacher(none, "Gagnon", terms)
   book.hand_over(book.save_group(none, "Érable", 2), gagnon, today)
-  absent = ["Ana", "Ben"].map(name => book.enroll(works(name, shift.0, shift.1), erable, now))
+  absent = ["Ana", "Ben"].map(name => book.enroll(Profile { ..works(name, shift.0, shift.1), exempt: units([1]) }, erable, now))
   missed = meet(edit book, :group(erable), march(-3, meets_at), gagnon, planned: [2])
   book.record(missed, Attendance { taught: units([2]), present: [], absent }, today)
   meet(edit book, :group(erable), march(4, meets_at), gagnon, planned: [3])
