@@ -1,0 +1,56 @@
+// A booking that's only there for another's sake, at 09:00 on Monday, March 1, 2027.
+import test_tabs { BrowserTab, css }
+import ../rules/agenda { book_make_up }
+import ../rules/course { UnitId }
+import ./school { add_member, course_of, days_away, march, meet }
+import ./steps { advice, go_to_learner, open_book, today }
+
+with test_tabs
+
+// Unit 2 needs unit 1. Ana will be away for Érable's unit 2, and is booked into Bouleau for both.
+fn open_booked() -> BrowserTab {
+  var book = course_of(2, true)
+  (erable, bouleau) = (book.save_group(none, "Érable", 3), book.save_group(none, "Bouleau", 3))
+  ana = add_member(edit book, erable, "Ana")
+  add_member(edit book, erable, "Ben")
+  add_member(edit book, bouleau, "Cam")
+  var profile = copy book.learners[ana].profile
+  profile.availability.leaves = days_away(10, 12)
+  book.set_profile(ana, profile)
+  for (unit, own_day, day) in [(1, 9, 2), (2, 11, 4)] {
+    meet(edit book, :group(erable), march(own_day, 10), none, planned: [unit])
+    session = meet(edit book, :group(bouleau), march(day, 13), none, planned: [unit])
+    expect book_make_up(edit book, ana, session, UnitId(unit), today)
+  }
+
+  open_book(book)
+}
+
+// These have to be the same on Catch-up and on Ana's page.
+fn flagged(tab: BrowserTab) -> List<Text> {
+  go_to_learner(tab, "Ana")
+  shown = tab.texts(css(".stale p"))
+  tab.click("Catch-up")
+  expect tab.texts(css(".stale p")) == shown
+  shown
+}
+
+test "a booking isn't flagged while another booking, or a suggestion, needs it" {
+  tab = open_booked()
+  expect flagged(tab).is_empty()
+  tab.click("Bouleau, Thu Mar 4, 13:00–14:00")
+  tab.click("Cancel booking for Ana")
+  expect advice(tab, "Ana", 2) == ["Bouleau, Thu Mar 4, 13:00–14:00", "Suggested"]
+  expect flagged(tab).is_empty()
+}
+
+test "both bookings are flagged once neither is needed" {
+  tab = open_booked()
+  go_to_learner(tab, "Ana")
+  tab.click("Edit")
+  tab.click("Remove time away 1")
+  tab.click("Save")
+  expect flagged(tab) == ["Tue Mar 2", "Thu Mar 4"].map(
+    day => "Ana’s booking no longer works. Bouleau, {day}, 13:00–14:00. Doesn’t fill a gap."
+  )
+}
