@@ -1,10 +1,12 @@
+import random
 import ./course { UnitId }
-import ./eventful { eventful_book }
+import ./eventful { eventful_book, small_book_with_any_needs }
 import ./fixtures {
-  birch, cedar, join, maple, now, plan, Happening, book_after, small_book, teach, works,
+  birch, cedar, join, maple, monday, now, plan, Happening, book_after, small_book, teach, works,
 }
 import ./people { LearnerId }
-import ./sessions { Attendance }
+import ./sessions { Attendance, Lesson }
+import ./shifts { Leave }
 
 fn outlook_for(book: Book, learner: LearnerId) -> Outlook {
   copy outlooks_of(book, now).first_where(it => it.agenda.learner.id == learner)
@@ -213,5 +215,60 @@ test "a place that's booked as suggested is of use, even after a prerequisite wa
   for before in outlooks {
     stale = outlook_for(book, before.agenda.learner.id).stale_bookings(book, now)
     expect not stale.any(it => before.suggests(it.session))
+  }
+}
+
+// Ana has booked ahead of her own group, and will be away for some of its lessons.
+fn booked_ahead(seed: u64) -> Book {
+  var rng = random.new(seed), profile = works("Ana", 8, 16)
+  var book = small_book_with_any_needs(edit rng, one_in: 2)
+  own_days = [7, 8, 9, 10, 11, 14]
+  for at, day in own_days {
+    plan(edit book, maple, day, 10, [at + 1])
+    if at > 0 and rng.below(3) == 0 {
+      profile.availability.leaves.push(Leave { first: monday + day, last: monday + day })
+    }
+  }
+
+  ana = book.enroll(profile, maple, now)
+  for step in 0..12 {
+    unit = 1 + step / 2
+    planned = Set.of([unit, if rng.below(4) == 0 { 1 + rng.below(6) } else { unit }]).keys()
+    session = plan(edit book, [birch, cedar][step % 2], step / 3, 9 + step % 3, planned)
+    if rng.below(3) > 0 { _ = book_make_up(edit book, ana, session, UnitId(unit), now) }
+  }
+
+  // Some of her bookings may then stop working.
+  session = copy book.sessions.value_at(rng.below(book.sessions.size))
+  book.cancel_booking(session.id, ana)
+  moved = copy book.sessions.value_at(rng.below(book.sessions.size))
+  book.reschedule(moved.id, Lesson { ..moved.lesson, slot: session.lesson.slot })
+  book
+}
+
+// Whether really canceling the booking would cost a make-up that's booked, or one that's suggested.
+fn would_be_missed(book: Book, outlook: Outlook, booking: SessionId) -> Bool {
+  learner = outlook.agenda.learner
+  var after = copy book, hoped = copy book
+  _ = outlook.book_suggested(edit hoped, now)
+  after.cancel_booking(booking, learner.id)
+  hoped.cancel_booking(booking, learner.id)
+  outlook.suggested.any(step => not gives(hoped, learner, step.session.id, step.gap))
+    or book.sessions.any(
+      (id, _) => outlook.filled_at(id).any(gap => not gives(after, learner, id, gap))
+    )
+}
+
+fn gives(book: Book, learner: Learner, session: SessionId, gap: Gap) -> Bool {
+  agenda_of(book, learner).visits.any(it => it.session == session and it.units.has(gap.unit.id))
+}
+
+test "a booking is flagged exactly if canceling it would cost no make-up" (seed: u64) {
+  for book in [booked_ahead(seed), eventful_book(seed)] {
+    for outlook in outlooks_of(book, now) {
+      booked = book.upcoming(now).filter(it => it.guests.has(outlook.agenda.learner.id))
+      expect outlook.stale_bookings(book, now).map(it => it.session)
+        == booked.map(it => it.id).filter(id => not would_be_missed(book, outlook, id))
+    }
   }
 }
