@@ -89,6 +89,16 @@ booking the suggestions never books them. Any other unmet gap counts as having n
 reads "Arranged, but after it's needed", "No session fits in time", or "No session fits" if it has no
 deadline.
 
+## Bookings that are flagged
+
+A coming booking that fills no gap is **flagged,** with a button to cancel it. But a working one isn't
+flagged while one of that learner's unflagged bookings or suggestions would lose a prerequisite
+without it, directly or by way of other bookings.
+
+- Only the prerequisites of the unit that's being made up count, and not those of others that the
+  session happens to teach. An extra session counts once it's booked.
+- If two bookings give the same prerequisite, both are flagged until one is canceled.
+
 ## A group that starts partway
 
 A group's **start** is the earliest unit in the course that it has taught or plans. A group with

@@ -254,6 +254,20 @@ pub fn agenda_of(book: Book, learner: Learner) -> Agenda {
   agenda
 }
 
+// The agenda as it would be if the learner were a guest at just these sessions.
+pub fn Agenda.supposing(self, book: Book, booked: [Session]) -> Agenda {
+  var supposed = Agenda { ..self, visits: @visits.filter(visit => @is_own_lesson(book, visit)) }
+  for session in booked.sorted_by(it => it.starts_at()) {
+    supposed.visits.push(visit_to(session, supposed.units_at(book, session)))
+  }
+
+  supposed
+}
+
+pub fn Agenda.gets(self, unit: UnitId, session: SessionId) -> Bool {
+  @visits.any(visit => visit.session == session and visit.units.has(unit))
+}
+
 // What has to be true of the book for this agenda's learner to be booked in to make up a unit.
 pub spec fn Agenda.may_book(self, book: Book, id: SessionId, unit: UnitId, now: Instant) -> Bool {
   book.learners.get(@learner.id) == @learner

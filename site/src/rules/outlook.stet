@@ -257,9 +257,24 @@ pub fn Outlook.filled_at(self, session: SessionId) -> List<Gap> {
   @gaps.filter(gap => @agenda.visit_for(gap.unit.id)?.session == session)
 }
 
+// Whether the booking fills a gap, or a make-up that's booked or suggested would lose a
+// prerequisite without it, even by way of other bookings.
+pub fn Outlook.relies_on(self, book: Book, booking: SessionId) -> Bool {
+  if not @filled_at(booking).is_empty() { return true }
+  others = @agenda.visits
+    .filter(visit => visit.session != booking and not @agenda.is_own_lesson(book, visit))
+    .map(visit => copy book.sessions[visit.session])
+  without = @agenda.supposing(book, others)
+  hoped = @agenda.supposing(book, others + @suggested.map(step => copy step.session))
+  @gaps.any(
+    gap => @agenda.visit_for(gap.unit.id) is some(visit)
+      and not without.gets(gap.unit.id, visit.session)
+  ) or @suggested.any(step => not hoped.gets(step.gap.unit.id, step.session.id))
+}
+
 pub fn Outlook.stale_bookings(self, book: Book, now: Instant) -> List<StaleBooking> {
   booked = book.sessions_where(it => it.guests.has(@agenda.learner.id) and it.is_upcoming(now))
-  booked.filter(session => @filled_at(session.id).is_empty()).map(session => {
+  booked.filter(session => not @relies_on(book, session.id)).map(session => {
     wanted = @gaps.filter(gap => session.lesson.planned.has(gap.unit.id))
     obstacles = wanted.filter_map(gap => @agenda.obstacle(book, session, gap.unit))
     StaleBooking { session: session.id, obstacle: obstacles.first() }

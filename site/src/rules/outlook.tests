@@ -272,3 +272,19 @@ test "a booking is flagged exactly if canceling it would cost no make-up" (seed:
     }
   }
 }
+
+test "a booking is needed by way of two others, though either of those could go" {
+  var book = small_book(), profile = works("Ana", 8, 16)
+  profile.availability.leaves.push(Leave { first: monday + 9, last: monday + 9 })
+  ana = book.enroll(profile, maple, now)
+  for unit in 1..=3 { plan(edit book, maple, 6 + unit, 10, [unit]) }
+  var booked = List<SessionId>()
+  for day, unit in [1, 2, 2, 3] {
+    booked.push(plan(edit book, birch, day, 10, [unit]))
+    expect book_make_up(edit book, ana, booked[day], UnitId(unit), now)
+  }
+
+  expect outlook_for(book, ana).stale_bookings(book, now).map(it => it.session) == booked[1..3]
+  book.cancel_booking(booked[1], ana)
+  expect outlook_for(book, ana).stale_bookings(book, now).is_empty()
+}
