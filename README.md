@@ -98,6 +98,7 @@ without it, directly or by way of other bookings.
 - Only the prerequisites of the unit that's being made up count, and not those of others that the
   session happens to teach. An extra session counts once it's booked.
 - If two bookings give the same prerequisite, both are flagged until one is canceled.
+- A learner's invitation lists all of their coming bookings that aren't flagged.
 
 ## A group that starts partway
 

@@ -49,8 +49,9 @@ fn invitation(book: Book, outlook: Outlook, now: Instant) -> Text? {
   learner = outlook.agenda.learner
   var lines = List<Text>()
   for session in book.upcoming(now) {
-    units = outlook.filled_at(session.id).map(gap => gap.unit.id)
-    if units.is_empty() or not session.guests.has(learner.id) { continue }
+    if not session.guests.has(learner.id) or not outlook.relies_on(book, session.id) { continue }
+    filled = outlook.filled_at(session.id).map(gap => gap.unit.id)
+    units = if filled.is_empty() { session.lesson.planned } else { filled }
     place = [words.host_name(book, session), session.lesson.room].filter(it => it != "").join(", ")
     lines.push("- {words.when(session.lesson.slot)} ({place}): {words.unit_titles(book, units)}")
   }

@@ -54,3 +54,14 @@ test "both bookings are flagged once neither is needed" {
     day => "Ana’s booking no longer works. Bouleau, {day}, 13:00–14:00. Doesn’t fill a gap."
   )
 }
+
+test "the invitation lists the booking that's needed too" {
+  tab = open_booked()
+  go_to_learner(tab, "Ana")
+  tab.click("Copy invitation")
+  expect tab.copied() == """
+    Bonjour Ana! Here are your French make-ups:
+    - Tue Mar 2, 13:00–14:00 (Bouleau): 1. Unité
+    - Thu Mar 4, 13:00–14:00 (Bouleau): 2. Unité
+    """
+}
