@@ -192,11 +192,12 @@ fn untaught_needs(course: Course, units: [UnitId], taught: [UnitId]) -> List<Uni
   needed.keys()
 }
 
-// The later lessons that fall back. Those before them keep their plans, since the units that this
-// one left out have to wait for what they need.
-fn lessons_to_fall_back(book: Book, session: Session) -> List<Session> {
-  later = lessons_after(book, session)
-  :group(group) = session.lesson.host else return later
+// How many of the later lessons keep their plans, while the units that this one left out wait for
+// what they need.
+fn lessons_to_wait(book: Book, session: Session, later: [Session]) -> Int {
+  claim result == 0 or 0 < result < later.size
+
+  :group(group) = session.lesson.host else return 0
   (missed, taught) = (left_out(book, session), progress_of(book, group).taught)
   var waited = 0
   for needed in untaught_needs(book.course, missed, taught) {
@@ -216,7 +217,7 @@ fn lessons_to_fall_back(book: Book, session: Session) -> List<Session> {
   if waited == later.size and waited > 0 { waited -= 1 }
   passed = later[..waited].flat_map(it => copy it.lesson.planned)
   is_needed_sooner = untaught_needs(book.course, passed, taught).any(it => missed.has(it))
-  if is_needed_sooner { later } else { later[waited..] }
+  if is_needed_sooner { 0 } else { waited }
 }
 
 // Gives what a lesson left out to a later one, whose plan goes to the one after, and so on, less
@@ -246,14 +247,15 @@ fn fall_back(edit book: Book, session: Session, covered: [UnitId]) {
 
   claim if session.lesson.host is :extra(_) { identical(book, old book) }
 
-  later = lessons_to_fall_back(book, session)
+  later = lessons_after(book, session)
+  waited = lessons_to_wait(book, session, later)
   var carried = left_out(book, session)
   spec missed = carried
   for index, next in later {
-    invariant if index == 0 {
+    invariant if index <= waited {
       carried == missed
     } else {
-      every unit in missed { book.sessions[later[0].id].lesson.planned.has(unit) }
+      every unit in missed { book.sessions[later[waited].id].lesson.planned.has(unit) }
     }
 
     invariant every waiting in later[index..] { book.sessions.get(waiting.id) == waiting }
@@ -269,6 +271,7 @@ fn fall_back(edit book: Book, session: Session, covered: [UnitId]) {
     }
 
     if carried.is_empty() { return }
+    if index < waited { continue }
     displaced = next.lesson.planned.filter(unit => not covered.has(unit))
     spec incoming = carried
     planned = if index + 1 < later.size { carried } else { Set.of(carried + displaced).keys() }
