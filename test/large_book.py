@@ -180,6 +180,13 @@ def check(tab, address, book):
     assert tab.run(CARDS) == 2 * GROUPS - 8
     assert calling_off <= LIMIT_MS, f"Calling off a day should show within {LIMIT_MS} ms."
 
+    # The plans have moved under many bookings, and each of those is checked for being needed.
+    flagging = tab.time_click("nav a[href='/']", TALLY)
+    flags = tab.run("document.querySelectorAll('.stale').length")
+    print(f"Catch-up then took {flagging} ms, with {flags} bookings flagged.")
+    assert flags > 0
+    assert flagging <= 2 * LIMIT_MS, f"Catch-up should show within {2 * LIMIT_MS} ms."
+
 
 class QuietFiles(http.server.SimpleHTTPRequestHandler):
     def log_message(self, *_):
