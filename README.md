@@ -35,8 +35,8 @@ A browser that's killed can lose its last minute of saves. A version of the page
 can't read a book that this one has saved, so reload any tab that's still open on one.
 
 Leaving a half-filled form or attendance sheet asks first, though Cancel and Escape don't. A sheet
-keeps what's been entered while the book changes. A form won't save over a record that another tab
-has changed since it opened.
+keeps what's been entered while the book changes, so long as its session stays in the past. A form
+won't save over a record that another tab has changed since it opened.
 
 ## Picking units and people
 
@@ -320,7 +320,8 @@ The rules are in site/src/rules. The ones below are proved for every book, with 
   are compared with a plain model, on generated books with transfers, leave and stale bookings.
 - Which group someone was in on a given day, which week a day is in, and that a teacher's hours are
   read as a learner's shifts are.
-- That a booking which still works counts as a prerequisite, and that one which doesn't is flagged.
+- That a booking which still works counts as a prerequisite. Which bookings are flagged is checked
+  against really canceling each one, on generated books.
 - That everyone's suggestions and extra sessions can be booked together, and then fill their gaps,
   and that no place is suggested for a gap which an existing booking would then fill.
 - That a gap needs a choice when its prerequisite does, and which session and reason are shown.
@@ -330,7 +331,10 @@ The rules are in site/src/rules. The ones below are proved for every book, with 
 - Which units a lesson left out, and which lesson gets which plan when plans are pushed back or a day
   is called off. Calling off is compared with a plain model, which also checks the order of the sessions
   that are left. The question's counts, and that one Undo takes it all back, have page tests.
-- Everything that the screens show and do, including saving, Undo and backups.
+- That a group which only falls behind keeps its prerequisites in order. Generated groups have their
+  lessons recorded, pushed back and called off in any order.
+- Everything that the screens show and do, including saving, Undo and backups. Drawn keys are pressed
+  in the sheet's fields for units and people, and each form is tried with unpicked text.
 
 ## Other things that it decides
 
@@ -356,17 +360,38 @@ The rules are in site/src/rules. The ones below are proved for every book, with 
 - Teachers' names are put in alphabetical order without regard to capitals or accents.
 - A backup that was edited by hand can hold what the page never writes, such as two lessons of one
   group at once. It's shown as it is, and a guest who isn't in the book still takes up a place.
-- Times are the device's own. Shifts repeat weekly, and a session can't run past midnight.
+- Times are the device's own, and shifts repeat weekly.
+
+## Limits
+
+The owner has seen these, and chosen to leave them.
+
+- A session ends by 23:59.
+- Moving a session into the future drops its unsaved sheet, without asking.
+- Correcting a past lesson's teacher means clearing its attendance, and the new sheet starts over with
+  everyone present.
+- A guest who has lost their place still starts out ticked on the sheet.
+- Two learners can have the same name, and "Add someone else who came" doesn't tell them apart.
+- Nothing warns that a move takes a guest's place, that removing a group drops its guests' bookings,
+  or that calling off a day leaves units unplanned.
+- Extra sessions can be proposed for a day that has been called off.
+- "Teach it next" takes a unit that the lesson taught out of the plans that it moves, even if that was
+  meant as the unit's second half.
+- A lesson with no attendance counts for a prerequisite however old it is. The comparison of groups
+  doesn't count its units as repeats.
+- A run of sessions that starts with a review plans the whole course, from unit 1.
+- **300 learners is slow.** With 1,200 sessions, a booking took 2.5 s to show. With 500 learners and
+  3,000 sessions, it took 23 s.
 
 With 150 learners, 40 units, 600 sessions and 845 gaps, a booking took about half a second to show on
 the first screen, and 0.8 s on a busy machine, with teachers or without. test/large_book.py times both
 on the built page in Chromium. It allows for a slower machine, and fails above 1.5 s, or 3 s for
-booking everyone at once. Calling off a day of eight lessons took about 25 ms on the Timetable, and
-has the same limit as a booking.
+booking everyone at once. Calling off a day of eight lessons took about 25 ms on the Timetable, and has
+the same limit as a booking. Catch-up then took 0.9 s, with 55 bookings flagged, and fails above 3 s.
 
 ## Stet's parts
 
-It uses the starter's look, data_table, sortable, Combobox, MultiSelect, dialog, toasts, tooltips, menus,
-uploads, avatar and icons. It leaves out tabs, since each screen has its own address. The timetable
-and the two-week chart are calendars, with no rows to sort, so they're drawn by hand and not by
-data_table. Teachers are cards, as groups are, since each holds lists of its own.
+It uses the starter's look, data_table, sortable, Combobox, MultiSelect, dialog, toasts, tooltips,
+menus, uploads, avatar and icons. It leaves out tabs, since each screen has its own address. The
+timetable and the two-week chart are calendars, with no rows to sort, so they're drawn by hand and not
+by data_table. Teachers are cards, as groups are, since each holds lists of its own.

@@ -1,5 +1,8 @@
 # Reviews
 
+The owner has answered both of these. Each bug and question is either fixed, or is under "Limits" in
+README.md.
+
 ## January 9, 2027, of commit 995e9f1
 
 I read the rules and the screens, and drove the built page in Chromium at 09:00 on Monday, March 1,
