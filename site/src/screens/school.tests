@@ -40,7 +40,13 @@ pub fn school(terms: Terms = midweek, shift: (Int, Int) = (8, 16), meets_at: Int
   book.save_unit(none, "Consignes", units([2]))
   book.save_teacher(none, "Gagnon", terms)
   book.hand_over(book.save_group(none, "Érable", 2), gagnon, today)
-  absent = ["Ana", "Ben"].map(name => book.enroll(Profile { ..works(name, shift.0, shift.1), exempt: units([1]) }, erable, now))
+  absent = ["Ana", "Ben"].map(
+    name => book.enroll(
+      Profile { ..works(name, shift.0, shift.1), exempt: units([1]) },
+      erable,
+      now,
+    )
+  )
   missed = meet(edit book, :group(erable), march(-3, meets_at), gagnon, planned: [2])
   book.record(missed, Attendance { taught: units([2]), present: [], absent }, today)
   meet(edit book, :group(erable), march(4, meets_at), gagnon, planned: [3])
