@@ -366,6 +366,8 @@ The rules are in site/src/rules. The ones below are proved for every book, with 
 
 The owner has seen these, and chosen to leave them.
 
+- If the saved book can't be read, the page says so and shows the made-up company. A change to that
+  takes the saved book's place, and no screen offers the copy that the browser keeps.
 - A session ends by 23:59.
 - Moving a session into the future drops its unsaved sheet, without asking.
 - Correcting a past lesson's teacher means clearing its attendance, and the new sheet starts over with

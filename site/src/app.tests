@@ -1,4 +1,5 @@
 import test_tabs { BrowserTab, css, open_tab }
+import ./screens/steps { tally }
 
 with test_tabs
 
@@ -78,6 +79,16 @@ test "a saved book that can't be read is reported" {
   tab.store(:local, "catch-up-book", "garbled")
   tab.reload()
   expect tab.has_text(css(".alert.danger"), "can’t be read")
+}
+
+test "a change to the example replaces a book that can't be read, and the browser keeps a copy" {
+  tab = open_tab("/")
+  tab.store(:local, "catch-up-book", "garbled")
+  tab.reload()
+  tab.click("Book 1 place for Amir Haddad")
+  tab.reload()
+  expect tally(tab)[0] == "1 gap arranged" and tab.count(css(".alert.danger")) == 0
+  expect tab.stored(:local, "catch-up-book.unread") == "garbled"
 }
 
 test "a booking that couldn't be saved isn't announced as made" {
