@@ -36,6 +36,23 @@ test "a coordinator goes from an empty book to a first make-up" {
   expect tab.texts(css(".remedy a")) == ["Midi, Wed Mar 3, 10:00–11:00"]
 }
 
+test "each screen of an empty book says so, and Undo brings back the made-up company" {
+  tab = open_tab("/")
+  start_empty(tab)
+  expect tab.has_text(css("main h2"), "Four steps set up your book.")
+  tab.click("Learners")
+  expect tab.is_visible("Nobody is enrolled yet.") and tab.is_visible("Add a group first")
+  tab.click("Groups")
+  expect tab.is_visible("There are no groups yet.")
+  tab.click("Units")
+  expect tab.is_visible("There are no units yet.")
+
+  tab.click("Undo")
+  tab.click("Catch-up")
+  expect tab.is_visible("This is a made-up company. Try anything you like.")
+  expect tab.is_visible("Mon Mar 1 · 9 of 16 learners with gaps")
+}
+
 fn open_file(tab: BrowserTab, contents: [u8]) {
   tab.add_file("backup.json", "application/json", contents)
   tab.click("Backups")

@@ -51,6 +51,14 @@ test "a name that isn't confirmed isn't credited" {
   expect completed_by(tab, "Mei Tanaka") == "1 2 4 5"
 }
 
+test "someone who's on the sheet already isn't offered, and Enter then does nothing" {
+  tab = open_sheet()
+  tab.type(field, "diego")
+  expect tab.is_visible("Nobody else has that name")
+  tab.press("enter")
+  expect tab.texts(css(".roll label")) == expected and tab.is_disabled("Undo")
+}
+
 const keys: List<Text> = [
   "m", "a", "r", "space", "backspace", "backspace", "down", "down", "up", "home", "end", "escape",
   "tab", "enter", "enter",

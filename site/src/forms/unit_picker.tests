@@ -55,6 +55,14 @@ test "a number picks its unit, or nothing if that's already chosen" {
   expect chosen(tab) == [1, 7] and not has_saved(tab)
 }
 
+test "the list says why it has nothing to offer" {
+  tab = open_sheet()
+  tab.type(taught, "7")
+  expect tab.is_visible("That unit is already chosen")
+  tab.type(taught, "99")
+  expect tab.is_visible("No unit matches")
+}
+
 test "a number picks its unit even once the list has closed, and the field is ready for the next" {
   tab = open_sheet()
   tab.type(taught, "8")

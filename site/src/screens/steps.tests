@@ -33,6 +33,11 @@ pub fn open_sheet() -> BrowserTab {
   tab
 }
 
+// Each entry is a field's label, and what to type there.
+pub fn fill_in(tab: BrowserTab, entries: [(Str, Str)]) {
+  for (label, text) in entries { tab.type(label, text) }
+}
+
 pub fn add_to_sheet(tab: BrowserTab, name: Str) {
   tab.type("Add someone else who came", name)
   tab.press("enter")
