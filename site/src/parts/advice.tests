@@ -1,10 +1,12 @@
 // What a gap's line says when nothing is suggested for it. It's 09:00 on Monday, March 1, 2027.
 import test_tabs { BrowserTab, css, open_tab }
 import ../rules/book { Book }
-import ../rules/fixtures { birch, cedar, join, maple, plan, small_book, teach, units }
+import ../rules/fixtures {
+  birch, cedar, february, join, maple, march, now, plan, small_book, teach, units,
+}
 import ../rules/people { Places }
 import ../rules/sessions { Attendance }
-import ../screens/steps { advice, go_to_learner, open_book, tally, today }
+import ../screens/steps { advice, go_to_learner, open_book, tally }
 
 with test_tabs
 
@@ -110,17 +112,17 @@ fn open_matin(names: [Str], midi_places: Places) -> BrowserTab {
   others = members.filter(id => book.learners[id].profile.name != "Ben")
 
   book.record(
-    plan(edit book, matin, 42, 10, [1]),
+    plan(edit book, matin, february(22), 10, [1]),
     Attendance { taught: [first], present: [], absent: members },
-    today,
+    now,
   )
   book.record(
-    plan(edit book, matin, 44, 10, [2]),
+    plan(edit book, matin, february(24), 10, [2]),
     Attendance { taught: [second], present: others },
-    today,
+    now,
   )
-  plan(edit book, midi, 50, 10, [1])
-  plan(edit book, midi, 51, 10, [2])
+  plan(edit book, midi, march(2), 10, [1])
+  plan(edit book, midi, march(3), 10, [2])
   open_book(book)
 }
 
@@ -143,9 +145,9 @@ test "a session that the planner passed over is shown, though nothing is in its 
   for id in units([3, 4, 5]) { book.save_unit(id, "Stands alone", []) }
   join(edit book, "Ana", maple)
   teach(edit book, maple, [1, 2, 3, 4, 5])
-  plan(edit book, birch, 50, 10, [1])
-  for group in [birch, cedar] { plan(edit book, group, 51, 10, [2]) }
-  plan(edit book, book.save_group(none, "Oak", 3), 51, 10, [3, 4, 5])
+  plan(edit book, birch, march(2), 10, [1])
+  for group in [birch, cedar] { plan(edit book, group, march(3), 10, [2]) }
+  plan(edit book, book.save_group(none, "Oak", 3), march(3), 10, [3, 4, 5])
   expect advice(open_book(book), "Ana", 1)
     == ["Birch, Tue Mar 2, 10:00–11:00", "Has a free place, but isn’t suggested"]
 }
@@ -154,8 +156,8 @@ test "a unit that their own group has again counts as arranged, unless that's to
   var book = small_book()
   join(edit book, "Ana", maple)
   teach(edit book, maple, [1, 6])
-  plan(edit book, maple, 50, 10, [2])
-  plan(edit book, maple, 51, 10, [1, 6])
+  plan(edit book, maple, march(2), 10, [2])
+  plan(edit book, maple, march(3), 10, [1, 6])
   tab = open_book(book)
   expect tally(tab) == ["1 gap arranged", "1 gap with nothing in time"]
   expect tab.texts(css(".gap .mark-unfilled")) == ["1"]

@@ -1,10 +1,12 @@
 import ./agenda { book_make_up }
-import ./fixtures { birch, completed, join, maple, now, plan, small_book, teach, units, works }
+import ./fixtures {
+  birch, completed, february, join, maple, march, now, plan, small_book, teach, units, works,
+}
 
 test "attendance credits what was taught, and not what was planned" {
   var book = small_book()
   (ana, ben) = (join(edit book, "Ana", maple), join(edit book, "Ben", maple))
-  session = plan(edit book, maple, -1, 10, [2])
+  session = plan(edit book, maple, february(28), 10, [2])
   book.record(session, Attendance { taught: units([1, 6]), present: [ana], absent: [ben] }, now)
   expect completed(book, ana) == [1, 6] and completed(book, ben).is_empty()
 }
@@ -20,7 +22,7 @@ test "a correction takes back only what no other session gave" {
 
 test "attendance can be taken from the minute that a session starts" {
   var book = small_book()
-  session = plan(edit book, maple, 0, 7, [1])
+  session = plan(edit book, maple, march(1), 7, [1])
   attendance = Attendance { taught: [], present: [] }
   expect book.record(session, attendance, now - 1) fails Refusal.not_started
   book.record(session, attendance, now)
@@ -31,8 +33,10 @@ test "a transfer keeps completed units, and leaves earlier lessons with the old 
   ana = book.enroll(Profile { ..works("Ana", 8, 16), exempt: units([6]) }, maple, now)
   teach(edit book, maple, [1, 2], present: [ana])
   lessons = [
-    plan(edit book, maple, 0, 7, [3]), plan(edit book, birch, 0, 7, [3]),
-    plan(edit book, maple, 1, 10, [4]), plan(edit book, birch, 1, 10, [4]),
+    plan(edit book, maple, march(1), 7, [3]),
+    plan(edit book, birch, march(1), 7, [3]),
+    plan(edit book, maple, march(2), 10, [4]),
+    plan(edit book, birch, march(2), 10, [4]),
   ]
   book.transfer(ana, birch, now)
   expect completed(book, ana) == [1, 2, 6]
@@ -44,7 +48,7 @@ test "removing a learner takes their attendance and bookings, and nobody else's"
   var book = small_book()
   (ana, ben) = (join(edit book, "Ana", maple), join(edit book, "Ben", maple))
   teach(edit book, maple, [1], present: [ana, ben])
-  session = plan(edit book, birch, 1, 10, [2])
+  session = plan(edit book, birch, march(2), 10, [2])
   for guest in [ana, ben] {
     expect book_make_up(edit book, guest, session, UnitId(2), now)
   }
@@ -79,12 +83,12 @@ test "a group never has more members than places" {
 test "a past lesson expects a new learner only if it's entered after them" {
   var book = small_book()
   (held, starting, coming) = (
-    plan(edit book, maple, -3, 10, [1]),
-    plan(edit book, maple, 0, 7, [2]),
-    plan(edit book, maple, 1, 10, [3]),
+    plan(edit book, maple, february(26), 10, [1]),
+    plan(edit book, maple, march(1), 7, [2]),
+    plan(edit book, maple, march(2), 10, [3]),
   )
   ana = join(edit book, "Ana", maple)
-  filled_in = plan(edit book, maple, -4, 10, [6])
+  filled_in = plan(edit book, maple, february(25), 10, [6])
   expect [held, starting, coming, filled_in].map(
     id => book.sessions[id].expects(book.learners[ana])
   ) == [false, false, true, true]
@@ -93,7 +97,7 @@ test "a past lesson expects a new learner only if it's entered after them" {
 test "a lesson is handed over until the minute that it starts" {
   var book = small_book()
   roy = book.save_teacher(none, "Roy", Terms {})
-  lesson = plan(edit book, maple, 0, 7, [1])
+  lesson = plan(edit book, maple, march(1), 7, [1])
   early = each(0, 1)
   book.hand_over(maple, roy, now - early)
   expect (book.sessions[lesson].lesson.teacher == roy) == (early == 1)
@@ -103,7 +107,7 @@ test "a lesson is handed over until the minute that it starts" {
 test "a teacher who has been removed can't be given a group or a lesson" {
   var book = small_book()
   roy = book.save_teacher(none, "Roy", Terms {})
-  id = plan(edit book, maple, 1, 10, [1])
+  id = plan(edit book, maple, march(2), 10, [1])
   lesson = Lesson { ..book.sessions[id].lesson, teacher: roy }
   book.remove_teacher(roy)
   expect book.hand_over(maple, roy, now) fails Refusal.gone
@@ -113,8 +117,8 @@ test "a teacher who has been removed can't be given a group or a lesson" {
 
 test "deleting a session doesn't reorder others that start together" {
   var book = small_book()
-  deleted = plan(edit book, maple, 1, 10, [1])
-  together = [maple, birch].map(group => plan(edit book, group, 2, 10, [2]))
+  deleted = plan(edit book, maple, march(2), 10, [1])
+  together = [maple, birch].map(group => plan(edit book, group, march(3), 10, [2]))
   book.remove_session(deleted)
   expect book.upcoming(now).map(session => session.id) == together
 }

@@ -1,6 +1,6 @@
 import ./agenda { book_make_up }
 import ./fixtures {
-  birch, cedar, join, maple, now, plan, Few, Happening, book_after, small_book, teach, units,
+  Few, Happening, birch, book_after, cedar, join, maple, march, now, plan, small_book, teach, units,
 }
 import ./outlook { Remedy, outlooks_of }
 
@@ -22,8 +22,8 @@ test "a prerequisite's shown session has to come first, or be the same" {
   var (book, ana, ben) = rivals()
   teach(edit book, maple, [1])
   teach(edit book, maple, [2, 3], present: [ana])
-  plan(edit book, cedar, 0, 10, [3])
-  both = plan(edit book, birch, 1, 10, [1, 2])
+  plan(edit book, cedar, march(1), 10, [3])
+  both = plan(edit book, birch, march(2), 10, [1, 2])
   expect remedies(book, ben)
     == [:choice(both, :suggested_to([ana])), :choice(both, :needs(UnitId(1))), :nothing]
 }
@@ -33,8 +33,8 @@ test "of two prerequisites that need a choice, the first in the course is named"
   book.save_unit(UnitId(6), "Pause-café", units([2, 1]))
   teach(edit book, maple, [1, 2])
   teach(edit book, maple, [6], present: [ana])
-  plan(edit book, birch, 1, 10, [1, 2])
-  last = plan(edit book, cedar, 2, 10, [6])
+  plan(edit book, birch, march(2), 10, [1, 2])
+  last = plan(edit book, cedar, march(3), 10, [6])
   expect remedies(book, ben)[2] == :choice(last, :needs(UnitId(1)))
 }
 
@@ -43,8 +43,9 @@ test "a unit that's picked up at a suggested session counts, even if it's late f
   book.save_unit(UnitId(3), "Consignes", units([1]))
   teach(edit book, maple, [1, 6], present: [ana])
   teach(edit book, maple, [2])
-  plan(edit book, maple, 0, 10, [3])
-  (first, second) = (plan(edit book, cedar, 1, 10, [1, 6]), plan(edit book, birch, 2, 10, [2]))
+  plan(edit book, maple, march(1), 10, [3])
+  (first, second) =
+    (plan(edit book, cedar, march(2), 10, [1, 6]), plan(edit book, birch, march(3), 10, [2]))
   expect remedies(book, ben) == [:nothing, :choice(second, :suggested_to([ana])), :suggested(first)]
 }
 
@@ -52,7 +53,8 @@ test "a place that's suggested to someone else is the reason, even if the sessio
   var (book, ana, ben) = rivals()
   teach(edit book, maple, [1])
   teach(edit book, maple, [6], present: [ana])
-  (wanted, other) = (plan(edit book, birch, 1, 10, [1]), plan(edit book, cedar, 1, 10, [6]))
+  (wanted, other) =
+    (plan(edit book, birch, march(2), 10, [1]), plan(edit book, cedar, march(2), 10, [6]))
   expect remedies(book, ben) == [:choice(wanted, :suggested_to([ana])), :suggested(other)]
 
   // A clash with a real booking leaves nothing to choose.
@@ -63,9 +65,9 @@ test "a place that's suggested to someone else is the reason, even if the sessio
 test "a gap that's booked too late needs a choice, while there's a place in time" {
   var (book, ana, ben) = rivals()
   teach(edit book, maple, [1])
-  wanted = plan(edit book, birch, 0, 10, [1])
-  plan(edit book, maple, 1, 10, [2])
-  late = plan(edit book, cedar, 2, 10, [1])
+  wanted = plan(edit book, birch, march(1), 10, [1])
+  plan(edit book, maple, march(2), 10, [2])
+  late = plan(edit book, cedar, march(3), 10, [1])
   expect book_make_up(edit book, ben, late, UnitId(1), now)
   expect remedies(book, ben) == [:choice(wanted, :suggested_to([ana]))]
   expect book_make_up(edit book, ana, wanted, UnitId(1), now)
@@ -76,14 +78,14 @@ test "a late prerequisite that needs a choice is the reason only for a session b
   var (book, ana, ben) = rivals()
   book.save_unit(UnitId(3), "Consignes", units([1]))
   teach(edit book, maple, [1, 3])
-  wanted = plan(edit book, birch, 0, 10, [1])
-  plan(edit book, maple, 1, 10, [2])
-  plan(edit book, maple, 3, 10, [1])
-  after = plan(edit book, cedar, 4, 10, [3])
+  wanted = plan(edit book, birch, march(1), 10, [1])
+  plan(edit book, maple, march(2), 10, [2])
+  plan(edit book, maple, march(4), 10, [1])
+  after = plan(edit book, cedar, march(5), 10, [3])
   expect remedies(book, ben)
     == [:choice(wanted, :suggested_to([ana])), :choice(after, :suggested_to([ana]))]
 
-  before = plan(edit book, cedar, 2, 10, [3])
+  before = plan(edit book, cedar, march(3), 10, [3])
   book.remove_session(after)
   expect remedies(book, ben)[1] == :choice(before, :needs(UnitId(1)))
 }
@@ -93,7 +95,8 @@ test "a booking that only lacks a suggested prerequisite says so" {
   for name in ["Yan", "Zoe"] { join(edit book, name, birch) }
   ana = join(edit book, "Ana", maple)
   teach(edit book, maple, [1, 2])
-  (first, second) = (plan(edit book, birch, 1, 10, [1]), plan(edit book, birch, 2, 10, [2]))
+  (first, second) =
+    (plan(edit book, birch, march(2), 10, [1]), plan(edit book, birch, march(3), 10, [2]))
   expect book_make_up(edit book, ana, first, UnitId(1), now)
   expect book_make_up(edit book, ana, second, UnitId(2), now)
   book.cancel_booking(first, ana)
@@ -158,8 +161,8 @@ test "choices agree with a plain model" (happenings: List<Happening>, already_bo
 
   // With these, Maple has its units again, but only after a lesson that builds on them.
   if each(false, true) {
-    plan(edit book, maple, 3, 9, [4])
-    plan(edit book, maple, 4, 9, [1, 2, 3])
+    plan(edit book, maple, march(4), 9, [4])
+    plan(edit book, maple, march(5), 9, [1, 2, 3])
   }
 
   for outlook in outlooks_of(book, now).reversed()[..already_booked] {

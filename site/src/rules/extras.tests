@@ -1,12 +1,12 @@
 import random
 import ./eventful { crews_book, eventful_book, staffed_book }
 import ./fixtures {
-  Happening, birch, book_after, hour_at, join, maple, monday, now, plan, small_book, teach, units,
-  works,
+  Happening, birch, book_after, days_away, hour_at, join, maple, march, monday, now, plan,
+  small_book, teach, units, works,
 }
 import ./outlook { outlooks_of }
 import ./people { Learner, LearnerId, Profile }
-import ./shifts { Availability, Leave, Shift }
+import ./shifts { Availability, Shift }
 import ./staffing { flags_of }
 import ./teachers { Teacher, Terms }
 
@@ -24,23 +24,23 @@ test "an extra session goes where the most shifts overlap, and the others get th
   join(edit book, "Ben", maple, from: 11)
   join(edit book, "Cy", maple, from: 15, to: 23)
   teach(edit book, maple, [1])
-  expect proposed(book) == [(1, hour_at(1, 15), "Ben Cy"), (1, hour_at(1, 9), "Ana")]
+  expect proposed(book) == [(1, hour_at(march(2), 15), "Ben Cy"), (1, hour_at(march(2), 9), "Ana")]
 }
 
 test "an early start is better than being too late" {
   var book = small_book()
   for name in ["Ana", "Ben"] { join(edit book, name, maple) }
   teach(edit book, maple, [1])
-  plan(edit book, maple, 1, 9, [2])
-  expect proposed(book) == [(1, hour_at(1, 8), "Ana Ben")]
+  plan(edit book, maple, march(2), 9, [2])
+  expect proposed(book) == [(1, hour_at(march(2), 8), "Ana Ben")]
 }
 
 test "nothing is proposed for a gap that the timetable fills, or at the same hour" {
   var book = small_book()
   for name in ["Ana", "Ben"] { join(edit book, name, maple) }
   teach(edit book, maple, [1, 6])
-  plan(edit book, birch, 1, 9, [1])
-  expect proposed(book) == [(6, hour_at(1, 10), "Ana Ben")]
+  plan(edit book, birch, march(2), 9, [1])
+  expect proposed(book) == [(6, hour_at(march(2), 10), "Ana Ben")]
 }
 
 // Birch's members missed unit 1, and have no deadline. Maple's missed unit 6, which unit 2 needs.
@@ -54,8 +54,8 @@ fn first_unit(in_birch: Int, in_maple: Int, is_pressed: Bool) -> Int {
   teach(edit book, birch, [1])
   teach(edit book, maple, [1], present: in_step)
   teach(edit book, maple, [6])
-  if is_pressed { plan(edit book, maple, 4, 10, [2]) }
-  (proposed(book).first_where(it => it.1 == hour_at(1, 9)) else panic("nobody has it")).0
+  if is_pressed { plan(edit book, maple, march(5), 10, [2]) }
+  (proposed(book).first_where(it => it.1 == hour_at(march(2), 9)) else panic("nobody has it")).0
 }
 
 test "the first hour goes to several people, then to deadlines, then to more help, then in order" {
@@ -69,9 +69,9 @@ test "a unit is proposed only once its prerequisite is booked" {
   var book = small_book()
   for name in ["Ana", "Ben"] { join(edit book, name, maple) }
   teach(edit book, maple, [1, 2])
-  expect proposed(book) == [(1, hour_at(1, 9), "Ana Ben")]
+  expect proposed(book) == [(1, hour_at(march(2), 9), "Ana Ben")]
   propose_extras(book, outlooks_of(book, now), now)[0].accept(edit book, now)
-  expect proposed(book) == [(2, hour_at(1, 10), "Ana Ben")]
+  expect proposed(book) == [(2, hour_at(march(2), 10), "Ana Ben")]
 }
 
 test "every proposal and suggestion can be accepted together" (happenings: List<Happening>) {
@@ -97,10 +97,10 @@ test "on a Friday, the extra session waits for Monday, and has two spare places"
   }
 
   teach(edit book, maple, [1])
-  friday = hour_at(4, 9).starts_at()
+  friday = hour_at(march(5), 9).starts_at()
   session = propose_extras(book, outlooks_of(book, friday), friday)[0].accept(edit book, friday)
   lesson = book.sessions[session].lesson
-  expect lesson.slot == hour_at(7, 9) and lesson.host == :extra(4)
+  expect lesson.slot == hour_at(march(8), 9) and lesson.host == :extra(4)
 }
 
 test "in a book with a past, all of the advice can be taken, and fills the gaps that it said" (
@@ -146,13 +146,13 @@ fn proposed_for(profile: Profile) -> Slot? {
 }
 
 test "an extra session starts from 07:00 to 19:00 if it can, and at 22:30 at the latest" {
-  expect proposed_for(works("Ana", 0, 8)) == hour_at(1, 7)
-  expect proposed_for(works("Ana", 19, 23)) == hour_at(1, 19)
+  expect proposed_for(works("Ana", 0, 8)) == hour_at(march(2), 7)
+  expect proposed_for(works("Ana", 19, 23)) == hour_at(march(2), 19)
 
   var late = works("Ana", 19, 0)
   for start in [19 * 60 + 30, 22 * 60 + 30] {
     late.availability.shifts[0].start = start
-    expect proposed_for(late) == Slot { day: monday + 1, start, end: start + 60 }
+    expect proposed_for(late) == Slot { day: march(2), start, end: start + 60 }
   }
 
   expect proposed_for(works("Ana", 23, 0)) is none
@@ -163,15 +163,15 @@ test "someone who got a usual hour isn't listed at night, even if that would be 
   join(edit book, "Ana", maple, from: 22, to: 10)
   join(edit book, "Ben", maple, from: 22, to: 6)
   teach(edit book, maple, [1])
-  plan(edit book, maple, 1, 5, [2])
-  expect proposed(book) == [(1, hour_at(1, 9), "Ana"), (1, hour_at(1, 0), "Ben")]
+  plan(edit book, maple, march(2), 5, [2])
+  expect proposed(book) == [(1, hour_at(march(2), 9), "Ana"), (1, hour_at(march(2), 0), "Ben")]
 }
 
 test "an extra session is no more than two weeks ahead" {
   hour = each(9, 20)
   var profile = works("Ana", hour, hour + 2)
-  profile.availability.leaves.push(Leave { first: monday, last: monday + 13 })
-  expect proposed_for(profile) == hour_at(14, hour)
+  profile.availability.leaves = days_away(march(1), march(14))
+  expect proposed_for(profile) == hour_at(march(15), hour)
   profile.availability.leaves[0].last += 1
   expect proposed_for(profile) is none
 }
@@ -179,7 +179,7 @@ test "an extra session is no more than two weeks ahead" {
 test "an extra session waits for office hours if that's still in time" {
   var profile = works("Ana", 17, 23)
   profile.availability.shifts.push(Shift { days: [3], start: 16 * 60, end: 17 * 60 })
-  expect proposed_for(profile) == hour_at(2, 16)
+  expect proposed_for(profile) == hour_at(march(3), 16)
 }
 
 data Plain { unit: Int, slot: Slot, guests: List<LearnerId>, teacher: TeacherId? }

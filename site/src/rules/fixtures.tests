@@ -1,25 +1,32 @@
 // A small book for tests to build on. Its six units form a chain, in which each needs the one
 // before, except that unit 6 needs nothing.
 import ./book { Book }
-import ./calendar { Instant, Slot, minutes_a_day }
+import ./calendar { Day, Instant, Slot, minutes_a_day }
 import ./course { UnitId }
 import ./people { GroupId, LearnerId, Profile }
 import ./sessions { Attendance, Lesson, SessionId }
-import ./shifts { Availability, Shift }
+import ./shifts { Availability, Leave, Shift }
 
-// Tests take place at 07:00 on Monday, January 11, 2027, and count their days from then.
-pub const monday = 20_829
+// Every test takes place on Monday, March 1, 2027. Books are built and rules are asked at 07:00,
+// and a page's clock starts at 09:00.
+pub const monday: Day = 20_878
 pub const now: Instant = monday * minutes_a_day + 7 * 60
+
+pub fn february(day: Int) -> Day { march(day - 28) }
+
+pub fn march(day: Int) -> Day { monday + day - 1 }
+
+pub fn april(day: Int) -> Day { march(day + 31) }
+
+pub fn hour_at(day: Day, hour: Int) -> Slot { Slot { day, start: hour * 60, end: hour * 60 + 60 } }
+
+pub fn days_away(first: Day, last: Day) -> List<Leave> { [Leave { first, last }] }
 
 pub const maple = GroupId(7)
 pub const birch = GroupId(8)
 pub const cedar = GroupId(9)
 
 pub fn units(numbers: [Int]) -> List<UnitId> { numbers.map(number => UnitId(number)) }
-
-pub fn hour_at(day: Int, hour: Int) -> Slot {
-  Slot { day: monday + day, start: hour * 60, end: hour * 60 + 60 }
-}
 
 pub fn small_book() -> Book {
   var book = Book()
@@ -49,7 +56,7 @@ pub fn join(
 pub fn plan(
   edit book: Book,
   group: GroupId,
-  day: Int,
+  day: Day,
   hour: Int,
   planned: [Int],
 ) -> ignorable SessionId {
@@ -63,7 +70,7 @@ pub fn teach(
   taught: [Int],
   present: [LearnerId] = [],
 ) -> ignorable SessionId {
-  id = plan(edit book, group, -3, 10, taught)
+  id = plan(edit book, group, february(26), 10, taught)
   book.record(id, Attendance { taught: units(taught), present }, now)
   id
 }
@@ -89,7 +96,7 @@ pub fn book_after(happenings: [Happening]) -> Book {
   teach(edit book, birch, [1, 6])
   for it in happenings {
     planned: List<Int> = if it.also_unit_6 { [it.unit + 1, 6] } else { [it.unit + 1] }
-    plan(edit book, groups[it.group], it.day, 9 + it.hour, planned)
+    plan(edit book, groups[it.group], monday + it.day, 9 + it.hour, planned)
   }
 
   book

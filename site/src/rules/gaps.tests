@@ -1,6 +1,6 @@
 import ./agenda { agenda_of }
 import ./eventful { eventful_book }
-import ./fixtures { birch, hour_at, join, maple, now, plan, small_book, teach }
+import ./fixtures { birch, february, hour_at, join, maple, march, now, plan, small_book, teach }
 import ./people { Learner, LearnerId }
 
 // Each gap's unit, its cause, and when it's due.
@@ -13,11 +13,12 @@ test "a missed unit is due at the first lesson that builds on it, however indire
   var book = small_book()
   (ana, ben) = (join(edit book, "Ana", maple), join(edit book, "Ben", maple))
   teach(edit book, maple, [1, 2, 6], present: [ben])
-  plan(edit book, maple, 4, 10, [4])
-  plan(edit book, maple, 2, 10, [3])
-  plan(edit book, birch, 1, 10, [3])
-  expect gaps(book, ana)
-    == [(1, :missed, hour_at(2, 10)), (2, :missed, hour_at(2, 10)), (6, :missed, none)]
+  plan(edit book, maple, march(5), 10, [4])
+  plan(edit book, maple, march(3), 10, [3])
+  plan(edit book, birch, march(2), 10, [3])
+  expect gaps(book, ana) == [
+    (1, :missed, hour_at(march(3), 10)), (2, :missed, hour_at(march(3), 10)), (6, :missed, none),
+  ]
   expect gaps(book, ben).is_empty()
 }
 
@@ -26,15 +27,15 @@ test "a unit isn't urgent if the one that needed it is complete" {
   ana = join(edit book, "Ana", maple)
   teach(edit book, maple, [1])
   teach(edit book, maple, [2], present: [ana])
-  plan(edit book, maple, 2, 10, [3])
+  plan(edit book, maple, march(3), 10, [3])
   expect gaps(book, ana) == [(1, :missed, none)]
 }
 
 test "a lesson that awaits its attendance hasn't been missed" {
   var book = small_book()
   ana = join(edit book, "Ana", maple)
-  plan(edit book, maple, -3, 10, [1])
-  plan(edit book, maple, 1, 10, [2])
+  plan(edit book, maple, february(26), 10, [1])
+  plan(edit book, maple, march(2), 10, [2])
   expect gaps(book, ana).is_empty()
 }
 
@@ -42,25 +43,27 @@ test "a lesson that has started is no longer a deadline" {
   var book = small_book()
   ana = join(edit book, "Ana", maple)
   teach(edit book, maple, [1])
-  plan(edit book, maple, -3, 14, [2])
-  plan(edit book, maple, 2, 10, [3])
-  expect gaps(book, ana) == [(1, :missed, hour_at(2, 10))]
+  plan(edit book, maple, february(26), 14, [2])
+  plan(edit book, maple, march(3), 10, [3])
+  expect gaps(book, ana) == [(1, :missed, hour_at(march(3), 10))]
 }
 
 test "gaps are foreseen where a lesson is off shift, or comes before what it needs" {
   var book = small_book()
   ana = join(edit book, "Ana", maple)
-  plan(edit book, maple, 1, 10, [3])
-  plan(edit book, maple, 2, 10, [2])
-  plan(edit book, maple, 3, 18, [6])
-  expect gaps(book, ana)
-    == [(1, :assumed, hour_at(1, 10)), (2, :assumed, hour_at(1, 10)), (6, :cannot_attend, none)]
+  plan(edit book, maple, march(2), 10, [3])
+  plan(edit book, maple, march(3), 10, [2])
+  plan(edit book, maple, march(4), 18, [6])
+  expect gaps(book, ana) == [
+    (1, :assumed, hour_at(march(2), 10)), (2, :assumed, hour_at(march(2), 10)),
+    (6, :cannot_attend, none),
+  ]
 }
 
 test "a unit is in time if it's taught in the lesson that needs it" {
   var book = small_book()
   ana = join(edit book, "Ana", maple)
-  plan(edit book, maple, 1, 10, [1, 2])
+  plan(edit book, maple, march(2), 10, [1, 2])
   expect gaps(book, ana).is_empty()
 }
 
@@ -69,17 +72,17 @@ test "the units before a group's start are gaps, and a group with no lessons has
   ana = join(edit book, "Ana", maple)
   expect gaps(book, ana).is_empty()
   book.save_unit(UnitId(3), "Needs only unit 1", [UnitId(1)])
-  plan(edit book, maple, 1, 10, [3])
-  expect gaps(book, ana) == [(1, :assumed, hour_at(1, 10)), (2, :before_start, none)]
+  plan(edit book, maple, march(2), 10, [3])
+  expect gaps(book, ana) == [(1, :assumed, hour_at(march(2), 10)), (2, :before_start, none)]
 }
 
 test "such a unit is a gap even while a former group's lesson on it awaits its attendance" {
   var book = small_book()
   ana = join(edit book, "Ana", maple)
-  plan(edit book, maple, -3, 10, [1])
-  plan(edit book, birch, 1, 10, [2])
+  plan(edit book, maple, february(26), 10, [1])
+  plan(edit book, birch, march(2), 10, [2])
   book.transfer(ana, birch, now)
-  expect gaps(book, ana) == [(1, :assumed, hour_at(1, 10))]
+  expect gaps(book, ana) == [(1, :assumed, hour_at(march(2), 10))]
 }
 
 // Whether `later` builds on `unit`, directly or through units that are all among `through`.

@@ -2,11 +2,11 @@ import random
 import ./course { UnitId }
 import ./eventful { eventful_book, small_book_with_any_needs }
 import ./fixtures {
-  birch, cedar, join, maple, monday, now, plan, Happening, book_after, small_book, teach, works,
+  Happening, birch, book_after, cedar, days_away, join, maple, march, monday, now, plan, small_book,
+  teach, works,
 }
 import ./people { LearnerId }
 import ./sessions { Attendance, Lesson }
-import ./shifts { Leave }
 
 fn outlook_for(book: Book, learner: LearnerId) -> Outlook {
   copy outlooks_of(book, now).first_where(it => it.agenda.learner.id == learner)
@@ -22,8 +22,9 @@ test "make-ups follow their prerequisites, and can all be booked" {
   var book = small_book()
   ana = join(edit book, "Ana", maple)
   teach(edit book, maple, [1, 2])
-  plan(edit book, cedar, 0, 10, [2])
-  (first, second) = (plan(edit book, birch, 1, 10, [1]), plan(edit book, birch, 2, 10, [2]))
+  plan(edit book, cedar, march(1), 10, [2])
+  (first, second) =
+    (plan(edit book, birch, march(2), 10, [1]), plan(edit book, birch, march(3), 10, [2]))
   expect remedies(book, ana) == [:suggested(first), :suggested(second)]
   expect outlook_for(book, ana).book_suggested(edit book, now) == 2
   expect remedies(book, ana) == [:booked(first), :booked(second)]
@@ -37,7 +38,7 @@ test "a booking isn't flagged once it has been attended" {
   var book = small_book()
   ana = join(edit book, "Ana", maple)
   teach(edit book, maple, [1])
-  session = plan(edit book, birch, 1, 10, [1])
+  session = plan(edit book, birch, march(2), 10, [1])
   expect book_make_up(edit book, ana, session, UnitId(1), now)
   then = book.sessions[session].starts_at()
   book.record(session, Attendance { taught: [UnitId(1)], present: [ana] }, then)
@@ -48,7 +49,7 @@ test "one place can fill two gaps" {
   var book = small_book()
   ana = join(edit book, "Ana", maple)
   teach(edit book, maple, [1, 2])
-  both = plan(edit book, birch, 1, 10, [2, 1])
+  both = plan(edit book, birch, march(2), 10, [2, 1])
   expect outlook_for(book, ana).book_suggested(edit book, now) == 1
   expect remedies(book, ana) == [:booked(both), :booked(both)]
 }
@@ -57,8 +58,9 @@ test "a unit that's picked up along the way counts as a prerequisite" {
   var book = small_book()
   ana = join(edit book, "Ana", maple)
   teach(edit book, maple, [1, 2, 6])
-  again = plan(edit book, maple, 1, 10, [1])
-  (first, second) = (plan(edit book, birch, 0, 9, [1, 6]), plan(edit book, birch, 1, 9, [2]))
+  again = plan(edit book, maple, march(2), 10, [1])
+  (first, second) =
+    (plan(edit book, birch, march(1), 9, [1, 6]), plan(edit book, birch, march(2), 9, [2]))
   expect remedies(book, ana) == [:own_lesson(again), :suggested(second), :suggested(first)]
 }
 
@@ -66,8 +68,8 @@ test "a unit isn't picked up along the way by someone who isn't ready for it" {
   var book = small_book()
   ana = join(edit book, "Ana", maple)
   teach(edit book, maple, [1, 2, 3, 6])
-  first = plan(edit book, birch, 0, 9, [2, 6])
-  plan(edit book, birch, 1, 9, [3])
+  first = plan(edit book, birch, march(1), 9, [2, 6])
+  plan(edit book, birch, march(2), 9, [3])
   expect remedies(book, ana) == [:nothing, :nothing, :nothing, :suggested(first)]
 }
 
@@ -75,7 +77,8 @@ test "an own lesson counts as a prerequisite only if the learner can come to it"
   var book = small_book()
   (ana, ben) = (join(edit book, "Ana", maple), join(edit book, "Ben", maple, to: 11))
   teach(edit book, maple, [1, 2])
-  (again, next) = (plan(edit book, maple, 0, 14, [1]), plan(edit book, birch, 1, 9, [2]))
+  (again, next) =
+    (plan(edit book, maple, march(1), 14, [1]), plan(edit book, birch, march(2), 9, [2]))
   expect remedies(book, ana) == [:own_lesson(again), :suggested(next)]
   expect remedies(book, ben) == [:nothing, :nothing]
 }
@@ -84,13 +87,13 @@ test "a session that's too late isn't suggested, but can be booked" {
   var book = small_book()
   ana = join(edit book, "Ana", maple)
   teach(edit book, maple, [1])
-  plan(edit book, maple, 1, 10, [2])
-  late = plan(edit book, birch, 1, 11, [1])
+  plan(edit book, maple, march(2), 10, [2])
+  late = plan(edit book, birch, march(2), 11, [1])
   expect remedies(book, ana) == [:nothing]
   expect book_make_up(edit book, ana, late, UnitId(1), now)
   expect remedies(book, ana) == [:late(late)]
 
-  just_in_time = plan(edit book, cedar, 1, 9, [1])
+  just_in_time = plan(edit book, cedar, march(2), 9, [1])
   expect remedies(book, ana) == [:suggested(just_in_time)]
   expect outlook_for(book, ana).book_suggested(edit book, now) == 1
   expect outlook_for(book, ana).stale_bookings(book, now)
@@ -101,8 +104,8 @@ test "nothing is suggested if the learner's own group repeats the unit in time" 
   var book = small_book()
   ana = join(edit book, "Ana", maple)
   teach(edit book, maple, [1])
-  plan(edit book, birch, 0, 10, [1])
-  again = plan(edit book, maple, 1, 10, [1])
+  plan(edit book, birch, march(1), 10, [1])
+  again = plan(edit book, maple, march(2), 10, [1])
   expect remedies(book, ana) == [:own_lesson(again)]
 }
 
@@ -110,8 +113,9 @@ test "a gap that can wait gives way to one that has a single chance" {
   var book = small_book()
   ana = join(edit book, "Ana", maple)
   teach(edit book, maple, [1, 6])
-  plan(edit book, birch, 1, 10, [1])
-  (only, later) = (plan(edit book, cedar, 1, 10, [6]), plan(edit book, cedar, 2, 10, [1]))
+  plan(edit book, birch, march(2), 10, [1])
+  (only, later) =
+    (plan(edit book, cedar, march(2), 10, [6]), plan(edit book, cedar, march(3), 10, [1]))
   expect remedies(book, ana) == [:suggested(later), :suggested(only)]
 }
 
@@ -120,7 +124,8 @@ test "the last place goes to the learner who has no other" {
   for name in ["Yan", "Zoe"] { join(edit book, name, birch) }
   (ana, ben) = (join(edit book, "Ana", maple), join(edit book, "Ben", maple, to: 12))
   teach(edit book, maple, [1])
-  (morning, afternoon) = (plan(edit book, birch, 1, 10, [1]), plan(edit book, cedar, 1, 14, [1]))
+  (morning, afternoon) =
+    (plan(edit book, birch, march(2), 10, [1]), plan(edit book, cedar, march(2), 14, [1]))
   expect remedies(book, ben) == [:suggested(morning)]
   expect remedies(book, ana) == [:suggested(afternoon)]
 }
@@ -163,9 +168,9 @@ test "when two gaps' only chances clash, the urgent one wins" {
   ana = join(edit book, "Ana", maple)
   teach(edit book, maple, [1, 3])
   teach(edit book, maple, [2], present: [ana])
-  plan(edit book, maple, 2, 10, [4])
-  other = plan(edit book, birch, 1, 10, [1])
-  urgent = plan(edit book, cedar, 1, 10, [3])
+  plan(edit book, maple, march(3), 10, [4])
+  other = plan(edit book, birch, march(2), 10, [1])
+  urgent = plan(edit book, cedar, march(2), 10, [3])
   expect remedies(book, ana) == [:choice(other, :clash), :suggested(urgent)]
 }
 
@@ -192,8 +197,9 @@ test "a booking that only waits for its prerequisite isn't suggested a second pl
   var book = small_book()
   ana = join(edit book, "Ana", maple)
   teach(edit book, maple, [1, 2])
-  (first, second) = (plan(edit book, birch, 1, 10, [1]), plan(edit book, birch, 2, 10, [2]))
-  plan(edit book, cedar, 3, 10, [2])
+  (first, second) =
+    (plan(edit book, birch, march(2), 10, [1]), plan(edit book, birch, march(3), 10, [2]))
+  plan(edit book, cedar, march(4), 10, [2])
   expect outlook_for(book, ana).book_suggested(edit book, now) == 2
   book.cancel_booking(first, ana)
   expect remedies(book, ana) == [:suggested(first), :choice(second, :needs(UnitId(1)))]
@@ -222,19 +228,17 @@ test "a place that's booked as suggested is of use, even after a prerequisite wa
 fn booked_ahead(seed: u64) -> Book {
   var rng = random.new(seed), profile = works("Ana", 8, 16)
   var book = small_book_with_any_needs(edit rng, one_in: 2)
-  own_days = [7, 8, 9, 10, 11, 14]
+  own_days = [8, 9, 10, 11, 12, 15].map(march)
   for at, day in own_days {
     plan(edit book, maple, day, 10, [at + 1])
-    if at > 0 and rng.below(3) == 0 {
-      profile.availability.leaves.push(Leave { first: monday + day, last: monday + day })
-    }
+    if at > 0 and rng.below(3) == 0 { profile.availability.leaves += days_away(day, day) }
   }
 
   ana = book.enroll(profile, maple, now)
   for step in 0..12 {
     unit = 1 + step / 2
     planned = Set.of([unit, if rng.below(4) == 0 { 1 + rng.below(6) } else { unit }]).keys()
-    session = plan(edit book, [birch, cedar][step % 2], step / 3, 9 + step % 3, planned)
+    session = plan(edit book, [birch, cedar][step % 2], monday + step / 3, 9 + step % 3, planned)
     if rng.below(3) > 0 { _ = book_make_up(edit book, ana, session, UnitId(unit), now) }
   }
 
@@ -275,12 +279,12 @@ test "a booking is flagged exactly if canceling it would cost no make-up" (seed:
 
 test "a booking is needed by way of two others, though either of those could go" {
   var book = small_book(), profile = works("Ana", 8, 16)
-  profile.availability.leaves.push(Leave { first: monday + 9, last: monday + 9 })
+  profile.availability.leaves = days_away(march(10), march(10))
   ana = book.enroll(profile, maple, now)
-  for unit in 1..=3 { plan(edit book, maple, 6 + unit, 10, [unit]) }
+  for unit in 1..=3 { plan(edit book, maple, march(7 + unit), 10, [unit]) }
   var booked = List<SessionId>()
   for day, unit in [1, 2, 2, 3] {
-    booked.push(plan(edit book, birch, day, 10, [unit]))
+    booked.push(plan(edit book, birch, monday + day, 10, [unit]))
     expect book_make_up(edit book, ana, booked[day], UnitId(unit), now)
   }
 

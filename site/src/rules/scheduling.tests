@@ -2,7 +2,9 @@ import random
 import ./agenda { book_make_up, free_places }
 import ./course { Unit }
 import ./eventful { small_book_with_any_needs, staffed_book }
-import ./fixtures { birch, completed, hour_at, join, maple, monday, now, plan, small_book, units }
+import ./fixtures {
+  birch, completed, february, hour_at, join, maple, march, monday, now, plan, small_book, units,
+}
 import ./sessions { Attendance }
 import ./teachers { Terms }
 
@@ -10,9 +12,9 @@ import ./teachers { Terms }
 // Returns the plans of the other three, and then that of a lesson of Birch's.
 fn plans_after(taught: [Int], times: Int = 1) -> List<List<UnitId>> {
   var book = small_book()
-  first = plan(edit book, maple, -1, 10, [1])
-  for day in 1..=3 { plan(edit book, maple, day, 10, [day + 1]) }
-  plan(edit book, birch, 4, 10, [1])
+  first = plan(edit book, maple, february(28), 10, [1])
+  for unit in 2..=4 { plan(edit book, maple, march(unit), 10, [unit]) }
+  plan(edit book, birch, march(5), 10, [1])
   book.record(first, Attendance { taught: units(taught), present: [] }, now)
   for _ in 0..times { push_back(edit book, first) }
   book.upcoming(now).map(session => copy session.lesson.planned)
@@ -33,10 +35,10 @@ test "a lesson that went as planned moves nothing" {
 test "a guest who has joined the group holds one place in a lesson that's put off" {
   var book = small_book()
   (ana, ben) = (join(edit book, "Ana", maple), join(edit book, "Ben", maple))
-  id = plan(edit book, birch, 0, 10, [1])
+  id = plan(edit book, birch, march(1), 10, [1])
   for guest in [ana, ben] { expect book_make_up(edit book, guest, id, UnitId(1), now) }
-  book.transfer(ana, birch, hour_at(1, 9).starts_at())
-  change_lesson(edit book, id, Lesson { ..book.sessions[id].lesson, slot: hour_at(3, 10) })
+  book.transfer(ana, birch, hour_at(march(2), 9).starts_at())
+  change_lesson(edit book, id, Lesson { ..book.sessions[id].lesson, slot: hour_at(march(4), 10) })
   expect free_places(book, book.sessions[id]) == 1 and book.sessions[id].guests == [ben]
 }
 
@@ -44,21 +46,21 @@ test "picking a substitute drops no booking, even one that a member holds in an 
   var book = small_book()
   ana = join(edit book, "Ana", maple)
   roy = book.save_teacher(none, "Roy", Terms {})
-  id = plan(edit book, birch, 0, 10, [1])
+  id = plan(edit book, birch, march(1), 10, [1])
   expect book_make_up(edit book, ana, id, UnitId(1), now)
-  book.transfer(ana, birch, hour_at(1, 9).starts_at())
-  book.reschedule(id, Lesson { ..book.sessions[id].lesson, slot: hour_at(3, 10) })
+  book.transfer(ana, birch, hour_at(march(2), 9).starts_at())
+  book.reschedule(id, Lesson { ..book.sessions[id].lesson, slot: hour_at(march(4), 10) })
   change_lesson(edit book, id, Lesson { ..book.sessions[id].lesson, teacher: roy })
   expect book.sessions[id].guests == [ana]
 }
 
-// Maple meets as often as `lost` says on day 1, and then once a day. Returns the plans that are
+// Maple meets as often as `lost` says on March 2, and then once a day. Returns the plans that are
 // left.
 fn after_calling_off(lost: [List<Int>], later: [List<Int>]) -> List<List<Int>> {
   var book = small_book()
-  for at, planned in reverse lost { plan(edit book, maple, 1, 9 + at, planned) }
-  for at, planned in reverse later { plan(edit book, maple, 2 + at, 10, planned) }
-  call_off(edit book, monday + 1)
+  for at, planned in reverse lost { plan(edit book, maple, march(2), 9 + at, planned) }
+  for at, planned in reverse later { plan(edit book, maple, march(3 + at), 10, planned) }
+  call_off(edit book, march(2))
   book.upcoming(now).map(session => session.lesson.planned.map(unit => Int(unit)))
 }
 
@@ -89,15 +91,15 @@ test "units that are left out together wait together, or else go next together" 
 test "a lesson whose attendance has been taken is neither called off nor given a new plan" {
   var book = small_book()
   ana = join(edit book, "Ana", maple)
-  morning = plan(edit book, maple, -4, 9, [1])
-  plan(edit book, maple, -4, 14, [2])
-  held = plan(edit book, maple, -3, 10, [6])
-  for day in 1..=2 { plan(edit book, maple, day, 10, [day + 2]) }
+  morning = plan(edit book, maple, february(25), 9, [1])
+  plan(edit book, maple, february(25), 14, [2])
+  held = plan(edit book, maple, february(26), 10, [6])
+  for day in 2..=3 { plan(edit book, maple, march(day), 10, [day + 1]) }
   for id in [morning, held] {
     book.record(id, Attendance { taught: book.sessions[id].lesson.planned, present: [ana] }, now)
   }
 
-  call_off(edit book, monday - 4)
+  call_off(edit book, february(25))
   expect book.sessions.values().map(it => copy it.lesson.planned)
     == [units([1]), units([6]), units([2]), units([3, 4])]
   expect completed(book, ana) == [1, 6]
@@ -169,7 +171,7 @@ test "calling off a day agrees with a plain model" (seed: u64) {
 
 // Maple plans the course in order, a unit a lesson, with a few reviews. Most of that is past.
 fn on_course(edit rng: random.Rng) -> Book {
-  var book = small_book_with_any_needs(edit rng, one_in: 2), day = -3 - rng.below(5)
+  var book = small_book_with_any_needs(edit rng, one_in: 2), day = february(26) - rng.below(5)
   for unit in 1..=6 + rng.below(6) {
     if rng.below(8) == 0 {
       day += 1
@@ -218,8 +220,8 @@ test "a group that only falls behind keeps its prerequisites in order, whatever 
 test "a unit waits for a lesson that left out its prerequisite, though an older sheet isn't in yet" {
   var book = small_book()
   book.save_unit(UnitId(2), "Needs nothing", [])
-  past = List.filled_by(5, at => plan(edit book, maple, at - 5, 10, [at + 1]))
-  for day in 1..=5 { plan(edit book, maple, day, 10, []) }
+  past = List.filled_by(5, at => plan(edit book, maple, february(24 + at), 10, [at + 1]))
+  for day in 2..=6 { plan(edit book, maple, march(day), 10, []) }
   nothing = Attendance { taught: [], present: [] }
   for id in past[..3] { book.record(id, nothing, now) }
   for at in [1, 0] { push_back(edit book, past[at]) }

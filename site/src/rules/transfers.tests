@@ -1,7 +1,8 @@
 import ./agenda { book_make_up }
 import ./eventful { eventful_book }
 import ./fixtures {
-  Happening, birch, book_after, cedar, join, maple, now, plan, small_book, teach, units,
+  Happening, birch, book_after, cedar, join, maple, march, monday, now, plan, small_book, teach,
+  units,
 }
 import ./people { LearnerId }
 
@@ -19,9 +20,9 @@ fn ana_behind() -> (Book, LearnerId) {
 test "groups are compared by what she'd repeat and miss, and a tie goes to missing less" {
   (start, ana) = ana_behind()
   var book = copy start
-  plan(edit book, birch, 1, 10, [2])
-  plan(edit book, birch, 2, 10, [3])
-  plan(edit book, cedar, 3, 10, [4])
+  plan(edit book, birch, march(2), 10, [2])
+  plan(edit book, birch, march(3), 10, [3])
+  plan(edit book, cedar, march(4), 10, [4])
   compared = compare_groups(book, book.learners[ana], now)
   expect compared.map(it => (it.group.id, it.repeated, it.missed)) == [
     (maple, units([]), units([3, 4, 5])),
@@ -35,8 +36,8 @@ test "groups are compared by what she'd repeat and miss, and a tie goes to missi
 test "a group isn't recommended if it's idle, off shift or full" {
   (start, ana) = ana_behind()
   var book = copy start
-  plan(edit book, birch, 1, 10, [2])
-  plan(edit book, birch, 2, 18, [3])
+  plan(edit book, birch, march(2), 10, [2])
+  plan(edit book, birch, march(3), 18, [3])
   compared = compare_groups(book, book.learners[ana], now)
   expect compared.map(it => it.verdict) == [:current, :no_lessons, :off_shift]
   expect compared[2].missed == units([3])  // That's the lesson that falls after her shift.
@@ -51,7 +52,7 @@ test "starting over isn't recommended for the sake of one gap" {
   ana = join(edit book, "Ana", maple)
   teach(edit book, maple, [1, 2], present: [ana])
   teach(edit book, maple, [3])
-  plan(edit book, birch, 1, 10, [1])
+  plan(edit book, birch, march(2), 10, [1])
   compared = compare_groups(book, book.learners[ana], now)
   expect compared[1].repeated == units([1, 2]) and recommended(compared) is none
 }
@@ -72,7 +73,7 @@ test "trading one gap for one repeat is recommended" {
   ana = join(edit book, "Ana", maple)
   teach(edit book, maple, [1], present: [ana])
   teach(edit book, maple, [2])
-  plan(edit book, birch, 1, 10, [1])
+  plan(edit book, birch, march(2), 10, [1])
   expect recommended(compare_groups(book, book.learners[ana], now))?.group.id == birch
 }
 
@@ -105,7 +106,7 @@ test "a unit is repeated if the group will teach it again, but not if it only bu
   ana = join(edit book, "Ana", maple)
   teach(edit book, maple, [1, 2], present: [ana])
   teach(edit book, birch, [2])
-  plan(edit book, birch, 1, 10, [2])
+  plan(edit book, birch, march(2), 10, [2])
   expect placement(book, book.learners[ana], book.groups[birch], now).repeated == units([2])
 }
 
@@ -113,7 +114,7 @@ test "a group that's no better than their own isn't recommended" {
   var book = small_book()
   ana = join(edit book, "Ana", maple)
   for group in [maple, birch] { teach(edit book, group, [1]) }
-  plan(edit book, birch, 1, 10, [2])
+  plan(edit book, birch, march(2), 10, [2])
   compared = compare_groups(book, book.learners[ana], now)
   expect compared[1].verdict == :open and recommended(compared) is none
 }
@@ -121,8 +122,8 @@ test "a group that's no better than their own isn't recommended" {
 test "one gap is a better fit than two repeats" {
   (start, ana) = ana_behind()
   var book = copy start
-  plan(edit book, birch, 1, 10, [1, 2])
-  plan(edit book, cedar, 3, 10, [4])
+  plan(edit book, birch, march(2), 10, [1, 2])
+  plan(edit book, cedar, march(4), 10, [4])
   compared = compare_groups(book, book.learners[ana], now)
   expect compared.map(it => (it.repeated.size, it.missed.size)) == [(0, 3), (0, 1), (2, 0)]
   expect recommended(compared)?.group.id == cedar
@@ -133,9 +134,9 @@ test "a booking or an own lesson counts as making a unit up, unless it's late" {
   ana = join(edit book, "Ana", maple)
   teach(edit book, maple, [1, 3, 6])
   teach(edit book, maple, [2], present: [ana])
-  plan(edit book, maple, 1, 10, [4, 6])
+  plan(edit book, maple, march(2), 10, [4, 6])
   for unit in [1, 3] {
-    session = plan(edit book, birch, unit, 14, [unit])
+    session = plan(edit book, birch, monday + unit, 14, [unit])
     expect book_make_up(edit book, ana, session, UnitId(unit), now)
   }
 
@@ -149,8 +150,8 @@ test "the place that she leaves in a full group is free for her own make-up" {
   ana = join(edit book, "Ana", maple)
   for name in ["Ben", "Cy"] { join(edit book, name, maple) }
   teach(edit book, birch, [1])
-  plan(edit book, maple, 1, 10, [1])
-  plan(edit book, birch, 2, 10, [2])
+  plan(edit book, maple, march(2), 10, [1])
+  plan(edit book, birch, march(3), 10, [2])
   moving = placement(book, book.learners[ana], book.groups[birch], now)
   expect moving.missed == units([1]) and moving.recoverable(book, book.learners[ana], now) == 1
 }
@@ -159,7 +160,8 @@ test "a booking that only waits for its prerequisite counts as making a unit up"
   var book = small_book()
   ana = join(edit book, "Ana", maple)
   teach(edit book, maple, [1, 2])
-  (first, second) = (plan(edit book, birch, 1, 10, [1]), plan(edit book, birch, 2, 10, [2]))
+  (first, second) =
+    (plan(edit book, birch, march(2), 10, [1]), plan(edit book, birch, march(3), 10, [2]))
   expect book_make_up(edit book, ana, first, UnitId(1), now)
   expect book_make_up(edit book, ana, second, UnitId(2), now)
   book.cancel_booking(first, ana)

@@ -3,12 +3,12 @@ import test_tabs { BrowserTab, css, open_tab, wait }
 import ../rules/agenda { book_make_up }
 import ../rules/book { Book }
 import ../rules/course { UnitId }
-import ../rules/fixtures { now, units, works }
+import ../rules/fixtures { days_away, hour_at, march, now, units, works }
 import ../rules/people { GroupId }
 import ../rules/sessions { Attendance, SessionId }
 import ../rules/teachers { TeacherId, Terms }
-import ./school { days_away, extra_time, flags, march, meet }
-import ./steps { go_to_learner, open_book, today }
+import ./school { extra_time, flags, meet }
+import ./steps { go_to_learner, open_book }
 
 with test_tabs
 
@@ -24,21 +24,21 @@ fn two_groups(march_9: [Int] = [3], march_11: [Int] = [4]) -> Book {
 
   book.save_teacher(none, "Gagnon", Terms {})
   belanger = book.save_teacher(none, "Bélanger", Terms {})
-  book.hand_over(book.save_group(none, "Érable", 3), gagnon, today)
+  book.hand_over(book.save_group(none, "Érable", 3), gagnon, now)
   bouleau = book.save_group(none, "Bouleau", 3)
-  book.hand_over(bouleau, belanger, today)
+  book.hand_over(bouleau, belanger, now)
   for name in ["Ana", "Ben"] { book.enroll(works(name, 8, 16), erable, now) }
   cam = book.enroll(works("Cam", 8, 16), bouleau, now)
 
-  meet(edit book, :group(erable), march(2, 10), gagnon, planned: [1])
-  booked = meet(edit book, :group(erable), march(4, 10), gagnon, planned: [2])
-  meet(edit book, :group(erable), march(9, 10), gagnon, planned: march_9)
-  meet(edit book, :group(erable), march(11, 10), gagnon, planned: march_11)
+  meet(edit book, :group(erable), hour_at(march(2), 10), gagnon, planned: [1])
+  booked = meet(edit book, :group(erable), hour_at(march(4), 10), gagnon, planned: [2])
+  meet(edit book, :group(erable), hour_at(march(9), 10), gagnon, planned: march_9)
+  meet(edit book, :group(erable), hour_at(march(11), 10), gagnon, planned: march_11)
   for (day, unit) in [(2, 1), (10, 3), (17, 4)] {
-    meet(edit book, :group(bouleau), march(day, 13), belanger, planned: [unit])
+    meet(edit book, :group(bouleau), hour_at(march(day), 13), belanger, planned: [unit])
   }
 
-  expect book_make_up(edit book, cam, booked, UnitId(2), today)
+  expect book_make_up(edit book, cam, booked, UnitId(2), now)
   book
 }
 
@@ -152,8 +152,8 @@ test "a unit that another of the group's lessons has moves nothing" {
 
 test "a group that met twice falls back twice, and an extra session's unit goes nowhere" {
   var book = two_groups()
-  meet(edit book, :group(erable), march(2, 14), gagnon, planned: [5])
-  meet(edit book, :extra(3), march(2, 15), gagnon, planned: [2])
+  meet(edit book, :group(erable), hour_at(march(2), 14), gagnon, planned: [5])
+  meet(edit book, :extra(3), hour_at(march(2), 15), gagnon, planned: [2])
   tab = open_book(book)
   expect extra_time(tab) == ["0 hours", "0 hours", "1 hour", "0 hours"]
   expect call_off(tab, "Tue Mar 2") == ["Call off 4 sessions on Tue Mar 2?"]
@@ -185,7 +185,7 @@ test "a session whose attendance has been taken stays, with the units that it ga
   var book = two_groups()
   morning = book.sessions.value_at(0).id
   attendance = Attendance { taught: units([1]), present: book.learners.keys()[..2] }
-  book.record(morning, attendance, march(2, 11).starts_at())
+  book.record(morning, attendance, hour_at(march(2), 11).starts_at())
   tab = open_book(book)
   wait(48h)
   expect call_off(tab, "Tue Mar 2")
@@ -210,7 +210,7 @@ test "a booking that another tab makes while the question is open isn't lost una
 
 test "more than three teachers' flags are folded, until they're all asked for" {
   var book = two_groups()
-  book.save_teacher(gagnon, "Gagnon", Terms { leaves: days_away(1, 12) })
+  book.save_teacher(gagnon, "Gagnon", Terms { leaves: days_away(march(1), march(12)) })
   days = ["Tue Mar 2", "Thu Mar 4", "Tue Mar 9", "Thu Mar 11"]
   all = days.map(day => "Gagnon is away. Érable, {day}, 10:00–11:00")
   tab = open_book(book)

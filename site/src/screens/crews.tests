@@ -3,17 +3,17 @@
 import test_tabs { BrowserTab, css }
 import ../rules/agenda { book_make_up }
 import ../rules/book { Book }
+import ../rules/calendar { Day }
 import ../rules/course { UnitId }
-import ../rules/fixtures { birch, maple, monday, now, plan, small_book, units, works }
+import ../rules/fixtures {
+  april, birch, days_away, february, maple, march, monday, now, plan, small_book, units, works,
+}
 import ../rules/people { Profile }
 import ../rules/sessions { Attendance }
-import ../rules/shifts { Availability, Leave, Shift }
-import ./steps { advice, go_to_learner, open_book, tally, today }
+import ../rules/shifts { Availability, Shift }
+import ./steps { advice, go_to_learner, open_book, tally }
 
 with test_tabs
-
-// The fixtures' number for a day of March.
-fn march(day: Int) -> Int { 48 + day }
 
 fn weekdays(from: Int, to: Int) -> Availability { works("", from, to).availability }
 
@@ -22,8 +22,8 @@ fn crew(availability: Availability, meets_at: Int) -> Book {
   var book = small_book()
   book.save_group(maple, "Érable", 2)
   absent = ["Ana", "Ben"].map(name => book.enroll(Profile { name, availability }, maple, now))
-  missed = plan(edit book, maple, march(1) - 4, meets_at, [1])
-  book.record(missed, Attendance { taught: units([1]), present: [], absent }, today)
+  missed = plan(edit book, maple, february(25), meets_at, [1])
+  book.record(missed, Attendance { taught: units([1]), present: [], absent }, now)
   book
 }
 
@@ -31,7 +31,7 @@ fn crew(availability: Availability, meets_at: Int) -> Book {
 fn late_crew(availability: Availability, meets_at: Int = 10) -> Book {
   var book = crew(availability, meets_at)
   plan(edit book, maple, march(4), meets_at, [2])
-  plan(edit book, maple, march(32), meets_at, [1])
+  plan(edit book, maple, april(1), meets_at, [1])
   book
 }
 
@@ -70,8 +70,8 @@ fn cards(tab: BrowserTab) -> List<Text> { tab.texts(css(".proposal :is(h3, p, sm
 
 const in_time = "In time for the lessons that need it"
 
-fn away(take availability: Availability, first: Int, last: Int) -> Availability {
-  availability.leaves.push(Leave { first: monday + march(first), last: monday + march(last) })
+fn away(take availability: Availability, first: Day, last: Day) -> Availability {
+  availability.leaves += days_away(first, last)
   availability
 }
 
@@ -97,7 +97,7 @@ test "a late gap gets an extra session whether or not it needs a choice" {
 }
 
 test "a late gap's extra session can end just as the lesson that needs it starts" {
-  tab = open_book(late_crew(away(weekdays(8, 16), 2, 3)))
+  tab = open_book(late_crew(away(weekdays(8, 16), march(2), march(3))))
   expect cards(tab) == ["1. Bonjour", "Thu Mar 4, 09:00–10:00", "For Ana and Ben", in_time]
 }
 
@@ -105,8 +105,8 @@ test "a late gap's extra session can end just as the lesson that needs it starts
 fn one_booked_late(availability: Availability) -> Book {
   var book = crew(availability, 10)
   plan(edit book, maple, march(4), 10, [2])
-  late = plan(edit book, birch, march(32), 10, [1])
-  expect book_make_up(edit book, book.learners.keys()[1], late, UnitId(1), today)
+  late = plan(edit book, birch, april(1), 10, [1])
+  expect book_make_up(edit book, book.learners.keys()[1], late, UnitId(1), now)
   book
 }
 
@@ -119,7 +119,7 @@ test "an extra session can be shared with a late booking, which is then flagged 
 }
 
 test "a late extra session lists only those who have nothing arranged" {
-  tab = open_book(one_booked_late(away(weekdays(10, 18), 2, 3)))
+  tab = open_book(one_booked_late(away(weekdays(10, 18), march(2), march(3))))
   go_to_learner(tab, "Ana")
   expect cards(tab)
     == ["1. Bonjour", "Thu Mar 4, 11:00–12:00", "For Ana", "Later than it’s needed for Ana"]
@@ -128,7 +128,7 @@ test "a late extra session lists only those who have nothing arranged" {
 }
 
 test "a late gap gets no extra session that's late too" {
-  tab = open_book(late_crew(away(weekdays(10, 18), 2, 3)))
+  tab = open_book(late_crew(away(weekdays(10, 18), march(2), march(3))))
   expect cards(tab).is_empty()
   for name in ["Ana", "Ben"] { expect advice(tab, name, 1) == too_late }
 }
@@ -161,7 +161,11 @@ test "a weekend crew gets an extra session, within office hours if it can" {
 }
 
 test "someone who takes lessons outside their shifts gets the usual hours only" {
-  availability = Availability { ..away(weekdays(8, 16), 2, 3), timing: :outside_shifts }
+  availability = Availability {
+    ..away(weekdays(8, 16), march(2), march(3)),
+    timing: :outside_shifts,
+  }
+
   tab = open_book(late_crew(availability, meets_at: 7))
   expect cards(tab).is_empty()
   expect advice(tab, "Ana", 1)[1] == "Arranged, but after it’s needed"
@@ -174,16 +178,16 @@ fn with_night_lesson(take book: Book) -> Book {
   book
 }
 
-fn nights_off(day: Int) -> Availability { away(weekdays(22, 6), day, day) }
+fn nights_off(day: Day) -> Availability { away(weekdays(22, 6), day, day) }
 
 const night_lesson = "Bouleau, Wed Mar 3, 02:00–03:00"
 
 test "no extra session is proposed in the shift that starts on a day away" {
-  expect cards(open_book(night_crew(nights_off(1)))) == unusual("Tue Mar 2, 22:00–23:00")
+  expect cards(open_book(night_crew(nights_off(march(1))))) == unusual("Tue Mar 2, 22:00–23:00")
 }
 
 test "a lesson on someone's night off isn't suggested, and can't be booked" {
-  tab = open_book(with_night_lesson(night_crew(nights_off(2))))
+  tab = open_book(with_night_lesson(night_crew(nights_off(march(2)))))
   for name in ["Ana", "Ben"] {
     expect advice(tab, name, 1) == ["No session fits in time"]
     go_to_learner(tab, name)
@@ -199,8 +203,8 @@ test "a lesson on someone's night off isn't suggested, and can't be booked" {
 test "a booking on a night that's then taken off is flagged, and isn't canceled" {
   var book = with_night_lesson(night_crew())
   ana = book.learners.keys()[0]
-  expect book_make_up(edit book, ana, book.upcoming(today)[0].id, UnitId(1), today)
-  book.set_profile(ana, Profile { name: "Ana", availability: nights_off(2) })
+  expect book_make_up(edit book, ana, book.upcoming(now)[0].id, UnitId(1), now)
+  book.set_profile(ana, Profile { name: "Ana", availability: nights_off(march(2)) })
   tab = open_book(book)
   expect tab.texts(css(".stale p"))
     == ["Ana’s booking no longer works. {night_lesson}. They’re away that day."]
@@ -210,7 +214,7 @@ test "a booking on a night that's then taken off is flagged, and isn't canceled"
 
 test "a day away covers all of that day, and nothing after the shift that starts on it" {
   day = each(1, 3)
-  tab = open_book(with_night_lesson(night_crew(nights_off(day))))
+  tab = open_book(with_night_lesson(night_crew(nights_off(march(day)))))
   expected: List<Text> = if day == 1 {
     [night_lesson, "Suggested"]
   } else {
@@ -221,7 +225,7 @@ test "a day away covers all of that day, and nothing after the shift that starts
 }
 
 test "their own lesson on a night off is one that they miss" {
-  var book = crew(nights_off(2), 22)
+  var book = crew(nights_off(march(2)), 22)
   plan(edit book, maple, march(3), 2, [6])
   tab = open_book(book)
   go_to_learner(tab, "Ana")
@@ -232,29 +236,29 @@ test "their own lesson on a night off is one that they miss" {
 // With no lesson to draw, the chart runs from 08:00 to 18:00, unless a night off takes it to 00:00.
 test "the chart shows the rest of a night off as away, even if that began yesterday" {
   shift = Shift { days: [7, 1, 2], start: 22 * 60, end: 9 * 60 }
-  day = each(0, 2)
+  day = each(february(28), march(2))
   tab = open_book(crew(away(Availability { shifts: [shift] }, day, day), 22))
   go_to_learner(tab, "Ana")
   expect tab.texts(css(".axis span"))[0] == "00:00"
-  expect tab.count(css(".chart .away")) == if day == 0 { 1 } else { 2 }
+  expect tab.count(css(".chart .away")) == if day < monday { 1 } else { 2 }
 
   // The first column has the hours, and the second is March 1.
-  morning_after = ".chart > :nth-child({day + 2})"
+  morning_after = ".chart > :nth-child({day - monday + 3})"
   expect tab.attribute(css("{morning_after} .away"), "style") == "bottom: 50%;"
 
   // That leaves only the evening's shift, if there is one, which is below the chart's last hour.
-  expect tab.count(css("{morning_after} .shift")) == if day == 0 { 1 } else { 0 }
+  expect tab.count(css("{morning_after} .shift")) == if day < monday { 1 } else { 0 }
 }
 
 test "the chart shows just the one day as away if no night shift starts on it" {
-  tab = open_book(crew(nights_off(6), 22))
+  tab = open_book(crew(nights_off(march(6)), 22))
   go_to_learner(tab, "Ana")
   expect tab.texts(css(".axis span"))[0] == "08:00"
   expect tab.count(css(".chart .away")) == 1 and tab.count(css(".chart > :nth-child(7) .away")) == 1
 }
 
 test "a single day away is written once" {
-  tab = open_book(crew(away(away(weekdays(8, 16), 2, 2), 4, 5), 10))
+  tab = open_book(crew(away(away(weekdays(8, 16), march(2), march(2)), march(4), march(5)), 10))
   go_to_learner(tab, "Ana")
   expect tab.texts(css(".shifts li"))[1..] == ["Away Tue Mar 2", "Away Thu Mar 4 to Fri Mar 5"]
 }

@@ -1,10 +1,10 @@
 // A group that has fallen two lessons behind, at 09:00 on Monday, March 1, 2027.
 import test_tabs { BrowserTab, css }
 import ../rules/book { Book }
-import ../rules/fixtures { units }
+import ../rules/fixtures { february, hour_at, march, now, units }
 import ../rules/sessions { Attendance }
-import ./school { add_member, course_of, march, meet }
-import ./steps { open_book, today }
+import ./school { add_member, course_of, meet }
+import ./steps { open_book }
 
 with test_tabs
 
@@ -15,15 +15,15 @@ fn behind(march_lessons: Int = 4, is_chain: Bool = true, met_on_23rd: Bool = tru
   var book = course_of(5, is_chain)
   erable = book.save_group(none, "Érable", 3)
   present = ["Ana", "Ben"].map(name => add_member(edit book, erable, name))
-  for (day, unit) in [(-10, 1), (-5, 2), (-3, 3)] {
-    id = meet(edit book, :group(erable), march(day, 10), none, planned: [unit])
+  for (day, unit) in [(18, 1), (23, 2), (25, 3)] {
+    id = meet(edit book, :group(erable), hour_at(february(day), 10), none, planned: [unit])
     if unit != 2 or met_on_23rd {
-      book.record(id, Attendance { taught: units([1]), present }, today)
+      book.record(id, Attendance { taught: units([1]), present }, now)
     }
   }
 
   for (day, planned) in march_plans[..march_lessons] {
-    meet(edit book, :group(erable), march(day, 10), none, planned: planned)
+    meet(edit book, :group(erable), hour_at(march(day), 10), none, planned: planned)
   }
 
   book
@@ -94,10 +94,10 @@ test "a unit goes next if waiting would put it behind one that needs it" {
   erable = book.save_group(none, "Érable", 3)
   for name in ["Ana", "Ben"] { add_member(edit book, erable, name, knew: [1]) }
   for (day, unit) in [(2, 2), (4, 3), (9, 1)] {
-    meet(edit book, :group(erable), march(day, 10), none, planned: [unit])
+    meet(edit book, :group(erable), hour_at(march(day), 10), none, planned: [unit])
   }
 
-  meet(edit book, :group(erable), march(11, 10), none)
+  meet(edit book, :group(erable), hour_at(march(11), 10), none)
   tab = open_book(book)
   tab.click("Timetable")
   call_off(tab, "Tue Mar 2")

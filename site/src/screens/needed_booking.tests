@@ -2,8 +2,9 @@
 import test_tabs { BrowserTab, css }
 import ../rules/agenda { book_make_up }
 import ../rules/course { UnitId }
-import ./school { add_member, course_of, days_away, march, meet }
-import ./steps { advice, go_to_learner, open_book, today }
+import ../rules/fixtures { days_away, hour_at, march, now }
+import ./school { add_member, course_of, meet }
+import ./steps { advice, go_to_learner, open_book }
 
 with test_tabs
 
@@ -15,12 +16,12 @@ fn open_booked() -> BrowserTab {
   add_member(edit book, erable, "Ben")
   add_member(edit book, bouleau, "Cam")
   var profile = copy book.learners[ana].profile
-  profile.availability.leaves = days_away(10, 12)
+  profile.availability.leaves = days_away(march(10), march(12))
   book.set_profile(ana, profile)
   for (unit, own_day, day) in [(1, 9, 2), (2, 11, 4)] {
-    meet(edit book, :group(erable), march(own_day, 10), none, planned: [unit])
-    session = meet(edit book, :group(bouleau), march(day, 13), none, planned: [unit])
-    expect book_make_up(edit book, ana, session, UnitId(unit), today)
+    meet(edit book, :group(erable), hour_at(march(own_day), 10), none, planned: [unit])
+    session = meet(edit book, :group(bouleau), hour_at(march(day), 13), none, planned: [unit])
+    expect book_make_up(edit book, ana, session, UnitId(unit), now)
   }
 
   open_book(book)

@@ -2,15 +2,14 @@
 import test_tabs { BrowserTab, css }
 import ../rules/book { Book }
 import ../rules/calendar { Slot }
-import ../rules/fixtures { now, units, works }
+import ../rules/fixtures { days_away, february, hour_at, march, now, units, works }
 import ../rules/sessions { Attendance }
 import ../rules/shifts { Shift }
 import ../rules/teachers { Terms }
 import ./school {
-  add_bouleau, cards, days_away, erable, extra_time, flags, gagnon, in_time, march, meet, midweek,
-  school,
+  add_bouleau, cards, erable, extra_time, flags, gagnon, in_time, meet, midweek, school,
 }
-import ./steps { advice, go_to_learner, open_book, today }
+import ./steps { advice, go_to_learner, open_book }
 
 with test_tabs
 
@@ -32,16 +31,16 @@ test "a proposal is within its teacher's hours, and accepting gives them the ses
 test "a proposal keeps clear of its teacher's other sessions and days away" {
   var book = school()
   bouleau = add_bouleau(edit book)
-  meet(edit book, bouleau, march(3, 10), gagnon)
+  meet(edit book, bouleau, hour_at(march(3), 10), gagnon)
   expect cards(open_book(book)) == for_both("Wed Mar 3, 11:00–12:00")
 
-  away = school(terms: Terms { ..midweek, leaves: days_away(3, 3) })
+  away = school(terms: Terms { ..midweek, leaves: days_away(march(3), march(3)) })
   expect cards(open_book(away)) == for_both("Thu Mar 4, 11:00–12:00", note: late)
 }
 
 test "half an hour that's already been given counts toward the limit, which binds only proposals" {
   var book = school(terms: Terms { ..midweek, limit: 1 })
-  meet(edit book, :extra(2), Slot { ..march(1, 8), end: 8 * 60 + 30 }, gagnon)
+  meet(edit book, :extra(2), Slot { ..hour_at(march(1), 8), end: 8 * 60 + 30 }, gagnon)
   tab = open_book(book)
   expect cards(tab) == for_both("Wed Mar 10, 10:00–11:00", note: late)
 
@@ -67,7 +66,7 @@ test "a proposal goes to whoever has the least extra time that week, and then al
   other = book.save_teacher(none, name, midweek)
   expect cards(open_book(book)) == for_both("Wed Mar 3, 10:00–11:00", teacher: name)
 
-  meet(edit book, :extra(2), march(5, 9), other)
+  meet(edit book, :extra(2), hour_at(march(5), 9), other)
   tab = open_book(book)
   expect cards(tab) == for_both("Wed Mar 3, 10:00–11:00")
   expect flags(tab) == ["{name} doesn’t work then. Extra session, Fri Mar 5, 09:00–10:00"]
@@ -78,8 +77,8 @@ fn with_cedre(terms: Terms) -> Book {
   var book = school(terms: terms)
   cedre = book.save_group(none, "Cèdre", 3)
   absent = ["Cy", "Dee", "Eve"].map(name => book.enroll(works(name, 8, 16), cedre, now))
-  missed = meet(edit book, :group(cedre), march(-3, 13), none, planned: [1])
-  book.record(missed, Attendance { taught: units([1]), present: [], absent }, today)
+  missed = meet(edit book, :group(cedre), hour_at(february(25), 13), none, planned: [1])
+  book.record(missed, Attendance { taught: units([1]), present: [], absent }, now)
   book
 }
 
@@ -97,7 +96,7 @@ test "a teacher's scarce hour goes to a deadline, but to several people before o
   book.record(
     book.sessions.keys()[0],
     Attendance { taught: units([2]), present: [ben], absent: [ana] },
-    today,
+    now,
   )
   tab = open_book(book)
   expect times(tab) == ["1. Bonjour", "Wed Mar 3, 10:00–11:00"]
@@ -128,8 +127,8 @@ test "gaps say when it's only a teacher that's lacking" {
 }
 
 test "a gap that's arranged too late says so too, if a teacher could have been in time" {
-  var book = school(terms: Terms { ..midweek, leaves: days_away(3, 3) })
-  meet(edit book, :group(erable), march(25, 10), gagnon, planned: [2])
+  var book = school(terms: Terms { ..midweek, leaves: days_away(march(3), march(3)) })
+  meet(edit book, :group(erable), hour_at(march(25), 10), gagnon, planned: [2])
   expect advice(open_book(book), "Ana", 2)[1..] == ["Arranged, but after it’s needed", no_teacher]
 }
 
@@ -139,7 +138,7 @@ test "no gap speaks of teachers if it has a proposal, or if no hour would do any
   var book = school(shift: (22, 6), meets_at: 22)
   for learner in book.learners.values() {
     var profile = copy learner.profile
-    profile.availability.leaves = days_away(1, 15)
+    profile.availability.leaves = days_away(march(1), march(15))
     book.set_profile(learner.id, profile)
   }
 

@@ -2,24 +2,16 @@
 import test_tabs { BrowserTab, css }
 import ../rules/book { Book }
 import ../rules/calendar { Slot }
-import ../rules/fixtures { hour_at, now, units, works }
+import ../rules/fixtures { february, hour_at, march, now, units, works }
 import ../rules/people { GroupId, LearnerId, Profile }
 import ../rules/sessions { Attendance, Host, Lesson, SessionId }
-import ../rules/shifts { Leave, Shift }
+import ../rules/shifts { Shift }
 import ../rules/teachers { TeacherId, Terms }
-import ./steps { today }
 
 pub const gagnon = TeacherId(4)
 pub const erable = GroupId(5)
 
 pub const midweek = Terms { shifts: [Shift { days: [3, 4], start: 10 * 60, end: 15 * 60 }] }
-
-// An hour on a day of March.
-pub fn march(day: Int, hour: Int) -> Slot { hour_at(48 + day, hour) }
-
-pub fn days_away(first: Int, last: Int) -> List<Leave> {
-  [Leave { first: march(first, 0).day, last: march(last, 0).day }]
-}
 
 pub fn meet(
   edit book: Book,
@@ -39,7 +31,7 @@ pub fn school(terms: Terms = midweek, shift: (Int, Int) = (8, 16), meets_at: Int
   for title in ["Bonjour", "Horaires"] { book.save_unit(none, title, []) }
   book.save_unit(none, "Consignes", units([2]))
   book.save_teacher(none, "Gagnon", terms)
-  book.hand_over(book.save_group(none, "Érable", 2), gagnon, today)
+  book.hand_over(book.save_group(none, "Érable", 2), gagnon, now)
   absent = ["Ana", "Ben"].map(
     name => book.enroll(
       Profile { ..works(name, shift.0, shift.1), exempt: units([1]) },
@@ -47,9 +39,9 @@ pub fn school(terms: Terms = midweek, shift: (Int, Int) = (8, 16), meets_at: Int
       now,
     )
   )
-  missed = meet(edit book, :group(erable), march(-3, meets_at), gagnon, planned: [2])
-  book.record(missed, Attendance { taught: units([2]), present: [], absent }, today)
-  meet(edit book, :group(erable), march(4, meets_at), gagnon, planned: [3])
+  missed = meet(edit book, :group(erable), hour_at(february(25), meets_at), gagnon, planned: [2])
+  book.record(missed, Attendance { taught: units([2]), present: [], absent }, now)
+  meet(edit book, :group(erable), hour_at(march(4), meets_at), gagnon, planned: [3])
   book
 }
 

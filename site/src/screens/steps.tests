@@ -2,11 +2,7 @@
 import json
 import test_tabs { BrowserTab, css, open_tab }
 import ../rules/book { Book }
-import ../rules/fixtures { hour_at }
 import ../store { Saved }
-
-// The fixtures count days from January 11, so day 49 is today.
-pub const today = hour_at(49, 9).starts_at()
 
 pub fn open_book(book: Book) -> BrowserTab {
   tab = open_tab("/")

@@ -1,11 +1,12 @@
 // Who teaches each group and each session.
 import test_tabs { BrowserTab, css }
 import ../rules/book { Book }
+import ../rules/fixtures { days_away, february, hour_at, march }
 import ../rules/shifts { Shift }
 import ../rules/teachers { Terms }
 import ./school {
-  add_bouleau, change_teacher, days_away, erable, extra_time, flags, gagnon, march, meet, midweek,
-  school, who_teaches,
+  add_bouleau, change_teacher, erable, extra_time, flags, gagnon, meet, midweek, school,
+  who_teaches,
 }
 import ./steps { advice, open_book }
 
@@ -16,7 +17,7 @@ fn with_substitute() -> Book {
   var book = school()
   book.save_teacher(none, "Bélanger", midweek)
   roy = book.save_teacher(none, "Roy", midweek)
-  meet(edit book, :group(erable), march(11, 10), roy)
+  meet(edit book, :group(erable), hour_at(march(11), 10), roy)
   book
 }
 
@@ -93,7 +94,7 @@ test "a session can't be added or moved onto another of its teacher's, but can f
 test "a substitute who has another session then is refused" {
   var book = school()
   bouleau = add_bouleau(edit book)
-  lesson = meet(edit book, bouleau, march(4, 10), none)
+  lesson = meet(edit book, bouleau, hour_at(march(4), 10), none)
   tab = open_book(book)
   tab.visit("/timetable/{Int(lesson)}")
   tab.click("Edit")
@@ -120,8 +121,8 @@ test "one lesson that clashes refuses a whole run" {
 test "one lesson that clashes refuses a whole handover" {
   var book = with_substitute()
   (bouleau, belanger) = (add_bouleau(edit book), book.teachers.keys()[1])
-  meet(edit book, :group(erable), march(2, 10), gagnon)
-  meet(edit book, bouleau, march(4, 10), belanger)
+  meet(edit book, :group(erable), hour_at(march(2), 10), gagnon)
+  meet(edit book, bouleau, hour_at(march(4), 10), belanger)
   tab = open_book(book)
   change_teacher(tab, "Érable", "Bélanger")
   expect tab.is_visible("Bélanger already has a session then: Bouleau, Thu Mar 4, 10:00–11:00.")
@@ -140,7 +141,11 @@ test "a session is saved outside its teacher's hours or over their limit, and th
 }
 
 test "a lesson whose teacher is away is flagged until it has a substitute, and still counts" {
-  var book = school(terms: Terms { ..midweek, leaves: days_away(-3, -3) + days_away(4, 4) })
+  var book = school(terms: Terms {
+    ..midweek,
+    leaves: days_away(february(25), february(25)) + days_away(march(4), march(4)),
+  })
+
   book.save_teacher(none, "Bélanger", midweek)
   tab = open_book(book)
   expect flags(tab) == ["Gagnon is away. Érable, Thu Mar 4, 10:00–11:00"]
@@ -154,10 +159,14 @@ test "a lesson whose teacher is away is flagged until it has a substitute, and s
 
 test "a day away covers a teacher's night shift, and is the first reason given" {
   nights = Shift { days: [2], start: 22 * 60, end: 6 * 60 }
-  var book = school(terms: Terms { shifts: midweek.shifts + [nights], leaves: days_away(2, 2) })
+  var book = school(terms: Terms {
+    shifts: midweek.shifts + [nights],
+    leaves: days_away(march(2), march(2)),
+  })
+
   bouleau = add_bouleau(edit book)
-  meet(edit book, bouleau, march(2, 10), gagnon, planned: [2])
-  for day in [3, 10] { meet(edit book, bouleau, march(day, 5), gagnon) }
+  meet(edit book, bouleau, hour_at(march(2), 10), gagnon, planned: [2])
+  for day in [3, 10] { meet(edit book, bouleau, hour_at(march(day), 5), gagnon) }
   tab = open_book(book)
   expect flags(tab) == [
     "Gagnon is away. Bouleau, Tue Mar 2, 10:00–11:00",
