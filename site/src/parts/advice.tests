@@ -2,10 +2,9 @@
 import test_tabs { BrowserTab, css, open_tab }
 import ../rules/book { Book }
 import ../rules/fixtures {
-  birch, cedar, february, join, maple, march, now, plan, small_book, teach, units,
+  birch, cedar, february, join, maple, march, plan, small_book, teach, units,
 }
 import ../rules/people { Places }
-import ../rules/sessions { Attendance }
 import ../screens/steps { advice, go_to_learner, open_book, tally }
 
 with test_tabs
@@ -105,22 +104,14 @@ test "a session that overlaps one of the learner's own suggestions says so" {
 fn open_matin(names: [Str], midi_places: Places) -> BrowserTab {
   var book = Book()
   first = book.save_unit(none, "Bonjour", [])
-  second = book.save_unit(none, "Horaires", [first])
+  book.save_unit(none, "Horaires", [first])
   matin = book.save_group(none, "Matin", names.size)
   midi = book.save_group(none, "Midi", midi_places)
   members = names.map(name => join(edit book, name, matin))
   others = members.filter(id => book.learners[id].profile.name != "Ben")
 
-  book.record(
-    plan(edit book, matin, february(22), 10, [1]),
-    Attendance { taught: [first], present: [], absent: members },
-    now,
-  )
-  book.record(
-    plan(edit book, matin, february(24), 10, [2]),
-    Attendance { taught: [second], present: others },
-    now,
-  )
+  teach(edit book, matin, [1], absent: members, day: february(22))
+  teach(edit book, matin, [2], present: others, day: february(24))
   plan(edit book, midi, march(2), 10, [1])
   plan(edit book, midi, march(3), 10, [2])
   open_book(book)

@@ -6,9 +6,8 @@ fn obstacle_to(book: Book, learner: LearnerId, session: SessionId, unit: Int) ->
 }
 
 test "a make-up has to teach the unit, at a time when the learner can come" {
-  var book = small_book(), profile = works("Ana", 8, 16)
-  profile.availability.leaves = days_away(march(3), march(3))
-  ana = book.enroll(profile, maple, now)
+  var book = small_book()
+  ana = join(edit book, "Ana", maple, away: days_away(march(3), march(3)))
   plan(edit book, maple, march(2), 10, [6])
   sessions = [
     plan(edit book, birch, march(2), 11, [1]),

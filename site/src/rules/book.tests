@@ -1,6 +1,6 @@
 import ./agenda { book_make_up }
 import ./fixtures {
-  birch, completed, february, join, maple, march, now, plan, small_book, teach, units, works,
+  birch, completed, february, join, maple, march, now, plan, small_book, teach, units,
 }
 
 test "attendance credits what was taught, and not what was planned" {
@@ -30,7 +30,7 @@ test "attendance can be taken from the minute that a session starts" {
 
 test "a transfer keeps completed units, and leaves earlier lessons with the old group" {
   var book = small_book()
-  ana = book.enroll(Profile { ..works("Ana", 8, 16), exempt: units([6]) }, maple, now)
+  ana = join(edit book, "Ana", maple, knew: [6])
   teach(edit book, maple, [1, 2], present: [ana])
   lessons = [
     plan(edit book, maple, march(1), 7, [3]),

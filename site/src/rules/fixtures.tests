@@ -1,11 +1,11 @@
-// A small book for tests to build on. Its six units form a chain, in which each needs the one
-// before, except that unit 6 needs nothing.
+// The kit that every test builds its book with, whether it tests a rule or a screen.
 import ./book { Book }
 import ./calendar { Day, Instant, Slot, minutes_a_day }
 import ./course { UnitId }
-import ./people { GroupId, LearnerId, Profile }
+import ./people { GroupId, LearnerId, Places, Profile }
 import ./sessions { Attendance, Lesson, SessionId }
 import ./shifts { Availability, Leave, Shift }
+import ./teachers { TeacherId }
 
 // Every test takes place on Monday, March 1, 2027. Books are built and rules are asked at 07:00,
 // and a page's clock starts at 09:00.
@@ -22,12 +22,20 @@ pub fn hour_at(day: Day, hour: Int) -> Slot { Slot { day, start: hour * 60, end:
 
 pub fn days_away(first: Day, last: Day) -> List<Leave> { [Leave { first, last }] }
 
-pub const maple = GroupId(7)
-pub const birch = GroupId(8)
-pub const cedar = GroupId(9)
-
 pub fn units(numbers: [Int]) -> List<UnitId> { numbers.map(number => UnitId(number)) }
 
+// A book with just a course, whose units each need the one before if `is_chain`.
+pub fn course_of(size: Int, is_chain: Bool) -> Book {
+  var book = Book()
+  for number in 1..=size {
+    book.save_unit(none, "Unité", if is_chain and number > 1 { units([number - 1]) } else { [] })
+  }
+
+  book
+}
+
+// It has three empty groups, and six units. Each needs the one before, except that unit 6 needs
+// nothing.
 pub fn small_book() -> Book {
   var book = Book()
   for at, title in ["Bonjour", "Horaires", "Consignes", "Sécurité", "Téléphone", "Pause-café"] {
@@ -36,6 +44,19 @@ pub fn small_book() -> Book {
 
   for name in ["Maple", "Birch", "Cedar"] { book.save_group(none, name, 3) }
   book
+}
+
+pub const maple = group_named(small_book(), "Maple")
+pub const birch = group_named(small_book(), "Birch")
+pub const cedar = group_named(small_book(), "Cedar")
+
+pub fn group_named(book: Book, name: Str) -> GroupId {
+  book.groups.values().first_where(it => it.name == name)?.id else panic("no group has that name")
+}
+
+pub fn teacher_named(book: Book, name: Str) -> TeacherId {
+  book.teachers.values().first_where(it => it.name == name)?.id
+    else panic("no teacher has that name")
 }
 
 pub fn works(name: Str, from: Int, to: Int) -> Profile {
@@ -49,8 +70,12 @@ pub fn join(
   group: GroupId,
   from: Int = 8,
   to: Int = 16,
+  knew: [Int] = [],
+  away: [Leave] = [],
 ) -> ignorable LearnerId {
-  book.enroll(works(name, from, to), group, now)
+  var profile = Profile { ..works(name, from, to), exempt: units(knew) }
+  profile.availability.leaves = away.list()
+  book.enroll(profile, group, now)
 }
 
 pub fn plan(
@@ -59,19 +84,38 @@ pub fn plan(
   day: Day,
   hour: Int,
   planned: [Int],
+  teacher: TeacherId? = none,
 ) -> ignorable SessionId {
-  book.schedule(Lesson { host: :group(group), slot: hour_at(day, hour), planned: units(planned) })
+  slot = hour_at(day, hour)
+  book.schedule(Lesson { host: :group(group), slot, planned: units(planned), teacher })
 }
 
-// Records a lesson that the group had last Friday.
+pub fn plan_extra(
+  edit book: Book,
+  day: Day,
+  hour: Int,
+  planned: [Int],
+  teacher: TeacherId? = none,
+  places: Places = 2,
+  minutes: Int = 60,
+) -> ignorable SessionId {
+  slot = Slot { day, start: hour * 60, end: hour * 60 + minutes }
+  book.schedule(Lesson { host: :extra(places), slot, planned: units(planned), teacher })
+}
+
+// Records a past lesson that went as planned. Unless it's told otherwise, that was last Friday.
 pub fn teach(
   edit book: Book,
   group: GroupId,
   taught: [Int],
   present: [LearnerId] = [],
+  absent: [LearnerId] = [],
+  day: Day = february(26),
+  hour: Int = 10,
+  teacher: TeacherId? = none,
 ) -> ignorable SessionId {
-  id = plan(edit book, group, february(26), 10, taught)
-  book.record(id, Attendance { taught: units(taught), present }, now)
+  id = plan(edit book, group, day, hour, taught, teacher: teacher)
+  book.record(id, Attendance { taught: units(taught), present, absent }, now)
   id
 }
 

@@ -278,9 +278,8 @@ test "a booking is flagged exactly if canceling it would cost no make-up" (seed:
 }
 
 test "a booking is needed by way of two others, though either of those could go" {
-  var book = small_book(), profile = works("Ana", 8, 16)
-  profile.availability.leaves = days_away(march(10), march(10))
-  ana = book.enroll(profile, maple, now)
+  var book = small_book()
+  ana = join(edit book, "Ana", maple, away: days_away(march(10), march(10)))
   for unit in 1..=3 { plan(edit book, maple, march(7 + unit), 10, [unit]) }
   var booked = List<SessionId>()
   for day, unit in [1, 2, 2, 3] {

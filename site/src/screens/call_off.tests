@@ -3,17 +3,15 @@ import test_tabs { BrowserTab, css, open_tab, wait }
 import ../rules/agenda { book_make_up }
 import ../rules/book { Book }
 import ../rules/course { UnitId }
-import ../rules/fixtures { days_away, hour_at, march, now, units, works }
-import ../rules/people { GroupId }
-import ../rules/sessions { Attendance, SessionId }
-import ../rules/teachers { TeacherId, Terms }
-import ./school { extra_time, flags, meet }
+import ../rules/fixtures {
+  days_away, group_named, hour_at, join, march, now, plan, plan_extra, teacher_named, units,
+}
+import ../rules/sessions { Attendance }
+import ../rules/teachers { Terms }
+import ./school { extra_time, flags }
 import ./steps { go_to_learner, open_book }
 
 with test_tabs
-
-const gagnon = TeacherId(6)
-const erable = GroupId(8)
 
 // Érable is Ana and Ben, and Bouleau is Cam, who's booked into Érable's March 4 for unit 2.
 fn two_groups(march_9: [Int] = [3], march_11: [Int] = [4]) -> Book {
@@ -22,20 +20,21 @@ fn two_groups(march_9: [Int] = [3], march_11: [Int] = [4]) -> Book {
     book.save_unit(none, title, if title == "Trois" { units([2]) } else { [] })
   }
 
-  book.save_teacher(none, "Gagnon", Terms {})
+  gagnon = book.save_teacher(none, "Gagnon", Terms {})
   belanger = book.save_teacher(none, "Bélanger", Terms {})
-  book.hand_over(book.save_group(none, "Érable", 3), gagnon, now)
+  erable = book.save_group(none, "Érable", 3)
+  book.hand_over(erable, gagnon, now)
   bouleau = book.save_group(none, "Bouleau", 3)
   book.hand_over(bouleau, belanger, now)
-  for name in ["Ana", "Ben"] { book.enroll(works(name, 8, 16), erable, now) }
-  cam = book.enroll(works("Cam", 8, 16), bouleau, now)
+  for name in ["Ana", "Ben"] { join(edit book, name, erable) }
+  cam = join(edit book, "Cam", bouleau)
 
-  meet(edit book, :group(erable), hour_at(march(2), 10), gagnon, planned: [1])
-  booked = meet(edit book, :group(erable), hour_at(march(4), 10), gagnon, planned: [2])
-  meet(edit book, :group(erable), hour_at(march(9), 10), gagnon, planned: march_9)
-  meet(edit book, :group(erable), hour_at(march(11), 10), gagnon, planned: march_11)
+  plan(edit book, erable, march(2), 10, [1], teacher: gagnon)
+  booked = plan(edit book, erable, march(4), 10, [2], teacher: gagnon)
+  plan(edit book, erable, march(9), 10, march_9, teacher: gagnon)
+  plan(edit book, erable, march(11), 10, march_11, teacher: gagnon)
   for (day, unit) in [(2, 1), (10, 3), (17, 4)] {
-    meet(edit book, :group(bouleau), hour_at(march(day), 13), belanger, planned: [unit])
+    plan(edit book, bouleau, march(day), 13, [unit], teacher: belanger)
   }
 
   expect book_make_up(edit book, cam, booked, UnitId(2), now)
@@ -152,8 +151,9 @@ test "a unit that another of the group's lessons has moves nothing" {
 
 test "a group that met twice falls back twice, and an extra session's unit goes nowhere" {
   var book = two_groups()
-  meet(edit book, :group(erable), hour_at(march(2), 14), gagnon, planned: [5])
-  meet(edit book, :extra(3), hour_at(march(2), 15), gagnon, planned: [2])
+  (erable, gagnon) = (group_named(book, "Érable"), teacher_named(book, "Gagnon"))
+  plan(edit book, erable, march(2), 14, [5], teacher: gagnon)
+  plan_extra(edit book, march(2), 15, [2], teacher: gagnon, places: 3)
   tab = open_book(book)
   expect extra_time(tab) == ["0 hours", "0 hours", "1 hour", "0 hours"]
   expect call_off(tab, "Tue Mar 2") == ["Call off 4 sessions on Tue Mar 2?"]
@@ -210,7 +210,10 @@ test "a booking that another tab makes while the question is open isn't lost una
 
 test "more than three teachers' flags are folded, until they're all asked for" {
   var book = two_groups()
-  book.save_teacher(gagnon, "Gagnon", Terms { leaves: days_away(march(1), march(12)) })
+  book.save_teacher(teacher_named(book, "Gagnon"), "Gagnon", Terms {
+    leaves: days_away(march(1), march(12)),
+  })
+
   days = ["Tue Mar 2", "Thu Mar 4", "Tue Mar 9", "Thu Mar 11"]
   all = days.map(day => "Gagnon is away. Érable, {day}, 10:00–11:00")
   tab = open_book(book)

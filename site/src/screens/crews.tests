@@ -6,10 +6,9 @@ import ../rules/book { Book }
 import ../rules/calendar { Day }
 import ../rules/course { UnitId }
 import ../rules/fixtures {
-  april, birch, days_away, february, maple, march, monday, now, plan, small_book, units, works,
+  april, birch, days_away, february, maple, march, monday, now, plan, small_book, teach, works,
 }
 import ../rules/people { Profile }
-import ../rules/sessions { Attendance }
 import ../rules/shifts { Availability, Shift }
 import ./steps { advice, go_to_learner, open_book, tally }
 
@@ -22,8 +21,7 @@ fn crew(availability: Availability, meets_at: Int) -> Book {
   var book = small_book()
   book.save_group(maple, "Érable", 2)
   absent = ["Ana", "Ben"].map(name => book.enroll(Profile { name, availability }, maple, now))
-  missed = plan(edit book, maple, february(25), meets_at, [1])
-  book.record(missed, Attendance { taught: units([1]), present: [], absent }, now)
+  teach(edit book, maple, [1], absent: absent, day: february(25), hour: meets_at)
   book
 }
 

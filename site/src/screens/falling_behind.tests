@@ -1,9 +1,8 @@
 // A group that has fallen two lessons behind, at 09:00 on Monday, March 1, 2027.
 import test_tabs { BrowserTab, css }
 import ../rules/book { Book }
-import ../rules/fixtures { february, hour_at, march, now, units }
+import ../rules/fixtures { course_of, february, join, march, now, plan, units }
 import ../rules/sessions { Attendance }
-import ./school { add_member, course_of, meet }
 import ./steps { open_book }
 
 with test_tabs
@@ -14,16 +13,16 @@ const march_plans: List<(Int, List<Int>)> = [(2, [4]), (4, [5]), (9, []), (11, [
 fn behind(march_lessons: Int = 4, is_chain: Bool = true, met_on_23rd: Bool = true) -> Book {
   var book = course_of(5, is_chain)
   erable = book.save_group(none, "Érable", 3)
-  present = ["Ana", "Ben"].map(name => add_member(edit book, erable, name))
+  present = ["Ana", "Ben"].map(name => join(edit book, name, erable))
   for (day, unit) in [(18, 1), (23, 2), (25, 3)] {
-    id = meet(edit book, :group(erable), hour_at(february(day), 10), none, planned: [unit])
+    id = plan(edit book, erable, february(day), 10, [unit])
     if unit != 2 or met_on_23rd {
       book.record(id, Attendance { taught: units([1]), present }, now)
     }
   }
 
   for (day, planned) in march_plans[..march_lessons] {
-    meet(edit book, :group(erable), hour_at(march(day), 10), none, planned: planned)
+    plan(edit book, erable, march(day), 10, planned)
   }
 
   book
@@ -92,12 +91,10 @@ test "a unit that needs nothing goes next" {
 test "a unit goes next if waiting would put it behind one that needs it" {
   var book = course_of(5, true)
   erable = book.save_group(none, "Érable", 3)
-  for name in ["Ana", "Ben"] { add_member(edit book, erable, name, knew: [1]) }
-  for (day, unit) in [(2, 2), (4, 3), (9, 1)] {
-    meet(edit book, :group(erable), hour_at(march(day), 10), none, planned: [unit])
-  }
+  for name in ["Ana", "Ben"] { join(edit book, name, erable, knew: [1]) }
+  for (day, unit) in [(2, 2), (4, 3), (9, 1)] { plan(edit book, erable, march(day), 10, [unit]) }
 
-  meet(edit book, :group(erable), hour_at(march(11), 10), none)
+  plan(edit book, erable, march(11), 10, [])
   tab = open_book(book)
   tab.click("Timetable")
   call_off(tab, "Tue Mar 2")

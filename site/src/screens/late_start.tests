@@ -1,9 +1,7 @@
 // A group that starts partway through the course, at 09:00 on Monday, March 1, 2027.
 import test_tabs { BrowserTab, css }
 import ../rules/book { Book }
-import ../rules/fixtures { february, hour_at, march, now, units }
-import ../rules/sessions { Attendance }
-import ./school { add_member, course_of, meet }
+import ../rules/fixtures { course_of, february, join, march, plan, plan_extra, teach }
 import ./steps { advice, go_to_learner, open_book }
 
 with test_tabs
@@ -12,22 +10,16 @@ with test_tabs
 fn late_start(ana_attended: [Int], cam_knew: [Int]) -> Book {
   var book = course_of(8, false)
   (erable, bouleau) = (book.save_group(none, "Érable", 3), book.save_group(none, "Bouleau", 3))
-  (ana, ben) = (add_member(edit book, erable, "Ana"), add_member(edit book, erable, "Ben"))
-  add_member(edit book, bouleau, "Cam", knew: cam_knew)
+  (ana, ben) = (join(edit book, "Ana", erable), join(edit book, "Ben", erable))
+  join(edit book, "Cam", bouleau, knew: cam_knew)
   for at, day in [4, 9, 11, 16, 18, 23, 25] {
-    var sheet = Attendance { taught: units([at + 1]), present: [ben] }
-    sheet.mark(ana, ana_attended.has(at + 1))
-    book.record(
-      meet(edit book, :group(erable), hour_at(february(day), 10), none, planned: [at + 1]),
-      sheet,
-      now,
-    )
+    present = [ana, ben].filter(it => it == ben or ana_attended.has(at + 1))
+    absent = [ana].filter(it => not present.has(it))
+    teach(edit book, erable, [at + 1], present: present, absent: absent, day: february(day))
   }
 
-  meet(edit book, :group(erable), hour_at(march(2), 10), none, planned: [8])
-  for at, day in [3, 5, 10, 12] {
-    meet(edit book, :group(bouleau), hour_at(march(day), 13), none, planned: [at + 5])
-  }
+  plan(edit book, erable, march(2), 10, [8])
+  for at, day in [3, 5, 10, 12] { plan(edit book, bouleau, march(day), 13, [at + 5]) }
 
   book
 }
@@ -74,6 +66,6 @@ test "such a gap says why, and gets an extra session or a make-up like any other
   expect tab.is_visible("Their group starts later in the course than this unit.")
   expect tab.texts(css(".proposal h3")) == ["4. Unité"]
 
-  meet(edit book, :extra(1), hour_at(march(4), 14), none, planned: [4])
+  plan_extra(edit book, march(4), 14, [4], places: 1)
   expect advice(open_book(book), "Cam", 4) == ["Extra session, Thu Mar 4, 14:00–15:00", "Suggested"]
 }

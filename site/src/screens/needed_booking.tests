@@ -2,8 +2,7 @@
 import test_tabs { BrowserTab, css }
 import ../rules/agenda { book_make_up }
 import ../rules/course { UnitId }
-import ../rules/fixtures { days_away, hour_at, march, now }
-import ./school { add_member, course_of, meet }
+import ../rules/fixtures { course_of, days_away, join, march, now, plan }
 import ./steps { advice, go_to_learner, open_book }
 
 with test_tabs
@@ -12,15 +11,12 @@ with test_tabs
 fn open_booked() -> BrowserTab {
   var book = course_of(2, true)
   (erable, bouleau) = (book.save_group(none, "Érable", 3), book.save_group(none, "Bouleau", 3))
-  ana = add_member(edit book, erable, "Ana")
-  add_member(edit book, erable, "Ben")
-  add_member(edit book, bouleau, "Cam")
-  var profile = copy book.learners[ana].profile
-  profile.availability.leaves = days_away(march(10), march(12))
-  book.set_profile(ana, profile)
+  ana = join(edit book, "Ana", erable, away: days_away(march(10), march(12)))
+  join(edit book, "Ben", erable)
+  join(edit book, "Cam", bouleau)
   for (unit, own_day, day) in [(1, 9, 2), (2, 11, 4)] {
-    meet(edit book, :group(erable), hour_at(march(own_day), 10), none, planned: [unit])
-    session = meet(edit book, :group(bouleau), hour_at(march(day), 13), none, planned: [unit])
+    plan(edit book, erable, march(own_day), 10, [unit])
+    session = plan(edit book, bouleau, march(day), 13, [unit])
     expect book_make_up(edit book, ana, session, UnitId(unit), now)
   }
 

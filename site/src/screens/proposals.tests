@@ -1,14 +1,11 @@
 // Extra sessions that a teacher can give.
 import test_tabs { BrowserTab, css }
 import ../rules/book { Book }
-import ../rules/calendar { Slot }
-import ../rules/fixtures { days_away, february, hour_at, march, now, units, works }
+import ../rules/fixtures { days_away, february, join, march, now, plan, plan_extra, teach, units }
 import ../rules/sessions { Attendance }
 import ../rules/shifts { Shift }
 import ../rules/teachers { Terms }
-import ./school {
-  add_bouleau, cards, erable, extra_time, flags, gagnon, in_time, meet, midweek, school,
-}
+import ./school { add_bouleau, cards, erable, extra_time, flags, gagnon, in_time, midweek, school }
 import ./steps { advice, go_to_learner, open_book }
 
 with test_tabs
@@ -31,7 +28,7 @@ test "a proposal is within its teacher's hours, and accepting gives them the ses
 test "a proposal keeps clear of its teacher's other sessions and days away" {
   var book = school()
   bouleau = add_bouleau(edit book)
-  meet(edit book, bouleau, hour_at(march(3), 10), gagnon)
+  plan(edit book, bouleau, march(3), 10, [], teacher: gagnon)
   expect cards(open_book(book)) == for_both("Wed Mar 3, 11:00–12:00")
 
   away = school(terms: Terms { ..midweek, leaves: days_away(march(3), march(3)) })
@@ -40,7 +37,7 @@ test "a proposal keeps clear of its teacher's other sessions and days away" {
 
 test "half an hour that's already been given counts toward the limit, which binds only proposals" {
   var book = school(terms: Terms { ..midweek, limit: 1 })
-  meet(edit book, :extra(2), Slot { ..hour_at(march(1), 8), end: 8 * 60 + 30 }, gagnon)
+  plan_extra(edit book, march(1), 8, [], teacher: gagnon, minutes: 30)
   tab = open_book(book)
   expect cards(tab) == for_both("Wed Mar 10, 10:00–11:00", note: late)
 
@@ -66,7 +63,7 @@ test "a proposal goes to whoever has the least extra time that week, and then al
   other = book.save_teacher(none, name, midweek)
   expect cards(open_book(book)) == for_both("Wed Mar 3, 10:00–11:00", teacher: name)
 
-  meet(edit book, :extra(2), hour_at(march(5), 9), other)
+  plan_extra(edit book, march(5), 9, [], teacher: other)
   tab = open_book(book)
   expect cards(tab) == for_both("Wed Mar 3, 10:00–11:00")
   expect flags(tab) == ["{name} doesn’t work then. Extra session, Fri Mar 5, 09:00–10:00"]
@@ -76,9 +73,8 @@ test "a proposal goes to whoever has the least extra time that week, and then al
 fn with_cedre(terms: Terms) -> Book {
   var book = school(terms: terms)
   cedre = book.save_group(none, "Cèdre", 3)
-  absent = ["Cy", "Dee", "Eve"].map(name => book.enroll(works(name, 8, 16), cedre, now))
-  missed = meet(edit book, :group(cedre), hour_at(february(25), 13), none, planned: [1])
-  book.record(missed, Attendance { taught: units([1]), present: [], absent }, now)
+  absent = ["Cy", "Dee", "Eve"].map(name => join(edit book, name, cedre))
+  teach(edit book, cedre, [1], absent: absent, day: february(25), hour: 13)
   book
 }
 
@@ -128,7 +124,7 @@ test "gaps say when it's only a teacher that's lacking" {
 
 test "a gap that's arranged too late says so too, if a teacher could have been in time" {
   var book = school(terms: Terms { ..midweek, leaves: days_away(march(3), march(3)) })
-  meet(edit book, :group(erable), hour_at(march(25), 10), gagnon, planned: [2])
+  plan(edit book, erable, march(25), 10, [2], teacher: gagnon)
   expect advice(open_book(book), "Ana", 2)[1..] == ["Arranged, but after it’s needed", no_teacher]
 }
 

@@ -1,27 +1,14 @@
-// The small school that the tests of teachers start from, at 09:00 on Monday, March 1, 2027.
+// A school with one teacher and one group, for the tests of teachers and extra sessions.
 import test_tabs { BrowserTab, css }
 import ../rules/book { Book }
-import ../rules/calendar { Slot }
-import ../rules/fixtures { february, hour_at, march, now, units, works }
-import ../rules/people { GroupId, LearnerId, Profile }
-import ../rules/sessions { Attendance, Host, Lesson, SessionId }
+import ../rules/fixtures {
+  february, group_named, join, march, now, plan, teach, teacher_named, units,
+}
+import ../rules/people { GroupId }
 import ../rules/shifts { Shift }
-import ../rules/teachers { TeacherId, Terms }
-
-pub const gagnon = TeacherId(4)
-pub const erable = GroupId(5)
+import ../rules/teachers { Terms }
 
 pub const midweek = Terms { shifts: [Shift { days: [3, 4], start: 10 * 60, end: 15 * 60 }] }
-
-pub fn meet(
-  edit book: Book,
-  host: Host,
-  slot: Slot,
-  teacher: TeacherId?,
-  planned: [Int] = [],
-) -> ignorable SessionId {
-  book.schedule(Lesson { host, slot, planned: units(planned), teacher })
-}
 
 // Unit 3 needs unit 2, which Ana and Ben missed on Thursday, February 25. They're Érable's only
 // members, and it plans unit 3 on March 4. Gagnon teaches it, and is the only teacher. It starts at
@@ -30,43 +17,20 @@ pub fn school(terms: Terms = midweek, shift: (Int, Int) = (8, 16), meets_at: Int
   var book = Book()
   for title in ["Bonjour", "Horaires"] { book.save_unit(none, title, []) }
   book.save_unit(none, "Consignes", units([2]))
-  book.save_teacher(none, "Gagnon", terms)
-  book.hand_over(book.save_group(none, "Érable", 2), gagnon, now)
-  absent = ["Ana", "Ben"].map(
-    name => book.enroll(
-      Profile { ..works(name, shift.0, shift.1), exempt: units([1]) },
-      erable,
-      now,
-    )
-  )
-  missed = meet(edit book, :group(erable), hour_at(february(25), meets_at), gagnon, planned: [2])
-  book.record(missed, Attendance { taught: units([2]), present: [], absent }, now)
-  meet(edit book, :group(erable), hour_at(march(4), meets_at), gagnon, planned: [3])
+  teacher = book.save_teacher(none, "Gagnon", terms)
+  group = book.save_group(none, "Érable", 2)
+  book.hand_over(group, teacher, now)
+  absent =
+    ["Ana", "Ben"].map(name => join(edit book, name, group, from: shift.0, to: shift.1, knew: [1]))
+  teach(edit book, group, [2], absent: absent, day: february(25), hour: meets_at, teacher: teacher)
+  plan(edit book, group, march(4), meets_at, [3], teacher: teacher)
   book
 }
 
-pub fn add_bouleau(edit book: Book) -> ignorable Host {
-  :group(book.save_group(none, "Bouleau", 4))
-}
+pub const gagnon = teacher_named(school(), "Gagnon")
+pub const erable = group_named(school(), "Érable")
 
-// A book with just a course, whose units each need the one before if `is_chain`.
-pub fn course_of(size: Int, is_chain: Bool) -> Book {
-  var book = Book()
-  for number in 1..=size {
-    book.save_unit(none, "Unité", if is_chain and number > 1 { units([number - 1]) } else { [] })
-  }
-
-  book
-}
-
-pub fn add_member(
-  edit book: Book,
-  group: GroupId,
-  name: Str,
-  knew: [Int] = [],
-) -> ignorable LearnerId {
-  book.enroll(Profile { ..works(name, 8, 16), exempt: units(knew) }, group, now)
-}
+pub fn add_bouleau(edit book: Book) -> ignorable GroupId { book.save_group(none, "Bouleau", 4) }
 
 // The teachers that the timetable names in the weeks of February 22, March 1 and March 8.
 pub fn who_teaches(tab: BrowserTab) -> List<Text> {

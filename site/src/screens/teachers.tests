@@ -1,9 +1,8 @@
 import test_tabs { BrowserTab, css }
 import ../rules/book { Book }
-import ../rules/calendar { Slot }
-import ../rules/fixtures { february, hour_at, march }
+import ../rules/fixtures { february, march, plan_extra }
 import ../rules/teachers { Terms }
-import ./school { extra_time, gagnon, meet, midweek, school }
+import ./school { extra_time, gagnon, midweek, school }
 import ./steps { open_book }
 
 with test_tabs
@@ -71,12 +70,12 @@ test "a limit that isn't whole hours from 0 isn't taken for no limit" {
 test "extra time counts a teacher's own extra sessions from Monday to Sunday, past ones included" {
   var book = school(terms: Terms { ..midweek, limit: 1 })
   roy = book.save_teacher(none, "Roy", Terms {})
-  meet(edit book, :extra(2), Slot { ..hour_at(march(1), 8), end: 8 * 60 + 30 }, gagnon)
+  plan_extra(edit book, march(1), 8, [], teacher: gagnon, minutes: 30)
   for day in [february(28), march(7), march(8), march(15)] {
-    meet(edit book, :extra(2), hour_at(day, 13), gagnon)
+    plan_extra(edit book, day, 13, [], teacher: gagnon)
   }
 
-  meet(edit book, :extra(2), Slot { ..hour_at(march(9), 8), end: 8 * 60 + 45 }, roy)
+  plan_extra(edit book, march(9), 8, [], teacher: roy, minutes: 45)
   tab = open_book(book)
   expect extra_time(tab)
     == ["1 hour 30 minutes", "Over the limit", "1 hour", "0 hours", "45 minutes"]

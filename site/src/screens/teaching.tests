@@ -1,12 +1,11 @@
 // Who teaches each group and each session.
 import test_tabs { BrowserTab, css }
 import ../rules/book { Book }
-import ../rules/fixtures { days_away, february, hour_at, march }
+import ../rules/fixtures { days_away, february, march, plan }
 import ../rules/shifts { Shift }
 import ../rules/teachers { Terms }
 import ./school {
-  add_bouleau, change_teacher, erable, extra_time, flags, gagnon, meet, midweek, school,
-  who_teaches,
+  add_bouleau, change_teacher, erable, extra_time, flags, gagnon, midweek, school, who_teaches,
 }
 import ./steps { advice, open_book }
 
@@ -17,7 +16,7 @@ fn with_substitute() -> Book {
   var book = school()
   book.save_teacher(none, "Bélanger", midweek)
   roy = book.save_teacher(none, "Roy", midweek)
-  meet(edit book, :group(erable), hour_at(march(11), 10), roy)
+  plan(edit book, erable, march(11), 10, [], teacher: roy)
   book
 }
 
@@ -94,7 +93,7 @@ test "a session can't be added or moved onto another of its teacher's, but can f
 test "a substitute who has another session then is refused" {
   var book = school()
   bouleau = add_bouleau(edit book)
-  lesson = meet(edit book, bouleau, hour_at(march(4), 10), none)
+  lesson = plan(edit book, bouleau, march(4), 10, [])
   tab = open_book(book)
   tab.visit("/timetable/{Int(lesson)}")
   tab.click("Edit")
@@ -121,8 +120,8 @@ test "one lesson that clashes refuses a whole run" {
 test "one lesson that clashes refuses a whole handover" {
   var book = with_substitute()
   (bouleau, belanger) = (add_bouleau(edit book), book.teachers.keys()[1])
-  meet(edit book, :group(erable), hour_at(march(2), 10), gagnon)
-  meet(edit book, bouleau, hour_at(march(4), 10), belanger)
+  plan(edit book, erable, march(2), 10, [], teacher: gagnon)
+  plan(edit book, bouleau, march(4), 10, [], teacher: belanger)
   tab = open_book(book)
   change_teacher(tab, "Érable", "Bélanger")
   expect tab.is_visible("Bélanger already has a session then: Bouleau, Thu Mar 4, 10:00–11:00.")
@@ -165,8 +164,8 @@ test "a day away covers a teacher's night shift, and is the first reason given" 
   })
 
   bouleau = add_bouleau(edit book)
-  meet(edit book, bouleau, hour_at(march(2), 10), gagnon, planned: [2])
-  for day in [3, 10] { meet(edit book, bouleau, hour_at(march(day), 5), gagnon) }
+  plan(edit book, bouleau, march(2), 10, [2], teacher: gagnon)
+  for day in [3, 10] { plan(edit book, bouleau, march(day), 5, [], teacher: gagnon) }
   tab = open_book(book)
   expect flags(tab) == [
     "Gagnon is away. Bouleau, Tue Mar 2, 10:00–11:00",
