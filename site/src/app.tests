@@ -1,5 +1,5 @@
 import test_tabs { BrowserTab, css, open_tab }
-import ./screens/steps { tally }
+import ./screens/steps { fill_in, tally }
 
 with test_tabs
 
@@ -10,7 +10,7 @@ fn start_empty(tab: BrowserTab) {
 
 fn fill(tab: BrowserTab, button: Str, entries: [(Str, Str)]) {
   tab.click(button)
-  for (label, text) in entries { tab.type(label, text) }
+  fill_in(tab, entries)
   if tab.is_visible(css("[role=option]")) { tab.click(css("[role=option]")) }
   tab.click("Save")
 }

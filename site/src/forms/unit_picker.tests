@@ -1,7 +1,8 @@
 // What typing does in a field for choosing units, at 09:00 on Monday, March 1, 2027.
 import random
 import test_tabs { BrowserTab, css, open_tab }
-import ../screens/steps { completed_by, open_sheet }
+import ../screens/steps { completed_by, fill_in, open_sheet }
+import ./every_form { every_form }
 
 with test_tabs
 
@@ -100,12 +101,10 @@ test "a number picks its unit, though an earlier title has that number too" {
 test "a run of sessions isn't added until its first unit is picked" {
   tab = open_tab("/timetable")
   tab.click("Add sessions")
-  for (label, text) in [
+  fill_in(tab, [
     ("Group", "Érable"), ("Date", "2027-03-16"), ("Starts", "18:00"), ("Ends", "19:00"),
     ("Units planned", "9"),
-  ] {
-    tab.type(label, text)
-  }
+  ])
 
   tab.press("tab")
   tab.click("Tue")
@@ -123,45 +122,27 @@ test "a run of sessions isn't added until its first unit is picked" {
   }
 }
 
-// Each form that has a field for choosing units, with the link and the button that lead to it.
-table Form | link: Str                       | button: Str               | field: Str                | save: Str {
-  sheet    | "Catch-up"                      | "Take attendance"         | "Units actually taught"   | "Save attendance"
-  taken    | "Priya Nair"                    | "3. Les lieux de travail" | "Units actually taught"   | "Save attendance"
-  session  | "Sapin, Mon Mar 1, 16:00–17:00" | "Edit"                    | "Units planned"           | "Save"
-  learner  | "Priya Nair"                    | "Edit"                    | "Units they already knew" | "Save"
-  unit     | "Units"                         | "Edit Servir un client"   | "Prerequisites"           | "Save"
-}
-
-fn every_form() -> Form { Form.all[each(0..Form.all.size)] }
-
-fn Form.open(self) -> BrowserTab {
-  tab = open_tab("/")
-  tab.click(@link)
-  tab.click(@button)
-  tab
-}
-
 test "no form saves over unpicked text, or loses what else was entered" {
   set_time_limit(120s)
-  form = every_form()
+  (form, field) = every_form(it => it.unit_field)
   tab = form.open()
-  enter(tab, form.field, "2")
+  enter(tab, field, "2")
   picked = chosen(tab)
   expect picked.has(2)
   for text in ["8", "courriel", "unit 6", "2"] {
-    tab.type(form.field, text)
+    tab.type(field, text)
     tab.press("tab")
     tab.click(form.save)
-    expect not has_saved(tab) and tab.is_visible(refusal) and tab.value(form.field) == text
+    expect not has_saved(tab) and tab.is_visible(refusal) and tab.value(field) == text
   }
 
   for text in ["unit 6", "2", "99"] {
-    enter(tab, form.field, text)
-    expect not has_saved(tab) and tab.is_visible(refusal) and tab.value(form.field) == text
+    enter(tab, field, text)
+    expect not has_saved(tab) and tab.is_visible(refusal) and tab.value(field) == text
   }
 
   expect chosen(tab) == picked
-  tab.type(form.field, "")
+  tab.type(field, "")
   tab.press("tab")
   tab.click(form.save)
   expect has_saved(tab)
@@ -169,9 +150,9 @@ test "no form saves over unpicked text, or loses what else was entered" {
 
 test "unpicked text is enough to be told about, on saving and on leaving" {
   set_time_limit(120s)
-  form = every_form()
+  (form, field) = every_form(it => it.unit_field)
   tab = form.open()
-  tab.type(form.field, "8")
+  tab.type(field, "8")
   tab.press("tab")
   tab.click(form.save)
   expect tab.is_visible(refusal)

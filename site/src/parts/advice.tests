@@ -5,7 +5,7 @@ import ../rules/fixtures {
   birch, cedar, february, join, maple, march, plan, small_book, teach, units,
 }
 import ../rules/people { Places }
-import ../screens/steps { advice, go_to_learner, open_book, tally }
+import ../screens/steps { advice, fill_in, go_to_learner, open_book, tally }
 
 with test_tabs
 
@@ -90,9 +90,7 @@ test "a session that overlaps one of the learner's own suggestions says so" {
   tab = open_tab("/")
   tab.click("Sapin, Mon Mar 1, 16:00–17:00")
   tab.click("Edit")
-  for (label, text) in [("Date", "2027-03-03"), ("Starts", "13:00"), ("Ends", "14:00")] {
-    tab.type(label, text)
-  }
+  fill_in(tab, [("Date", "2027-03-03"), ("Starts", "13:00"), ("Ends", "14:00")])
 
   tab.click("Save")
   expect advice(tab, "Marcus Reid", 4) == ["Sapin, Wed Mar 3, 13:00–14:00", "Suggested"]

@@ -1,14 +1,9 @@
 import ./agenda { book_make_up }
 import ./fixtures {
-  Few, Happening, birch, book_after, cedar, join, maple, march, now, plan, small_book, teach, units,
+  Few, Happening, birch, book_after, cedar, join, maple, march, now, plan, remedies, small_book,
+  teach, units,
 }
-import ./outlook { Remedy, outlooks_of }
-
-fn remedies(book: Book, learner: LearnerId) -> List<Remedy> {
-  outlooks_of(book, now)
-    .filter(it => it.agenda.learner.id == learner)
-    .flat_map(it => it.gaps.map(gap => it.remedy(book, gap)))
-}
+import ./outlook { outlooks_of }
 
 // Birch and Cedar each have one free place, and Ana is first in line for it.
 fn rivals() -> (Book, LearnerId, LearnerId) {

@@ -2,6 +2,7 @@
 import ./book { Book }
 import ./calendar { Day, Instant, Slot, minutes_a_day }
 import ./course { UnitId }
+import ./outlook { Outlook, Remedy, outlooks_of }
 import ./people { GroupId, LearnerId, Places, Profile }
 import ./sessions { Attendance, Lesson, SessionId }
 import ./shifts { Availability, Leave, Shift }
@@ -121,6 +122,16 @@ pub fn teach(
 
 pub fn completed(book: Book, learner: LearnerId) -> List<Int> {
   book.course.units.filter(unit => book.has_completed(learner, unit.id)).map(unit => Int(unit.id))
+}
+
+pub fn outlook_for(book: Book, learner: LearnerId) -> Outlook {
+  copy outlooks_of(book, now).first_where(it => it.agenda.learner.id == learner)
+    else panic("no outlook")
+}
+
+pub fn remedies(book: Book, learner: LearnerId) -> List<Remedy> {
+  outlook = outlook_for(book, learner)
+  outlook.gaps.map(gap => outlook.remedy(book, gap))
 }
 
 // Generated books draw on few groups, units and times, so that their sessions often compete.

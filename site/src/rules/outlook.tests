@@ -2,21 +2,10 @@ import random
 import ./course { UnitId }
 import ./eventful { eventful_book, small_book_with_any_needs }
 import ./fixtures {
-  Happening, birch, book_after, cedar, days_away, join, maple, march, monday, now, plan, small_book,
-  teach, works,
+  Happening, birch, book_after, cedar, days_away, join, maple, march, monday, now, outlook_for,
+  plan, remedies, small_book, teach, works,
 }
-import ./people { LearnerId }
 import ./sessions { Attendance, Lesson }
-
-fn outlook_for(book: Book, learner: LearnerId) -> Outlook {
-  copy outlooks_of(book, now).first_where(it => it.agenda.learner.id == learner)
-    else panic("no outlook")
-}
-
-fn remedies(book: Book, learner: LearnerId) -> List<Remedy> {
-  outlook = outlook_for(book, learner)
-  outlook.gaps.map(gap => outlook.remedy(book, gap))
-}
 
 test "make-ups follow their prerequisites, and can all be booked" {
   var book = small_book()

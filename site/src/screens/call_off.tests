@@ -8,8 +8,9 @@ import ../rules/fixtures {
 }
 import ../rules/sessions { Attendance }
 import ../rules/teachers { Terms }
-import ./school { extra_time, flags }
-import ./steps { go_to_learner, open_book }
+import ./steps {
+  agree_to_call_off, ask_to_call_off, call_off, extra_time, flags, go_to_learner, open_book, plans,
+}
 
 with test_tabs
 
@@ -41,24 +42,6 @@ fn two_groups(march_9: [Int] = [3], march_11: [Int] = [4]) -> Book {
   book
 }
 
-// Each of a group's plans in the next three weeks, after its day of March.
-fn plans(tab: BrowserTab, group: Str) -> List<Text> {
-  var found = List<Text>()
-  tab.click("Timetable")
-  for week in 0..3 {
-    for day in 1..=5 {
-      hosts = tab.texts(css(".day:nth-child({day}) .top .badge"))
-      for at, plan in tab.texts(css(".day:nth-child({day}) .session strong")) {
-        if hosts[at] == group { found.push("{7 * week + day}: {plan}") }
-      }
-    }
-
-    tab.click("Next week")
-  }
-
-  found
-}
-
 // Each learner on Catch-up, with their gaps and what's shown for each.
 fn make_ups(tab: BrowserTab) -> List<Text> {
   tab.click("Catch-up")
@@ -79,22 +62,6 @@ fn expect_both_fell_back(tab: BrowserTab) {
   expect plans(tab, "Bouleau") == ["10: 1. Un", "17: 3. Trois, 4. Quatre"]
 }
 
-// Returns the question, and anything that's said under it.
-fn ask(tab: BrowserTab, day: Str) -> List<Text> {
-  tab.click("Timetable")
-  if not tab.is_visible("Call off {day}") { tab.click("Next week") }
-  tab.click("Call off {day}")
-  tab.texts(css("dialog :is(h2, p)"))
-}
-
-fn agree(tab: BrowserTab) { tab.click(css("dialog button", text: "Call off")) }
-
-fn call_off(tab: BrowserTab, day: Str) -> ignorable List<Text> {
-  asked = ask(tab, day)
-  agree(tab)
-  asked
-}
-
 fn stale_bookings(tab: BrowserTab) -> List<Text> {
   tab.click("Catch-up")
   tab.texts(css(".stale p"))
@@ -102,7 +69,7 @@ fn stale_bookings(tab: BrowserTab) -> List<Text> {
 
 test "calling off a day asks first, sets both groups back, and is undone at once" {
   tab = open_book(two_groups())
-  expect ask(tab, "Tue Mar 2") == ["Call off 2 sessions on Tue Mar 2?"]
+  expect ask_to_call_off(tab, "Tue Mar 2") == ["Call off 2 sessions on Tue Mar 2?"]
   tab.click("Cancel")
   expect_nothing_changed(tab)
 
@@ -133,7 +100,8 @@ test "bookings are added up over the day's sessions" {
   tab.click("Timetable")
   expect tab.texts(css(".day[aria-current] .state"))
     == ["2 guests, 1 free place", "1 guest, 2 free places"]
-  expect ask(tab, "Mon Mar 1") == ["Call off 2 sessions on Mon Mar 1?", "3 bookings will be lost"]
+  expect ask_to_call_off(tab, "Mon Mar 1")
+    == ["Call off 2 sessions on Mon Mar 1?", "3 bookings will be lost"]
 }
 
 test "a lesson that planned nothing takes what comes, and the later ones stay" {
@@ -193,7 +161,7 @@ test "a session whose attendance has been taken stays, with the units that it ga
   expect plans(tab, "Érable") == erable_at_first
   expect plans(tab, "Bouleau") == ["10: 1. Un", "17: 3. Trois, 4. Quatre"]
 
-  expect ask(tab, "Tue Mar 2").is_empty()
+  expect ask_to_call_off(tab, "Tue Mar 2").is_empty()
   expect tab.is_visible("That day’s attendance has been taken. Clear it first.")
   go_to_learner(tab, "Ana")
   expect tab.texts(css(".strip .mark-completed")) == ["1"]
@@ -201,9 +169,9 @@ test "a session whose attendance has been taken stays, with the units that it ga
 
 test "a booking that another tab makes while the question is open isn't lost unasked" {
   tab = open_tab("/")
-  expect ask(tab, "Mon Mar 1") == ["Call off 2 sessions on Mon Mar 1?"]
+  expect ask_to_call_off(tab, "Mon Mar 1") == ["Call off 2 sessions on Mon Mar 1?"]
   open_tab("/").click("Book 8 suggested places")
-  agree(tab)
+  agree_to_call_off(tab)
   expect tab.has_text(css(".toast"), "the book has changed") and tab.is_disabled("Undo")
   expect tab.count(css(".day[aria-current] .session")) == 2
 }

@@ -10,7 +10,7 @@ import ../rules/fixtures {
 }
 import ../rules/people { Profile }
 import ../rules/shifts { Availability, Shift }
-import ./steps { advice, go_to_learner, open_book, tally }
+import ./steps { advice, cards, go_to_learner, in_time, open_book, tally }
 
 with test_tabs
 
@@ -62,11 +62,6 @@ test "a gap that's arranged too late needs a choice, until the place in time has
   expect advice(tab, "Ben", 1) == too_late
   expect tally(tab) == ["1 gap arranged", "1 gap with nothing in time"]
 }
-
-// Each proposal's unit, its time, its guests and its notes.
-fn cards(tab: BrowserTab) -> List<Text> { tab.texts(css(".proposal :is(h3, p, small)")) }
-
-const in_time = "In time for the lessons that need it"
 
 fn away(take availability: Availability, first: Day, last: Day) -> Availability {
   availability.leaves += days_away(first, last)

@@ -3,7 +3,7 @@ import test_tabs { BrowserTab, css }
 import ../rules/book { Book }
 import ../rules/fixtures { course_of, february, join, march, now, plan, units }
 import ../rules/sessions { Attendance }
-import ./steps { open_book }
+import ./steps { call_off, open_book, plans }
 
 with test_tabs
 
@@ -28,34 +28,17 @@ fn behind(march_lessons: Int = 4, is_chain: Bool = true, met_on_23rd: Bool = tru
   book
 }
 
-fn open_last_week(tab: BrowserTab) {
-  tab.click("Timetable")
-  tab.click("Previous week")
-}
-
 fn teach_next(tab: BrowserTab, february: [Int]) {
   for day in february {
-    open_last_week(tab)
+    tab.click("Timetable")
+    tab.click("Previous week")
     tab.click(css(".day:nth-child({day - 21}) .session"))
     tab.click("Teach it next, and push the rest back")
   }
 }
 
-fn call_off(tab: BrowserTab, day: Str) {
-  tab.click("Call off {day}")
-  tab.click(css("dialog button", text: "Call off"))
-}
-
-// The numbers of the units in each of March's lessons.
-fn plans(tab: BrowserTab) -> List<Text> {
-  tab.click("Timetable")
-  first_week = tab.texts(css(".session strong"))
-  tab.click("Next week")
-  (first_week + tab.texts(css(".session strong"))).map(plan => plan.replace(". Unité", ""))
-}
-
 fn expect_in_order(tab: BrowserTab) {
-  expect plans(tab) == ["2", "3", "4", "5"]
+  expect plans(tab, "Érable") == ["2: 2. Unité", "4: 3. Unité", "9: 4. Unité", "11: 5. Unité"]
   tab.click("Catch-up")
   expect tab.is_visible("Nobody has a unit to make up.")
 }
@@ -68,24 +51,26 @@ test "two lessons that fell behind are planned in order, whichever is pushed bac
 
 test "they're in order too if the older one is called off" {
   tab = open_book(behind(met_on_23rd: false))
-  open_last_week(tab)
   call_off(tab, "Tue Feb 23")
   teach_next(tab, [25])
   expect_in_order(tab)
 }
 
 test "a unit that has to wait for the last lesson joins its plan" {
-  for (lessons, planned) in [(2, "2 | 3, 4, 5"), (1, "2, 3, 4")] {
+  for (lessons, planned) in [
+    (2, "2: 2. Unité | 4: 3. Unité, 4. Unité, 5. Unité"),
+    (1, "2: 2. Unité, 3. Unité, 4. Unité"),
+  ] {
     tab = open_book(behind(march_lessons: lessons))
     teach_next(tab, [23, 25])
-    expect plans(tab).join(" | ") == planned
+    expect plans(tab, "Érable").join(" | ") == planned
   }
 }
 
 test "a unit that needs nothing goes next" {
   tab = open_book(behind(is_chain: false))
   teach_next(tab, [23, 25])
-  expect plans(tab) == ["3", "2", "4", "5"]
+  expect plans(tab, "Érable") == ["2: 3. Unité", "4: 2. Unité", "9: 4. Unité", "11: 5. Unité"]
 }
 
 test "a unit goes next if waiting would put it behind one that needs it" {
@@ -96,7 +81,6 @@ test "a unit goes next if waiting would put it behind one that needs it" {
 
   plan(edit book, erable, march(11), 10, [])
   tab = open_book(book)
-  tab.click("Timetable")
   call_off(tab, "Tue Mar 2")
-  expect plans(tab) == ["2", "3", "1"]
+  expect plans(tab, "Érable") == ["4: 2. Unité", "9: 3. Unité", "11: 1. Unité"]
 }

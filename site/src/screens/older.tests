@@ -1,6 +1,6 @@
 // Books that were saved while a group's teacher was only a name.
 import test_tabs { BrowserTab, css, open_tab }
-import ./school { cards, flags, in_time, who_teaches }
+import ./steps { cards, flags, in_time, who_teaches }
 
 with test_tabs
 

@@ -5,8 +5,8 @@ import ../rules/fixtures { days_away, february, join, march, now, plan, plan_ext
 import ../rules/sessions { Attendance }
 import ../rules/shifts { Shift }
 import ../rules/teachers { Terms }
-import ./school { add_bouleau, cards, erable, extra_time, flags, gagnon, in_time, midweek, school }
-import ./steps { advice, go_to_learner, open_book }
+import ./school { add_bouleau, erable, gagnon, midweek, school }
+import ./steps { advice, cards, extra_time, fill_in, flags, go_to_learner, in_time, open_book }
 
 with test_tabs
 
@@ -43,15 +43,13 @@ test "half an hour that's already been given counts toward the limit, which bind
 
   tab.click("Timetable")
   tab.click("Add sessions")
-  for (label, text) in [
+  fill_in(tab, [
     ("Group", "None: an extra session"),
     ("Teacher", "Gagnon"),
     ("Date", "2027-03-04"),
     ("Starts", "13:00"),
     ("Ends", "14:00"),
-  ] {
-    tab.type(label, text)
-  }
+  ])
 
   tab.click("Save")
   expect extra_time(tab) == ["1 hour 30 minutes", "Over the limit", "0 hours"]

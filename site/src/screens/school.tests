@@ -1,5 +1,4 @@
 // A school with one teacher and one group, for the tests of teachers and extra sessions.
-import test_tabs { BrowserTab, css }
 import ../rules/book { Book }
 import ../rules/fixtures {
   february, group_named, join, march, now, plan, teach, teacher_named, units,
@@ -31,37 +30,3 @@ pub const gagnon = teacher_named(school(), "Gagnon")
 pub const erable = group_named(school(), "Érable")
 
 pub fn add_bouleau(edit book: Book) -> ignorable GroupId { book.save_group(none, "Bouleau", 4) }
-
-// The teachers that the timetable names in the weeks of February 22, March 1 and March 8.
-pub fn who_teaches(tab: BrowserTab) -> List<Text> {
-  tab.click("Timetable")
-  tab.click("Previous week")
-  List.filled_by(3, _ => {
-    names = tab.texts(css(".session .teacher")).join(", ")
-    tab.click("Next week")
-    names
-  })
-}
-
-pub fn change_teacher(tab: BrowserTab, group: Str, teacher: Str) {
-  tab.click("Groups")
-  tab.click("Edit {group}")
-  tab.type("Teacher", teacher)
-  tab.click("Save")
-}
-
-pub fn flags(tab: BrowserTab) -> List<Text> {
-  tab.click("Catch-up")
-  tab.texts(css(".flag p"))
-}
-
-// Each teacher's extra time this week and next, with any marks.
-pub fn extra_time(tab: BrowserTab) -> List<Text> {
-  tab.click("Teachers")
-  tab.texts(css(".weeks dd"))
-}
-
-// Each proposal's unit, its time, its guests, its teacher and its notes.
-pub fn cards(tab: BrowserTab) -> List<Text> { tab.texts(css(".proposal :is(h3, p, small)")) }
-
-pub const in_time = "In time for the lessons that need it"

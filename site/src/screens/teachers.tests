@@ -2,8 +2,8 @@ import test_tabs { BrowserTab, css }
 import ../rules/book { Book }
 import ../rules/fixtures { february, march, plan_extra }
 import ../rules/teachers { Terms }
-import ./school { extra_time, gagnon, midweek, school }
-import ./steps { open_book }
+import ./school { gagnon, midweek, school }
+import ./steps { extra_time, open_book }
 
 with test_tabs
 

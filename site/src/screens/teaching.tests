@@ -4,10 +4,8 @@ import ../rules/book { Book }
 import ../rules/fixtures { days_away, february, march, plan }
 import ../rules/shifts { Shift }
 import ../rules/teachers { Terms }
-import ./school {
-  add_bouleau, change_teacher, erable, extra_time, flags, gagnon, midweek, school, who_teaches,
-}
-import ./steps { advice, open_book }
+import ./school { add_bouleau, erable, gagnon, midweek, school }
+import ./steps { advice, change_teacher, extra_time, fill_in, flags, open_book, who_teaches }
 
 with test_tabs
 
@@ -23,7 +21,7 @@ fn with_substitute() -> Book {
 fn start_session(tab: BrowserTab, entries: [(Str, Str)]) {
   tab.click("Timetable")
   tab.click("Add sessions")
-  for (label, text) in entries { tab.type(label, text) }
+  fill_in(tab, entries)
 }
 
 const extra = "None: an extra session"
