@@ -1,5 +1,8 @@
 import test_tabs { css, open_tab }
-import ./steps { open_learner }
+import ../rules/calendar { Minute, Slot }
+import ../rules/fixtures { course_of, days_away, february, join, march, plan, teach, units }
+import ../rules/sessions { Lesson }
+import ./steps { advice, go_to_learner, open_book, open_learner }
 
 with test_tabs
 
@@ -87,4 +90,63 @@ test "the chart puts shifts, lessons and make-ups on their days and hours" {
 test "a lesson that's over wouldn't be repeated, whether or not its attendance has been taken" {
   tab = open_learner("Wei Zhang")
   expect tab.texts(css("#groups tr:has(.hue-2) .repeated > *")) == ["8"]
+}
+
+test "each gap says why it's one, and when it's needed" {
+  var book = course_of(4, false)
+  book.save_unit(units([3])[0], "Unité", units([1]))
+  erable = book.save_group(none, "Érable", 3)
+  book.save_group(none, "Bouleau", 3)
+  ana = join(edit book, "Ana", erable, away: days_away(march(4), march(4)))
+  ben = join(edit book, "Ben", erable)
+  teach(edit book, erable, [2], present: [ben], absent: [ana], day: february(25))
+  plan(edit book, erable, march(2), 10, [3])
+  plan(edit book, erable, march(4), 10, [4])
+
+  tab = open_book(book)
+  expect tab.texts(css(".transfer p")) == ["Far behind. No other group would suit them better."]
+  go_to_learner(tab, "Ana")
+  for row in 1..=3 { tab.click(css("article:nth-of-type({row}) summary")) }
+  expect tab.texts(css(".gap .mark")) == ["1", "2", "4"]
+  expect tab.texts(css(".need small"))
+    == ["Needed for unit 3 on Tue Mar 2", "No deadline", "No deadline"]
+  expect tab.texts(css("details > small")) == [
+    "Their group builds on this unit without teaching it first.",
+    "Their group had this unit without them.",
+    "Their group has this unit only when they can’t be there.",
+  ]
+}
+
+// Ana missed unit 1, which Érable builds on at 10:00 on March 2. Bouleau teaches it that morning.
+// Returns what's said beside her gap, and then what her page says and offers for that session.
+fn with_bouleau_at(start: Minute) -> (List<Text>, List<Text>) {
+  var book = course_of(2, true)
+  (erable, bouleau) = (book.save_group(none, "Érable", 3), book.save_group(none, "Bouleau", 3))
+  (ana, ben) = (join(edit book, "Ana", erable), join(edit book, "Ben", erable))
+  join(edit book, "Cam", bouleau)
+  teach(edit book, erable, [1], present: [ben], absent: [ana], day: february(25))
+  plan(edit book, erable, march(2), 10, [2])
+  slot = Slot { day: march(2), start, end: start + 60 }
+  book.schedule(Lesson { host: :group(bouleau), slot, planned: units([1]) })
+
+  tab = open_book(book)
+  beside_gap = advice(tab, "Ana", 1)
+  go_to_learner(tab, "Ana")
+  tab.click("Unit 1 is in 1 upcoming session")
+  (beside_gap, tab.texts(css(".options :is(small, button)")))
+}
+
+test "a make-up is in time if it ends as the lesson that needs it starts" {
+  expect with_bouleau_at(9 * 60)
+    == (["Bouleau, Tue Mar 2, 09:00–10:00", "Suggested"], ["2 free places", "Book"])
+}
+
+test "a make-up that runs into the lesson that needs it can't be booked" {
+  expect with_bouleau_at(9 * 60 + 30)
+    == (["No session fits in time"], ["Clashes with another of their sessions"])
+}
+
+test "a make-up after the lesson that needs it can be booked, and says that it's late" {
+  expect with_bouleau_at(11 * 60)
+    == (["No session fits in time"], ["2 free places, but after it’s needed", "Book"])
 }
