@@ -1,5 +1,4 @@
 // The sheet on which a session's attendance is taken or corrected.
-import router
 import text_search
 import unicode
 import widgets/combobox { Combobox }
@@ -10,7 +9,8 @@ import ../rules/people { Learner, LearnerId }
 import ../rules/sessions { Attendance, Session }
 import ../store
 import ../words
-import ./unit_picker { UnitPicker, check_picked }
+import ./controls { MistakeAlert, form_state }
+import ./unit_picker { UnitPicker }
 
 // A new sheet supposes that all went as planned, so only the exceptions need entering.
 fn starting_sheet(book: Book, session: Session) -> Attendance {
@@ -50,36 +50,20 @@ fn Entries.sheet(self, book: Book, session: Session) -> Attendance {
 
 pub view AttendanceSheet(session: Session) {
   var entries = Entries {}
-  var unpicked = ""
-  var problem: Text? = none
   live sheet = @entries.sheet(store.book, session)
   live learners = store.outlooks.map(outlook => copy outlook.agenda.learner)
   live others = @learners.filter(learner => not @sheet.lists(learner.id))
+  live form = form_state(
+    @sheet != starting_sheet(store.book, session),
+    () => save(),
+    question: "Leave without saving the attendance?",
+  )
 
-  task guard_unsaved_changes {
-    run while @sheet != starting_sheet(store.book, session) or @unpicked != ""
-
-    await router.ask_before_leaving("Leave without saving the attendance?")
-  }
-
-  task forget_problem {
-    run while @unpicked == ""
-
-    @problem = none
-  }
-
-  fn save() {
-    check_picked(@unpicked) catch mistake {
-      @problem = mistake.message
-      return
-    }
-
-    if store.change(
-      "Attendance saved.",
-      (edit book) => book.record(session.id, @sheet, store.now),
-    ) {
-      @entries = Entries {}
-    }
+  fn save() -> Bool {
+    is_saved =
+      store.change("Attendance saved.", (edit book) => book.record(session.id, @sheet, store.now))
+    if is_saved { @entries = Entries {} }
+    is_saved
   }
 
   action clear() {
@@ -97,7 +81,7 @@ pub view AttendanceSheet(session: Session) {
     }
   }
 
-  <form class="card sheet" on.submit={save()}>
+  <form class="card sheet" on.submit={@form.submit()}>
     <h2>
       "Attendance " if session.attendance is not none { <span class="badge success">"Taken"</span> }
     </h2>
@@ -107,8 +91,9 @@ pub view AttendanceSheet(session: Session) {
       hint="These are what’s credited, whatever was planned."
       among={store.book.course.units}
       chosen={@sheet.taught}
-      unpicked={edit @unpicked}
+      form={@form}
       on.choose={@entries.taught = value}
+      on.clear={@form.forget_mistake()}
     />
     <fieldset>
       <legend>"Who was there"</legend>
@@ -134,12 +119,12 @@ pub view AttendanceSheet(session: Session) {
         <strong lang="fr">{words.unit_titles(store.book, @sheet.taught)}</strong>
       }
     </p>
-    if @problem is some(message) { <p class="alert danger" role="alert">{message}</p> }
+    <MistakeAlert form={@form}/>
     <footer>
       if session.attendance is not none {
         <button type="button" class="ghost" on.click={clear()}>"Clear attendance"</button>
       }
-      <button class="primary" disabled={session.attendance == @sheet and @unpicked == ""}>
+      <button class="primary" disabled={session.attendance == @sheet and @form.unpicked == ""}>
         "Save attendance"
       </button>
     </footer>

@@ -17,26 +17,57 @@ pub fn check_unchanged<T: Equal>(opened: T?, current: T?) {
   if current is not none and current != opened { fail Refusal.changed_elsewhere }
 }
 
-// A click outside doesn't close it, so a slip can't lose what has been typed.
-pub view FormDialog(
-  title: Str,
-  problem: Str?,
+// Every form saves through this, and asks through it before it's left half filled. `save` fails
+// with the first mistake that it finds. Otherwise it returns whether the book took the change.
+pub helper form_state(
   has_changes: Bool,
-  children: view(),
-  on.save,
-  on.close,
+  save: later nonblocking fn() -> Bool fails Mistake,
+  question: Str = "Leave without saving this form?",
 ) {
-  task guard_unsaved_changes {
-    run while has_changes
+  pub var mistake: Mistake? = none
 
-    await router.ask_before_leaving("Leave without saving this form?")
+  // What's been typed in the form's UnitPicker, if it has one, and not yet picked.
+  pub var unpicked = ""
+
+  task guard_unsaved_changes {
+    run while has_changes or @unpicked != ""
+
+    await router.ask_before_leaving(question)
   }
 
+  pub fn set_unpicked(text: Str) { @unpicked = text }
+
+  pub fn forget_mistake() { @mistake = none }
+
+  // Returns whether the form was saved.
+  pub fn submit() -> ignorable Bool {
+    @mistake = none
+    {
+      // Saving now would drop a unit that was only typed.
+      if @unpicked != "" {
+        fail Mistake("Pick a unit from the list, or clear what you typed")
+      }
+
+      save()
+    } catch found {
+      @mistake = found
+      false
+    }
+  }
+}
+
+pub view MistakeAlert(form: form_state) {
+  if form.mistake is some(mistake) { <p class="alert danger" role="alert">{mistake.message}</p> }
+}
+
+// It closes once it's saved. A click outside doesn't close it, so a slip can't lose what has been
+// typed.
+pub view FormDialog(title: Str, form: form_state, children: view(), on.close) {
   <dialog.AlertDialog class="form-dialog" aria-label={title} on.close={on.close()}>
-    <form on.submit={on.save()}>
+    <form on.submit={if form.submit() { on.close() }}>
       <h2>{title}</h2>
       children()
-      if problem is some(message) { <p class="alert danger" role="alert">{message}</p> }
+      <MistakeAlert form={form}/>
       <footer>
         <button type="button" on.click={on.close()}>"Cancel"</button>
         <button class="primary">"Save"</button>

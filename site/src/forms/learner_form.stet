@@ -5,11 +5,11 @@ import ../rules/people { GroupId, Learner, Profile }
 import ../rules/shifts { Availability, Timing }
 import ../store
 import ../words
-import ./controls { FormDialog, Mistake, check_unchanged }
+import ./controls { FormDialog, Mistake, check_unchanged, form_state }
 import ./hours_fields {
   HoursFields, LeaveDraft, ShiftDraft, leave_draft, office_hours, shift_draft,
 }
-import ./unit_picker { UnitPicker, check_picked }
+import ./unit_picker { UnitPicker }
 
 data Draft {
   name: Text,
@@ -18,7 +18,7 @@ data Draft {
   shifts: List<ShiftDraft>,
   leaves: List<LeaveDraft>,
   exempt: List<UnitId>,
-  unpicked: Text = "",
+  group: Int? = none,  // Only a new learner is asked for one.
 }
 
 fn draft_of(learner: Learner?) -> Draft {
@@ -35,7 +35,6 @@ fn draft_of(learner: Learner?) -> Draft {
 }
 
 fn Draft.profile(self) -> Profile {
-  check_picked(@unpicked)
   name = unicode.trim(@name)
   if name == "" { fail Mistake("Give the learner’s name.") }
   if @shifts.is_empty() and @timing == :during_shifts {
@@ -50,8 +49,7 @@ fn Draft.profile(self) -> Profile {
 pub view LearnerForm(learner: Learner? = none, on.close) {
   var opened = copy learner?.profile
   var draft = draft_of(learner)
-  var group: Int? = none
-  var problem: Text? = none
+  live form = form_state(@draft != draft_of(learner), () => save())
 
   fn save() -> Bool {
     profile = @draft.profile()
@@ -62,33 +60,22 @@ pub view LearnerForm(learner: Learner? = none, on.close) {
       })
     }
 
-    joined = GroupId(@group else fail Mistake("Choose a group."))
+    joined = GroupId(@draft.group else fail Mistake("Choose a group."))
     store.change(
       "{profile.name} is enrolled.",
       (edit book) => book.enroll(profile, joined, store.now),
     )
   }
 
-  fn submit() {
-    @problem = none
-    {
-      if save() { on.close() }
-    } catch mistake {
-      @problem = mistake.message
-    }
-  }
-
   <FormDialog
     title={if learner is none { "New learner" } else { "Edit learner" }}
-    problem={@problem}
-    has_changes={@draft != draft_of(learner) or @group is not none}
-    on.save={submit()}
+    form={@form}
     on.close={on.close()}
   >
     <div class="fields">
       <label>"Name" <input autofocus value={edit @draft.name}/></label>
       <label>"Team" <input value={edit @draft.team}/></label>
-      if learner is none { <GroupField group={edit @group}/> }
+      if learner is none { <GroupField group={edit @draft.group}/> }
     </div>
     <fieldset class="field">
       <legend>"Shifts"</legend>
@@ -105,7 +92,7 @@ pub view LearnerForm(learner: Learner? = none, on.close) {
       hint="These count as completed, as after a placement test."
       among={store.book.course.units}
       chosen={@draft.exempt}
-      unpicked={edit @draft.unpicked}
+      form={@form}
       on.choose={@draft.exempt = value}
     />
   </FormDialog>

@@ -8,9 +8,11 @@ import ../rules/sessions { Host, Lesson, Session }
 import ../rules/teachers { TeacherId }
 import ../store
 import ../words
-import ./controls { FormDialog, Mistake, WeekdayPicker, check_unchanged, minute_of, time_of }
+import ./controls {
+  FormDialog, Mistake, WeekdayPicker, check_unchanged, form_state, minute_of, time_of,
+}
 import ./teacher_field { TeacherField }
-import ./unit_picker { UnitPicker, check_picked }
+import ./unit_picker { UnitPicker }
 
 data Draft {
   group: Int?,  // It's none for an extra session.
@@ -21,7 +23,6 @@ data Draft {
   end: time.TimeOfDay?,
   room: Text,
   planned: List<UnitId>,
-  unpicked: Text = "",
   repeat_on: List<Weekday> = [],
 }
 
@@ -76,40 +77,27 @@ pub view SessionForm(day: Day, session: Session? = none, on.close, on.schedule: 
   var opened = copy session?.lesson
   var first_draft = draft_of(@opened else blank_lesson(day))
   var draft = copy @first_draft
-  var problem: Text? = none
+  live form = form_state(@draft != @first_draft, () => save())
 
-  fn save() {
-    @problem = none
-    lesson = {
-      check_picked(@draft.unpicked)
-      @draft.lesson()
-    } catch mistake {
-      @problem = mistake.message
-      return
-    }
-
+  fn save() -> Bool {
+    lesson = @draft.lesson()
     if session is some(existing) {
-      is_saved = store.change("Session saved.", (edit book) => {
+      return store.change("Session saved.", (edit book) => {
         check_unchanged(@opened, book.sessions.get(existing.id)?.lesson)
         change_lesson(edit book, existing.id, lesson)
       })
-
-      if not is_saved { return }
-    } else {
-      lessons = series(store.book.course, lesson, @draft.repeat_on)
-      done = "{lessons.size.with_noun("session", "sessions")} added."
-      if not store.change(done, (edit book) => add_lessons(edit book, lessons)) { return }
-      on.schedule(@draft.date)
     }
 
-    on.close()
+    lessons = series(store.book.course, lesson, @draft.repeat_on)
+    done = "{lessons.size.with_noun("session", "sessions")} added."
+    is_saved = store.change(done, (edit book) => add_lessons(edit book, lessons))
+    if is_saved { on.schedule(@draft.date) }
+    is_saved
   }
 
   <FormDialog
     title={if session is none { "New sessions" } else { "Edit session" }}
-    problem={@problem}
-    has_changes={@draft != @first_draft}
-    on.save={save()}
+    form={@form}
     on.close={on.close()}
   >
     <div class="fields">
@@ -143,7 +131,7 @@ pub view SessionForm(day: Day, session: Session? = none, on.close, on.schedule: 
       hint="Leave it empty for a review or a conversation hour."
       among={store.book.course.units}
       chosen={@draft.planned}
-      unpicked={edit @draft.unpicked}
+      form={@form}
       on.choose={@draft.planned = value}
     />
     if session is none {

@@ -2,7 +2,7 @@
 import unicode
 import ../rules/teachers { Limit, Teacher, Terms }
 import ../store
-import ./controls { FormDialog, Mistake, check_unchanged }
+import ./controls { FormDialog, Mistake, check_unchanged, form_state }
 import ./hours_fields { HoursFields, LeaveDraft, ShiftDraft, leave_draft, shift_draft }
 
 data Draft { name: Text, limit: Limit?, shifts: List<ShiftDraft>, leaves: List<LeaveDraft> }
@@ -28,7 +28,7 @@ fn Draft.terms(self) -> Terms {
 pub view TeacherForm(teacher: Teacher? = none, on.close) {
   var opened = copy teacher
   var draft = draft_of(teacher)
-  var problem: Text? = none
+  live form = form_state(@draft != draft_of(teacher), () => save())
 
   fn save() -> Bool {
     name: Text = unicode.trim(@draft.name)
@@ -43,20 +43,9 @@ pub view TeacherForm(teacher: Teacher? = none, on.close) {
     })
   }
 
-  fn submit() {
-    @problem = none
-    {
-      if save() { on.close() }
-    } catch mistake {
-      @problem = mistake.message
-    }
-  }
-
   <FormDialog
     title={if teacher is none { "New teacher" } else { "Edit teacher" }}
-    problem={@problem}
-    has_changes={@draft != draft_of(teacher)}
-    on.save={submit()}
+    form={@form}
     on.close={on.close()}
   >
     <div class="fields">

@@ -6,14 +6,7 @@ import ../rules/book { Book }
 import ../rules/course { Unit, UnitId }
 import ../store
 import ../words
-import ./controls { Mistake }
-
-// A form has to ask this before it saves, or it would drop a unit that was only typed.
-pub fn check_picked(unpicked: Str) {
-  if unpicked != "" {
-    fail Mistake("Pick a unit from the list, or clear what you typed")
-  }
-}
+import ./controls { form_state }
 
 fn unit_numbered(book: Book, text: Str) -> UnitId? {
   number = try (text.strip_suffix(".") else text).bytes.parse_digits(10)
@@ -28,24 +21,26 @@ fn matches(book: Book, open: [Unit], text: Str) -> List<Unit> {
   [copy first] + found.filter(unit => unit.id != numbered)
 }
 
-// `unpicked` is kept equal to the text in the field, without the spaces around it.
+// It tells its form what's typed in it, without the spaces around that, so a form can have only
+// one. `on.clear` runs whenever that leaves nothing.
 pub view UnitPicker(
   id: HtmlName,
   label: Str,
   hint: Str,
   among: [Unit],
   chosen: [UnitId],
-  edit unpicked: Text,
+  form: form_state,
   on.choose: List<UnitId>,
+  on.clear,
 ) {
   // A field that has been cleared lists nothing until it's asked to, or Enter would pick unit 1.
   var was_cleared = false
   var times_replaced = 0
-  live numbered = unit_numbered(store.book, @unpicked)
+  live numbered = unit_numbered(store.book, form.unpicked)
   live offered = if @was_cleared {
     []
   } else {
-    matches(store.book, among.filter(unit => not chosen.has(unit.id)), @unpicked)
+    matches(store.book, among.filter(unit => not chosen.has(unit.id)), form.unpicked)
   }
 
   fn option_for(unit: Unit) -> Option {
@@ -53,8 +48,9 @@ pub view UnitPicker(
   }
 
   fn search(text: Str) {
-    @unpicked = unicode.trim(text)
-    @was_cleared = @unpicked == ""
+    form.set_unpicked(unicode.trim(text))
+    @was_cleared = form.unpicked == ""
+    if @was_cleared { on.clear() }
   }
 
   // MultiSelect picks only from an open list, and only a new one has an empty field.

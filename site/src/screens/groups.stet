@@ -1,12 +1,10 @@
 // The groups, and how far each has got.
 import icons { Icon }
-import unicode
 import widgets/dialog
-import ../forms/controls { FormDialog, check_unchanged }
-import ../forms/teacher_field { TeacherField }
+import ../forms/group_form { GroupForm }
 import ../parts/layout { Layout }
 import ../rules/gaps { progress_of }
-import ../rules/people { Group, GroupId, Places }
+import ../rules/people { Group, GroupId }
 import ../store
 import ../words
 
@@ -97,57 +95,4 @@ view Pace(group: GroupId) {
       "No lessons are planned."
     }
   </p>
-}
-
-const usual_places = 8
-
-view GroupForm(group: Group? = none, on.close) {
-  var opened = copy group
-  var name: Text = group?.name else ""
-  var teacher = group?.teacher
-  var places: Places? = group?.places else usual_places
-  var problem: Text? = none
-
-  fn save() {
-    trimmed = unicode.trim(@name)
-    @problem = if trimmed == "" or @places is none {
-      "Give the group a name and a number of places."
-    } else {
-      none
-    }
-
-    if @problem is not none { return }
-    count = @places else return
-    is_saved = store.change("{trimmed} was saved.", (edit book) => {
-      if group is some(existing) { check_unchanged(@opened, copy book.groups.get(existing.id)) }
-      id = book.save_group(group?.id, trimmed, count)
-      book.hand_over(id, @teacher, store.now)
-    })
-
-    if is_saved { on.close() }
-  }
-
-  <FormDialog
-    title={if group is none { "New group" } else { "Edit group" }}
-    problem={@problem}
-    has_changes={
-      @name != (group?.name else "")
-        or @teacher != group?.teacher
-        or @places != (group?.places else usual_places)
-    }
-    on.save={save()}
-    on.close={on.close()}
-  >
-    <div class="fields">
-      <label>"Name" <input autofocus value={edit @name}/></label>
-      <TeacherField teacher={edit @teacher}/>
-      <label>"Places" <input inputmode="numeric" value={edit @places}/></label>
-    </div>
-    <small class="muted">"Count everyone that a lesson can hold, guests included."</small>
-    if group is some(existing) and @teacher != existing.teacher {
-      <small class="muted">
-        "Its coming lessons change teacher too, unless they have a substitute."
-      </small>
-    }
-  </FormDialog>
 }

@@ -1,9 +1,7 @@
 // The course: its units in teaching order, and what each one needs first.
 import icons { Icon }
-import unicode
 import extra/sortable { Sortable }
-import ../forms/controls { FormDialog, check_unchanged }
-import ../forms/unit_picker { UnitPicker, check_picked }
+import ../forms/unit_form { UnitForm }
 import ../parts/layout { Layout }
 import ../rules/course { Course, Unit, UnitId }
 import ../store
@@ -95,70 +93,4 @@ view UnitRow(unit: Unit, on.open) {
       <Icon name={icons.pencil}/>
     </button>
   </div>
-}
-
-view UnitForm(unit: Unit? = none, on.close) {
-  var opened = copy unit
-  var title: Text = unit?.title else ""
-  var prerequisites: List<UnitId> = unit?.prerequisites else []
-  var unpicked = ""
-  var problem: Text? = none
-
-  fn save() {
-    @problem = none
-    check_picked(@unpicked) catch mistake {
-      @problem = mistake.message
-      return
-    }
-
-    trimmed = unicode.trim(@title)
-    if trimmed == "" {
-      @problem = "Give the unit a title."
-      return
-    }
-
-    is_saved = store.change("{trimmed} was saved.", (edit book) => {
-      if unit is some(existing) { check_unchanged(@opened, copy book.course.unit(existing.id)) }
-      book.save_unit(unit?.id, trimmed, @prerequisites)
-    })
-
-    if is_saved { on.close() }
-  }
-
-  fn remove(id: UnitId) {
-    if store.change("The unit was removed.", (edit book) => book.remove_unit(id)) { on.close() }
-  }
-
-  units = store.book.course.units
-  position = units.find_where(other => other.id == unit?.id) else units.size
-
-  <FormDialog
-    title={if unit is none { "New unit" } else { "Edit unit" }}
-    problem={@problem}
-    has_changes={
-      @title != (unit?.title else "")
-        or @prerequisites != (unit?.prerequisites else [])
-        or @unpicked != ""
-    }
-    on.save={save()}
-    on.close={on.close()}
-  >
-    <label>"Title" <input autofocus lang="fr" value={edit @title}/></label>
-    <UnitPicker
-      id="prerequisites"
-      label="Prerequisites"
-      hint="Any of the units that come before this one."
-      among={units[..position]}
-      chosen={@prerequisites}
-      unpicked={edit @unpicked}
-      on.choose={@prerequisites = value}
-    />
-    if unit is some(existing) {
-      <div>
-        <button type="button" class="link" on.click={remove(existing.id)}>
-          "Remove this unit"
-        </button>
-      </div>
-    }
-  </FormDialog>
 }
