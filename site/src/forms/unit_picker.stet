@@ -35,7 +35,11 @@ pub view UnitPicker(
 ) {
   // A field that has been cleared lists nothing until it's asked to, or Enter would pick unit 1.
   var was_cleared = false
-  var times_replaced = 0
+
+  // MultiSelect keeps its text to itself, and empties it only when it makes a pick. The only way to
+  // empty it from outside is to draw a new one, which a change of key does.
+  var field_key = 0
+
   live numbered = unit_numbered(store.book, form.unpicked)
   live offered = if @was_cleared {
     []
@@ -53,20 +57,26 @@ pub view UnitPicker(
     if @was_cleared { on.clear() }
   }
 
-  // MultiSelect picks only from an open list, and only a new one has an empty field.
-  fn pick_by_number(event: KeyEvent) {
-    if not event.in_text_field or @numbered is none or @offered.is_empty() { return }
-    event.prevent_default()
-    on.choose(among.map(unit => unit.id).filter(it => it == @numbered or chosen.has(it)))
+  fn empty_the_field() {
     search("")
-    @times_replaced += 1
+    @field_key += 1
     Window.focus(id)
   }
 
-  <div class="field" on.keydown.enter={pick_by_number(event)}>
+  // Enter goes to MultiSelect first, and then bubbles up to here. If the list was open, MultiSelect
+  // has picked from it and emptied the field, which leaves no number to pick. But it ignores Enter
+  // once the list has closed, as after Tab or Escape, and a number has to pick its unit then too.
+  fn pick_from_closed_list(event: KeyEvent) {
+    if not event.in_text_field or @numbered is none or @offered.is_empty() { return }
+    event.prevent_default()  // Otherwise this Enter would go on to save the form.
+    on.choose(among.map(unit => unit.id).filter(it => it == @numbered or chosen.has(it)))
+    empty_the_field()
+  }
+
+  <div class="field" on.keydown.enter={pick_from_closed_list(event)}>
     <label for={id}>{label}</label>
     <MultiSelect
-      key={@times_replaced}
+      key={@field_key}
       id={id}
       chosen={among.filter(unit => chosen.has(unit.id)).map(unit => option_for(unit))}
       options={@offered.map(unit => option_for(unit))}
