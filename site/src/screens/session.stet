@@ -9,8 +9,8 @@ import ../forms/attendance { AttendanceSheet }
 import ../forms/session_form { SessionForm }
 import ../parts/layout { Layout, Missing }
 import ../rules/agenda { free_places }
+import ../rules/falling_back { left_out, lessons_after, push_back }
 import ../rules/outlook { Outlook }
-import ../rules/scheduling { left_out, lessons_after, push_back }
 import ../rules/sessions { Session, SessionId }
 import ../store
 import ../words

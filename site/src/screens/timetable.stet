@@ -9,7 +9,7 @@ import ../parts/marks { HostBadge }
 import ../rules/agenda { free_places }
 import ../rules/book { Refusal }
 import ../rules/calendar { Day, monday_of, weekday }
-import ../rules/scheduling { call_off, to_call_off }
+import ../rules/calling_off { call_off, to_call_off }
 import ../rules/sessions { Session }
 import ../store
 import ../words
