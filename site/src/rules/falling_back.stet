@@ -1,8 +1,8 @@
-// Keeps a group's plans in step with its real pace, by moving what a lesson left out to a later
-// one.
+// Keeps a group's plans in step with its real pace, when a lesson leaves a unit out.
 import ./book { Book, Refusal, same_credits }
 import ./course { Course, UnitId }
 import ./gaps { progress_of }
+import ./people { GroupId }
 import ./sessions { Lesson, Session, SessionId }
 
 // The units that a group's lesson didn't get to, and that none of its other lessons has either.
@@ -96,32 +96,52 @@ fn untaught_needs(course: Course, units: [UnitId], taught: [UnitId]) -> List<Uni
   needed.keys()
 }
 
+// How many of the later lessons it takes for each of these units to come up, if one plans it.
+fn lessons_until_planned(needed: [UnitId], later: [Session]) -> Int {
+  firsts = needed.filter_map(unit => later.find_where(it => it.lesson.planned.has(unit)))
+  firsts.map(at => at + 1).max() else 0
+}
+
+// How many of the later lessons come before one that planned one of these untaught units, and was
+// recorded without it. There are some only if an older lesson still has no attendance. When the
+// recorded lesson is pushed back, its unit lands after it. So whatever needs that unit would be
+// ahead of it, if it had been put in the older lesson.
+fn lessons_before_left_out(book: Book, group: GroupId, needed: [UnitId], later: [Session]) -> Int {
+  var most = 0
+  for _, held in book.sessions {
+    if held.is_of(group)
+        and held.attendance is not none
+        and needed.any(it => held.lesson.planned.has(it)) {
+      most = max(most, later.count(it => it.starts_at() < held.starts_at()))
+    }
+  }
+
+  most
+}
+
+// Whether any of these lessons plans a unit that needs one of the missed ones.
+fn builds_on_any(course: Course, lessons: [Session], missed: [UnitId], taught: [UnitId]) -> Bool {
+  planned = lessons.flat_map(it => copy it.lesson.planned)
+  untaught_needs(course, planned, taught).any(it => missed.has(it))
+}
+
 // How many of the later lessons keep their plans, while the units that this one left out wait for
 // what they need.
 fn lessons_to_wait(book: Book, session: Session, later: [Session]) -> Int {
   claim result == 0 or 0 < result < later.size
 
   :group(group) = session.lesson.host else return 0
+  if later.is_empty() { return 0 }
   (missed, taught) = (left_out(book, session), progress_of(book, group).taught)
-  var waited = 0
-  for needed in untaught_needs(book.course, missed, taught) {
-    if later.find_where(it => it.lesson.planned.has(needed)) is some(at) {
-      waited = max(waited, at + 1)
-    }
+  needed = untaught_needs(book.course, missed, taught)
+  until_ready =
+    max(lessons_until_planned(needed, later), lessons_before_left_out(book, group, needed, later))
 
-    // Pushing back a lesson that left out what they need can't reach the lessons before that one.
-    for _, held in book.sessions {
-      if held.is_of(group) and held.attendance is not none and held.lesson.planned.has(needed) {
-        waited = max(waited, later.count(it => it.starts_at() < held.starts_at()))
-      }
-    }
-  }
+  // There's nothing after the last lesson, so units that would wait for it join its plan.
+  passed_over = min(until_ready, later.size - 1)
 
-  // There's nothing after the last lesson, so they join its plan.
-  if waited == later.size and waited > 0 { waited -= 1 }
-  passed = later[..waited].flat_map(it => copy it.lesson.planned)
-  is_needed_sooner = untaught_needs(book.course, passed, taught).any(it => missed.has(it))
-  if is_needed_sooner { 0 } else { waited }
+  // Waiting mustn't put them behind a unit that needs them, so in that case they go next.
+  if builds_on_any(book.course, later[..passed_over], missed, taught) { 0 } else { passed_over }
 }
 
 // Gives what a lesson left out to a later one, whose plan goes to the one after, and so on, less
