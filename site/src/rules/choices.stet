@@ -25,14 +25,15 @@ fn could_fill(session: Session, gap: Gap, book: Book, agenda: Agenda, hoped: Age
     result
       == (session.lesson.planned.has(gap.unit.id)
         and agenda.can_join(book, session)
-        and gap.is_in_time(visit_to(session, [])))
+        and gap.is_in_time(session.id, session.lesson.slot))
   }
 
-  gap.is_in_time(visit_to(session, [])) and match agenda.obstacle(book, session, gap.unit) {
-    none => true
-    some(:needs(_)) => gap.unit.prerequisites.all(needed => hoped.will_know(needed, session))
-    some(_) => false
-  }
+  gap.is_in_time(session.id, session.lesson.slot)
+    and match agenda.obstacle(book, session, gap.unit) {
+      none => true
+      some(:needs(_)) => gap.unit.prerequisites.all(needed => hoped.will_know(needed, session))
+      some(_) => false
+    }
 }
 
 fn reason_for(

@@ -32,10 +32,7 @@ pub fn position_of(book: Book, unit: Unit) -> Int {
   book.course.position(unit.id) else panic("a gap's unit is in the course")
 }
 
-pub fn Candidate.is_in_time(self, slot: Slot) -> Bool {
-  deadline = @gap.deadline else return true
-  slot.is_before(deadline.slot)
-}
+pub fn Candidate.is_in_time(self, slot: Slot) -> Bool { @gap.is_in_time(none, slot) }
 
 fn Candidate.learns_during_shifts(self) -> Bool {
   @agenda.learner.profile.availability.timing == :during_shifts

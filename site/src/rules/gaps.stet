@@ -172,16 +172,22 @@ fn earlier(first: Deadline?, second: Deadline?) -> Deadline? {
   }
 }
 
-pub fn Gap.is_in_time(self, visit: Visit) -> Bool {
+// The lesson that needs a unit can teach it first. Any other session has to be over by then.
+fn Deadline.is_met_by(self, session: SessionId?, slot: Slot) -> Bool {
+  session == @session or slot.is_before(@slot)
+}
+
+// `session` is none for an extra session that's only proposed.
+pub fn Gap.is_in_time(self, session: SessionId?, slot: Slot) -> Bool {
   claim result
     == if @deadline is some(due) {
-      visit.session == due.session or visit.slot.ends_at() <= due.slot.starts_at()
+      session == due.session or slot.ends_at() <= due.slot.starts_at()
     } else {
       true
     }
 
   deadline = @deadline else return true
-  visit.session == deadline.session or visit.slot.is_before(deadline.slot)
+  deadline.is_met_by(session, slot)
 }
 
 pub fn Gap.due_at(self) -> Int { @deadline?.slot.starts_at() else Int.max_value() }
@@ -269,7 +275,7 @@ pub fn gaps_of(book: Book, agenda: Agenda, now: Instant) -> List<Gap> {
         if progress.reached.has(unit.id) { gap } else { Gap { ..gap, cause: :before_start } }
       )
     } else if own_lessons.visit_for(unit.id) is some(visit) {
-      if not gap.is_in_time(visit) { gaps.push(gap) }
+      if not gap.is_in_time(visit.session, visit.slot) { gaps.push(gap) }
     } else if progress.planned.has(unit.id) {
       gaps.push(Gap { ..gap, cause: :cannot_attend })
     } else if progress.reached.has(unit.id) {

@@ -39,7 +39,7 @@ fn Outlook.new(book: Book, learner: Learner, now: Instant) -> Outlook {
 
 // Whether nothing is arranged for the gap, or only something that's too late.
 fn Outlook.is_open(self, gap: Gap) -> Bool {
-  not (@agenda.visit_for(gap.unit.id) is some(visit) and gap.is_in_time(visit))
+  not (@agenda.visit_for(gap.unit.id) is some(visit) and gap.is_in_time(visit.session, visit.slot))
 }
 
 fn Outlook.open_gaps(self) -> List<Gap> { @gaps.filter(gap => @is_open(gap)) }
@@ -211,9 +211,9 @@ pub fn Outlook.places_suggested(self) -> Int {
 pub fn Outlook.is_unmet(self, gap: Gap) -> Bool {
   spec is_suggested = any step in @suggested { step.gap == gap }
   claim if result { not is_suggested }
-  claim result
-    or is_suggested
-    or any visit in @agenda.visits { visit.units.has(gap.unit.id) and gap.is_in_time(visit) }
+  claim result or is_suggested or any visit in @agenda.visits {
+    visit.units.has(gap.unit.id) and gap.is_in_time(visit.session, visit.slot)
+  }
 
   @is_open(gap) and not @suggested.any(step => step.gap == gap)
 }
@@ -224,10 +224,14 @@ pub fn Outlook.remedy(self, book: Book, gap: Gap) -> Remedy {
     :suggested(id) => any step in @suggested { step.gap == gap and step.session.id == id }
     :choice(id, reason) => @choices.has(Choice { unit: gap.unit.id, session: id, reason })
     :own_lesson(id) | :booked(id) => any visit in @agenda.visits {
-      visit.session == id and visit.units.has(gap.unit.id) and gap.is_in_time(visit)
+      visit.session == id
+        and visit.units.has(gap.unit.id)
+        and gap.is_in_time(visit.session, visit.slot)
     }
     :late(id) => any visit in @agenda.visits {
-      visit.session == id and visit.units.has(gap.unit.id) and not gap.is_in_time(visit)
+      visit.session == id
+        and visit.units.has(gap.unit.id)
+        and not gap.is_in_time(visit.session, visit.slot)
     }
     :nothing => every visit in @agenda.visits { not visit.units.has(gap.unit.id) }
   }
@@ -244,7 +248,7 @@ pub fn Outlook.remedy(self, book: Book, gap: Gap) -> Remedy {
   }
 
   visit = @agenda.visit_for(gap.unit.id) else return :nothing
-  if not gap.is_in_time(visit) { return :late(visit.session) }
+  if not gap.is_in_time(visit.session, visit.slot) { return :late(visit.session) }
   if @agenda.is_own_lesson(book, visit) {
     :own_lesson(visit.session)
   } else {

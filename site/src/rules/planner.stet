@@ -59,7 +59,7 @@ pub spec fn has_no_clash(plan: [MakeUp], agenda: Agenda) -> Bool {
 pub fn fills(session: Session, gap: Gap, book: Book, agenda: Agenda) -> Bool {
   agenda.obstacle(book, session, gap.unit) is none
     and not session.expects(agenda.learner)
-    and gap.is_in_time(visit_to(session, []))
+    and gap.is_in_time(session.id, session.lesson.slot)
 }
 
 // A booking that lacked a prerequisite fills its gap again, once the agenda has that prerequisite.
@@ -67,7 +67,7 @@ fn booking_for(gap: Gap, book: Book, agenda: Agenda) -> Visit? {
   copy agenda.visits.first_where(
     visit => book.sessions.get(visit.session) is some(session)
       and session.guests.has(agenda.learner.id)
-      and gap.is_in_time(visit)
+      and gap.is_in_time(visit.session, visit.slot)
       and agenda.obstacle(book, session, gap.unit) is none
   )
 }

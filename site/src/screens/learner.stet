@@ -10,7 +10,7 @@ import ../parts/comparison { Comparison }
 import ../parts/fortnight { Fortnight }
 import ../parts/layout { Layout, Missing }
 import ../parts/marks { GroupBadge, Legend, Strip }
-import ../rules/agenda { free_places, visit_to }
+import ../rules/agenda { free_places }
 import ../rules/book { Book }
 import ../rules/calendar { Instant }
 import ../rules/gaps { Cause, Gap }
@@ -170,7 +170,7 @@ view Option(outlook: Outlook, gap: Gap, session: Session) {
     } else {
       <small>
         {words.places(free_places(store.book, session))}
-        if not gap.is_in_time(visit_to(session, [])) { ", but after it’s needed" }
+        if not gap.is_in_time(session.id, session.lesson.slot) { ", but after it’s needed" }
       </small>
       <button
         class="small"
