@@ -248,6 +248,24 @@ pub spec fn has_true_deadline(
     }
 }
 
+// Why a unit that the learner lacks is a gap. It's none if their own lessons will give it in time,
+// or if their group hasn't come to it.
+fn cause_of(unit: UnitId, deadline: Deadline?, progress: Progress, own_lessons: Agenda) -> Cause? {
+  if progress.taught.has(unit) { return :missed }
+
+  // Their own lesson on a unit from before the start can only be a former group's, and that doesn't
+  // stop it from being a gap.
+  is_before_start = progress.before_start.has(unit)
+  if not is_before_start and own_lessons.visit_for(unit) is some(visit) {
+    is_late = deadline is some(due) and not due.is_met_by(visit.session, visit.slot)
+    return if is_late { :assumed } else { none }
+  }
+
+  if progress.planned.has(unit) { return :cannot_attend }
+  if progress.reached.has(unit) { return :assumed }
+  if is_before_start { :before_start } else { none }
+}
+
 // The learner's gaps, in the course's order. One that has a make-up booked is still a gap.
 pub fn gaps_of(book: Book, agenda: Agenda, now: Instant) -> List<Gap> {
   claim lists_the_gaps(result, book, agenda)
@@ -267,20 +285,9 @@ pub fn gaps_of(book: Book, agenda: Agenda, now: Instant) -> List<Gap> {
     }
 
     if agenda.completed.has(unit.id) { continue }
-    gap = Gap { unit, cause: :assumed, deadline: copy due.get(unit.id) }
-    if progress.taught.has(unit.id) {
-      gaps.push(Gap { ..gap, cause: :missed })
-    } else if progress.before_start.has(unit.id) {
-      gaps.push(
-        if progress.reached.has(unit.id) { gap } else { Gap { ..gap, cause: :before_start } }
-      )
-    } else if own_lessons.visit_for(unit.id) is some(visit) {
-      if not gap.is_in_time(visit.session, visit.slot) { gaps.push(gap) }
-    } else if progress.planned.has(unit.id) {
-      gaps.push(Gap { ..gap, cause: :cannot_attend })
-    } else if progress.reached.has(unit.id) {
-      gaps.push(gap)
-    }
+    deadline = copy due.get(unit.id)
+    cause = cause_of(unit.id, deadline, progress, own_lessons) else continue
+    gaps.push(Gap { unit, cause, deadline })
   }
 
   gaps
