@@ -254,8 +254,16 @@ pub fn agenda_of(book: Book, learner: Learner) -> Agenda {
   agenda
 }
 
-// The agenda as it would be if the learner were a guest at just these sessions.
-pub fn Agenda.supposing(self, book: Book, booked: [Session]) -> Agenda {
+// An agenda can be supposed in two ways. This one is for adding to it, as the planner and the choices
+// do. It's quick, because it leaves the visits that are there as they stand. So a booking that lacks
+// a prerequisite still gives nothing, even if one of the new visits has that.
+pub fn Agenda.supposing_also(self, more: [Visit]) -> Agenda {
+  Agenda { ..self, visits: @visits + more }
+}
+
+// This one is for taking a booking away, and has the learner be a guest at just these sessions. The
+// later ones may have rested on the booking that has gone, so it works out again what each gives.
+pub fn Agenda.supposing_only(self, book: Book, booked: [Session]) -> Agenda {
   var supposed = Agenda { ..self, visits: @visits.filter(visit => @is_own_lesson(book, visit)) }
   for session in booked.sorted_by(it => it.starts_at()) {
     supposed.visits.push(visit_to(session, supposed.units_at(book, session)))

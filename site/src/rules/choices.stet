@@ -5,7 +5,7 @@ import ./course { UnitId }
 import ./gaps { Gap }
 import ./outlook { Outlook }
 import ./people { LearnerId }
-import ./planner { comes_first }
+import ./planner { comes_first, supposing_booked }
 import ./sessions { Session, SessionId }
 
 // Why the session isn't suggested for the gap.
@@ -17,11 +17,11 @@ pub type Reason =
 
 pub data Choice { unit: UnitId, session: SessionId, reason: Reason }
 
-// Only the real agenda can be in a session's way, but a prerequisite may come from the hoped-for
+// Only the real agenda can be in a session's way, but a prerequisite may come from the supposed
 // one. A session that's booked already counts too, as it may be waiting for just such a
 // prerequisite.
-fn could_fill(session: Session, gap: Gap, book: Book, agenda: Agenda, hoped: Agenda) -> Bool {
-  claim if every needed in gap.unit.prerequisites { hoped.will_know(needed, session) } {
+fn could_fill(session: Session, gap: Gap, book: Book, agenda: Agenda, supposed: Agenda) -> Bool {
+  claim if every needed in gap.unit.prerequisites { supposed.will_know(needed, session) } {
     result
       == (session.lesson.planned.has(gap.unit.id)
         and agenda.can_join(book, session)
@@ -31,7 +31,7 @@ fn could_fill(session: Session, gap: Gap, book: Book, agenda: Agenda, hoped: Age
   gap.is_in_time(session.id, session.lesson.slot)
     and match agenda.obstacle(book, session, gap.unit) {
       none => true
-      some(:needs(_)) => gap.unit.prerequisites.all(needed => hoped.will_know(needed, session))
+      some(:needs(_)) => gap.unit.prerequisites.all(needed => supposed.will_know(needed, session))
       some(_) => false
     }
 }
@@ -120,8 +120,8 @@ pub fn choices_of(
     }
   }
 
-  var hoped = copy outlook.agenda, choices = List<Choice>()
-  for step in outlook.suggested { hoped.visits.push(step.visit()) }
+  // A prerequisite may come from a suggestion, or from a choice that has been found already.
+  var supposed = supposing_booked(outlook.agenda, outlook.suggested), choices = List<Choice>()
 
   // Gaps are in the course's order, so each one's prerequisites have been looked at already.
   for at, gap in outlook.gaps {
@@ -132,10 +132,10 @@ pub fn choices_of(
       }
     }
 
-    invariant hoped.completed == outlook.agenda.completed
-    invariant every visit in outlook.agenda.visits { hoped.visits.has(visit) }
-    invariant every step in outlook.suggested { hoped.visits.has(step.visit()) }
-    invariant every visit in hoped.visits {
+    invariant supposed.completed == outlook.agenda.completed
+    invariant every visit in outlook.agenda.visits { supposed.visits.has(visit) }
+    invariant every step in outlook.suggested { supposed.visits.has(step.visit()) }
+    invariant every visit in supposed.visits {
       outlook.agenda.visits.has(visit)
         or (any step in outlook.suggested { visit == step.visit() })
         or any choice in choices {
@@ -151,18 +151,18 @@ pub fn choices_of(
     if not outlook.is_unmet(gap) { continue }
     prove every session in upcoming {
       if would_fill(session, gap, book, outlook, []) {
-        every needed in gap.unit.prerequisites { hoped.will_know(needed, session) }
+        every needed in gap.unit.prerequisites { supposed.will_know(needed, session) }
       }
     }
 
     session =
-      upcoming.first_where(it => could_fill(it, gap, book, outlook.agenda, hoped)) else continue
-    prove every needed in gap.unit.prerequisites { hoped.will_know(needed, session) }
+      upcoming.first_where(it => could_fill(it, gap, book, outlook.agenda, supposed)) else continue
+    prove every needed in gap.unit.prerequisites { supposed.will_know(needed, session) }
     prove would_fill(session, gap, book, outlook, choices)
 
     reason = reason_for(session, gap, book, outlook, everyone, choices)
     choices.push(Choice { unit: gap.unit.id, session: session.id, reason })
-    hoped.visits.push(visit_to(session, [gap.unit.id]))
+    supposed = supposed.supposing_also([visit_to(session, [gap.unit.id])])
   }
 
   choices

@@ -268,8 +268,8 @@ pub fn Outlook.relies_on(self, book: Book, booking: SessionId) -> Bool {
   others = @agenda.visits
     .filter(visit => visit.session != booking and not @agenda.is_own_lesson(book, visit))
     .map(visit => copy book.sessions[visit.session])
-  without = @agenda.supposing(book, others)
-  hoped = @agenda.supposing(book, others + @suggested.map(step => copy step.session))
+  without = @agenda.supposing_only(book, others)
+  hoped = @agenda.supposing_only(book, others + @suggested.map(step => copy step.session))
   @gaps.any(
     gap => @agenda.visit_for(gap.unit.id) is some(visit)
       and not without.gets(gap.unit.id, visit.session)

@@ -10,6 +10,11 @@ pub data MakeUp { gap: Gap, session: Session, units: List<UnitId> }
 
 pub fn MakeUp.visit(self) -> Visit { visit_to(@session, @units) }
 
+// The agenda as it would be with each step of the plan booked.
+pub fn supposing_booked(agenda: Agenda, plan: [MakeUp]) -> Agenda {
+  agenda.supposing_also(plan.map(step => step.visit()))
+}
+
 // Whether the learner will have had a unit by this session, if they follow their agenda and plan.
 pub spec fn comes_first(unit: UnitId, session: Session, agenda: Agenda, plan: [MakeUp]) -> Bool {
   agenda.completed.has(unit)
@@ -93,33 +98,25 @@ fn first_fit(book: Book, agenda: Agenda, gaps: [Gap], offered: [Session]) -> Lis
   claim is_sound(result, book, agenda) and has_no_clash(result, agenda)
   claim every step in result { offered.has(step.session) and gaps.has(step.gap) }
 
-  var plan = List<MakeUp>(), fuller = copy agenda, open = gaps.list()
+  var plan = List<MakeUp>(), open = gaps.list()
   loop {
-    invariant every visit in agenda.visits { fuller.visits.has(visit) }
-    invariant every step in plan { fuller.visits.has(step.visit()) }
-
-    invariant every visit in fuller.visits {
-      agenda.visits.has(visit) or any step in plan { visit == step.visit() }
-    }
-
     invariant is_sound(plan, book, agenda)
     invariant has_no_clash(plan, agenda)
     invariant every gap in open { gaps.has(gap) }
 
-    step = next_step(book, fuller, open, offered) else return plan
+    step = next_step(book, supposing_booked(agenda, plan), open, offered) else return plan
     open.retain(gap => gap != step.gap)
-    fuller.visits.push(step.visit())
     plan.push(step)
   }
 }
 
 // How many gaps would be left, after the plan and the bookings that it gets working again.
 fn gaps_left(plan: [MakeUp], book: Book, agenda: Agenda, gaps: [Gap]) -> Int {
-  var fuller = Agenda { ..agenda, visits: agenda.visits + plan.map(step => step.visit()) }, left = 0
+  var supposed = supposing_booked(agenda, plan), left = 0
   for gap in gaps {
     if plan.any(step => step.gap == gap) { continue }
-    if booking_for(gap, book, fuller) is some(visit) {
-      fuller.visits.push(Visit { ..visit, units: [gap.unit.id] })
+    if booking_for(gap, book, supposed) is some(visit) {
+      supposed = supposed.supposing_also([Visit { ..visit, units: [gap.unit.id] }])
     } else {
       left += 1
     }
