@@ -1,6 +1,7 @@
 import ./rules/extras { propose_extras }
 import ./rules/fixtures
-import ./rules/outlook { far_behind, outlooks_of }
+import ./rules/outlook { far_behind }
+import ./rules/sharing { outlooks_of }
 import ./rules/staffing { flags_of }
 import ./rules/transfers { compare_groups, recommended }
 

@@ -8,8 +8,9 @@ import ./example { example_book }
 import ./rules/book { Book, Refusal }
 import ./rules/calendar { Instant, day_of }
 import ./rules/extras { lacking_a_teacher, propose_extras }
-import ./rules/outlook { Outlook, outlooks_of }
+import ./rules/outlook { Outlook }
 import ./rules/people { LearnerId }
+import ./rules/sharing { outlooks_of }
 import ./rules/staffing { teachers_by_name }
 import ./words
 

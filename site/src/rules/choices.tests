@@ -3,7 +3,7 @@ import ./fixtures {
   Few, Happening, birch, book_after, cedar, join, maple, march, now, plan, remedies, small_book,
   teach, units,
 }
-import ./outlook { outlooks_of }
+import ./sharing { outlooks_of }
 
 // Birch and Cedar each have one free place, and Ana is first in line for it.
 fn rivals() -> (Book, LearnerId, LearnerId) {

@@ -4,8 +4,8 @@ import ./fixtures {
   Happening, birch, book_after, days_away, hour_at, join, maple, march, monday, now, plan,
   small_book, teach, units, works,
 }
-import ./outlook { outlooks_of }
 import ./people { Learner, LearnerId, Profile }
+import ./sharing { outlooks_of }
 import ./shifts { Availability, Shift }
 import ./staffing { flags_of }
 import ./teachers { Teacher, Terms }

@@ -2,9 +2,10 @@
 import ./book { Book }
 import ./calendar { Day, Instant, Slot, minutes_a_day }
 import ./course { UnitId }
-import ./outlook { Outlook, Remedy, outlooks_of }
+import ./outlook { Outlook, Remedy }
 import ./people { GroupId, LearnerId, Places, Profile }
 import ./sessions { Attendance, Lesson, SessionId }
+import ./sharing { outlooks_of }
 import ./shifts { Availability, Leave, Shift }
 import ./teachers { TeacherId }
 

@@ -1,12 +1,12 @@
-// Where every learner stands: their gaps, and what's booked or suggested for each.
-import ./agenda { Agenda, Obstacle, agenda_of, book_make_up, free_places }
+// Where one learner stands: their gaps, and the remedy for each.
+import ./agenda { Agenda, Obstacle, agenda_of, book_make_up }
 import ./book { Book }
 import ./calendar { Instant }
-import ./choices { Choice, Reason, choices_of, is_real, would_fill }
-import ./gaps { Gap, gaps_of, has_taught, has_true_deadline, lists_the_gaps, starts_after }
+import ./choices { Choice, Reason }
+import ./gaps { Gap, gaps_of, has_true_deadline, lists_the_gaps }
 import ./people { Learner }
-import ./planner { MakeUp, fills, has_no_clash, is_sound, plan_make_ups }
-import ./sessions { Session, SessionId }
+import ./planner { MakeUp }
+import ./sessions { SessionId }
 
 // With this many gaps, someone is far enough behind that a transfer is worth a look.
 pub const far_behind = 3
@@ -29,7 +29,7 @@ pub type Remedy =
 // A booking that no longer helps. If nothing is in its way, it just doesn't fill a gap any more.
 pub data StaleBooking { key session: SessionId, obstacle: Obstacle? }
 
-fn Outlook.new(book: Book, learner: Learner, now: Instant) -> Outlook {
+pub fn Outlook.new(book: Book, learner: Learner, now: Instant) -> Outlook {
   claim result.agenda.learner == learner
   claim if book.learners.get(learner.id) == learner { result.is_true_to(book, now) }
 
@@ -42,21 +42,7 @@ fn Outlook.is_open(self, gap: Gap) -> Bool {
   not (@agenda.visit_for(gap.unit.id) is some(visit) and gap.is_in_time(visit.session, visit.slot))
 }
 
-fn Outlook.open_gaps(self) -> List<Gap> { @gaps.filter(gap => @is_open(gap)) }
-
-// Those with the fewest sessions to choose from pick first, and then those who are most pressed.
-fn Outlook.priority(self, book: Book, upcoming: [Session]) -> (Int, Int) {
-  ranks =
-    @open_gaps().map(gap => (upcoming.count(it => fills(it, gap, book, @agenda)), gap.due_at()))
-  ranks.filter(rank => rank.0 > 0).min() else (0, 0)
-}
-
-// One learner's outlook, as if nobody else wanted the free places. It doesn't look for choices.
-pub fn outlook_of(book: Book, learner: Learner, now: Instant) -> Outlook {
-  outlook = Outlook(book, learner, now)
-  suggested = plan_make_ups(book, outlook.agenda, outlook.open_gaps(), book.upcoming(now))
-  Outlook { ..outlook, suggested }
-}
+pub fn Outlook.open_gaps(self) -> List<Gap> { @gaps.filter(gap => @is_open(gap)) }
 
 // The learner, their agenda, their gaps and their deadlines are all as the book has them.
 pub spec fn Outlook.is_true_to(self, book: Book, now: Instant) -> Bool {
@@ -64,139 +50,6 @@ pub spec fn Outlook.is_true_to(self, book: Book, now: Instant) -> Bool {
     and @agenda.is_true_to(book)
     and lists_the_gaps(@gaps, book, @agenda)
     and every gap in @gaps { has_true_deadline(gap, @gaps, book, @agenda, now) }
-}
-
-// Everyone's outlook. A free place is suggested to one person only, so all of it can be booked.
-pub fn outlooks_of(book: Book, now: Instant) -> List<Outlook> {
-  // Nobody drops off the page or is on it twice, and neither does a unit that they've missed.
-  claim result.size == book.learners.size
-  claim every id, _ in book.learners {
-    any outlook in result { outlook.agenda.learner.id == id }
-  }
-
-  claim every outlook in result {
-    every unit in book.course.units {
-      if has_taught(book, outlook.agenda.learner.group, unit.id)
-          and not book.has_completed(outlook.agenda.learner.id, unit.id) {
-        any gap in outlook.gaps { gap.unit == unit }
-      }
-    }
-  }
-
-  // A unit that someone lacks from before their group's start is always a gap.
-  claim every outlook in result {
-    every at, unit in book.course.units {
-      if starts_after(book, outlook.agenda.learner.group, at)
-          and not book.has_completed(outlook.agenda.learner.id, unit.id) {
-        any gap in outlook.gaps { gap.unit == unit }
-      }
-    }
-  }
-
-  claim every outlook in result {
-    is_sound(outlook.suggested, book, outlook.agenda)
-      and has_no_clash(outlook.suggested, outlook.agenda)
-  }
-
-  // Those promises are about the book's own learners, units and sessions.
-  claim every outlook in result { outlook.is_true_to(book, now) }
-  claim every outlook in result {
-    every step in outlook.suggested {
-      book.sessions.get(step.session.id) == step.session
-        and now < step.session.lesson.slot.starts_at()
-        and outlook.gaps.has(step.gap)
-    }
-  }
-
-  // No session is suggested to more people than it has free places.
-  claim every id, session in book.sessions {
-    result.count(outlook => outlook.suggested.any(step => step.session.id == id))
-      <= max(free_places(book, session), 0)
-  }
-
-  // A gap that could be booked in time is never left with nothing in time, whatever is arranged
-  // for later, and whoever else wants the place.
-  claim every outlook in result {
-    every gap in outlook.gaps {
-      if outlook.remedy(book, gap) is (:nothing | :late(_)) {
-        every _, session in book.sessions {
-          not (session.is_upcoming(now) and fills(session, gap, book, outlook.agenda))
-        }
-      }
-    }
-  }
-
-  // Nor is it if the session lacks only a prerequisite that's suggested.
-  claim every outlook in result {
-    every gap in outlook.gaps {
-      if outlook.remedy(book, gap) is (:nothing | :late(_)) {
-        every _, session in book.sessions {
-          not (session.is_upcoming(now) and would_fill(session, gap, book, outlook, []))
-        }
-      }
-    }
-  }
-
-  // A gap needs a choice only if the session that's shown would fill it.
-  claim every outlook in result {
-    every choice in outlook.choices {
-      is_real(choice, book, outlook, outlook.choices)
-        and book.sessions[choice.session].is_upcoming(now)
-    }
-  }
-
-  upcoming = book.upcoming(now)
-  waiting = book.learners.values().map(learner => Outlook(book, learner, now))
-  queue = waiting.map(outlook => (outlook.priority(book, upcoming), outlook)).sorted_by(it => it.0)
-
-  var outlooks = List<Outlook>(), offered = copy upcoming
-  for at, (_, outlook) in queue {
-    invariant outlooks.size == at
-      and every done in 0..at { outlooks[done].agenda == queue[done].1.agenda }
-    invariant every session in offered { upcoming.has(session) }
-    invariant every id, session in book.sessions {
-      outlooks.count(it => it.suggests(id)) <= max(free_places(book, session), 0)
-    }
-
-    invariant every session in offered {
-      outlooks.count(it => it.suggests(session.id)) < max(free_places(book, session), 1)
-    }
-
-    invariant every earlier in outlooks { earlier.is_true_to(book, now) }
-    invariant every earlier in outlooks {
-      every step in earlier.suggested { upcoming.has(step.session) and earlier.gaps.has(step.gap) }
-    }
-
-    suggested = plan_make_ups(book, outlook.agenda, outlook.open_gaps(), offered)
-    latest = Outlook { ..outlook, suggested }
-    offered.retain(
-      session => not latest.suggests(session.id)
-        or outlooks.count(earlier => earlier.suggests(session.id)) + 1 < free_places(book, session)
-    )
-    outlooks.push(latest)
-  }
-
-  outlooks.map(it => it.with_choices(book, outlooks, upcoming))
-}
-
-fn Outlook.with_choices(self, book: Book, everyone: [Outlook], upcoming: [Session]) -> Outlook {
-  proved require every session in upcoming { book.sessions.get(session.id) == session }
-  claim every choice in result.choices {
-    is_real(choice, book, result, result.choices)
-      and any session in upcoming { session.id == choice.session }
-  }
-
-  claim result.agenda == @agenda and result.gaps == @gaps and result.suggested == @suggested
-  claim every gap in result.gaps {
-    if result.is_unmet(gap) and not result.choices.any(it => it.unit == gap.unit.id) {
-      every session in upcoming {
-        not fills(session, gap, book, result.agenda)
-          and not would_fill(session, gap, book, result, [])
-      }
-    }
-  }
-
-  Outlook { ..self, choices: choices_of(book, self, everyone, upcoming) }
 }
 
 pub fn Outlook.suggests(self, session: SessionId) -> Bool {

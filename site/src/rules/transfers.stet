@@ -4,9 +4,9 @@ import ./book { Book }
 import ./calendar { Instant }
 import ./course { UnitId }
 import ./gaps { gaps_of, has_planned, has_taught, progress_of, starts_after }
-import ./outlook { outlook_of }
 import ./people { Group, GroupId, Learner }
 import ./sessions { Session }
+import ./sharing { outlook_of }
 
 pub type Verdict = current | open | full | off_shift | no_lessons
 

@@ -5,6 +5,7 @@ import ./fixtures {
   units,
 }
 import ./people { LearnerId }
+import ./sharing { outlook_of }
 
 // Ana has units 1 and 2. Maple has had 1 to 5, Birch has had 1, and Cedar has had 1 to 3.
 fn ana_behind() -> (Book, LearnerId) {
