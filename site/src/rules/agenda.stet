@@ -254,11 +254,12 @@ pub fn agenda_of(book: Book, learner: Learner) -> Agenda {
   agenda
 }
 
-// An agenda can be supposed in two ways. This one is for adding to it, as the planner and the choices
-// do. It's quick, because it leaves the visits that are there as they stand. So a booking that lacks
-// a prerequisite still gives nothing, even if one of the new visits has that.
-pub fn Agenda.supposing_also(self, more: [Visit]) -> Agenda {
-  Agenda { ..self, visits: @visits + more }
+// An agenda can be supposed in two ways. This one is for adding to it, as the planner and the
+// choices do. It's quick, because it leaves the visits that are there as they stand. So a booking
+// that lacks a prerequisite still gives nothing, even if one of the new visits has that.
+pub fn Agenda.supposing_also(take self, more: [Visit]) -> Agenda {
+  @visits.extend(more)
+  self
 }
 
 // This one is for taking a booking away, and has the learner be a guest at just these sessions. The
