@@ -76,7 +76,7 @@ h3 { font-family: var(--font-sans); font-size: 1rem }
 .notice :is(button, .button) { background: var(--card) }
 .stack > *, .card > :is(header, p) { margin-block: 0 }
 .notice.waiting { background: var(--amber-wash) }
-.notice:is(.stale, .flag) { background: var(--red-wash) }
+.notice:is(.booking-flag, .teacher-flag) { background: var(--red-wash) }
 .stack:empty { display: none }
 
 .field { display: grid; gap: 0.4rem }

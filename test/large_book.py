@@ -182,7 +182,7 @@ def check(tab, address, book):
 
     # The plans have moved under many bookings, and each of those is checked for being needed.
     flagging = tab.time_click("nav a[href='/']", TALLY)
-    flags = tab.run("document.querySelectorAll('.stale').length")
+    flags = tab.run("document.querySelectorAll('.booking-flag').length")
     print(f"Catch-up then took {flagging} ms, with {flags} bookings flagged.")
     assert flags > 0
     assert flagging <= 2 * LIMIT_MS, f"Catch-up should show within {2 * LIMIT_MS} ms."

@@ -2,6 +2,7 @@
 import icons { Icon }
 import locale
 import ../bookings
+import ../rules/booking_flags { booking_flags }
 import ../rules/extras { Proposal, is_usual }
 import ../rules/gaps { Gap }
 import ../rules/outlook { Outlook }
@@ -62,19 +63,19 @@ view Place(id: SessionId, tone: Literal, label: Str) {
   <small class={tone}>{label}</small>
 }
 
-pub view StaleBookings(outlook: Outlook) {
+pub view BookingFlags(outlook: Outlook) {
   learner = outlook.agenda.learner
 
-  for stale in outlook.stale_bookings(store.book, store.now) {
-    reason = stale.obstacle.map(it => words.obstacle(store.book, it)) else "Doesn’t fill a gap"
-    <div class="notice stale">
+  for flag in booking_flags(store.book, outlook, store.now) {
+    reason = flag.obstacle.map(it => words.obstacle(store.book, it)) else "Doesn’t fill a gap"
+    <div class="notice booking-flag">
       <Icon name={icons.triangle_alert}/>
       <p>
         <strong>"{learner.profile.name}’s booking no longer works. "</strong>
-        <SessionLink id={stale.session}/>
+        <SessionLink id={flag.session}/>
         ". {reason}."
       </p>
-      <button class="small" on.click={bookings.cancel(stale.session, learner.id)}>
+      <button class="small" on.click={bookings.cancel(flag.session, learner.id)}>
         "Cancel booking"
       </button>
     </div>

@@ -7,7 +7,7 @@ import ./fixtures {
 import ./people { Learner, LearnerId, Profile }
 import ./sharing { outlooks_of }
 import ./shifts { Availability, Shift }
-import ./staffing { flags_of }
+import ./staffing { teacher_flags }
 import ./teachers { Teacher, Terms }
 
 // Each proposal's unit, its time and who would come.
@@ -335,7 +335,7 @@ test "proposals can all be accepted, in any order, and leave no teacher in troub
   var proposals = propose_extras(book, outlooks_of(book, now), now)
   rng.shuffle(edit proposals)
   added = proposals.map(proposal => proposal.accept(edit book, now))
-  expect not flags_of(book, now).any(flag => added.has(flag.session))
+  expect not teacher_flags(book, now).any(flag => added.has(flag.session))
   for id in added {
     lesson = book.sessions[id].lesson
     teacher = book.teachers[lesson.teacher else panic("it has no teacher")]

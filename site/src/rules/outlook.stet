@@ -1,5 +1,5 @@
 // Where one learner stands: their gaps, and the remedy for each.
-import ./agenda { Agenda, Obstacle, agenda_of, book_make_up }
+import ./agenda { Agenda, agenda_of, book_make_up }
 import ./book { Book }
 import ./calendar { Instant }
 import ./choices { Choice, Reason }
@@ -25,9 +25,6 @@ pub type Remedy =
   | late(SessionId)  // They're going to get it, but only after a lesson that builds on it.
   | choice(SessionId, Reason)  // It would do in time, but isn't suggested.
   | nothing
-
-// A booking that no longer helps. If nothing is in its way, it just doesn't fill a gap any more.
-pub data StaleBooking { key session: SessionId, obstacle: Obstacle? }
 
 pub fn Outlook.new(book: Book, learner: Learner, now: Instant) -> Outlook {
   claim result.agenda.learner == learner
@@ -112,30 +109,6 @@ pub fn Outlook.remedy(self, book: Book, gap: Gap) -> Remedy {
 // The gaps that the learner is counting on this session to fill.
 pub fn Outlook.filled_at(self, session: SessionId) -> List<Gap> {
   @gaps.filter(gap => @agenda.visit_for(gap.unit.id)?.session == session)
-}
-
-// Whether the booking fills a gap, or a make-up that's booked or suggested would lose a
-// prerequisite without it, even by way of other bookings.
-pub fn Outlook.relies_on(self, book: Book, booking: SessionId) -> Bool {
-  if not @filled_at(booking).is_empty() { return true }
-  others = @agenda.visits
-    .filter(visit => visit.session != booking and not @agenda.is_own_lesson(book, visit))
-    .map(visit => copy book.sessions[visit.session])
-  without = @agenda.supposing_only(book, others)
-  hoped = @agenda.supposing_only(book, others + @suggested.map(step => copy step.session))
-  @gaps.any(
-    gap => @agenda.visit_for(gap.unit.id) is some(visit)
-      and not without.gets(gap.unit.id, visit.session)
-  ) or @suggested.any(step => not hoped.gets(step.gap.unit.id, step.session.id))
-}
-
-pub fn Outlook.stale_bookings(self, book: Book, now: Instant) -> List<StaleBooking> {
-  booked = book.sessions_where(it => it.guests.has(@agenda.learner.id) and it.is_upcoming(now))
-  booked.filter(session => not @relies_on(book, session.id)).map(session => {
-    wanted = @gaps.filter(gap => session.lesson.planned.has(gap.unit.id))
-    obstacles = wanted.filter_map(gap => @agenda.obstacle(book, session, gap.unit))
-    StaleBooking { session: session.id, obstacle: obstacles.first() }
-  })
 }
 
 // Returns how many places were booked. Each is checked again, in case the book has changed.

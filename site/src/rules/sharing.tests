@@ -1,3 +1,4 @@
+import ./booking_flags { booking_flags }
 import ./fixtures {
   Happening, birch, book_after, cedar, join, maple, march, now, plan, remedies, small_book, teach,
 }
@@ -43,6 +44,6 @@ test "once the suggestions are booked, no usable session is left over" (
   var book = book_after(happenings)
   for outlook in outlooks_of(book, now) { _ = outlook.book_suggested(edit book, now) }
   for outlook in outlooks_of(book, now) {
-    expect outlook.suggested.is_empty() and outlook.stale_bookings(book, now).is_empty()
+    expect outlook.suggested.is_empty() and booking_flags(book, outlook, now).is_empty()
   }
 }

@@ -7,9 +7,9 @@ import ./teachers { Teacher, TeacherId }
 
 pub type Trouble = away | off_hours | busy
 
-pub data Flag { key session: SessionId, teacher: Teacher, trouble: Trouble }
+pub data TeacherFlag { key session: SessionId, teacher: Teacher, trouble: Trouble }
 
-fn flag_for(book: Book, session: Session) -> Flag? {
+fn flag_for(book: Book, session: Session) -> TeacherFlag? {
   claim if session.lesson.teacher is some(id) and book.teachers.get(id) is some(teacher) {
     match result?.trouble {
       some(:away) => teacher.terms.is_away(session.lesson.slot)
@@ -36,11 +36,11 @@ fn flag_for(book: Book, session: Session) -> Flag? {
     return none
   }
 
-  Flag { session: session.id, teacher, trouble }
+  TeacherFlag { session: session.id, teacher, trouble }
 }
 
 // The coming sessions whose teacher can't give them, from the earliest.
-pub fn flags_of(book: Book, now: Instant) -> List<Flag> {
+pub fn teacher_flags(book: Book, now: Instant) -> List<TeacherFlag> {
   book.upcoming(now).filter_map(session => flag_for(book, session))
 }
 

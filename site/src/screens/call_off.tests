@@ -9,7 +9,8 @@ import ../rules/fixtures {
 import ../rules/sessions { Attendance }
 import ../rules/teachers { Terms }
 import ./steps {
-  agree_to_call_off, ask_to_call_off, call_off, extra_time, flags, go_to_learner, open_book, plans,
+  agree_to_call_off, ask_to_call_off, booking_flags, call_off, extra_time, go_to_learner, open_book,
+  plans, teacher_flags,
 }
 
 with test_tabs
@@ -62,11 +63,6 @@ fn expect_both_fell_back(tab: BrowserTab) {
   expect plans(tab, "Bouleau") == ["10: 1. Un", "17: 3. Trois, 4. Quatre"]
 }
 
-fn stale_bookings(tab: BrowserTab) -> List<Text> {
-  tab.click("Catch-up")
-  tab.texts(css(".stale p"))
-}
-
 test "calling off a day asks first, sets both groups back, and is undone at once" {
   tab = open_book(two_groups())
   expect ask_to_call_off(tab, "Tue Mar 2") == ["Call off 2 sessions on Tue Mar 2?"]
@@ -75,7 +71,7 @@ test "calling off a day asks first, sets both groups back, and is undone at once
 
   call_off(tab, "Tue Mar 2")
   expect_both_fell_back(tab)
-  expect stale_bookings(tab)
+  expect booking_flags(tab)
     == ["Cam’s booking no longer works. Érable, Thu Mar 4, 10:00–11:00. Doesn’t fill a gap."]
   expect make_ups(tab) == ["Cam", "2", "Érable, Tue Mar 9, 10:00–11:00", "Suggested"]
   tab.click("Undo")
@@ -88,7 +84,7 @@ test "the day's bookings are counted and lost, and Undo brings them back" {
     == ["Call off 1 session on Thu Mar 4?", "1 booking will be lost"]
   expect plans(tab, "Érable") == ["2: 1. Un", "9: 2. Deux", "11: 3. Trois, 4. Quatre"]
   expect plans(tab, "Bouleau") == bouleau_at_first
-  expect stale_bookings(tab).is_empty()
+  expect booking_flags(tab).is_empty()
   expect make_ups(tab) == ["Cam", "2", "Érable, Tue Mar 9, 10:00–11:00", "Suggested"]
   tab.click("Undo")
   expect_nothing_changed(tab)
@@ -114,7 +110,7 @@ test "a unit that another of the group's lessons has moves nothing" {
   tab = open_book(two_groups(march_11: [1]))
   call_off(tab, "Tue Mar 2")
   expect plans(tab, "Érable") == ["4: 2. Deux", "9: 3. Trois", "11: 1. Un"]
-  expect stale_bookings(tab).is_empty()
+  expect booking_flags(tab).is_empty()
 }
 
 test "a group that met twice falls back twice, and an extra session's unit goes nowhere" {
@@ -185,12 +181,12 @@ test "more than three teachers' flags are folded, until they're all asked for" {
   days = ["Tue Mar 2", "Thu Mar 4", "Tue Mar 9", "Thu Mar 11"]
   all = days.map(day => "Gagnon is away. Érable, {day}, 10:00–11:00")
   tab = open_book(book)
-  expect flags(tab) == all[..3]
+  expect teacher_flags(tab) == all[..3]
   tab.click("Show all 4")
-  expect flags(tab) == all and not tab.screen().contains("Show all")
+  expect teacher_flags(tab) == all and not tab.screen().contains("Show all")
 
   call_off(tab, "Tue Mar 2")
-  expect flags(tab) == all[1..] and not tab.screen().contains("Show all")
+  expect teacher_flags(tab) == all[1..] and not tab.screen().contains("Show all")
   tab.click("Undo")
-  expect flags(tab) == all[..3] and tab.is_visible("Show all 4")
+  expect teacher_flags(tab) == all[..3] and tab.is_visible("Show all 4")
 }

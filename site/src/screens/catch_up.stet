@@ -2,12 +2,12 @@
 import avatar { Avatar }
 import icons { Icon }
 import ../bookings
-import ../parts/advice { GapLine, ProposalCard, SessionLink, StaleBookings }
+import ../parts/advice { BookingFlags, GapLine, ProposalCard, SessionLink }
 import ../parts/layout { Layout }
 import ../parts/marks { GroupBadge, Standing, standing }
 import ../parts/setup { Setup, is_set_up }
 import ../rules/outlook { Outlook, far_behind }
-import ../rules/staffing { flags_of }
+import ../rules/staffing { teacher_flags }
 import ../rules/transfers { compare_groups, recommended }
 import ../store
 import ../words
@@ -42,7 +42,7 @@ pub view CatchUp() at "/" in Layout {
     <AttendanceToTake/>
     <TeacherFlags/>
     for outlook in store.outlooks key outlook.agenda.learner.id {
-      <StaleBookings outlook={outlook}/>
+      <BookingFlags outlook={outlook}/>
     }
   </div>
   if not is_set_up(store.book) {
@@ -106,11 +106,11 @@ view AttendanceToTake() {
 
 view TeacherFlags() {
   var shows_all = false
-  live flags = flags_of(store.book, store.now)
+  live flags = teacher_flags(store.book, store.now)
   live shown = if @shows_all { @flags.size } else { min(@flags.size, flags_at_first) }
 
   for flag in @flags[..@shown] {
-    <div class="notice flag">
+    <div class="notice teacher-flag">
       <Icon name={icons.triangle_alert}/>
       <p>
         <strong>"{flag.teacher.name} {words.trouble(flag.trouble)}. "</strong>

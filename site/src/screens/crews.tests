@@ -107,7 +107,7 @@ test "an extra session can be shared with a late booking, which is then flagged 
   tab = open_book(one_booked_late(weekdays(8, 16)))
   expect cards(tab) == ["1. Bonjour", "Tue Mar 2, 09:00–10:00", "For Ana and Ben", in_time]
   tab.click("Add and book 1. Bonjour")
-  expect tab.texts(css(".stale p"))
+  expect tab.texts(css(".booking-flag p"))
     == ["Ben’s booking no longer works. Birch, Thu Apr 1, 10:00–11:00. Doesn’t fill a gap."]
 }
 
@@ -199,9 +199,9 @@ test "a booking on a night that's then taken off is flagged, and isn't canceled"
   expect book_make_up(edit book, ana, book.upcoming(now)[0].id, UnitId(1), now)
   book.set_profile(ana, Profile { name: "Ana", availability: nights_off(march(2)) })
   tab = open_book(book)
-  expect tab.texts(css(".stale p"))
+  expect tab.texts(css(".booking-flag p"))
     == ["Ana’s booking no longer works. {night_lesson}. They’re away that day."]
-  tab.click(css(".stale a"))
+  tab.click(css(".booking-flag a"))
   expect tab.texts(css(".roster li :is(a, .badge)")) == ["Ana", "Can’t come"]
 }
 

@@ -5,13 +5,14 @@ import widgets/dialog
 import widgets/toasts
 import ../bookings
 import ../forms/learner_form { LearnerForm }
-import ../parts/advice { GapLine, ProposalCard, SessionLink, StaleBookings }
+import ../parts/advice { BookingFlags, GapLine, ProposalCard, SessionLink }
 import ../parts/comparison { Comparison }
 import ../parts/fortnight { Fortnight }
 import ../parts/layout { Layout, Missing }
 import ../parts/marks { GroupBadge, Legend, Strip }
 import ../rules/agenda { free_places }
 import ../rules/book { Book }
+import ../rules/booking_flags { is_needed }
 import ../rules/calendar { Instant }
 import ../rules/gaps { Cause, Gap }
 import ../rules/outlook { Outlook }
@@ -26,7 +27,7 @@ pub view LearnerScreen(id: Int) at "/learners/{id}" in Layout {
     <Heading outlook={outlook}/>
     <Strip outlook={outlook}/>
     <Legend/>
-    <StaleBookings outlook={outlook}/>
+    <BookingFlags outlook={outlook}/>
     <div class="with-aside">
       <div class="stack sections">
         <Gaps outlook={outlook}/>
@@ -49,7 +50,7 @@ fn invitation(book: Book, outlook: Outlook, now: Instant) -> Text? {
   learner = outlook.agenda.learner
   var lines = List<Text>()
   for session in book.upcoming(now) {
-    if not session.guests.has(learner.id) or not outlook.relies_on(book, session.id) { continue }
+    if not session.guests.has(learner.id) or not is_needed(book, outlook, session.id) { continue }
     filled = outlook.filled_at(session.id).map(gap => gap.unit.id)
     units = if filled.is_empty() { session.lesson.planned } else { filled }
     place = [words.host_name(book, session), session.lesson.room].filter(it => it != "").join(", ")

@@ -31,10 +31,10 @@ test "canceling a prerequisite flags the booking that rested on it" {
 
   tab.click("Unit 4 is in 1 upcoming session")
   tab.click("Cancel booking with Sapin on Mon Mar 1")
-  expect tab.texts(css(".stale p"))
+  expect tab.texts(css(".booking-flag p"))
     == ["Marcus Reid’s booking no longer works. Sapin, Mon Mar 8, 16:00–17:00. Needs unit 4 first."]
-  tab.click(css(".stale button"))
-  expect tab.count(css(".stale")) == 0
+  tab.click(css(".booking-flag button"))
+  expect tab.count(css(".booking-flag")) == 0
 }
 
 test "a learner's history runs back from their latest lesson" {

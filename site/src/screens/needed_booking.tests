@@ -26,9 +26,9 @@ fn open_booked() -> BrowserTab {
 // These have to be the same on Catch-up and on Ana's page.
 fn flagged(tab: BrowserTab) -> List<Text> {
   go_to_learner(tab, "Ana")
-  shown = tab.texts(css(".stale p"))
+  shown = tab.texts(css(".booking-flag p"))
   tab.click("Catch-up")
-  expect tab.texts(css(".stale p")) == shown
+  expect tab.texts(css(".booking-flag p")) == shown
   shown
 }
 

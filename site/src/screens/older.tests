@@ -1,6 +1,6 @@
 // Books that were saved while a group's teacher was only a name.
 import test_tabs { BrowserTab, css, open_tab }
-import ./steps { cards, flags, in_time, who_teaches }
+import ./steps { cards, in_time, teacher_flags, who_teaches }
 
 with test_tabs
 
@@ -52,7 +52,7 @@ test "a name in an older book becomes one teacher, who has those groups' lessons
   tab = open_older("Gagnon", each("Gagnon", "gagnon "))
   expect teachers_shown(tab) == ["Gagnon", "No limit on extra sessions", "Any hour"]
   expect who_teaches(tab) == ["Gagnon", "Gagnon, Gagnon", ""]
-  expect flags(tab) == ["Érable", "Bouleau"].map(
+  expect teacher_flags(tab) == ["Érable", "Bouleau"].map(
     group => "Gagnon has another session then. {group}, Thu Mar 4, 10:00–11:00"
   )
   expect cards(tab)
@@ -76,7 +76,7 @@ test "different names become different teachers, who outlast a save and a reload
 test "an older book that names no teacher has none" {
   tab = open_older("", " ")
   expect teachers_shown(tab).is_empty() and who_teaches(tab) == ["", "", ""]
-  expect flags(tab).is_empty()
+  expect teacher_flags(tab).is_empty()
   expect cards(tab) == ["2. Horaires", "Tue Mar 2, 09:00–10:00", "For Ana and Ben", in_time]
 }
 

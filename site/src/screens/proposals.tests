@@ -6,7 +6,9 @@ import ../rules/sessions { Attendance }
 import ../rules/shifts { Shift }
 import ../rules/teachers { Terms }
 import ./school { add_bouleau, erable, gagnon, midweek, school }
-import ./steps { advice, cards, extra_time, fill_in, flags, go_to_learner, in_time, open_book }
+import ./steps {
+  advice, cards, extra_time, fill_in, go_to_learner, in_time, open_book, teacher_flags,
+}
 
 with test_tabs
 
@@ -64,7 +66,7 @@ test "a proposal goes to whoever has the least extra time that week, and then al
   plan_extra(edit book, march(5), 9, [], teacher: other)
   tab = open_book(book)
   expect cards(tab) == for_both("Wed Mar 3, 10:00–11:00")
-  expect flags(tab) == ["{name} doesn’t work then. Extra session, Fri Mar 5, 09:00–10:00"]
+  expect teacher_flags(tab) == ["{name} doesn’t work then. Extra session, Fri Mar 5, 09:00–10:00"]
 }
 
 // Cèdre has no teacher and no coming lesson, and its three members all missed unit 1.

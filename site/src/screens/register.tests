@@ -1,5 +1,5 @@
 import test_tabs { css, open_tab, wait }
-import ./steps { go_to_learner, open_learner }
+import ./steps { open_learner }
 
 with test_tabs
 

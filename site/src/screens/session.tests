@@ -59,12 +59,15 @@ test "moving a session off a guest's shift flags her booking, and deleting it re
   tab.click("Save")
   expect tab.count(css(".roster .badge", text: "Can’t come")) == 1
   tab.click("Catch-up")
-  expect tab.has_text(css(".stale"), "Bouleau, Mon Mar 1, 13:00–15:30. Doesn’t fit their shifts.")
-  tab.click(css(".stale a"))
+  expect tab.has_text(
+    css(".booking-flag"),
+    "Bouleau, Mon Mar 1, 13:00–15:30. Doesn’t fit their shifts.",
+  )
+  tab.click(css(".booking-flag a"))
   tab.click("Delete")
   tab.click("Delete it")
   go_to_learner(tab, "Sofia Costa")
-  expect tab.is_visible("No session fits in time") and tab.count(css(".stale")) == 0
+  expect tab.is_visible("No session fits in time") and tab.count(css(".booking-flag")) == 0
 }
 
 test "a unit that wasn't taught can be moved to the group's next lesson" {

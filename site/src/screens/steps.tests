@@ -83,9 +83,14 @@ pub fn change_teacher(tab: BrowserTab, group: Str, teacher: Str) {
   tab.click("Save")
 }
 
-pub fn flags(tab: BrowserTab) -> List<Text> {
+pub fn booking_flags(tab: BrowserTab) -> List<Text> {
   tab.click("Catch-up")
-  tab.texts(css(".flag p"))
+  tab.texts(css(".booking-flag p"))
+}
+
+pub fn teacher_flags(tab: BrowserTab) -> List<Text> {
+  tab.click("Catch-up")
+  tab.texts(css(".teacher-flag p"))
 }
 
 // Each teacher's extra time this week and next, with any marks.

@@ -5,7 +5,9 @@ import ../rules/fixtures { days_away, february, march, plan }
 import ../rules/shifts { Shift }
 import ../rules/teachers { Terms }
 import ./school { add_bouleau, erable, gagnon, midweek, school }
-import ./steps { advice, change_teacher, extra_time, fill_in, flags, open_book, who_teaches }
+import ./steps {
+  advice, change_teacher, extra_time, fill_in, open_book, teacher_flags, who_teaches,
+}
 
 with test_tabs
 
@@ -130,10 +132,10 @@ test "one lesson that clashes refuses a whole handover" {
 
 test "a session is saved outside its teacher's hours or over their limit, and then marked" {
   tab = open_book(school(terms: Terms { ..midweek, limit: 0 }))
-  expect flags(tab).is_empty()
+  expect teacher_flags(tab).is_empty()
   start_session(tab, [("Group", extra), ("Teacher", "Gagnon"), ("Date", "2027-03-04")])
   set_hours(tab, "14:30", "15:30")
-  expect flags(tab) == ["Gagnon doesn’t work then. Extra session, Thu Mar 4, 14:30–15:30"]
+  expect teacher_flags(tab) == ["Gagnon doesn’t work then. Extra session, Thu Mar 4, 14:30–15:30"]
   expect extra_time(tab) == ["1 hour", "Over the limit", "0 hours"]
 }
 
@@ -145,13 +147,13 @@ test "a lesson whose teacher is away is flagged until it has a substitute, and s
 
   book.save_teacher(none, "Bélanger", midweek)
   tab = open_book(book)
-  expect flags(tab) == ["Gagnon is away. Érable, Thu Mar 4, 10:00–11:00"]
+  expect teacher_flags(tab) == ["Gagnon is away. Érable, Thu Mar 4, 10:00–11:00"]
   expect tab.texts(css(".need small"))[0] == "Needed for unit 3 on Thu Mar 4"
-  tab.click(css(".flag a"))
+  tab.click(css(".teacher-flag a"))
   tab.click("Edit")
   tab.type("Teacher", "Bélanger")
   tab.click("Save")
-  expect flags(tab).is_empty()
+  expect teacher_flags(tab).is_empty()
 }
 
 test "a day away covers a teacher's night shift, and is the first reason given" {
@@ -165,7 +167,7 @@ test "a day away covers a teacher's night shift, and is the first reason given" 
   plan(edit book, bouleau, march(2), 10, [2], teacher: gagnon)
   for day in [3, 10] { plan(edit book, bouleau, march(day), 5, [], teacher: gagnon) }
   tab = open_book(book)
-  expect flags(tab) == [
+  expect teacher_flags(tab) == [
     "Gagnon is away. Bouleau, Tue Mar 2, 10:00–11:00",
     "Gagnon is away. Bouleau, Wed Mar 3, 05:00–06:00",
   ]
