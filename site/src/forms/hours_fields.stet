@@ -5,7 +5,7 @@ import ../rules/calendar { Weekday }
 import ../rules/shifts { Leave, Shift }
 import ./controls { Mistake, WeekdayPicker, minute_of, time_of }
 
-pub const office_hours = Shift { days: [1, 2, 3, 4, 5], start: 8 * 60, end: 16 * 60 }
+pub const day_shift = Shift { days: [1, 2, 3, 4, 5], start: 8 * 60, end: 16 * 60 }
 
 pub data ShiftDraft { days: List<Weekday>, start: time.TimeOfDay?, end: time.TimeOfDay? }
 pub data LeaveDraft { first: time.Date? = none, last: time.Date? = none }
@@ -38,7 +38,7 @@ pub view HoursFields(edit shifts: List<ShiftDraft>, edit leaves: List<LeaveDraft
   <ShiftFields shifts={edit @shifts}/>
   <LeaveFields leaves={edit @leaves}/>
   <div class="row">
-    <button type="button" class="small" on.click={@shifts.push(shift_draft(office_hours))}>
+    <button type="button" class="small" on.click={@shifts.push(shift_draft(day_shift))}>
       "Add a shift"
     </button>
     <button type="button" class="small" on.click={@leaves.push(LeaveDraft {})}>

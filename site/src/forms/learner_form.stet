@@ -6,9 +6,7 @@ import ../rules/shifts { Availability, Timing }
 import ../store
 import ../words
 import ./controls { FormDialog, Mistake, check_unchanged, form_state }
-import ./hours_fields {
-  HoursFields, LeaveDraft, ShiftDraft, leave_draft, office_hours, shift_draft,
-}
+import ./hours_fields { HoursFields, LeaveDraft, ShiftDraft, leave_draft, day_shift, shift_draft }
 import ./unit_picker { UnitPicker }
 
 data Draft {
@@ -23,7 +21,7 @@ data Draft {
 
 fn draft_of(learner: Learner?) -> Draft {
   profile = learner?.profile
-    else Profile { name: "", availability: Availability { shifts: [office_hours] } }
+    else Profile { name: "", availability: Availability { shifts: [day_shift] } }
   Draft {
     name: profile.name,
     team: profile.team,

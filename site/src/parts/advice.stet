@@ -3,7 +3,8 @@ import icons { Icon }
 import locale
 import ../bookings
 import ../rules/booking_flags { booking_flags }
-import ../rules/extras { Proposal, is_usual }
+import ../rules/extra_hours { is_usual }
+import ../rules/extras { Proposal }
 import ../rules/gaps { Gap }
 import ../rules/outlook { Outlook }
 import ../rules/sessions { SessionId }

@@ -89,7 +89,13 @@ spec fn was_assigned(slot: Slot, teacher: TeacherId?, before: Staff, after: Staf
 }
 
 // One more proposal, whose teacher came from `assign`, leaves them all staffed.
-pub proof fn stays_staffed(book: Book, made: [Proposal], next: Proposal, before: Staff, after: Staff) {
+pub proof fn stays_staffed(
+  book: Book,
+  made: [Proposal],
+  next: Proposal,
+  before: Staff,
+  after: Staff,
+) {
   require are_staffed(made, book) and keeps_count(before, book, made)
   require was_assigned(next.slot, next.teacher, before, after)
   claim are_staffed(made + [next], book)

@@ -2,8 +2,9 @@
 import ./agenda { Agenda, book_make_up }
 import ./assigning { are_staffed, assign, keeps_count, stays_staffed }
 import ./book { Book, Refusal, same_credits }
-import ./calendar { Day, Instant, Slot, day_of, weekday }
+import ./calendar { Instant, Slot, weekday }
 import ./course { Unit, UnitId }
+import ./extra_hours { is_usual, slots_searched }
 import ./gaps { Gap }
 import ./outlook { Outlook }
 import ./people { LearnerId, Places }
@@ -12,7 +13,6 @@ import ./sessions { Lesson, Session, SessionId }
 import ./staffing { is_possible, staff_of, workload_of }
 import ./teachers { TeacherId }
 
-const days_searched = 14
 const spare_places = 2
 
 // Someone who needs a unit, with the times that other suggestions have already asked of them.
@@ -65,23 +65,6 @@ pub fn Candidate.can_use(self, book: Book, unit: Unit, slot: Slot) -> Bool {
     and not @reserved.any(other => other.overlaps(slot))
     and @agenda.obstacle(book, trial_session(book, unit, slot), unit) is none
     and @would_gain(slot)
-}
-
-pub fn is_usual(slot: Slot) -> Bool { weekday(slot.day) <= 5 and 7 * 60 <= slot.start <= 19 * 60 }
-
-// An hour from each half hour, from tomorrow. The last starts at 22:30, to end before midnight.
-fn slots_searched(now: Instant) -> List<Slot> {
-  claim every slot in result { now < slot.starts_at() }
-
-  var slots = List<Slot>()
-  for ahead in 1..=days_searched {
-    day = Day.of(day_of(now) + ahead) else break
-    for half_hour in 0..=45 {
-      slots.push(Slot { day, start: half_hour * 30, end: half_hour * 30 + 60 })
-    }
-  }
-
-  slots
 }
 
 // Their gap is unmet, and the times of their suggestions are kept free.
@@ -176,7 +159,8 @@ pub fn propose_extras(book: Book, outlooks: [Outlook], now: Instant) -> List<Pro
     }
   }
 
-  // Nobody is asked to come in their own time at night or on a weekend.
+  // Nobody is asked to come in their own time at night or on a weekend. The hours are written out
+  // here, so that a slip in `is_usual` can't change the claim too.
   claim every proposal in result {
     every guest in proposal.guests {
       guest.agenda.learner.profile.availability.timing == :during_shifts
@@ -188,7 +172,7 @@ pub fn propose_extras(book: Book, outlooks: [Outlook], now: Instant) -> List<Pro
   slots = slots_searched(now).filter(slot => is_possible(slot, staff))
   var waiting = candidates_of(outlooks), proposals = List<Proposal>()
   var ranking = Ranking(book, slots, waiting, now)
-  while ranking.next() is some((position, hour)) {
+  while ranking.next() is some(offer) {
     invariant is_going_well(proposals, waiting, book, outlooks, now)
 
     // Each teacher is asked with all the earlier proposals counted, so those can't add up to too
@@ -196,7 +180,7 @@ pub fn propose_extras(book: Book, outlooks: [Outlook], now: Instant) -> List<Pro
     invariant are_staffed(proposals, book) and keeps_count(staff, book, proposals)
 
     spec available = staff
-    (unit, slot) = (book.course.units[position], slots[hour])
+    (unit, slot) = (book.course.units[offer.unit_position], slots[offer.slot_position])
     guests = waiting.filter(it => it.gap.unit.id == unit.id and it.can_use(book, unit, slot))
     if guests.is_empty() { panic("the ranking counts only those who can come") }
     proposal = Proposal { unit, slot, guests, teacher: assign(edit staff, edit ranking, slot) }

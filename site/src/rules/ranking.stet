@@ -2,7 +2,8 @@
 // for each proposal would be slow, so it keeps a tally, and takes off what each proposal rules out.
 import ./book { Book }
 import ./calendar { Instant, Slot }
-import ./extras { Candidate, Proposal, is_usual, position_of }
+import ./extra_hours { is_in_office_hours, is_usual }
+import ./extras { Candidate, Proposal, position_of }
 
 data Hour { slot: Slot, is_taken: Bool, is_possible: Bool = true }
 
@@ -70,30 +71,59 @@ pub fn Ranking.rule_out(edit self, is_lost: fn(Slot) -> Bool) {
   }
 }
 
-// The other hours are only for those whom no usual hour would help. Among equals, it prefers office
-// hours, then an hour with no other session, then the earliest.
-fn Ranking.best_hour(self, row: [Help]) -> Int? {
-  var best: ((Bool, Int, Bool, Bool), Int)? = none
-  for at, help in row {
-    hour = @hours[at]
-    if help.people == 0 or not hour.is_possible { continue }
-    is_odd_hour = hour.slot.start < 9 * 60 or hour.slot.end > 17 * 60
-    rank = (not is_usual(hour.slot), -help.score, is_odd_hour, hour.is_taken)
-    if best is some((leader, _)) and leader <= rank { continue }
-    best = (rank, at)
-  }
-
-  best?.1
+// What an hour is worth to a unit. The fields are compared in turn, and more is better.
+data Merit {
+  is_usual: Bool,  // The other hours are only for those whom no usual hour would help.
+  score: Int,
+  is_in_office_hours: Bool,
+  has_no_other_session: Bool,
 }
 
-// The positions of the unit and the hour. Among equals, it's the earlier unit.
-pub fn Ranking.next(self) -> (Int, Int)? {
-  var offers = List<(Help, Int, Int)>()
-  for unit, row in @help {
-    if @best_hour(row) is some(hour) { offers.push((row[hour], unit, hour)) }
+Merit is Ordered
+
+fn Hour.merit(self, help: Help) -> Merit {
+  Merit {
+    is_usual: is_usual(@slot),
+    score: help.score,
+    is_in_office_hours: is_in_office_hours(@slot),
+    has_no_other_session: not @is_taken,
+  }
+}
+
+// A unit's best hour. The positions are in the course, and in the slots that the ranking was given.
+pub data Offer { unit_position: Int, slot_position: Int }
+
+// Among equals, it's the earliest.
+fn Ranking.best_hour(self, unit_position: Int) -> Offer? {
+  var best: Offer? = none, best_merit: Merit? = none
+  for slot_position, help in @help[unit_position] {
+    hour = @hours[slot_position]
+    if help.people == 0 or not hour.is_possible { continue }
+    merit = hour.merit(help)
+    if best_merit is some(leader) and merit <= leader { continue }
+    best = Offer { unit_position, slot_position }
+    best_merit = merit
   }
 
-  (_, unit, hour) =
-    try offers.min_by(((help, _, _)) => (help.people < 2, -help.deadlines_met, -help.score))
-  (unit, hour)
+  best
+}
+
+// How soon an offer should be made, which is compared as a Merit is.
+data Urgency { helps_several: Bool, deadlines_met: Int, score: Int }
+
+Urgency is Ordered
+
+fn Ranking.urgency(self, offer: Offer) -> Urgency {
+  help = @help[offer.unit_position][offer.slot_position]
+  Urgency { helps_several: help.people >= 2, deadlines_met: help.deadlines_met, score: help.score }
+}
+
+// The offer to make next. Among equals, it's the earlier unit's.
+pub fn Ranking.next(self) -> Offer? {
+  var offers = List<Offer>()
+  for unit_position in 0..@help.size {
+    if @best_hour(unit_position) is some(offer) { offers.push(offer) }
+  }
+
+  copy offers.max_by(offer => @urgency(offer))
 }
