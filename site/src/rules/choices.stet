@@ -5,7 +5,7 @@ import ./course { UnitId }
 import ./gaps { Gap }
 import ./outlook { Outlook }
 import ./people { LearnerId }
-import ./planner { comes_first, supposing_booked }
+import ./planner { comes_first, fills, supposing_booked }
 import ./sessions { Session, SessionId }
 
 // Why the session isn't suggested for the gap.
@@ -89,6 +89,11 @@ pub spec fn would_fill(
       comes_first(needed, session, outlook.agenda, outlook.suggested)
         or is_chosen_first(needed, session, book, choices)
     }
+}
+
+// Any session that the planner could suggest counts, so a claim about `would_fill` covers `fills`.
+pub proof fn would_fill_covers_fills(session: Session, gap: Gap, book: Book, outlook: Outlook) {
+  claim if fills(session, gap, book, outlook.agenda) { would_fill(session, gap, book, outlook, []) }
 }
 
 // A choice is for a gap with nothing arranged or suggested in time, and its session would fill it.

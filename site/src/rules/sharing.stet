@@ -72,18 +72,7 @@ pub fn outlooks_of(book: Book, now: Instant) -> List<Outlook> {
   }
 
   // A gap that could be booked in time is never left with nothing in time, whatever is arranged
-  // for later, and whoever else wants the place.
-  claim every outlook in result {
-    every gap in outlook.gaps {
-      if outlook.remedy(book, gap) is (:nothing | :late(_)) {
-        every _, session in book.sessions {
-          not (session.is_upcoming(now) and fills(session, gap, book, outlook.agenda))
-        }
-      }
-    }
-  }
-
-  // Nor is it if the session lacks only a prerequisite that's suggested.
+  // for later, whoever else wants the place, and even if a prerequisite is only suggested so far.
   claim every outlook in result {
     every gap in outlook.gaps {
       if outlook.remedy(book, gap) is (:nothing | :late(_)) {
@@ -148,10 +137,7 @@ fn with_choices(outlook: Outlook, book: Book, everyone: [Outlook], upcoming: [Se
     and result.suggested == outlook.suggested
   claim every gap in result.gaps {
     if result.is_unmet(gap) and not result.choices.any(it => it.unit == gap.unit.id) {
-      every session in upcoming {
-        not fills(session, gap, book, result.agenda)
-          and not would_fill(session, gap, book, result, [])
-      }
+      every session in upcoming { not would_fill(session, gap, book, result, []) }
     }
   }
 
